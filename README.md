@@ -1,0 +1,3 @@
+# spread
+
+Carries a reviewer's correction to the other occurrences of a sentence in bilingual files.
