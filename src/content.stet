@@ -1,0 +1,91 @@
+// What can be said of a whole original or translation, which is a list of pieces.
+import unicode
+import ./pieces { Piece }
+
+// XML has no way to write this character, so it can't be mistaken for text.
+const marker = "\u{0}"
+
+// Returns the pieces that someone would find in `parts` if they were written out in a row. Text
+// that ends up side by side is split afresh, and white space at either end is left out.
+pub fn assemble(parts: [Piece]) -> List<Piece> {
+  var content = List<Piece>(), text = ""
+  for part in parts {
+    if part.kind.is_tag {
+      add_text(edit content, text)
+      text.clear()
+      content.push(part)
+    } else {
+      text.add(part.text)
+    }
+  }
+
+  add_text(edit content, text.trim_end())
+  content
+}
+
+fn add_text(edit content: List<Piece>, text: Str) {
+  content.append(pieces.split(if content.is_empty() { text.trim_start() } else { text }))
+}
+
+// Returns a text that's the same for two contents only if they read the same and have the same
+// tags, however the tags' markup is laid out.
+pub fn identity(content: [Piece]) -> Text {
+  var text = ""
+  for piece in content {
+    text.add(if piece.kind.is_tag { "{marker}{piece.identity}{marker}" } else { piece.text })
+  }
+
+  text
+}
+
+// What a piece adds to its sentence's shape.
+pub fn shape_of(piece: Piece) -> Str {
+  match piece.kind {
+    :words => piece.text
+    :number | :code => marker
+    :opening | :closing | :placeholder => ""
+  }
+}
+
+// Two originals have the same shape if they differ only in numbers, codes or tags.
+pub fn shape(content: [Piece]) -> Text {
+  var text = ""
+  for piece in content { text.add(shape_of(piece)) }
+  text
+}
+
+// The identities of the numbers, codes and tags.
+pub fn values(content: [Piece]) -> List<Text> {
+  content.filter(piece => piece.kind != :words).map(piece => piece.identity)
+}
+
+// True if the translation has each of the original's numbers, codes and tags just as often as the
+// original does, and has no others.
+pub fn keeps_values(translation: [Piece], original: [Piece]) -> Bool {
+  values(translation).sorted() == values(original).sorted()
+}
+
+const max_short_words = 3
+
+fn is_written_without_spaces(c: Char) -> Bool {
+  unicode.script(c) is :han | :hiragana | :katakana | :thai | :lao | :khmer | :myanmar
+}
+
+// Numbers, codes and tags don't count as words. In a script that has no spaces, two letters count
+// as one word.
+pub fn is_very_short(content: [Piece]) -> Bool {
+  var half_words = 0
+  for word in unicode.words(shape(content)) {
+    unspaced_count = word.char_list().count(is_written_without_spaces)
+    if unspaced_count > 0 {
+      half_words += unspaced_count
+    } else if word.char_list().any(unicode.is_letter) {
+      half_words += 2
+    }
+  }
+
+  half_words <= 2 * max_short_words
+}
+
+// The content as a person would read it in the file, with its tags.
+pub fn display(content: [Piece]) -> Text { content.map(piece => piece.text).join("") }

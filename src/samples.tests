@@ -1,0 +1,28 @@
+// Helpers that let a test write its sentences as text.
+import ./content
+import ./pieces { Kind, Piece }
+
+// Reads a text whose tags are written as <b>, </b> and <br/>.
+pub fn parse(text: Str) -> List<Piece> {
+  var parts = List<Piece>()
+  for index, part in text.split('<').list() {
+    if index == 0 {
+      parts.push(pieces.words(part))
+      continue
+    }
+
+    (name, after) = part.cut('>')
+    kind: Kind = if name.starts_with("/") {
+      :closing
+    } else if name.ends_with("/") {
+      :placeholder
+    } else {
+      :opening
+    }
+
+    parts.push(Piece { kind, text: "<{name}>", identity: "<{name}>" })
+    parts.push(pieces.words(after else panic("a tag has no end")))
+  }
+
+  content.assemble(parts)
+}
