@@ -83,3 +83,55 @@ pub fn identity(number: Str) -> Text {
 
   plain
 }
+
+// How a reviewer spelled one number in translation, as far as that says how to spell others.
+// `marks` has what she wrote for each sign or separator of the original, which may be nothing.
+pub type Style { example: (Text, Text)?, marks: List<(Char, Text)> }
+
+fn digits_of(number: Str) -> List<Char> { number.char_list().filter(unicode.is_digit) }
+
+// Each sign or separator, by the count of digits before it.
+fn marks_of(number: Str) -> Map<Int, Char> {
+  var marks = Map<Int, Char>(), digit_count = 0
+  for c in number.chars {
+    if unicode.is_digit(c) { digit_count += 1 } else { marks[digit_count] = c }
+  }
+
+  marks
+}
+
+pub fn Style.new(original: Str, translated: Str) -> Style {
+  var marks = List<(Char, Text)>()
+  if digits_of(original) == digits_of(translated) {
+    translated_marks = marks_of(translated)
+    for position, mark in marks_of(original) {
+      marks.push((mark, if translated_marks.get(position) is some(c) { "{c}" } else { "" }))
+    }
+  }
+
+  Style { example: if original == translated { none } else { (original, translated) }, marks }
+}
+
+// Returns none if the number has a mark that the style doesn't cover.
+fn Style.replace_marks(self, number: Str) -> Text? {
+  var text = ""
+  for c in number.chars {
+    if unicode.is_digit(c) {
+      text.push_char(c)
+    } else {
+      text.add((try @marks.first_where(mark => mark.0 == c)).1)
+    }
+  }
+
+  // She may have dropped the point of 1.000, but that of 2.5 has to stay.
+  if identity(text) == identity(number) { text } else { none }
+}
+
+// Spells an original's number for its translation. `own_spelling` is how the present translation
+// has it. Returns none if neither that nor the style shows which separators to use.
+pub fn Style.spell(self, number: Str, own_spelling: Str?) -> Text? {
+  if @example is some((original, translated)) and original == number { return translated }
+  if marks_of(number).is_empty() { return own_spelling else number }
+  if @replace_marks(number) is some(text) { return text }
+  try own_spelling
+}

@@ -23,3 +23,25 @@ test "different numbers have different identities" {
 }
 
 expect identity("\u{2212}5") == identity("-5")
+
+test "a number gets the separators that the reviewer used" {
+  expect Style("2.5", "2,5").spell("10.75", "10.75") == "10,75"
+  expect Style("1,000.5", "1 000,5").spell("12,500,000", none) == "12 500 000"
+  expect Style("1,000", "1000").spell("2,500", none) == "2500"
+  expect Style("-5", "\u{2212}5").spell("-20", none) == "\u{2212}20"
+  expect Style("3.2", "3.2").spell("4.1.7", none) == "4.1.7"
+  expect Style("1000", "1.000").spell("1000", "1000") == "1.000"
+}
+
+test "where she shows nothing, a number keeps its own spelling" {
+  expect Style("5", "5").spell("2.5", "2,5") == "2,5"
+  expect Style("5", "5").spell("2000", "2.000") == "2.000"
+  expect Style("5", "5").spell("2000", none) == "2000"
+  expect Style("2.5", "٢٫٥").spell("3.5", "٣٫٥") == "٣٫٥"
+}
+
+test "separators are never guessed" {
+  expect Style("5", "5").spell("2.5", none) is none
+  expect Style("2.5", "2,5").spell("1,250", none) is none
+  expect Style("1.000", "1000").spell("2.5", none) is none
+}
