@@ -1,0 +1,62 @@
+// Says where each number, code and tag is in its sentence's shape. In two repeats, pieces that have
+// the same anchor play the same part.
+import ./content
+import ./pieces { Piece }
+
+pub type Role = value | opening | closing | placeholder
+
+// Both tags of a pair have the span that they enclose. `rank` tells apart the pairs, or the
+// placeholders, that have the same span.
+pub data Anchor { role: Role, from: Int, to: Int, rank: Int }
+
+pub data Anchored { anchor: Anchor, piece: read Piece }
+
+// Returns the numbers, codes and tags in the order that they're written.
+pub fn of(original: [Piece]) -> List<Anchored> {
+  var anchored = List<Anchored>(), open = List<Size>(), offset = 0
+  var counts = Map<(Role, Int, Int), Int>()
+  for piece in original {
+    role: Role? = match piece.kind {
+      :words => none
+      :number | :code => :value
+      :opening => :opening
+      :closing => :closing
+      :placeholder => :placeholder
+    }
+
+    if role is some(found) {
+      var anchor = Anchor { role: found, from: offset, to: offset, rank: 0 }
+      if found == :opening { open.push(anchored.size) }
+      if found == :closing {
+        edit opening = anchored[open.pop() else panic("tags nest")].anchor
+        anchor.from = opening.from
+        anchor.rank = next_rank(edit counts, anchor)
+        opening = Anchor { ..anchor, role: :opening }
+      } else if found == :placeholder {
+        anchor.rank = next_rank(edit counts, anchor)
+      }
+
+      anchored.push(Anchored { anchor, piece })
+    }
+
+    offset += content.shape_of(piece).size
+  }
+
+  anchored
+}
+
+fn next_rank(edit counts: Map<(Role, Int, Int), Int>, anchor: Anchor) -> Int {
+  edit count = counts.get_or_insert((anchor.role, anchor.from, anchor.to), 0)
+  count += 1
+  count
+}
+
+// True for a tag that's outside all of the text, or a pair that goes around all of it.
+pub fn Anchor.is_outer_tag(self, shape_size: Int) -> Bool {
+  @role != :value and [@from, @to].all(offset => offset == 0 or offset == shape_size)
+}
+
+// Where the piece itself is.
+pub fn Anchor.offset(self) -> Int {
+  if @role == :closing { @to } else { @from }
+}

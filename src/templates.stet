@@ -1,0 +1,108 @@
+// Turns a correction into a template, and fills that with the values of each repeat.
+import ./anchors { Anchor, Anchored }
+import ./content
+import ./doubts { Doubt }
+import ./numbers { Style }
+import ./pieces { Piece }
+
+// A slot has several anchors if its value is in the original more than once.
+data Slot { anchors: List<Anchor>, style: Style }
+type Part = words(Text) | slot(Slot)
+
+pub type Template { parts: List<Part> }
+
+// Returns none if the correction doesn't keep its original's values.
+pub fn Template.of(original: [Piece], corrected: [Piece]) -> Template? {
+  if not content.keeps_values(corrected, original) { return none }
+
+  by_identity = anchors.of(original).group_by(each_one => each_one.piece.identity)
+  var parts = List<Part>()
+  for piece in corrected {
+    if piece.kind == :words {
+      parts.push(:words(piece.text))
+      continue
+    }
+
+    sources = by_identity.get(piece.identity) else panic("the values are the same")
+    style = if piece.kind == :number {
+      Style(sources[0].piece.text, piece.text)
+    } else {
+      Style("", "")
+    }
+
+    parts.push(:slot(Slot { anchors: sources.map(source => source.anchor), style }))
+  }
+
+  Template { parts }
+}
+
+// How the translation spells a number, if it has the number and spells it in just one way.
+fn own_spelling(number: Piece, translation: [Piece]) -> Str? {
+  first = try translation.first_where(piece => piece.identity == number.identity)
+  is_consistent = translation.all(piece => piece.identity != first.identity or piece == first)
+  if is_consistent { first.text } else { none }
+}
+
+// Returns the repeat's piece for a slot, or none for a tag that the repeat does without.
+fn Slot.counterpart(self, found: Map<Anchor, read Piece>, shape_size: Int) -> Piece? {
+  first = found.get(@anchors[0])
+  for anchor in @anchors {
+    // Bold can be left off, but a placeholder among the words may stand for something.
+    if anchor.role == :placeholder
+        and not found.has(anchor)
+        and not anchor.is_outer_tag(shape_size) {
+      fail Doubt.tags
+    }
+
+    if found.get(anchor) != first { fail Doubt.ambiguous }
+  }
+
+  try first
+}
+
+// Returns the repeat's tags that have no slot, as those that go before the text and those that go
+// after it. One among the words has no known place in the translation.
+fn Template.outer_tags(self, anchored: [Anchored], shape_size: Int) -> (List<Piece>, List<Piece>) {
+  var slotted = Set<Anchor>(), before = List<Piece>(), after = List<Piece>()
+  for part in @parts {
+    if part is :slot(slot) { slotted.extend(slot.anchors) }
+  }
+
+  for item in anchored {
+    if slotted.has(item.anchor) { continue }
+    if not item.anchor.is_outer_tag(shape_size) { fail Doubt.tags }
+    if item.anchor.offset() == 0 { before.push(item.piece) } else { after.push(item.piece) }
+  }
+
+  (before, after)
+}
+
+// Returns the corrected translation of `original`, which has to be a repeat of the template's.
+// `translation` is its present one.
+pub fn Template.fill(self, original: [Piece], translation: [Piece]) -> List<Piece> {
+  anchored = anchors.of(original)
+  found = Map.of(anchored, item => (item.anchor, item.piece))
+  shape_size = original.sum(piece => content.shape_of(piece).size)
+  (before, after) = @outer_tags(anchored, shape_size)
+
+  var parts = before
+  for part in @parts {
+    match part {
+      :words(text) => parts.push(pieces.words(text))
+      :slot(slot) => {
+        var piece = slot.counterpart(found, shape_size) else continue
+        if piece.kind == :number {
+          piece.text = slot.style.spell(piece.text, own_spelling(piece, translation))
+            else fail Doubt.separators
+        }
+
+        parts.push(piece)
+      }
+    }
+  }
+
+  parts.append(after)
+  filled = content.assemble(parts)
+  if not content.keeps_values(filled, original) { fail Doubt.run_together }
+  filled
+}

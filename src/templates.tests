@@ -1,0 +1,59 @@
+import ./samples { parse }
+
+fn adapt(original: Str, corrected: Str, repeat: Str, translation: Str = "") -> Text {
+  template = Template.of(parse(original), parse(corrected)) else fail Doubt.changes_values
+  content.display(template.fill(parse(repeat), parse(translation)))
+}
+
+test "each value goes where the reviewer put hers" {
+  expect adapt("Fit 4 screws to X200.", "An X200 4 Schrauben.", "Fit 12 screws to B-7.")
+    == "An B-7 12 Schrauben."
+  expect adapt("Page 1 of 2", "2 中 1", "Page 2 of 1") == "1 中 2"
+  expect adapt("Due 03/12/2026", "Am 12.03.2026", "Due 11/30/2027") == "Am 30.11.2027"
+  expect adapt("Model 300", "Modell 300", "Model X2") == "Modell X2"
+}
+
+test "numbers are spelled for the translation" {
+  expect adapt("Add 2.5 l", "2,5 l zugeben", "Add 0.75 l") == "0,75 l zugeben"
+  expect adapt("Add 2 l", "2 l zugeben", "Add 0.75 l", "0,75 l dazu") == "0,75 l zugeben"
+  expect adapt("Add 2 l", "2 l zugeben", "Add 0.75 l") fails :separators
+}
+
+test "equal values can only be filled with equal values" {
+  expect adapt("Page 2 of 2", "Seite 2 von 2", "Page 3 of 3") == "Seite 3 von 3"
+  expect adapt("Page 2 of 2", "Seite 2 von 2", "Page 1 of 3") fails :ambiguous
+}
+
+test "a correction has to keep its own values" {
+  corrected = each("Seite zwei", "Seite 3", "Seite 2 von 2", "<b>Seite 2</b>")
+  expect adapt("Page 2", corrected, "Page 2") fails :changes_values
+}
+
+test "values that would run together are refused" {
+  expect adapt("Use 5 with 7", "5-7 nutzen", "Use X1 with 7") fails :run_together
+  expect adapt("Use 5 with 7", "5 7 nutzen", "Use 5 with 700") fails :run_together
+}
+
+test "a repeat keeps its own tags" {
+  expect adapt("<b>A</b> then <i>B</i>", "<i>b</i> nach <b>a</b>", "<i>A</i> then <u>B</u>")
+    == "<u>b</u> nach <i>a</i>"
+  expect adapt("A<br/><x/>B", "b<x/>a<br/>", "A<p/><q/>B") == "b<q/>a<p/>"
+}
+
+test "a repeat with less formatting gets less" {
+  expect adapt("Press <b>Go</b><br/>", "<b>Los</b> drücken <br/>", "Press Go") == "Los drücken"
+  expect adapt("Go <b><i>on</i></b>", "<b><i>Weiter</i> so</b>", "Go <u>on</u>")
+    == "<u>Weiter</u> so"
+}
+
+test "extra tags around a repeat stay around it" {
+  expect adapt("Press <b>Go</b>", "<b>Los</b> drücken", "<x/><i>Press <b>Go</b></i><br/>")
+    == "<x/><i><b>Los</b> drücken</i><br/>"
+}
+
+test "tags among the words are never placed by guesswork" {
+  expect adapt("Press Go", "Los drücken", "Press <b>Go</b>") fails :tags
+  expect adapt("Press <b>Go</b>", "<b>Los</b> drücken", "<b>Press</b> Go") fails :tags
+  expect adapt("Hello <x/>!", "Hallo <x/>!", "Hello !") fails :tags
+  expect adapt("<b>A</b> <b>B</b>", "<b>b</b> <b>a</b>", "<b>A</b> <i>B</i>") fails :ambiguous
+}
