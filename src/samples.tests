@@ -1,6 +1,7 @@
 // Helpers that let a test write its sentences as text.
 import ./content
 import ./pieces { Kind, Piece }
+import ./sentences { Sentence }
 
 // Reads a text whose tags are written as <b>, </b> and <br/>.
 pub fn parse(text: Str) -> List<Piece> {
@@ -25,4 +26,14 @@ pub fn parse(text: Str) -> List<Piece> {
   }
 
   content.assemble(parts)
+}
+
+pub fn sentence(original: Str, translation: Str) -> Sentence {
+  Sentence {
+    document: "manual",
+    id: "1",
+    languages: "en>de",
+    original: parse(original),
+    translation: parse(translation),
+  }
 }

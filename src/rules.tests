@@ -1,0 +1,34 @@
+import ./samples { parse, sentence }
+
+fn sure(text: Str) -> Offer { Offer { correction: text, proposal: :sure(parse(text)) } }
+
+fn unsure(text: Str) -> Offer {
+  Offer { correction: "?", proposal: :unsure(:tags, parse(text)) }
+}
+
+fn impossible() -> Offer { Offer { correction: "!", proposal: :impossible(:ambiguous) } }
+
+fn stop() -> Sentence { sentence("Stop", "Halt") }
+
+test "corrections that agree are written if one of them is sure" {
+  expect decide(stop(), [sure("Stopp")]) == :write("Stopp", parse("Stopp"))
+  expect decide(stop(), [unsure("Stopp"), sure("Stopp")]) == :write("Stopp", parse("Stopp"))
+  expect decide(stop(), [unsure("Stopp")]) == :doubtful(unsure("Stopp"))
+  expect decide(stop(), [impossible()]) == :doubtful(impossible())
+}
+
+test "corrections that don't agree compete" {
+  rival = each(sure("Ende"), sure("Halt"), unsure("Ende"), impossible())
+  expect decide(stop(), [sure("Stopp"), sure("Stopp"), rival]) == :competing(sure("Stopp"), rival)
+  expect decide(stop(), [rival, sure("Stopp")]) == :competing(rival, sure("Stopp"))
+}
+
+test "a protected sentence gets neither a correction nor a comment" {
+  offer = each(sure("Stopp"), unsure("Stopp"), impossible())
+  expect decide(Sentence { ..stop(), is_locked: true }, [offer]) == :locked
+  expect decide(Sentence { ..stop(), is_reviewed: true }, [offer, sure("Ende")]) == :reviewed
+}
+
+test "a sentence that's right already needs nothing" {
+  expect decide(stop(), [each(sure("Halt"), unsure("Halt"))]) == :already_right
+}

@@ -1,0 +1,16 @@
+import ./pieces { Piece }
+
+// An original and its translation. A job is a list of these, in the order of its files.
+pub data Sentence {
+  document: Text,
+  id: Text,
+  languages: Text,
+  original: List<Piece>,
+  translation: List<Piece>,
+  starts_document: Bool = false,
+  is_locked: Bool = false,
+  is_reviewed: Bool = false,
+}
+
+// What comments and messages call the sentence. It doesn't depend on where its file is.
+pub fn Sentence.name(self) -> Text { "{@document}#{@id}" }
