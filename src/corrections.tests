@@ -1,0 +1,35 @@
+import ./samples { parse, sentence }
+
+fn fix() -> Sentence { sentence("Stop", "Stopp") }
+
+fn problems(corrected: [Sentence], job: [Sentence]) -> List<Problem> {
+  _ = locate(corrected, job) catch rejected {
+    return rejected.rejections.map(rejection => rejection.problem)
+  }
+
+  []
+}
+
+test "a correction belongs to the sentence with its document, id, languages and original" {
+  stop = sentence("Stop", "Halt")
+  others = [
+    Sentence { ..stop, document: "guide" },
+    Sentence { ..stop, id: "2" },
+    Sentence { ..stop, languages: "en>nl" },
+    sentence("<b>Stop</b>", "Halt"),
+  ]
+  expect locate([fix()], others + [stop]) == [Correction { place: 4, translation: parse("Stopp") }]
+  expect problems([fix()], others) == [:not_found]
+  expect problems([fix()], [stop, stop]) == [:found_twice]
+}
+
+test "a correction can't contradict the reviewed sentence that it was made on" {
+  expect problems([fix()], [Sentence { ..sentence("Stop", "Ende"), is_reviewed: true }])
+    == [:overruled]
+  expect problems([fix()], [Sentence { ..fix(), is_reviewed: true }]) == []
+}
+
+test "every bad correction is listed" {
+  expect problems([sentence("Stop", " "), fix(), sentence("Go", "Los")], [fix()])
+    == [:empty, :not_found]
+}
