@@ -5,4 +5,5 @@ pub table Doubt  | reason: Str {
   separators     | "nothing shows how to write this sentence's number in the translation"
   tags           | "this sentence's tags don't line up with the correction's"
   run_together   | "this sentence's numbers or codes would run into what's beside them"
+  neighbors      | "this sentence is very short, and its neighbors aren't the same"
 }

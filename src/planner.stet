@@ -1,0 +1,84 @@
+// Finds the corrections that reach each sentence of a job, and decides what happens to it.
+import ./content
+import ./corrections { Correction }
+import ./fixes { Fix }
+import ./rules { Decision, Offer }
+import ./sentences { Sentence }
+
+// The sentences of one family are repeats of each other.
+data Family { languages: Text, shape: Text }
+
+// A correction reaches the sentences that have the same scope as its own. For a very short
+// sentence, that includes the shapes of its neighbors, which are none at the ends of a document.
+data Scope { family: Family, before: Text? = none, after: Text? = none }
+
+fn family_of(sentence: Sentence) -> Family {
+  Family { languages: sentence.languages, shape: content.shape(sentence.original) }
+}
+
+fn scope_of(job: [Sentence], place: Size) -> Scope {
+  var scope = Scope { family: family_of(job[place]) }
+  if not content.is_very_short(job[place].original) { return scope }
+
+  if place > 0 and not job[place].starts_document {
+    scope.before = content.shape(job[place - 1].original)
+  }
+
+  if job.get(place + 1) is some(next) and not next.starts_document {
+    scope.after = content.shape(next.original)
+  }
+
+  scope
+}
+
+type Index {
+  by_place: Map<Size, List<Correction>>,
+  by_scope: Map<Scope, List<Fix>>,
+  first_by_family: Map<Family, Fix>,
+}
+
+fn Index.new(job: [Sentence], corrections: [Correction]) -> Index {
+  var by_scope = Map<Scope, List<Fix>>(), first_by_family = Map<Family, Fix>()
+  for correction in corrections {
+    scope = scope_of(job, correction.place)
+    fix = Fix(job[correction.place], correction.translation)
+    if not first_by_family.has(scope.family) { first_by_family[scope.family] = fix }
+    fixes.add(edit by_scope.get_or_insert(scope, []), fix)
+  }
+
+  Index {
+    by_place: corrections.group_by(correction => correction.place),
+    by_scope,
+    first_by_family,
+  }
+}
+
+fn Index.offers(self, job: [Sentence], place: Size) -> List<Offer> {
+  sentence = job[place]
+
+  // To any other correction, this sentence is one that a reviewer edited separately.
+  if @by_place.get(place) is some(direct) {
+    return direct.map(correction => fixes.direct_offer(sentence, correction.translation))
+  }
+
+  first = @first_by_family.get(family_of(sentence)) else return []
+  reaching = @by_scope.get(scope_of(job, place)) else return [first.offer_out_of_context(sentence)]
+  reaching.map(fix => fix.offer(sentence))
+}
+
+// `is_direct` is true for a sentence that the reviewer corrected herself.
+pub data Step { place: Size, is_direct: Bool, decision: Decision }
+
+// Returns a step for each corrected sentence and each of its repeats, in the job's order.
+pub fn plan(job: [Sentence], corrections: [Correction]) -> List<Step> {
+  index = Index(job, corrections)
+  var steps = List<Step>()
+  for place, sentence in job {
+    offers = index.offers(job, place)
+    if offers.is_empty() { continue }
+    decision = rules.decide(sentence, offers)
+    steps.push(Step { place, is_direct: index.by_place.has(place), decision })
+  }
+
+  steps
+}

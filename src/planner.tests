@@ -1,0 +1,83 @@
+import ./samples { parse, sentence }
+
+fn describe(decision: Decision) -> Text {
+  match decision {
+    :write(_, translation) => content.display(translation)
+    :already_right => "(right)"
+    :locked => "(locked)"
+    :reviewed => "(reviewed)"
+    :competing(_, _) => "(competing)"
+    :doubtful(offer) => match offer.proposal {
+      :unsure(doubt, _) | :impossible(doubt) => "({doubt.name})"
+      :sure(_) => panic("a sure offer is in doubt")
+    }
+  }
+}
+
+// Returns what happens to each sentence, with a dash for one that no correction reaches.
+fn outcomes(job: [Sentence], corrected: [(Size, Str)]) -> List<Text> {
+  corrections = corrected.map(((place, text)) => Correction { place, translation: parse(text) })
+  var described: List<Text> = job.map(_ => "-")
+  for step in plan(job, corrections) { described[step.place] = describe(step.decision) }
+  described
+}
+
+fn screws(count: Str) -> Sentence {
+  sentence("Tighten all {count} screws firmly.", "Alle {count} Schrauben drehen.")
+}
+
+fn lines(originals: Str) -> List<Sentence> {
+  originals.split('|').map(original => sentence(original, "alt"))
+}
+
+test "a correction reaches each repeat in the same languages" {
+  job = [
+    screws("4"),
+    sentence("Loosen all 4 screws firmly.", "Alle 4 Schrauben drehen."),
+    screws("<b>6</b>"),
+    screws("12"),
+    Sentence { ..screws("5"), languages: "en>nl" },
+    Sentence { ..screws("7"), is_locked: true },
+    Sentence { ..screws("8"), is_reviewed: true },
+  ]
+  expect outcomes(job, [(0, "4 anziehen.")])
+    == ["4 anziehen.", "-", "(tags)", "12 anziehen.", "-", "(locked)", "(reviewed)"]
+}
+
+test "corrections that differ compete for all but their own sentences" {
+  job = [screws("4"), screws("5"), screws("6")]
+  expect outcomes(job, [(0, "4 fest"), (1, "5 zu")]) == ["4 fest", "5 zu", "(competing)"]
+  expect outcomes(job, [(0, "4 fest"), (1, "5 fest")]) == ["4 fest", "5 fest", "6 fest"]
+  expect outcomes(job, [(0, "4 fest"), (0, "4 zu")]).all(outcome => outcome == "(competing)")
+}
+
+test "a correction that changes a value is written nowhere" {
+  job = [
+    screws("4"),
+    screws("4"),
+    screws("5"),
+    Sentence { ..screws("4"), translation: parse("vier") },
+  ]
+  expect outcomes(job, [(0, "vier")])
+    == ["(changes_values)", "(changes_values)", "(changes_values)", "(right)"]
+}
+
+test "a very short sentence needs both of its neighbors to match" {
+  job = lines("Door 1|Open|End|Door 2|Open|End|Door 3|Open|Shop|Open|End")
+  expect outcomes(job, [(1, "Öffnen")])
+    == ["-", "Öffnen", "-", "-", "Öffnen", "-", "-", "(neighbors)", "-", "(neighbors)", "-"]
+}
+
+test "corrections of a very short sentence in different contexts don't compete" {
+  job = lines("Door|Open|Shop|Open|Door|Open|Shop|Open|Door")
+  expect outcomes(job, [(1, "Öffnen"), (3, "Offen")])
+    == ["-", "Öffnen", "-", "Offen", "-", "Öffnen", "-", "Offen", "-"]
+}
+
+test "neighbors don't reach into another document" {
+  var job = lines("Open|End|Open|End|Open|End")
+  job[2].starts_document = true
+  expect outcomes(job, [(0, "Öffnen")]) == ["Öffnen", "-", "Öffnen", "-", "(neighbors)", "-"]
+}
+
+test "no corrections change nothing" { expect plan([screws("4")], []) == [] and plan([], []) == [] }
