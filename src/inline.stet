@@ -1,0 +1,106 @@
+// Reads and writes what's inside an XLIFF <source> or <target>: text and inline tags.
+import ./pieces { Kind, Piece }
+import ./xml_reader { Element, Reader, Span }
+
+pub fn local_name(name: Str) -> Str {
+  (prefix, local) = name.cut(':')
+  local else prefix
+}
+
+// The order of the attributes, and how they're quoted, make no difference to a tag.
+fn identity_of(element: Element) -> Text {
+  attributes = element.attributes.map(attribute => " {attribute.name}={attribute.value}\u{1}")
+  "<{element.name}{attributes.sorted().join("")}>"
+}
+
+// Reads the rest of an element such as <ph>, whose content is native code and not words.
+fn read_whole_tag(edit reader: Reader, text: Str, element: Element) -> Piece {
+  var identity = identity_of(element), depth = 1, end = element.span.to
+  while depth > 0 {
+    match reader.next() {
+      :start(inner) => {
+        depth += 1
+        identity.add(identity_of(inner))
+      }
+      :end(span) => {
+        depth -= 1
+        end = span.to
+        identity.add("</>")
+      }
+      :text(code) => identity.add(xml_reader.escape(code))
+    }
+  }
+
+  Piece { kind: :placeholder, text: text[element.span.from..end], identity }
+}
+
+// What a tag is waiting for: its own end tag, or the <ept> or <ex> that has this id.
+type Closer = end_tag(name: Text) | partner(id: Text)
+data OpenTag { position: Size, closer: Closer }
+
+type Builder { parts: List<Piece> = [], open: List<OpenTag> = [] }
+
+fn Builder.add_opening(edit self, take tag: Piece, take closer: Closer) {
+  @open.push(OpenTag { position: @parts.size, closer })
+  @parts.push(tag)
+}
+
+// A tag stays a placeholder until it's closed. So a <bpt> whose partner is in another sentence, or
+// whose pair overlaps another, never spoils the nesting.
+fn Builder.add_closing(edit self, opening: OpenTag, tag: Piece) {
+  @parts[opening.position].kind = :opening
+  identity = @parts[opening.position].identity + tag.identity
+  @parts.push(Piece { kind: :closing, text: tag.text, identity })
+}
+
+fn Builder.add_element(edit self, edit reader: Reader, text: Str, element: Element) {
+  name = local_name(element.name)
+  if name is "g" | "mrk" {
+    written = text[element.span.from..element.span.to]
+    markup: Text = if written.strip_suffix("/>") is some(start) { "{start}>" } else { written }
+    opening = Piece { kind: :placeholder, text: markup, identity: identity_of(element) }
+    @add_opening(opening, :end_tag(element.name))
+    return
+  }
+
+  tag = read_whole_tag(edit reader, text, element)
+  partner = Closer.partner(element.attribute("rid") else element.attribute("id") else "")
+  if name is "bpt" | "bx" {
+    @add_opening(tag, partner)
+  } else if name is "ept" | "ex" and @open.last()?.closer == partner and @open.pop() is some(top) {
+    @add_closing(top, tag)
+  } else {
+    @parts.push(tag)
+  }
+}
+
+// Returns false if the end tag isn't that of an inline element.
+fn Builder.add_end_tag(edit self) -> Bool {
+  while @open.pop() is some(top) {
+    if top.closer is :end_tag(name) {
+      @add_closing(top, Piece { kind: :placeholder, text: "</{name}>", identity: "</>" })
+      return true
+    }
+  }
+
+  false
+}
+
+// Reads the rest of the element that `reader` has just started, in the file `text`. Returns its
+// text and tags, which still have to be assembled, and the span of its end tag.
+pub fn read(edit reader: Reader, text: Str) -> (List<Piece>, Span) {
+  var builder = Builder {}
+  loop {
+    match reader.next() {
+      :text(words) => builder.parts.push(pieces.words(words))
+      :start(element) => builder.add_element(edit reader, text, element)
+      :end(span) => if not builder.add_end_tag() { return (builder.parts, span) }
+    }
+  }
+}
+
+pub fn write(content: [Piece]) -> Text {
+  content
+    .map(piece => if piece.kind.is_tag { piece.text } else { xml_reader.escape(piece.text) })
+    .join("")
+}
