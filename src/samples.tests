@@ -37,3 +37,14 @@ pub fn sentence(original: Str, translation: Str) -> Sentence {
     translation: parse(translation),
   }
 }
+
+// An XLIFF file with one document, translated from English into German.
+pub fn file(body: Str, document: Str = "manual") -> Text {
+  languages = `source-language="en" target-language="de"`
+  "<xliff version=\"1.2\"><file original=\"{document}\" {languages}><body>{body}</body></file></xliff>"
+}
+
+pub fn unit(id: Int, original: Str, translation: Str, state: Str = "translated") -> Text {
+  target = "<target state=\"{state}\">{translation}</target>"
+  "<trans-unit id=\"{id}\"><source>{original}</source>{target}</trans-unit>"
+}

@@ -1,0 +1,199 @@
+// Reads the sentences of an XLIFF 1.2 file, and notes where each one is for the rewriter.
+import ./content
+import ./inline { local_name }
+import ./pieces { Piece }
+import ./sentences { Sentence }
+import ./xml_reader { Element, Reader, Span }
+
+// A unit's <target>. If it has none, both spans are empty and follow the <source>.
+pub data Target { span: Span, inside: Span, state: Text? = none, other_attributes: Text = "" }
+
+// `margins` is the white space around the translation, which isn't part of the sentence.
+pub data Layout { source_start: Size, target: Target, margins: (Text, Text) }
+
+// Each sentence has the layout at the same position. `prefix` is what XLIFF's element names start
+// with in this file, such as "xlf:", and is usually empty.
+pub data Contents { prefix: Text, sentences: List<Sentence> = [], layouts: List<Layout> = [] }
+
+// XLIFF has no attribute for a lock, so editors add one of their own, such as mq:locked.
+fn has_lock(element: Element) -> Bool {
+  element.attributes.any(attribute => {
+    local_name(attribute.name) == "locked"
+      and attribute.value.lower_ascii() is not "false" | "no" | "0" | ""
+  })
+}
+
+fn is_locked(element: Element) -> Bool {
+  element.attribute("translate") == "no" or has_lock(element)
+}
+
+fn is_review(process: Str) -> Bool {
+  ["review", "proofread"].any(word => process.lower_ascii().contains(word))
+}
+
+fn language(file: Element, attribute: Str) -> Text {
+  (file.attribute(attribute) else "").lower_ascii().replace("_", "-")
+}
+
+// What a <file> element says about all of its units.
+type Document {
+  name: Text,
+  languages: Text,
+  review_phases: Set<Text> = Set(),
+  has_units: Bool = false,
+}
+
+fn Document.marks_as_reviewed(self, element: Element) -> Bool {
+  element.attribute("approved") == "yes"
+    or (element.attribute("state") else "") is "signed-off" | "final" | "x-reviewed"
+    or (element.attribute("phase-name") is some(phase) and @review_phases.has(phase))
+}
+
+fn margins_of(parts: [Piece]) -> (Text, Text) {
+  text = content.display(parts)
+  if text.is_blank() { return ("", "") }
+  (text[..text.size - text.trim_start().size], text[text.trim_end().size..])
+}
+
+fn target_of(element: Element, end: Span) -> Target {
+  others = element.attributes.filter(attribute => attribute.name != "state")
+  Target {
+    span: Span { from: element.span.from, to: end.to },
+    inside: Span { from: element.span.to, to: end.from },
+    state: element.attribute("state"),
+    other_attributes: others.map(attribute => " {attribute.markup}").join(""),
+  }
+}
+
+// Skips the rest of an element, and returns whether it or anything in it has a lock.
+fn skip_looking_for_lock(edit reader: Reader, element: Element) -> Bool {
+  var depth = 1, found = has_lock(element)
+  while depth > 0 {
+    match reader.next() {
+      :start(inner) => {
+        depth += 1
+        found = found or has_lock(inner)
+      }
+      :end(_) => depth -= 1
+      :text(_) => {}
+    }
+  }
+
+  found
+}
+
+// Returns the next element inside the current one, or none at the current one's end.
+fn next_child(edit reader: Reader) -> Element? {
+  from reader
+
+  loop {
+    match reader.next() {
+      :start(element) => return element
+      :end(_) => return none
+      :text(_) => {}
+    }
+  }
+}
+
+fn Contents.read_unit(
+  edit self,
+  edit reader: Reader,
+  text: Str,
+  unit: Element,
+  document: Document,
+) {
+  id = unit.attribute("id") else fail reader.error(unit.span.from, "this unit has no id")
+  source = next_child(edit reader) else fail reader.error(unit.span.from, "this unit is empty")
+  if source.name != "{@prefix}source" { fail reader.error(source.span.from, "expected <source>") }
+
+  (original, source_end) = inline.read(edit reader, text)
+  var sentence = Sentence {
+    document: document.name,
+    id,
+    languages: document.languages,
+    original: content.assemble(original),
+    translation: [],
+    starts_document: not document.has_units,
+    is_locked: is_locked(unit) or has_lock(source),
+    is_reviewed: document.marks_as_reviewed(unit),
+  }
+
+  nowhere = Span { from: source_end.to, to: source_end.to }
+  var layout = Layout {
+    source_start: source.span.from,
+    target: Target { span: nowhere, inside: nowhere },
+    margins: margins_of(original),
+  }
+
+  while next_child(edit reader) is some(child) {
+    match child.name.strip_prefix(@prefix) else "" {
+      "target" => {
+        if layout.target.span != nowhere {
+          fail reader.error(child.span.from, "this unit has a second <target>")
+        }
+
+        (translation, end) = inline.read(edit reader, text)
+        sentence.translation = content.assemble(translation)
+        if is_locked(child) { sentence.is_locked = true }
+        if document.marks_as_reviewed(child) { sentence.is_reviewed = true }
+        layout.target = target_of(child, end)
+        if not sentence.translation.is_empty() { layout.margins = margins_of(translation) }
+      }
+      // Each editor has its own way to mark one segment as reviewed, so those could be overwritten.
+      "seg-source" => fail reader.error(child.span.from, "units with <seg-source> aren't supported")
+      else => if skip_looking_for_lock(edit reader, child) { sentence.is_locked = true }
+    }
+  }
+
+  @sentences.push(sentence)
+  @layouts.push(layout)
+}
+
+fn Contents.read_document(edit self, edit reader: Reader, text: Str, file: Element) {
+  var document = Document {
+    name: file.attribute("original") else "",
+    languages: "{language(file, "source-language")}>{language(file, "target-language")}",
+  }
+
+  // For each open element, such as a <group>, whether it or one around it is locked.
+  var locks: List<Bool> = [is_locked(file)]
+  while locks.last() is some(is_in_lock) {
+    element = next_child(edit reader) else {
+      _ = locks.pop()
+      continue
+    }
+
+    if element.name == "{@prefix}trans-unit" {
+      @read_unit(edit reader, text, element, document)
+      if is_in_lock { @sentences[@sentences.size - 1].is_locked = true }
+      document.has_units = true
+      continue
+    }
+
+    if element.name == "{@prefix}phase" and is_review(element.attribute("process-name") else "") {
+      document.review_phases.add(element.attribute("phase-name") else "")
+    }
+
+    locks.push(is_in_lock or is_locked(element))
+  }
+}
+
+pub fn read(text: Str) -> Contents {
+  (opened, root) = xml_reader.open(text)
+  var reader = opened
+  if local_name(root.name) != "xliff" or root.attribute("version") != "1.2" {
+    fail reader.error(root.span.from, "this isn't an XLIFF 1.2 file")
+  }
+
+  var contents = Contents { prefix: root.name.trim_suffix("xliff") }
+  while next_child(edit reader) is some(child) {
+    if child.name == "{contents.prefix}file" {
+      contents.read_document(edit reader, text, child)
+    } else {
+      _ = skip_looking_for_lock(edit reader, child)
+    }
+  }
+
+  reader.finish()
+  contents
+}

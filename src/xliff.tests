@@ -1,0 +1,89 @@
+import ./samples { file, sentence, unit }
+
+fn only_sentence(body: Str) -> Sentence {
+  [only] = read(file(body)).sentences else panic("expected one sentence")
+  only
+}
+
+fn stop(on_unit: Str = "", on_target: Str = "", after: Str = "") -> Text {
+  "<trans-unit id='1' {on_unit}><source>Stop</source><target {on_target}>Halt</target>{after}</trans-unit>"
+}
+
+test "reads a sentence, and not the alternatives beside it" {
+  expect only_sentence(stop(after: "<alt-trans><target state='final'>Ende</target></alt-trans>"))
+    == Sentence { ..sentence("Stop", "Halt"), starts_document: true }
+  expect only_sentence("<trans-unit id='1'><source>Stop</source></trans-unit>").translation == []
+}
+
+test "reads several documents, with or without a prefix" {
+  text = """
+    <x:xliff version="1.2">
+      <x:file original="a" source-language="EN" target-language="de_CH"><x:body>
+        <x:group><x:trans-unit id="1"><x:source>A</x:source></x:trans-unit></x:group>
+        <x:trans-unit id="2"><x:source>B</x:source></x:trans-unit>
+      </x:body></x:file>
+      <x:file original="b" source-language="en">
+        <x:body><x:trans-unit id="1"><x:source>C</x:source></x:trans-unit></x:body>
+      </x:file>
+    </x:xliff>
+    """
+  expect read(text).sentences
+      .map(found => "{found.name()} {found.languages} {found.starts_document}")
+    == ["a#1 en>de-ch true", "a#2 en>de-ch false", "b#1 en> true"]
+}
+
+test "sees each kind of lock" {
+  body = each(
+    stop("translate='no'"),
+    stop("mq:locked='locked'"),
+    stop(on_target: "locked='true'"),
+    stop(after: "<sdl:seg-defs><sdl:seg locked='true'/></sdl:seg-defs>"),
+    "<group translate='no'><group>{stop("translate='yes'")}</group></group>",
+  )
+  expect only_sentence(body).is_locked
+}
+
+test "a lock covers only what it's on" {
+  expect not only_sentence("<group translate='no'/>{stop("m:locked='false'")}").is_locked
+}
+
+test "sees each mark of a review" {
+  phases = "<phase phase-name='p1' process-name='translation'/><phase phase-name='p2' process-name='Review'/>"
+  reviewed = each(
+    stop("approved='yes'"),
+    stop("phase-name='p2'"),
+    stop(on_target: "phase-name='p2'"),
+    stop(on_target: "state='{each("signed-off", "final", "x-reviewed")}'"),
+  )
+  expect only_sentence(phases + reviewed).is_reviewed
+
+  unreviewed = stop("approved='no' phase-name='p1'", "state='needs-review-translation'")
+  expect not only_sentence(phases + unreviewed).is_reviewed
+}
+
+fn problem(text: Str) -> Text {
+  _ = read(text) catch e { return e.message }
+  "none"
+}
+
+test "refuses what it doesn't understand" {
+  expect problem(each("<xliff version='2.0'/>", "<tmx version='1.2'/>"))
+    == "this isn't an XLIFF 1.2 file"
+  expect problem(file("<trans-unit/>")) == "this unit has no id"
+  expect problem(file("<trans-unit id='1'/>")) == "this unit is empty"
+  expect problem(file("<trans-unit id='1'><target/></trans-unit>")) == "expected <source>"
+  expect problem(file(stop(after: "<target/>"))) == "this unit has a second <target>"
+  expect problem(file(stop(after: "<seg-source/>"))) == "units with <seg-source> aren't supported"
+}
+
+test "a file that's cut short is refused, and other damage causes no panic" {
+  var bytes =
+    file(unit(1, `<g id="1">A-1</g> &amp; <bx id="2"/>`, "<![CDATA[2,5]]><!-- c -->")).into_bytes()
+  position = each(0..bytes.size)
+  if `<>/"`.get(each(0..=4)) is some(byte) {
+    bytes[position] = byte
+    _ = problem(bytes.utf8_lossy())
+  } else {
+    expect problem(bytes[..position].utf8_lossy()) != "none"
+  }
+}
