@@ -5,11 +5,20 @@ import ./pieces { Piece }
 import ./sentences { Sentence }
 import ./xml_reader { Element, Reader, Span }
 
+// What this program signs its comments with.
+pub const author = "spread"
+
 // A unit's <target>. If it has none, both spans are empty and follow the <source>.
 pub data Target { span: Span, inside: Span, state: Text? = none, other_attributes: Text = "" }
 
 // `margins` is the white space around the translation, which isn't part of the sentence.
-pub data Layout { source_start: Size, target: Target, margins: (Text, Text) }
+// `own_notes` are the comments that earlier runs left.
+pub data Layout {
+  source_start: Size,
+  target: Target,
+  margins: (Text, Text),
+  own_notes: List<Span> = [],
+}
 
 // Each sentence has the layout at the same position. `prefix` is what XLIFF's element names start
 // with in this file, such as "xlf:", and is usually empty.
@@ -138,6 +147,10 @@ fn Contents.read_unit(
         if document.marks_as_reviewed(child) { sentence.is_reviewed = true }
         layout.target = target_of(child, end)
         if not sentence.translation.is_empty() { layout.margins = margins_of(translation) }
+      }
+      "note" if child.attribute("from") == author => {
+        (_, end) = inline.read(edit reader, text)
+        layout.own_notes.push(Span { from: child.span.from, to: end.to })
       }
       // Each editor has its own way to mark one segment as reviewed, so those could be overwritten.
       "seg-source" => fail reader.error(child.span.from, "units with <seg-source> aren't supported")

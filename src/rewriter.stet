@@ -1,0 +1,83 @@
+// Makes changes to the units of an XLIFF file, and copies every other byte.
+import ./inline
+import ./pieces { Piece }
+import ./xliff { Contents, Layout, author }
+import ./xml_reader { Span }
+
+pub type Change = translate(List<Piece>, signs_off: Bool) | comment(Text)
+
+// `position` is the unit's among those of its file.
+pub data Edit { position: Size, change: Change }
+
+data Splice { span: Span, text: Text }
+
+// The white space that leads up to `offset`.
+fn indent_before(text: Str, offset: Size) -> Str { text[text[..offset].trim_end().size..offset] }
+
+fn new_state(state: Str?, was_empty: Bool, signs_off: Bool) -> Str? {
+  if signs_off { return "signed-off" }
+  is_untranslated = if state is some(name) {
+    name is "new" | "needs-translation"
+  } else {
+    was_empty
+  }
+
+  if is_untranslated { "translated" } else { state }
+}
+
+fn target_element(prefix: Str, layout: Layout, state: Str?, translation: [Piece]) -> Text {
+  state_attribute: Text = if state is some(name) {
+    " state=\"{xml_reader.escape(name).replace("\"", "&quot;")}\""
+  } else {
+    ""
+  }
+
+  inside = layout.margins.0 + inline.write(translation) + layout.margins.1
+  "<{prefix}target{layout.target.other_attributes}{state_attribute}>{inside}</{prefix}target>"
+}
+
+fn splices_for(text: Str, contents: Contents, unit_edit: Edit) -> List<Splice> {
+  layout = contents.layouts[unit_edit.position]
+  sentence = contents.sentences[unit_edit.position]
+  prefix = contents.prefix
+  span = layout.target.span
+  indent = indent_before(text, layout.source_start)
+
+  var splices = List<Splice>()
+  match unit_edit.change {
+    :translate(translation, signs_off) => {
+      state = new_state(layout.target.state, sentence.translation.is_empty(), signs_off)
+      target = target_element(prefix, layout, state, translation)
+      splices.push(Splice {
+        span,
+        text: if span.from == span.to { indent + target } else { target },
+      })
+    }
+    :comment(comment) => {
+      note = "<{prefix}note from=\"{author}\">{xml_reader.escape(comment)}</{prefix}note>"
+      splices.push(Splice { span: Span { from: span.to, to: span.to }, text: indent + note })
+    }
+  }
+
+  // Either change makes an earlier run's comment out of date.
+  for note in layout.own_notes {
+    from = note.from - indent_before(text, note.from).size
+    splices.push(Splice { span: Span { from, to: note.to }, text: "" })
+  }
+
+  splices
+}
+
+// `contents` has to be what was read from `text`, and each unit may have one edit at most.
+pub fn rewrite(text: Str, contents: Contents, edits: [Edit]) -> Text {
+  splices = edits.flat_map(unit_edit => splices_for(text, contents, unit_edit))
+  var rewritten = "", copied_to: Size = 0
+  for splice in splices.sorted_by(splice => (splice.span.from, splice.span.to)) {
+    rewritten.add(text[copied_to..splice.span.from])
+    rewritten.add(splice.text)
+    copied_to = splice.span.to
+  }
+
+  rewritten.add(text[copied_to..])
+  rewritten
+}

@@ -1,0 +1,52 @@
+import ./samples { file, parse, unit }
+
+fn edited(text: Str, change: Change) -> Text {
+  rewrite(text, xliff.read(text), [Edit { position: 0, change }])
+}
+
+fn stop(rest: Str) -> Text {
+  file("<trans-unit id='1'>\r\n  <source>Stop </source>{rest}\r\n</trans-unit><!-- end -->")
+}
+
+fn translate(signs_off: Bool = false) -> Change { :translate(parse("A & B"), signs_off) }
+
+test "a new translation keeps the target's attributes and margins" {
+  expect edited(stop("<target xml:lang='de' state='x-mt'>\tHalt\t</target>"), translate())
+    == stop("<target xml:lang='de' state=\"x-mt\">\tA &amp; B\t</target>")
+}
+
+test "a sentence that the reviewer corrected herself is signed off" {
+  expect edited(stop("<target>Halt</target>"), translate(signs_off: true))
+    == stop("<target state=\"signed-off\">A &amp; B</target>")
+}
+
+test "a missing or empty target is filled in, with the original's margins" {
+  before = each("", "\r\n  <target/>", "\r\n  <target state='new'> </target>")
+  expect edited(stop(before), translate())
+    == stop("\r\n  <target state=\"translated\">A &amp; B </target>")
+}
+
+test "a comment replaces this program's earlier one, and nobody else's" {
+  theirs = "<note from='ann'>Hi</note>"
+  commented = edited(stop("<target/>{theirs} <note from='spread'>Old</note>"), :comment("<New>"))
+  expect commented == stop("<target/>\r\n  <note from=\"spread\">&lt;New&gt;</note>{theirs}")
+  expect edited(commented, :comment("<New>")) == commented
+  expect edited(commented, translate())
+    == stop("<target state=\"translated\">A &amp; B </target>{theirs}")
+}
+
+test "only the edited units change" {
+  text = file(unit(1, "A", "") + unit(2, "B", "b") + unit(3, "C", ""))
+  edits = [Edit { position: 2, change: translate() }, Edit { position: 0, change: translate() }]
+  expect rewrite(text, xliff.read(text), edits)
+    == file(unit(1, "A", "A &amp; B") + unit(2, "B", "b") + unit(3, "C", "A &amp; B"))
+  expect rewrite(text, xliff.read(text), []) == text
+}
+
+test "new elements get the file's prefix" {
+  start = "<x:xliff version='1.2'><x:file><x:trans-unit id='1'><x:source>A</x:source>"
+  end = "</x:trans-unit></x:file></x:xliff>"
+  expect edited(start + end, :comment("Hi")) == "{start}<x:note from=\"spread\">Hi</x:note>{end}"
+  expect edited(start + end, translate())
+    == "{start}<x:target state=\"translated\">A &amp; B</x:target>{end}"
+}
