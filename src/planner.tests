@@ -2,15 +2,12 @@ import ./samples { parse, sentence }
 
 fn describe(decision: Decision) -> Text {
   match decision {
-    :write(_, translation) => content.display(translation)
+    :write(translation) => content.display(translation)
     :already_right => "(right)"
     :locked => "(locked)"
     :reviewed => "(reviewed)"
     :competing(_, _) => "(competing)"
-    :doubtful(offer) => match offer.proposal {
-      :unsure(doubt, _) | :impossible(doubt) => "({doubt.name})"
-      :sure(_) => panic("a sure offer is in doubt")
-    }
+    :doubtful(_, doubt, _) => "({doubt.name})"
   }
 }
 

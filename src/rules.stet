@@ -17,12 +17,12 @@ pub fn Proposal.translation(self) -> [Piece]? {
 pub data Offer { correction: Text, proposal: Proposal }
 
 pub type Decision =
-  | write(correction: Text, translation: List<Piece>)
+  | write(List<Piece>)
   | already_right
   | locked
   | reviewed
   | competing(Offer, Offer)
-  | doubtful(Offer)
+  | doubtful(correction: Text, Doubt, suggestion: List<Piece>?)
 
 pub fn decide(sentence: Sentence, offers: [Offer]) -> Decision {
   require not offers.is_empty()
@@ -39,9 +39,10 @@ pub fn decide(sentence: Sentence, offers: [Offer]) -> Decision {
   if sentence.is_reviewed { return :reviewed }
   if rival is some(other) { return :competing(first, other) }
 
-  for offer in offers {
-    if offer.proposal is :sure(translation) { return :write(offer.correction, translation) }
+  best = offers.first_where(offer => offer.proposal is :sure(_)) else first
+  match best.proposal {
+    :sure(translation) => :write(translation)
+    :unsure(doubt, suggestion) => :doubtful(best.correction, doubt, suggestion)
+    :impossible(doubt) => :doubtful(best.correction, doubt, none)
   }
-
-  :doubtful(first)
 }

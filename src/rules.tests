@@ -11,10 +11,10 @@ fn impossible() -> Offer { Offer { correction: "!", proposal: :impossible(:ambig
 fn stop() -> Sentence { sentence("Stop", "Halt") }
 
 test "corrections that agree are written if one of them is sure" {
-  expect decide(stop(), [sure("Stopp")]) == :write("Stopp", parse("Stopp"))
-  expect decide(stop(), [unsure("Stopp"), sure("Stopp")]) == :write("Stopp", parse("Stopp"))
-  expect decide(stop(), [unsure("Stopp")]) == :doubtful(unsure("Stopp"))
-  expect decide(stop(), [impossible()]) == :doubtful(impossible())
+  expect decide(stop(), [sure("Stopp")]) == :write(parse("Stopp"))
+  expect decide(stop(), [unsure("Stopp"), sure("Stopp")]) == :write(parse("Stopp"))
+  expect decide(stop(), [unsure("Stopp")]) == :doubtful("?", :tags, parse("Stopp"))
+  expect decide(stop(), [impossible()]) == :doubtful("!", :ambiguous, none)
 }
 
 test "corrections that don't agree compete" {
