@@ -1,7 +1,7 @@
 // Makes changes to the units of an XLIFF file, and copies every other byte.
 import ./inline
 import ./pieces { Piece }
-import ./xliff { Contents, Layout, author }
+import ./xliff { Layout, author }
 import ./xml_reader { Span }
 
 pub type Change = translate(List<Piece>, signs_off: Bool) | comment(Text)
@@ -25,29 +25,28 @@ fn new_state(state: Str?, was_empty: Bool, signs_off: Bool) -> Str? {
   if is_untranslated { "translated" } else { state }
 }
 
-fn target_element(prefix: Str, layout: Layout, state: Str?, translation: [Piece]) -> Text {
+fn target_element(layout: Layout, state: Str?, translation: [Piece]) -> Text {
   state_attribute: Text = if state is some(name) {
     " state=\"{xml_reader.escape(name).replace("\"", "&quot;")}\""
   } else {
     ""
   }
 
+  prefix = layout.prefix
   inside = layout.margins.0 + inline.write(translation) + layout.margins.1
   "<{prefix}target{layout.target.other_attributes}{state_attribute}>{inside}</{prefix}target>"
 }
 
-fn splices_for(text: Str, contents: Contents, unit_edit: Edit) -> List<Splice> {
-  layout = contents.layouts[unit_edit.position]
-  sentence = contents.sentences[unit_edit.position]
-  prefix = contents.prefix
+fn splices_for(text: Str, layout: Layout, change: Change) -> List<Splice> {
+  prefix = layout.prefix
   span = layout.target.span
   indent = indent_before(text, layout.source_start)
 
   var splices = List<Splice>()
-  match unit_edit.change {
+  match change {
     :translate(translation, signs_off) => {
-      state = new_state(layout.target.state, sentence.translation.is_empty(), signs_off)
-      target = target_element(prefix, layout, state, translation)
+      state = new_state(layout.target.state, layout.is_untranslated, signs_off)
+      target = target_element(layout, state, translation)
       splices.push(Splice {
         span,
         text: if span.from == span.to { indent + target } else { target },
@@ -68,9 +67,10 @@ fn splices_for(text: Str, contents: Contents, unit_edit: Edit) -> List<Splice> {
   splices
 }
 
-// `contents` has to be what was read from `text`, and each unit may have one edit at most.
-pub fn rewrite(text: Str, contents: Contents, edits: [Edit]) -> Text {
-  splices = edits.flat_map(unit_edit => splices_for(text, contents, unit_edit))
+// `layouts` has to be what was read from `text`, and each unit may have one edit at most.
+pub fn rewrite(text: Str, layouts: [Layout], edits: [Edit]) -> Text {
+  splices =
+    edits.flat_map(unit_edit => splices_for(text, layouts[unit_edit.position], unit_edit.change))
   var rewritten = "", copied_to: Size = 0
   for splice in splices.sorted_by(splice => (splice.span.from, splice.span.to)) {
     rewritten.add(text[copied_to..splice.span.from])

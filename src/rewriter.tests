@@ -1,7 +1,7 @@
 import ./samples { file, parse, unit }
 
 fn edited(text: Str, change: Change) -> Text {
-  rewrite(text, xliff.read(text), [Edit { position: 0, change }])
+  rewrite(text, xliff.read(text).layouts, [Edit { position: 0, change }])
 }
 
 fn stop(rest: Str) -> Text {
@@ -38,9 +38,9 @@ test "a comment replaces this program's earlier one, and nobody else's" {
 test "only the edited units change" {
   text = file(unit(1, "A", "") + unit(2, "B", "b") + unit(3, "C", ""))
   edits = [Edit { position: 2, change: translate() }, Edit { position: 0, change: translate() }]
-  expect rewrite(text, xliff.read(text), edits)
+  expect rewrite(text, xliff.read(text).layouts, edits)
     == file(unit(1, "A", "A &amp; B") + unit(2, "B", "b") + unit(3, "C", "A &amp; B"))
-  expect rewrite(text, xliff.read(text), []) == text
+  expect rewrite(text, xliff.read(text).layouts, []) == text
 }
 
 test "new elements get the file's prefix" {

@@ -14,8 +14,10 @@ pub data Target { span: Span, inside: Span, state: Text? = none, other_attribute
 // `margins` is the white space around the translation, which isn't part of the sentence.
 // `own_notes` are the comments that earlier runs left.
 pub data Layout {
+  prefix: Text,
   source_start: Size,
   target: Target,
+  is_untranslated: Bool = true,
   margins: (Text, Text),
   own_notes: List<Span> = [],
 }
@@ -129,6 +131,7 @@ fn Contents.read_unit(
 
   nowhere = Span { from: source_end.to, to: source_end.to }
   var layout = Layout {
+    prefix: @prefix,
     source_start: source.span.from,
     target: Target { span: nowhere, inside: nowhere },
     margins: margins_of(original),
@@ -146,7 +149,10 @@ fn Contents.read_unit(
         if is_locked(child) { sentence.is_locked = true }
         if document.marks_as_reviewed(child) { sentence.is_reviewed = true }
         layout.target = target_of(child, end)
-        if not sentence.translation.is_empty() { layout.margins = margins_of(translation) }
+        if not sentence.translation.is_empty() {
+          layout.is_untranslated = false
+          layout.margins = margins_of(translation)
+        }
       }
       "note" if child.attribute("from") == author => {
         (_, end) = inline.read(edit reader, text)
