@@ -1,0 +1,98 @@
+// These tests run the real main on a simulated machine.
+import server/scenarios { CommandResult, read_file, run_command, write_file }
+import ./content
+import ./samples { file, unit }
+import ./xliff
+
+fn screws(id: Int, count: Int, state: Str = "translated") -> Text {
+  unit(id, "Tighten all {count} screws firmly.", "Alle {count} Schrauben drehen.", state)
+}
+
+fn fix(id: Int, count: Int) -> Text {
+  unit(id, "Tighten all {count} screws firmly.", "Alle {count} Schrauben anziehen.", "signed-off")
+}
+
+fn manual() -> Text {
+  file(screws(1, 4) + screws(2, 5, "final") + unit(3, "Oil the two hinges.", "Öl."))
+}
+
+fn guide() -> Text { file(screws(1, 6), "guide") }
+
+fn with_job(scene: fn()) {
+  fixes = file(fix(1, 4))
+  scenarios.run(
+    main,
+    autostart: false,
+    files: [("fixes", fixes), ("a", manual()), ("b", guide())],
+    scene,
+  )
+}
+
+fn translations(name: Str) -> List<Text> {
+  xliff.read(read_file(name) else panic("a file is gone")).sentences
+    .map(found => content.display(found.translation))
+}
+
+const full_report = """
+  a: 1: corrected: Alle 4 Schrauben anziehen.
+  a: 2: reviewed separately
+  b: 1: corrected: Alle 6 Schrauben anziehen.
+  2 corrected, 1 reviewed separately
+
+  """
+
+test "spreads a correction over two files" with scenarios {
+  with_job(() => {
+    expect run_command("fixes a b") == CommandResult { stdout: full_report }
+    expect translations("a") == ["Alle 4 Schrauben anziehen.", "Alle 5 Schrauben drehen.", "Öl."]
+    expect translations("b") == ["Alle 6 Schrauben anziehen."]
+    expect run_command("fixes a b").stdout
+      == "a: 2: reviewed separately\n2 already right, 1 reviewed separately\n"
+  })
+}
+
+test "a dry run changes nothing" with scenarios {
+  with_job(() => {
+    expect run_command("--dry-run fixes a b") == CommandResult {
+      stdout: full_report,
+      stderr: "spread: this was a dry run, so no file was changed\n",
+    }
+
+    expect read_file("a") == manual() and read_file("b") == guide()
+  })
+}
+
+test "the corrections can be in a file of the job" with scenarios {
+  with_job(() => {
+    write_file("a", file(fix(1, 4) + screws(2, 5)))
+    expect run_command("a a b").stdout.ends_with("2 corrected, 1 already right\n")
+    expect translations("a") == ["Alle 4 Schrauben anziehen.", "Alle 5 Schrauben anziehen."]
+  })
+}
+
+fn expect_refusal(arguments: Str, message: Str) {
+  expect run_command(arguments) == CommandResult { exit_code: 2, stderr: "spread: {message}\n" }
+  expect read_file("a") == manual() and read_file("b") == guide()
+}
+
+test "bad input changes no file" with scenarios {
+  with_job(() => {
+    write_file("cut", "<xliff version='1.2'>\n<file>")
+    write_file("latin", [0xe9])
+    write_file("stray", file(fix(1, 4) + fix(7, 4)))
+    expect_refusal("fixes a b gone", "gone: no such file or folder")
+    expect_refusal("gone a b", "gone: no such file or folder")
+    expect_refusal("fixes a b ./a", "./a is named twice")
+    expect_refusal("fixes a b cut", "cut:2:7: the file ends before </file>")
+    expect_refusal("fixes a b latin", "latin: it isn't UTF-8 text")
+    expect_refusal(
+      "b a b",
+      "b has no sentence that's marked as reviewed, as by state=\"signed-off\"",
+    )
+    expect_refusal(
+      "stray a b",
+      "correction manual#7: {corrections.Problem.not_found.reason}\nspread: no file was changed",
+    )
+    expect run_command("fixes").exit_code == 2
+  })
+}
