@@ -1,7 +1,17 @@
-import ./samples { file, unit }
+import ./samples { file, parse, unit }
 
 fn screws(id: Int, count: Int) -> Text {
   unit(id, "Tighten all {count} screws firmly.", "Alle {count} Schrauben drehen.")
+}
+
+// A corrected unit, with the translation that `screws` gave it kept beside the new one.
+fn corrected(id: Int, count: Int, state: Str) -> Text {
+  translation = "{count} anziehen."
+  previous = "<alt-trans alttranstype=\"previous-version\" origin=\"spread\""
+    + " extradata=\"{xliff.fingerprint(parse(translation))}\">"
+    + "<target>Alle {count} Schrauben drehen.</target></alt-trans>"
+  unit(id, "Tighten all {count} screws firmly.", translation, state)
+    .replace("</target>", "</target>{previous}")
 }
 
 test "each file gets its own edits, and only reviewed sentences are corrections" {
@@ -19,9 +29,9 @@ test "each file gets its own edits, and only reviewed sentences are corrections"
   expect results.report
     == "a: 1: corrected: 4 anziehen.\nc: 2: corrected: 6 anziehen.\n2 corrected\n"
   expect results.new_texts == [
-    file(unit(1, "Tighten all 4 screws firmly.", "4 anziehen.", "signed-off")),
+    file(corrected(1, 4, "signed-off")),
     none,
-    file(unit(1, "Stop", "Halt") + unit(2, "Tighten all 6 screws firmly.", "6 anziehen."), "guide"),
+    file(unit(1, "Stop", "Halt") + corrected(2, 6, "translated"), "guide"),
   ]
 }
 

@@ -37,6 +37,15 @@ fn target_element(layout: Layout, state: Str?, translation: [Piece]) -> Text {
   "<{prefix}target{layout.target.other_attributes}{state_attribute}>{inside}</{prefix}target>"
 }
 
+// XLIFF's own way to keep what a translation replaced.
+fn previous_version(text: Str, layout: Layout, translation: [Piece]) -> Text {
+  prefix = layout.prefix
+  previous = text[layout.target.inside.from..layout.target.inside.to]
+  "<{prefix}alt-trans alttranstype=\"previous-version\" origin=\"{author}\""
+    + " extradata=\"{xliff.fingerprint(translation)}\">"
+    + "<{prefix}target>{previous}</{prefix}target></{prefix}alt-trans>"
+}
+
 fn splices_for(text: Str, layout: Layout, change: Change) -> List<Splice> {
   prefix = layout.prefix
   span = layout.target.span
@@ -46,11 +55,13 @@ fn splices_for(text: Str, layout: Layout, change: Change) -> List<Splice> {
   match change {
     :translate(translation, signs_off) => {
       state = new_state(layout.target.state, layout.is_untranslated, signs_off)
-      target = target_element(layout, state, translation)
-      splices.push(Splice {
-        span,
-        text: if span.from == span.to { indent + target } else { target },
-      })
+      var markup = target_element(layout, state, translation)
+      if span.from == span.to { markup.insert(0, indent) }
+      if not layout.is_untranslated {
+        markup.add(indent + previous_version(text, layout, translation))
+      }
+
+      splices.push(Splice { span, text: markup })
     }
     :comment(comment) => {
       note = "<{prefix}note from=\"{author}\">{xml_reader.escape(comment)}</{prefix}note>"

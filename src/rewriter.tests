@@ -10,14 +10,19 @@ fn stop(rest: Str) -> Text {
 
 fn translate(signs_off: Bool = false) -> Change { :translate(parse("A & B"), signs_off) }
 
+fn previous(markup: Str) -> Text {
+  "\r\n  <alt-trans alttranstype=\"previous-version\" origin=\"spread\""
+    + " extradata=\"{xliff.fingerprint(parse("A & B"))}\"><target>{markup}</target></alt-trans>"
+}
+
 test "a new translation keeps the target's attributes and margins" {
   expect edited(stop("<target xml:lang='de' state='x-mt'>\tHalt\t</target>"), translate())
-    == stop("<target xml:lang='de' state=\"x-mt\">\tA &amp; B\t</target>")
+    == stop("<target xml:lang='de' state=\"x-mt\">\tA &amp; B\t</target>" + previous("\tHalt\t"))
 }
 
 test "a sentence that the reviewer corrected herself is signed off" {
   expect edited(stop("<target>Halt</target>"), translate(signs_off: true))
-    == stop("<target state=\"signed-off\">A &amp; B</target>")
+    == stop("<target state=\"signed-off\">A &amp; B</target>" + previous("Halt"))
 }
 
 test "a missing or empty target is filled in, with the original's margins" {
@@ -33,6 +38,15 @@ test "a comment replaces this program's earlier one, and nobody else's" {
   expect edited(commented, :comment("<New>")) == commented
   expect edited(commented, translate())
     == stop("<target state=\"translated\">A &amp; B </target>{theirs}")
+}
+
+test "the replaced translation reads back, until someone edits the new one" {
+  once = edited(stop("<target>Halt</target>"), translate())
+  twice = edited(once, :translate(parse("Ende"), false))
+  expect xliff.read(once).sentences[0].replaced == parse("Halt")
+  expect xliff.read(twice).sentences[0].replaced == parse("A & B")
+    and twice.contains(previous("Halt"))
+  expect xliff.read(twice.replace("Ende", "Schluss")).sentences[0].replaced == []
 }
 
 test "only the edited units change" {

@@ -1,12 +1,18 @@
 // Reads the sentences of an XLIFF 1.2 file, and notes where each one is for the rewriter.
+import fnv
 import ./content
 import ./inline { local_name }
 import ./pieces { Piece }
 import ./sentences { Sentence }
 import ./xml_reader { Element, Reader, Span }
 
-// What this program signs its comments with.
+// What this program signs its comments and previous versions with.
 pub const author = "spread"
+
+// A previous version is kept with the fingerprint of the translation that replaced it.
+pub fn fingerprint(translation: [Piece]) -> Text {
+  fnv.hash_64(content.identity(translation)).hex(16)
+}
 
 // A unit's <target>. If it has none, both spans are empty and follow the <source>.
 pub data Target { span: Span, inside: Span, state: Text? = none, other_attributes: Text = "" }
@@ -106,6 +112,22 @@ fn next_child(edit reader: Reader) -> Element? {
   }
 }
 
+fn is_version_before(alternative: Element, sentence: Sentence) -> Bool {
+  alternative.attribute("origin") == author
+    and alternative.attribute("extradata") == fingerprint(sentence.translation)
+}
+
+// Reads the rest of an <alt-trans>, and returns its translation.
+fn read_alternative(edit reader: Reader, text: Str) -> List<Piece> {
+  var translation = List<Piece>()
+  while next_child(edit reader) is some(child) {
+    (parts, _) = inline.read(edit reader, text)
+    if local_name(child.name) == "target" { translation = content.assemble(parts) }
+  }
+
+  translation
+}
+
 fn Contents.read_unit(
   edit self,
   edit reader: Reader,
@@ -158,6 +180,9 @@ fn Contents.read_unit(
         (_, end) = inline.read(edit reader, text)
         layout.own_notes.push(Span { from: child.span.from, to: end.to })
       }
+      // The newest comes first.
+      "alt-trans" if sentence.replaced.is_empty() and is_version_before(child, sentence) =>
+        sentence.replaced = read_alternative(edit reader, text)
       // Each editor has its own way to mark one segment as reviewed, so those could be overwritten.
       "seg-source" => fail reader.error(child.span.from, "units with <seg-source> aren't supported")
       else => if skip_looking_for_lock(edit reader, child) { sentence.is_locked = true }
