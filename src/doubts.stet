@@ -6,4 +6,5 @@ pub table Doubt  | reason: Str {
   tags           | "this sentence's tags don't line up with the correction's"
   run_together   | "this sentence's numbers or codes would run into what's beside them"
   neighbors      | "this sentence is very short, and its neighbors aren't the same"
+  wording        | "this sentence was translated differently, perhaps for its context"
 }

@@ -1,25 +1,54 @@
 // A correction that's ready to be carried to the repeats of its sentence.
 import ./content
+import ./doubts { Doubt }
 import ./pieces { Piece }
 import ./rules { Offer, Proposal }
 import ./sentences { Sentence }
 import ./templates { Template }
+import ./wordings
 
-pub type Fix { name: Text, original: List<Piece>, corrected: List<Piece>, template: Template? }
+pub type Fix {
+  name: Text,
+  original: List<Piece>,
+  corrected: List<Piece>,
+  template: Template?,
+  replaceable: Set<Text>,  // The wording that she corrected, and her own.
+  pub readonly lacks_earlier_wording: Bool,
+}
 
 pub fn Fix.new(sentence: Sentence, corrected: [Piece]) -> Fix {
+  var replaceable = Set<Text>()
+  replaceable.add(wordings.of(corrected, sentence.original))
+  earlier = wordings.before(sentence, corrected)
+  if earlier is some(wording) { replaceable.add(wording) }
+
+  was_corrected_by_hand = sentence.replaced is none
+    and content.identity(sentence.translation) == content.identity(corrected)
   Fix {
     name: sentence.name(),
     original: sentence.original,
     corrected,
     template: Template.of(sentence.original, corrected),
+    replaceable,
+    lacks_earlier_wording: earlier is none or was_corrected_by_hand,
   }
 }
 
 // Adds a fix to those that reach the same sentences. A reviewer may make one correction in many
 // repeats, and each sentence would otherwise be adapted as many times.
 pub fn add(edit fixes: List<Fix>, take fix: Fix) {
-  if not fixes.any(other => other.template == fix.template) { fixes.push(fix) }
+  if edit fixes.first_where(other => other.template == fix.template) is some(same) {
+    same.replaceable.add_all(fix.replaceable)
+    if fix.lacks_earlier_wording { same.lacks_earlier_wording = true }
+  } else {
+    fixes.push(fix)
+  }
+}
+
+// Where nothing shows what she corrected, it's taken to be the commonest wording of the repeats.
+pub fn Fix.infer_earlier_wording(edit self, repeats: [read Sentence]) {
+  earlier = repeats.filter_map(repeat => wordings.before(repeat, try @adapt(repeat).translation()))
+  if wordings.commonest(earlier) is some(wording) { @replaceable.add(wording) }
 }
 
 fn Fix.adapt(self, repeat: Sentence) -> Proposal {
@@ -38,8 +67,19 @@ fn Fix.adapt(self, repeat: Sentence) -> Proposal {
   })
 }
 
+fn Fix.doubt(self, repeat: Sentence) -> Doubt? {
+  is_replaceable = repeat.translation.is_empty()
+    or @replaceable.has(wordings.of(repeat.translation, repeat.original))
+  if is_replaceable { none } else { :wording }
+}
+
 pub fn Fix.offer(self, repeat: Sentence) -> Offer {
-  Offer { correction: @name, proposal: @adapt(repeat) }
+  proposal = @adapt(repeat)
+  if proposal is :sure(translation) and @doubt(repeat) is some(doubt) {
+    return Offer { correction: @name, proposal: :unsure(doubt, translation) }
+  }
+
+  Offer { correction: @name, proposal }
 }
 
 // For a very short repeat that has other neighbors.

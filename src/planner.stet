@@ -46,10 +46,30 @@ fn Index.new(job: [Sentence], corrections: [Correction]) -> Index {
     fixes.add(edit by_scope.get_or_insert(scope, []), fix)
   }
 
-  Index {
+  var index = Index {
     by_place: corrections.group_by(correction => correction.place),
     by_scope,
     first_by_family,
+  }
+
+  index.infer_earlier_wordings(job)
+  index
+}
+
+fn Index.infer_earlier_wordings(edit self, job: [Sentence]) {
+  var repeats = Map<Scope, List<read Sentence>>()
+  for place, sentence in job {
+    if sentence.is_reviewed or @by_place.has(place) { continue }
+    if @first_by_family.has(family_of(sentence)) {
+      repeats.get_or_insert(scope_of(job, place), []).push(sentence)
+    }
+  }
+
+  for scope, sentences in repeats {
+    edit reaching = @by_scope.get(scope) else continue
+    for edit fix in reaching {
+      if fix.lacks_earlier_wording { fix.infer_earlier_wording(sentences) }
+    }
   }
 }
 

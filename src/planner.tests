@@ -77,4 +77,29 @@ test "neighbors don't reach into another document" {
   expect outcomes(job, [(0, "Öffnen")]) == ["Öffnen", "-", "Öffnen", "-", "(neighbors)", "-"]
 }
 
+fn remove_it(translations: Str) -> List<Sentence> {
+  translations.split('|').map(translation => sentence("Take it out again.", translation))
+}
+
+test "a repeat that was translated differently is doubtful, even if most were" {
+  expect outcomes(remove_it("ihn|ihn|sie|sie|sie|"), [(0, "neu")])
+    == ["neu", "neu", "(wording)", "(wording)", "(wording)", "neu"]
+}
+
+test "each of two corrections that agree replaces its own earlier wording" {
+  expect outcomes(remove_it("ihn|sie|ihn|sie|es"), [(0, "neu"), (1, "neu")])
+    == ["neu", "neu", "neu", "neu", "(wording)"]
+}
+
+test "if she corrected the job by hand, the commonest wording is replaced" {
+  expect outcomes(remove_it("neu|ihn|sie|ihn"), [(0, "neu")])
+    == ["(right)", "neu", "(wording)", "neu"]
+  expect outcomes(remove_it("neu|ihn|sie"), [(0, "neu")]) == ["(right)", "(wording)", "(wording)"]
+}
+
+test "approving the usual translation doesn't overwrite the one exception" {
+  expect outcomes(remove_it("ihn|ihn|ihn|sie"), [(0, "ihn")])
+    == ["(right)", "(right)", "(right)", "(wording)"]
+}
+
 test "no corrections change nothing" { expect plan([screws("4")], []) == [] and plan([], []) == [] }

@@ -37,7 +37,8 @@ fn target_element(layout: Layout, state: Str?, translation: [Piece]) -> Text {
   "<{prefix}target{layout.target.other_attributes}{state_attribute}>{inside}</{prefix}target>"
 }
 
-// XLIFF's own way to keep what a translation replaced.
+// XLIFF's own way to keep what a translation replaced. Even an empty one is kept, so that a later
+// run doesn't take the new translation for the translator's.
 fn previous_version(text: Str, layout: Layout, translation: [Piece]) -> Text {
   prefix = layout.prefix
   previous = text[layout.target.inside.from..layout.target.inside.to]
@@ -57,9 +58,7 @@ fn splices_for(text: Str, layout: Layout, change: Change) -> List<Splice> {
       state = new_state(layout.target.state, layout.is_untranslated, signs_off)
       var markup = target_element(layout, state, translation)
       if span.from == span.to { markup.insert(0, indent) }
-      if not layout.is_untranslated {
-        markup.add(indent + previous_version(text, layout, translation))
-      }
+      markup.add(indent + previous_version(text, layout, translation))
 
       splices.push(Splice { span, text: markup })
     }

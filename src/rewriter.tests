@@ -27,8 +27,10 @@ test "a sentence that the reviewer corrected herself is signed off" {
 
 test "a missing or empty target is filled in, with the original's margins" {
   before = each("", "\r\n  <target/>", "\r\n  <target state='new'> </target>")
-  expect edited(stop(before), translate())
-    == stop("\r\n  <target state=\"translated\">A &amp; B </target>")
+  expect edited(stop(before), translate()) == stop(
+    "\r\n  <target state=\"translated\">A &amp; B </target>"
+      + previous(if before.ends_with("</target>") { " " } else { "" })
+  )
 }
 
 test "a comment replaces this program's earlier one, and nobody else's" {
@@ -37,7 +39,7 @@ test "a comment replaces this program's earlier one, and nobody else's" {
   expect commented == stop("<target/>\r\n  <note from=\"spread\">&lt;New&gt;</note>{theirs}")
   expect edited(commented, :comment("<New>")) == commented
   expect edited(commented, translate())
-    == stop("<target state=\"translated\">A &amp; B </target>{theirs}")
+    == stop("<target state=\"translated\">A &amp; B </target>{previous("")}{theirs}")
 }
 
 test "the replaced translation reads back, until someone edits the new one" {
@@ -46,13 +48,13 @@ test "the replaced translation reads back, until someone edits the new one" {
   expect xliff.read(once).sentences[0].replaced == parse("Halt")
   expect xliff.read(twice).sentences[0].replaced == parse("A & B")
     and twice.contains(previous("Halt"))
-  expect xliff.read(twice.replace("Ende", "Schluss")).sentences[0].replaced == []
+  expect xliff.read(twice.replace("Ende", "Schluss")).sentences[0].replaced is none
 }
 
 test "only the edited units change" {
   text = file(unit(1, "A", "") + unit(2, "B", "b") + unit(3, "C", ""))
   edits = [Edit { position: 2, change: translate() }, Edit { position: 0, change: translate() }]
-  expect rewrite(text, xliff.read(text).layouts, edits)
+  expect rewrite(text, xliff.read(text).layouts, edits).replace(previous("").trim(), "")
     == file(unit(1, "A", "A &amp; B") + unit(2, "B", "b") + unit(3, "C", "A &amp; B"))
   expect rewrite(text, xliff.read(text).layouts, []) == text
 }
@@ -61,6 +63,7 @@ test "new elements get the file's prefix" {
   start = "<x:xliff version='1.2'><x:file><x:trans-unit id='1'><x:source>A</x:source>"
   end = "</x:trans-unit></x:file></x:xliff>"
   expect edited(start + end, :comment("Hi")) == "{start}<x:note from=\"spread\">Hi</x:note>{end}"
+  version = previous("").trim().replace("<", "<x:").replace("<x:/", "</x:")
   expect edited(start + end, translate())
-    == "{start}<x:target state=\"translated\">A &amp; B</x:target>{end}"
+    == "{start}<x:target state=\"translated\">A &amp; B</x:target>{version}{end}"
 }

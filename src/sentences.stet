@@ -7,7 +7,7 @@ pub data Sentence {
   languages: Text,
   original: List<Piece>,
   translation: List<Piece>,
-  replaced: List<Piece> = [],  // What an earlier run replaced, if nobody has edited this since.
+  replaced: List<Piece>? = none,  // What an earlier run replaced, if nobody has edited this since.
   starts_document: Bool = false,
   is_locked: Bool = false,
   is_reviewed: Bool = false,

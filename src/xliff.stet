@@ -181,7 +181,7 @@ fn Contents.read_unit(
         layout.own_notes.push(Span { from: child.span.from, to: end.to })
       }
       // The newest comes first.
-      "alt-trans" if sentence.replaced.is_empty() and is_version_before(child, sentence) =>
+      "alt-trans" if sentence.replaced is none and is_version_before(child, sentence) =>
         sentence.replaced = read_alternative(edit reader, text)
       // Each editor has its own way to mark one segment as reviewed, so those could be overwritten.
       "seg-source" => fail reader.error(child.span.from, "units with <seg-source> aren't supported")
