@@ -1,7 +1,7 @@
 // Ties each of the reviewer's corrections to the sentence of the job that she made it on.
 import ./content
 import ./pieces { Piece }
-import ./sentences { Sentence }
+import ./sentences { Languages, Sentence }
 
 // `place` is the corrected sentence's position in the job.
 pub data Correction { place: Size, translation: List<Piece> }
@@ -18,7 +18,7 @@ pub data Rejection { correction: Text, problem: Problem }
 // One bad correction stops them all, since it might have competed with the others.
 pub data Rejected { rejections: List<Rejection> }
 
-fn address(sentence: Sentence) -> (Text, Text, Text) {
+fn address(sentence: Sentence) -> (Text, Text, Languages) {
   (sentence.document, sentence.id, sentence.languages)
 }
 

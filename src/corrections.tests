@@ -15,7 +15,7 @@ test "a correction belongs to the sentence with its document, id, languages and 
   others = [
     Sentence { ..stop, document: "guide" },
     Sentence { ..stop, id: "2" },
-    Sentence { ..stop, languages: "en>nl" },
+    Sentence { ..stop, languages: Languages { source: "en", target: "nl" } },
     sentence("<b>Stop</b>", "Halt"),
   ]
   expect locate([fix()], others + [stop]) == [Correction { place: 4, translation: parse("Stopp") }]

@@ -7,4 +7,5 @@ pub table Doubt  | reason: Str {
   run_together   | "this sentence's numbers or codes would run into what's beside them"
   neighbors      | "this sentence is very short, and its neighbors aren't the same"
   wording        | "this sentence was translated differently, perhaps for its context"
+  plural         | "this sentence's number may need another form of the word after it"
 }

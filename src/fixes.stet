@@ -2,6 +2,7 @@
 import ./content
 import ./doubts { Doubt }
 import ./pieces { Piece }
+import ./plurals { Form }
 import ./rules { Offer, Proposal }
 import ./sentences { Sentence }
 import ./templates { Template }
@@ -12,6 +13,7 @@ pub type Fix {
   original: List<Piece>,
   corrected: List<Piece>,
   template: Template?,
+  forms: List<Form>,
   replaceable: Set<Text>,  // The wording that she corrected, and her own.
   pub readonly lacks_earlier_wording: Bool,
 }
@@ -29,6 +31,7 @@ pub fn Fix.new(sentence: Sentence, corrected: [Piece]) -> Fix {
     original: sentence.original,
     corrected,
     template: Template.of(sentence.original, corrected),
+    forms: plurals.forms(corrected, sentence.languages.target),
     replaceable,
     lacks_earlier_wording: earlier is none or was_corrected_by_hand,
   }
@@ -37,7 +40,8 @@ pub fn Fix.new(sentence: Sentence, corrected: [Piece]) -> Fix {
 // Adds a fix to those that reach the same sentences. A reviewer may make one correction in many
 // repeats, and each sentence would otherwise be adapted as many times.
 pub fn add(edit fixes: List<Fix>, take fix: Fix) {
-  if edit fixes.first_where(other => other.template == fix.template) is some(same) {
+  if edit fixes.first_where(other => other.template == fix.template and other.forms == fix.forms)
+      is some(same) {
     same.replaceable.add_all(fix.replaceable)
     if fix.lacks_earlier_wording { same.lacks_earlier_wording = true }
   } else {
@@ -67,15 +71,20 @@ fn Fix.adapt(self, repeat: Sentence) -> Proposal {
   })
 }
 
-fn Fix.doubt(self, repeat: Sentence) -> Doubt? {
+fn Fix.doubt(self, repeat: Sentence, adapted: [Piece]) -> Doubt? {
   is_replaceable = repeat.translation.is_empty()
     or @replaceable.has(wordings.of(repeat.translation, repeat.original))
-  if is_replaceable { none } else { :wording }
+  if not is_replaceable { return :wording }
+  if plurals.may_disagree(@forms, adapted, repeat.translation, repeat.languages.target) {
+    return :plural
+  }
+
+  none
 }
 
 pub fn Fix.offer(self, repeat: Sentence) -> Offer {
   proposal = @adapt(repeat)
-  if proposal is :sure(translation) and @doubt(repeat) is some(doubt) {
+  if proposal is :sure(translation) and @doubt(repeat, translation) is some(doubt) {
     return Offer { correction: @name, proposal: :unsure(doubt, translation) }
   }
 

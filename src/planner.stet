@@ -3,10 +3,10 @@ import ./content
 import ./corrections { Correction }
 import ./fixes { Fix }
 import ./rules { Decision, Offer }
-import ./sentences { Sentence }
+import ./sentences { Languages, Sentence }
 
 // The sentences of one family are repeats of each other.
-data Family { languages: Text, shape: Text }
+data Family { languages: Languages, shape: Text }
 
 // A correction reaches the sentences that have the same scope as its own. For a very short
 // sentence, that includes the shapes of its neighbors, which are none at the ends of a document.

@@ -33,7 +33,7 @@ test "a correction reaches each repeat in the same languages" {
     sentence("Loosen all 4 screws firmly.", "Alle 4 Schrauben drehen."),
     screws("<b>6</b>"),
     screws("12"),
-    Sentence { ..screws("5"), languages: "en>nl" },
+    Sentence { ..screws("5"), languages: Languages { source: "en", target: "nl" } },
     Sentence { ..screws("7"), is_locked: true },
     Sentence { ..screws("8"), is_reviewed: true },
   ]
@@ -100,6 +100,13 @@ test "if she corrected the job by hand, the commonest wording is replaced" {
 test "approving the usual translation doesn't overwrite the one exception" {
   expect outcomes(remove_it("ihn|ihn|ihn|sie"), [(0, "ihn")])
     == ["(right)", "(right)", "(right)", "(wording)"]
+}
+
+test "a singular isn't carried to a plural" {
+  job = ["1", "5", "1"].map(
+    count => sentence("Delete {count} file(s) right now.", "{count} Dateien")
+  )
+  expect outcomes(job, [(0, "1 Datei")]) == ["1 Datei", "(plural)", "1 Datei"]
 }
 
 test "no corrections change nothing" { expect plan([screws("4")], []) == [] and plan([], []) == [] }

@@ -1,7 +1,7 @@
 // Helpers that let a test write its sentences as text.
 import ./content
 import ./pieces { Kind, Piece }
-import ./sentences { Sentence }
+import ./sentences { Languages, Sentence }
 
 // Reads a text whose tags are written as <b>, </b> and <br/>.
 pub fn parse(text: Str) -> List<Piece> {
@@ -32,7 +32,7 @@ pub fn sentence(original: Str, translation: Str) -> Sentence {
   Sentence {
     document: "manual",
     id: "1",
-    languages: "en>de",
+    languages: Languages { source: "en", target: "de" },
     original: parse(original),
     translation: parse(translation),
   }

@@ -1,10 +1,13 @@
 import ./pieces { Piece }
 
+// Language tags in lower case, such as en and de-ch. One that a file doesn't give is empty.
+pub data Languages { source: Text, target: Text }
+
 // An original and its translation. A job is a list of these, in the order of its files.
 pub data Sentence {
   document: Text,
   id: Text,
-  languages: Text,
+  languages: Languages,
   original: List<Piece>,
   translation: List<Piece>,
   replaced: List<Piece>? = none,  // What an earlier run replaced, if nobody has edited this since.

@@ -3,7 +3,7 @@ import fnv
 import ./content
 import ./inline { local_name }
 import ./pieces { Piece }
-import ./sentences { Sentence }
+import ./sentences { Languages, Sentence }
 import ./xml_reader { Element, Reader, Span }
 
 // What this program signs its comments and previous versions with.
@@ -55,7 +55,7 @@ fn language(file: Element, attribute: Str) -> Text {
 // What a <file> element says about all of its units.
 type Document {
   name: Text,
-  languages: Text,
+  languages: Languages,
   review_phases: Set<Text> = Set(),
   has_units: Bool = false,
 }
@@ -196,7 +196,10 @@ fn Contents.read_unit(
 fn Contents.read_document(edit self, edit reader: Reader, text: Str, file: Element) {
   var document = Document {
     name: file.attribute("original") else "",
-    languages: "{language(file, "source-language")}>{language(file, "target-language")}",
+    languages: Languages {
+      source: language(file, "source-language"),
+      target: language(file, "target-language"),
+    },
   }
 
   // For each open element, such as a <group>, whether it or one around it is locked.

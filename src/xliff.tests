@@ -27,9 +27,9 @@ test "reads several documents, with or without a prefix" {
       </x:file>
     </x:xliff>
     """
-  expect read(text).sentences
-      .map(found => "{found.name()} {found.languages} {found.starts_document}")
-    == ["a#1 en>de-ch true", "a#2 en>de-ch false", "b#1 en> true"]
+  expect read(text).sentences.map(
+    found => "{found.name()} {found.languages.source}>{found.languages.target} {found.starts_document}"
+  ) == ["a#1 en>de-ch true", "a#2 en>de-ch false", "b#1 en> true"]
 }
 
 test "sees each kind of lock" {
