@@ -57,3 +57,49 @@ test "tags among the words are never placed by guesswork" {
   expect adapt("Hello <x/>!", "Hallo <x/>!", "Hello !") fails :tags
   expect adapt("<b>A</b> <b>B</b>", "<b>b</b> <b>a</b>", "<b>A</b> <i>B</i>") fails :ambiguous
 }
+
+// Around one of a sentence's three parts, or around all of them.
+type Markup = bold | italic | both | break_before | break_after
+data Formatting { first: Markup?, second: Markup?, third: Markup?, whole: Markup? }
+
+fn mark(text: Str, markup: Markup?, id: Int) -> Text {
+  match markup else return text {
+    :bold => "<b{id}>{text}</b{id}>"
+    :italic => "<i>{text}</i>"
+    :both => "<b{id}><i>{text}</i></b{id}>"
+    :break_before => "<x{id}/>{text}"
+    :break_after => "{text}<x{id}/>"
+  }
+}
+
+fn Formatting.original(self, value: Str) -> Text {
+  mark("{mark("a", @first, 1)} {mark(value, @second, 2)} {mark("c", @third, 3)}", @whole, 4)
+}
+
+fn Formatting.translation(self, value: Str) -> Text {
+  mark("{mark("z", @third, 3)} {mark("y", @first, 1)} {mark(value, @second, 2)}", @whole, 4)
+}
+
+fn tags_nest(content: [Piece]) -> Bool {
+  var open = List<Text>()
+  for piece in content {
+    if piece.kind == :opening { open.push(piece.text.replace("<", "</")) }
+    if piece.kind == :closing and open.pop() != piece.text { return false }
+  }
+
+  open.is_empty()
+}
+
+test "however two repeats are formatted, the tags are all there and they nest" (
+  hers: Formatting,
+  other: Formatting,
+) {
+  original = hers.original("5")
+  corrected = hers.translation("5")
+  expect adapt(original, corrected, hers.original("X7")) == hers.translation("X7")
+
+  adapted =
+    parse(adapt(original, corrected, other.original("X7")) catch :tags | :ambiguous { return })
+  expect tags_nest(adapted) and content.shape(adapted) == content.shape(parse(corrected))
+  expect content.values(adapted).sorted() == content.values(parse(other.original("X7"))).sorted()
+}

@@ -1,0 +1,167 @@
+// Runs generated jobs from XLIFF to XLIFF, and compares them with a plain reading of the rules.
+import ./corrections
+import ./inline
+import ./job { File }
+import ./samples
+import ./xliff
+
+table Phrase | english: Str               | is_short: Bool {
+  long       | "Now tighten every screw:" | false
+  short      | "Open"                     | true
+}
+
+table Value | text: Str {
+  four      | "4"
+  one       | "1"
+  code      | "AB-7"
+}
+
+table Tags | before: Str                | after: Str {
+  plain    | ""                         | ""
+  bold     | `<g id="1">`               | "</g>"
+  native   | `<bpt id="2">&lt;i></bpt>` | `<ept id="2">&lt;/i></ept>`
+}
+
+type Wording = alt | anders | neu | besser
+type Status = open | locked | reviewed
+
+data Row {
+  phrase: Phrase,
+  value: Value,
+  tags: Tags,
+  wording: Wording?,
+  status: Status,
+  correction: Wording?,
+  is_in_second_file: Bool,
+}
+
+type Rows = List<Row> where it.size <= 12
+
+fn Row.original(self) -> Text { "{@tags.before}{@phrase.english} {@value.text}{@tags.after}" }
+
+fn Row.translation(self, wording: Wording?) -> Text {
+  word = wording else return ""
+  "{@tags.before}{@value.text}: {word.name}{@tags.after}"
+}
+
+fn document(is_second: Bool) -> Str {
+  if is_second { "second" } else { "first" }
+}
+
+fn job_file(rows: [Row], is_second: Bool) -> Text {
+  var body = ""
+  for id, row in rows {
+    if row.is_in_second_file != is_second { continue }
+    state = if row.status == :reviewed { "final" } else { "translated" }
+    unit = samples.unit(id, row.original(), row.translation(row.wording), state)
+    body.add(if row.status == :locked { "<group translate='no'>{unit}</group>" } else { unit })
+  }
+
+  samples.file(body, document(is_second))
+}
+
+fn corrections_file(rows: [Row]) -> Text {
+  var documents = ""
+  for id, row in rows {
+    if row.correction is none { continue }
+    unit = samples.unit(id, row.original(), row.translation(row.correction), "final")
+    documents.add(samples.file(unit, document(row.is_in_second_file)))
+  }
+
+  documents.replace(`</xliff><xliff version="1.2">`, "")
+}
+
+fn run_on(rows: [Row], texts: [Text]) -> List<Text> {
+  files = texts.map(text => File { name: "job", text })
+  results = job.run(File { name: "corrections", text: corrections_file(rows) }, files)
+  [results.new_texts[0] else texts[0], results.new_texts[1] else texts[1]]
+}
+
+fn neighbor(rows: [Row], at: Int, step: Int) -> Phrase? {
+  other = try rows.get(at + step)
+  if other.is_in_second_file == rows[at].is_in_second_file { other.phrase } else { none }
+}
+
+fn reaches(rows: [Row], from: Int, to: Int) -> Bool {
+  has_same_neighbors = [-1, 1].all(step => neighbor(rows, from, step) == neighbor(rows, to, step))
+  rows[from].phrase == rows[to].phrase and (has_same_neighbors or not rows[to].phrase.is_short)
+}
+
+fn places(rows: [Row]) -> List<Int> { List.filled_by(rows.size, at => at) }
+
+// The wording that the correction at `from` is meant to replace.
+fn earlier_wording(rows: [Row], from: Int) -> Wording? {
+  if rows[from].wording is some(wording) and wording != rows[from].correction { return wording }
+
+  voters = places(rows).filter(at => {
+    reaches(rows, from, at) and rows[at].correction is none and rows[at].status != :reviewed
+  })
+
+  votes = voters.filter_map(at => rows[at].wording)
+  try Wording.all.first_where(winner => Wording.all.all(other => {
+    other == winner or votes.count(vote => vote == other) < votes.count(vote => vote == winner)
+  }))
+}
+
+// Returns the wording that a sentence ends up with, and whether it gets a comment.
+fn expected(rows: [Row], at: Int) -> (Wording?, Bool) {
+  row = rows[at]
+  if row.status != :open { return (row.wording, false) }
+  if row.correction is some(own) { return (own, false) }
+
+  corrected = places(rows).filter(from => rows[from].correction is not none)
+  reaching = corrected.filter(from => reaches(rows, from, at))
+  if reaching.is_empty() {
+    elsewhere = corrected.first_where(from => rows[from].phrase == row.phrase)
+    return (row.wording, elsewhere is some(from) and rows[from].correction != row.wording)
+  }
+
+  wanted = rows[reaching[0]].correction
+  if reaching.any(from => rows[from].correction != wanted) { return (row.wording, true) }
+  if row.wording is none or row.wording == wanted { return (wanted, false) }
+  if reaching.any(from => earlier_wording(rows, from) == row.wording) { return (wanted, false) }
+  (row.wording, true)
+}
+
+fn check(drawn: [Row]) {
+  rows = drawn.sorted_by(row => row.is_in_second_file)
+  before = [job_file(rows, false), job_file(rows, true)]
+  if rows.all(row => row.correction is none) { return }
+  if rows.any(
+    row => row.status == :reviewed and row.correction is some(own) and own != row.wording
+  ) {
+    expect run_on(rows, before) fails corrections.Rejected { .. }
+    return
+  }
+
+  after = run_on(rows, before)
+  contents = after.map(text => xliff.read(text))
+  sentences = contents[0].sentences + contents[1].sentences
+  layouts = contents[0].layouts + contents[1].layouts
+  expect sentences.size == rows.size
+  for at, row in rows {
+    (wording, has_comment) = expected(rows, at)
+    expect inline.write(sentences[at].original) == row.original()
+    expect inline.write(sentences[at].translation) == row.translation(wording)
+    expect layouts[at].own_notes.size == if has_comment { 1 } else { 0 }
+  }
+
+  // Whichever files an earlier run saved, the next one ends in the same place.
+  expect run_on(rows, after) == after
+  expect run_on(rows, [after[0], before[1]]) == after
+  expect run_on(rows, [before[0], after[1]]) == after
+}
+
+test "a job ends up as the model says" (rows: Rows) { check(rows) }
+
+// Most of the rows above are protected or corrected, so these jobs have mostly open repeats.
+test "a job with one or two corrections ends up as the model says" (
+  rows: Rows,
+  first: Row,
+  second: Row?,
+) {
+  var all = rows.map(row => Row { ..row, status: :open, correction: none })
+  all.insert(all.size / 2, Row { ..first, status: :open, correction: first.correction else :neu })
+  if second is some(row) { all.push(row) }
+  check(all)
+}
