@@ -2,7 +2,6 @@
 //
 // This is the only module that touches files. Everything is read and decided before the first save.
 import cli
-import file_changes { Snapshot }
 import io
 import system
 import ./corrections
@@ -39,29 +38,30 @@ fn refuse_duplicates(files: [cli.File]) {
   }
 }
 
-fn text_of(file: cli.File, snapshot: Snapshot) -> Str {
-  from snapshot
+fn save(file: cli.File, old_text: Str, new_text: Str?) {
+  // An interrupted run may have replaced the file without making that last.
+  text = new_text else return io.sync_parent(file.path())
 
-  if snapshot.bytes is not some(bytes) { fail io.error(file.path(), :missing) }
-  bytes.utf8() else fail io.error(file.path(), :not_utf8)
+  io.update(file.path(), current => {
+    // Someone may have locked or edited a sentence since the file was read.
+    if current != old_text.bytes { fail io.error(file.path(), :changed) }
+    copy text.bytes
+  })
 }
 
 fn spread(options: Options) {
   refuse_duplicates(options.files)
   corrections_text = io.read_text(options.corrections.path())
-  snapshots = options.files.map(file => file_changes.snapshot(file.path()))
+  texts = options.files.map(file => io.read_text(file.path()))
   var files = List<job.File>()
   for index, file in options.files {
-    files.push(job.File { name: file.text(), text: text_of(file, snapshots[index]) })
+    files.push(job.File { name: file.text(), text: texts[index] })
   }
 
   results = job.run(job.File { name: options.corrections.text(), text: corrections_text }, files)
-  for index, new_text in results.new_texts {
-    if options.dry_run or new_text is not some(text) { continue }
-
-    // Someone may have locked or edited a sentence since the file was read.
-    snapshots[index].replace_if_unchanged(options.files[index].path(), text) catch error {
-      fail Unfinished { error }
+  if not options.dry_run {
+    for index, file in options.files {
+      save(file, texts[index], results.new_texts[index]) catch error { fail Unfinished { error } }
     }
   }
 

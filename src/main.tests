@@ -1,5 +1,9 @@
 // These tests run the real main on a simulated machine.
-import server/scenarios { CommandResult, read_file, run_command, write_file }
+import sim
+import server/scenarios {
+  CommandResult, check_all_or_nothing, check_concurrent, main_host, read_file, run_command,
+  write_file,
+}
 import ./content
 import ./samples { file, unit }
 import ./xliff
@@ -94,5 +98,66 @@ test "bad input changes no file" with scenarios {
       "correction manual#7: {corrections.Problem.not_found.reason}\nspread: no file was changed",
     )
     expect run_command("fixes").exit_code == 2
+  })
+}
+
+test "whatever fails, a file is the old one or the new one" with scenarios {
+  with_job(() => check_all_or_nothing("fixes a"))
+}
+
+test "a run that can't save says so, and the next one finishes" with scenarios {
+  with_job(() => {
+    main_host().edit_disk(disk => { disk.free_bytes = 0 })
+    expect run_command("fixes a b") == CommandResult {
+      exit_code: 3,
+      stderr: "spread: a: the disk is full. Run the command again to finish.\n",
+    }
+
+    expect read_file("a") == manual() and read_file("b") == guide()
+
+    main_host().edit_disk(disk => { disk.free_bytes = 1_000_000 })
+    expect run_command("fixes a b") == CommandResult { stdout: full_report }
+  })
+}
+
+test "two reviewers' runs at once lose neither's corrections" with scenarios {
+  with_job(() => {
+    write_file("other", file(unit(3, "Oil the two hinges.", "Beide Scharniere ölen.", "final")))
+    check_concurrent("fixes a", "other a", busy: ["Run the command again"])
+  })
+}
+
+// Plays an editor that saves b. Returns whether b's replacement was already written beside it.
+fn save_in_editor(text: Str) -> Bool {
+  var is_staged = false
+  main_host().edit_disk(disk => {
+    is_staged = disk.files.any((name, bytes) => name.starts_with(".b.") and not bytes.is_empty())
+  })
+
+  write_file("b", text)
+  is_staged
+}
+
+// An editor takes no lock, so nothing can close the gap between the last check and the rename.
+test "an editor's save during a run is kept, except just before the rename" with scenarios {
+  with_job(() => {
+    edited = file(screws(1, 6, "final"), "guide")
+    var is_checked_after_staging = false, operation = 1
+    loop {
+      write_file("a", manual())
+      write_file("b", guide())
+      (result, pause) = sim.pause_at_file_operation(
+        operation,
+        1m,
+        () => run_command("fixes a b"),
+        _ => save_in_editor(edited),
+      )
+      was_staged = pause else break
+      if read_file("b") != edited { expect was_staged and is_checked_after_staging }
+      if was_staged and result.exit_code == 3 { is_checked_after_staging = true }
+      operation += 1
+    }
+
+    expect is_checked_after_staging
   })
 }
