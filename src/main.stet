@@ -50,6 +50,9 @@ fn save(file: cli.File, old_text: Str, new_text: Str?) {
 }
 
 fn spread(options: Options) {
+  claim if options.dry_run { save never called }
+  claim never uses files except [files.read, save]
+
   refuse_duplicates(options.files)
   corrections_text = io.read_text(options.corrections.path())
   texts = options.files.map(file => io.read_text(file.path()))

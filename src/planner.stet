@@ -2,6 +2,7 @@
 import ./content
 import ./corrections { Correction }
 import ./fixes { Fix }
+import ./pieces { Piece }
 import ./rules { Decision, Offer }
 import ./sentences { Languages, Sentence }
 
@@ -74,6 +75,12 @@ fn Index.infer_earlier_wordings(edit self, job: [Sentence]) {
 }
 
 fn Index.offers(self, job: [Sentence], place: Size) -> List<Offer> {
+  claim every offer in result {
+    if offer.proposal is :sure(translation) {
+      content.keeps_values(translation, job[place].original)
+    }
+  }
+
   sentence = job[place]
 
   // To any other correction, this sentence is one that a reviewer edited separately.
@@ -86,11 +93,22 @@ fn Index.offers(self, job: [Sentence], place: Size) -> List<Offer> {
   reaching.map(fix => fix.offer(sentence))
 }
 
+spec fn is_safe_to_write(sentence: Sentence, written: [Piece]) -> Bool {
+  not sentence.is_locked
+    and not sentence.is_reviewed
+    and is_permutation(content.values(written), content.values(sentence.original))
+}
+
 // `is_direct` is true for a sentence that the reviewer corrected herself.
 pub data Step { place: Size, is_direct: Bool, decision: Decision }
 
 // Returns a step for each corrected sentence and each of its repeats, in the job's order.
 pub fn plan(job: [Sentence], corrections: [Correction]) -> List<Step> {
+  claim every step in result {
+    step.place < job.size
+      and if step.decision is :write(written) { is_safe_to_write(job[step.place], written) }
+  }
+
   index = Index(job, corrections)
   var steps = List<Step>()
   for place, sentence in job {

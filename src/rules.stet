@@ -27,6 +27,39 @@ pub type Decision =
 pub fn decide(sentence: Sentence, offers: [Offer]) -> Decision {
   require not offers.is_empty()
 
+  // A protected sentence is left as it is, without so much as a comment.
+  claim if sentence.is_locked or sentence.is_reviewed {
+    result is :already_right | :locked | :reviewed
+  }
+
+  // What's written is what every correction that reaches the sentence gives, and one was sure of
+  // it.
+  claim if result is :write(written) {
+    (every offer in offers { offer.proposal.translation() == written })
+      and any offer in offers { offer.proposal == :sure(written) }
+  }
+
+  // Any other sentence is written, has the correction already or gets a comment.
+  claim if result is :locked { sentence.is_locked }
+  claim if result is :reviewed { sentence.is_reviewed }
+  claim if result is :already_right {
+    every offer in offers {
+      offer.proposal.translation() is some(translation)
+        and content.identity(translation) == content.identity(sentence.translation)
+    }
+  }
+
+  // A correction is never held back without a reason.
+  claim if result is :competing(one, other) {
+    offers.has(one)
+      and offers.has(other)
+      and one.proposal.translation() != other.proposal.translation()
+  }
+
+  claim if result is :doubtful(_, _, _) {
+    every offer in offers { offer.proposal is not :sure(_) }
+  }
+
   first = offers[0]
   rival = offers.first_where(offer => offer.proposal.translation() != first.proposal.translation())
   if rival is none

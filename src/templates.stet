@@ -80,6 +80,8 @@ fn Template.outer_tags(self, anchored: [Anchored], shape_size: Int) -> (List<Pie
 // Returns the corrected translation of `original`, which has to be a repeat of the template's.
 // `translation` is its present one.
 pub fn Template.fill(self, original: [Piece], translation: [Piece]) -> List<Piece> {
+  claim if succeeds { content.keeps_values(result, original) }
+
   anchored = anchors.of(original)
   found = Map.of(anchored, item => (item.anchor, item.piece))
   shape_size = original.sum(piece => content.shape_of(piece).size)
