@@ -17,7 +17,28 @@ fn family_of(sentence: Sentence) -> Family {
   Family { languages: sentence.languages, shape: content.shape(sentence.original) }
 }
 
+spec fn shape_before(job: [Sentence], place: Int) -> Text? {
+  if 0 < place < job.size and not job[place].starts_document {
+    content.shape(job[place - 1].original)
+  } else {
+    none
+  }
+}
+
+spec fn shape_after(job: [Sentence], place: Int) -> Text? {
+  if 0 <= place < job.size - 1 and not job[place + 1].starts_document {
+    content.shape(job[place + 1].original)
+  } else {
+    none
+  }
+}
+
 fn scope_of(job: [Sentence], place: Size) -> Scope {
+  claim result.family == family_of(job[place])
+  claim if content.is_very_short(job[place].original) {
+    result.before == shape_before(job, place) and result.after == shape_after(job, place)
+  }
+
   var scope = Scope { family: family_of(job[place]) }
   if not content.is_very_short(job[place].original) { return scope }
 
@@ -39,6 +60,14 @@ type Index {
 }
 
 fn Index.new(job: [Sentence], corrections: [Correction]) -> Index {
+  claim every scope, _ in result.by_scope {
+    any correction in corrections { scope_of(job, correction.place) == scope }
+  }
+
+  claim every place, _ in result.by_place {
+    any correction in corrections { correction.place == place }
+  }
+
   var by_scope = Map<Scope, List<Fix>>(), first_by_family = Map<Family, Fix>()
   for correction in corrections {
     scope = scope_of(job, correction.place)
@@ -58,6 +87,8 @@ fn Index.new(job: [Sentence], corrections: [Correction]) -> Index {
 }
 
 fn Index.infer_earlier_wordings(edit self, job: [Sentence]) {
+  claim @by_scope.keys() == (old @by_scope).keys() and identical(@by_place, old @by_place)
+
   var repeats = Map<Scope, List<read Sentence>>()
   for place, sentence in job {
     if sentence.is_reviewed or @by_place.has(place) { continue }
@@ -75,6 +106,10 @@ fn Index.infer_earlier_wordings(edit self, job: [Sentence]) {
 }
 
 fn Index.offers(self, job: [Sentence], place: Size) -> List<Offer> {
+  claim every offer in result {
+    if offer.proposal is :sure(_) { @by_place.has(place) or @by_scope.has(scope_of(job, place)) }
+  }
+
   claim every offer in result {
     if offer.proposal is :sure(translation) {
       content.keeps_values(translation, job[place].original)
@@ -104,6 +139,15 @@ pub data Step { place: Size, is_direct: Bool, decision: Decision }
 
 // Returns a step for each corrected sentence and each of its repeats, in the job's order.
 pub fn plan(job: [Sentence], corrections: [Correction]) -> List<Step> {
+  claim every step in result {
+    if step.decision is :write(_) {
+      any correction in corrections {
+        correction.place == step.place
+          or scope_of(job, correction.place) == scope_of(job, step.place)
+      }
+    }
+  }
+
   claim every step in result {
     step.place < job.size
       and if step.decision is :write(written) { is_safe_to_write(job[step.place], written) }
