@@ -100,6 +100,9 @@ fn marks_of(number: Str) -> Map<Int, Char> {
   marks
 }
 
+// For a code, whose place a number may take in a repeat.
+pub fn Style.unknown() -> Style { Style { example: none, marks: [] } }
+
 pub fn Style.new(original: Str, translated: Str) -> Style {
   var marks = List<(Char, Text)>()
   if digits_of(original) == digits_of(translated) {
@@ -109,7 +112,10 @@ pub fn Style.new(original: Str, translated: Str) -> Style {
     }
   }
 
-  Style { example: if original == translated { none } else { (original, translated) }, marks }
+  // An example is kept only if it adds something, so that corrections in one style compare equal.
+  var style = Style { example: none, marks }
+  if style.replace_marks(original) != translated { style.example = (original, translated) }
+  style
 }
 
 // Returns none if the number has a mark that the style doesn't cover.

@@ -45,3 +45,5 @@ test "separators are never guessed" {
   expect Style("2.5", "2,5").spell("1,250", none) is none
   expect Style("1.000", "1000").spell("2.5", none) is none
 }
+
+expect Style("1,500", "1.500") == Style("27,500", "27.500")

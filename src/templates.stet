@@ -27,7 +27,7 @@ pub fn Template.of(original: [Piece], corrected: [Piece]) -> Template? {
     style = if piece.kind == :number {
       Style(sources[0].piece.text, piece.text)
     } else {
-      Style("", "")
+      Style.unknown()
     }
 
     parts.push(:slot(Slot { anchors: sources.map(source => source.anchor), style }))
