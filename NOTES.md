@@ -19,3 +19,51 @@
 5. No repeat is passed over in silence: it's corrected, right already, protected or commented on.
 6. Nothing else in my files changes, and no file is ever left half written.
 7. Running the command again finishes an interrupted run, and changes nothing after a complete one.
+
+## Other rules
+**Corrections**
+- A correction belongs to the job's sentence with the same `<file original>`, languages, id and
+  original. The whole run is refused if there's no such sentence or several, or if the correction is
+  empty, since a correction that was skipped might have competed with another.
+- The run is also refused if that sentence is reviewed in the job and reads differently there. To
+  revise an earlier correction, edit that sentence in the job as well.
+- A corrected sentence is set to `signed-off` when it's written. Its repeats keep their state, except
+  that untranslated ones become `translated`.
+- Corrections compete within one run. A later run's can replace what an earlier run spread.
+- A correction that can't be adapted to a sentence still competes with one that can.
+
+**Protection**
+- Locked means `translate="no"`, or an editor's `locked` attribute, on the unit, its target or
+  anything around it, such as a group. Such an attribute on an editor's own element in the unit counts
+  too.
+- Reviewed means `approved="yes"`, a state of `signed-off`, `final` or `x-reviewed`, or a phase whose
+  process has "review" or "proofread" in its name. An edit with none of these marks isn't known to be
+  a reviewer's, but it normally makes the sentence doubtful, as translated differently.
+
+**Repeats**
+- Case, punctuation and inner white space have to match. White space at either end is ignored, and
+  each sentence keeps its own.
+- Languages are compared as whole tags, so de isn't de-CH. Files that give none match each other.
+- Numbers, codes and tags don't count as words. In scripts without spaces, two letters are one word.
+- Neighbors are those in the same `<file>`, and its start or end matches only another's.
+- If she made the correction in the job itself, so that what she replaced is unknown, it's taken to
+  be the commonest wording among the repeats that aren't reviewed. A tie makes them doubtful.
+- An untranslated repeat is filled in.
+
+**Values**
+- A code has a digit somewhere after a letter, as in X200, AB-7/C or v2.1. 12V is a number and a
+  unit, and USB-C is a word. A number may stand where a repeat has a code.
+- A number is the same whichever separators it has, so 1,500 and 1.500 aren't told apart. It's written
+  with those that she used, or else as the repeat's translation had it. If neither shows how, the
+  repeat is doubtful. A date is three numbers.
+- A tag is the same only if all of its attributes and its code are. Markup that's escaped, or in
+  CDATA, outside of XLIFF's own tags is plain text.
+- A repeat may lack pairs of tags that the corrected sentence has, and may have more or fewer tags
+  around the whole of it. Any other difference in where the tags are makes it doubtful.
+- A plural is in doubt if the word after a number is new there, and the number takes another form
+  than hers. The forms are one and many, with the Slavic languages' further forms, and none in
+  languages such as Japanese or Turkish. Other forms, such as Arabic's, aren't known.
+
+**Comments**
+- A sentence has one comment from this program at most. A new one replaces it, and writing a
+  correction removes it.
