@@ -34,7 +34,8 @@ spec fn shape_after(job: [Sentence], place: Int) -> Text? {
 }
 
 fn scope_of(job: [Sentence], place: Size) -> Scope {
-  claim result.family == family_of(job[place])
+  claim result.family.languages == job[place].languages
+  claim result.family.shape == content.shape(job[place].original)
   claim if content.is_very_short(job[place].original) {
     result.before == shape_before(job, place) and result.after == shape_after(job, place)
   }
