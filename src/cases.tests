@@ -1,0 +1,87 @@
+// Jobs that reviewers have reported, each with its whole report and what its file holds afterwards.
+import ./content
+import ./doubts { Doubt }
+import ./job { File }
+import ./samples { unit }
+import ./xliff
+
+fn document(units: [Text]) -> Text { samples.file(units.join(""), "d") }
+
+fn signed_off(id: Int, original: Str, translation: Str) -> Text {
+  unit(id, original, translation, "signed-off")
+}
+
+data Outcome { text: Text, report: List<Text>, translations: List<Text> }
+
+// Also checks that a second run changes nothing.
+fn spread(corrections: [Text], text: Str) -> Outcome {
+  corrections_text = document(corrections)
+  corrections_file = File { name: "fixes.xlf", text: corrections_text }
+  results = job.run(corrections_file, [File { name: "job.xlf", text }])
+  after: Text = results.new_texts[0] else text
+  expect job.run(corrections_file, [File { name: "job.xlf", text: after }]).new_texts[0] is none
+  Outcome {
+    text: after,
+    report: results.report.lines().map(line => Text(line.trim_prefix("job.xlf: "))),
+    translations: xliff.read(after).sentences.map(found => content.display(found.translation)),
+  }
+}
+
+fn doubtful(id: Int, correction: Int, doubt: Doubt, suggestion: Str? = none) -> Text {
+  line = "{id}: doubtful: The correction of d#{correction} wasn't applied, because {doubt.reason}."
+  if suggestion is some(text) { "{line} Suggested: “{text}”" } else { line }
+}
+
+fn tighten(torque: Int) -> Text { "Tighten the bolts to {torque} Nm." }
+
+fn bolts(id: Int, torque: Int) -> Text {
+  unit(id, tighten(torque), "Bolzen auf {torque} Nm drehen.")
+}
+
+test "an approval fills an untranslated repeat, and leaves other wordings alone" {
+  approval = [signed_off(4, tighten(9), "Mit 9 Nm festziehen.")]
+  first = spread(approval, document([
+    bolts(1, 2),
+    bolts(2, 3),
+    bolts(3, 4),
+    unit(4, tighten(9), "Mit 9 Nm festziehen."),
+    "<trans-unit id=\"5\"><source>{tighten(6)}</source></trans-unit>",
+  ]))
+  doubts: List<Text> = [
+    doubtful(1, 4, :wording, "Mit 2 Nm festziehen."),
+    doubtful(2, 4, :wording, "Mit 3 Nm festziehen."),
+    doubtful(3, 4, :wording, "Mit 4 Nm festziehen."),
+  ]
+  expect first.report
+    == doubts + ["5: corrected: Mit 6 Nm festziehen.", "1 corrected, 1 already right, 3 doubtful"]
+  expect first.translations == [
+    "Bolzen auf 2 Nm drehen.",
+    "Bolzen auf 3 Nm drehen.",
+    "Bolzen auf 4 Nm drehen.",
+    "Mit 9 Nm festziehen.",
+    "Mit 6 Nm festziehen.",
+  ]
+  expect spread(approval, first.text).report == doubts + ["2 already right, 3 doubtful"]
+}
+
+test "approving what an earlier run wrote doesn't replace the wording that it replaced" {
+  earlier = spread([signed_off(1, tighten(2), "Mit 2 Nm festziehen.")], document([
+    bolts(1, 2),
+    bolts(2, 3),
+  ]))
+  grown = earlier.text.replace("</body>", "{bolts(3, 4)}</body>")
+  expect spread([signed_off(2, tighten(3), "Mit 3 Nm festziehen.")], grown).report
+    == [doubtful(3, 2, :wording, "Mit 4 Nm festziehen."), "2 already right, 1 doubtful"]
+}
+
+test "a sentence that's signed off in the job itself replaces the commonest wording" {
+  units = [bolts(1, 2), bolts(2, 3), bolts(3, 4), signed_off(4, tighten(9), "Mit 9 Nm festziehen.")]
+  outcome = spread(units, document(units))
+  expect outcome.report == [
+    "1: corrected: Mit 2 Nm festziehen.",
+    "2: corrected: Mit 3 Nm festziehen.",
+    "3: corrected: Mit 4 Nm festziehen.",
+    "3 corrected, 1 already right",
+  ]
+  expect outcome.translations == [2, 3, 4, 9].map(torque => "Mit {torque} Nm festziehen.")
+}
