@@ -93,6 +93,9 @@ fn places(rows: [Row]) -> List<Int> { List.filled_by(rows.size, at => at) }
 fn earlier_wording(rows: [Row], from: Int) -> Wording? {
   if rows[from].wording is some(wording) and wording != rows[from].correction { return wording }
 
+  // She only approved it, and so replaced nothing.
+  if rows[from].status != :reviewed and rows[from].wording == rows[from].correction { return none }
+
   voters = places(rows).filter(at => {
     reaches(rows, from, at) and rows[at].correction is none and rows[at].status != :reviewed
   })

@@ -5,6 +5,7 @@ import ./fixes { Fix }
 import ./pieces { Piece }
 import ./rules { Decision, Offer }
 import ./sentences { Languages, Sentence }
+import ./wordings
 
 // The sentences of one family are repeats of each other.
 data Family { languages: Languages, shape: Text }
@@ -135,6 +136,13 @@ spec fn is_safe_to_write(sentence: Sentence, written: [Piece]) -> Bool {
     and is_permutation(content.values(written), content.values(sentence.original))
 }
 
+// She signed the sentence off in her copy alone, without changing it.
+spec fn is_approval(job: [Sentence], correction: Correction) -> Bool {
+  not job[correction.place].is_reviewed
+    and content.identity(job[correction.place].translation)
+      == content.identity(correction.translation)
+}
+
 // `is_direct` is true for a sentence that the reviewer corrected herself.
 pub data Step { place: Size, is_direct: Bool, decision: Decision }
 
@@ -152,6 +160,20 @@ pub fn plan(job: [Sentence], corrections: [Correction]) -> List<Step> {
   claim every step in result {
     step.place < job.size
       and if step.decision is :write(written) { is_safe_to_write(job[step.place], written) }
+  }
+
+  // Approvals alone never replace a repeat's translation that's worded differently from them.
+  claim every step in result {
+    repeat = job[step.place]
+    if step.decision is :write(_) and not step.is_direct and not repeat.translation.is_empty() {
+      any correction in corrections {
+        scope_of(job, correction.place) == scope_of(job, step.place)
+          and if is_approval(job, correction) {
+            wordings.of(correction.translation, job[correction.place].original)
+              == wordings.of(repeat.translation, repeat.original)
+          }
+      }
+    }
   }
 
   index = Index(job, corrections)
