@@ -19,6 +19,8 @@
 5. No repeat is passed over in silence: it's corrected, right already, protected or commented on.
 6. Nothing else in my files changes, and no file is ever left half written.
 7. Running the command again finishes an interrupted run, and changes nothing after a complete one.
+8. Signing off a sentence in my copy alone, without changing it, never replaces a differently worded
+   translation.
 
 ## Other rules
 **Corrections**
@@ -46,8 +48,11 @@
 - Languages are compared as whole tags, so de isn't de-CH. Files that give none match each other.
 - Numbers, codes and tags don't count as words. In scripts without spaces, two letters are one word.
 - Neighbors are those in the same `<file>`, and its start or end matches only another's.
-- If she made the correction in the job itself, so that what she replaced is unknown, it's taken to
-  be the commonest wording among the repeats that aren't reviewed. A tie makes them doubtful.
+- If the job's own sentence is reviewed or untranslated, and nothing shows what she replaced, it's
+  taken to be the commonest wording among the repeats that aren't reviewed. A tie makes them doubtful.
+- Approving a translation that an earlier run wrote replaces no wording either.
+- A wording leaves out the sentence's own numbers, codes and tags. So even an approval brings their
+  spelling and order into line in a repeat that's otherwise worded the same.
 - An untranslated repeat is filled in.
 
 **Values**

@@ -41,6 +41,14 @@ A repeat is doubtful if:
 - its values can't be placed for certain, as with a tag among its words that hers doesn't have;
 - or the correction doesn't have the same numbers, codes and tags as its own original.
 
+A sentence that she signs off in her copy alone, without changing it, is an approval. It fills
+untranslated repeats and competes with other corrections, but a repeat that's translated differently
+keeps its translation, and is doubtful.
+
+**Where the job's own sentence is marked as reviewed, an approval can't be told from a correction.**
+That's always so when CORRECTIONS is one of the job's files. She's then taken to have replaced the
+commonest wording among the repeats, and those that have it are rewritten.
+
 The exit code is 0 when the run is complete, whether or not it left comments. It's 2 if the input was
 refused, and then no file has changed. It's 3 if a file couldn't be saved or the report couldn't be
 printed, and then running the command again finishes the job.
@@ -59,12 +67,14 @@ These are proved of the decisions about sentences that have been read, and of th
   very short repeat also has matching neighbors.
 - Of the corrections that were found for a sentence, none is applied unless all give the same
   translation. If they do, and one is free of doubt, a sentence that isn't protected gets it.
+- Where the only corrections that reach a repeat are approvals, it never decides to replace a
+  translation that's worded differently from all of them.
 - A dry run saves nothing.
 
 ## What's only tested
 - Reading XLIFF, and so recognizing locks and review marks.
-- What counts as a number, a code, a tag, a repeat and a very short sentence, and that each value
-  lands in the right place with the right separators.
+- What counts as a number, a code, a tag, a repeat, a wording and a very short sentence, and that
+  each value lands in the right place with the right separators.
 - Finding all of the corrections that reach a sentence, and the other reasons for doubt. Generated
   jobs are compared with a plain model of the rules, apart from those on plurals and tags.
 - Writing the decisions into the files, and leaving everything else as it was.

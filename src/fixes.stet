@@ -18,14 +18,23 @@ pub type Fix {
   pub readonly lacks_earlier_wording: Bool,
 }
 
+// A fix that lacks its earlier wording may be given any, once the repeats have been counted.
+pub spec fn Fix.may_replace(self, wording: Text) -> Bool {
+  @lacks_earlier_wording or @replaceable.has(wording)
+}
+
 pub fn Fix.new(sentence: Sentence, corrected: [Piece]) -> Fix {
   var replaceable = Set<Text>()
   replaceable.add(wordings.of(corrected, sentence.original))
-  earlier = wordings.before(sentence, corrected)
-  if earlier is some(wording) { replaceable.add(wording) }
 
-  was_corrected_by_hand = sentence.replaced is none
-    and content.identity(sentence.translation) == content.identity(corrected)
+  // If the job has her translation already, and hasn't marked it as reviewed, she only approved it.
+  // She replaced no wording then, even if an earlier run did.
+  has_it = content.identity(sentence.translation) == content.identity(corrected)
+  is_approval = has_it and not sentence.is_reviewed
+  earlier = wordings.before(sentence, corrected)
+  if not is_approval and earlier is some(wording) { replaceable.add(wording) }
+
+  was_corrected_by_hand = has_it and sentence.replaced is none
   Fix {
     name: sentence.name(),
     original: sentence.original,
@@ -33,13 +42,19 @@ pub fn Fix.new(sentence: Sentence, corrected: [Piece]) -> Fix {
     template: Template.of(sentence.original, corrected),
     forms: plurals.forms(corrected, sentence.languages.target),
     replaceable,
-    lacks_earlier_wording: earlier is none or was_corrected_by_hand,
+    lacks_earlier_wording: not is_approval and (earlier is none or was_corrected_by_hand),
   }
 }
 
 // Adds a fix to those that reach the same sentences. A reviewer may make one correction in many
 // repeats, and each sentence would otherwise be adapted as many times.
 pub fn add(edit fixes: List<Fix>, take fix: Fix) {
+  claim every wording: Text {
+    if any merged in fixes { merged.may_replace(wording) } {
+      (old fix).may_replace(wording) or any other in old fixes { other.may_replace(wording) }
+    }
+  }
+
   if edit fixes.first_where(other => other.template == fix.template and other.forms == fix.forms)
       is some(same) {
     same.replaceable.add_all(fix.replaceable)
@@ -51,6 +66,8 @@ pub fn add(edit fixes: List<Fix>, take fix: Fix) {
 
 // Where nothing shows what she corrected, it's taken to be the commonest wording of the repeats.
 pub fn Fix.infer_earlier_wording(edit self, repeats: [read Sentence]) {
+  claim @lacks_earlier_wording == old @lacks_earlier_wording
+
   earlier = repeats.filter_map(repeat => wordings.before(repeat, try @adapt(repeat).translation()))
   if wordings.commonest(earlier) is some(wording) { @replaceable.add(wording) }
 }
@@ -83,6 +100,10 @@ fn Fix.doubt(self, repeat: Sentence, adapted: [Piece]) -> Doubt? {
 }
 
 pub fn Fix.offer(self, repeat: Sentence) -> Offer {
+  claim if result.proposal is :sure(_) and not repeat.translation.is_empty() {
+    @may_replace(wordings.of(repeat.translation, repeat.original))
+  }
+
   proposal = @adapt(repeat)
   if proposal is :sure(translation) and @doubt(repeat, translation) is some(doubt) {
     return Offer { correction: @name, proposal: :unsure(doubt, translation) }

@@ -55,6 +55,28 @@ fn scope_of(job: [Sentence], place: Size) -> Scope {
   scope
 }
 
+// She signed the sentence off in her copy alone, without changing it.
+spec fn is_approval(job: [Sentence], correction: Correction) -> Bool {
+  not job[correction.place].is_reviewed
+    and content.identity(job[correction.place].translation)
+      == content.identity(correction.translation)
+}
+
+// True if a correction in the scope is more than an approval, or has this very wording.
+spec fn allows_replacing(
+  job: [Sentence],
+  corrections: [Correction],
+  scope: Scope,
+  wording: Text,
+) -> Bool {
+  any correction in corrections {
+    scope_of(job, correction.place) == scope
+      and if is_approval(job, correction) {
+        wordings.of(correction.translation, job[correction.place].original) == wording
+      }
+  }
+}
+
 type Index {
   by_place: Map<Size, List<Correction>>,
   by_scope: Map<Scope, List<Fix>>,
@@ -68,6 +90,14 @@ fn Index.new(job: [Sentence], corrections: [Correction]) -> Index {
 
   claim every place, _ in result.by_place {
     any correction in corrections { correction.place == place }
+  }
+
+  claim every scope, reaching in result.by_scope {
+    every wording: Text {
+      if any fix in reaching { fix.may_replace(wording) } {
+        allows_replacing(job, corrections, scope, wording)
+      }
+    }
   }
 
   var by_scope = Map<Scope, List<Fix>>(), first_by_family = Map<Family, Fix>()
@@ -90,6 +120,13 @@ fn Index.new(job: [Sentence], corrections: [Correction]) -> Index {
 
 fn Index.infer_earlier_wordings(edit self, job: [Sentence]) {
   claim @by_scope.keys() == (old @by_scope).keys() and identical(@by_place, old @by_place)
+  claim every scope, reaching in @by_scope {
+    every wording: Text {
+      if any fix in reaching { fix.may_replace(wording) } {
+        any fix in (old @by_scope)[scope] { fix.may_replace(wording) }
+      }
+    }
+  }
 
   var repeats = Map<Scope, List<read Sentence>>()
   for place, sentence in job {
@@ -118,6 +155,17 @@ fn Index.offers(self, job: [Sentence], place: Size) -> List<Offer> {
     }
   }
 
+  claim every offer in result {
+    repeat = job[place]
+    if offer.proposal is :sure(_)
+        and not @by_place.has(place)
+        and not repeat.translation.is_empty() {
+      @by_scope.get(scope_of(job, place)) is some(found) and any fix in found {
+        fix.may_replace(wordings.of(repeat.translation, repeat.original))
+      }
+    }
+  }
+
   sentence = job[place]
 
   // To any other correction, this sentence is one that a reviewer edited separately.
@@ -134,13 +182,6 @@ spec fn is_safe_to_write(sentence: Sentence, written: [Piece]) -> Bool {
   not sentence.is_locked
     and not sentence.is_reviewed
     and is_permutation(content.values(written), content.values(sentence.original))
-}
-
-// She signed the sentence off in her copy alone, without changing it.
-spec fn is_approval(job: [Sentence], correction: Correction) -> Bool {
-  not job[correction.place].is_reviewed
-    and content.identity(job[correction.place].translation)
-      == content.identity(correction.translation)
 }
 
 // `is_direct` is true for a sentence that the reviewer corrected herself.
@@ -166,13 +207,8 @@ pub fn plan(job: [Sentence], corrections: [Correction]) -> List<Step> {
   claim every step in result {
     repeat = job[step.place]
     if step.decision is :write(_) and not step.is_direct and not repeat.translation.is_empty() {
-      any correction in corrections {
-        scope_of(job, correction.place) == scope_of(job, step.place)
-          and if is_approval(job, correction) {
-            wordings.of(correction.translation, job[correction.place].original)
-              == wordings.of(repeat.translation, repeat.original)
-          }
-      }
+      wording = wordings.of(repeat.translation, repeat.original)
+      allows_replacing(job, corrections, scope_of(job, step.place), wording)
     }
   }
 

@@ -91,10 +91,24 @@ test "each of two corrections that agree replaces its own earlier wording" {
     == ["neu", "neu", "neu", "neu", "(wording)"]
 }
 
+fn with_first_reviewed(take job: List<Sentence>) -> List<Sentence> {
+  job[0].is_reviewed = true
+  job
+}
+
 test "if she corrected the job by hand, the commonest wording is replaced" {
-  expect outcomes(remove_it("neu|ihn|sie|ihn"), [(0, "neu")])
+  expect outcomes(with_first_reviewed(remove_it("neu|ihn|sie|ihn")), [(0, "neu")])
     == ["(right)", "neu", "(wording)", "neu"]
-  expect outcomes(remove_it("neu|ihn|sie"), [(0, "neu")]) == ["(right)", "(wording)", "(wording)"]
+  expect outcomes(with_first_reviewed(remove_it("neu|ihn|sie")), [(0, "neu")])
+    == ["(right)", "(wording)", "(wording)"]
+}
+
+test "an approval replaces no wording, but it fills in and it competes" {
+  job = remove_it("neu|ihn|sie|ihn|")
+  expect outcomes(job, [(0, "neu")]) == ["(right)", "(wording)", "(wording)", "(wording)", "neu"]
+  expect outcomes(job, [(0, "neu"), (1, "es")])
+    == ["(right)", "es", "(competing)", "(competing)", "(competing)"]
+  expect outcomes(job, [(0, "neu"), (1, "neu")]) == ["(right)", "neu", "(wording)", "neu", "neu"]
 }
 
 test "approving the usual translation doesn't overwrite the one exception" {
