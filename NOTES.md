@@ -1,15 +1,7 @@
 # Notes
 
 ## Open questions about the spec
-- **Which file format?** The spec names none. This reads XLIFF 1.2, the usual format for bilingual
-  files, with one sentence in each `<trans-unit>`. The corrections come in an XLIFF file too.
-- **Is a doubtful case changed as well as commented on?** Here it isn't. Its translation stays, and
-  the comment suggests the new one where that can be worked out.
-- **How short is "very short"?** Here, three words or fewer.
-- **Whose are a sentence's "own" numbers, codes and tags?** Here, those of its original. So a
-  correction that adds, drops or converts one is written nowhere, not even where she made it.
-- **Do two corrections compete for the sentences that they were made on?** Here they don't. Each of
-  those was separately edited by a reviewer, so it gets its own correction.
+None.
 
 ## Rules that must always hold
 1. Every changed sentence keeps exactly its own numbers, codes and tags.
@@ -24,6 +16,7 @@
 
 ## Other rules
 **Corrections**
+- A corrected sentence gets its own correction, even where two compete for its repeats.
 - A correction belongs to the job's sentence with the same `<file original>`, languages, id and
   original. The whole run is refused if there's no such sentence or several, or if the correction is
   empty, since a correction that was skipped might have competed with another.
@@ -56,6 +49,8 @@
 - An untranslated repeat is filled in.
 
 **Values**
+- A sentence's own numbers, codes and tags are those of its original. So a correction that adds,
+  drops or converts one is written nowhere, not even where she made it.
 - A code has a digit somewhere after a letter, as in X200, AB-7/C or v2.1. 12V is a number and a
   unit, and USB-C is a word. A number may stand where a repeat has a code.
 - A number is the same whichever separators it has, so 1,500 and 1.500 aren't told apart. It's written
