@@ -85,3 +85,43 @@ test "a sentence that's signed off in the job itself replaces the commonest word
   ]
   expect outcome.translations == [2, 3, 4, 9].map(torque => "Mit {torque} Nm festziehen.")
 }
+
+fn replace_filter(code: Str) -> Text { "Replace the {code} filter every six months." }
+
+fn filter(id: Int, code: Str) -> Text {
+  unit(id, replace_filter(code), "{code}-Filter halbjährlich tauschen.")
+}
+
+fn corrected_filter(code: Str) -> Text { "Den {code}-Filter alle sechs Monate ersetzen." }
+
+// The report on a job whose sentences are numbered from 1, and are all corrected.
+fn all_corrected(translations: [Text]) -> List<Text> {
+  List.filled_by(translations.size, at => "{at + 1}: corrected: {translations[at]}")
+    + ["{translations.size} corrected"]
+}
+
+test "a correction reaches repeats with every form of code" {
+  codes = ["HX-200", "HX-200b", "i7-9700k", "4711-AB", "1756-ENBT"]
+  outcome = spread(
+    [signed_off(1, replace_filter("HX-200"), corrected_filter("HX-200"))],
+    document(List.filled_by(codes.size, at => filter(at + 1, codes[at]))),
+  )
+  expect outcome.translations == codes.map(code => corrected_filter(code))
+  expect outcome.report == all_corrected(outcome.translations)
+}
+
+test "a mistyped code is written nowhere" {
+  codes = ["4711-AB", "4711-AB", "4712-AB"]
+  mistyped = corrected_filter("4711-BA")
+  outcome = spread(
+    [signed_off(1, replace_filter("4711-AB"), mistyped)],
+    document(List.filled_by(codes.size, at => filter(at + 1, codes[at]))),
+  )
+  expect outcome.translations == codes.map(code => "{code}-Filter halbjährlich tauschen.")
+  expect outcome.report == [
+    doubtful(1, 1, :changes_values, mistyped),
+    doubtful(2, 1, :changes_values, mistyped),
+    doubtful(3, 1, :changes_values),
+    "3 doubtful",
+  ]
+}
