@@ -29,3 +29,81 @@ test "splitting loses nothing" (picks: List<u8>, other: Text) {
   text = Text.from_chars(picks.map(pick => alphabet[Int(pick) % alphabet.size])) + other
   expect split(text).map(piece => piece.text).join("") == text
 }
+
+type Digits = Int where 0 <= it <= 99_999
+type LongDigits = Int where 1000 <= it <= 999_999
+
+table Capitals | text: Str {
+  two          | "AB"
+  four         | "ENBT"
+  cyrillic     | "АБ"
+}
+
+table Small | text: Str {
+  one       | "b"
+  two       | "mm"
+  accented  | "é"
+}
+
+table Hyphen   | text: Str {
+  plain        | "-"
+  non_breaking | "\u{2011}"
+}
+
+type CodePart =
+  | digits(Digits)
+  | capitals(Capitals)
+  | suffixed(Digits, Small)
+  | prefixed(Small, Digits)
+
+fn CodePart.text(self) -> Text {
+  match self {
+    :digits(digits) => "{digits}"
+    :capitals(capitals) => capitals.text
+    :suffixed(digits, small) => "{digits}{small.text}"
+    :prefixed(small, digits) => "{small.text}{digits}"
+  }
+}
+
+// The shortest code of each form, such as X200, HX-200, HX-200b and 4711-AB.
+type Stem =
+  | joined(Capitals, Digits)
+  | hyphenated(Capitals, Digits, Small?)
+  | small_first(Small, Digits)
+  | digits_first(LongDigits, Capitals)
+
+data Code { stem: Stem, later_parts: List<CodePart>, hyphen: Hyphen }
+
+fn Code.text(self) -> Text {
+  stem: Text = match @stem {
+    :joined(capitals, digits) => "{capitals.text}{digits}"
+    :hyphenated(capitals, digits, small) => "{capitals.text}-{digits}{small?.text else ""}"
+    :small_first(small, digits) => "{small.text}{digits}"
+    :digits_first(digits, capitals) => "{digits}-{capitals.text}"
+  }
+
+  (stem + @later_parts.map(part => "-{part.text()}").join("")).replace("-", @hyphen.text)
+}
+
+table Setting | before: Str | after: Str {
+  alone       | ""          | ""
+  sentence    | "Fit the "  | "."
+  compound    | "Ersatz-"   | "-Filter"
+  brackets    | "("         | "), too"
+  chinese     | "将"        | "拧紧"
+}
+
+// A letter that was left among the words could be mistyped unnoticed, and would hide a repeat.
+test "a code of any form is read whole" (code: Code, setting: Setting) {
+  expect marked("{setting.before}{code.text()}{setting.after}")
+    == "{setting.before}[{code.text()}]{setting.after}"
+}
+
+test "a measure or a range of them is never a code" (low: Digits, high: Digits, unit: Small) {
+  expect marked("{low}{unit.text}") == "({low}){unit.text}"
+  expect marked("{low}V, {low}-V") == "({low})V, ({low})-V"
+  expect marked("{low}-{high}{unit.text}") == "({low})-({high}){unit.text}"
+  expect marked("{low}{unit.text}-{high}{unit.text}") == "({low}){unit.text}-({high}){unit.text}"
+  expect marked("1.{low}{unit.text}/2.{high}{unit.text}")
+    == "(1.{low}){unit.text}/(2.{high}){unit.text}"
+}
