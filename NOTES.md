@@ -4,7 +4,8 @@
 None.
 
 ## Rules that must always hold
-1. Every changed sentence keeps exactly its own numbers, codes and tags.
+1. Every changed sentence keeps exactly its own numbers, codes and tags, including codes such as
+   HX-200b and 4711-AB.
 2. A locked sentence, or one that a reviewer edited separately, is never overwritten.
 3. When two corrections compete for a sentence, neither is applied.
 4. A very short sentence is changed only where its neighbors match too.
@@ -51,8 +52,9 @@ None.
 **Values**
 - A sentence's own numbers, codes and tags are those of its original. So a correction that adds,
   drops or converts one is written nowhere, not even where she made it.
-- A code has a digit somewhere after a letter, as in X200, AB-7/C or v2.1. 12V is a number and a
-  unit, and USB-C is a word. A number may stand where a repeat has a code.
+- v2.1 is a code, and USB-C is a word. A number may stand where a repeat has a code.
+- Digits and small letters belong to a code if an earlier part of it has a letter, so M8-20mm and
+  12V/5mm are codes. A code such as 4711-AB may follow a number, as in 2/4711-AB.
 - A number is the same whichever separators it has, so 1,500 and 1.500 aren't told apart. It's written
   with those that she used, or else as the repeat's translation had it. If neither shows how, the
   repeat is doubtful. A date is three numbers.

@@ -53,6 +53,12 @@ The exit code is 0 when the run is complete, whether or not it left comments. It
 refused, and then no file has changed. It's 3 if a file couldn't be saved or the report couldn't be
 printed, and then running the command again finishes the job.
 
+A product code has a digit somewhere after a letter, as in X200, AB-7/C, HX-200b or i7-9700k, or it
+starts with four or more digits, a hyphen and two or more capitals, as in 4711-AB. 12V, 24-V, 5mm and
+5-10mm are numbers with units. **Nothing can settle whether 200X, 750-352, iX-500 or Gen-2 is a
+code,** so these are read as numbers and words. Their letters aren't checked in a correction, and a
+sentence with other letters there isn't a repeat.
+
 Files have to be UTF-8, with one sentence in each `<trans-unit>`. XLIFF 2 and units that are split by
 `<seg-source>` are refused. The job is held in memory: 100,000 sentences take about 3 seconds and
 300 MB. NOTES.md has the finer rules.

@@ -12,7 +12,7 @@ fn is_gap(c: Char) -> Bool {
   c is ' ' | '\u{a0}' | '\u{2009}' | '\u{202f}' | '\'' | '\u{2019}'
 }
 
-fn digits_end(chars: [Char], from: Size) -> Size {
+pub fn digits_end(chars: [Char], from: Size) -> Size {
   var end = from
   while end < chars.size and unicode.is_digit(chars[end]) { end += 1 }
   end

@@ -29,41 +29,57 @@ fn is_cased(c: Char) -> Bool { unicode.is_upper(c) or unicode.is_lower(c) }
 
 fn is_alphanumeric(c: Char) -> Bool { is_cased(c) or unicode.is_digit(c) }
 
+fn is_hyphen(c: Char) -> Bool { c is '-' | '\u{2011}' }
+
 fn alphanumeric_end(chars: [Char], from: Size) -> Size {
   var end = from
   while end < chars.size and is_alphanumeric(chars[end]) { end += 1 }
   end
 }
 
-// AB, 200 and v2 can be parts of a code. A word or a measure, such as Drucker or 5mm, can't.
-fn is_code_part(part: [Char]) -> Bool {
+// AB, 200 and v2 can be parts of a code, and a word such as Drucker can't. Digits and then small
+// letters can only follow a part that has a letter, as in HX-200b, which leaves 5-10mm a measure.
+fn is_code_part(part: [Char], follows_letter: Bool) -> Bool {
   first = part.first() else return false
-  not part.any(unicode.is_lower) or (is_cased(first) and part.any(unicode.is_digit))
+  if not part.any(unicode.is_lower) { return true }
+  if is_cased(first) { return part.any(unicode.is_digit) }
+  follows_letter and part[numbers.digits_end(part, 0)..].all(unicode.is_lower)
 }
 
 fn joins_code_parts(chars: [Char], at: Size) -> Bool {
   if at + 1 >= chars.size { return false }
   is_between_digits = unicode.is_digit(chars[at - 1]) and unicode.is_digit(chars[at + 1])
-  chars[at] is '-' | '\u{2011}' | '_' | '/' or (chars[at] == '.' and is_between_digits)
+  is_hyphen(chars[at]) or chars[at] is '_' | '/' or (chars[at] == '.' and is_between_digits)
 }
 
 // Returns the end of the run of joined code parts that starts at `from`.
 fn code_parts_end(chars: [Char], from: Size) -> Size {
-  var end = from, start = from
+  var end = from, start = from, has_letter = false
   loop {
     next = alphanumeric_end(chars, start)
-    if not is_code_part(chars[start..next]) { return end }
+    if not is_code_part(chars[start..next], has_letter) { return end }
+    has_letter = has_letter or chars[start..next].any(is_cased)
     end = next
     if not joins_code_parts(chars, end) { return end }
     start = end + 1
   }
 }
 
-// A code has a digit somewhere after a letter. That leaves 12V as a number and a unit, which a
-// translation may write as 12 V.
+// Four or more digits, a hyphen and two or more capitals, as in 4711-AB but not in 24-V.
+fn starts_like_part_number(chars: [Char]) -> Bool {
+  digit_count = numbers.digits_end(chars, 0)
+  digit_count >= 4
+    and chars[digit_count..] is [hyphen, first, second, ..]
+    and is_hyphen(hyphen)
+    and unicode.is_upper(first)
+    and unicode.is_upper(second)
+}
+
+// Any other code has a digit somewhere after a letter. That leaves 12V as a number and a unit,
+// which a translation may write as 12 V.
 fn is_code(parts: [Char]) -> Bool {
   letter = parts.find_where(is_cased) else return false
-  parts[letter..].any(unicode.is_digit)
+  parts[letter..].any(unicode.is_digit) or starts_like_part_number(parts)
 }
 
 // A dash is a minus sign only at the start of a word, and so not in 5-10.
@@ -95,10 +111,11 @@ pub fn split(text: Str) -> List<Piece> {
   chars = text.char_list()
   var pieces = List<Piece>(), words_start: Size = 0, at: Size = 0
 
-  // Where a run of parts isn't a code, none of its later parts starts one.
+  // Where a run of parts isn't a code, only a part number starts one later, as in 2/4711-AB.
   var no_code_before: Size = 0
   while at < chars.size {
-    if at >= no_code_before and is_alphanumeric(chars[at]) {
+    if (at >= no_code_before and is_alphanumeric(chars[at]))
+        or starts_like_part_number(chars[at..]) {
       no_code_before = code_parts_end(chars, at)
       if is_code(chars[at..no_code_before]) {
         add_words(edit pieces, chars[words_start..at])

@@ -24,6 +24,18 @@ test "finds codes" {
   expect marked("USB-C and ISO 9001") == "USB-C and ISO (9001)"
 }
 
+test "finds codes that end in small letters, or start with digits" {
+  expect marked("HX-200b, RX-7a, i7-9700k, v2.1a") == "[HX-200b], [RX-7a], [i7-9700k], [v2.1a]"
+  expect marked("4711-AB, 1756-ENBT/A, 2/4711-AB") == "[4711-AB], [1756-ENBT/A], (2)/[4711-AB]"
+  expect marked("650-VA, 4711-A, 1500-Watt, 1500-VAs, 0.1234-AB")
+    == "(650)-VA, (4711)-A, (1500)-Watt, (1500)-VAs, (0.1234)-AB"
+  expect marked("5-10mm/X2, X200-50Hz") == "(5)-(10)mm/[X2], [X200]-(50)Hz"
+}
+
+test "what might or might not be a code isn't one" {
+  expect marked("200X, 750-352, iX-500, Gen-2") == "(200)X, (750)-(352), iX-(500), Gen-(2)"
+}
+
 test "splitting loses nothing" (picks: List<u8>, other: Text) {
   alphabet = "019.,- _/AaÄ'−٣将".char_list()
   text = Text.from_chars(picks.map(pick => alphabet[Int(pick) % alphabet.size])) + other
