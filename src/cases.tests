@@ -125,3 +125,71 @@ test "a mistyped code is written nowhere" {
     "3 doubtful",
   ]
 }
+
+fn send(standard: Int) -> Text { "Send us the ISO {standard} certificate today." }
+
+fn check_led(code: Str) -> Text { "Check the LED of the {code} before you start." }
+
+test "a translation may join a number or a code to a word with a hyphen" {
+  outcome = spread(
+    [
+      signed_off(1, send(9001), "Senden Sie uns heute das ISO-9001-Zertifikat."),
+      signed_off(3, check_led("X200"), "Vor dem Start die X200-LED prüfen."),
+    ],
+    document([
+      unit(1, send(9001), "Schick uns heute die ISO-9001-Urkunde."),
+      unit(2, send(14001), "Schick uns heute die ISO-14001-Urkunde."),
+      unit(3, check_led("X200"), "Vorab die X200-LED testen."),
+      unit(4, check_led("AB-7"), "Vorab die AB-7-LED testen."),
+    ]),
+  )
+  expect outcome.translations == [
+    "Senden Sie uns heute das ISO-9001-Zertifikat.",
+    "Senden Sie uns heute das ISO-14001-Zertifikat.",
+    "Vor dem Start die X200-LED prüfen.",
+    "Vor dem Start die AB-7-LED prüfen.",
+  ]
+  expect outcome.report == all_corrected(outcome.translations)
+}
+
+test "a translation may not add to a code, or take one apart" {
+  longer = "Vor dem Start die LED von X200-B prüfen."
+  apart = "Den Filter HX 200 alle sechs Monate ersetzen."
+  outcome = spread(
+    [signed_off(1, check_led("X200"), longer), signed_off(2, replace_filter("HX-200"), apart)],
+    document([unit(1, check_led("X200"), "Vorab die LED von X200 testen."), filter(2, "HX-200")]),
+  )
+  expect outcome.translations
+    == ["Vorab die LED von X200 testen.", "HX-200-Filter halbjährlich tauschen."]
+  expect outcome.report == [
+    doubtful(1, 1, :changes_values, longer),
+    doubtful(2, 2, :changes_values, apart),
+    "2 doubtful",
+  ]
+}
+
+fn connect(power: Int) -> Text { "Connect the {power} VA supply to the socket." }
+
+fn leave_gap(range: Str) -> Text { "Leave a gap of {range}mm around the unit." }
+
+test "a translation may join a number to its unit, or part them" {
+  outcome = spread(
+    [
+      signed_off(1, connect(1500), "Das 1500-VA-Netzteil an die Buchse anschließen."),
+      signed_off(3, leave_gap("5-10"), "Rund um das Gerät 5-10 mm Abstand lassen."),
+    ],
+    document([
+      unit(1, connect(1500), "Die 1500-VA-Versorgung einstecken."),
+      unit(2, connect(650), "Die 650-VA-Versorgung einstecken."),
+      unit(3, leave_gap("5-10"), "Lass 5-10 mm Luft."),
+      unit(4, leave_gap("20-30"), "Lass 20-30 mm Luft."),
+    ]),
+  )
+  expect outcome.translations == [
+    "Das 1500-VA-Netzteil an die Buchse anschließen.",
+    "Das 650-VA-Netzteil an die Buchse anschließen.",
+    "Rund um das Gerät 5-10 mm Abstand lassen.",
+    "Rund um das Gerät 20-30 mm Abstand lassen.",
+  ]
+  expect outcome.report == all_corrected(outcome.translations)
+}
