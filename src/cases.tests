@@ -193,3 +193,68 @@ test "a translation may join a number to its unit, or part them" {
   ]
   expect outcome.report == all_corrected(outcome.translations)
 }
+
+table Word | text: Str {
+  iso      | "ISO"
+  led      | "LED"
+  unit     | "VA"
+  letter   | "C"
+  joined   | "USB-C"
+}
+
+table Value    | english: Str | german: Str {
+  short        | "7"          | "7"
+  long         | "9001"       | "9001"
+  decimal      | "2.5"        | "2,5"
+  thousands    | "1,500"      | "1.500"
+  plain_code   | "X200"       | "X200"
+  hyphenated   | "AB-7"       | "AB-7"
+  suffixed     | "HX-200b"    | "HX-200b"
+  digits_first | "4711-AB"    | "4711-AB"
+}
+
+// Has each of the two values once, among any words.
+data Compound { before: List<Word>, between: List<Word>, after: List<Word>, is_swapped: Bool }
+
+fn Compound.german(self, values: (Value, Value)) -> Text {
+  (first, second) = if @is_swapped { (values.1, values.0) } else { values }
+  words = [@before, @between, @after].map(some_words => some_words.map(word => word.text))
+  (words[0] + [first.german] + words[1] + [second.german] + words[2]).join("-")
+}
+
+fn english(values: (Value, Value)) -> Text {
+  "Take ISO {values.0.english} or {values.1.english} VA for the USB-C LED of type C."
+}
+
+// Runs a job of the corrected sentence and one repeat, and returns their translations.
+fn spread_compound(
+  compound: Compound,
+  hers: (Value, Value),
+  other: (Value, Value),
+  suffix: Str,
+) -> List<Text> {
+  spread([signed_off(1, english(hers), "{compound.german(hers)}{suffix}-Teil holen.")], document([
+    unit(1, english(hers), "{compound.german(hers)}-Teil nehmen."),
+    unit(2, english(other), "{compound.german(other)}-Teil nehmen."),
+  ])).translations
+}
+
+test "any of an original's values and words may be joined by hyphens, in any order" (
+  compound: Compound,
+  hers: (Value, Value),
+  other: (Value, Value),
+) {
+  if hers.0 == hers.1 { return }
+  expect spread_compound(compound, hers, other, "")
+    == [hers, other].map(values => "{compound.german(values)}-Teil holen.")
+}
+
+test "a compound with a piece that its original lacks is written nowhere" (
+  compound: Compound,
+  hers: (Value, Value),
+  other: (Value, Value),
+) {
+  suffix = each("-X200-B", "-200", "-HX-200", "-4711-BA")
+  expect spread_compound(compound, hers, other, suffix)
+    == [hers, other].map(values => "{compound.german(values)}-Teil nehmen.")
+}
