@@ -55,6 +55,11 @@ None.
 - v2.1 is a code, and USB-C is a word. A number may stand where a repeat has a code.
 - Digits and small letters belong to a code if an earlier part of it has a letter, so M8-20mm and
   12V/5mm are codes. A code such as 4711-AB may follow a number, as in 2/4711-AB.
+- The words of a compound such as X200-LED have to be in the original in the same case. "LED-lit" has
+  the word LED, but USB-C and AC/DC are one word each. A unit that's attached to its number counts
+  only with it, so "X200 12V" allows X200-12V and X200-12-V, but not X200-V.
+- If a compound can be cut in several ways, the longest piece is taken first. One of the original's
+  own codes is never cut.
 - A number is the same whichever separators it has, so 1,500 and 1.500 aren't told apart. It's written
   with those that she used, or else as the repeat's translation had it. If neither shows how, the
   repeat is doubtful. A date is three numbers.

@@ -59,6 +59,10 @@ starts with four or more digits, a hyphen and two or more capitals, as in 4711-A
 code,** so these are read as numbers and words. Their letters aren't checked in a correction, and a
 sentence with other letters there isn't a repeat.
 
+A translation may join its original's numbers, codes and whole words with hyphens, in any order. So
+ISO-9001-Zertifikat holds the number of "ISO 9001", and X200-LED the code of "X200 LED". But X200-B
+is another code if the original has no B, and "HX 200" isn't HX-200.
+
 Files have to be UTF-8, with one sentence in each `<trans-unit>`. XLIFF 2 and units that are split by
 `<seg-source>` are refused. The job is held in memory: 100,000 sentences take about 3 seconds and
 300 MB. NOTES.md has the finer rules.
@@ -79,8 +83,9 @@ These are proved of the decisions about sentences that have been read, and of th
 
 ## What's only tested
 - Reading XLIFF, and so recognizing locks and review marks.
-- What counts as a number, a code, a tag, a repeat, a wording and a very short sentence, and that
-  each value lands in the right place with the right separators.
+- What counts as a number, a code, a tag, a repeat, a wording and a very short sentence, how a
+  translation's compounds are cut at hyphens, and that each value lands in the right place with the
+  right separators.
 - Finding all of the corrections that reach a sentence, and the other reasons for doubt. Generated
   jobs are compared with a plain model of the rules, apart from those on plurals and tags.
 - Writing the decisions into the files, and leaving everything else as it was.

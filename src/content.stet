@@ -1,17 +1,17 @@
 // What can be said of a whole original or translation, which is a list of pieces.
 import unicode
-import ./pieces { Piece }
+import ./pieces { Piece, Vocabulary }
 
 // XML has no way to write this character, so it can't be mistaken for text.
 const marker = "\u{0}"
 
 // Returns the pieces that someone would find in `parts` if they were written out in a row. Text
 // that ends up side by side is split afresh, and white space at either end is left out.
-pub fn assemble(parts: [Piece]) -> List<Piece> {
+fn assemble(parts: [Piece], original: Vocabulary?) -> List<Piece> {
   var content = List<Piece>(), text = ""
   for part in parts {
     if part.kind.is_tag {
-      add_text(edit content, text)
+      add_text(edit content, text, original)
       text.clear()
       content.push(part)
     } else {
@@ -19,12 +19,28 @@ pub fn assemble(parts: [Piece]) -> List<Piece> {
     }
   }
 
-  add_text(edit content, text.trim_end())
+  add_text(edit content, text.trim_end(), original)
   content
 }
 
-fn add_text(edit content: List<Piece>, text: Str) {
-  content.append(pieces.split(if content.is_empty() { text.trim_start() } else { text }))
+fn add_text(edit content: List<Piece>, text: Str, original: Vocabulary?) {
+  content.append(pieces.split(if content.is_empty() { text.trim_start() } else { text }, original))
+}
+
+pub fn assemble_original(parts: [Piece]) -> List<Piece> { assemble(parts, none) }
+
+// Only the original shows whether ISO-9001 is a code, or a word and a number.
+pub fn assemble_translation(parts: [Piece], original: [Piece]) -> List<Piece> {
+  // Most translations have no compound, and working out the vocabulary takes time.
+  uncut = assemble(parts, none)
+  own_codes = Set.of(original.filter_map(piece => if piece.kind == :code {
+    piece.identity[..]
+  } else {
+    none
+  }))
+
+  if uncut.all(piece => piece.kind != :code or own_codes.has(piece.identity)) { return uncut }
+  assemble(parts, Vocabulary.of(original))
 }
 
 // Returns a text that's the same for two contents only if they read the same and have the same

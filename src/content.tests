@@ -24,7 +24,7 @@ test "values may not be changed, dropped, added or repeated" {
 }
 
 test "values that end up side by side are read as one" {
-  joined = assemble([pieces.words("X"), pieces.number("1"), pieces.number("2")])
+  joined = assemble_original([pieces.words("X"), pieces.number("1"), pieces.number("2")])
   expect values(joined) == ["X12"]
 }
 

@@ -1,4 +1,6 @@
 // A sentence as a list of pieces: its words, and the numbers, codes and tags among them.
+part compounds
+
 import unicode
 import ./numbers
 
@@ -31,6 +33,8 @@ fn is_alphanumeric(c: Char) -> Bool { is_cased(c) or unicode.is_digit(c) }
 
 fn is_hyphen(c: Char) -> Bool { c is '-' | '\u{2011}' }
 
+fn with_plain_hyphens(chars: [Char]) -> Text { Text.from_chars(chars).replace("\u{2011}", "-") }
+
 fn alphanumeric_end(chars: [Char], from: Size) -> Size {
   var end = from
   while end < chars.size and is_alphanumeric(chars[end]) { end += 1 }
@@ -53,8 +57,8 @@ fn joins_code_parts(chars: [Char], at: Size) -> Bool {
 }
 
 // Returns the end of the run of joined code parts that starts at `from`.
-fn code_parts_end(chars: [Char], from: Size) -> Size {
-  var end = from, start = from, has_letter = false
+fn code_parts_end(chars: [Char], from: Size, follows_letter: Bool = false) -> Size {
+  var end = from, start = from, has_letter = follows_letter
   loop {
     next = alphanumeric_end(chars, start)
     if not is_code_part(chars[start..next], has_letter) { return end }
@@ -102,12 +106,45 @@ fn add_number(edit pieces: List<Piece>, text: Str) {
   }
 }
 
-fn add_words(edit pieces: List<Piece>, chars: [Char]) {
-  if not chars.is_empty() { pieces.push(words(Text.from_chars(chars))) }
+// Words that follow words join them, so that a compound's are like any others.
+fn add_piece(edit pieces: List<Piece>, take piece: Piece) {
+  if piece.kind == :words and pieces.last()?.kind == :words {
+    pieces[pieces.size - 1].text.add(piece.text)
+  } else {
+    pieces.push(piece)
+  }
 }
 
-// Splits text that has no tags into words, numbers and codes.
-pub fn split(text: Str) -> List<Piece> {
+fn add_words(edit pieces: List<Piece>, chars: [Char]) {
+  if not chars.is_empty() { add_piece(edit pieces, words(Text.from_chars(chars))) }
+}
+
+// Adds the code that `chars` start with, or the compound that it's part of, and returns its size.
+fn add_code(
+  edit pieces: List<Piece>,
+  chars: [Char],
+  code_end: Size,
+  original: Vocabulary?,
+) -> Size {
+  if original is some(vocabulary)
+      and vocabulary.read_compound(chars, code_end) is some((compound, end)) {
+    for piece in compound { add_piece(edit pieces, piece) }
+    return end
+  }
+
+  code = chars[..code_end]
+  pieces.push(Piece {
+    kind: :code,
+    text: Text.from_chars(code),
+    identity: with_plain_hyphens(code),
+  })
+
+  code_end
+}
+
+// Splits text that has no tags into words, numbers and codes. If it's a translation, its compounds
+// are cut into the pieces of its `original`.
+pub fn split(text: Str, original: Vocabulary? = none) -> List<Piece> {
   chars = text.char_list()
   var pieces = List<Piece>(), words_start: Size = 0, at: Size = 0
 
@@ -119,9 +156,7 @@ pub fn split(text: Str) -> List<Piece> {
       no_code_before = code_parts_end(chars, at)
       if is_code(chars[at..no_code_before]) {
         add_words(edit pieces, chars[words_start..at])
-        code = Text.from_chars(chars[at..no_code_before])
-        pieces.push(Piece { kind: :code, text: code, identity: code.replace("\u{2011}", "-") })
-        at = no_code_before
+        at += add_code(edit pieces, chars[at..], no_code_before - at, original)
         words_start = at
         continue
       }

@@ -1,6 +1,6 @@
 // Shows numbers in round brackets and codes in square ones.
-fn marked(text: Str) -> Text {
-  split(text)
+fn marked(text: Str, original: Str? = none) -> Text {
+  split(text, original.map(source => Vocabulary.of(split(source))))
     .map(piece => match piece.kind {
       :number => "({piece.text})"
       :code => "[{piece.text}]"
@@ -40,6 +40,42 @@ test "splitting loses nothing" (picks: List<u8>, other: Text) {
   alphabet = "019.,- _/AaÄ'−٣将".char_list()
   text = Text.from_chars(picks.map(pick => alphabet[Int(pick) % alphabet.size])) + other
   expect split(text).map(piece => piece.text).join("") == text
+
+  // With this original, many of the text's compounds can be cut.
+  vocabulary = Vocabulary.of(split(text.replace("-", " ; ")))
+  expect split(text, vocabulary).map(piece => piece.text).join("") == text
+}
+
+test "a compound counts as the pieces that its original has" {
+  expect marked("ISO-9001-Zertifikat", "ISO 9001") == "ISO-(9001)-Zertifikat"
+  expect marked("LED\u{2011}AB\u{2011}7", "AB-7 LED-lit") == "LED\u{2011}[AB\u{2011}7]"
+  expect marked("USB-C-X200", "X200 USB-C") == "USB-C-[X200]"
+  expect marked("将X200-LED拧紧", "将X200的LED拧紧") == "将[X200]-LED拧紧"
+  expect marked("X200-5mm, 1500-VA", "X200 5mm, 1500VA") == "[X200]-(5)mm, (1500)-VA"
+  expect split("die ISO-9001-Norm", Vocabulary.of(split("ISO 9001")))
+    == [words("die ISO-"), number("9001"), words("-Norm")]
+}
+
+test "a number in a compound may be spelled for the translation" {
+  expect marked("DIN-1.250,5-Norm", "DIN 1,250.5") == "DIN-(1.250,5)-Norm"
+  expect marked("M8-2,5mm-LED", "M8 LED, 2.5mm or 2") == "[M8]-(2,5)mm-LED"
+  expect marked("M8-2,5-B", "M8 2.5") == "[M8-2],(5)-B"
+  expect marked("LED-AB-7 100 Stück", "100 AB-7 LED") == "LED-[AB-7] (100) Stück"
+}
+
+test "a compound keeps its original's codes whole" {
+  expect marked("AB-7, AB-7-LED", "AB-7, AB 7 LED") == "[AB-7], [AB-7]-LED"
+  expect marked("X1-A-2", "X1-A, X1, A-2") == "[X1]-[A-2]"
+  expect marked("HX-200-LED", "HX-200b LED") == "[HX-200-LED]"
+}
+
+test "anything else is another code" {
+  original =
+    each("X200", "X200 b", "X200 Box", "X200 USB", "X200 B52", "X200 5B", "X200 USB-B", "X20 B")
+  expect marked("X200-B", original) == "[X200-B]"
+  expect marked("X200/B, X200_B", "X200 B") == "[X200/B], [X200_B]"
+  expect marked("RX-7a", "a RX 7") == "[RX-7a]"
+  expect marked("ISO-900", "ISO 9001") == "[ISO-900]"
 }
 
 type Digits = Int where 0 <= it <= 99_999

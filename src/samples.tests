@@ -25,7 +25,11 @@ pub fn parse(text: Str) -> List<Piece> {
     parts.push(pieces.words(after else panic("a tag has no end")))
   }
 
-  content.assemble(parts)
+  content.assemble_original(parts)
+}
+
+pub fn parse_translation(text: Str, original: Str) -> List<Piece> {
+  content.assemble_translation(parse(text), parse(original))
 }
 
 pub fn sentence(original: Str, translation: Str) -> Sentence {
@@ -34,7 +38,7 @@ pub fn sentence(original: Str, translation: Str) -> Sentence {
     id: "1",
     languages: Languages { source: "en", target: "de" },
     original: parse(original),
-    translation: parse(translation),
+    translation: parse_translation(translation, original),
   }
 }
 

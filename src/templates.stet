@@ -104,7 +104,7 @@ pub fn Template.fill(self, original: [Piece], translation: [Piece]) -> List<Piec
   }
 
   parts.append(after)
-  filled = content.assemble(parts)
+  filled = content.assemble_translation(parts, original)
   if not content.keeps_values(filled, original) { fail Doubt.run_together }
   filled
 }

@@ -1,8 +1,9 @@
-import ./samples { parse }
+import ./samples { parse, parse_translation }
 
 fn adapt(original: Str, corrected: Str, repeat: Str, translation: Str = "") -> Text {
-  template = Template.of(parse(original), parse(corrected)) else fail Doubt.changes_values
-  content.display(template.fill(parse(repeat), parse(translation)))
+  template = Template.of(parse(original), parse_translation(corrected, original))
+    else fail Doubt.changes_values
+  content.display(template.fill(parse(repeat), parse_translation(translation, repeat)))
 }
 
 test "each value goes where the reviewer put hers" {
@@ -30,8 +31,14 @@ test "a correction has to keep its own values" {
 }
 
 test "values that would run together are refused" {
-  expect adapt("Use 5 with 7", "5-7 nutzen", "Use X1 with 7") fails :run_together
+  expect adapt("Use 5 with 7", "5/7 nutzen", "Use X1 with 7") fails :run_together
+  expect adapt("Use 5 hp", "5-PS-Motor nutzen", "Use 1500 hp") fails :run_together
   expect adapt("Use 5 with 7", "5 7 nutzen", "Use 5 with 700") fails :run_together
+}
+
+test "a hyphen keeps apart values that stand apart in the original" {
+  expect adapt("Use 5 with 7", "5-7 nutzen", "Use X1 with 7") == "X1-7 nutzen"
+  expect adapt("Use 5 VA", "5-VA-Motor nutzen", "Use 1500 VA") == "1500-VA-Motor nutzen"
 }
 
 test "a repeat keeps its own tags" {

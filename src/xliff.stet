@@ -118,11 +118,13 @@ fn is_version_before(alternative: Element, sentence: Sentence) -> Bool {
 }
 
 // Reads the rest of an <alt-trans>, and returns its translation.
-fn read_alternative(edit reader: Reader, text: Str) -> List<Piece> {
+fn read_alternative(edit reader: Reader, text: Str, original: [Piece]) -> List<Piece> {
   var translation = List<Piece>()
   while next_child(edit reader) is some(child) {
     (parts, _) = inline.read(edit reader, text)
-    if local_name(child.name) == "target" { translation = content.assemble(parts) }
+    if local_name(child.name) == "target" {
+      translation = content.assemble_translation(parts, original)
+    }
   }
 
   translation
@@ -144,7 +146,7 @@ fn Contents.read_unit(
     document: document.name,
     id,
     languages: document.languages,
-    original: content.assemble(original),
+    original: content.assemble_original(original),
     translation: [],
     starts_document: not document.has_units,
     is_locked: is_locked(unit) or has_lock(source),
@@ -167,7 +169,7 @@ fn Contents.read_unit(
         }
 
         (translation, end) = inline.read(edit reader, text)
-        sentence.translation = content.assemble(translation)
+        sentence.translation = content.assemble_translation(translation, sentence.original)
         if is_locked(child) { sentence.is_locked = true }
         if document.marks_as_reviewed(child) { sentence.is_reviewed = true }
         layout.target = target_of(child, end)
@@ -182,7 +184,7 @@ fn Contents.read_unit(
       }
       // The newest comes first.
       "alt-trans" if sentence.replaced is none and is_version_before(child, sentence) =>
-        sentence.replaced = read_alternative(edit reader, text)
+        sentence.replaced = read_alternative(edit reader, text, sentence.original)
       // Each editor has its own way to mark one segment as reviewed, so those could be overwritten.
       "seg-source" => fail reader.error(child.span.from, "units with <seg-source> aren't supported")
       else => if skip_looking_for_lock(edit reader, child) { sentence.is_locked = true }
