@@ -29,6 +29,7 @@ test "finds codes that end in small letters, or start with digits" {
   expect marked("4711-AB, 1756-ENBT/A, 2/4711-AB") == "[4711-AB], [1756-ENBT/A], (2)/[4711-AB]"
   expect marked("650-VA, 4711-A, 1500-Watt, 1500-VAs, 0.1234-AB")
     == "(650)-VA, (4711)-A, (1500)-Watt, (1500)-VAs, (0.1234)-AB"
+  expect marked("-4711-AB, -1500-VAs") == "-[4711-AB], (-1500)-VAs"
   expect marked("5-10mm/X2, X200-50Hz") == "(5)-(10)mm/[X2], [X200]-(50)Hz"
 }
 
@@ -59,6 +60,7 @@ test "a compound counts as the pieces that its original has" {
 test "a number in a compound may be spelled for the translation" {
   expect marked("DIN-1.250,5-Norm", "DIN 1,250.5") == "DIN-(1.250,5)-Norm"
   expect marked("M8-2,5mm-LED", "M8 LED, 2.5mm or 2") == "[M8]-(2,5)mm-LED"
+  expect marked("das -1500-VDC-Teil", "-1,500 VDC") == "das (-1500)-VDC-Teil"
   expect marked("M8-2,5-B", "M8 2.5") == "[M8-2],(5)-B"
   expect marked("LED-AB-7 100 Stück", "100 AB-7 LED") == "LED-[AB-7] (100) Stück"
 }
@@ -139,6 +141,7 @@ table Setting | before: Str | after: Str {
   compound    | "Ersatz-"   | "-Filter"
   brackets    | "("         | "), too"
   chinese     | "将"        | "拧紧"
+  bullet      | "-"         | " filter"
 }
 
 // A letter that was left among the words could be mistyped unnoticed, and would hide a repeat.
