@@ -54,7 +54,7 @@ None.
   drops or converts one is written nowhere, not even where she made it.
 - v2.1 is a code, and USB-C is a word. A number may stand where a repeat has a code.
 - Digits and small letters belong to a code if an earlier part of it has a letter, so M8-20mm and
-  12V/5mm are codes. A code such as 4711-AB may follow a number, as in 2/4711-AB.
+  12V/5mm are codes. A code such as 4711-AB may follow a number or a dash, as in 2/4711-AB.
 - The words of a compound such as X200-LED have to be in the original in the same case. "LED-lit" has
   the word LED, but USB-C and AC/DC are one word each. A unit that's attached to its number counts
   only with it, so "X200 12V" allows X200-12V and X200-12-V, but not X200-V.

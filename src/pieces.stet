@@ -94,6 +94,14 @@ fn starts_negative_number(chars: [Char], at: Size) -> Bool {
     and (at == 0 or chars[at - 1].is_space() or chars[at - 1] is '(' | '[' | '\u{a0}')
 }
 
+// The dash of -4711-AB is no minus sign, unless this translates an original that has -4711.
+fn is_dash_before_code(chars: [Char], at: Size, original: Vocabulary?) -> Bool {
+  if not starts_like_part_number(chars[at + 1..code_parts_end(chars, at + 1)]) { return false }
+  vocabulary = original else return true
+  negative = Text.from_chars(chars[at..numbers.end(chars, at + 1)])
+  not vocabulary.measures.has((numbers.identity(negative), ""))
+}
+
 // A date such as 12.03.2026 is three numbers, as it is in 03/12/2026.
 fn add_number(edit pieces: List<Piece>, text: Str) {
   if text.split('.').list() is [day, month, year]
@@ -164,7 +172,7 @@ pub fn split(text: Str, original: Vocabulary? = none) -> List<Piece> {
       no_code_before = max(no_code_before, alphanumeric_end(chars, at))
     }
 
-    is_negative = starts_negative_number(chars, at)
+    is_negative = starts_negative_number(chars, at) and not is_dash_before_code(chars, at, original)
     if is_negative or unicode.is_digit(chars[at]) {
       add_words(edit pieces, chars[words_start..at])
       end = numbers.end(chars, if is_negative { at + 1 } else { at })
