@@ -1,4 +1,4 @@
-// Jobs that reviewers have reported, each with its whole report and what its file holds afterwards.
+// Whole jobs with approvals, codes and compounds: the report, and what the file holds afterwards.
 import ./content
 import ./doubts { Doubt }
 import ./job { File }

@@ -33,13 +33,8 @@ pub fn assemble_original(parts: [Piece]) -> List<Piece> { assemble(parts, none) 
 pub fn assemble_translation(parts: [Piece], original: [Piece]) -> List<Piece> {
   // Most translations have no compound, and working out the vocabulary takes time.
   uncut = assemble(parts, none)
-  own_codes = Set.of(original.filter_map(piece => if piece.kind == :code {
-    piece.identity[..]
-  } else {
-    none
-  }))
-
-  if uncut.all(piece => piece.kind != :code or own_codes.has(piece.identity)) { return uncut }
+  own_values = Set.of(values(original))
+  if uncut.all(piece => piece.kind != :code or own_values.has(piece.identity)) { return uncut }
   assemble(parts, Vocabulary.of(original))
 }
 
