@@ -1,18 +1,16 @@
 // A correction that's ready to be carried to the repeats of its sentence.
 import ./content
 import ./doubts { Doubt }
+import ./patterns { Pattern }
 import ./pieces { Piece }
 import ./plurals { Form }
 import ./rules { Offer, Proposal }
 import ./sentences { Sentence }
-import ./templates { Template }
 import ./wordings
 
 pub type Fix {
   name: Text,
-  original: List<Piece>,
-  corrected: List<Piece>,
-  template: Template?,
+  pub readonly pattern: Pattern,
   forms: List<Form>,
   replaceable: Set<Text>,  // The wording that she corrected, and her own.
   pub readonly lacks_earlier_wording: Bool,
@@ -37,9 +35,7 @@ pub fn Fix.new(sentence: Sentence, corrected: [Piece]) -> Fix {
   was_corrected_by_hand = has_it and sentence.replaced is none
   Fix {
     name: sentence.name(),
-    original: sentence.original,
-    corrected,
-    template: Template.of(sentence.original, corrected),
+    pattern: Pattern.of(sentence.original, corrected),
     forms: plurals.forms(corrected, sentence.languages.target),
     replaceable,
     lacks_earlier_wording: not is_approval and (earlier is none or was_corrected_by_hand),
@@ -55,7 +51,7 @@ pub fn add(edit fixes: List<Fix>, take fix: Fix) {
     }
   }
 
-  if edit fixes.first_where(other => other.template == fix.template and other.forms == fix.forms)
+  if edit fixes.first_where(other => other.pattern == fix.pattern and other.forms == fix.forms)
       is some(same) {
     same.replaceable.add_all(fix.replaceable)
     if fix.lacks_earlier_wording { same.lacks_earlier_wording = true }
@@ -68,24 +64,9 @@ pub fn add(edit fixes: List<Fix>, take fix: Fix) {
 pub fn Fix.infer_earlier_wording(edit self, repeats: [read Sentence]) {
   claim @lacks_earlier_wording == old @lacks_earlier_wording
 
-  earlier = repeats.filter_map(repeat => wordings.before(repeat, try @adapt(repeat).translation()))
+  earlier =
+    repeats.filter_map(repeat => wordings.before(repeat, try @pattern.adapt(repeat).translation()))
   if wordings.commonest(earlier) is some(wording) { @replaceable.add(wording) }
-}
-
-fn Fix.adapt(self, repeat: Sentence) -> Proposal {
-  template = @template else {
-    // It can't be written, but an exact repeat may have it already, or can be shown it.
-    is_exact = content.identity(repeat.original) == content.identity(@original)
-    return if is_exact {
-      :unsure(:changes_values, @corrected)
-    } else {
-      :impossible(:changes_values)
-    }
-  }
-
-  :sure(template.fill(repeat.original, repeat.translation) catch doubt {
-    return :impossible(doubt)
-  })
 }
 
 fn Fix.doubt(self, repeat: Sentence, adapted: [Piece]) -> Doubt? {
@@ -104,7 +85,7 @@ pub fn Fix.offer(self, repeat: Sentence) -> Offer {
     @may_replace(wordings.of(repeat.translation, repeat.original))
   }
 
-  proposal = @adapt(repeat)
+  proposal = @pattern.adapt(repeat)
   if proposal is :sure(translation) and @doubt(repeat, translation) is some(doubt) {
     return Offer { correction: @name, proposal: :unsure(doubt, translation) }
   }
@@ -114,7 +95,7 @@ pub fn Fix.offer(self, repeat: Sentence) -> Offer {
 
 // For a very short repeat that has other neighbors.
 pub fn Fix.offer_out_of_context(self, repeat: Sentence) -> Offer {
-  proposal: Proposal = match @adapt(repeat) {
+  proposal: Proposal = match @pattern.adapt(repeat) {
     :sure(translation) | :unsure(_, translation) => :unsure(:neighbors, translation)
     :impossible(_) => :impossible(:neighbors)
   }

@@ -59,6 +59,13 @@ test "a correction that changes a value is written nowhere" {
     == ["(changes_values)", "(changes_values)", "(changes_values)", "(right)"]
 }
 
+test "corrections that change a value still compete with each other" {
+  has_one = Sentence { ..screws("4"), translation: parse(each("vier", "alle")) }
+  job = [screws("4"), screws("4"), has_one, screws("5")]
+  expect outcomes(job, [(0, "vier"), (1, "alle")])[2..] == ["(competing)", "(changes_values)"]
+  expect outcomes(job, [(0, "vier"), (3, "fünf")])[1..3] == ["(competing)", "(competing)"]
+}
+
 test "a very short sentence needs both of its neighbors to match" {
   job = lines("Door 1|Open|End|Door 2|Open|End|Door 3|Open|Shop|Open|End")
   expect outcomes(job, [(1, "Öffnen")])
