@@ -62,11 +62,13 @@ None.
   own codes is never cut.
 - A number is the same whichever separators it has, so 1,500 and 1.500 aren't told apart. It's written
   with those that she used, or else as the repeat's translation had it. If neither shows how, the
-  repeat is doubtful. A date is three numbers.
+  repeat is doubtful. What she shows for a number in one place goes for it in the others too. A date
+  is three numbers.
 - A tag is the same only if all of its attributes and its code are. Markup that's escaped, or in
   CDATA, outside of XLIFF's own tags is plain text.
 - A repeat may lack pairs of tags that the corrected sentence has, and may have more or fewer tags
-  around the whole of it. Any other difference in where the tags are makes it doubtful.
+  around the whole of it. Those that hers lacks go outside of those that she placed. Any other
+  difference in where the tags are makes it doubtful.
 - A plural is in doubt if the word after a number is new there, and the number takes another form
   than hers. The forms are one and many, with the Slavic languages' further forms, and none in
   languages such as Japanese or Turkish. Other forms, such as Arabic's, aren't known.

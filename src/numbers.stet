@@ -133,11 +133,15 @@ fn Style.replace_marks(self, number: Str) -> Text? {
   if identity(text) == identity(number) { text } else { none }
 }
 
-// Spells an original's number for its translation. `own_spelling` is how the present translation
-// has it. Returns none if neither that nor the style shows which separators to use.
-pub fn Style.spell(self, number: Str, own_spelling: Str?) -> Text? {
+// Spells an original's number for its translation, if the style shows how.
+pub fn Style.show(self, number: Str) -> Text? {
   if @example is some((original, translated)) and original == number { return translated }
-  if marks_of(number).is_empty() { return own_spelling else number }
-  if @replace_marks(number) is some(text) { return text }
-  try own_spelling
+  if number.chars.all(unicode.is_digit) { none } else { @replace_marks(number) }
+}
+
+// `known_spelling` is how the translation has the number elsewhere. Returns none if neither that
+// nor the style shows which separators to use.
+pub fn Style.spell(self, number: Str, known_spelling: Str?) -> Text? {
+  if @show(number) is some(text) { return text }
+  if number.chars.all(unicode.is_digit) { known_spelling else number } else { try known_spelling }
 }

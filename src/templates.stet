@@ -43,6 +43,20 @@ fn own_spelling(number: Piece, translation: [Piece]) -> Str? {
   if is_consistent { first.text } else { none }
 }
 
+// How she spells a repeat's number in any of the slots that it fills. Were it spelled her way in
+// one and the translator's in another, the next run would find no spelling of it to keep.
+fn Template.shown_spelling(self, number: Piece, found: Map<Anchor, read Piece>) -> Text? {
+  for part in @parts {
+    :slot(slot) = part else continue
+    other = found.get(slot.anchors[0]) else continue
+    if other.identity == number.identity and slot.style.show(other.text) is some(text) {
+      return text
+    }
+  }
+
+  none
+}
+
 // Returns the repeat's piece for a slot, or none for a tag that the repeat does without.
 fn Slot.counterpart(self, found: Map<Anchor, read Piece>, shape_size: Int) -> Piece? {
   first = found.get(@anchors[0])
@@ -94,7 +108,8 @@ pub fn Template.fill(self, original: [Piece], translation: [Piece]) -> List<Piec
       :slot(slot) => {
         var piece = slot.counterpart(found, shape_size) else continue
         if piece.kind == :number {
-          piece.text = slot.style.spell(piece.text, own_spelling(piece, translation))
+          shown = @shown_spelling(piece, found)
+          piece.text = slot.style.spell(piece.text, shown else own_spelling(piece, translation))
             else fail Doubt.separators
         }
 

@@ -20,6 +20,15 @@ test "numbers are spelled for the translation" {
   expect adapt("Add 2 l", "2 l zugeben", "Add 0.75 l") fails :separators
 }
 
+test "a number that a repeat has twice takes her spelling in both places" {
+  translation = each("2.5 und 2.5", "2,5 und 2.5", "")
+  expect adapt("Add 1.5, then 2", "1,5 vor 2", "Add 2.5, then 2.5", translation) == "2,5 vor 2,5"
+}
+
+test "a translation that spells a number in two ways doesn't show how to spell it" {
+  expect adapt("Add 1, then 2", "1 vor 2", "Add 2.5, then 2.5", "2,5 und 2.5") fails :separators
+}
+
 test "equal values can only be filled with equal values" {
   expect adapt("Page 2 of 2", "Seite 2 von 2", "Page 3 of 3") == "Seite 3 von 3"
   expect adapt("Page 2 of 2", "Seite 2 von 2", "Page 1 of 3") fails :ambiguous
