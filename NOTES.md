@@ -69,6 +69,8 @@ None.
 - A repeat may lack pairs of tags that the corrected sentence has, and may have more or fewer tags
   around the whole of it. Those that hers lacks go outside of those that she placed. Any other
   difference in where the tags are makes it doubtful.
+- A tag whose partner is in another sentence, or whose pair overlaps another, has to stay in order
+  with its like and inside the same pairs. A repeat is doubtful if the correction would move one.
 - A plural is in doubt if the word after a number is new there, and the number takes another form
   than hers. The forms are one and many, with the Slavic languages' further forms, and none in
   languages such as Japanese or Turkish. Other forms, such as Arabic's, aren't known.

@@ -21,7 +21,7 @@ pub fn of(original: [Piece]) -> List<Anchored> {
       :number | :code => :value
       :opening => :opening
       :closing => :closing
-      :placeholder => :placeholder
+      :placeholder | :unpaired => :placeholder
     }
 
     if role is some(found) {

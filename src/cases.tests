@@ -1,7 +1,8 @@
-// Whole jobs with approvals, codes and compounds: the report, and what the file holds afterwards.
+// Whole jobs with approvals, codes, compounds and tags: the report, and what the file then holds.
 import ./content
 import ./doubts { Doubt }
 import ./job { File }
+import ./pieces { Piece }
 import ./samples { unit }
 import ./xliff
 
@@ -257,4 +258,50 @@ test "a compound with a piece that its original lacks is written nowhere" (
   suffix = each("-X200-B", "-200", "-HX-200", "-4711-BA")
   expect spread_compound(compound, hers, other, suffix)
     == [hers, other].map(values => "{compound.german(values)}-Teil nehmen.")
+}
+
+fn press(tag: Str) -> Text { "Please <bx id=\"1\"/>press<ex id=\"1\"/> the {tag}big key." }
+
+test "half of a pair is never moved into another pair" {
+  (placeholder, half) = (`<x id="2"/>`, each(`<bx id="9"/>`, `<ex id="9"/>`, `<it id="9">a</it>`))
+  corrected = "<bx id=\"1\"/>Die {placeholder}Taste<ex id=\"1\"/> drücken."
+  outcome = spread([signed_off(1, press(placeholder), corrected)], document([
+    unit(1, press(placeholder), ""),
+    unit(2, press(half), ""),
+  ]))
+  expect outcome.report
+    == ["1: corrected: {corrected}", doubtful(2, 1, :tags), "1 corrected, 1 doubtful"]
+}
+
+// Written in a row, these may make pairs, overlap, or lack their partners.
+table Tag     | markup: Str {
+  placeholder | `<x id="1"/>`
+  begin       | `<bx id="2"/>`
+  end         | `<ex id="2"/>`
+  open        | `<bpt id="3">[</bpt>`
+  close       | `<ept id="3">]</ept>`
+}
+
+fn between_words(tags: [Str], word: Str) -> Text { "{word} {tags.join(" {word} ")} {word}" }
+
+test "wherever she moves three placeholders, a repeat's tags pair up as they did" {
+  hers = [`<x id="7"/>`, `<x id="8"/>`, `<x id="9"/>`]
+  order = each([0, 1, 2], [0, 2, 1], [1, 0, 2], [1, 2, 0], [2, 0, 1], [2, 1, 0])
+  own = [each(Tag.all), each(Tag.all), each(Tag.all)].map(tag => tag.markup)
+  outcome = spread(
+    [signed_off(1, between_words(hers, "a"), between_words(order.map(at => hers[at]), "b"))],
+    document([unit(1, between_words(hers, "a"), ""), unit(2, between_words(own, "a"), "")]),
+  )
+  repeat = xliff.read(outcome.text).sentences[1]
+  if repeat.translation.is_empty() {
+    expect outcome.report[1] == doubtful(2, 1, :tags)
+    expect order != [0, 1, 2] or repeat.original.any(piece => piece.kind == :opening)
+  } else {
+    expect outcome.translations[1] == between_words(order.map(at => own[at]), "b")
+    expect halves(repeat.translation) == halves(repeat.original)
+  }
+}
+
+fn halves(pieces: [Piece]) -> List<Piece> {
+  pieces.filter(piece => piece.kind is not :words | :placeholder)
 }

@@ -17,7 +17,7 @@ pub fn Vocabulary.of(original: [Piece]) -> Vocabulary {
       :words => vocabulary.add_words(piece.text.char_list(), original.get(index - 1))
       :number => vocabulary.measures.add((piece.identity, ""))
       :code => vocabulary.add(piece.text.char_list())
-      :opening | :closing | :placeholder => {}
+      :opening | :closing | :placeholder | :unpaired => {}
     }
   }
 

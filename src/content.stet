@@ -54,7 +54,7 @@ pub fn shape_of(piece: Piece) -> Str {
   match piece.kind {
     :words => piece.text
     :number | :code => marker
-    :opening | :closing | :placeholder => ""
+    :opening | :closing | :placeholder | :unpaired => ""
   }
 }
 

@@ -31,7 +31,9 @@ fn read_whole_tag(edit reader: Reader, text: Str, element: Element) -> Piece {
     }
   }
 
-  Piece { kind: :placeholder, text: text[element.span.from..end], identity }
+  is_half = local_name(element.name) is "bpt" | "ept" | "bx" | "ex" | "it"
+  kind: Kind = if is_half { :unpaired } else { :placeholder }
+  Piece { kind, text: text[element.span.from..end], identity }
 }
 
 // What a tag is waiting for: its own end tag, or the <ept> or <ex> that has this id.
@@ -45,7 +47,7 @@ fn Builder.add_opening(edit self, take tag: Piece, take closer: Closer) {
   @parts.push(tag)
 }
 
-// A tag stays a placeholder until it's closed. So a <bpt> whose partner is in another sentence, or
+// A tag stays unpaired until it's closed. So a <bpt> whose partner is in another sentence, or
 // whose pair overlaps another, never spoils the nesting.
 fn Builder.add_closing(edit self, opening: OpenTag, tag: Piece) {
   @parts[opening.position].kind = :opening
@@ -58,7 +60,7 @@ fn Builder.add_element(edit self, edit reader: Reader, text: Str, element: Eleme
   if name is "g" | "mrk" {
     written = text[element.span.from..element.span.to]
     markup: Text = if written.strip_suffix("/>") is some(start) { "{start}>" } else { written }
-    opening = Piece { kind: :placeholder, text: markup, identity: identity_of(element) }
+    opening = Piece { kind: :unpaired, text: markup, identity: identity_of(element) }
     @add_opening(opening, :end_tag(element.name))
     return
   }
@@ -78,7 +80,7 @@ fn Builder.add_element(edit self, edit reader: Reader, text: Str, element: Eleme
 fn Builder.add_end_tag(edit self) -> Bool {
   while @open.pop() is some(top) {
     if top.closer is :end_tag(name) {
-      @add_closing(top, Piece { kind: :placeholder, text: "</{name}>", identity: "</>" })
+      @add_closing(top, Piece { kind: :closing, text: "</{name}>", identity: "</>" })
       return true
     }
   }

@@ -16,12 +16,10 @@ test "finds pairs and placeholders" {
   expect kinds(`<ph id="1">5 <sub>A <g id="2">B</g></sub></ph>`) == "placeholder"
 }
 
-test "tags that don't nest are placeholders" {
-  expect kinds(`<ept id="1"/>A<bpt id="2"/>`) == "placeholder words placeholder"
-  expect kinds(`<g id="1"><bx id="2"/></g><ex id="2"/>`)
-    == "opening placeholder closing placeholder"
-  expect kinds(`<bx id="2"/><g id="1"><ex id="2"/></g>`)
-    == "placeholder opening placeholder closing"
+test "tags that don't nest are unpaired" {
+  expect kinds(`<ept id="1"/>A<bpt id="2"/>`) == "unpaired words unpaired"
+  expect kinds(`<g id="1"><bx id="2"/></g><ex id="2"/>`) == "opening unpaired closing unpaired"
+  expect kinds(`<bx id="2"/><g id="1"><ex id="2"/></g>`) == "unpaired opening unpaired closing"
 }
 
 test "a tag is the same however it's laid out" {

@@ -11,6 +11,7 @@ pub table Kind | is_tag: Bool {
   opening      | true
   closing      | true
   placeholder  | true
+  unpaired     | true  // Half of a pair that overlaps another, or that leaves the sentence.
 }
 
 // `text` is the piece as it's written, which for a tag is its markup. `identity` is the same for

@@ -3,7 +3,7 @@ import ./content
 import ./pieces { Kind, Piece }
 import ./sentences { Languages, Sentence }
 
-// Reads a text whose tags are written as <b>, </b> and <br/>.
+// Reads a text whose tags are written as <b>, </b> and <br/>, or as <b?> for an unpaired one.
 pub fn parse(text: Str) -> List<Piece> {
   var parts = List<Piece>()
   for index, part in text.split('<').list() {
@@ -17,11 +17,14 @@ pub fn parse(text: Str) -> List<Piece> {
       :closing
     } else if name.ends_with("/") {
       :placeholder
+    } else if name.ends_with("?") {
+      :unpaired
     } else {
       :opening
     }
 
-    parts.push(Piece { kind, text: "<{name}>", identity: "<{name}>" })
+    opening: Text = if kind == :closing { "<{name[1..]}>" } else { "" }
+    parts.push(Piece { kind, text: "<{name}>", identity: "{opening}<{name}>" })
     parts.push(pieces.words(after else panic("a tag has no end")))
   }
 

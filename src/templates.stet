@@ -2,6 +2,7 @@
 import ./anchors { Anchor, Anchored }
 import ./content
 import ./doubts { Doubt }
+import ./nesting
 import ./numbers { Style }
 import ./pieces { Piece }
 
@@ -121,5 +122,6 @@ pub fn Template.fill(self, original: [Piece], translation: [Piece]) -> List<Piec
   parts.append(after)
   filled = content.assemble_translation(parts, original)
   if not content.keeps_values(filled, original) { fail Doubt.run_together }
+  if not nesting.is_kept(filled, original) { fail Doubt.tags }
   filled
 }
