@@ -33,7 +33,8 @@ fn target_element(layout: Layout, state: Str?, translation: [Piece]) -> Text {
   }
 
   prefix = layout.prefix
-  inside = layout.margins.0 + inline.write(translation) + layout.margins.1
+  (before, after) = layout.margins
+  inside = xml_reader.escape(before) + inline.write(translation) + xml_reader.escape(after)
   "<{prefix}target{layout.target.other_attributes}{state_attribute}>{inside}</{prefix}target>"
 }
 

@@ -20,6 +20,11 @@ test "a new translation keeps the target's attributes and margins" {
     == stop("<target xml:lang='de' state=\"x-mt\">\tA &amp; B\t</target>" + previous("\tHalt\t"))
 }
 
+test "a carriage return in a margin stays escaped, or it would be read as a line feed" {
+  expect edited(stop("<target>Halt&#13;</target>"), translate())
+    == stop("<target>A &amp; B&#13;</target>" + previous("Halt&#13;"))
+}
+
 test "a sentence that the reviewer corrected herself is signed off" {
   expect edited(stop("<target>Halt</target>"), translate(signs_off: true))
     == stop("<target state=\"signed-off\">A &amp; B</target>" + previous("Halt"))

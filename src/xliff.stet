@@ -195,7 +195,7 @@ fn Contents.read_unit(
   @layouts.push(layout)
 }
 
-fn Contents.read_document(edit self, edit reader: Reader, text: Str, file: Element) {
+fn Contents.read_document(edit self, edit reader: Reader, text: Str, root: Element, file: Element) {
   var document = Document {
     name: file.attribute("original") else "",
     languages: Languages {
@@ -205,7 +205,7 @@ fn Contents.read_document(edit self, edit reader: Reader, text: Str, file: Eleme
   }
 
   // For each open element, such as a <group>, whether it or one around it is locked.
-  var locks: List<Bool> = [is_locked(file)]
+  var locks: List<Bool> = [is_locked(root) or is_locked(file)]
   while locks.last() is some(is_in_lock) {
     element = next_child(edit reader) else {
       _ = locks.pop()
@@ -237,7 +237,7 @@ pub fn read(text: Str) -> Contents {
   var contents = Contents { prefix: root.name.trim_suffix("xliff") }
   while next_child(edit reader) is some(child) {
     if child.name == "{contents.prefix}file" {
-      contents.read_document(edit reader, text, child)
+      contents.read_document(edit reader, text, root, child)
     } else {
       _ = skip_looking_for_lock(edit reader, child)
     }

@@ -43,6 +43,10 @@ test "sees each kind of lock" {
   expect only_sentence(body).is_locked
 }
 
+test "a lock on the root covers the whole file" {
+  expect read(file(stop()).replace("<xliff ", "<xliff mq:locked='true' ")).sentences[0].is_locked
+}
+
 test "a lock covers only what it's on" {
   expect not only_sentence("<group translate='no'/>{stop("m:locked='false'")}").is_locked
 }
