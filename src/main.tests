@@ -1,8 +1,8 @@
 // These tests run the real main on a simulated machine.
 import sim
 import server/scenarios {
-  CommandResult, check_all_or_nothing, check_concurrent, main_host, read_file, run_command,
-  write_file,
+  CommandResult, check_all_or_nothing, check_concurrent, main_host, power_loss, read_file,
+  run_command, write_file,
 }
 import ./content
 import ./samples { file, unit }
@@ -103,6 +103,31 @@ test "bad input changes no file" with scenarios {
 
 test "whatever fails, a file is the old one or the new one" with scenarios {
   with_job(() => check_all_or_nothing("fixes a"))
+}
+
+fn read_job() -> List<Text?> { [read_file("a"), read_file("b")] }
+
+test "wherever a run over two files stops, each is whole and the next run finishes" with scenarios {
+  with_job(() => {
+    before = read_job()
+    write_file("whole_a", manual())
+    write_file("whole_b", guide())
+    expect run_command("fixes whole_a whole_b").exit_code == 0
+    complete = [read_file("whole_a"), read_file("whole_b")]
+
+    result = simulate(() => run_command("fixes a b"))
+    stopped = read_job()
+    for at in 0..2 {
+      expect stopped[at] == before[at] or stopped[at] == complete[at]
+    }
+
+    if result.exit_code == 0 { expect stopped == complete }
+    if result.exit_code == 2 { expect stopped == before }
+
+    expect run_command("fixes a b").exit_code == 0
+    power_loss()
+    expect read_job() == complete
+  })
 }
 
 test "a run that can't save says so, and the next one finishes" with scenarios {
