@@ -1,6 +1,7 @@
 // A correction that's ready to be carried to the repeats of its sentence.
 import ./content
 import ./doubts { Doubt }
+import ./nesting
 import ./patterns { Pattern }
 import ./pieces { Piece }
 import ./plurals { Form }
@@ -105,6 +106,8 @@ pub fn Fix.offer_out_of_context(self, repeat: Sentence) -> Offer {
 
 // For the sentence that the correction was made on, which gets it just as she wrote it.
 pub fn direct_offer(sentence: Sentence, corrected: [Piece]) -> Offer {
+  require nesting.is_sound(corrected)
+
   proposal: Proposal = if content.keeps_values(corrected, sentence.original) {
     :sure(corrected)
   } else {

@@ -2,6 +2,7 @@
 import ./content
 import ./corrections { Correction }
 import ./fixes { Fix }
+import ./nesting
 import ./pieces { Piece }
 import ./rules { Decision, Offer }
 import ./sentences { Languages, Sentence }
@@ -88,8 +89,8 @@ fn Index.new(job: [Sentence], corrections: [Correction]) -> Index {
     any correction in corrections { scope_of(job, correction.place) == scope }
   }
 
-  claim every place, _ in result.by_place {
-    any correction in corrections { correction.place == place }
+  claim every place: Size {
+    result.by_place.has(place) == is_corrected(corrections, place)
   }
 
   claim every scope, reaching in result.by_scope {
@@ -152,6 +153,8 @@ fn Index.offers(self, job: [Sentence], place: Size) -> List<Offer> {
   claim every offer in result {
     if offer.proposal is :sure(translation) {
       content.keeps_values(translation, job[place].original)
+        and nesting.nests(translation)
+        and (@by_place.has(place) or nesting.keeps_unpaired(translation, job[place].original))
     }
   }
 
@@ -182,6 +185,11 @@ spec fn is_safe_to_write(sentence: Sentence, written: [Piece]) -> Bool {
   not sentence.is_locked
     and not sentence.is_reviewed
     and is_permutation(content.values(written), content.values(sentence.original))
+    and nesting.nests(written)
+}
+
+spec fn is_corrected(corrections: [Correction], place: Int) -> Bool {
+  any correction in corrections { correction.place == place }
 }
 
 // `is_direct` is true for a sentence that the reviewer corrected herself.
@@ -201,6 +209,15 @@ pub fn plan(job: [Sentence], corrections: [Correction]) -> List<Step> {
   claim every step in result {
     step.place < job.size
       and if step.decision is :write(written) { is_safe_to_write(job[step.place], written) }
+  }
+
+  // Only a sentence that she corrected herself is marked so, and it always is.
+  claim every step in result { step.is_direct == is_corrected(corrections, step.place) }
+
+  claim every step in result {
+    if step.decision is :write(written) and not step.is_direct {
+      nesting.keeps_unpaired(written, job[step.place].original)
+    }
   }
 
   // Approvals alone never replace a repeat's translation that's worded differently from them.

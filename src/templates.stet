@@ -96,6 +96,9 @@ fn Template.outer_tags(self, anchored: [Anchored], shape_size: Int) -> (List<Pie
 // `translation` is its present one.
 pub fn Template.fill(self, original: [Piece], translation: [Piece]) -> List<Piece> {
   claim if succeeds { content.keeps_values(result, original) }
+  claim if succeeds {
+    nesting.nests(result) and nesting.keeps_unpaired(result, original)
+  }
 
   anchored = anchors.of(original)
   found = Map.of(anchored, item => (item.anchor, item.piece))
