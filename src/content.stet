@@ -84,11 +84,13 @@ fn is_written_without_spaces(c: Char) -> Bool {
   unicode.script(c) is :han | :hiragana | :katakana | :thai | :lao | :khmer | :myanmar
 }
 
-// Numbers, codes and tags don't count as words. In a script that has no spaces, two letters count
-// as one word.
-pub fn is_very_short(content: [Piece]) -> Bool {
+// Numbers, codes and tags don't count as words, so a sentence is as short as its repeats.
+pub fn is_very_short(content: [Piece]) -> Bool { has_few_words(shape(content)) }
+
+// In a script that has no spaces, two letters count as one word.
+fn has_few_words(text: Str) -> Bool {
   var half_words = 0
-  for word in unicode.words(shape(content)) {
+  for word in unicode.words(text) {
     unspaced_count = word.char_list().count(is_written_without_spaces)
     if unspaced_count > 0 {
       half_words += unspaced_count

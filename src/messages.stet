@@ -10,6 +10,8 @@ fn offer_text(offer: Offer) -> Text {
 
 // Returns the comment that a decision leaves in the file, if it leaves one.
 pub fn comment(decision: Decision) -> Text? {
+  claim (result is not none) == (decision is :competing(_, _) | :doubtful(_, _, _))
+
   match decision {
     :competing(first, second) => "Two corrections compete, so neither was applied: {offer_text(first)}, but {offer_text(second)}."
     :doubtful(correction, doubt, suggestion) => {

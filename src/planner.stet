@@ -3,80 +3,11 @@ import ./content
 import ./corrections { Correction }
 import ./fixes { Fix }
 import ./nesting
-import ./pieces { Piece }
+import ./promises { allows_replacing, is_corrected, is_repeat_of_any }
 import ./rules { Decision, Offer }
-import ./sentences { Languages, Sentence }
+import ./scopes { Family, Scope, family_of, scope_of }
+import ./sentences { Sentence }
 import ./wordings
-
-// The sentences of one family are repeats of each other.
-data Family { languages: Languages, shape: Text }
-
-// A correction reaches the sentences that have the same scope as its own. For a very short
-// sentence, that includes the shapes of its neighbors, which are none at the ends of a document.
-data Scope { family: Family, before: Text? = none, after: Text? = none }
-
-fn family_of(sentence: Sentence) -> Family {
-  Family { languages: sentence.languages, shape: content.shape(sentence.original) }
-}
-
-spec fn shape_before(job: [Sentence], place: Int) -> Text? {
-  if 0 < place < job.size and not job[place].starts_document {
-    content.shape(job[place - 1].original)
-  } else {
-    none
-  }
-}
-
-spec fn shape_after(job: [Sentence], place: Int) -> Text? {
-  if 0 <= place < job.size - 1 and not job[place + 1].starts_document {
-    content.shape(job[place + 1].original)
-  } else {
-    none
-  }
-}
-
-fn scope_of(job: [Sentence], place: Size) -> Scope {
-  claim result.family.languages == job[place].languages
-  claim result.family.shape == content.shape(job[place].original)
-  claim if content.is_very_short(job[place].original) {
-    result.before == shape_before(job, place) and result.after == shape_after(job, place)
-  }
-
-  var scope = Scope { family: family_of(job[place]) }
-  if not content.is_very_short(job[place].original) { return scope }
-
-  if place > 0 and not job[place].starts_document {
-    scope.before = content.shape(job[place - 1].original)
-  }
-
-  if job.get(place + 1) is some(next) and not next.starts_document {
-    scope.after = content.shape(next.original)
-  }
-
-  scope
-}
-
-// She signed the sentence off in her copy alone, without changing it.
-spec fn is_approval(job: [Sentence], correction: Correction) -> Bool {
-  not job[correction.place].is_reviewed
-    and content.identity(job[correction.place].translation)
-      == content.identity(correction.translation)
-}
-
-// True if a correction in the scope is more than an approval, or has this very wording.
-spec fn allows_replacing(
-  job: [Sentence],
-  corrections: [Correction],
-  scope: Scope,
-  wording: Text,
-) -> Bool {
-  any correction in corrections {
-    scope_of(job, correction.place) == scope
-      and if is_approval(job, correction) {
-        wordings.of(correction.translation, job[correction.place].original) == wording
-      }
-  }
-}
 
 type Index {
   by_place: Map<Size, List<Correction>>,
@@ -84,25 +15,53 @@ type Index {
   first_by_family: Map<Family, Fix>,
 }
 
-fn Index.new(job: [Sentence], corrections: [Correction]) -> Index {
-  claim every scope, _ in result.by_scope {
-    any correction in corrections { scope_of(job, correction.place) == scope }
-  }
+spec fn Index.has_places(self, corrections: [Correction]) -> Bool {
+  (every place: Size { @by_place.has(place) == is_corrected(corrections, place) })
+    and every _, direct in @by_place { not direct.is_empty() }
+}
 
-  claim every place: Size {
-    result.by_place.has(place) == is_corrected(corrections, place)
+spec fn Index.has_families(self, job: [Sentence], corrections: [Correction]) -> Bool {
+  every family: Family {
+    @first_by_family.has(family)
+      == any correction in corrections { family.has(job[correction.place]) }
   }
+}
 
-  claim every scope, reaching in result.by_scope {
+spec fn Index.has_scopes(self, job: [Sentence], corrections: [Correction]) -> Bool {
+  every scope, reaching in @by_scope {
+    not reaching.is_empty()
+      and any correction in corrections { scope_of(job, correction.place) == scope }
+  }
+}
+
+spec fn Index.limits_wordings(self, job: [Sentence], corrections: [Correction]) -> Bool {
+  every scope, reaching in @by_scope {
     every wording: Text {
       if any fix in reaching { fix.may_replace(wording) } {
         allows_replacing(job, corrections, scope, wording)
       }
     }
   }
+}
+
+fn Index.new(job: [Sentence], corrections: [Correction]) -> Index {
+  proved require every correction in corrections { correction.place < job.size }
+
+  claim result.has_places(corrections)
+  claim result.has_families(job, corrections)
+  claim result.has_scopes(job, corrections)
+  claim result.limits_wordings(job, corrections)
 
   var by_scope = Map<Scope, List<Fix>>(), first_by_family = Map<Family, Fix>()
   for correction in corrections {
+    invariant every scope, reaching in by_scope {
+      every wording: Text {
+        if any fix in reaching { fix.may_replace(wording) } {
+          allows_replacing(job, corrections, scope, wording)
+        }
+      }
+    }
+
     scope = scope_of(job, correction.place)
     fix = Fix(job[correction.place], correction.translation)
     if not first_by_family.has(scope.family) { first_by_family[scope.family] = fix }
@@ -115,12 +74,15 @@ fn Index.new(job: [Sentence], corrections: [Correction]) -> Index {
     first_by_family,
   }
 
+  prove index.has_scopes(job, corrections)
   index.infer_earlier_wordings(job)
   index
 }
 
 fn Index.infer_earlier_wordings(edit self, job: [Sentence]) {
-  claim @by_scope.keys() == (old @by_scope).keys() and identical(@by_place, old @by_place)
+  claim identical(@by_place, old @by_place) and identical(@first_by_family, old @first_by_family)
+  claim every scope: Scope { @by_scope.has(scope) == (old @by_scope).has(scope) }
+  claim every scope, reaching in @by_scope { reaching.size == (old @by_scope)[scope].size }
   claim every scope, reaching in @by_scope {
     every wording: Text {
       if any fix in reaching { fix.may_replace(wording) } {
@@ -181,61 +143,64 @@ fn Index.offers(self, job: [Sentence], place: Size) -> List<Offer> {
   reaching.map(fix => fix.offer(sentence))
 }
 
-spec fn is_safe_to_write(sentence: Sentence, written: [Piece]) -> Bool {
-  not sentence.is_locked
-    and not sentence.is_reviewed
-    and is_permutation(content.values(written), content.values(sentence.original))
-    and nesting.nests(written)
-}
-
-spec fn is_corrected(corrections: [Correction], place: Int) -> Bool {
-  any correction in corrections { correction.place == place }
-}
-
 // `is_direct` is true for a sentence that the reviewer corrected herself.
 pub data Step { place: Size, is_direct: Bool, decision: Decision }
 
-// Returns a step for each corrected sentence and each of its repeats, in the job's order.
+pub spec fn Step.keeps_promises(self, job: [Sentence], corrections: [Correction]) -> Bool {
+  opaque
+
+  @place < job.size
+    and @is_direct == is_corrected(corrections, @place)
+    and is_repeat_of_any(job, corrections, @place)
+    and promises.respects_protection(job[@place], @decision)
+    and promises.keeps_values(job[@place], @is_direct, @decision)
+    and promises.stays_in_scope(job, corrections, @place, @decision)
+    and promises.spares_other_wordings(job, corrections, @place, @decision)
+}
+
+fn Index.step(self, job: [Sentence], place: Size, corrections: ProofOnly<[Correction]>) -> Step? {
+  proved require place < job.size
+    and every correction in corrections { correction.place < job.size }
+  proved require @has_places(corrections)
+    and @has_families(job, corrections)
+    and @has_scopes(job, corrections)
+    and @limits_wordings(job, corrections)
+
+  claim if result is some(step) {
+    step.place == place and step.keeps_promises(job, corrections)
+  } else {
+    not is_repeat_of_any(job, corrections, place)
+  }
+
+  offers = @offers(job, place)
+  if offers.is_empty() { return none }
+  Step { place, is_direct: @by_place.has(place), decision: rules.decide(job[place], offers) }
+}
+
+// Returns a step for each corrected sentence and each of its repeats.
 pub fn plan(job: [Sentence], corrections: [Correction]) -> List<Step> {
+  require corrections.all(correction => correction.place < job.size)
+
   claim every step in result {
-    if step.decision is :write(_) {
-      any correction in corrections {
-        correction.place == step.place
-          or scope_of(job, correction.place) == scope_of(job, step.place)
-      }
+    step.place < job.size and step.keeps_promises(job, corrections)
+  }
+
+  // No repeat is passed over.
+  claim every place in 0..job.size {
+    if is_repeat_of_any(job, corrections, place) {
+      any step in result { step.place == place }
     }
   }
 
-  claim every step in result {
-    step.place < job.size
-      and if step.decision is :write(written) { is_safe_to_write(job[step.place], written) }
-  }
-
-  // Only a sentence that she corrected herself is marked so, and it always is.
-  claim every step in result { step.is_direct == is_corrected(corrections, step.place) }
-
-  claim every step in result {
-    if step.decision is :write(written) and not step.is_direct {
-      nesting.keeps_unpaired(written, job[step.place].original)
-    }
-  }
-
-  // Approvals alone never replace a repeat's translation that's worded differently from them.
-  claim every step in result {
-    repeat = job[step.place]
-    if step.decision is :write(_) and not step.is_direct and not repeat.translation.is_empty() {
-      wording = wordings.of(repeat.translation, repeat.original)
-      allows_replacing(job, corrections, scope_of(job, step.place), wording)
-    }
+  // The steps are in the job's order, and no sentence has two.
+  claim every later in 0..result.size {
+    every earlier in 0..later { result[earlier].place < result[later].place }
   }
 
   index = Index(job, corrections)
   var steps = List<Step>()
-  for place, sentence in job {
-    offers = index.offers(job, place)
-    if offers.is_empty() { continue }
-    decision = rules.decide(sentence, offers)
-    steps.push(Step { place, is_direct: index.by_place.has(place), decision })
+  for place in 0..job.size {
+    if index.step(job, place, proof_only(corrections)) is some(step) { steps.push(step) }
   }
 
   steps

@@ -1,3 +1,4 @@
+import ./sentences { Languages }
 import ./samples { parse, sentence }
 
 fn describe(decision: Decision) -> Text {
