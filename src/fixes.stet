@@ -22,6 +22,13 @@ pub spec fn Fix.may_replace(self, wording: Text) -> Bool {
   @lacks_earlier_wording or @replaceable.has(wording)
 }
 
+// A merged fix covers each of those that it was made from.
+pub spec fn Fix.covers(self, other: Fix) -> Bool {
+  @pattern == other.pattern
+    and @forms == other.forms
+    and every wording in other.replaceable { @replaceable.has(wording) }
+}
+
 pub fn Fix.new(sentence: Sentence, corrected: [Piece]) -> Fix {
   var replaceable = Set<Text>()
   replaceable.add(wordings.of(corrected, sentence.original))
@@ -46,6 +53,17 @@ pub fn Fix.new(sentence: Sentence, corrected: [Piece]) -> Fix {
 // Adds a fix to those that reach the same sentences. A reviewer may make one correction in many
 // repeats, and each sentence would otherwise be adapted as many times.
 pub fn add(edit fixes: List<Fix>, take fix: Fix) {
+  // No rival is lost, and none is made up.
+  claim any merged in fixes { merged.covers(old fix) }
+  claim every earlier in old fixes {
+    any merged in fixes { merged.covers(earlier) }
+  }
+
+  claim every merged in fixes {
+    merged.pattern == (old fix).pattern
+      or any earlier in old fixes { merged.pattern == earlier.pattern }
+  }
+
   claim every wording: Text {
     if any merged in fixes { merged.may_replace(wording) } {
       (old fix).may_replace(wording) or any other in old fixes { other.may_replace(wording) }
@@ -62,12 +80,27 @@ pub fn add(edit fixes: List<Fix>, take fix: Fix) {
 }
 
 // Where nothing shows what she corrected, it's taken to be the commonest wording of the repeats.
-pub fn Fix.infer_earlier_wording(edit self, repeats: [read Sentence]) {
+fn Fix.infer_earlier_wording(edit self, repeats: [read Sentence]) {
   claim @lacks_earlier_wording == old @lacks_earlier_wording
+  claim @covers(old self)
 
   earlier =
     repeats.filter_map(repeat => wordings.before(repeat, try @pattern.adapt(repeat).translation()))
   if wordings.commonest(earlier) is some(wording) { @replaceable.add(wording) }
+}
+
+pub fn infer_earlier_wordings(edit fixes: List<Fix>, repeats: [read Sentence]) {
+  claim fixes.size == old fixes.size
+  claim every at, fix in fixes { fix.covers((old fixes)[at]) }
+  claim every at, fix in fixes {
+    every wording: Text {
+      if fix.may_replace(wording) { (old fixes)[at].may_replace(wording) }
+    }
+  }
+
+  for edit fix in fixes {
+    if fix.lacks_earlier_wording { fix.infer_earlier_wording(repeats) }
+  }
 }
 
 fn Fix.doubt(self, repeat: Sentence, adapted: [Piece]) -> Doubt? {
@@ -82,6 +115,7 @@ fn Fix.doubt(self, repeat: Sentence, adapted: [Piece]) -> Doubt? {
 }
 
 pub fn Fix.offer(self, repeat: Sentence) -> Offer {
+  claim result.proposal.translation() == @pattern.adapt(repeat).translation()
   claim if result.proposal is :sure(_) and not repeat.translation.is_empty() {
     @may_replace(wordings.of(repeat.translation, repeat.original))
   }

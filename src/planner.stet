@@ -1,9 +1,11 @@
 // Finds the corrections that reach each sentence of a job, and decides what happens to it.
 import ./content
 import ./corrections { Correction }
+import ./fix_table { FixTable }
 import ./fixes { Fix }
 import ./nesting
-import ./promises { allows_replacing, is_corrected, is_repeat_of_any }
+import ./patterns { Pattern }
+import ./promises { allows_replacing, alone, applies, gives, is_corrected, is_repeat_of_any }
 import ./rules { Decision, Offer }
 import ./scopes { Family, Scope, family_of, scope_of }
 import ./sentences { Sentence }
@@ -11,13 +13,15 @@ import ./wordings
 
 type Index {
   by_place: Map<Size, List<Correction>>,
-  by_scope: Map<Scope, List<Fix>>,
+  table: FixTable,
   first_by_family: Map<Family, Fix>,
 }
 
 spec fn Index.has_places(self, corrections: [Correction]) -> Bool {
   (every place: Size { @by_place.has(place) == is_corrected(corrections, place) })
-    and every _, direct in @by_place { not direct.is_empty() }
+    and every place, direct in @by_place {
+      direct == corrections.filter(correction => correction.place == place)
+    }
 }
 
 spec fn Index.has_families(self, job: [Sentence], corrections: [Correction]) -> Bool {
@@ -27,19 +31,26 @@ spec fn Index.has_families(self, job: [Sentence], corrections: [Correction]) -> 
   }
 }
 
-spec fn Index.has_scopes(self, job: [Sentence], corrections: [Correction]) -> Bool {
-  every scope, reaching in @by_scope {
-    not reaching.is_empty()
-      and any correction in corrections { scope_of(job, correction.place) == scope }
-  }
+// Every correction is there, in its own scope, and nothing else is.
+spec fn has_scopes(table: FixTable, job: [Sentence], corrections: [Correction]) -> Bool {
+  (every correction in corrections {
+    table.covers(scope_of(job, correction.place), alone(job, correction))
+  })
+    and every scope: Scope {
+      every pattern: Pattern {
+        if table.has_pattern(scope, pattern) {
+          any correction in corrections {
+            scope_of(job, correction.place) == scope and alone(job, correction).pattern == pattern
+          }
+        }
+      }
+    }
 }
 
-spec fn Index.limits_wordings(self, job: [Sentence], corrections: [Correction]) -> Bool {
-  every scope, reaching in @by_scope {
+spec fn limits_wordings(table: FixTable, job: [Sentence], corrections: [Correction]) -> Bool {
+  every scope: Scope {
     every wording: Text {
-      if any fix in reaching { fix.may_replace(wording) } {
-        allows_replacing(job, corrections, scope, wording)
-      }
+      if table.may_replace(scope, wording) { allows_replacing(job, corrections, scope, wording) }
     }
   }
 }
@@ -49,67 +60,76 @@ fn Index.new(job: [Sentence], corrections: [Correction]) -> Index {
 
   claim result.has_places(corrections)
   claim result.has_families(job, corrections)
-  claim result.has_scopes(job, corrections)
-  claim result.limits_wordings(job, corrections)
+  claim has_scopes(result.table, job, corrections)
+  claim limits_wordings(result.table, job, corrections)
 
-  var by_scope = Map<Scope, List<Fix>>(), first_by_family = Map<Family, Fix>()
-  for correction in corrections {
-    invariant every scope, reaching in by_scope {
-      every wording: Text {
-        if any fix in reaching { fix.may_replace(wording) } {
-          allows_replacing(job, corrections, scope, wording)
+  var table = FixTable(), first_by_family = Map<Family, Fix>()
+  for at, correction in corrections {
+    invariant every done in corrections[..at] {
+      table.covers(scope_of(job, done.place), alone(job, done))
+    }
+
+    invariant every scope: Scope {
+      every pattern: Pattern {
+        if table.has_pattern(scope, pattern) {
+          any done in corrections {
+            scope_of(job, done.place) == scope and alone(job, done).pattern == pattern
+          }
         }
       }
     }
 
+    invariant limits_wordings(table, job, corrections)
+
     scope = scope_of(job, correction.place)
     fix = Fix(job[correction.place], correction.translation)
     if not first_by_family.has(scope.family) { first_by_family[scope.family] = fix }
-    fixes.add(edit by_scope.get_or_insert(scope, []), fix)
+    table.add(scope, fix)
   }
 
-  var index = Index {
-    by_place: corrections.group_by(correction => correction.place),
-    by_scope,
-    first_by_family,
-  }
-
-  prove index.has_scopes(job, corrections)
-  index.infer_earlier_wordings(job)
-  index
+  by_place = corrections.group_by(correction => correction.place)
+  table.infer_earlier_wordings(open_repeats(job, by_place, first_by_family))
+  Index { by_place, table, first_by_family }
 }
 
-fn Index.infer_earlier_wordings(edit self, job: [Sentence]) {
-  claim identical(@by_place, old @by_place) and identical(@first_by_family, old @first_by_family)
-  claim every scope: Scope { @by_scope.has(scope) == (old @by_scope).has(scope) }
-  claim every scope, reaching in @by_scope { reaching.size == (old @by_scope)[scope].size }
-  claim every scope, reaching in @by_scope {
-    every wording: Text {
-      if any fix in reaching { fix.may_replace(wording) } {
-        any fix in (old @by_scope)[scope] { fix.may_replace(wording) }
-      }
-    }
-  }
+// The repeats that no reviewer has worked on, which show how a sentence used to be worded.
+fn open_repeats(
+  job: [Sentence],
+  by_place: Map<Size, List<Correction>>,
+  first_by_family: Map<Family, Fix>,
+) -> Map<Scope, List<read Sentence>> {
+  from job
 
   var repeats = Map<Scope, List<read Sentence>>()
   for place, sentence in job {
-    if sentence.is_reviewed or @by_place.has(place) { continue }
-    if @first_by_family.has(family_of(sentence)) {
+    if sentence.is_reviewed or by_place.has(place) { continue }
+    if first_by_family.has(family_of(sentence)) {
       repeats.get_or_insert(scope_of(job, place), []).push(sentence)
     }
   }
 
-  for scope, sentences in repeats {
-    edit reaching = @by_scope.get(scope) else continue
-    for edit fix in reaching {
-      if fix.lacks_earlier_wording { fix.infer_earlier_wording(sentences) }
-    }
-  }
+  repeats
 }
 
 fn Index.offers(self, job: [Sentence], place: Size) -> List<Offer> {
+  claim if @by_place.get(place) is some(direct) {
+    result.size == direct.size and every at, correction in direct {
+      result[at].proposal.translation() == correction.translation
+    }
+  }
+
+  claim if not @by_place.has(place)
+      and result.size > 0
+      and @table.by_scope.get(scope_of(job, place)) is some(reaching) {
+    result.size == reaching.size and every at, fix in reaching {
+      result[at].proposal.translation() == fix.pattern.adapt(job[place]).translation()
+    }
+  }
+
   claim every offer in result {
-    if offer.proposal is :sure(_) { @by_place.has(place) or @by_scope.has(scope_of(job, place)) }
+    if offer.proposal is :sure(_) {
+      @by_place.has(place) or @table.by_scope.has(scope_of(job, place))
+    }
   }
 
   claim every offer in result {
@@ -125,9 +145,7 @@ fn Index.offers(self, job: [Sentence], place: Size) -> List<Offer> {
     if offer.proposal is :sure(_)
         and not @by_place.has(place)
         and not repeat.translation.is_empty() {
-      @by_scope.get(scope_of(job, place)) is some(found) and any fix in found {
-        fix.may_replace(wordings.of(repeat.translation, repeat.original))
-      }
+      @table.may_replace(scope_of(job, place), wordings.of(repeat.translation, repeat.original))
     }
   }
 
@@ -139,7 +157,8 @@ fn Index.offers(self, job: [Sentence], place: Size) -> List<Offer> {
   }
 
   first = @first_by_family.get(family_of(sentence)) else return []
-  reaching = @by_scope.get(scope_of(job, place)) else return [first.offer_out_of_context(sentence)]
+  reaching =
+    @table.by_scope.get(scope_of(job, place)) else return [first.offer_out_of_context(sentence)]
   reaching.map(fix => fix.offer(sentence))
 }
 
@@ -155,6 +174,7 @@ pub spec fn Step.keeps_promises(self, job: [Sentence], corrections: [Correction]
     and promises.respects_protection(job[@place], @decision)
     and promises.keeps_values(job[@place], @is_direct, @decision)
     and promises.stays_in_scope(job, corrections, @place, @decision)
+    and promises.has_no_rival(job, corrections, @place, @decision)
     and promises.spares_other_wordings(job, corrections, @place, @decision)
 }
 
@@ -163,8 +183,8 @@ fn Index.step(self, job: [Sentence], place: Size, corrections: ProofOnly<[Correc
     and every correction in corrections { correction.place < job.size }
   proved require @has_places(corrections)
     and @has_families(job, corrections)
-    and @has_scopes(job, corrections)
-    and @limits_wordings(job, corrections)
+    and has_scopes(@table, job, corrections)
+    and limits_wordings(@table, job, corrections)
 
   claim if result is some(step) {
     step.place == place and step.keeps_promises(job, corrections)
@@ -174,6 +194,14 @@ fn Index.step(self, job: [Sentence], place: Size, corrections: ProofOnly<[Correc
 
   offers = @offers(job, place)
   if offers.is_empty() { return none }
+  prove every correction in corrections {
+    if applies(job, corrections, correction, place) {
+      any offer in offers {
+        offer.proposal.translation() == gives(job, correction, place)
+      }
+    }
+  }
+
   Step { place, is_direct: @by_place.has(place), decision: rules.decide(job[place], offers) }
 }
 

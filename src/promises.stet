@@ -2,7 +2,9 @@
 // the planner's claims, and the program never runs them.
 import ./content
 import ./corrections { Correction }
+import ./fixes { Fix }
 import ./nesting
+import ./pieces { Piece }
 import ./rules { Decision }
 import ./scopes { Scope, is_repeat, scope_of }
 import ./sentences { Sentence }
@@ -86,5 +88,44 @@ pub spec fn spares_other_wordings(
       and not repeat.translation.is_empty() {
     wording = wordings.of(repeat.translation, repeat.original)
     allows_replacing(job, corrections, scope_of(job, place), wording)
+  }
+}
+
+// A corrected sentence gets only its own corrections, and a repeat gets all of those in its scope.
+pub spec fn applies(
+  job: [Sentence],
+  corrections: [Correction],
+  correction: Correction,
+  place: Size,
+) -> Bool {
+  if is_corrected(corrections, place) {
+    correction.place == place
+  } else {
+    scope_of(job, correction.place) == scope_of(job, place)
+  }
+}
+
+// A correction as it would be if it were the only one, and so wasn't merged with any other.
+pub spec fn alone(job: [Sentence], correction: Correction) -> Fix {
+  Fix(job[correction.place], correction.translation)
+}
+
+// The translation that a correction gives the sentence, or none if it can't be adapted.
+pub spec fn gives(job: [Sentence], correction: Correction, place: Size) -> [Piece]? {
+  if correction.place == place { return correction.translation }
+  alone(job, correction).pattern.adapt(job[place]).translation()
+}
+
+// What's written is what every correction that applies gives. So of two that compete, neither is.
+pub spec fn has_no_rival(
+  job: [Sentence],
+  corrections: [Correction],
+  place: Size,
+  decision: Decision,
+) -> Bool {
+  if decision is :write(written) {
+    every correction in corrections {
+      if applies(job, corrections, correction, place) { gives(job, correction, place) == written }
+    }
   }
 }

@@ -1,0 +1,74 @@
+// The fixes of each scope. Alike ones are merged, and the claims say that this loses none of them.
+import ./fixes { Fix }
+import ./patterns { Pattern }
+import ./scopes { Scope }
+import ./sentences { Sentence }
+
+pub type FixTable { pub readonly by_scope: Map<Scope, List<Fix>> = Map() }
+  claim every _, reaching in @by_scope { not reaching.is_empty() }
+
+pub spec fn FixTable.covers(self, scope: Scope, added: Fix) -> Bool {
+  @by_scope.get(scope) is some(reaching) and any fix in reaching { fix.covers(added) }
+}
+
+pub spec fn FixTable.has_pattern(self, scope: Scope, pattern: Pattern) -> Bool {
+  @by_scope.get(scope) is some(reaching) and any fix in reaching { fix.pattern == pattern }
+}
+
+pub spec fn FixTable.may_replace(self, scope: Scope, wording: Text) -> Bool {
+  @by_scope.get(scope) is some(reaching) and any fix in reaching { fix.may_replace(wording) }
+}
+
+pub fn FixTable.new() -> FixTable { FixTable {} }
+
+pub fn FixTable.add(edit self, scope: Scope, fix: Fix) {
+  claim @covers(scope, fix)
+  claim every other: Scope {
+    every added: Fix {
+      if (old self).covers(other, added) { @covers(other, added) }
+    }
+  }
+
+  claim every other: Scope {
+    every pattern: Pattern {
+      if @has_pattern(other, pattern) {
+        (old self).has_pattern(other, pattern) or (other == scope and pattern == fix.pattern)
+      }
+    }
+  }
+
+  claim every other: Scope {
+    every wording: Text {
+      if @may_replace(other, wording) {
+        (old self).may_replace(other, wording) or (other == scope and fix.may_replace(wording))
+      }
+    }
+  }
+
+  fixes.add(edit @by_scope.get_or_insert(scope, []), fix)
+}
+
+pub fn FixTable.infer_earlier_wordings(edit self, repeats: Map<Scope, List<read Sentence>>) {
+  claim every scope: Scope {
+    every added: Fix {
+      if (old self).covers(scope, added) { @covers(scope, added) }
+    }
+  }
+
+  claim every scope: Scope {
+    every pattern: Pattern {
+      if @has_pattern(scope, pattern) { (old self).has_pattern(scope, pattern) }
+    }
+  }
+
+  claim every scope: Scope {
+    every wording: Text {
+      if @may_replace(scope, wording) { (old self).may_replace(scope, wording) }
+    }
+  }
+
+  for scope, edit reaching in @by_scope {
+    sentences = repeats.get(scope) else continue
+    fixes.infer_earlier_wordings(edit reaching, sentences)
+  }
+}
