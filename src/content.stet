@@ -73,7 +73,7 @@ pub fn values(content: [Piece]) -> List<Text> {
 // True if the translation has each of the original's numbers, codes and tags just as often as the
 // original does, and has no others.
 pub fn keeps_values(translation: [Piece], original: [Piece]) -> Bool {
-  claim if result { is_permutation(values(translation), values(original)) }
+  claim result == is_permutation(values(translation), values(original))
 
   values(translation).sorted() == values(original).sorted()
 }

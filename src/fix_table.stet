@@ -1,11 +1,14 @@
 // The fixes of each scope. Alike ones are merged, and the claims say that this loses none of them.
+import ./content
 import ./fixes { Fix }
+import ./nesting
 import ./patterns { Pattern }
+import ./rules { Offer }
 import ./scopes { Scope }
 import ./sentences { Sentence }
+import ./wordings
 
-pub type FixTable { pub readonly by_scope: Map<Scope, List<Fix>> = Map() }
-  claim every _, reaching in @by_scope { not reaching.is_empty() }
+pub type FixTable { by_scope: Map<Scope, List<Fix>> = Map() }
 
 pub spec fn FixTable.covers(self, scope: Scope, added: Fix) -> Bool {
   @by_scope.get(scope) is some(reaching) and any fix in reaching { fix.covers(added) }
@@ -71,4 +74,36 @@ pub fn FixTable.infer_earlier_wordings(edit self, repeats: Map<Scope, List<read 
     sentences = repeats.get(scope) else continue
     fixes.infer_earlier_wordings(edit reaching, sentences)
   }
+}
+
+pub fn FixTable.offers(self, scope: Scope, repeat: Sentence) -> List<Offer> {
+  // Each fix that was added has its say, and merging it added no doubt.
+  claim every added: Fix {
+    if @covers(scope, added) {
+      any offer in result {
+        offer.proposal.translation() == added.pattern.adapt(repeat).translation()
+          and if added.is_sure_of(repeat) { offer.proposal is :sure(_) }
+      }
+    }
+  }
+
+  claim every offer in result {
+    any pattern: Pattern {
+      @has_pattern(scope, pattern)
+        and offer.proposal.translation() == pattern.adapt(repeat).translation()
+    }
+  }
+
+  claim every offer in result {
+    if offer.proposal is :sure(translation) {
+      content.keeps_values(translation, repeat.original)
+        and nesting.nests(translation)
+        and nesting.keeps_unpaired(translation, repeat.original)
+        and (repeat.translation.is_empty()
+          or @may_replace(scope, wordings.of(repeat.translation, repeat.original)))
+    }
+  }
+
+  reaching = @by_scope.get(scope) else return []
+  reaching.map(fix => fix.offer(repeat))
 }

@@ -29,6 +29,15 @@ pub spec fn Fix.covers(self, other: Fix) -> Bool {
     and every wording in other.replaceable { @replaceable.has(wording) }
 }
 
+// It can be adapted, the repeat is untranslated or in a wording that it replaces, and no plural is
+// in doubt.
+pub spec fn Fix.is_sure_of(self, repeat: Sentence) -> Bool {
+  @pattern.adapt(repeat) is :sure(adapted)
+    and (repeat.translation.is_empty()
+      or @replaceable.has(wordings.of(repeat.translation, repeat.original)))
+    and not plurals.may_disagree(@forms, adapted, repeat.translation, repeat.languages.target)
+}
+
 pub fn Fix.new(sentence: Sentence, corrected: [Piece]) -> Fix {
   var replaceable = Set<Text>()
   replaceable.add(wordings.of(corrected, sentence.original))
@@ -116,6 +125,7 @@ fn Fix.doubt(self, repeat: Sentence, adapted: [Piece]) -> Doubt? {
 
 pub fn Fix.offer(self, repeat: Sentence) -> Offer {
   claim result.proposal.translation() == @pattern.adapt(repeat).translation()
+  claim (result.proposal is :sure(_)) == @is_sure_of(repeat)
   claim if result.proposal is :sure(_) and not repeat.translation.is_empty() {
     @may_replace(wordings.of(repeat.translation, repeat.original))
   }
@@ -130,6 +140,9 @@ pub fn Fix.offer(self, repeat: Sentence) -> Offer {
 
 // For a very short repeat that has other neighbors.
 pub fn Fix.offer_out_of_context(self, repeat: Sentence) -> Offer {
+  claim result.proposal.translation() == @pattern.adapt(repeat).translation()
+  claim result.proposal is not :sure(_)
+
   proposal: Proposal = match @pattern.adapt(repeat) {
     :sure(translation) | :unsure(_, translation) => :unsure(:neighbors, translation)
     :impossible(_) => :impossible(:neighbors)
@@ -141,6 +154,9 @@ pub fn Fix.offer_out_of_context(self, repeat: Sentence) -> Offer {
 // For the sentence that the correction was made on, which gets it just as she wrote it.
 pub fn direct_offer(sentence: Sentence, corrected: [Piece]) -> Offer {
   require nesting.is_sound(corrected)
+
+  claim result.proposal.translation() == corrected
+  claim (result.proposal is :sure(_)) == content.keeps_values(corrected, sentence.original)
 
   proposal: Proposal = if content.keeps_values(corrected, sentence.original) {
     :sure(corrected)

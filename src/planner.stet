@@ -1,15 +1,14 @@
 // Finds the corrections that reach each sentence of a job, and decides what happens to it.
-import ./content
 import ./corrections { Correction }
 import ./fix_table { FixTable }
 import ./fixes { Fix }
-import ./nesting
 import ./patterns { Pattern }
-import ./promises { allows_replacing, alone, applies, gives, is_corrected, is_repeat_of_any }
+import ./promises {
+  allows_replacing, alone, applies, gives, is_corrected, is_free_of_doubt, is_repeat_of_any,
+}
 import ./rules { Decision, Offer }
-import ./scopes { Family, Scope, family_of, scope_of }
+import ./scopes { Family, Scope, family_of, is_repeat, scope_of }
 import ./sentences { Sentence }
-import ./wordings
 
 type Index {
   by_place: Map<Size, List<Correction>>,
@@ -31,6 +30,18 @@ spec fn Index.has_families(self, job: [Sentence], corrections: [Correction]) -> 
   }
 }
 
+spec fn has_firsts(
+  first_by_family: Map<Family, Fix>,
+  job: [Sentence],
+  corrections: [Correction],
+) -> Bool {
+  every family, first in first_by_family {
+    any correction in corrections {
+      family.has(job[correction.place]) and alone(job, correction).pattern == first.pattern
+    }
+  }
+}
+
 // Every correction is there, in its own scope, and nothing else is.
 spec fn has_scopes(table: FixTable, job: [Sentence], corrections: [Correction]) -> Bool {
   (every correction in corrections {
@@ -40,7 +51,9 @@ spec fn has_scopes(table: FixTable, job: [Sentence], corrections: [Correction]) 
       every pattern: Pattern {
         if table.has_pattern(scope, pattern) {
           any correction in corrections {
-            scope_of(job, correction.place) == scope and alone(job, correction).pattern == pattern
+            scope.family.has(job[correction.place])
+              and scope_of(job, correction.place) == scope
+              and alone(job, correction).pattern == pattern
           }
         }
       }
@@ -55,13 +68,19 @@ spec fn limits_wordings(table: FixTable, job: [Sentence], corrections: [Correcti
   }
 }
 
+spec fn Index.is_for(self, job: [Sentence], corrections: [Correction]) -> Bool {
+  (every correction in corrections { correction.place < job.size })
+    and @has_places(corrections)
+    and @has_families(job, corrections)
+    and has_firsts(@first_by_family, job, corrections)
+    and has_scopes(@table, job, corrections)
+    and limits_wordings(@table, job, corrections)
+}
+
 fn Index.new(job: [Sentence], corrections: [Correction]) -> Index {
   proved require every correction in corrections { correction.place < job.size }
 
-  claim result.has_places(corrections)
-  claim result.has_families(job, corrections)
-  claim has_scopes(result.table, job, corrections)
-  claim limits_wordings(result.table, job, corrections)
+  claim result.is_for(job, corrections)
 
   var table = FixTable(), first_by_family = Map<Family, Fix>()
   for at, correction in corrections {
@@ -73,13 +92,16 @@ fn Index.new(job: [Sentence], corrections: [Correction]) -> Index {
       every pattern: Pattern {
         if table.has_pattern(scope, pattern) {
           any done in corrections {
-            scope_of(job, done.place) == scope and alone(job, done).pattern == pattern
+            scope.family.has(job[done.place])
+              and scope_of(job, done.place) == scope
+              and alone(job, done).pattern == pattern
           }
         }
       }
     }
 
     invariant limits_wordings(table, job, corrections)
+    invariant has_firsts(first_by_family, job, corrections)
 
     scope = scope_of(job, correction.place)
     fix = Fix(job[correction.place], correction.translation)
@@ -111,55 +133,100 @@ fn open_repeats(
   repeats
 }
 
-fn Index.offers(self, job: [Sentence], place: Size) -> List<Offer> {
-  claim if @by_place.get(place) is some(direct) {
-    result.size == direct.size and every at, correction in direct {
-      result[at].proposal.translation() == correction.translation
+// Every correction that applies has its say.
+spec fn is_complete(
+  offers: [Offer],
+  job: [Sentence],
+  corrections: [Correction],
+  place: Size,
+) -> Bool {
+  every correction in corrections {
+    if applies(job, corrections, correction, place) {
+      any offer in offers {
+        offer.proposal.translation() == gives(job, correction, place)
+          and if is_free_of_doubt(job, correction, place) { offer.proposal is :sure(_) }
+      }
     }
   }
+}
 
-  claim if not @by_place.has(place)
-      and result.size > 0
-      and @table.by_scope.get(scope_of(job, place)) is some(reaching) {
-    result.size == reaching.size and every at, fix in reaching {
-      result[at].proposal.translation() == fix.pattern.adapt(job[place]).translation()
+// Each offer comes from a correction. If that doesn't apply, it's alone and only a suggestion.
+spec fn is_founded(
+  offers: [Offer],
+  job: [Sentence],
+  corrections: [Correction],
+  place: Size,
+) -> Bool {
+  every offer in offers {
+    any correction in corrections {
+      is_repeat(job[correction.place], job[place])
+        and offer.proposal.translation() == gives(job, correction, place)
+        and (applies(job, corrections, correction, place)
+          or (offers.size == 1 and offer.proposal is not :sure(_)))
     }
   }
+}
 
-  claim every offer in result {
-    if offer.proposal is :sure(_) {
-      @by_place.has(place) or @table.by_scope.has(scope_of(job, place))
-    }
-  }
-
-  claim every offer in result {
+spec fn is_safe(offers: [Offer], job: [Sentence], corrections: [Correction], place: Size) -> Bool {
+  every offer in offers {
     if offer.proposal is :sure(translation) {
-      content.keeps_values(translation, job[place].original)
-        and nesting.nests(translation)
-        and (@by_place.has(place) or nesting.keeps_unpaired(translation, job[place].original))
+      promises.keeps_values(job[place], is_corrected(corrections, place), translation)
+        and promises.may_reword(job, corrections, place)
     }
   }
+}
 
-  claim every offer in result {
-    repeat = job[place]
-    if offer.proposal is :sure(_)
-        and not @by_place.has(place)
-        and not repeat.translation.is_empty() {
-      @table.may_replace(scope_of(job, place), wordings.of(repeat.translation, repeat.original))
-    }
-  }
+fn Index.offers(
+  self,
+  job: [Sentence],
+  place: Size,
+  corrections: ProofOnly<[Correction]>,
+) -> List<Offer> {
+  proved require place < job.size and @is_for(job, corrections)
+
+  claim is_complete(result, job, corrections, place)
+  claim is_founded(result, job, corrections, place)
+  claim is_safe(result, job, corrections, place)
+  claim if result.is_empty() { not is_repeat_of_any(job, corrections, place) }
 
   sentence = job[place]
 
   // To any other correction, this sentence is one that a reviewer edited separately.
   if @by_place.get(place) is some(direct) {
-    return direct.map(correction => fixes.direct_offer(sentence, correction.translation))
+    own = direct.map(correction => fixes.direct_offer(sentence, correction.translation))
+    prove every correction in corrections {
+      if correction.place == place { direct.has(correction) }
+    }
+
+    prove every correction in direct { correction.place == place and corrections.has(correction) }
+    prove every correction in direct {
+      any offer in own {
+        offer.proposal.translation() == gives(job, correction, place)
+          and if is_free_of_doubt(job, correction, place) { offer.proposal is :sure(_) }
+      }
+    }
+
+    prove is_complete(own, job, corrections, place)
+    prove is_founded(own, job, corrections, place)
+    return own
   }
 
+  prove not is_corrected(corrections, place)
+
   first = @first_by_family.get(family_of(sentence)) else return []
-  reaching =
-    @table.by_scope.get(scope_of(job, place)) else return [first.offer_out_of_context(sentence)]
-  reaching.map(fix => fix.offer(sentence))
+  offers = @table.offers(scope_of(job, place), sentence)
+  prove is_complete(offers, job, corrections, place)
+  prove every offer in offers {
+    any correction in corrections {
+      is_repeat(job[correction.place], sentence)
+        and scope_of(job, correction.place) == scope_of(job, place)
+        and offer.proposal.translation()
+          == alone(job, correction).pattern.adapt(sentence).translation()
+    }
+  }
+
+  prove is_founded(offers, job, corrections, place)
+  if offers.is_empty() { [first.offer_out_of_context(sentence)] } else { offers }
 }
 
 // `is_direct` is true for a sentence that the reviewer corrected herself.
@@ -172,19 +239,18 @@ pub spec fn Step.keeps_promises(self, job: [Sentence], corrections: [Correction]
     and @is_direct == is_corrected(corrections, @place)
     and is_repeat_of_any(job, corrections, @place)
     and promises.respects_protection(job[@place], @decision)
-    and promises.keeps_values(job[@place], @is_direct, @decision)
+    and (if @decision is :write(written) {
+      promises.keeps_values(job[@place], @is_direct, written)
+        and promises.may_reword(job, corrections, @place)
+    })
     and promises.stays_in_scope(job, corrections, @place, @decision)
     and promises.has_no_rival(job, corrections, @place, @decision)
-    and promises.spares_other_wordings(job, corrections, @place, @decision)
+    and promises.is_really_right(job, corrections, @place, @decision)
+    and promises.holds_nothing_back(job, corrections, @place, @decision)
 }
 
 fn Index.step(self, job: [Sentence], place: Size, corrections: ProofOnly<[Correction]>) -> Step? {
-  proved require place < job.size
-    and every correction in corrections { correction.place < job.size }
-  proved require @has_places(corrections)
-    and @has_families(job, corrections)
-    and has_scopes(@table, job, corrections)
-    and limits_wordings(@table, job, corrections)
+  proved require place < job.size and @is_for(job, corrections)
 
   claim if result is some(step) {
     step.place == place and step.keeps_promises(job, corrections)
@@ -192,17 +258,15 @@ fn Index.step(self, job: [Sentence], place: Size, corrections: ProofOnly<[Correc
     not is_repeat_of_any(job, corrections, place)
   }
 
-  offers = @offers(job, place)
+  offers = @offers(job, place, corrections)
   if offers.is_empty() { return none }
-  prove every correction in corrections {
-    if applies(job, corrections, correction, place) {
-      any offer in offers {
-        offer.proposal.translation() == gives(job, correction, place)
-      }
-    }
-  }
-
-  Step { place, is_direct: @by_place.has(place), decision: rules.decide(job[place], offers) }
+  decision = rules.decide(job[place], offers)
+  prove promises.respects_protection(job[place], decision)
+  prove promises.stays_in_scope(job, corrections, place, decision)
+  prove promises.has_no_rival(job, corrections, place, decision)
+  prove promises.is_really_right(job, corrections, place, decision)
+  prove promises.holds_nothing_back(job, corrections, place, decision)
+  Step { place, is_direct: @by_place.has(place), decision }
 }
 
 // Returns a step for each corrected sentence and each of its repeats.

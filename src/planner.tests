@@ -1,5 +1,6 @@
-import ./sentences { Languages }
+import ./content
 import ./samples { parse, sentence }
+import ./sentences { Languages }
 
 fn describe(decision: Decision) -> Text {
   match decision {

@@ -31,12 +31,10 @@ pub spec fn respects_protection(sentence: Sentence, decision: Decision) -> Bool 
 
 // What's written has just the original's numbers, codes and tags, and the tags nest. Only the
 // reviewer herself may move an unpaired tag.
-pub spec fn keeps_values(sentence: Sentence, is_direct: Bool, decision: Decision) -> Bool {
-  if decision is :write(written) {
-    is_permutation(content.values(written), content.values(sentence.original))
-      and nesting.nests(written)
-      and (is_direct or nesting.keeps_unpaired(written, sentence.original))
-  }
+pub spec fn keeps_values(sentence: Sentence, is_direct: Bool, written: [Piece]) -> Bool {
+  is_permutation(content.values(written), content.values(sentence.original))
+    and nesting.nests(written)
+    and (is_direct or nesting.keeps_unpaired(written, sentence.original))
 }
 
 // Only a corrected sentence, or a repeat in the scope of one, is written.
@@ -76,16 +74,9 @@ pub spec fn allows_replacing(
 }
 
 // Approvals alone never replace a repeat's translation that's worded differently from them.
-pub spec fn spares_other_wordings(
-  job: [Sentence],
-  corrections: [Correction],
-  place: Size,
-  decision: Decision,
-) -> Bool {
+pub spec fn may_reword(job: [Sentence], corrections: [Correction], place: Size) -> Bool {
   repeat = job[place]
-  if decision is :write(_)
-      and not is_corrected(corrections, place)
-      and not repeat.translation.is_empty() {
+  if not is_corrected(corrections, place) and not repeat.translation.is_empty() {
     wording = wordings.of(repeat.translation, repeat.original)
     allows_replacing(job, corrections, scope_of(job, place), wording)
   }
@@ -101,7 +92,8 @@ pub spec fn applies(
   if is_corrected(corrections, place) {
     correction.place == place
   } else {
-    scope_of(job, correction.place) == scope_of(job, place)
+    is_repeat(job[correction.place], job[place])
+      and scope_of(job, correction.place) == scope_of(job, place)
   }
 }
 
@@ -127,5 +119,61 @@ pub spec fn has_no_rival(
     every correction in corrections {
       if applies(job, corrections, correction, place) { gives(job, correction, place) == written }
     }
+  }
+}
+
+spec fn has_already(job: [Sentence], correction: Correction, place: Size) -> Bool {
+  gives(job, correction, place) is some(translation)
+    and content.identity(translation) == content.identity(job[place].translation)
+}
+
+// A sentence counts as right only if it has what a correction of it or of a repeat gives, and what
+// each that applies does. None applies to a very short repeat that has other neighbors.
+pub spec fn is_really_right(
+  job: [Sentence],
+  corrections: [Correction],
+  place: Size,
+  decision: Decision,
+) -> Bool {
+  if decision is :already_right {
+    (any correction in corrections {
+      is_repeat(job[correction.place], job[place]) and has_already(job, correction, place)
+    })
+      and every correction in corrections {
+        if applies(job, corrections, correction, place) { has_already(job, correction, place) }
+      }
+  }
+}
+
+pub spec fn is_free_of_doubt(job: [Sentence], correction: Correction, place: Size) -> Bool {
+  if correction.place == place {
+    return content.keeps_values(correction.translation, job[place].original)
+  }
+
+  alone(job, correction).is_sure_of(job[place])
+}
+
+// A sentence gets a comment in place of a correction only if two that apply really differ, or if
+// each of them is in doubt.
+pub spec fn holds_nothing_back(
+  job: [Sentence],
+  corrections: [Correction],
+  place: Size,
+  decision: Decision,
+) -> Bool {
+  match decision {
+    :competing(_, _) => any one in corrections {
+      any other in corrections {
+        applies(job, corrections, one, place)
+          and applies(job, corrections, other, place)
+          and gives(job, one, place) != gives(job, other, place)
+      }
+    }
+    :doubtful(_, _, _) => every correction in corrections {
+      if applies(job, corrections, correction, place) {
+        not is_free_of_doubt(job, correction, place)
+      }
+    }
+    :write(_) | :already_right | :locked | :reviewed => true
   }
 }
