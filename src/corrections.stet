@@ -22,7 +22,39 @@ fn address(sentence: Sentence) -> (Text, Text, Languages) {
   (sentence.document, sentence.id, sentence.languages)
 }
 
+pub spec fn was_made_on(corrected: Sentence, sentence: Sentence) -> Bool {
+  corrected.document == sentence.document
+    and corrected.id == sentence.id
+    and corrected.languages == sentence.languages
+    and content.identity(corrected.original) == content.identity(sentence.original)
+}
+
+// It isn't empty, it's tied to the one sentence that it was made on, and it doesn't contradict a
+// reviewer's translation there.
+pub spec fn Correction.is_from(self, corrected: Sentence, job: [Sentence]) -> Bool {
+  @translation == corrected.translation
+    and not @translation.is_empty()
+    and @place < job.size
+    and (every place, sentence in job { was_made_on(corrected, sentence) == (place == @place) })
+    and if job[@place].is_reviewed {
+      content.identity(job[@place].translation) == content.identity(@translation)
+    }
+}
+
+spec fn has_address(sentence: Sentence, key: (Text, Text, Languages)) -> Bool {
+  sentence.document == key.0 and sentence.id == key.1 and sentence.languages == key.2
+}
+
 fn place_of(corrected: Sentence, candidates: [Size], job: [Sentence]) -> Size {
+  proved require every place in candidates { place < job.size }
+  proved require every place in 0..job.size {
+    candidates.has(place) == has_address(job[place], address(corrected))
+  }
+
+  claim if succeeds {
+    Correction { place: result, translation: corrected.translation }.is_from(corrected, job)
+  }
+
   if corrected.translation.is_empty() { fail Problem.empty }
 
   original = content.identity(corrected.original)
@@ -37,13 +69,29 @@ fn place_of(corrected: Sentence, candidates: [Size], job: [Sentence]) -> Size {
 }
 
 pub fn locate(corrected: [Sentence], job: [Sentence]) -> List<Correction> {
+  // Unless the run is refused, no correction is dropped.
+  claim if succeeds {
+    result.size == corrected.size
+      and every at, correction in result { correction.is_from(corrected[at], job) }
+  }
+
   var candidates = Map.of(corrected, sentence => (address(sentence), List<Size>()))
   for place, sentence in job {
+    invariant every key, places in candidates {
+      (every found in places { found < place })
+        and every done in 0..place { places.has(done) == has_address(job[done], key) }
+    }
+
     if edit candidates.get(address(sentence)) is some(places) { places.push(place) }
   }
 
   var corrections = List<Correction>(), rejections = List<Rejection>()
-  for sentence in corrected {
+  for at, sentence in corrected {
+    invariant if rejections.is_empty() {
+      corrections.size == at
+        and every done, correction in corrections { correction.is_from(corrected[done], job) }
+    }
+
     place = place_of(sentence, candidates[address(sentence)], job) catch problem {
       rejections.push(Rejection { correction: sentence.name(), problem })
       continue
