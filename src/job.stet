@@ -3,6 +3,7 @@ import scan
 import ./corrections
 import ./messages { Report }
 import ./planner { Step }
+import ./promises
 import ./rewriter { Change, Edit }
 import ./sentences { Sentence }
 import ./xliff { Contents, Layout }
@@ -26,38 +27,168 @@ fn read_corrections(file: File) -> List<Sentence> {
   corrected
 }
 
+// The sentences of all the files in a row. Those of file `i` are from `starts[i]` to
+// `starts[i + 1]`.
+data Job { sentences: List<Sentence>, starts: List<Size>, layouts: List<List<Layout>> }
+
+spec fn Job.holds(self, index: Int, contents: Contents) -> Bool {
+  @starts[index] + contents.sentences.size == @starts[index + 1] <= @sentences.size
+    and @sentences[@starts[index]..@starts[index + 1]] == contents.sentences
+    and @layouts[index] == contents.layouts
+    and contents.layouts.size == contents.sentences.size
+}
+
+fn Job.read(files: [File]) -> Job {
+  claim if succeeds {
+    result.layouts.size == files.size
+      and result.starts.size == files.size + 1
+      and result.starts[0] == 0
+      and result.starts[files.size] == result.sentences.size
+      and every index, file in files {
+        xliff.read(file.text) returns contents and result.holds(index, contents)
+      }
+  }
+
+  var job = Job { sentences: [], starts: [0], layouts: [] }
+  for at, file in files {
+    invariant job.layouts.size == at
+      and job.starts.size == at + 1
+      and job.starts[0] == 0
+      and job.starts[at] == job.sentences.size
+    invariant every index in 0..at {
+      xliff.read(files[index].text) returns contents and job.holds(index, contents)
+    }
+
+    contents = file.read()
+    job.sentences.append(take contents.sentences)
+    job.starts.push(job.sentences.size)
+    job.layouts.push(take contents.layouts)
+  }
+
+  job
+}
+
+spec fn is_in_order(steps: [Step]) -> Bool {
+  every later in 0..steps.size {
+    every earlier in 0..later { steps[earlier].place < steps[later].place }
+  }
+}
+
+fn steps_between(steps: [Step], start: Size, end: Size) -> [Step] {
+  proved require is_in_order(steps)
+
+  claim is_in_order(result)
+  claim every step in result { start <= step.place < end and steps.has(step) }
+  claim every step in steps {
+    if start <= step.place < end { result.has(step) }
+  }
+
+  earlier = steps[..steps.partition_point(step => step.place < end)]
+  earlier[earlier.partition_point(step => step.place < start)..]
+}
+
+spec fn asks_for(step: Step, change: Change) -> Bool {
+  match change {
+    :translate(translation, signs_off) =>
+      step.decision == :write(translation) and signs_off == step.is_direct
+    :comment(text) => step.decision is :competing(_, _) | :doubtful(_, _, _)
+      and messages.comment(step.decision) == text
+  }
+}
+
+spec fn needs_edit(step: Step) -> Bool {
+  step.decision is :write(_) | :competing(_, _) | :doubtful(_, _, _)
+}
+
 fn change_for(step: Step) -> Change? {
+  claim if result is some(change) { asks_for(step, change) } else { not needs_edit(step) }
+
   if step.decision is :write(translation) { return :translate(translation, step.is_direct) }
   :comment(try messages.comment(step.decision))
 }
 
-pub fn run(corrections_file: File, files: [File]) -> Results {
-  corrected = read_corrections(corrections_file)
-  var job = List<Sentence>(), layouts = List<List<Layout>>()
-  for file in files {
-    contents = file.read()
-    job.append(take contents.sentences)
-    layouts.push(take contents.layouts)
-  }
+// Returns the edits of the file whose sentences are from `start` to `end`.
+fn edits_between(steps: [Step], start: Size, end: Size) -> List<Edit> {
+  proved require is_in_order(steps)
 
-  plan = planner.plan(job, corrections.locate(corrected, job))
-  var steps = plan[..]
-  var new_texts = List<Text?>(), report = Report(), start = 0
-  for index, file in files {
-    end = start + layouts[index].size
-    count = steps.partition_point(step => step.place < end)
-    var edits = List<Edit>()
-    for step in steps[..count] {
-      report.add(file.name, job[step.place].id, step.decision)
-      if change_for(step) is some(change) {
-        edits.push(Edit { position: step.place - start, change })
+  claim every step in steps {
+    if start <= step.place < end and needs_edit(step) {
+      any unit_edit in result {
+        start + unit_edit.position == step.place and asks_for(step, unit_edit.change)
       }
     }
+  }
 
-    text = rewriter.rewrite(file.text, layouts[index], edits)
+  claim every unit_edit in result {
+    start + unit_edit.position < end and any step in steps {
+      start + unit_edit.position == step.place and asks_for(step, unit_edit.change)
+    }
+  }
+
+  claim every later in 0..result.size {
+    every earlier in 0..later { result[earlier].position < result[later].position }
+  }
+
+  var edits = List<Edit>()
+  for step in steps_between(steps, start, end) {
+    if change_for(step) is some(change) {
+      edits.push(Edit { position: step.place - start, change })
+    }
+  }
+
+  edits
+}
+
+// This is judged by what the file itself holds, and not by the plan or the job's numbering.
+spec fn is_harmless(unit_edit: Edit, contents: Contents) -> Bool {
+  contents.sentences.get(unit_edit.position) is some(sentence)
+    and not sentence.is_locked
+    and not sentence.is_reviewed
+    and if unit_edit.change is :translate(written, signs_off) {
+      promises.keeps_values(sentence, signs_off, written)
+    }
+}
+
+pub fn run(corrections_file: File, files: [File]) -> Results {
+  // No edit lands on a protected unit, or gives a unit values other than its own.
+  claim before rewriter.rewrite(text, layouts, edits) {
+    xliff.read(text) returns contents
+      and layouts == contents.layouts
+      and every unit_edit in edits { is_harmless(unit_edit, contents) }
+  }
+
+  // Each file's new text is its own old text, with the edits that the plan has for its sentences.
+  claim if succeeds {
+    result.new_texts.size == files.size
+      and read_corrections(corrections_file) returns corrected
+      and Job.read(files) returns job
+      and corrections.locate(corrected, job.sentences) returns located
+      and every index, file in files {
+        steps = planner.plan(job.sentences, located)
+        edits = edits_between(steps, job.starts[index], job.starts[index + 1])
+        (result.new_texts[index] else file.text)
+          == rewriter.rewrite(file.text, job.layouts[index], edits)
+      }
+  }
+
+  corrected = read_corrections(corrections_file)
+  job = Job.read(files)
+  steps = planner.plan(job.sentences, corrections.locate(corrected, job.sentences))
+  var new_texts = List<Text?>(), report = Report()
+  for index, file in files {
+    invariant new_texts.size == index and every done in 0..index {
+      edits = edits_between(steps, job.starts[done], job.starts[done + 1])
+      (new_texts[done] else files[done].text)
+        == rewriter.rewrite(files[done].text, job.layouts[done], edits)
+    }
+
+    (start, end) = (job.starts[index], job.starts[index + 1])
+    for step in steps_between(steps, start, end) {
+      report.add(file.name, job.sentences[step.place].id, step.decision)
+    }
+
+    text = rewriter.rewrite(file.text, job.layouts[index], edits_between(steps, start, end))
     new_texts.push(if text == file.text { none } else { text })
-    steps = steps[count..]
-    start = end
   }
 
   Results { new_texts, report: report.finish() }

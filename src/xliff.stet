@@ -137,6 +137,8 @@ fn Contents.read_unit(
   unit: Element,
   document: Document,
 ) {
+  claim @layouts.size - @sentences.size == old @layouts.size - old @sentences.size
+
   id = unit.attribute("id") else fail reader.error(unit.span.from, "this unit has no id")
   source = next_child(edit reader) else fail reader.error(unit.span.from, "this unit is empty")
   if source.name != "{@prefix}source" { fail reader.error(source.span.from, "expected <source>") }
@@ -196,6 +198,8 @@ fn Contents.read_unit(
 }
 
 fn Contents.read_document(edit self, edit reader: Reader, text: Str, root: Element, file: Element) {
+  claim @layouts.size - @sentences.size == old @layouts.size - old @sentences.size
+
   var document = Document {
     name: file.attribute("original") else "",
     languages: Languages {
@@ -228,6 +232,8 @@ fn Contents.read_document(edit self, edit reader: Reader, text: Str, root: Eleme
 }
 
 pub fn read(text: Str) -> Contents {
+  claim if succeeds { result.layouts.size == result.sentences.size }
+
   (opened, root) = xml_reader.open(text)
   var reader = opened
   if local_name(root.name) != "xliff" or root.attribute("version") != "1.2" {
