@@ -39,10 +39,16 @@ fn refuse_duplicates(files: [cli.File]) {
 }
 
 fn save(file: cli.File, old_text: Str, new_text: Str?) {
+  claim never uses files except [io.sync_parent, io.update]
+  claim before io.update(path, _, _, _) { path == file.path() and new_text is not none }
+  claim if succeeds and new_text is not none { io.update returned _ }
+
   // An interrupted run may have replaced the file without making that last.
   text = new_text else return io.sync_parent(file.path())
 
   io.update(file.path(), current => {
+    claim if succeeds { current == old_text.bytes and result == text.bytes }
+
     // Someone may have locked or edited a sentence since the file was read.
     if current != old_text.bytes { fail io.error(file.path(), :changed) }
     copy text.bytes
@@ -52,6 +58,25 @@ fn save(file: cli.File, old_text: Str, new_text: Str?) {
 fn spread(options: Options) {
   claim if options.dry_run { save never called }
   claim never uses files except [files.read, save]
+
+  // Nothing is saved until all is decided, and then each file gets the text that was made from it.
+  claim before save(file, old_text, new_text) {
+    any job.run(_, files) returned results {
+      any index in 0..options.files.size {
+        file == options.files[index]
+          and files.get(index)?.text == old_text
+          and results.new_texts.get(index) is some(text)
+          and text == new_text
+      }
+    }
+  }
+
+  // A run that's complete has saved each file.
+  claim if succeeds and not options.dry_run {
+    every file in options.files {
+      any save(saved, _, _) returned _ { saved == file }
+    }
+  }
 
   refuse_duplicates(options.files)
   corrections_text = io.read_text(options.corrections.path())
