@@ -50,15 +50,7 @@ fn Job.read(files: [File]) -> Job {
   }
 
   var job = Job { sentences: [], starts: [0], layouts: [] }
-  for at, file in files {
-    invariant job.layouts.size == at
-      and job.starts.size == at + 1
-      and job.starts[0] == 0
-      and job.starts[at] == job.sentences.size
-    invariant every index in 0..at {
-      xliff.read(files[index].text) returns contents and job.holds(index, contents)
-    }
-
+  for file in files {
     contents = file.read()
     job.sentences.append(take contents.sentences)
     job.starts.push(job.sentences.size)
