@@ -58,6 +58,19 @@ fn Template.shown_spelling(self, number: Piece, found: Map<Anchor, read Piece>) 
   none
 }
 
+fn Template.spell(
+  self,
+  slot: Slot,
+  number: Piece,
+  found: Map<Anchor, read Piece>,
+  translation: [Piece],
+) -> Text? {
+  // Most numbers are settled here, with no search of the other slots.
+  if slot.style.show(number.text) is some(text) { return text }
+  shown = @shown_spelling(number, found)
+  slot.style.spell(number.text, shown else own_spelling(number, translation))
+}
+
 // Returns the repeat's piece for a slot, or none for a tag that the repeat does without.
 fn Slot.counterpart(self, found: Map<Anchor, read Piece>, shape_size: Int) -> Piece? {
   first = found.get(@anchors[0])
@@ -112,9 +125,7 @@ pub fn Template.fill(self, original: [Piece], translation: [Piece]) -> List<Piec
       :slot(slot) => {
         var piece = slot.counterpart(found, shape_size) else continue
         if piece.kind == :number {
-          shown = @shown_spelling(piece, found)
-          piece.text = slot.style.spell(piece.text, shown else own_spelling(piece, translation))
-            else fail Doubt.separators
+          piece.text = @spell(slot, piece, found, translation) else fail Doubt.separators
         }
 
         parts.push(piece)
