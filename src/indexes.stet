@@ -1,0 +1,128 @@
+// Finds the corrections that reach a sentence, and what each of them offers it.
+part index_specs
+
+import ./corrections { Correction }
+import ./fix_table { FixTable }
+import ./fixes { Fix }
+import ./patterns { Pattern }
+import ./promises {
+  allows_replacing, alone, applies, gives, is_corrected, is_free_of_doubt, is_repeat_of_any,
+}
+import ./rules { Offer }
+import ./scopes { Family, Scope, family_of, is_repeat, scope_of }
+import ./sentences { Sentence }
+
+pub type Index {
+  pub readonly by_place: Map<Size, List<Correction>>,
+  table: FixTable,
+  first_by_family: Map<Family, Fix>,
+}
+
+pub fn Index.new(job: [Sentence], corrections: [Correction]) -> Index {
+  proved require every correction in corrections { correction.place < job.size }
+
+  claim result.is_for(job, corrections)
+
+  var table = FixTable(), first_by_family = Map<Family, Fix>()
+  for at, correction in corrections {
+    invariant every done in corrections[..at] {
+      table.covers(scope_of(job, done.place), alone(job, done))
+    }
+
+    invariant every scope: Scope {
+      every pattern: Pattern {
+        if table.has_pattern(scope, pattern) {
+          any done in corrections {
+            scope.family.has(job[done.place])
+              and scope_of(job, done.place) == scope
+              and alone(job, done).pattern == pattern
+          }
+        }
+      }
+    }
+
+    invariant limits_wordings(table, job, corrections)
+    invariant has_firsts(first_by_family, job, corrections)
+
+    scope = scope_of(job, correction.place)
+    fix = Fix(job[correction.place], correction.translation)
+    if not first_by_family.has(scope.family) { first_by_family[scope.family] = fix }
+    table.add(scope, fix)
+  }
+
+  by_place = corrections.group_by(correction => correction.place)
+  table.infer_earlier_wordings(open_repeats(job, by_place, first_by_family))
+  Index { by_place, table, first_by_family }
+}
+
+// The repeats that no reviewer has worked on, which show how a sentence used to be worded.
+fn open_repeats(
+  job: [Sentence],
+  by_place: Map<Size, List<Correction>>,
+  first_by_family: Map<Family, Fix>,
+) -> Map<Scope, List<read Sentence>> {
+  from job
+
+  var repeats = Map<Scope, List<read Sentence>>()
+  for place, sentence in job {
+    if sentence.is_reviewed or by_place.has(place) { continue }
+    if first_by_family.has(family_of(sentence)) {
+      repeats.get_or_insert(scope_of(job, place), []).push(sentence)
+    }
+  }
+
+  repeats
+}
+
+pub fn Index.offers(
+  self,
+  job: [Sentence],
+  place: Size,
+  corrections: ProofOnly<[Correction]>,
+) -> List<Offer> {
+  proved require place < job.size and @is_for(job, corrections)
+
+  claim is_complete(result, job, corrections, place)
+  claim is_founded(result, job, corrections, place)
+  claim is_safe(result, job, corrections, place)
+  claim if result.is_empty() { not is_repeat_of_any(job, corrections, place) }
+
+  sentence = job[place]
+
+  // To any other correction, this sentence is one that a reviewer edited separately.
+  if @by_place.get(place) is some(direct) {
+    own = direct.map(correction => fixes.direct_offer(sentence, correction.translation))
+    prove every correction in corrections {
+      if correction.place == place { direct.has(correction) }
+    }
+
+    prove every correction in direct { correction.place == place and corrections.has(correction) }
+    prove every correction in direct {
+      any offer in own {
+        offer.proposal.translation() == gives(job, correction, place)
+          and if is_free_of_doubt(job, correction, place) { offer.proposal is :sure(_) }
+      }
+    }
+
+    prove is_complete(own, job, corrections, place)
+    prove is_founded(own, job, corrections, place)
+    return own
+  }
+
+  prove not is_corrected(corrections, place)
+
+  first = @first_by_family.get(family_of(sentence)) else return []
+  offers = @table.offers(scope_of(job, place), sentence)
+  prove is_complete(offers, job, corrections, place)
+  prove every offer in offers {
+    any correction in corrections {
+      is_repeat(job[correction.place], sentence)
+        and scope_of(job, correction.place) == scope_of(job, place)
+        and offer.proposal.translation()
+          == alone(job, correction).pattern.adapt(sentence).translation()
+    }
+  }
+
+  prove is_founded(offers, job, corrections, place)
+  if offers.is_empty() { [first.offer_out_of_context(sentence)] } else { offers }
+}
