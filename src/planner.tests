@@ -74,6 +74,10 @@ test "a very short sentence needs both of its neighbors to match" {
     == ["-", "Öffnen", "-", "-", "Öffnen", "-", "-", "(neighbors)", "-", "(neighbors)", "-"]
 }
 
+test "other neighbors are the reason given, even where the correction can't be adapted" {
+  expect outcomes(lines("Open it|End|Open <b>it</b>"), [(0, "Öffnen")])[2] == "(neighbors)"
+}
+
 test "corrections of a very short sentence in different contexts don't compete" {
   job = lines("Door|Open|Shop|Open|Door|Open|Shop|Open|Door")
   expect outcomes(job, [(1, "Öffnen"), (3, "Offen")])
@@ -130,6 +134,11 @@ test "a singular isn't carried to a plural" {
     count => sentence("Delete {count} file(s) right now.", "{count} Dateien")
   )
   expect outcomes(job, [(0, "1 Datei")]) == ["1 Datei", "(plural)", "1 Datei"]
+}
+
+test "corrections that are alike but for their counts each vouch for their own plural" {
+  job = ["1", "5", "1", "7"].map(count => sentence("Add {count} more right now.", "{count} alt"))
+  expect outcomes(job, [(0, "1 Stück"), (1, "5 Stück")])[2..] == ["1 Stück", "7 Stück"]
 }
 
 test "no corrections change nothing" { expect plan([screws("4")], []) == [] and plan([], []) == [] }

@@ -17,6 +17,7 @@ test "a word that was there already is safe, and so is no word" {
 
 test "each language has its own forms" {
   expect not is_doubtful("tr", "1 dosya", "5 dosya")
+  expect is_doubtful("sl", "2 datoteki", "{each("3", "22")} datoteki")
   expect is_doubtful("ru", "5 файлов", "{each("1", "2", "4", "21", "103", "2,5")} файлов")
   expect not is_doubtful("ru", "5 файлов", "{each("0", "10", "11", "14", "112", "1 000")} файлов")
 }

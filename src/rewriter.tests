@@ -31,11 +31,21 @@ test "a sentence that the reviewer corrected herself is signed off" {
 }
 
 test "a missing or empty target is filled in, with the original's margins" {
-  before = each("", "\r\n  <target/>", "\r\n  <target state='new'> </target>")
+  blank = "\r\n  <target state='{each("new", "needs-translation")}'> </target>"
+  before = each("", "\r\n  <target/>", blank)
   expect edited(stop(before), translate()) == stop(
     "\r\n  <target state=\"translated\">A &amp; B </target>"
       + previous(if before.ends_with("</target>") { " " } else { "" })
   )
+}
+
+test "a blank original lends its translation no margins" {
+  expect edited(file(unit(1, " ", "")), translate()).contains(">A &amp; B</target>")
+}
+
+test "a state keeps its value, whatever it holds" {
+  after = edited(stop(`<target state='x-"a"&amp;&lt;'>Halt</target>`), translate())
+  expect xliff.read(after).layouts[0].target.state == `x-"a"&<`
 }
 
 test "a comment replaces this program's earlier one, and nobody else's" {

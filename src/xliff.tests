@@ -36,6 +36,7 @@ test "sees each kind of lock" {
   body = each(
     stop("translate='no'"),
     stop("mq:locked='locked'"),
+    stop().replace("<source>", "<source locked='true'>"),
     stop(on_target: "locked='true'"),
     stop(after: "<sdl:seg-defs><sdl:seg locked='true'/></sdl:seg-defs>"),
     "<group translate='no'><group>{stop("translate='yes'")}</group></group>",

@@ -25,6 +25,8 @@ test "reads elements and text" {
     == ["<b x = '>'/>", "", "[é<AB\n]", "[<&]", "</a >"]
 }
 
+expect decode("&amp;&lt;&gt;&quot;&apos;") == `&<>"'`
+
 test "reads attributes" {
   (_, root) = open(`<a x='1 &amp; "2"' y="" />`)
   expect root.attribute("x") == `1 & "2"`
