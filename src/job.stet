@@ -22,6 +22,11 @@ fn File.read(self) -> Contents {
 
 // Only reviewed sentences count, so that she can hand in a whole file that she has worked in.
 fn read_corrections(file: File) -> List<Sentence> {
+  claim if succeeds {
+    xliff.read(file.text) returns contents
+      and result == contents.sentences.filter(sentence => sentence.is_reviewed)
+  }
+
   corrected = file.read().sentences.filter(sentence => sentence.is_reviewed)
   if corrected.is_empty() { fail NoCorrections {} }
   corrected

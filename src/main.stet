@@ -59,6 +59,13 @@ fn spread(options: Options) {
   claim if options.dry_run { save never called }
   claim never uses files except [files.read, save]
 
+  // The corrections come from CORRECTIONS, and no FILE is left out.
+  claim before job.run(corrections_file, files) {
+    files.size == options.files.size and any io.read_text(path, _) returned text {
+      path == options.corrections.path() and text == corrections_file.text
+    }
+  }
+
   // Nothing is saved until all is decided, and then each file gets the text that was made from it.
   claim before save(file, old_text, new_text) {
     any job.run(_, files) returned results {
