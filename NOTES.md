@@ -26,7 +26,8 @@ None.
 - A corrected sentence is set to `signed-off` when it's written. Its repeats keep their state, except
   that untranslated ones become `translated`.
 - Corrections compete within one run. A later run's can replace what an earlier run spread.
-- A correction that can't be adapted to a sentence still competes with one that can.
+- A correction that can't be adapted to a sentence still competes with one that can. One that changes
+  a value competes too, with the words that she wrote, wherever the original is exactly hers.
 
 **Protection**
 - Locked means `translate="no"`, or an editor's `locked` attribute, on the unit, its target or
@@ -74,6 +75,10 @@ None.
 - A plural is in doubt if the word after a number is new there, and the number takes another form
   than hers. The forms are one and many, with the Slavic languages' further forms, and none in
   languages such as Japanese or Turkish. Other forms, such as Arabic's, aren't known.
+
+**Files**
+- XLIFF's elements are those that have the same namespace prefix as the root. Any others are taken
+  for an editor's own.
 
 **Comments**
 - A sentence has one comment from this program at most. A new one replaces it, and writing a

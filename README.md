@@ -68,27 +68,58 @@ Files have to be UTF-8, with one sentence in each `<trans-unit>`. XLIFF 2 and un
 300 MB. NOTES.md has the finer rules.
 
 ## What's proved
-These are proved of the decisions about sentences that have been read, and of the command:
-- It never decides to overwrite a sentence that's locked or reviewed.
-- A translation that it decides to write has each number, code and tag of the sentence's original
-  just as often, and no others. This is checked for every sentence as the program runs, and what's
-  proved is that nothing gets past the check.
-- It decides to write only to a corrected sentence, or to a repeat of one in the same languages. A
-  very short repeat also has matching neighbors.
-- Of the corrections that were found for a sentence, none is applied unless all give the same
-  translation. If they do, and one is free of doubt, a sentence that isn't protected gets it.
-- Where the only corrections that reach a repeat are approvals, it never decides to replace a
-  translation that's worded differently from all of them.
+The proofs start from the sentences as they were read, and take as given what counts as a number, a
+code, a tag, a sentence's shape, a wording and a very short sentence. They also take as given what
+one correction, on its own, gives a repeat. Those are only tested. The proofs cover runs that don't
+panic. src/promises.stet defines the rules on decisions.
+
+**Which sentences are reached**
+- Unless the run is refused, each reviewed sentence of CORRECTIONS is tied to the one sentence of the
+  job that has its document, id, languages and original.
+- Each corrected sentence, and each repeat of one in the same languages, gets exactly one decision.
+  No other sentence gets any.
+- A corrected sentence is written only with its own correction, and no other is marked to be signed
+  off. A very short repeat is written only if its neighbors match.
+
+**What's decided**
+- A locked or reviewed sentence is neither written nor commented on, and no other is passed off as
+  one.
+- What's written is what every correction that reaches the sentence gives it. So when two compete,
+  neither is applied, however many alike ones were merged.
+- A sentence is called already right only if it has what a correction gives it, and what all those
+  that reach it give.
+- Any other sentence is written or gets a comment. It's called competing only if two corrections
+  really differ, and doubtful only if none that reaches it would be free of doubt on its own. That
+  a repeat is also written when it has the guessed, commonest wording is only tested.
+- Where the only corrections that reach a repeat are approvals, a translation that's worded
+  differently from all of them isn't replaced.
+- What's written has each number, code and tag of the sentence's original just as often, and no
+  others. Each pair of tags opens before it closes, and none crosses another. In a repeat, unpaired
+  tags keep their order and stay inside the same pairs. These are checked for every sentence as the
+  program runs, and what's proved is that nothing gets past the checks.
+
+**What's saved**
+- Each decision to write or comment becomes one edit, of that sentence's unit in that sentence's
+  file, and there are no other edits.
+- A file's new text is its old text, except that edited units have their target replaced or a comment
+  put after it, and may lose this program's earlier comments. Where a unit's target and comments are
+  is taken from the reader, and the new markup is only tested.
+- Nothing is saved until every file's text has been worked out. A file is replaced only with the text
+  that was made for it, and only if it still holds the old text when that's checked. A run that
+  succeeds has done so for every file that changes.
 - A dry run saves nothing.
 
 ## What's only tested
-- Reading XLIFF, and so recognizing locks and review marks.
-- What counts as a number, a code, a tag, a repeat, a wording and a very short sentence, how a
-  translation's compounds are cut at hyphens, and that each value lands in the right place with the
-  right separators.
-- Finding all of the corrections that reach a sentence, and the other reasons for doubt. Generated
-  jobs are compared with a plain model of the rules, apart from those on plurals and tags.
-- Writing the decisions into the files, and leaving everything else as it was.
+- Reading XLIFF, and so recognizing locks and review marks, and finding each unit's parts.
+- What counts as a number, a code, a tag, a repeat, a wording and a very short sentence, and how a
+  translation's compounds are cut at hyphens.
+- That each value and tag lands where she put hers, with the right separators, and when a wording or
+  a plural is in doubt. src/adapting.tests compares that with a plain model, on sentences with two
+  values, tags among the words and plurals in three languages.
+- The guess at the commonest wording. src/model.tests compares whole jobs with a plain model.
+- The markup that's written, and that it reads back. src/saving.tests compares generated files in
+  many layouts, byte for byte, with what they should hold.
+- The words of the comments, the report and the exit codes, and that a valid job isn't refused.
 - That a crash or a failing disk leaves each file whole, that a second run finishes the first and
   otherwise changes nothing, and that two runs at once lose no correction.
 - That a file which an editor saves during a run is kept. A save in the instant before the program
