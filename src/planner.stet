@@ -42,6 +42,15 @@ fn step_for(
   offers = index.offers(job, place, corrections)
   if offers.is_empty() { return none }
   decision = rules.decide(job[place], offers)
+
+  // One promise at a time is much quicker to prove than all of them together.
+  prove is_repeat_of_any(job, corrections, place)
+  prove index.by_place.has(place) == is_corrected(corrections, place)
+  prove if decision is :write(written) {
+    promises.keeps_values(job[place], is_corrected(corrections, place), written)
+      and promises.may_reword(job, corrections, place)
+  }
+
   prove promises.respects_protection(job[place], decision)
   prove promises.stays_in_scope(job, corrections, place, decision)
   prove promises.has_no_rival(job, corrections, place, decision)
