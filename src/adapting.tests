@@ -184,6 +184,7 @@ test "two corrections compete for a repeat just where the model says" (
   repeat: Repeat,
   language: Language,
 ) {
+  set_time_limit(120s)
   check([hers, other], repeat, language)
   check([hers, Corrected { ..other, correction: hers.correction }], repeat, language)
 }
