@@ -39,3 +39,17 @@ test "a file without a reviewed sentence has no corrections" {
   text = file(screws(1, 4))
   expect run(File { name: "a", text }, [File { name: "a", text }]) fails NoCorrections {}
 }
+
+// A file that names its language only on its targets.
+fn in_language(language: Str, body: Str) -> Text {
+  file(body, language)
+    .replace(` target-language="de"`, "")
+    .replace("<target ", "<target xml:lang='{language}' ")
+}
+
+test "a German correction isn't written into a French file" {
+  german = in_language("de", unit(1, "Take it out again.", "Herausnehmen.", "final"))
+  french = in_language("fr", unit(1, "Take it out again.", "Retirez-le."))
+  files = [File { name: "de", text: german }, File { name: "fr", text: french }]
+  expect run(files[0], files).new_texts == [none, none]
+}
