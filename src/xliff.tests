@@ -92,3 +92,28 @@ test "a file that's cut short is refused, and other damage causes no panic" {
     expect problem(bytes[..position].utf8_lossy()) != "none"
   }
 }
+
+type Language = de | fr
+data Labels { on_file: Language?, on_targets: List<Language?> }
+
+fn label(attribute: Str, language: Language?) -> Text {
+  " {attribute}='{(language else return "").name.upper_ascii()}'"
+}
+
+test "a sentence is in its file's language, or else in that of its target or the first one" (
+  documents: List<Labels>,
+) {
+  var text = "<xliff version='1.2'>", expected = List<Text>()
+  for labels in documents {
+    text.add("<file{label("target-language", labels.on_file)}>")
+    for own in labels.on_targets {
+      text.add(stop(on_target: label("xml:lang", own)))
+      first = labels.on_targets.filter_map(other => other).first()
+      expected.push((labels.on_file else own else first)?.name else "")
+    }
+
+    text.add("</file>")
+  }
+
+  expect read(text + "</xliff>").sentences.map(found => found.languages.target) == expected
+}
