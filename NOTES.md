@@ -40,7 +40,8 @@ None.
 **Repeats**
 - Case, punctuation and inner white space have to match. White space at either end is ignored, and
   each sentence keeps its own.
-- Languages are compared as whole tags, so de isn't de-CH. Files that give none match each other.
+- Languages are compared as whole tags, so de isn't de-CH. Where a `<file>` has no target language,
+  its targets' `xml:lang` gives it. Files that give none at all match each other.
 - Numbers, codes and tags don't count as words. In scripts without spaces, two letters are one word.
 - Neighbors are those in the same `<file>`, and its start or end matches only another's.
 - If the job's own sentence is reviewed or untranslated, and nothing shows what she replaced, it's

@@ -48,8 +48,18 @@ fn is_review(process: Str) -> Bool {
   ["review", "proofread"].any(word => process.lower_ascii().contains(word))
 }
 
-fn language(file: Element, attribute: Str) -> Text {
-  (file.attribute(attribute) else "").lower_ascii().replace("_", "-")
+fn language(element: Element, attribute: Str) -> Text {
+  (element.attribute(attribute) else "").lower_ascii().replace("_", "-")
+}
+
+// A <file> needn't name its target language, and then its targets may. A sentence that still has
+// none, as when it's untranslated, is in the first that they name.
+fn fill_in_languages(edit sentences: [Sentence]) {
+  named = sentences.first_where(sentence => not sentence.languages.target.is_empty()) else return
+  first = named.languages.target
+  for edit sentence in sentences {
+    if sentence.languages.target.is_empty() { sentence.languages.target = first }
+  }
 }
 
 // What a <file> element says about all of its units.
@@ -174,6 +184,10 @@ fn Contents.read_unit(
         sentence.translation = content.assemble_translation(translation, sentence.original)
         if is_locked(child) { sentence.is_locked = true }
         if document.marks_as_reviewed(child) { sentence.is_reviewed = true }
+        if sentence.languages.target.is_empty() {
+          sentence.languages.target = language(child, "xml:lang")
+        }
+
         layout.target = target_of(child, end)
         if not sentence.translation.is_empty() {
           layout.is_untranslated = false
@@ -208,6 +222,8 @@ fn Contents.read_document(edit self, edit reader: Reader, text: Str, root: Eleme
     },
   }
 
+  start = @sentences.size
+
   // For each open element, such as a <group>, whether it or one around it is locked.
   var locks: List<Bool> = [is_locked(root) or is_locked(file)]
   while locks.last() is some(is_in_lock) {
@@ -229,6 +245,8 @@ fn Contents.read_document(edit self, edit reader: Reader, text: Str, root: Eleme
 
     locks.push(is_in_lock or is_locked(element))
   }
+
+  fill_in_languages(edit @sentences[start..])
 }
 
 pub fn read(text: Str) -> Contents {
