@@ -117,3 +117,23 @@ test "a sentence is in its file's language, or else in that of its target or the
 
   expect read(text + "</xliff>").sentences.map(found => found.languages.target) == expected
 }
+
+table Wrapper | before: Str                 | after: Str | locks: Bool {
+  bare        | ""                          | ""         | false
+  bold        | `<g id="1">`                | "</g>"     | false
+  unlocked    | `<g id="2" locked="false">` | "</g>"     | false
+  after_icon  | `<x id="3" locked="true"/>` | ""         | false
+  protected   | `<mrk mtype="protected">`   | "</mrk>"   | true
+  locked      | `<g id="4" mq:locked="1">`  | "</g>"     | true
+}
+
+fn Wrapper.around(self, text: Str) -> Text { "{@before}{text}{@after}" }
+
+test "tags lock a sentence just when all the words of its original or its translation are in locks" {
+  (outer, first, second) = (each(Wrapper.all), each(Wrapper.all), each(Wrapper.all))
+  text = outer.around("{first.around("Stop")} {second.around("now")}")
+  body = if each(true, false) { unit(1, text, "Halt") } else { unit(1, "Stop now", text) }
+  expect only_sentence(body).is_locked == (outer.locks or (first.locks and second.locks))
+}
+
+expect not only_sentence(unit(1, "Stop", Wrapper.protected.around(""))).is_locked
