@@ -32,7 +32,7 @@ None.
 **Protection**
 - Locked means `translate="no"`, or an editor's `locked` attribute, on the unit, its target or
   anything around it, such as a group. Such an attribute on an editor's own element in the unit counts
-  too.
+  too. So do tags with such a mark, or `<mrk mtype="protected">`, around all of a sentence's text.
 - Reviewed means `approved="yes"`, a state of `signed-off`, `final` or `x-reviewed`, or a phase whose
   process has "review" or "proofread" in its name. An edit with none of these marks isn't known to be
   a reviewer's, but it normally makes the sentence doubtful, as translated differently.

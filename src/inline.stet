@@ -1,11 +1,7 @@
 // Reads and writes what's inside an XLIFF <source> or <target>: text and inline tags.
+import ./locks
 import ./pieces { Kind, Piece }
-import ./xml_reader { Element, Reader, Span }
-
-pub fn local_name(name: Str) -> Str {
-  (prefix, local) = name.cut(':')
-  local else prefix
-}
+import ./xml_reader { Element, Reader, Span, local_name }
 
 // The order of the attributes, and how they're quoted, make no difference to a tag.
 fn identity_of(element: Element) -> Text {
@@ -38,12 +34,23 @@ fn read_whole_tag(edit reader: Reader, text: Str, element: Element) -> Piece {
 
 // What a tag is waiting for: its own end tag, or the <ept> or <ex> that has this id.
 type Closer = end_tag(name: Text) | partner(id: Text)
-data OpenTag { position: Size, closer: Closer }
+data OpenTag { position: Size, closer: Closer, is_lock: Bool }
 
-type Builder { parts: List<Piece> = [], open: List<OpenTag> = [] }
+type Builder {
+  parts: List<Piece> = [],
+  open: List<OpenTag> = [],
+  has_locked_text: Bool = false,
+  has_free_text: Bool = false,
+}
 
-fn Builder.add_opening(edit self, take tag: Piece, take closer: Closer) {
-  @open.push(OpenTag { position: @parts.size, closer })
+fn Builder.add_text(edit self, text: Str) {
+  @parts.push(pieces.words(text))
+  if text.is_blank() { return }
+  if @open.any(tag => tag.is_lock) { @has_locked_text = true } else { @has_free_text = true }
+}
+
+fn Builder.add_opening(edit self, element: Element, take tag: Piece, take closer: Closer) {
+  @open.push(OpenTag { position: @parts.size, closer, is_lock: locks.is_locked(element) })
   @parts.push(tag)
 }
 
@@ -61,14 +68,14 @@ fn Builder.add_element(edit self, edit reader: Reader, text: Str, element: Eleme
     written = text[element.span.from..element.span.to]
     markup: Text = if written.strip_suffix("/>") is some(start) { "{start}>" } else { written }
     opening = Piece { kind: :unpaired, text: markup, identity: identity_of(element) }
-    @add_opening(opening, :end_tag(element.name))
+    @add_opening(element, opening, :end_tag(element.name))
     return
   }
 
   tag = read_whole_tag(edit reader, text, element)
   partner = Closer.partner(element.attribute("rid") else element.attribute("id") else "")
   if name is "bpt" | "bx" {
-    @add_opening(tag, partner)
+    @add_opening(element, tag, partner)
   } else if name is "ept" | "ex" and @open.last()?.closer == partner and @open.pop() is some(top) {
     @add_closing(top, tag)
   } else {
@@ -88,15 +95,21 @@ fn Builder.add_end_tag(edit self) -> Bool {
   false
 }
 
-// Reads the rest of the element that `reader` has just started, in the file `text`. Returns its
-// text and tags, which still have to be assembled, and the span of its end tag.
-pub fn read(edit reader: Reader, text: Str) -> (List<Piece>, Span) {
+// `parts` are an element's text and tags, which still have to be assembled, and `end` is its end
+// tag. It's locked if all of its text is inside tags that lock it.
+pub data Inline { parts: List<Piece>, end: Span, is_locked: Bool }
+
+// Reads the rest of the element that `reader` has just started, in the file `text`.
+pub fn read(edit reader: Reader, text: Str) -> Inline {
   var builder = Builder {}
   loop {
     match reader.next() {
-      :text(words) => builder.parts.push(pieces.words(words))
+      :text(words) => builder.add_text(words)
       :start(element) => builder.add_element(edit reader, text, element)
-      :end(span) => if not builder.add_end_tag() { return (builder.parts, span) }
+      :end(end) => if not builder.add_end_tag() {
+        is_locked = builder.has_locked_text and not builder.has_free_text
+        return Inline { parts: builder.parts, end, is_locked }
+      }
     }
   }
 }

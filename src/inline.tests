@@ -4,7 +4,7 @@ fn parse(markup: Str) -> List<Piece> {
   text = "<source>{markup}</source>"
   (opened, _) = xml_reader.open(text)
   var reader = opened
-  content.assemble_original(read(edit reader, text).0)
+  content.assemble_original(read(edit reader, text).parts)
 }
 
 fn kinds(markup: Str) -> Text { parse(markup).map(piece => piece.kind.name).join(" ") }

@@ -1,10 +1,11 @@
 // Reads the sentences of an XLIFF 1.2 file, and notes where each one is for the rewriter.
 import fnv
 import ./content
-import ./inline { local_name }
+import ./inline
+import ./locks { has_lock, is_locked }
 import ./pieces { Piece }
 import ./sentences { Languages, Sentence }
-import ./xml_reader { Element, Reader, Span }
+import ./xml_reader { Element, Reader, Span, local_name }
 
 // What this program signs its comments and previous versions with.
 pub const author = "spread"
@@ -31,18 +32,6 @@ pub data Layout {
 // Each sentence has the layout at the same position. `prefix` is what XLIFF's element names start
 // with in this file, such as "xlf:", and is usually empty.
 pub data Contents { prefix: Text, sentences: List<Sentence> = [], layouts: List<Layout> = [] }
-
-// XLIFF has no attribute for a lock, so editors add one of their own, such as mq:locked.
-fn has_lock(element: Element) -> Bool {
-  element.attributes.any(attribute => {
-    local_name(attribute.name) == "locked"
-      and attribute.value.lower_ascii() is not "false" | "no" | "0" | ""
-  })
-}
-
-fn is_locked(element: Element) -> Bool {
-  element.attribute("translate") == "no" or has_lock(element)
-}
 
 fn is_review(process: Str) -> Bool {
   ["review", "proofread"].any(word => process.lower_ascii().contains(word))
@@ -131,7 +120,7 @@ fn is_version_before(alternative: Element, sentence: Sentence) -> Bool {
 fn read_alternative(edit reader: Reader, text: Str, original: [Piece]) -> List<Piece> {
   var translation = List<Piece>()
   while next_child(edit reader) is some(child) {
-    (parts, _) = inline.read(edit reader, text)
+    parts = inline.read(edit reader, text).parts
     if local_name(child.name) == "target" {
       translation = content.assemble_translation(parts, original)
     }
@@ -153,24 +142,24 @@ fn Contents.read_unit(
   source = next_child(edit reader) else fail reader.error(unit.span.from, "this unit is empty")
   if source.name != "{@prefix}source" { fail reader.error(source.span.from, "expected <source>") }
 
-  (original, source_end) = inline.read(edit reader, text)
+  original = inline.read(edit reader, text)
   var sentence = Sentence {
     document: document.name,
     id,
     languages: document.languages,
-    original: content.assemble_original(original),
+    original: content.assemble_original(original.parts),
     translation: [],
     starts_document: not document.has_units,
-    is_locked: is_locked(unit) or has_lock(source),
+    is_locked: is_locked(unit) or has_lock(source) or original.is_locked,
     is_reviewed: document.marks_as_reviewed(unit),
   }
 
-  nowhere = Span { from: source_end.to, to: source_end.to }
+  nowhere = Span { from: original.end.to, to: original.end.to }
   var layout = Layout {
     prefix: @prefix,
     source_start: source.span.from,
     target: Target { span: nowhere, inside: nowhere },
-    margins: margins_of(original),
+    margins: margins_of(original.parts),
   }
 
   while next_child(edit reader) is some(child) {
@@ -180,22 +169,22 @@ fn Contents.read_unit(
           fail reader.error(child.span.from, "this unit has a second <target>")
         }
 
-        (translation, end) = inline.read(edit reader, text)
-        sentence.translation = content.assemble_translation(translation, sentence.original)
-        if is_locked(child) { sentence.is_locked = true }
+        translation = inline.read(edit reader, text)
+        sentence.translation = content.assemble_translation(translation.parts, sentence.original)
+        if is_locked(child) or translation.is_locked { sentence.is_locked = true }
         if document.marks_as_reviewed(child) { sentence.is_reviewed = true }
         if sentence.languages.target.is_empty() {
           sentence.languages.target = language(child, "xml:lang")
         }
 
-        layout.target = target_of(child, end)
+        layout.target = target_of(child, translation.end)
         if not sentence.translation.is_empty() {
           layout.is_untranslated = false
-          layout.margins = margins_of(translation)
+          layout.margins = margins_of(translation.parts)
         }
       }
       "note" if child.attribute("from") == author => {
-        (_, end) = inline.read(edit reader, text)
+        end = inline.read(edit reader, text).end
         layout.own_notes.push(Span { from: child.span.from, to: end.to })
       }
       // The newest comes first.

@@ -12,6 +12,11 @@ pub data Element { name: Str, attributes: List<Attribute>, span: Span }
 // An element such as <a/> also gets an end, whose span is empty.
 pub type Event = start(Element) | end(Span) | text(Text)
 
+pub fn local_name(name: Str) -> Str {
+  (prefix, local) = name.cut(':')
+  local else prefix
+}
+
 pub fn Element.attribute(self, name: Str) -> Str? {
   from self
 
