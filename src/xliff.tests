@@ -137,3 +137,11 @@ test "tags lock a sentence just when all the words of its original or its transl
 }
 
 expect not only_sentence(unit(1, "Stop", Wrapper.protected.around(""))).is_locked
+
+const namespace = "urn:oasis:names:tc:xliff:document:1.2"
+const mixed = "this element has another namespace prefix than the root, which isn't supported"
+
+test "a reviewed target with another prefix for XLIFF isn't passed over" {
+  target = "<x:target xmlns:x='{namespace}' state='final'>Halt</x:target>"
+  expect problem(file("<trans-unit id='1'><source>Stop</source>{target}</trans-unit>")) == mixed
+}
