@@ -145,3 +145,29 @@ test "a reviewed target with another prefix for XLIFF isn't passed over" {
   target = "<x:target xmlns:x='{namespace}' state='final'>Halt</x:target>"
   expect problem(file("<trans-unit id='1'><source>Stop</source>{target}</trans-unit>")) == mixed
 }
+
+test "whichever element has another prefix, the file is refused or all of it is read" {
+  text = file(
+    "<phase phase-name='p' process-name='review'/><group>{stop("phase-name='p'", after: "<note>Hi</note>")}</group>"
+  )
+  name = each("file", "body", "phase", "group", "trans-unit", "source", "target", "note")
+  declared_on = each("<xliff", "<x:{name}")
+  respelled = text
+    .replace("<{name}", "<x:{name}")
+    .replace("</{name}>", "</x:{name}>")
+    .replace(declared_on, "{declared_on} xmlns:x='{namespace}'")
+  if name is "body" | "group" | "note" {
+    expect read(respelled).sentences == read(text).sentences
+  } else {
+    expect problem(respelled) == if name == "source" { "expected <source>" } else { mixed }
+  }
+}
+
+test "a prefix stands for the namespace that the nearest element gives it" {
+  declared = "<group xmlns:x='{namespace}'>"
+  expect problem(file("{declared}</group>{stop(after: "<x:target/>")}")) == "none"
+  expect problem(file("{declared}{stop("xmlns:x='urn:editor'", after: "<x:target/>")}</group>"))
+    == "none"
+  prefixed = "<x:xliff version='1.2' xmlns:x='{namespace}' xmlns='{namespace}'><file/></x:xliff>"
+  expect problem(prefixed) == mixed
+}
