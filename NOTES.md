@@ -78,8 +78,8 @@ None.
   languages such as Japanese or Turkish. Other forms, such as Arabic's, aren't known.
 
 **Files**
-- XLIFF's elements are those that have the same namespace prefix as the root. Any others are taken
-  for an editor's own.
+- XLIFF's elements are those that have the same namespace prefix as the root. A file is refused if a
+  document, phase, unit or target has another prefix for XLIFF. Any others are an editor's own.
 
 **Comments**
 - A sentence has one comment from this program at most. A new one replaces it, and writing a

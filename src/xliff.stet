@@ -98,13 +98,27 @@ fn skip_looking_for_lock(edit reader: Reader, element: Element) -> Bool {
   found
 }
 
+// Elements are known by the root's prefix. One that matters mustn't pass for an editor's own.
+fn Contents.refuse_other_prefix(self, reader: Reader, element: Element) {
+  name = local_name(element.name)
+  if name is "file" | "phase" | "trans-unit" | "seg-source" | "target"
+      and element.name.strip_suffix(name) != @prefix
+      and reader.namespace_of(element) == "urn:oasis:names:tc:xliff:document:1.2" {
+    message = "this element has another namespace prefix than the root, which isn't supported"
+    fail reader.error(element.span.from, message)
+  }
+}
+
 // Returns the next element inside the current one, or none at the current one's end.
-fn next_child(edit reader: Reader) -> Element? {
+fn Contents.next_child(self, edit reader: Reader) -> Element? {
   from reader
 
   loop {
     match reader.next() {
-      :start(element) => return element
+      :start(element) => {
+        @refuse_other_prefix(reader, element)
+        return element
+      }
       :end(_) => return none
       :text(_) => {}
     }
@@ -117,9 +131,14 @@ fn is_version_before(alternative: Element, sentence: Sentence) -> Bool {
 }
 
 // Reads the rest of an <alt-trans>, and returns its translation.
-fn read_alternative(edit reader: Reader, text: Str, original: [Piece]) -> List<Piece> {
+fn Contents.read_alternative(
+  self,
+  edit reader: Reader,
+  text: Str,
+  original: [Piece],
+) -> List<Piece> {
   var translation = List<Piece>()
-  while next_child(edit reader) is some(child) {
+  while @next_child(edit reader) is some(child) {
     parts = inline.read(edit reader, text).parts
     if local_name(child.name) == "target" {
       translation = content.assemble_translation(parts, original)
@@ -139,7 +158,7 @@ fn Contents.read_unit(
   claim @layouts.size - @sentences.size == old @layouts.size - old @sentences.size
 
   id = unit.attribute("id") else fail reader.error(unit.span.from, "this unit has no id")
-  source = next_child(edit reader) else fail reader.error(unit.span.from, "this unit is empty")
+  source = @next_child(edit reader) else fail reader.error(unit.span.from, "this unit is empty")
   if source.name != "{@prefix}source" { fail reader.error(source.span.from, "expected <source>") }
 
   original = inline.read(edit reader, text)
@@ -162,7 +181,7 @@ fn Contents.read_unit(
     margins: margins_of(original.parts),
   }
 
-  while next_child(edit reader) is some(child) {
+  while @next_child(edit reader) is some(child) {
     match child.name.strip_prefix(@prefix) else "" {
       "target" => {
         if layout.target.span != nowhere {
@@ -189,7 +208,7 @@ fn Contents.read_unit(
       }
       // The newest comes first.
       "alt-trans" if sentence.replaced is none and is_version_before(child, sentence) =>
-        sentence.replaced = read_alternative(edit reader, text, sentence.original)
+        sentence.replaced = @read_alternative(edit reader, text, sentence.original)
       // Each editor has its own way to mark one segment as reviewed, so those could be overwritten.
       "seg-source" => fail reader.error(child.span.from, "units with <seg-source> aren't supported")
       else => if skip_looking_for_lock(edit reader, child) { sentence.is_locked = true }
@@ -216,7 +235,7 @@ fn Contents.read_document(edit self, edit reader: Reader, text: Str, root: Eleme
   // For each open element, such as a <group>, whether it or one around it is locked.
   var locks: List<Bool> = [is_locked(root) or is_locked(file)]
   while locks.last() is some(is_in_lock) {
-    element = next_child(edit reader) else {
+    element = @next_child(edit reader) else {
       _ = locks.pop()
       continue
     }
@@ -248,7 +267,7 @@ pub fn read(text: Str) -> Contents {
   }
 
   var contents = Contents { prefix: root.name.trim_suffix("xliff") }
-  while next_child(edit reader) is some(child) {
+  while contents.next_child(edit reader) is some(child) {
     if child.name == "{contents.prefix}file" {
       contents.read_document(edit reader, text, root, child)
     } else {

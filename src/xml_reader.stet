@@ -23,7 +23,22 @@ pub fn Element.attribute(self, name: Str) -> Str? {
   (try @attributes.first_where(attribute => attribute.name == name)).value
 }
 
-pub type Reader { scanner: Scanner, open: List<Str> = [], owes_end: Bool = false }
+// An xmlns attribute, of the open element that has `depth` others around it.
+data Declaration { depth: Size, name: Str, namespace: Text }
+
+pub type Reader {
+  scanner: Scanner,
+  open: List<Str> = [],
+  declarations: List<Declaration> = [],
+  owes_end: Bool = false,
+}
+
+// Returns the namespace of the element that has just started.
+pub fn Reader.namespace_of(self, element: Element) -> Text? {
+  (prefix, local) = element.name.cut(':')
+  name: Text = if local is none { "xmlns" } else { "xmlns:{prefix}" }
+  (try @declarations.last_where(declaration => declaration.name == name)).namespace
+}
 
 const spaces = ascii_set(" \t\r\n")
 const name_ends = ascii_set(" \t\r\n<>/=\"'&")
@@ -152,6 +167,17 @@ fn Reader.read_start_tag(edit self) -> Element {
   attributes = @read_attributes()
   @owes_end = @scanner.eat("/")
   @scanner.expect_token(">")
+  for attribute in attributes {
+    if not attribute.name.starts_with("xmlns") { continue }
+    declaration = Declaration {
+      depth: @open.size,
+      name: attribute.name,
+      namespace: attribute.value,
+    }
+
+    @declarations.push(declaration)
+  }
+
   @open.push(name)
   Element { name, attributes, span: Span { from: start, to: @scanner.offset() } }
 }
@@ -171,6 +197,7 @@ pub fn Reader.next(edit self) -> Event {
 
     @owes_end = false
     _ = @open.pop()
+    while @declarations.last()?.depth == @open.size { _ = @declarations.pop() }
     return :end(Span { from: start, to: @scanner.offset() })
   }
 
