@@ -305,3 +305,19 @@ test "wherever she moves three placeholders, a repeat's tags pair up as they did
 fn halves(pieces: [Piece]) -> List<Piece> {
   pieces.filter(piece => piece.kind is not :words | :placeholder)
 }
+
+fn take_out(id: Int, translation: Str, state: Str = "translated") -> Text {
+  unit(id, "Take it out again.", translation, state)
+}
+
+test "signing off the repeats that a run corrected doesn't expose the one that it doubted" {
+  hers = take_out(1, "neu", "final")
+  first =
+    spread([hers], document([hers, take_out(2, "ihn"), take_out(3, "ihn"), take_out(4, "sie")]))
+  expect first.translations == ["neu", "neu", "neu", "sie"]
+
+  signed = first.text.replace(`"translated">neu`, `"final">neu`)
+  all_three = [hers, take_out(2, "neu", "final"), take_out(3, "neu", "final")]
+  expect spread(all_three[..each(1, 3)], signed).translations == first.translations
+  expect spread(all_three, first.text).translations == first.translations
+}
