@@ -126,6 +126,16 @@ fn expected(rows: [Row], at: Int) -> (Wording?, Bool) {
   (row.wording, true)
 }
 
+fn signed_off_where_written(text: Str) -> Text {
+  text.split_text("<trans-unit")
+    .map(unit => if unit.contains("<alt-trans") {
+      unit.replace("translated", "final")
+    } else {
+      Text(unit)
+    })
+    .join("<trans-unit")
+}
+
 fn check(drawn: [Row]) {
   rows = drawn.sorted_by(row => row.is_in_second_file)
   before = [job_file(rows, false), job_file(rows, true)]
@@ -153,6 +163,10 @@ fn check(drawn: [Row]) {
   expect run_on(rows, after) == after
   expect run_on(rows, [after[0], before[1]]) == after
   expect run_on(rows, [before[0], after[1]]) == after
+
+  // Signing off what the run wrote tells the next one nothing new, so it writes nothing.
+  signed = after.map(text => signed_off_where_written(text))
+  expect run_on(rows, signed) == signed
 }
 
 test "a job ends up as the model says" (rows: Rows) { check(rows) }
@@ -167,4 +181,24 @@ test "a job with one or two corrections ends up as the model says" (
   all.insert(all.size / 2, Row { ..first, status: :open, correction: first.correction else :neu })
   if second is some(row) { all.push(row) }
   check(all)
+}
+
+fn long_row(wording: Wording?) -> Row {
+  Row {
+    phrase: :long,
+    value: :four,
+    tags: :plain,
+    wording,
+    status: :open,
+    correction: none,
+    is_in_second_file: false,
+  }
+}
+
+// Drawn jobs seldom have enough repeats of a sentence that she corrected by hand.
+test "every mix of wordings is guessed at as the model says" {
+  by_hand = Row { ..long_row(:neu), status: :reviewed, correction: :neu }
+  repeats = List.filled_by(3, _ => long_row(each(none, :alt, :anders, :neu)))
+  last = Row { ..long_row(each(:alt, :anders, :neu)), correction: each(none, :neu) }
+  check([by_hand] + repeats + [last])
 }
