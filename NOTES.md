@@ -45,7 +45,8 @@ None.
 - Numbers, codes and tags don't count as words. In scripts without spaces, two letters are one word.
 - Neighbors are those in the same `<file>`, and its start or end matches only another's.
 - If the job's own sentence is reviewed or untranslated, and nothing shows what she replaced, it's
-  taken to be the commonest wording among the repeats that aren't reviewed. A tie makes them doubtful.
+  taken to be the commonest wording among the repeats. A tie makes them doubtful. A repeat that a
+  correction replaces, or replaced earlier, counts as it was before. Other reviewed ones don't count.
 - Approving a translation that an earlier run wrote replaces no wording either.
 - A wording leaves out the sentence's own numbers, codes and tags. So even an approval brings their
   spelling and order into line in a repeat that's otherwise worded the same.

@@ -6,7 +6,7 @@ import ./patterns { Pattern }
 import ./rules { Offer }
 import ./scopes { Scope }
 import ./sentences { Sentence }
-import ./wordings
+import ./wordings { Evidence }
 
 pub type FixTable { by_scope: Map<Scope, List<Fix>> = Map() }
 
@@ -51,7 +51,7 @@ pub fn FixTable.add(edit self, scope: Scope, fix: Fix) {
   fixes.add(edit @by_scope.get_or_insert(scope, []), fix)
 }
 
-pub fn FixTable.infer_earlier_wordings(edit self, repeats: Map<Scope, List<read Sentence>>) {
+pub fn FixTable.infer_earlier_wordings(edit self, evidence: Map<Scope, Evidence>) {
   claim every scope: Scope {
     every added: Fix {
       if (old self).covers(scope, added) { @covers(scope, added) }
@@ -71,8 +71,8 @@ pub fn FixTable.infer_earlier_wordings(edit self, repeats: Map<Scope, List<read 
   }
 
   for scope, edit reaching in @by_scope {
-    sentences = repeats.get(scope) else continue
-    fixes.infer_earlier_wordings(edit reaching, sentences)
+    in_scope = evidence.get(scope) else continue
+    fixes.infer_earlier_wordings(edit reaching, in_scope)
   }
 }
 

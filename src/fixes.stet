@@ -7,7 +7,7 @@ import ./pieces { Piece }
 import ./plurals { Form }
 import ./rules { Offer, Proposal }
 import ./sentences { Sentence }
-import ./wordings
+import ./wordings { Evidence }
 
 pub type Fix {
   name: Text,
@@ -89,16 +89,17 @@ pub fn add(edit fixes: List<Fix>, take fix: Fix) {
 }
 
 // Where nothing shows what she corrected, it's taken to be the commonest wording of the repeats.
-fn Fix.infer_earlier_wording(edit self, repeats: [read Sentence]) {
+fn Fix.infer_earlier_wording(edit self, evidence: Evidence) {
   claim @lacks_earlier_wording == old @lacks_earlier_wording
   claim @covers(old self)
 
-  earlier =
-    repeats.filter_map(repeat => wordings.before(repeat, try @pattern.adapt(repeat).translation()))
-  if wordings.commonest(earlier) is some(wording) { @replaceable.add(wording) }
+  earlier = evidence.open.filter_map(
+    repeat => wordings.before(repeat, try @pattern.adapt(repeat).translation())
+  )
+  if wordings.commonest(earlier + evidence.replaced) is some(wording) { @replaceable.add(wording) }
 }
 
-pub fn infer_earlier_wordings(edit fixes: List<Fix>, repeats: [read Sentence]) {
+pub fn infer_earlier_wordings(edit fixes: List<Fix>, evidence: Evidence) {
   claim fixes.size == old fixes.size
   claim every at, fix in fixes { fix.covers((old fixes)[at]) }
   claim every at, fix in fixes {
@@ -108,7 +109,7 @@ pub fn infer_earlier_wordings(edit fixes: List<Fix>, repeats: [read Sentence]) {
   }
 
   for edit fix in fixes {
-    if fix.lacks_earlier_wording { fix.infer_earlier_wording(repeats) }
+    if fix.lacks_earlier_wording { fix.infer_earlier_wording(evidence) }
   }
 }
 

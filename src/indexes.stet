@@ -1,6 +1,7 @@
 // Finds the corrections that reach a sentence, and what each of them offers it.
 part index_specs
 
+import ./content
 import ./corrections { Correction }
 import ./fix_table { FixTable }
 import ./fixes { Fix }
@@ -11,6 +12,7 @@ import ./promises {
 import ./rules { Offer }
 import ./scopes { Family, Scope, family_of, is_repeat, scope_of }
 import ./sentences { Sentence }
+import ./wordings { Evidence }
 
 pub type Index {
   pub readonly by_place: Map<Size, List<Correction>>,
@@ -51,27 +53,33 @@ pub fn Index.new(job: [Sentence], corrections: [Correction]) -> Index {
   }
 
   by_place = corrections.group_by(correction => correction.place)
-  table.infer_earlier_wordings(open_repeats(job, by_place, first_by_family))
+  table.infer_earlier_wordings(gather_evidence(job, by_place, first_by_family))
   Index { by_place, table, first_by_family }
 }
 
-// The repeats that no reviewer has worked on, which show how a sentence used to be worded.
-fn open_repeats(
+fn gather_evidence(
   job: [Sentence],
   by_place: Map<Size, List<Correction>>,
   first_by_family: Map<Family, Fix>,
-) -> Map<Scope, List<read Sentence>> {
+) -> Map<Scope, Evidence> {
   from job
 
-  var repeats = Map<Scope, List<read Sentence>>()
+  var by_scope = Map<Scope, Evidence>()
   for place, sentence in job {
-    if sentence.is_reviewed or by_place.has(place) { continue }
-    if first_by_family.has(family_of(sentence)) {
-      repeats.get_or_insert(scope_of(job, place), []).push(sentence)
+    if not first_by_family.has(family_of(sentence)) { continue }
+    edit evidence = by_scope.get_or_insert(scope_of(job, place), Evidence {})
+    if by_place.get(place) is some(direct) {
+      present = content.identity(sentence.translation)
+      is_changed = direct.any(correction => content.identity(correction.translation) != present)
+      evidence.add_reviewed(sentence, is_changed)
+    } else if sentence.is_reviewed {
+      evidence.add_reviewed(sentence, is_changed: false)
+    } else {
+      evidence.open.push(sentence)
     }
   }
 
-  repeats
+  by_scope
 }
 
 pub fn Index.offers(

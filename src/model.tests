@@ -97,7 +97,14 @@ fn earlier_wording(rows: [Row], from: Int) -> Wording? {
   if rows[from].status != :reviewed and rows[from].wording == rows[from].correction { return none }
 
   voters = places(rows).filter(at => {
-    reaches(rows, from, at) and rows[at].correction is none and rows[at].status != :reviewed
+    row = rows[at]
+    is_replaced_or_open = if row.correction is none {
+      row.status != :reviewed
+    } else {
+      row.correction != row.wording
+    }
+
+    reaches(rows, from, at) and is_replaced_or_open
   })
 
   votes = voters.filter_map(at => rows[at].wording)

@@ -29,6 +29,17 @@ pub fn before(sentence: Sentence, corrected: [Piece]) -> Text? {
   if earlier.is_empty() { none } else { of(earlier, sentence.original) }
 }
 
+// What the sentences of one scope show about how it used to be worded. `open` are those that no
+// reviewer has worked on. `replaced` has a wording for each other one that gives it up, in this run
+// or an earlier one, so that signing off a corrected repeat doesn't change the count.
+pub data Evidence { open: List<read Sentence> = [], replaced: List<Text> = [] }
+
+// `is_changed` is true if she gives the sentence a new translation in this run.
+pub fn Evidence.add_reviewed(edit self, sentence: Sentence, is_changed: Bool) {
+  earlier = if is_changed { sentence.translation } else { sentence.replaced else return }
+  if not earlier.is_empty() { @replaced.push(of(earlier, sentence.original)) }
+}
+
 // Returns none for a tie.
 pub fn commonest(wordings: [Text]) -> Text? {
   var counts = Map<Text, Int>()
