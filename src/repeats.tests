@@ -39,3 +39,11 @@ test "a sentence that's marked as protected text is left alone" {
   start = each(`<mrk mtype="protected">`, `<mrk mtype="seg" mq:locked="true">`)
   expect hers.gives("{start}{screws}</mrk>", "{start}Alt.</mrk>") == "(locked)"
 }
+
+fn limit(load: Str) -> Text { "The load limit is {load} kg." }
+
+test "a target that only copies its original doesn't show how to spell a number" {
+  hers = Correction { original: limit("500"), earlier: limit("500"), corrected: "Bis 500 kg." }
+  expect hers.gives(limit("1,500"), limit("1,500")) == "(separators)"
+  expect hers.gives(limit("600"), limit("600")) == "Bis 600 kg."
+}
