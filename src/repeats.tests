@@ -47,3 +47,21 @@ test "a target that only copies its original doesn't show how to spell a number"
   expect hers.gives(limit("1,500"), limit("1,500")) == "(separators)"
   expect hers.gives(limit("600"), limit("600")) == "Bis 600 kg."
 }
+
+test "a copy of the original gets just what an untranslated repeat does" {
+  loads = ["500", "2.5", "1,500", "12,000.5", "-20", "AB-7"]
+  (her_load, load) = (each(loads), each(loads))
+  german = her_load.replace(",", "_").replace(".", ",").replace("_", ".")
+  hers = Correction {
+    original: limit(her_load),
+    earlier: limit(her_load),
+    corrected: "Bis {german} kg.",
+  }
+
+  expect hers.gives(limit(load), limit(load)) == hers.gives(limit(load))
+}
+
+test "where she leaves the words as they are too, a copy is right already" {
+  hers = Correction { original: limit("500"), earlier: limit("500"), corrected: limit("500") }
+  expect hers.gives(limit("1,500"), limit("1,500")) == "(unlisted)"
+}
