@@ -50,7 +50,7 @@ None.
 - Approving a translation that an earlier run wrote replaces no wording either.
 - A wording leaves out the sentence's own numbers, codes and tags. So even an approval brings their
   spelling and order into line in a repeat that's otherwise worded the same.
-- An untranslated repeat is filled in.
+- An untranslated repeat, whose target is missing or blank, is filled in.
 
 **Values**
 - A sentence's own numbers, codes and tags are those of its original. So a correction that adds,
@@ -67,6 +67,8 @@ None.
   with those that she used, or else as the repeat's translation had it. If neither shows how, the
   repeat is doubtful. What she shows for a number in one place goes for it in the others too. A date
   is three numbers.
+- A target that's a copy of its original shows no spelling, unless her correction keeps the original's
+  words too.
 - A tag is the same only if all of its attributes and its code are. Markup that's escaped, or in
   CDATA, outside of XLIFF's own tags is plain text.
 - A repeat may lack pairs of tags that the corrected sentence has, and may have more or fewer tags

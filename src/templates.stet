@@ -10,7 +10,8 @@ import ./pieces { Piece }
 data Slot { anchors: List<Anchor>, style: Style }
 type Part = words(Text) | slot(Slot)
 
-pub type Template { parts: List<Part> }
+// `translates` is false if she left the original's words as they were.
+pub type Template { parts: List<Part>, translates: Bool }
 
 // Returns none if the correction doesn't keep its original's values.
 pub fn Template.of(original: [Piece], corrected: [Piece]) -> Template? {
@@ -34,7 +35,7 @@ pub fn Template.of(original: [Piece], corrected: [Piece]) -> Template? {
     parts.push(:slot(Slot { anchors: sources.map(source => source.anchor), style }))
   }
 
-  Template { parts }
+  Template { parts, translates: content.shape(corrected) != content.shape(original) }
 }
 
 // How the translation spells a number, if it has the number and spells it in just one way.
@@ -118,6 +119,10 @@ pub fn Template.fill(self, original: [Piece], translation: [Piece]) -> List<Piec
   shape_size = original.sum(piece => content.shape_of(piece).size)
   (before, after) = @outer_tags(anchored, shape_size)
 
+  // A copy of the original spells its numbers for the original's language.
+  is_copy = @translates and content.identity(translation) == content.identity(original)
+  spelled: [Piece] = if is_copy { [] } else { translation }
+
   var parts = before
   for part in @parts {
     match part {
@@ -125,7 +130,7 @@ pub fn Template.fill(self, original: [Piece], translation: [Piece]) -> List<Piec
       :slot(slot) => {
         var piece = slot.counterpart(found, shape_size) else continue
         if piece.kind == :number {
-          piece.text = @spell(slot, piece, found, translation) else fail Doubt.separators
+          piece.text = @spell(slot, piece, found, spelled) else fail Doubt.separators
         }
 
         parts.push(piece)
