@@ -65,3 +65,12 @@ test "where she leaves the words as they are too, a copy is right already" {
   hers = Correction { original: limit("500"), earlier: limit("500"), corrected: limit("500") }
   expect hers.gives(limit("1,500"), limit("1,500")) == "(unlisted)"
 }
+
+fn set_to(value: Str) -> Text { "Set the value to {value} now." }
+
+test "her decimal comma isn't put into an address or a version" {
+  hers = Correction { original: set_to("2.5"), earlier: "Alt: 2,5", corrected: "Neu: 2,5" }
+  value = each("192.168.0.1", "192.168.100.200", "4.1.7")
+  expect hers.gives(set_to(value), "Alt: {value}") == "Neu: {value}"
+  expect hers.gives(set_to(value)) == "(separators)"
+}
