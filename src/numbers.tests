@@ -47,3 +47,24 @@ test "separators are never guessed" {
 }
 
 expect Style("1,500", "1.500") == Style("27,500", "27.500")
+
+// What the points of a number may stand for.
+table Sample | text: Str     | may_be_decimal: Bool | may_be_thousands: Bool {
+  decimal    | "2.5"         | true                 | false
+  small      | "0.125"       | true                 | false
+  precise    | "1250.125"    | true                 | false
+  either     | "1.250"       | true                 | true
+  millions   | "1.250.000"   | false                | true
+  version    | "4.1.7"       | false                | false
+  address    | "192.168.0.1" | false                | false
+}
+
+test "a separator is changed only where it can mean what hers did" {
+  (hers, own) = (each(Sample.all), each(Sample.all))
+  means_the_same = (hers.may_be_decimal and own.may_be_decimal)
+    or (hers.may_be_thousands and own.may_be_thousands)
+    or [hers, own].all(sample => not sample.may_be_decimal and not sample.may_be_thousands)
+  expect Style(hers.text, hers.text.replace(".", ",")).show(own.text)
+    == if means_the_same { own.text.replace(".", ",") } else { none }
+  expect Style(hers.text, hers.text).show(own.text) == own.text
+}
