@@ -67,6 +67,8 @@ None.
   with those that she used, or else as the repeat's translation had it. If neither shows how, the
   repeat is doubtful. What she shows for a number in one place goes for it in the others too. A date
   is three numbers.
+- A separator that she changed is changed only where it can mean the same. So her 2,5 for 2.5 shows
+  nothing about 4.1.7 or 1.250.000.
 - A target that's a copy of its original shows no spelling, unless her correction keeps the original's
   words too.
 - A tag is the same only if all of its attributes and its code are. Markup that's escaped, or in

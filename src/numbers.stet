@@ -84,9 +84,39 @@ pub fn identity(number: Str) -> Text {
   plain
 }
 
+// What a mark may stand for. The point of 1.250 is either, and a sign or those of 4.1.7 are other.
+type Meaning = thousands | decimals | either | other
+
+table may_be_alike(one: Meaning, another: Meaning) -> Bool {
+  :thousands or :either | :thousands or :either => true
+  :decimals or :either  | :decimals or :either  => true
+  :other                | :other                => true
+  _                     | _                     => false
+}
+
+// What `mark` stands for in a number that has it.
+fn meaning_of(mark: Char, number: Str) -> Meaning {
+  groups = groups_of(number)
+  whole_count = whole_group_count(groups)
+  at = groups.find_where(group => group.mark == mark) else panic("the number has the mark")
+  if at == 0 { return :other }
+  if at < whole_count {
+    return if groups.size == 2 { :either } else { :thousands }
+  }
+
+  if at == whole_count == groups.size - 1 { :decimals } else { :other }
+}
+
+// What she wrote for a sign or a separator of the original, which may be nothing.
+data Respelling { mark: Char, meaning: Meaning, written: Text }
+
+// A mark that she kept is kept in any number.
+fn Respelling.covers(self, mark: Char, number: Str) -> Bool {
+  @mark == mark and (@written == "{mark}" or may_be_alike(@meaning, meaning_of(mark, number)))
+}
+
 // How a reviewer spelled one number in translation, as far as that says how to spell others.
-// `marks` has what she wrote for each sign or separator of the original, which may be nothing.
-pub type Style { example: (Text, Text)?, marks: List<(Char, Text)> }
+pub type Style { example: (Text, Text)?, marks: List<Respelling> }
 
 fn digits_of(number: Str) -> List<Char> { number.char_list().filter(unicode.is_digit) }
 
@@ -104,11 +134,12 @@ fn marks_of(number: Str) -> Map<Int, Char> {
 pub fn Style.unknown() -> Style { Style { example: none, marks: [] } }
 
 pub fn Style.new(original: Str, translated: Str) -> Style {
-  var marks = List<(Char, Text)>()
+  var marks = List<Respelling>()
   if digits_of(original) == digits_of(translated) {
     translated_marks = marks_of(translated)
     for position, mark in marks_of(original) {
-      marks.push((mark, if translated_marks.get(position) is some(c) { "{c}" } else { "" }))
+      written: Text = if translated_marks.get(position) is some(c) { "{c}" } else { "" }
+      marks.push(Respelling { mark, meaning: meaning_of(mark, original), written })
     }
   }
 
@@ -125,7 +156,7 @@ fn Style.replace_marks(self, number: Str) -> Text? {
     if unicode.is_digit(c) {
       text.push_char(c)
     } else {
-      text.add((try @marks.first_where(mark => mark.0 == c)).1)
+      text.add((try @marks.first_where(respelling => respelling.covers(c, number))).written)
     }
   }
 
