@@ -74,3 +74,29 @@ test "her decimal comma isn't put into an address or a version" {
   expect hers.gives(set_to(value), "Alt: {value}") == "Neu: {value}"
   expect hers.gives(set_to(value)) == "(separators)"
 }
+
+fn code(id: Int, native: Str) -> Text { "<ph id=\"{id}\">&lt;{native}></ph>" }
+
+test "the tags around a repeat stay in their order" {
+  (bold, end_bold, italic, end_italic) = (code(1, "b"), code(4, "/b"), code(2, "i"), code(3, "/i"))
+  hers = Correction {
+    original: bold + screws + end_bold,
+    earlier: "",
+    corrected: "{bold}Neu.{end_bold}",
+  }
+
+  expect hers.gives(bold + italic + screws + end_italic + end_bold)
+    == "{bold}{italic}Neu.{end_italic}{end_bold}"
+}
+
+test "a placeholder that she moved among the words isn't mistaken for the one beside it" {
+  (line_break, name) = (code(1, "br"), code(2, "name"))
+  hers = Correction {
+    original: "{line_break}{name} has left the room.",
+    earlier: "",
+    corrected: "{line_break}Soeben ging {name}.",
+  }
+
+  expect hers.gives(hers.original) == hers.corrected
+  expect hers.gives("{name} has left the room.") == "(tags)"
+}
