@@ -66,15 +66,14 @@ data Repeat { original: Original, translation: Translation? }
 // The job has her sentence in the usual wording.
 data Corrected { original: Original, correction: Translation } where correction.wording != :usual
 
-fn Original.markup(self, layout: Str, values: (Str, Str), encloses_final: Bool = false) -> Text {
+fn Original.markup(self, layout: Str, values: (Str, Str)) -> Text {
   inner = layout
     .replace("FIRST", values.0)
     .replace("SECOND", "{@value_tag?.before else ""}{values.1}{@value_tag?.after else ""}")
     .replace("[", @word_tag?.before else "")
     .replace("]", @word_tag?.after else "")
   final = if @has_final_tag { `<x id="7"/>` } else { "" }
-  if not @has_outer_pair { return inner + final }
-  if encloses_final { "<g id=\"6\">{inner}{final}</g>" } else { "<g id=\"6\">{inner}</g>{final}" }
+  if @has_outer_pair { "<g id=\"6\">{inner}</g>{final}" } else { inner + final }
 }
 
 fn Original.source(self) -> Text {
@@ -130,9 +129,7 @@ fn adapt(hers: Corrected, repeat: Repeat, language: Language) -> Adapted {
     doubts.push(:plural)
   }
 
-  // An outer tag that hers lacks goes outside of those that she placed.
-  encloses_final = hers.original.has_final_tag and not hers.original.has_outer_pair
-  Adapted { markup: own.markup(wording.layout, (first, second), encloses_final), doubts }
+  Adapted { markup: own.markup(wording.layout, (first, second)), doubts }
 }
 
 fn document(units: [Text], language: Language) -> Text {

@@ -119,3 +119,48 @@ test "however two repeats are formatted, the tags are all there and they nest" (
   expect tags_nest(adapted) and content.shape(adapted) == content.shape(parse(corrected))
   expect content.values(adapted).sorted() == content.values(parse(other.original("X7"))).sorted()
 }
+
+type Layer = pair | before | after | both
+
+// The first layer is the innermost.
+fn framed(text: Str, layers: [Layer]) -> Text {
+  var markup: Text = text
+  for id, layer in layers {
+    markup = match layer {
+      :pair => "<g{id}>{markup}</g{id}>"
+      :before => "<x{id}/>{markup}"
+      :after => "{markup}<y{id}/>"
+      :both => "<x{id}/>{markup}<y{id}/>"
+    }
+  }
+
+  markup
+}
+
+test "where she leaves the tags around her sentence, a repeat keeps its own just as they are" (
+  hers: List<Layer>,
+  own: List<Layer>,
+) {
+  (original, corrected) = (framed("Go <b>on</b> 5", hers), framed("5 <b>weiter</b>", hers))
+  expect adapt(original, corrected, framed("Go <b>on</b> 7", own)) == framed("7 <b>weiter</b>", own)
+}
+
+fn placeholders(name: Str, count: Int) -> List<Text> {
+  List.filled_by(count, id => "<{name}{id}/>")
+}
+
+test "a placeholder that she moves from an end is matched only among as many" {
+  (her_count, count) = (each(1..=3), each(0..=3))
+  moved = each(0..her_count)
+  (hers, own) = (placeholders("x", her_count), placeholders("y", count))
+  (original, repeat) = (hers.join("") + "left", own.join("") + "left")
+  if count == her_count {
+    expect adapt(original, with_one_moved(hers, moved), repeat) == with_one_moved(own, moved)
+  } else {
+    expect adapt(original, with_one_moved(hers, moved), repeat) fails :tags
+  }
+}
+
+fn with_one_moved(tags: [Text], moved: Int) -> Text {
+  "{tags[..moved].join("")}{tags[moved + 1..].join("")}da {tags[moved]} ging"
+}
