@@ -74,8 +74,8 @@ None.
 - A tag is the same only if all of its attributes and its code are. Markup that's escaped, or in
   CDATA, outside of XLIFF's own tags is plain text.
 - A repeat may lack pairs of tags that the corrected sentence has, and may have more or fewer tags
-  around the whole of it. Those that hers lacks go outside of those that she placed. Any other
-  difference in where the tags are makes it doubtful.
+  around the whole of it, which stay in their order. But if she moved a placeholder from one end, the
+  repeat needs just as many there. Any other difference in where the tags are makes it doubtful.
 - A tag whose partner is in another sentence, or whose pair overlaps another, has to stay in order
   with its like and inside the same pairs. A repeat is doubtful if the correction would move one.
 - A plural is in doubt if the word after a number is new there, and the number takes another form

@@ -6,8 +6,9 @@ import ./pieces { Piece }
 pub type Role = value | opening | closing | placeholder
 
 // Both tags of a pair have the span that they enclose. `rank` tells apart the pairs, or the
-// placeholders, that have the same span.
-pub data Anchor { role: Role, from: Int, to: Int, rank: Int }
+// placeholders, that have the same span. Nothing shows which of a row of placeholders is missing
+// from a shorter row, so a placeholder also has the size of its row.
+pub data Anchor { role: Role, from: Int, to: Int, rank: Int, row_size: Int = 0 }
 
 pub data Anchored { anchor: Anchor, piece: read Piece }
 
@@ -40,6 +41,13 @@ pub fn of(original: [Piece]) -> List<Anchored> {
     }
 
     offset += content.shape_of(piece).size
+  }
+
+  for edit item in anchored {
+    edit anchor = item.anchor
+    if anchor.role == :placeholder {
+      anchor.row_size = counts[(anchor.role, anchor.from, anchor.to)]
+    }
   }
 
   anchored

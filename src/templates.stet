@@ -13,13 +13,42 @@ type Part = words(Text) | slot(Slot)
 // `translates` is false if she left the original's words as they were.
 pub type Template { parts: List<Part>, translates: Bool }
 
+fn shape_size_of(original: [Piece]) -> Int { original.sum(piece => content.shape_of(piece).size) }
+
+// Counts the tags around her sentence that she left where they were, at its start and at its end.
+fn unmoved_counts(anchored: [Anchored], corrected: [Piece], shape_size: Int) -> (Size, Size) {
+  var leading: Size = 0, trailing: Size = 0
+  while leading < anchored.size
+      and is_unmoved(anchored[leading], corrected[leading], 0, shape_size) {
+    leading += 1
+  }
+
+  while leading + trailing < anchored.size {
+    (item, piece) =
+      (anchored[anchored.size - 1 - trailing], corrected[corrected.size - 1 - trailing])
+    if not is_unmoved(item, piece, shape_size, shape_size) { break }
+    trailing += 1
+  }
+
+  (leading, trailing)
+}
+
+fn is_unmoved(item: Anchored, piece: Piece, offset: Int, shape_size: Int) -> Bool {
+  item.anchor.is_outer_tag(shape_size)
+    and item.anchor.offset() == offset
+    and item.piece.identity == piece.identity
+}
+
 // Returns none if the correction doesn't keep its original's values.
 pub fn Template.of(original: [Piece], corrected: [Piece]) -> Template? {
   if not content.keeps_values(corrected, original) { return none }
 
-  by_identity = anchors.of(original).group_by(each_one => each_one.piece.identity)
+  // Unmoved outer tags get no slot, so a repeat keeps its own, however many, in their order.
+  anchored = anchors.of(original)
+  (leading, trailing) = unmoved_counts(anchored, corrected, shape_size_of(original))
+  by_identity = anchored[leading..anchored.size - trailing].group_by(item => item.piece.identity)
   var parts = List<Part>()
-  for piece in corrected {
+  for piece in corrected[leading..corrected.size - trailing] {
     if piece.kind == :words {
       parts.push(:words(piece.text))
       continue
@@ -73,16 +102,11 @@ fn Template.spell(
 }
 
 // Returns the repeat's piece for a slot, or none for a tag that the repeat does without.
-fn Slot.counterpart(self, found: Map<Anchor, read Piece>, shape_size: Int) -> Piece? {
+fn Slot.counterpart(self, found: Map<Anchor, read Piece>) -> Piece? {
   first = found.get(@anchors[0])
   for anchor in @anchors {
     // Bold can be left off, but a placeholder among the words may stand for something.
-    if anchor.role == :placeholder
-        and not found.has(anchor)
-        and not anchor.is_outer_tag(shape_size) {
-      fail Doubt.tags
-    }
-
+    if anchor.role == :placeholder and not found.has(anchor) { fail Doubt.tags }
     if found.get(anchor) != first { fail Doubt.ambiguous }
   }
 
@@ -116,8 +140,7 @@ pub fn Template.fill(self, original: [Piece], translation: [Piece]) -> List<Piec
 
   anchored = anchors.of(original)
   found = Map.of(anchored, item => (item.anchor, item.piece))
-  shape_size = original.sum(piece => content.shape_of(piece).size)
-  (before, after) = @outer_tags(anchored, shape_size)
+  (before, after) = @outer_tags(anchored, shape_size_of(original))
 
   // A copy of the original spells its numbers for the original's language.
   is_copy = @translates and content.identity(translation) == content.identity(original)
@@ -128,7 +151,7 @@ pub fn Template.fill(self, original: [Piece], translation: [Piece]) -> List<Piec
     match part {
       :words(text) => parts.push(pieces.words(text))
       :slot(slot) => {
-        var piece = slot.counterpart(found, shape_size) else continue
+        var piece = slot.counterpart(found) else continue
         if piece.kind == :number {
           piece.text = @spell(slot, piece, found, spelled) else fail Doubt.separators
         }
