@@ -100,3 +100,17 @@ test "a placeholder that she moved among the words isn't mistaken for the one be
   expect hers.gives(hers.original) == hers.corrected
   expect hers.gives("{name} has left the room.") == "(tags)"
 }
+
+fn on_day(day: Int) -> Text { "Am {day}. Tag das Öl prüfen." }
+
+test "the ending of her 1st isn't put on a 2" {
+  hers = Correction {
+    original: on_day(1),
+    earlier: "On day 1.",
+    corrected: "On the 1st day.",
+    language: "en",
+  }
+
+  expect hers.gives(on_day(2), each("On day 2.", "")) == "(plural)"
+  expect hers.gives(on_day(21), "On day 21.") == "On the 21st day."
+}
