@@ -81,6 +81,7 @@ None.
 - A plural is in doubt if the word after a number is new there, and the number takes another form
   than hers. The forms are one and many, with the Slavic languages' further forms, and none in
   languages such as Japanese or Turkish. Other forms, such as Arabic's, aren't known.
+- In English and French, a repeat is doubtful if its number would get a wrong ending, as in 2st.
 
 **Files**
 - XLIFF's elements are those that have the same namespace prefix as the root. A file is refused if a

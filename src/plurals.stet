@@ -1,6 +1,7 @@
 // "1 Datei" doesn't make "5 Datei". This module spots where a word that the reviewer chose for one
 // number would follow a number that may need another form of it.
 import unicode
+import ./ordinals
 import ./pieces { Piece }
 
 // Two numbers of one form take the same form of a noun.
@@ -46,8 +47,8 @@ pub fn forms(translation: [Piece], language: Str) -> List<Form> {
   translation.filter(is_value).map(value => form_of(value, grammar))
 }
 
-// Each number and code, with the word that follows it after a space. That may be empty.
-fn counted_words(translation: [Piece]) -> List<(Text, Text)> {
+// Each number and code, with the text from there to the next.
+fn following_texts(translation: [Piece]) -> List<(Text, Text)> {
   var followed = List<(Text, Text)>()
   for piece in translation {
     if is_value(piece) {
@@ -57,7 +58,20 @@ fn counted_words(translation: [Piece]) -> List<(Text, Text)> {
     }
   }
 
-  followed.map(((value, text)) => (value, leading_word(text)))
+  followed
+}
+
+// Each number and code, with the word that follows it after a space. That may be empty.
+fn counted_words(translation: [Piece]) -> List<(Text, Text)> {
+  following_texts(translation).map(((value, text)) => (value, leading_word(text)))
+}
+
+// Each number that has the ending of another ordinal, with that ending.
+fn wrong_ordinals(translation: [Piece], language: Str) -> List<Text> {
+  following_texts(translation).filter_map(((value, text)) => {
+    ending = unicode.split_prefix_where(text, unicode.is_letter).0
+    if ordinals.is_wrong_ending(language.cut('-').0, value, ending) { value + ending } else { none }
+  })
 }
 
 fn leading_word(text: Str) -> Text {
@@ -80,5 +94,6 @@ pub fn may_disagree(
     if is_new_word and adapted_forms[index] != corrected_forms[index] { return true }
   }
 
-  false
+  wrong_ordinals(adapted, language)
+    .any(ordinal => not wrong_ordinals(present, language).has(ordinal))
 }
