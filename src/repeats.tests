@@ -114,3 +114,13 @@ test "the ending of her 1st isn't put on a 2" {
   expect hers.gives(on_day(2), each("On day 2.", "")) == "(plural)"
   expect hers.gives(on_day(21), "On day 21.") == "On the 21st day."
 }
+
+fn use_pipe(size: Str) -> Text { "Use a {size} inch pipe here." }
+
+test "a fraction such as ½ is a number" {
+  hers = Correction { original: use_pipe("½"), earlier: "Rohr: ½ Zoll", corrected: "½ Zoll nehmen" }
+  expect hers.gives(use_pipe("¾"), "Rohr: ¾ Zoll") == "¾ Zoll nehmen"
+
+  mistyped = Correction { ..hers, corrected: "¼ Zoll nehmen" }
+  expect mistyped.gives(use_pipe("½"), "Rohr: ½ Zoll") == "(changes_values)"
+}
