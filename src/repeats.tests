@@ -124,3 +124,19 @@ test "a fraction such as ½ is a number" {
   mistyped = Correction { ..hers, corrected: "¼ Zoll nehmen" }
   expect mistyped.gives(use_pipe("½"), "Rohr: ½ Zoll") == "(changes_values)"
 }
+
+test "each fraction is carried as itself, and can't be changed into another" {
+  fractions = "¼½¾⅐⅑⅒⅓⅔⅕⅖⅗⅘⅙⅚⅛⅜⅝⅞↉".char_list()
+  (whole, fraction) = (each("", "1", "12 "), each(fractions))
+  (her_size, size) = (whole + each("½", "⅞"), "{whole}{fraction}")
+  hers = Correction { original: use_pipe(her_size), earlier: "", corrected: "Zoll: {her_size}" }
+  expect hers.gives(use_pipe(size)) == "Zoll: {size}"
+  expect Correction { ..hers, corrected: "Zoll: {size}" }.gives(hers.original)
+    == if size == her_size { hers.corrected } else { "(changes_values)" }
+}
+
+test "a fraction may stand where she has a whole number, but may need another plural" {
+  hers = Correction { original: use_pipe("2"), earlier: "2 Zoll alt", corrected: "2 Zoll neu" }
+  expect hers.gives(use_pipe("½"), "½ Zoll alt") == "½ Zoll neu"
+  expect hers.gives(use_pipe("½")) == "(plural)"
+}
