@@ -66,7 +66,7 @@ None.
 - A number is the same whichever separators it has, so 1,500 and 1.500 aren't told apart. It's written
   with those that she used, or else as the repeat's translation had it. If neither shows how, the
   repeat is doubtful. What she shows for a number in one place goes for it in the others too. A date
-  is three numbers.
+  is three numbers. ½ is a number, but not the same as 0.5 or 1/2.
 - A separator that she changed is changed only where it can mean the same. So her 2,5 for 2.5 shows
   nothing about 4.1.7 or 1.250.000.
 - A target that's a copy of its original shows no spelling, unless her correction keeps the original's

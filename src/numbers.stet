@@ -12,14 +12,22 @@ fn is_gap(c: Char) -> Bool {
   c is ' ' | '\u{a0}' | '\u{2009}' | '\u{202f}' | '\'' | '\u{2019}'
 }
 
+// One such as ½ is a number of its own, so 1½ is two, and it has no other spelling.
+pub fn is_fraction(c: Char) -> Bool { c is '¼'..='¾' | '⅐'..='⅞' | '↉' }
+
+// What numbers are made of, apart from their signs and separators.
+fn is_figure(c: Char) -> Bool { unicode.is_digit(c) or is_fraction(c) }
+
 pub fn digits_end(chars: [Char], from: Size) -> Size {
   var end = from
   while end < chars.size and unicode.is_digit(chars[end]) { end += 1 }
   end
 }
 
-// Returns the end of the number whose first digit is at `from`.
+// Returns the end of the number whose first digit, or whose fraction, is at `from`.
 pub fn end(chars: [Char], from: Size) -> Size {
+  if is_fraction(chars[from]) { return from + 1 }
+
   var at = digits_end(chars, from)
   var allows_gap = at - from <= 3
   while at < chars.size {
@@ -73,6 +81,8 @@ fn whole_group_count(groups: [Group]) -> Size {
 pub fn identity(number: Str) -> Text {
   require not number.is_empty()
 
+  if number.chars.all(is_fraction) { return number }
+
   groups = groups_of(number)
   whole_count = whole_group_count(groups)
   var plain: Text = if groups[0].mark is none { "" } else { "-" }
@@ -118,13 +128,13 @@ fn Respelling.covers(self, mark: Char, number: Str) -> Bool {
 // How a reviewer spelled one number in translation, as far as that says how to spell others.
 pub type Style { example: (Text, Text)?, marks: List<Respelling> }
 
-fn digits_of(number: Str) -> List<Char> { number.char_list().filter(unicode.is_digit) }
+fn digits_of(number: Str) -> List<Char> { number.char_list().filter(is_figure) }
 
 // Each sign or separator, by the count of digits before it.
 fn marks_of(number: Str) -> Map<Int, Char> {
   var marks = Map<Int, Char>(), digit_count = 0
   for c in number.chars {
-    if unicode.is_digit(c) { digit_count += 1 } else { marks[digit_count] = c }
+    if is_figure(c) { digit_count += 1 } else { marks[digit_count] = c }
   }
 
   marks
@@ -153,7 +163,7 @@ pub fn Style.new(original: Str, translated: Str) -> Style {
 fn Style.replace_marks(self, number: Str) -> Text? {
   var text = ""
   for c in number.chars {
-    if unicode.is_digit(c) {
+    if is_figure(c) {
       text.push_char(c)
     } else {
       text.add((try @marks.first_where(respelling => respelling.covers(c, number))).written)
@@ -167,12 +177,12 @@ fn Style.replace_marks(self, number: Str) -> Text? {
 // Spells an original's number for its translation, if the style shows how.
 pub fn Style.show(self, number: Str) -> Text? {
   if @example is some((original, translated)) and original == number { return translated }
-  if number.chars.all(unicode.is_digit) { none } else { @replace_marks(number) }
+  if number.chars.all(is_figure) { none } else { @replace_marks(number) }
 }
 
 // `known_spelling` is how the translation has the number elsewhere. Returns none if neither that
 // nor the style shows which separators to use.
 pub fn Style.spell(self, number: Str, known_spelling: Str?) -> Text? {
   if @show(number) is some(text) { return text }
-  if number.chars.all(unicode.is_digit) { known_spelling else number } else { try known_spelling }
+  if number.chars.all(is_figure) { known_spelling else number } else { try known_spelling }
 }

@@ -174,7 +174,7 @@ pub fn split(text: Str, original: Vocabulary? = none) -> List<Piece> {
     }
 
     is_negative = starts_negative_number(chars, at) and not is_dash_before_code(chars, at, original)
-    if is_negative or unicode.is_digit(chars[at]) {
+    if is_negative or unicode.is_digit(chars[at]) or numbers.is_fraction(chars[at]) {
       add_words(edit pieces, chars[words_start..at])
       end = numbers.end(chars, if is_negative { at + 1 } else { at })
       add_number(edit pieces, Text.from_chars(chars[at..end]))

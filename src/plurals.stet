@@ -1,6 +1,7 @@
 // "1 Datei" doesn't make "5 Datei". This module spots where a word that the reviewer chose for one
 // number would follow a number that may need another form of it.
 import unicode
+import ./numbers
 import ./ordinals
 import ./pieces { Piece }
 
@@ -31,6 +32,7 @@ fn slavic_form(digits: Str) -> Form {
 
 fn form_of(value: Piece, grammar: Grammar) -> Form {
   if value.kind != :number { return :other }
+  if grammar != :no_plural and value.text.chars.all(numbers.is_fraction) { return :fraction }
   digits = value.identity.trim_prefix("-")
   match grammar {
     :no_plural => :other
