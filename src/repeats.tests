@@ -140,3 +140,8 @@ test "a fraction may stand where she has a whole number, but may need another pl
   expect hers.gives(use_pipe("½"), "½ Zoll alt") == "½ Zoll neu"
   expect hers.gives(use_pipe("½")) == "(plural)"
 }
+
+test "a space at the end of a repeat may be inside its formatting" {
+  hers = Correction { original: screws, earlier: "Alt.", corrected: "Neu." }
+  expect hers.gives("<g id=\"1\">{screws} </g>", `<g id="1">Alt. </g>`) == `<g id="1">Neu. </g>`
+}
