@@ -38,8 +38,9 @@ None.
   a reviewer's, but it normally makes the sentence doubtful, as translated differently.
 
 **Repeats**
-- Case, punctuation and inner white space have to match. White space at either end is ignored, and
-  each sentence keeps its own.
+- Case, punctuation and inner white space have to match. White space at either end is ignored, even
+  inside formatting, and each sentence keeps its own. A space between a placeholder and the text is
+  inner.
 - Languages are compared as whole tags, so de isn't de-CH. Where a `<file>` has no target language,
   its targets' `xml:lang` gives it. Files that give none at all match each other.
 - Numbers, codes and tags don't count as words. In scripts without spaces, two letters are one word.

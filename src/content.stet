@@ -1,17 +1,18 @@
 // What can be said of a whole original or translation, which is a list of pieces.
 import unicode
+import ./margins
 import ./pieces { Piece, Vocabulary }
 
 // XML has no way to write this character, so it can't be mistaken for text.
 const marker = "\u{0}"
 
 // Returns the pieces that someone would find in `parts` if they were written out in a row. Text
-// that ends up side by side is split afresh, and white space at either end is left out.
+// that ends up side by side is split afresh, and the margins are left out.
 fn assemble(parts: [Piece], original: Vocabulary?) -> List<Piece> {
   var content = List<Piece>(), text = ""
   for part in parts {
     if part.kind.is_tag {
-      add_text(edit content, text, original)
+      content.append(pieces.split(text, original))
       text.clear()
       content.push(part)
     } else {
@@ -19,12 +20,9 @@ fn assemble(parts: [Piece], original: Vocabulary?) -> List<Piece> {
     }
   }
 
-  add_text(edit content, text.trim_end(), original)
+  content.append(pieces.split(text, original))
+  margins.trim(edit content)
   content
-}
-
-fn add_text(edit content: List<Piece>, text: Str, original: Vocabulary?) {
-  content.append(pieces.split(if content.is_empty() { text.trim_start() } else { text }, original))
 }
 
 pub fn assemble_original(parts: [Piece]) -> List<Piece> { assemble(parts, none) }

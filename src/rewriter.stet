@@ -33,8 +33,7 @@ fn target_element(layout: Layout, state: Str?, translation: [Piece]) -> Text {
   }
 
   prefix = layout.prefix
-  (before, after) = layout.margins
-  inside = xml_reader.escape(before) + inline.write(translation) + xml_reader.escape(after)
+  inside = inline.write(layout.margins.around(translation))
   "<{prefix}target{layout.target.other_attributes}{state_attribute}>{inside}</{prefix}target>"
 }
 

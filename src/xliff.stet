@@ -3,6 +3,7 @@ import fnv
 import ./content
 import ./inline
 import ./locks { has_lock, is_locked }
+import ./margins { Margins }
 import ./pieces { Piece }
 import ./sentences { Languages, Sentence }
 import ./xml_reader { Element, Reader, Span, local_name }
@@ -18,14 +19,14 @@ pub fn fingerprint(translation: [Piece]) -> Text {
 // A unit's <target>. If it has none, both spans are empty and follow the <source>.
 pub data Target { span: Span, inside: Span, state: Text? = none, other_attributes: Text = "" }
 
-// `margins` is the white space around the translation, which isn't part of the sentence.
+// `margins` are the translation's, or the original's if there's no translation.
 // `own_notes` are the comments that earlier runs left.
 pub data Layout {
   prefix: Text,
   source_start: Size,
   target: Target,
   is_untranslated: Bool = true,
-  margins: (Text, Text),
+  margins: Margins,
   own_notes: List<Span> = [],
 }
 
@@ -63,12 +64,6 @@ fn Document.marks_as_reviewed(self, element: Element) -> Bool {
   element.attribute("approved") == "yes"
     or (element.attribute("state") else "") is "signed-off" | "final" | "x-reviewed"
     or (element.attribute("phase-name") is some(phase) and @review_phases.has(phase))
-}
-
-fn margins_of(parts: [Piece]) -> (Text, Text) {
-  text = content.display(parts)
-  if text.is_blank() { return ("", "") }
-  (text[..text.size - text.trim_start().size], text[text.trim_end().size..])
 }
 
 fn target_of(element: Element, end: Span) -> Target {
@@ -178,7 +173,7 @@ fn Contents.read_unit(
     prefix: @prefix,
     source_start: source.span.from,
     target: Target { span: nowhere, inside: nowhere },
-    margins: margins_of(original.parts),
+    margins: Margins.of(original.parts),
   }
 
   while @next_child(edit reader) is some(child) {
@@ -199,7 +194,7 @@ fn Contents.read_unit(
         layout.target = target_of(child, translation.end)
         if not sentence.translation.is_empty() {
           layout.is_untranslated = false
-          layout.margins = margins_of(translation.parts)
+          layout.margins = Margins.of(translation.parts)
         }
       }
       "note" if child.attribute("from") == author => {
