@@ -189,3 +189,16 @@ test "white space among the formatting at either end hides no repeat, and each k
   present: Text = if is_translated { layered("Alt.", layers) } else { "" }
   expect hers.gives(layered(screws, layers), present) == layered("Neu.", layers)
 }
+
+fn store_at(degrees: Str) -> Text { "Store the unit at {degrees} °C." }
+
+test "a minus sign needs no space before it in Chinese" {
+  hers = Correction {
+    original: store_at("-5"),
+    earlier: "",
+    corrected: "储存温度为-5°C。",
+    language: "zh",
+  }
+
+  expect hers.gives(store_at("-20")) == "储存温度为-20°C。"
+}
