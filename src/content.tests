@@ -35,3 +35,22 @@ test "three words are very short, and four aren't" {
   expect is_very_short(parse("关闭电源。"))
   expect not is_very_short(parse("清洁之前请关闭电源。"))
 }
+
+fn translation_keeps_values(translation: Str, original: Str) -> Bool {
+  keeps_values(samples.parse_translation(translation, original), parse(original))
+}
+
+test "a translation keeps a negative number after any punctuation or unspaced letter" {
+  before = each("为", "は", "คือ", "：", "（", "„", "\"", "=", "≥", "~", "/")
+  minus = each("-", "\u{2212}", "\u{2013}")
+  expect translation_keeps_values("{before}{minus}2,5", "at -2.5")
+  expect translation_keeps_values("{before}{minus}5℃-5℃", "from -5 to 5")
+  expect translation_keeps_values("5{before}{minus}5", "from 5 to -5")
+  expect not translation_keeps_values("{before}2,5", "at -2.5")
+}
+
+test "a dash that joins a word or a number to the next isn't a minus sign" {
+  expect not translation_keeps_values("{each("Stufe", "ב", "-")}-5", "at -5")
+  expect not translation_keeps_values("2-5", "2 to -5")
+  expect translation_keeps_values("5月-10月", "5 to 10")
+}
