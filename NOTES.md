@@ -68,6 +68,8 @@ None.
   with those that she used, or else as the repeat's translation had it. If neither shows how, the
   repeat is doubtful. What she shows for a number in one place goes for it in the others too. A date
   is three numbers. ½ is a number, but not the same as 0.5 or 1/2.
+- A dash is a minus sign at the start of a word. In a translation it's also one after punctuation, or
+  in a script without spaces, if the original has that negative number.
 - A separator that she changed is changed only where it can mean the same. So her 2,5 for 2.5 shows
   nothing about 4.1.7 or 1.250.000.
 - A target that's a copy of its original shows no spelling, unless her correction keeps the original's

@@ -27,12 +27,12 @@ fn assemble(parts: [Piece], original: Vocabulary?) -> List<Piece> {
 
 pub fn assemble_original(parts: [Piece]) -> List<Piece> { assemble(parts, none) }
 
-// Only the original shows whether ISO-9001 is a code, or a word and a number.
+// Only the original shows whether ISO-9001 is a code or a word and a number, and whether 为-5 has a
+// minus sign.
 pub fn assemble_translation(parts: [Piece], original: [Piece]) -> List<Piece> {
-  // Most translations have no compound, and working out the vocabulary takes time.
+  // Most translations have neither, and working out the vocabulary takes time.
   uncut = assemble(parts, none)
-  own_values = Set.of(values(original))
-  if uncut.all(piece => piece.kind != :code or own_values.has(piece.identity)) { return uncut }
+  if keeps_values(uncut, original) { return uncut }
   assemble(parts, Vocabulary.of(original))
 }
 
@@ -78,10 +78,6 @@ pub fn keeps_values(translation: [Piece], original: [Piece]) -> Bool {
 
 const max_short_words = 3
 
-fn is_written_without_spaces(c: Char) -> Bool {
-  unicode.script(c) is :han | :hiragana | :katakana | :thai | :lao | :khmer | :myanmar
-}
-
 // Numbers, codes and tags don't count as words, so a sentence is as short as its repeats.
 pub fn is_very_short(content: [Piece]) -> Bool { has_few_words(shape(content)) }
 
@@ -89,7 +85,7 @@ pub fn is_very_short(content: [Piece]) -> Bool { has_few_words(shape(content)) }
 fn has_few_words(text: Str) -> Bool {
   var half_words = 0
   for word in unicode.words(text) {
-    unspaced_count = word.char_list().count(is_written_without_spaces)
+    unspaced_count = word.char_list().count(pieces.is_written_without_spaces)
     if unspaced_count > 0 {
       half_words += unspaced_count
     } else if word.char_list().any(unicode.is_letter) {

@@ -30,6 +30,10 @@ pub fn number(text: Str) -> Piece {
 // Letters without case don't count, since Chinese or Thai puts no space around a code.
 fn is_cased(c: Char) -> Bool { unicode.is_upper(c) or unicode.is_lower(c) }
 
+pub fn is_written_without_spaces(c: Char) -> Bool {
+  unicode.script(c) is :han | :hiragana | :katakana | :thai | :lao | :khmer | :myanmar
+}
+
 fn is_alphanumeric(c: Char) -> Bool { is_cased(c) or unicode.is_digit(c) }
 
 fn is_hyphen(c: Char) -> Bool { c is '-' | '\u{2011}' }
@@ -93,6 +97,23 @@ fn starts_negative_number(chars: [Char], at: Size) -> Bool {
     and at + 1 < chars.size
     and unicode.is_digit(chars[at + 1])
     and (at == 0 or chars[at - 1].is_space() or chars[at - 1] is '(' | '[' | '\u{a0}')
+}
+
+// Where a translation needs no space before a number, as in 为-5, a dash is a minus sign if the
+// original has that negative number. If it has 5 as well, only the first is, as in -5℃-5℃.
+fn Vocabulary.shows_minus(self, chars: [Char], at: Size, earlier: [Piece]) -> Bool {
+  if at == 0 or not numbers.is_minus(chars[at]) or numbers.digits_end(chars, at + 1) == at + 1 {
+    return false
+  }
+
+  before = chars[at - 1]
+  is_joined = unicode.is_digit(before)
+    or numbers.is_minus(before)
+    or (unicode.is_letter(before) and not is_written_without_spaces(before))
+  negative = numbers.identity(Text.from_chars(chars[at..numbers.end(chars, at + 1)]))
+  is_range = @measures.has((negative.trim_prefix("-"), ""))
+    and earlier.any(piece => piece.identity == negative)
+  @measures.has((negative, "")) and not is_joined and not is_range
 }
 
 // The dash of -4711-AB is no minus sign, unless this translates an original that has -4711.
@@ -173,7 +194,12 @@ pub fn split(text: Str, original: Vocabulary? = none) -> List<Piece> {
       no_code_before = max(no_code_before, alphanumeric_end(chars, at))
     }
 
-    is_negative = starts_negative_number(chars, at) and not is_dash_before_code(chars, at, original)
+    is_negative = if starts_negative_number(chars, at) {
+      not is_dash_before_code(chars, at, original)
+    } else {
+      original is some(vocabulary) and vocabulary.shows_minus(chars, at, pieces)
+    }
+
     if is_negative or unicode.is_digit(chars[at]) or numbers.is_fraction(chars[at]) {
       add_words(edit pieces, chars[words_start..at])
       end = numbers.end(chars, if is_negative { at + 1 } else { at })
