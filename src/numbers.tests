@@ -68,3 +68,32 @@ test "a separator is changed only where it can mean what hers did" {
     == if means_the_same { own.text.replace(".", ",") } else { none }
   expect Style(hers.text, hers.text).show(own.text) == own.text
 }
+
+type FiveDigits = Int where 10_000 <= it <= 99_999
+type Habit = plain | points | gaps | arabic_digits
+
+fn Habit.write(self, number: FiveDigits) -> Text {
+  match self {
+    :plain => "{number}"
+    :points => number.with_commas().replace(",", ".")
+    :gaps => number.with_commas().replace(",", "\u{202f}")
+    :arabic_digits =>
+      Text.from_chars("{number}".char_list().map(c => "٠١٢٣٤٥٦٧٨٩".char_list()[Int(c) - Int('0')]))
+  }
+}
+
+// Otherwise her corrections of a table's rows aren't merged, and each is adapted to every row.
+test "a style depends on how she writes a number, and not on which number it is" (
+  one: FiveDigits,
+  other: FiveDigits,
+  habit: Habit,
+) {
+  (fraction, written) = each(("", ""), (".5", ",5"))
+  style = Style("{one}{fraction}", habit.write(one) + written)
+  expect style == Style("{other}{fraction}", habit.write(other) + written)
+  expect style.spell("{other}{fraction}", none) == habit.write(other) + written
+}
+
+test "her grouping isn't put on a number of another length, or on one that it would change" {
+  expect Style("10000", "10.000").show(each("2026", "100000", "01234")) is none
+}
