@@ -70,6 +70,8 @@ None.
   is three numbers. ½ is a number, but not the same as 0.5 or 1/2.
 - A dash is a minus sign at the start of a word. In a translation it's also one after punctuation, or
   in a script without spaces, if the original has that negative number.
+- If she adds separators or uses other digits, as in 10.000 for 10000, so do the repeats whose number
+  is as long and is laid out like her original's.
 - A separator that she changed is changed only where it can mean the same. So her 2,5 for 2.5 shows
   nothing about 4.1.7 or 1.250.000.
 - A target that's a copy of its original shows no spelling, unless her correction keeps the original's

@@ -126,7 +126,26 @@ fn Respelling.covers(self, mark: Char, number: Str) -> Bool {
 }
 
 // How a reviewer spelled one number in translation, as far as that says how to spell others.
-pub type Style { example: (Text, Text)?, marks: List<Respelling> }
+// If the marks don't say it all, `layouts` has the original's and hers, such as 00000 and 00.000.
+// It never has the number itself, so that corrections in one style compare equal.
+pub type Style { layouts: (Text, Text)?, marks: List<Respelling> }
+
+// The digits of each script are in a row, from its zero.
+fn raised(digit: Char, by_count: Int) -> Char {
+  Char.of(u32(Int(digit) + by_count)) else panic("it's another digit of the script")
+}
+
+fn layout_of(number: Str) -> Text {
+  Text.from_chars(number.char_list().map(c => raised(c, -(unicode.digit_value(c) else 0))))
+}
+
+// `layout` has to have as many digits as the number.
+fn in_layout(number: Str, layout: Str) -> Text {
+  var values = number.char_list().filter_map(unicode.digit_value).reversed()
+  Text.from_chars(layout.char_list().map(c => {
+    if unicode.is_digit(c) { raised(c, values.pop() else panic("too few digits")) } else { c }
+  }))
+}
 
 fn digits_of(number: Str) -> List<Char> { number.char_list().filter(is_figure) }
 
@@ -141,7 +160,7 @@ fn marks_of(number: Str) -> Map<Int, Char> {
 }
 
 // For a code, whose place a number may take in a repeat.
-pub fn Style.unknown() -> Style { Style { example: none, marks: [] } }
+pub fn Style.unknown() -> Style { Style { layouts: none, marks: [] } }
 
 pub fn Style.new(original: Str, translated: Str) -> Style {
   var marks = List<Respelling>()
@@ -153,9 +172,11 @@ pub fn Style.new(original: Str, translated: Str) -> Style {
     }
   }
 
-  // An example is kept only if it adds something, so that corrections in one style compare equal.
-  var style = Style { example: none, marks }
-  if style.replace_marks(original) != translated { style.example = (original, translated) }
+  var style = Style { layouts: none, marks }
+  if style.replace_marks(original) != translated {
+    style.layouts = (layout_of(original), layout_of(translated))
+  }
+
   style
 }
 
@@ -176,7 +197,11 @@ fn Style.replace_marks(self, number: Str) -> Text? {
 
 // Spells an original's number for its translation, if the style shows how.
 pub fn Style.show(self, number: Str) -> Text? {
-  if @example is some((original, translated)) and original == number { return translated }
+  if @layouts is some((original, translated)) and layout_of(number) == original {
+    text = in_layout(number, translated)
+    if identity(text) == identity(number) { return text }
+  }
+
   if number.chars.all(is_figure) { none } else { @replace_marks(number) }
 }
 
