@@ -1,7 +1,37 @@
 # Notes
 
 ## Open questions about the spec
-None.
+Each says what the program does today, and then what it could do.
+
+**A wrong translation can be written without a comment**
+1. Should an editor's own review marks protect a sentence? One with only `mq:status="Proofread"` or
+   `state="x-approved"` is overwritten if it's worded like the corrected one. A phase called "preview"
+   counts as a review. The marks of the editors in use could be listed.
+2. Should a reviewed sentence in the job, with no record of what she replaced, still replace the
+   commonest wording? A lone repeat that was translated differently on purpose is then overwritten.
+   It could get a comment.
+3. Should separators be checked against the language? Her "1,500 kg" in German, for the English
+   "1,500 kg", is spread. And "section 2.5" becomes "Abschnitt 2,5" where the same sentence has 2.5 Nm
+   and she showed a decimal comma there. Both could be doubtful.
+4. Are 200X, 750-352, iX-500 and Gen-2 codes? Her slip "200Y" is spread, as 300Y for 300X. A list of
+   the client's code patterns would settle it.
+5. Which languages' grammar matters? Turkish "5'te" becomes "6'te", and Arabic's dual and English "a"
+   or "an" before a value aren't known. Any new word that touches a changed value could be doubtful.
+
+**A repeat can be missed without a comment**
+
+6. Are these repeats? None is today: one with an extra placeholder and a space at an end; one with a
+   no-break space at an end; "2 100 mm strips", read as 2100, for "2 50 mm strips"; one with a tag
+   inside a code or before a range's dash; and 为-5 for 为5 in an original. Each could get a comment.
+
+**A good correction can end up as a comment**
+
+7. Is a target that copies its original, with `state="needs-translation"`, untranslated? It counts as
+   a wording, so it's usually doubtful. It could be filled in.
+8. May a translation change what's in a tag, such as a picture's text in `<sub>`, or turn an
+   original's 为-5 into "at -5"? Both count as changing a value.
+9. Should this program's comment go once its sentence is right? It stays until the program next writes
+   or comments there.
 
 ## Rules that must always hold
 1. Every changed sentence keeps exactly its own numbers, codes and tags, including codes such as
@@ -91,6 +121,8 @@ None.
 **Files**
 - XLIFF's elements are those that have the same namespace prefix as the root. A file is refused if a
   document, phase, unit or target has another prefix for XLIFF. Any others are an editor's own.
+- A file is saved by replacing it. That follows a symbolic link and keeps the file's permissions, but
+  another hard link to it keeps the old text.
 
 **Comments**
 - A sentence has one comment from this program at most. A new one replaces it, and writing a

@@ -37,7 +37,7 @@ A repeat is doubtful if:
 - it has three words or fewer, and the sentences before and after it aren't repeats of those around
   the corrected one;
 - it was translated differently from the sentence that she corrected, perhaps for its context;
-- its number may need another plural form than hers;
+- its number may need another plural form than hers, or another ordinal ending, as 2 does for her 1st;
 - its values can't be placed for certain, as with a tag among its words that hers doesn't have;
 - or the correction doesn't have the same numbers, codes and tags as its own original.
 
@@ -69,8 +69,8 @@ Files have to be UTF-8, with one sentence in each `<trans-unit>`. XLIFF 2 and un
 
 ## What's proved
 The proofs start from the sentences as they were read, and take as given what counts as a number, a
-code, a tag, a sentence's shape, a wording and a very short sentence. They also take as given what
-one correction, on its own, gives a repeat. Those are only tested. The proofs cover runs that don't
+code, a tag, a repeat, a wording and a very short sentence. They also take as given what one
+correction, on its own, gives a repeat. Those are only tested. The proofs cover runs that don't
 panic. src/promises.stet defines the rules on decisions.
 
 **Which sentences are reached**
@@ -89,14 +89,16 @@ panic. src/promises.stet defines the rules on decisions.
 - A sentence is called already right only if it has what a correction gives it, and what all those
   that reach it give.
 - Any other sentence is written or gets a comment. It's called competing only if two corrections
-  really differ, and doubtful only if none that reaches it would be free of doubt on its own. That
-  a repeat is also written when it has the guessed, commonest wording is only tested.
+  would give it different translations, or one can be adapted to it and another can't. It's doubtful
+  only if none that reaches it would be free of doubt on its own. That a repeat is also written when
+  it has the guessed, commonest wording is only tested.
 - Where the only corrections that reach a repeat are approvals, a translation that's worded
   differently from all of them isn't replaced.
 - What's written has each number, code and tag of the sentence's original just as often, and no
   others. Each pair of tags opens before it closes, and none crosses another. In a repeat, unpaired
   tags keep their order and stay inside the same pairs. These are checked for every sentence as the
-  program runs, and what's proved is that nothing gets past the checks.
+  program runs, and what's proved is that nothing gets past the checks. They don't see a number's
+  separators, or the order of placeholders, so those are only tested.
 
 **What's saved**
 - Each decision to write or comment becomes one edit, of that sentence's unit in that sentence's
@@ -110,12 +112,13 @@ panic. src/promises.stet defines the rules on decisions.
 - A dry run saves nothing.
 
 ## What's only tested
-- Reading XLIFF, and so recognizing locks and review marks, and finding each unit's parts.
+- Reading XLIFF, and so recognizing languages, locks and review marks, and finding each unit's parts.
 - What counts as a number, a code, a tag, a repeat, a wording and a very short sentence, and how a
   translation's compounds are cut at hyphens.
-- That each value and tag lands where she put hers, with the right separators, and when a wording or
-  a plural is in doubt. src/adapting.tests compares that with a plain model, on sentences with two
-  values, tags among the words and plurals in three languages.
+- That each value and tag lands where she put hers, with the right separators, and when a wording,
+  a plural or an ordinal is in doubt. src/adapting.tests compares most of that with a plain model, on
+  sentences with two values, tags among the words and plurals in three languages.
+- That each sentence keeps the tags and the white space around it.
 - The guess at the commonest wording. src/model.tests compares whole jobs with a plain model.
 - The markup that's written, and that it reads back. src/saving.tests compares generated files in
   many layouts, byte for byte, with what they should hold.
