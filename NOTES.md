@@ -69,8 +69,8 @@ Each says what the program does today, and then what it could do.
 
 **Repeats**
 - Case, punctuation and inner white space have to match. White space at either end is ignored, even
-  inside formatting, and each sentence keeps its own. A space between a placeholder and the text is
-  inner.
+  inside formatting, and each sentence keeps its own. A space between the text and a placeholder, or
+  an empty pair of tags, is inner.
 - Languages are compared as whole tags, so de isn't de-CH. Where a `<file>` has no target language,
   its targets' `xml:lang` gives it. Files that give none at all match each other.
 - Numbers, codes and tags don't count as words. In scripts without spaces, two letters are one word.

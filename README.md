@@ -37,7 +37,7 @@ A repeat is doubtful if:
 - it has three words or fewer, and the sentences before and after it aren't repeats of those around
   the corrected one;
 - it was translated differently from the sentence that she corrected, perhaps for its context;
-- its number may need another plural form than hers, or another ordinal ending, as 2 does for her 1st;
+- its number may need another plural form than hers, or another ending, as 2 does for her 1st;
 - its values can't be placed for certain, as with a tag among its words that hers doesn't have;
 - or the correction doesn't have the same numbers, codes and tags as its own original.
 

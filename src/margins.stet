@@ -1,17 +1,25 @@
 // The white space at either end of a sentence, which isn't part of it. It may be inside formatting,
-// as in "<b>Stop. </b>". A placeholder may stand for a word, so it ends a margin as a word does.
+// as in "<b>Stop. </b>". A placeholder or an empty pair may stand for a word or an icon, so it ends
+// a margin as a word does.
 import ./pieces { Piece }
 
 fn is_formatting(piece: Piece) -> Bool { piece.kind is :opening | :closing | :unpaired }
 
-fn is_margin(piece: Piece) -> Bool {
-  is_formatting(piece) or (piece.kind == :words and piece.text.is_blank())
+fn starts_empty_pair(content: [Piece], at: Int) -> Bool {
+  content.get(at)?.kind == :opening and content.get(at + 1)?.kind == :closing
+}
+
+fn is_margin(content: [Piece], at: Size) -> Bool {
+  if starts_empty_pair(content, at) or starts_empty_pair(content, at - 1) { return false }
+  is_formatting(content[at]) or (content[at].kind == :words and content[at].text.is_blank())
 }
 
 // Returns where the first piece that isn't all margin is, and where the last one is.
 fn text_range(content: [Piece]) -> (Size, Size)? {
-  first = try content.find_where(piece => not is_margin(piece))
-  (first, try content.find_last_where(piece => not is_margin(piece)))
+  var first: Size = 0, end = content.size
+  while first < end and is_margin(content, first) { first += 1 }
+  while first < end and is_margin(content, end - 1) { end -= 1 }
+  if first < end { (first, end - 1) } else { none }
 }
 
 pub fn trim(edit content: List<Piece>) {

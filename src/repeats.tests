@@ -202,3 +202,9 @@ test "a minus sign needs no space before it in Chinese" {
 
   expect hers.gives(store_at("-20")) == "储存温度为-20°C。"
 }
+
+test "an empty pair, such as an icon, keeps its space when she moves it" {
+  icon = each(`<g id="1"></g>`, `<bx id="1"/><ex id="1"/>`, `<g id="1"><g id="2"></g></g>`)
+  hers = Correction { original: "{icon} {screws}", earlier: "{icon} Alt", corrected: "Neu {icon}" }
+  expect hers.gives(hers.original, hers.earlier) == hers.corrected
+}
