@@ -15,8 +15,7 @@ fn signed_off(id: Int, original: Str, translation: Str) -> Text {
 data Outcome { text: Text, report: List<Text>, translations: List<Text> }
 
 // Also checks that a second run changes nothing.
-fn spread(corrections: [Text], text: Str) -> Outcome {
-  corrections_text = document(corrections)
+fn spread_file(corrections_text: Str, text: Str) -> Outcome {
   corrections_file = File { name: "fixes.xlf", text: corrections_text }
   results = job.run(corrections_file, [File { name: "job.xlf", text }])
   after: Text = results.new_texts[0] else text
@@ -27,6 +26,8 @@ fn spread(corrections: [Text], text: Str) -> Outcome {
     translations: xliff.read(after).sentences.map(found => content.display(found.translation)),
   }
 }
+
+fn spread(corrections: [Text], text: Str) -> Outcome { spread_file(document(corrections), text) }
 
 fn doubtful(id: Int, correction: Int, doubt: Doubt, suggestion: Str? = none) -> Text {
   line = "{id}: doubtful: The correction of d#{correction} wasn't applied, because {doubt.reason}."
@@ -320,4 +321,39 @@ test "signing off the repeats that a run corrected doesn't expose the one that i
   all_three = [hers, take_out(2, "neu", "final"), take_out(3, "neu", "final")]
   expect spread(all_three[..each(1, 3)], signed).translations == first.translations
   expect spread(all_three, first.text).translations == first.translations
+}
+
+fn with_attribute(markup: Str, attribute: Str) -> Text {
+  markup.replace("<trans-unit ", "<trans-unit {attribute} ")
+}
+
+test "a sentence that has an editor's own review mark is left alone" {
+  outcome = spread([signed_off(1, tighten(2), "Mit 2 Nm festziehen.")], document([
+    bolts(1, 2),
+    with_attribute(bolts(2, 3), `mq:status="Proofread"`),
+    with_attribute(bolts(3, 4), `mq:status="Reviewer1Confirmed"`),
+    bolts(4, 5).replace("translated", "x-approved"),
+    bolts(5, 6).replace("translated", "x-proofread"),
+    with_attribute(bolts(6, 7), `mq:status="ManuallyConfirmed"`),
+  ]))
+  expect outcome.report
+    == ["1: corrected: Mit 2 Nm festziehen."]
+      + [2, 3, 4, 5].map(id => "{id}: reviewed separately")
+      + ["6: corrected: Mit 7 Nm festziehen.", "2 corrected, 4 reviewed separately"]
+  expect outcome.translations[1..5] == [3, 4, 5, 6].map(torque => "Bolzen auf {torque} Nm drehen.")
+}
+
+test "a proofread sentence is a correction, and a previewed one is only a repeat" {
+  phases: Text = `<phase phase-name="p" process-name="Preview"/>`
+    + `<phase phase-name="r" process-name="preview and review"/>`
+  hers = with_attribute(unit(1, tighten(2), "Mit 2 Nm festziehen."), `mq:status="Proofread"`)
+  previewed = with_attribute(bolts(2, 3), `phase-name="p"`)
+  reviewed = with_attribute(bolts(3, 4), `phase-name="r"`)
+  outcome = spread([phases, hers, previewed], document([phases, bolts(1, 2), previewed, reviewed]))
+  expect outcome.report == [
+    "1: corrected: Mit 2 Nm festziehen.",
+    "2: corrected: Mit 3 Nm festziehen.",
+    "3: reviewed separately",
+    "2 corrected, 1 reviewed separately",
+  ]
 }
