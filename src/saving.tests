@@ -7,12 +7,14 @@ import ./xliff
 // A repeat is in the wording that she corrected, in another one or in hers, or is untranslated.
 type Content = usual | different | right | unrelated | no_target | empty_target
 
-table Mark     | on_group: Str     | on_unit: Str          | on_target: Str {
-  locked_group | ` translate="no"` | ""                    | ""
-  locked_unit  | ""                | ` mq:locked="locked"` | ""
-  locked_text  | ""                | ""                    | ` translate='no'`
-  approved     | ""                | ` approved="yes"`     | ""
-  proofread    | ""                | ""                    | ` phase-name="second"`
+table Mark     | on_group: Str     | on_unit: Str             | on_target: Str {
+  locked_group | ` translate="no"` | ""                       | ""
+  locked_unit  | ""                | ` mq:locked="locked"`    | ""
+  locked_text  | ""                | ""                       | ` translate='no'`
+  approved     | ""                | ` approved="yes"`        | ""
+  proofread    | ""                | ""                       | ` phase-name="second"`
+  in_editor    | ""                | ` mq:status="Proofread"` | ""
+  own_state    | ""                | ""                       | ` state="x-approved"`
 }
 
 table Aside   | markup: Str {

@@ -66,6 +66,39 @@ test "sees each mark of a review" {
   expect not only_sentence(phases + unreviewed).is_reviewed
 }
 
+test "a state or a unit's status, with any prefix, marks a review just when it names one" {
+  states = ["signed-off", "final", "x-reviewed", "x-approved", "x-proofread"]
+  statuses = ["Proofread", "Reviewer1Confirmed"]
+  state = each(states[..] + ["translated", "needs-review-translation", "x-rejected"])
+  status = each(statuses[..] + ["ManuallyConfirmed", "Rejected", ""])
+  attribute = each("status", "mq:status", "ns1:status", "mq:oldstatus", "status:of")
+  found = only_sentence(stop("m:status='Edited' {attribute}='{status}'", "state='{state}'"))
+  is_status = attribute is not "mq:oldstatus" | "status:of"
+  expect found.is_reviewed == (states.has(state) or (is_status and statuses.has(status)))
+}
+
+table ProcessWord | text: Str      | means_review: Bool {
+  review          | "Review"       | true
+  reviewer        | "Reviewer"     | true
+  proofreading    | "Proofreading" | true
+  preview         | "Preview"      | false
+  previews        | "Previews"     | false
+  layout          | "DTP"          | false
+  group           | "Group"        | false
+}
+
+test "a phase is a review just when one of its words says so" {
+  words = [each(ProcessWord.all), each(ProcessWord.all)]
+  name = words.map(word => word.text).join(each(" ", "-", "_", ""))
+  is_spaced = name.size > words.sum(word => word.text.size)
+
+  // Words that are run together are told apart only by their capitals.
+  process = if is_spaced { each(name, name.lower_ascii(), name.upper_ascii()) } else { name }
+  phase = "<phase phase-name='p' process-name='{process}'/>"
+  expect only_sentence(phase + stop("phase-name='p'")).is_reviewed
+    == words.any(word => word.means_review)
+}
+
 fn problem(text: Str) -> Text {
   _ = read(text) catch e { return e.message }
   "none"
