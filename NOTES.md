@@ -36,7 +36,7 @@ Each says what the program does today, and then what it could do.
 ## Rules that must always hold
 1. Every changed sentence keeps exactly its own numbers, codes and tags, including codes such as
    HX-200b and 4711-AB.
-2. A locked sentence, or one that a reviewer edited separately, is never overwritten.
+2. A locked sentence, or one that has any of the review marks below, is never overwritten.
 3. When two corrections compete for a sentence, neither is applied.
 4. A very short sentence is changed only where its neighbors match too.
 5. No repeat is passed over in silence: it's corrected, right already, protected or commented on.
@@ -63,9 +63,13 @@ Each says what the program does today, and then what it could do.
 - Locked means `translate="no"`, or an editor's `locked` attribute, on the unit, its target or
   anything around it, such as a group. Such an attribute on an editor's own element in the unit counts
   too. So do tags with such a mark, or `<mrk mtype="protected">`, around all of a sentence's text.
-- Reviewed means `approved="yes"`, a state of `signed-off`, `final` or `x-reviewed`, or a phase whose
-  process has "review" or "proofread" in its name. An edit with none of these marks isn't known to be
-  a reviewer's, but it normally makes the sentence doubtful, as translated differently.
+- Reviewed, in the job and in CORRECTIONS, means `approved="yes"`; a state of `signed-off`, `final`,
+  `x-reviewed`, `x-approved` or `x-proofread`; a unit's `status`, with any prefix, of `Proofread` or
+  `Reviewer1Confirmed`; or a phase whose process has "review" or "proofread" in its name.
+- The word "preview" doesn't make a phase a review. A capital starts a word, so PrintPreview isn't a
+  review, and GroupReview is.
+- An edit with none of these marks isn't known to be a reviewer's, but it normally makes the sentence
+  doubtful, as translated differently.
 
 **Repeats**
 - Case, punctuation and inner white space have to match. White space at either end is ignored, even

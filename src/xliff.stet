@@ -1,5 +1,6 @@
 // Reads the sentences of an XLIFF 1.2 file, and notes where each one is for the rewriter.
 import fnv
+import unicode
 import ./content
 import ./inline
 import ./locks { has_lock, is_locked }
@@ -34,8 +35,19 @@ pub data Layout {
 // with in this file, such as "xlf:", and is usually empty.
 pub data Contents { prefix: Text, sentences: List<Sentence> = [], layouts: List<Layout> = [] }
 
+// PrintPreview has the word "preview", which isn't a review, but GroupReview doesn't.
 fn is_review(process: Str) -> Bool {
-  ["review", "proofread"].any(word => process.lower_ascii().contains(word))
+  name = process.replace("Preview", " preview").lower_ascii()
+  unicode
+    .split_where(name, c => not unicode.is_letter(c))
+    .any(word => word.trim_prefix("preview").contains("review") or word.contains("proofread"))
+}
+
+// XLIFF has no such attribute, so editors add one of their own, such as mq:status.
+fn has_reviewed_status(unit: Element) -> Bool {
+  unit.attributes.any(attribute => {
+    local_name(attribute.name) == "status" and attribute.value is "Proofread" | "Reviewer1Confirmed"
+  })
 }
 
 fn language(element: Element, attribute: Str) -> Text {
@@ -62,7 +74,8 @@ type Document {
 
 fn Document.marks_as_reviewed(self, element: Element) -> Bool {
   element.attribute("approved") == "yes"
-    or (element.attribute("state") else "") is "signed-off" | "final" | "x-reviewed"
+    or (element.attribute("state") else "") is "signed-off" | "final" | "x-reviewed" | "x-approved"
+      | "x-proofread"
     or (element.attribute("phase-name") is some(phase) and @review_phases.has(phase))
 }
 
@@ -165,7 +178,7 @@ fn Contents.read_unit(
     translation: [],
     starts_document: not document.has_units,
     is_locked: is_locked(unit) or has_lock(source) or original.is_locked,
-    is_reviewed: document.marks_as_reviewed(unit),
+    is_reviewed: document.marks_as_reviewed(unit) or has_reviewed_status(unit),
   }
 
   nowhere = Span { from: original.end.to, to: original.end.to }
