@@ -357,3 +357,32 @@ test "a proofread sentence is a correction, and a previewed one is only a repeat
     "2 corrected, 1 reviewed separately",
   ]
 }
+
+fn load(weight: Str) -> Text { "The load must not exceed {weight} kg." }
+
+fn at_most(id: Int, weight: Str, translated: Str) -> Text {
+  unit(id, load(weight), "Last höchstens {translated} kg.")
+}
+
+fn corrected_load(weight: Str) -> Text { "Die Last darf {weight} kg nicht überschreiten." }
+
+test "an English separator that she left in isn't put into a repeat that was right" {
+  outcome = spread([signed_off(1, load("1,500"), corrected_load("1,500"))], document([
+    at_most(1, "1,500", "1.500"),
+    at_most(2, "2,750", "2.750"),
+    at_most(3, "12,000", "12000"),
+    at_most(4, "800", "800"),
+    at_most(5, "3,250", "3,250"),
+    unit(6, load("4,500"), "Maximal 4.500 kg laden."),
+  ]))
+  expect outcome.report == [
+    "1: corrected: {corrected_load("1,500")}",
+    doubtful(2, 1, :reverts_number, corrected_load("2,750")),
+    doubtful(3, 1, :reverts_number, corrected_load("12,000")),
+    "4: corrected: {corrected_load("800")}",
+    "5: corrected: {corrected_load("3,250")}",
+    doubtful(6, 1, :wording, corrected_load("4,500")),
+    "3 corrected, 3 doubtful",
+  ]
+  expect outcome.translations[1..3] == ["Last höchstens 2.750 kg.", "Last höchstens 12000 kg."]
+}

@@ -8,4 +8,5 @@ pub table Doubt  | reason: Str {
   neighbors      | "this sentence is very short, and its neighbors aren't the same"
   wording        | "this sentence was translated differently, perhaps for its context"
   plural         | "this sentence's number may need another form of the word after it"
+  reverts_number | "the correction would give this sentence's number its original's separator"
 }
