@@ -129,6 +129,10 @@ fn adapt(hers: Corrected, repeat: Repeat, language: Language) -> Adapted {
     doubts.push(:plural)
   }
 
+  // Of these values, only 1,500 can be read two ways. Any other reason comes first.
+  is_english_again = repeat.translation?.is_localized == true and [first, second].has("1,500")
+  if is_english_again and doubts.is_empty() { doubts.push(:reverts_number) }
+
   Adapted { markup: own.markup(wording.layout, (first, second)), doubts }
 }
 
@@ -205,7 +209,7 @@ const present_translations: List<Translation?> = [
 // Drawn sentences seldom line up in everything, so these three try each part in full.
 test "every arrangement of separators gets what the model says" {
   values = [Value.five, :decimal, :fraction, :thousands]
-  correction = Translation { wording: :reversed, is_localized: true }
+  correction = Translation { wording: :reversed, is_localized: each(true, false) }
   hers = Corrected { original: untagged(each(values), each(values)), correction }
   original = untagged(each(values), each(values))
   check([hers], Repeat { original, translation: each(present_translations) }, :ja)

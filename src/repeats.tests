@@ -208,3 +208,46 @@ test "an empty pair, such as an icon, keeps its space when she moves it" {
   hers = Correction { original: "{icon} {screws}", earlier: "{icon} Alt", corrected: "Neu {icon}" }
   expect hers.gives(hers.original, hers.earlier) == hers.corrected
 }
+
+// Each is spelled as in the original, and then in other ways.
+table Amount | spellings: Str                | reads_two_ways: Bool {
+  thousands  | "2,750|2.750|2750|2 750"      | true
+  decimals   | "1.125|1,125"                 | true
+  small      | "0.125|0,125"                 | true
+  long       | "1250.125|1250,125"           | true
+  short      | "2.75|2,75"                   | false
+  precise    | "2.7501|2,7501"               | false
+  millions   | "2,750,000|2.750.000|2750000" | false
+  mixed      | "2,750.125|2.750,125"         | false
+}
+
+test "a number that can be read two ways never goes back to its original's separator" {
+  amount = each(Amount.all)
+  spellings = amount.spellings.split('|').list()
+  (english, her_spelling, present) = (spellings[0], each(spellings), each(spellings))
+  (sign, her_sign) = each(("", ""), ("-", "-"), ("-", "\u{2212}"))
+  hers = Correction {
+    original: limit(sign + english),
+    earlier: "Alt: {her_sign}{present}",
+    corrected: "Neu: {her_sign}{her_spelling}",
+  }
+
+  goes_back = amount.reads_two_ways and her_spelling == english and present != english
+  expect hers.gives(hers.original, "Alt: {each(sign, her_sign)}{present}")
+    == if goes_back { "(reverts_number)" } else { hers.corrected }
+  expect hers.gives(hers.original) == hers.corrected
+}
+
+fn torque(value: Str, section: Str) -> Text { "Tighten to {value} Nm, see section {section}." }
+
+test "a number that's there twice may keep its original's separator where it has it already" {
+  hers = Correction {
+    original: torque("1.5", "3.1"),
+    earlier: "Alt: 1,5 Nm, 3.1",
+    corrected: "Neu: 1,5 Nm, 3.1",
+  }
+
+  expect hers.gives(torque("2.125", "2.125"), "Alt: 2,125 Nm, 2.125") == "Neu: 2,125 Nm, 2.125"
+  expect hers.gives(torque("2.125", "2.125"), "Alt: {each("2,125", "2.125")} Nm, 2,125")
+    == "(reverts_number)"
+}
