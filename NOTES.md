@@ -108,6 +108,11 @@ Each says what the program does today, and then what it could do.
   is as long and is laid out like her original's.
 - A separator that she changed is changed only where it can mean the same. So her 2,5 for 2.5 shows
   nothing about 4.1.7 or 1.250.000.
+- A number with one point or comma and exactly three digits after it, even 0.125, can be read two
+  ways. If a repeat's translation spells it otherwise than its original, and the correction would put
+  the original's spelling back, the repeat is doubtful and gets a suggestion. Any other reason comes
+  first. The form of a minus sign doesn't count, and a number that's there twice isn't doubted if both
+  of its spellings stay as they were.
 - A target that's a copy of its original shows no spelling, unless her correction keeps the original's
   words too.
 - A tag is the same only if all of its attributes and its code are. Markup that's escaped, or in

@@ -7,6 +7,7 @@ import ./pieces { Piece }
 import ./plurals { Form }
 import ./rules { Offer, Proposal }
 import ./sentences { Sentence }
+import ./spellings
 import ./wordings { Evidence }
 
 pub type Fix {
@@ -29,13 +30,14 @@ pub spec fn Fix.covers(self, other: Fix) -> Bool {
     and every wording in other.replaceable { @replaceable.has(wording) }
 }
 
-// It can be adapted, the repeat is untranslated or in a wording that it replaces, and no plural is
-// in doubt.
+// It can be adapted, the repeat is untranslated or in a wording that it replaces, and no plural or
+// separator is in doubt.
 pub spec fn Fix.is_sure_of(self, repeat: Sentence) -> Bool {
   @pattern.adapt(repeat) is :sure(adapted)
     and (repeat.translation.is_empty()
       or @replaceable.has(wordings.of(repeat.translation, repeat.original)))
     and not plurals.may_disagree(@forms, adapted, repeat.translation, repeat.languages.target)
+    and not spellings.reverts_number(adapted, repeat.translation, repeat.original)
 }
 
 pub fn Fix.new(sentence: Sentence, corrected: [Piece]) -> Fix {
@@ -119,6 +121,10 @@ fn Fix.doubt(self, repeat: Sentence, adapted: [Piece]) -> Doubt? {
   if not is_replaceable { return :wording }
   if plurals.may_disagree(@forms, adapted, repeat.translation, repeat.languages.target) {
     return :plural
+  }
+
+  if spellings.reverts_number(adapted, repeat.translation, repeat.original) {
+    return :reverts_number
   }
 
   none

@@ -94,6 +94,14 @@ pub fn identity(number: Str) -> Text {
   plain
 }
 
+pub fn without_sign(number: Str) -> Text { unicode.split_prefix_where(number, is_minus).1 }
+
+// True if it has just one point or comma, and three digits after that.
+pub fn reads_two_ways(number: Str) -> Bool {
+  groups_of(number).filter(group => group.mark is some(mark) and is_point(mark)) is [only]
+    and only.digits.size == 3
+}
+
 // What a mark may stand for. The point of 1.250 is either, and a sign or those of 4.1.7 are other.
 type Meaning = thousands | decimals | either | other
 
