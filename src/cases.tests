@@ -386,3 +386,30 @@ test "an English separator that she left in isn't put into a repeat that was rig
   ]
   expect outcome.translations[1..3] == ["Last höchstens 2.750 kg.", "Last höchstens 12000 kg."]
 }
+
+fn see(torque: Str, section: Str) -> Text { "Tighten to {torque} Nm, see section {section}." }
+
+test "her decimal comma isn't put into a section that has the same number" {
+  outcome = spread(
+    [
+      signed_off(1, load("1,500"), corrected_load("1.500")),
+      signed_off(3, see("2.5", "3"), "Mit 2,5 Nm festziehen, siehe Abschnitt 3."),
+    ],
+    document([
+      at_most(1, "1,500", "1,500"),
+      at_most(2, "2,750", "2,750"),
+      unit(3, see("2.5", "3"), "Auf 2,5 Nm drehen, siehe Abschnitt 3."),
+      unit(4, see("2.5", "2.5"), "Auf 2,5 Nm drehen, siehe Abschnitt 2.5."),
+      unit(5, see("4.5", "2.5"), "Auf 4,5 Nm drehen, siehe Abschnitt 2.5."),
+    ]),
+  )
+  expect outcome.report == [
+    "1: corrected: {corrected_load("1.500")}",
+    "2: corrected: {corrected_load("2.750")}",
+    "3: corrected: Mit 2,5 Nm festziehen, siehe Abschnitt 3.",
+    doubtful(4, 3, :separators),
+    "5: corrected: Mit 4,5 Nm festziehen, siehe Abschnitt 2.5.",
+    "4 corrected, 1 doubtful",
+  ]
+  expect outcome.translations[3] == "Auf 2,5 Nm drehen, siehe Abschnitt 2.5."
+}
