@@ -142,3 +142,12 @@ test "corrections that are alike but for their counts each vouch for their own p
 }
 
 test "no corrections change nothing" { expect plan([screws("4")], []) == [] and plan([], []) == [] }
+
+test "a repeat that spells a number in two ways still counts towards the commonest wording" {
+  job = [
+    sentence("Go from 1.5 to 3 right now.", "neu 1,5; 3"),
+    sentence("Go from 2.5 to 2.5 right now.", "ihn 2,5; 2.5"),
+    sentence("Go from 4.5 to 6 right now.", "sie 4,5; 6"),
+  ]
+  expect outcomes(with_first_reviewed(job), [(0, "neu 1,5; 3")])[2] == "(wording)"
+}

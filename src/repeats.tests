@@ -251,3 +251,41 @@ test "a number that's there twice may keep its original's separator where it has
   expect hers.gives(torque("2.125", "2.125"), "Alt: {each("2,125", "2.125")} Nm, 2,125")
     == "(reverts_number)"
 }
+
+fn in_three_places(start: Str, values: [Text]) -> Text { "{start} {values.join("; ")}." }
+
+// In each place, she has a whole number, or writes a decimal point in one of two ways.
+table Shown | original: Str | corrected: Str | spelling: Str? {
+  nothing   | ""            | ""             | none
+  comma     | ".1"          | ",1"           | "2,5"
+  point     | ".1"          | ".1"           | "2.5"
+}
+
+test "a number that's spelled in two ways is written only as she shows for each of its places" {
+  shown = [each(Shown.all), each(Shown.all), each(Shown.all)]
+  present: List<Text> = List.filled_by(3, _ => each("2,5", "2.5"))
+  her_values = List.filled_by(3, at => "{at}{shown[at].corrected}")
+  her_originals = List.filled_by(3, at => "{at}{shown[at].original}")
+  hers = Correction {
+    original: in_three_places("Set the values to", her_originals),
+    earlier: in_three_places("Alt:", her_values),
+    corrected: in_three_places("Neu:", her_values),
+  }
+
+  given = hers.gives(
+    in_three_places("Set the values to", ["2.5", "2.5", "2.5"]),
+    in_three_places("Alt:", present),
+  )
+  spellings = shown.filter_map(place => place.spelling)
+  if spellings.size < 3 and present.any(spelling => spelling != present[0]) {
+    expect given == "(separators)"
+  } else {
+    elsewhere = spellings.first() else present[0]
+    expect given == in_three_places("Neu:", shown.map(place => place.spelling else elsewhere))
+  }
+}
+
+test "a whole number that's grouped in only one place isn't ungrouped there" {
+  hers = Correction { original: torque("1", "2"), earlier: "Alt: 1; 2", corrected: "Neu: 1; 2" }
+  expect hers.gives(torque("2000", "2000"), "Alt: 2.000; 2000") == "(separators)"
+}
