@@ -100,8 +100,10 @@ Each says what the program does today, and then what it could do.
   own codes is never cut.
 - A number is the same whichever separators it has, so 1,500 and 1.500 aren't told apart. It's written
   with those that she used, or else as the repeat's translation had it. If neither shows how, the
-  repeat is doubtful. What she shows for a number in one place goes for it in the others too. A date
-  is three numbers. ½ is a number, but not the same as 0.5 or 1/2.
+  repeat is doubtful. A date is three numbers. ½ is a number, but not the same as 0.5 or 1/2.
+- What she shows for a number in one place goes for it in the others too. But if the repeat's
+  translation spells it in two ways, she has to show a spelling for each place. Otherwise the repeat is
+  doubtful, with no suggestion, unless the correction would leave it just as it is.
 - A dash is a minus sign at the start of a word. In a translation it's also one after punctuation, or
   in a script without spaces, if the original has that negative number.
 - If she adds separators or uses other digits, as in 10.000 for 10000, so do the repeats whose number

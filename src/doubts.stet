@@ -1,8 +1,10 @@
 // Why a correction isn't written into a repeat. `reason` goes in the comment and the report.
+// `two_spellings` reads like `separators`, but its repeat counts towards the commonest wording.
 pub table Doubt  | reason: Str {
   changes_values | "the correction doesn't have the same numbers, codes and tags as its original"
   ambiguous      | "two values that are equal in the corrected sentence differ here"
   separators     | "nothing shows how to write this sentence's number in the translation"
+  two_spellings  | "nothing shows how to write this sentence's number in the translation"
   tags           | "this sentence's tags don't line up with the correction's"
   run_together   | "this sentence's numbers or codes would run into what's beside them"
   neighbors      | "this sentence is very short, and its neighbors aren't the same"

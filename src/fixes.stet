@@ -95,9 +95,12 @@ fn Fix.infer_earlier_wording(edit self, evidence: Evidence) {
   claim @lacks_earlier_wording == old @lacks_earlier_wording
   claim @covers(old self)
 
-  earlier = evidence.open.filter_map(
-    repeat => wordings.before(repeat, try @pattern.adapt(repeat).translation())
-  )
+  earlier = evidence.open.filter_map(repeat => match @pattern.adapt(repeat) {
+    :sure(adapted) | :unsure(_, adapted) => wordings.before(repeat, adapted)
+    :impossible(:two_spellings) => wordings.of(repeat.translation, repeat.original)
+    :impossible(_) => none
+  })
+
   if wordings.commonest(earlier + evidence.replaced) is some(wording) { @replaceable.add(wording) }
 }
 

@@ -101,6 +101,19 @@ fn Template.spell(
   slot.style.spell(number.text, shown else own_spelling(number, translation))
 }
 
+// True if the translation spells a number in two ways, as in "2,5 Nm" and "Abschnitt 2.5", and it
+// fills a slot for which she shows no spelling.
+fn Template.has_to_choose(self, found: Map<Anchor, read Piece>, translation: [Piece]) -> Bool {
+  @parts.any(part => {
+    part is :slot(slot)
+      and found.get(slot.anchors[0]) is some(number)
+      and number.kind == :number
+      and translation.any(piece => piece.identity == number.identity)
+      and own_spelling(number, translation) is none
+      and slot.style.show(number.text) is none
+  })
+}
+
 // Returns the repeat's piece for a slot, or none for a tag that the repeat does without.
 fn Slot.counterpart(self, found: Map<Anchor, read Piece>) -> Piece? {
   first = found.get(@anchors[0])
@@ -165,5 +178,11 @@ pub fn Template.fill(self, original: [Piece], translation: [Piece]) -> List<Piec
   filled = content.assemble_translation(parts, original)
   if not content.keeps_values(filled, original) { fail Doubt.run_together }
   if not nesting.is_kept(filled, original) { fail Doubt.tags }
+
+  // Her spellings in other slots may have given it the two, and then the next run mustn't doubt it.
+  if @has_to_choose(found, spelled) and content.identity(filled) != content.identity(translation) {
+    fail Doubt.two_spellings
+  }
+
   filled
 }

@@ -21,12 +21,18 @@ test "numbers are spelled for the translation" {
 }
 
 test "a number that a repeat has twice takes her spelling in both places" {
-  translation = each("2.5 und 2.5", "2,5 und 2.5", "")
+  translation = each("2.5 und 2.5", "")
   expect adapt("Add 1.5, then 2", "1,5 vor 2", "Add 2.5, then 2.5", translation) == "2,5 vor 2,5"
 }
 
 test "a translation that spells a number in two ways doesn't show how to spell it" {
   expect adapt("Add 1, then 2", "1 vor 2", "Add 2.5, then 2.5", "2,5 und 2.5") fails :separators
+  expect adapt(
+    "Add 1.5, then 2",
+    "1,5 vor 2",
+    "Add 2.5, then 2.5",
+    "2,5 und 2.5",
+  ) fails :two_spellings
 }
 
 test "equal values can only be filled with equal values" {
