@@ -413,3 +413,56 @@ test "her decimal comma isn't put into a section that has the same number" {
   ]
   expect outcome.translations[3] == "Auf 2,5 Nm drehen, siehe Abschnitt 2.5."
 }
+
+fn in_language(language: Str, units: [Text]) -> Text {
+  samples.file(units.join(""), "d").replace(`"de"`, "\"{language}\"")
+}
+
+fn opens(hour: Int) -> Text { "The shop opens daily at {hour}." }
+
+fn last_bus(hour: Int) -> Text { "The last bus leaves at {hour}." }
+
+test "her Turkish ending isn't put on another number" {
+  outcome = spread_file(
+    in_language("tr", [
+      signed_off(1, opens(5), "Mağaza her gün saat 5'te açılır."),
+      signed_off(5, last_bus(5), "Son otobüs 5’te kalkar."),
+    ]),
+    in_language("tr", [
+      unit(1, opens(5), "Dükkan açılış saati: 5"),
+      unit(2, opens(6), "Dükkan açılış saati: 6"),
+      unit(3, opens(5), ""),
+      unit(4, opens(9), ""),
+      unit(5, last_bus(5), "Son araba 5’te kalkar."),
+      unit(6, last_bus(3), "Son araba 3’te kalkar."),
+    ]),
+  )
+  expect outcome.report == [
+    "1: corrected: Mağaza her gün saat 5'te açılır.",
+    doubtful(2, 1, :plural, "Mağaza her gün saat 6'te açılır."),
+    "3: corrected: Mağaza her gün saat 5'te açılır.",
+    doubtful(4, 1, :plural, "Mağaza her gün saat 9'te açılır."),
+    "5: corrected: Son otobüs 5’te kalkar.",
+    "6: corrected: Son otobüs 3’te kalkar.",
+    "4 corrected, 2 doubtful",
+  ]
+}
+
+test "her Hungarian or Finnish ending isn't put on another number" {
+  (language, original, earlier, corrected) = each(
+    ("hu", "Now raise the value by 5.", "Érték növelése: 5", "Növelje az értéket 5-tel."),
+    ("fi", "Now divide the value by 5.", "Jakaja: 5", "Jaa arvo nyt 5:llä."),
+  )
+  outcome = spread_file(
+    in_language(language, [signed_off(1, original, corrected)]),
+    in_language(language, [
+      unit(1, original, earlier),
+      unit(2, original.replace("5", "6"), earlier.replace("5", "6")),
+    ]),
+  )
+  expect outcome.report == [
+    "1: corrected: {corrected}",
+    doubtful(2, 1, :plural, corrected.replace("5", "6")),
+    "1 corrected, 1 doubtful",
+  ]
+}
