@@ -151,3 +151,12 @@ test "a repeat that spells a number in two ways still counts towards the commone
   ]
   expect outcomes(with_first_reviewed(job), [(0, "neu 1,5; 3")])[2] == "(wording)"
 }
+
+test "corrections that are alike but for their values each vouch for their own ending" {
+  job = ["5", "3", "5", "3", "6"].map(hour => Sentence {
+    ..sentence("The shop opens at {hour}.", "saat {hour}"),
+    languages: Languages { source: "en", target: "tr" },
+  })
+
+  expect outcomes(job, [(0, "5'te"), (1, "3'te")])[2..] == ["5'te", "3'te", "(plural)"]
+}

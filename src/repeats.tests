@@ -289,3 +289,44 @@ test "a whole number that's grouped in only one place isn't ungrouped there" {
   hers = Correction { original: torque("1", "2"), earlier: "Alt: 1; 2", corrected: "Neu: 1; 2" }
   expect hers.gives(torque("2000", "2000"), "Alt: 2.000; 2000") == "(separators)"
 }
+
+table Joiner   | text: Str  | language: Str {
+  apostrophe   | "'"        | "tr"
+  curly        | "’"        | "tr"
+  hyphen       | "-"        | "hu"
+  non_breaking | "\u{2011}" | "hu"
+  colon        | ":"        | "fi"
+}
+
+test "an ending is carried just to her own value, or to one that has it already" {
+  (joiner, language) = (each(Joiner.all), each("tr", "hu", "fi-FI", "de"))
+  (her_value, value) = (each("5", "AB-7"), each("5", "6", "AB-7", "X2"))
+  (start, end) = each(("", ""), (`<g id="1">`, "</g>"))
+  (her_marked, marked) = ("{start}{her_value}{end}", "{start}{value}{end}")
+
+  // The last two differ only by a combining mark.
+  (ending, earlier) = ("{joiner.text}lla\u{308}", joiner.text + each("", "lla", "lla\u{308}"))
+  hers = Correction {
+    original: set_to(her_marked),
+    earlier: "Alt {her_marked}{earlier}.",
+    corrected: "Neu {her_marked}{ending}.",
+    language,
+  }
+
+  is_safe = not language.starts_with(joiner.language) or value == her_value or earlier == ending
+  expect hers.gives(set_to(marked), "Alt {marked}{earlier}.")
+    == if is_safe { "Neu {marked}{ending}." } else { "(plural)" }
+}
+
+test "each ending belongs to the value in its own place, and a joiner alone is none" {
+  hers = Correction {
+    original: torque("5", "3"),
+    earlier: "",
+    corrected: "3:een 5:een",
+    language: "fi",
+  }
+
+  expect hers.gives(torque("5", "3")) == hers.corrected
+  expect hers.gives(each(torque("3", "5"), torque("5", "4"), torque("4", "3"))) == "(plural)"
+  expect Correction { ..hers, corrected: "3: osa 5:een" }.gives(torque("5", "4")) == "4: osa 5:een"
+}
