@@ -128,6 +128,10 @@ Each says what the program does today, and then what it could do.
   than hers. The forms are one and many, with the Slavic languages' further forms, and none in
   languages such as Japanese or Turkish. Other forms, such as Arabic's, aren't known.
 - In English and French, a repeat is doubtful if its number would get a wrong ending, as in 2st.
+- Letters that are joined to the end of a number or code are an ending: after ' or ’ in Turkish, a
+  hyphen in Hungarian, or a colon in Finnish, even with a tag in between. A repeat with another value
+  than hers there is doubtful, as for a plural, unless its translation already has that value with that
+  ending. If she made the same correction on several values, each of them counts as hers.
 
 **Files**
 - XLIFF's elements are those that have the same namespace prefix as the root. A file is refused if a

@@ -1,6 +1,7 @@
 // A correction that's ready to be carried to the repeats of its sentence.
 import ./content
 import ./doubts { Doubt }
+import ./endings { Ending }
 import ./nesting
 import ./patterns { Pattern }
 import ./pieces { Piece }
@@ -14,7 +15,8 @@ pub type Fix {
   name: Text,
   pub readonly pattern: Pattern,
   forms: List<Form>,
-  replaceable: Set<Text>,  // The wording that she corrected, and her own.
+  known_endings: Set<Ending>,  // Those that she wrote.
+  replaceable: Set<Text>,      // The wording that she corrected, and her own.
   pub readonly lacks_earlier_wording: Bool,
 }
 
@@ -27,16 +29,20 @@ pub spec fn Fix.may_replace(self, wording: Text) -> Bool {
 pub spec fn Fix.covers(self, other: Fix) -> Bool {
   @pattern == other.pattern
     and @forms == other.forms
+    and (every ending in other.known_endings { @known_endings.has(ending) })
     and every wording in other.replaceable { @replaceable.has(wording) }
 }
 
-// It can be adapted, the repeat is untranslated or in a wording that it replaces, and no plural or
-// separator is in doubt.
+// It can be adapted, the repeat is untranslated or in a wording that it replaces, and no plural,
+// ending or separator is in doubt.
 pub spec fn Fix.is_sure_of(self, repeat: Sentence) -> Bool {
   @pattern.adapt(repeat) is :sure(adapted)
     and (repeat.translation.is_empty()
       or @replaceable.has(wordings.of(repeat.translation, repeat.original)))
     and not plurals.may_disagree(@forms, adapted, repeat.translation, repeat.languages.target)
+    and (every ending in endings.added(adapted, repeat.translation, repeat.languages.target) {
+      @known_endings.has(ending)
+    })
     and not spellings.reverts_number(adapted, repeat.translation, repeat.original)
 }
 
@@ -56,6 +62,7 @@ pub fn Fix.new(sentence: Sentence, corrected: [Piece]) -> Fix {
     name: sentence.name(),
     pattern: Pattern.of(sentence.original, corrected),
     forms: plurals.forms(corrected, sentence.languages.target),
+    known_endings: Set.of(endings.of(corrected, sentence.languages.target)),
     replaceable,
     lacks_earlier_wording: not is_approval and (earlier is none or was_corrected_by_hand),
   }
@@ -83,6 +90,7 @@ pub fn add(edit fixes: List<Fix>, take fix: Fix) {
 
   if edit fixes.first_where(other => other.pattern == fix.pattern and other.forms == fix.forms)
       is some(same) {
+    same.known_endings.add_all(fix.known_endings)
     same.replaceable.add_all(fix.replaceable)
     if fix.lacks_earlier_wording { same.lacks_earlier_wording = true }
   } else {
@@ -122,7 +130,11 @@ fn Fix.doubt(self, repeat: Sentence, adapted: [Piece]) -> Doubt? {
   is_replaceable = repeat.translation.is_empty()
     or @replaceable.has(wordings.of(repeat.translation, repeat.original))
   if not is_replaceable { return :wording }
-  if plurals.may_disagree(@forms, adapted, repeat.translation, repeat.languages.target) {
+
+  language = repeat.languages.target
+  if plurals.may_disagree(@forms, adapted, repeat.translation, language)
+      or endings.added(adapted, repeat.translation, language)
+        .any(ending => not @known_endings.has(ending)) {
     return :plural
   }
 

@@ -50,7 +50,7 @@ pub fn forms(translation: [Piece], language: Str) -> List<Form> {
 }
 
 // Each number and code, with the text from there to the next.
-fn following_texts(translation: [Piece]) -> List<(Text, Text)> {
+pub fn following_texts(translation: [Piece]) -> List<(Text, Text)> {
   var followed = List<(Text, Text)>()
   for piece in translation {
     if is_value(piece) {
