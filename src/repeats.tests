@@ -152,6 +152,8 @@ table Space | text: Str {
   absent    | ""
   one       | " "
   line      | "\n\t"
+  no_break  | "\u{a0}"
+  mixed     | "\u{202f} \u{a0}"
 }
 
 // What's around a sentence's text: white space, and around that maybe a pair of tags.

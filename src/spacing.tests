@@ -1,0 +1,100 @@
+// However an original is spaced, its repeats get what they would with single spaces.
+import fnv
+import ./content
+import ./job { File }
+import ./samples { file, parse, unit }
+import ./xliff
+
+table Space       | markup: Str {
+  plain           | " "
+  tab             | "\t"
+  line            | "\n"
+  carriage_return | "&#13;"
+  no_break        | "\u{a0}"
+  narrow          | "\u{202f}"
+  thin            | "\u{2009}"
+  ideographic     | "\u{3000}"
+  in_cdata        | "<![CDATA[ ]]>"
+}
+
+data Run { first: Space, rest: List<Space> }
+
+fn Run.markup(self) -> Text { @first.markup + @rest.map(space => space.markup).join("") }
+
+// Each original takes runs from here in turn, for its start, each ~ and its end.
+data Spacing { start: Run?, first: Run, rest: List<Run>, end: Run? }
+
+fn Spacing.apply(self, layout: Str) -> Text {
+  runs: List<Run> = [@first] + @rest
+  var text: Text = @start?.markup() else ""
+  for at, word in layout.split('~').list() {
+    if at > 0 { text.add(runs[at % runs.size].markup()) }
+    text.add(word)
+  }
+
+  text + (@end?.markup() else "")
+}
+
+// The original, its translation and her correction of that, if there is one.
+const rows: List<(Text, Text, Text)> = [
+  ("Step~1~of~the~whole~job", "Schritt 1", ""),
+  ("Open~it", "Auf", "Öffnen"),
+  (`Turn~<g id="1">the~knob</g>~to~-2~Nm.`, `<g id="1">Knopf</g>: -2`, `-2 <g id="1">am Knauf</g>`),
+  ("Step~2~of~the~whole~job", "Schritt 2", ""),
+  ("Open~it", "Auf", ""),
+  (`Turn~<g id="2">the~knob</g>~to~X7~Nm.`, `<g id="2">Knopf</g>: X7`, ""),
+  ("Open~it", "Auf", ""),
+  ("Take~4~more~of~them~out.", "4 heraus", "Vier heraus"),
+  ("Take~4~more~of~them~out.", "4 heraus", ""),
+]
+
+// Her copy is spaced differently from the job, and so are the job's sentences from each other.
+fn report_for(spacings: [Spacing]) -> Text {
+  var units = "", corrected = ""
+  for id, (original, translation, correction) in rows {
+    units.add(unit(id, spacings[id % spacings.size].apply(original), translation))
+    if correction.is_empty() { continue }
+    corrected.add(unit(id, spacings[(id + 1) % spacings.size].apply(original), correction, "final"))
+  }
+
+  (corrections_text, before) = (file(corrected), file(units))
+  corrections = File { name: "fixes", text: corrections_text }
+  results = job.run(corrections, [File { name: "job", text: before }])
+  after = results.new_texts[0] else panic("her own sentences are corrected")
+  expect job.run(corrections, [File { name: "job", text: after }]).new_texts[0] is none
+  results.report
+}
+
+test "a job's outcome doesn't depend on how its originals are spaced" (
+  first: Spacing,
+  second: Spacing,
+  rest: List<Spacing>,
+) {
+  single = Spacing { start: none, first: Run { first: :plain, rest: [] }, rest: [], end: none }
+  expected = report_for([single])
+  expect expected.ends_with("4 corrected, 3 doubtful\n")
+  expect report_for([first, second] + rest) == expected
+}
+
+test "a missing space, a run on both sides of a tag, and a space in a number still differ" {
+  (one, other) = each(
+    ("to 7 Nm", "to 7Nm"),
+    ("the <x/> bolts", "the  bolts"),
+    ("the <b> bolts</b>", "the <b>bolts</b>"),
+    ("2 100 mm", "2  100 mm"),
+  )
+  expect content.shape(parse(one)) != content.shape(parse(other))
+}
+
+test "what an earlier version wrote with a no-break space at an end is still known as its own" {
+  written = each("Neu.\u{a0}", "\u{202f}Neu.", "<g id=\"1\">\u{a0} Neu.\u{a0}</g>")
+  fingerprint = fnv.hash_64(
+    written
+      .replace(`<g id="1">`, "\u{0}<g id=1\u{1}>\u{0}")
+      .replace("</g>", "\u{0}<g id=1\u{1}></>\u{0}")
+  ).hex(16)
+  previous =
+    "<alt-trans origin='spread' extradata='{fingerprint}'><target>Alt.</target></alt-trans>"
+  text = file(unit(1, "Stop.", " {written} ").replace("</target>", "</target>{previous}"))
+  expect xliff.read(text).sentences[0].replaced == parse("Alt.")
+}
