@@ -39,7 +39,8 @@ Each says what the program does today, and then what it could do.
 2. A locked sentence, or one that has any of the review marks below, is never overwritten.
 3. When two corrections compete for a sentence, neither is applied.
 4. A very short sentence is changed only where its neighbors match too.
-5. No repeat is passed over in silence: it's corrected, right already, protected or commented on.
+5. No repeat is passed over in silence, however its original is spaced: it's corrected, right
+   already, protected or commented on.
 6. Nothing else in my files changes, and no file is ever left half written.
 7. Running the command again finishes an interrupted run, and changes nothing after a complete one.
 8. Signing off a sentence in my copy alone, without changing it, never replaces a differently worded
@@ -57,7 +58,7 @@ Each says what the program does today, and then what it could do.
   that untranslated ones become `translated`.
 - Corrections compete within one run. A later run's can replace what an earlier run spread.
 - A correction that can't be adapted to a sentence still competes with one that can. One that changes
-  a value competes too, with the words that she wrote, wherever the original is exactly hers.
+  a value competes too, with the words that she wrote, wherever the original is hers but for spacing.
 
 **Protection**
 - Locked means `translate="no"`, or an editor's `locked` attribute, on the unit, its target or
@@ -72,9 +73,14 @@ Each says what the program does today, and then what it could do.
   doubtful, as translated differently.
 
 **Repeats**
-- Case, punctuation and inner white space have to match. White space at either end is ignored, even
-  inside formatting, and each sentence keeps its own. A space between the text and a placeholder, or
-  an empty pair of tags, is inner.
+- Case and punctuation have to match. White space is all that Unicode calls so, including the no-break
+  spaces U+00A0 and U+202F.
+- Inside originals, any run of white space matches any other, also when a correction is tied to its
+  sentence. A run doesn't reach across a tag, a missing space is a difference, and numbers are read
+  first. Inside translations, spacing is part of the wording.
+- White space at either end of an original or a translation is ignored, even inside formatting, and
+  each sentence keeps its own. A space between the text and a placeholder, or an empty pair of tags,
+  is inner.
 - Languages are compared as whole tags, so de isn't de-CH. Where a `<file>` has no target language,
   its targets' `xml:lang` gives it. Files that give none at all match each other.
 - Numbers, codes and tags don't count as words. In scripts without spaces, two letters are one word.

@@ -47,16 +47,35 @@ pub fn identity(content: [Piece]) -> Text {
   text
 }
 
-// What a piece adds to its sentence's shape.
-pub fn shape_of(piece: Piece) -> Str {
+// Each run of white space, including no-break spaces, becomes one plain space.
+fn with_single_spaces(text: Str) -> Text {
+  var single = ""
+  for c in text.chars {
+    if not c.is_space() {
+      single.push_char(c)
+    } else if not single.ends_with(" ") {
+      single.push(' ')
+    }
+  }
+
+  single
+}
+
+// As `identity`, but any run of white space matches any other.
+pub fn original_identity(original: [Piece]) -> Text {
+  identity(original.map(piece => Piece { ..piece, text: with_single_spaces(piece.text) }))
+}
+
+// What a piece adds to its sentence's shape. A run of white space doesn't reach across a tag.
+pub fn shape_of(piece: Piece) -> Text {
   match piece.kind {
-    :words => piece.text
+    :words => with_single_spaces(piece.text)
     :number | :code => marker
     :opening | :closing | :placeholder | :unpaired => ""
   }
 }
 
-// Two originals have the same shape if they differ only in numbers, codes or tags.
+// Two originals have the same shape if they differ only in numbers, codes, tags or spacing.
 pub fn shape(content: [Piece]) -> Text {
   var text = ""
   for piece in content { text.add(shape_of(piece)) }

@@ -26,7 +26,8 @@ pub spec fn was_made_on(corrected: Sentence, sentence: Sentence) -> Bool {
   corrected.document == sentence.document
     and corrected.id == sentence.id
     and corrected.languages == sentence.languages
-    and content.identity(corrected.original) == content.identity(sentence.original)
+    and content.original_identity(corrected.original)
+      == content.original_identity(sentence.original)
 }
 
 // It isn't empty, it's tied to the one sentence that it was made on, and it doesn't contradict a
@@ -57,8 +58,8 @@ fn place_of(corrected: Sentence, candidates: [Size], job: [Sentence]) -> Size {
 
   if corrected.translation.is_empty() { fail Problem.empty }
 
-  original = content.identity(corrected.original)
-  places = candidates.filter(place => content.identity(job[place].original) == original)
+  original = content.original_identity(corrected.original)
+  places = candidates.filter(place => content.original_identity(job[place].original) == original)
   place = places.first() else fail Problem.not_found
   if places.size > 1 { fail Problem.found_twice }
 

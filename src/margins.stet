@@ -1,7 +1,13 @@
 // The white space at either end of a sentence, which isn't part of it. It may be inside formatting,
 // as in "<b>Stop. </b>". A placeholder or an empty pair may stand for a word or an icon, so it ends
 // a margin as a word does.
+import unicode
 import ./pieces { Piece }
+
+// Unlike a Str's own methods, these take no-break spaces for white space too.
+fn trim_start(text: Str) -> Str { unicode.split_prefix_where(text, c => c.is_space()).1 }
+
+fn trim_end(text: Str) -> Str { unicode.split_suffix_where(text, c => c.is_space()).0 }
 
 fn is_formatting(piece: Piece) -> Bool { piece.kind is :opening | :closing | :unpaired }
 
@@ -24,8 +30,8 @@ fn text_range(content: [Piece]) -> (Size, Size)? {
 
 pub fn trim(edit content: List<Piece>) {
   (first, last) = text_range(content) else return content.retain(is_formatting)
-  if content[first].kind == :words { content[first].text = content[first].text.trim_start() }
-  if content[last].kind == :words { content[last].text = content[last].text.trim_end() }
+  if content[first].kind == :words { content[first].text = trim_start(content[first].text) }
+  if content[last].kind == :words { content[last].text = trim_end(content[last].text) }
   for at in reverse 0..content.size {
     if not first <= at <= last and content[at].kind == :words { content.remove(at) }
   }
@@ -42,7 +48,7 @@ pub fn Margins.of(parts: [Piece]) -> Margins {
   (first, last) = text_range(parts) else return margins
   for at, part in parts {
     if part.kind != :words { continue }
-    (start, end) = (part.text.size - part.text.trim_start().size, part.text.trim_end().size)
+    (start, end) = (part.text.size - trim_start(part.text).size, trim_end(part.text).size)
     if at <= first and start > 0 {
       margins.before.push(Gap { depth: parts[..at].count(is_formatting), text: part.text[..start] })
     }
@@ -53,6 +59,14 @@ pub fn Margins.of(parts: [Piece]) -> Margins {
   }
 
   margins
+}
+
+// What's left of the margins once the ASCII white space at their outer ends is taken off.
+pub fn Margins.without_ascii(self) -> Margins {
+  Margins {
+    before: @before.map(gap => Gap { ..gap, text: gap.text.trim_start() }),
+    after: @after.map(gap => Gap { ..gap, text: gap.text.trim_end() }),
+  }
 }
 
 // Puts each gap as deep into the formatting of `translation` as it was, or as deep as that goes.

@@ -10,8 +10,8 @@ import ./templates { Template }
 pub type Pattern = adaptable(Template) | verbatim(original: Text, corrected: List<Piece>)
 
 pub fn Pattern.of(original: [Piece], corrected: [Piece]) -> Pattern {
-  template =
-    Template.of(original, corrected) else return :verbatim(content.identity(original), corrected)
+  template = Template.of(original, corrected)
+    else return :verbatim(content.original_identity(original), corrected)
   :adaptable(template)
 }
 
@@ -22,7 +22,7 @@ pub fn Pattern.adapt(self, repeat: Sentence) -> Proposal {
     })
 
     // It can't be written, but an exact repeat may have it already, or can be shown it.
-    :verbatim(original, corrected) => if content.identity(repeat.original) == original {
+    :verbatim(original, corrected) => if content.original_identity(repeat.original) == original {
       :unsure(:changes_values, corrected)
     } else {
       :impossible(:changes_values)

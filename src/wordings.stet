@@ -5,12 +5,18 @@ import ./pieces { Piece }
 import ./sentences { Sentence }
 
 // A value that the original lacks, such as a converted measure, counts as part of the wording.
+// So does the spacing, which a shape leaves out.
 pub fn of(translation: [Piece], original: [Piece]) -> Text {
   own_values = Set.of(content.values(original))
   var wording = ""
   for piece in translation {
-    is_own = piece.kind == :words or own_values.has(piece.identity)
-    wording.add(if is_own { content.shape_of(piece) } else { piece.identity })
+    if piece.kind == :words {
+      wording.add(piece.text)
+    } else {
+      wording.add(
+        if own_values.has(piece.identity) { content.shape_of(piece) } else { piece.identity }
+      )
+    }
   }
 
   wording.trim()

@@ -133,9 +133,12 @@ fn Contents.next_child(self, edit reader: Reader) -> Element? {
   }
 }
 
-fn is_version_before(alternative: Element, sentence: Sentence) -> Bool {
+// In files that earlier versions saved, a fingerprint includes no-break spaces at either end.
+fn is_version_before(alternative: Element, translation: [Piece], margins: Margins) -> Bool {
+  saved = alternative.attribute("extradata")
   alternative.attribute("origin") == author
-    and alternative.attribute("extradata") == fingerprint(sentence.translation)
+    and (saved == fingerprint(translation)
+      or saved == fingerprint(margins.without_ascii().around(translation)))
 }
 
 // Reads the rest of an <alt-trans>, and returns its translation.
@@ -215,8 +218,10 @@ fn Contents.read_unit(
         layout.own_notes.push(Span { from: child.span.from, to: end.to })
       }
       // The newest comes first.
-      "alt-trans" if sentence.replaced is none and is_version_before(child, sentence) =>
-        sentence.replaced = @read_alternative(edit reader, text, sentence.original)
+      "alt-trans"
+        if sentence.replaced is none
+          and is_version_before(child, sentence.translation, layout.margins) =>
+            sentence.replaced = @read_alternative(edit reader, text, sentence.original)
       // Each editor has its own way to mark one segment as reviewed, so those could be overwritten.
       "seg-source" => fail reader.error(child.span.from, "units with <seg-source> aren't supported")
       else => if skip_looking_for_lock(edit reader, child) { sentence.is_locked = true }
