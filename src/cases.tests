@@ -492,3 +492,30 @@ test "repeats are found however their originals are spaced" {
   expect first.text.contains(">Mit 4 Nm festziehen.\u{a0}</target>")
   expect spread(hers, first.text).report == [doubt, "5 already right, 1 doubtful"]
 }
+
+test "a new target that copies its original is filled in, and signing one off is an approval" {
+  welcome = "Welcome to the Service Center."
+  outcome = spread(
+    [signed_off(1, tighten(2), "Mit 2 Nm festziehen."), signed_off(6, welcome, welcome)],
+    document([
+      bolts(1, 2),
+      unit(2, tighten(3), tighten(3), "needs-translation"),
+      unit(3, tighten(4), tighten(4), "new"),
+      unit(4, tighten(5), tighten(5)).replace(` state="translated"`, ""),
+      unit(5, tighten(6), "Auf 6 Nm bringen.", "needs-translation"),
+      unit(6, welcome, welcome, "new"),
+      unit(7, welcome, "Willkommen im Kundendienst."),
+      unit(8, welcome, "Willkommen im Kundendienst."),
+    ]),
+  )
+  expect outcome.report == [
+    "1: corrected: Mit 2 Nm festziehen.",
+    "2: corrected: Mit 3 Nm festziehen.",
+    "3: corrected: Mit 4 Nm festziehen.",
+    doubtful(4, 1, :wording, "Mit 5 Nm festziehen."),
+    doubtful(5, 1, :wording, "Mit 6 Nm festziehen."),
+    doubtful(7, 6, :wording, welcome),
+    doubtful(8, 6, :wording, welcome),
+    "3 corrected, 1 already right, 4 doubtful",
+  ]
+}
