@@ -519,3 +519,9 @@ test "a new target that copies its original is filled in, and signing one off is
     "3 corrected, 1 already right, 4 doubtful",
   ]
 }
+
+test "a new copy that's approved in the job itself replaces no wording" {
+  hers = with_attribute(unit(1, tighten(2), tighten(2), "new"), `approved="yes"`)
+  expect spread([hers], document([hers, bolts(2, 3)])).report
+    == [doubtful(2, 1, :wording, tighten(3)), "1 already right, 1 doubtful"]
+}

@@ -22,7 +22,8 @@ table Tags | before: Str                | after: Str {
   native   | `<bpt id="2">&lt;i></bpt>` | `<ept id="2">&lt;/i></ept>`
 }
 
-type Wording = alt | anders | neu | besser
+// `english` is a copy of the original, in a state that makes it a wording.
+type Wording = alt | anders | neu | besser | english
 type Status = open | locked | reviewed
 
 data Row {
@@ -30,6 +31,7 @@ data Row {
   value: Value,
   tags: Tags,
   wording: Wording?,
+  starts_as_copy: Bool,  // If it has no wording, its target is a new copy and not a blank.
   status: Status,
   correction: Wording?,
   is_in_second_file: Bool,
@@ -41,7 +43,18 @@ fn Row.original(self) -> Text { "{@tags.before}{@phrase.english} {@value.text}{@
 
 fn Row.translation(self, wording: Wording?) -> Text {
   word = wording else return ""
+  if word == :english { return @original() }
   "{@tags.before}{@value.text}: {word.name}{@tags.after}"
+}
+
+// A reviewed row has another state.
+fn Row.is_new_copy(self) -> Bool {
+  @starts_as_copy and @wording is none and @status != :reviewed
+}
+
+// What its target reads as, even if that doesn't count as a translation.
+fn Row.text(self) -> Wording? {
+  if @is_new_copy() { :english } else { @wording }
 }
 
 fn document(is_second: Bool) -> Str {
@@ -52,8 +65,12 @@ fn job_file(rows: [Row], is_second: Bool) -> Text {
   var body = ""
   for id, row in rows {
     if row.is_in_second_file != is_second { continue }
-    state = if row.status == :reviewed { "final" } else { "translated" }
-    unit = samples.unit(id, row.original(), row.translation(row.wording), state)
+    var state = if row.status == :reviewed { "final" } else { "translated" }
+    if row.is_new_copy() {
+      state = if id % 2 == 0 { "new" } else { "needs-translation" }
+    }
+
+    unit = samples.unit(id, row.original(), row.translation(row.text()), state)
     body.add(if row.status == :locked { "<group translate='no'>{unit}</group>" } else { unit })
   }
 
@@ -94,7 +111,7 @@ fn earlier_wording(rows: [Row], from: Int) -> Wording? {
   if rows[from].wording is some(wording) and wording != rows[from].correction { return wording }
 
   // She only approved it, and so replaced nothing.
-  if rows[from].status != :reviewed and rows[from].wording == rows[from].correction { return none }
+  if rows[from].status != :reviewed and rows[from].text() == rows[from].correction { return none }
 
   voters = places(rows).filter(at => {
     row = rows[at]
@@ -116,18 +133,18 @@ fn earlier_wording(rows: [Row], from: Int) -> Wording? {
 // Returns the wording that a sentence ends up with, and whether it gets a comment.
 fn expected(rows: [Row], at: Int) -> (Wording?, Bool) {
   row = rows[at]
-  if row.status != :open { return (row.wording, false) }
+  if row.status != :open { return (row.text(), false) }
   if row.correction is some(own) { return (own, false) }
 
   corrected = places(rows).filter(from => rows[from].correction is not none)
   reaching = corrected.filter(from => reaches(rows, from, at))
   if reaching.is_empty() {
     elsewhere = corrected.first_where(from => rows[from].phrase == row.phrase)
-    return (row.wording, elsewhere is some(from) and rows[from].correction != row.wording)
+    return (row.text(), elsewhere is some(from) and rows[from].correction != row.text())
   }
 
   wanted = rows[reaching[0]].correction
-  if reaching.any(from => rows[from].correction != wanted) { return (row.wording, true) }
+  if reaching.any(from => rows[from].correction != wanted) { return (row.text(), true) }
   if row.wording is none or row.wording == wanted { return (wanted, false) }
   if reaching.any(from => earlier_wording(rows, from) == row.wording) { return (wanted, false) }
   (row.wording, true)
@@ -196,6 +213,7 @@ fn long_row(wording: Wording?) -> Row {
     value: :four,
     tags: :plain,
     wording,
+    starts_as_copy: false,
     status: :open,
     correction: none,
     is_in_second_file: false,
@@ -208,4 +226,12 @@ test "every mix of wordings is guessed at as the model says" {
   repeats = List.filled_by(3, _ => long_row(each(none, :alt, :anders, :neu)))
   last = Row { ..long_row(each(:alt, :anders, :neu)), correction: each(none, :neu) }
   check([by_hand] + repeats + [last])
+}
+
+test "a new copy has no say in the guess, before or after it's filled in" {
+  new_copy = Row { ..long_row(none), starts_as_copy: true }
+  by_hand = Row { ..long_row(:neu), status: :reviewed, correction: :neu }
+  hers = each(by_hand, Row { ..new_copy, correction: each(:neu, :english) })
+  repeats = List.filled_by(3, _ => each(new_copy, long_row(:alt), long_row(:english)))
+  check([hers] + repeats)
 }

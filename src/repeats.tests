@@ -13,10 +13,10 @@ fn Correction.document(self, units: Str) -> Text {
 
 // Returns what's written into the repeat, or else in brackets why nothing is. Also checks that a
 // second run changes nothing.
-fn Correction.gives(self, original: Str, present: Str = "") -> Text {
+fn Correction.gives(self, original: Str, present: Str = "", state: Str = "translated") -> Text {
   signed_off = @document(unit(1, @original, @corrected, "final"))
   corrections = File { name: "fixes", text: signed_off }
-  before = @document(unit(1, @original, @earlier) + unit(2, original, present))
+  before = @document(unit(1, @original, @earlier) + unit(2, original, present, state))
   results = job.run(corrections, [File { name: "job", text: before }])
   after: Text = results.new_texts[0] else before
   expect job.run(corrections, [File { name: "job", text: after }]).new_texts[0] is none
@@ -331,4 +331,24 @@ test "each ending belongs to the value in its own place, and a joiner alone is n
   expect hers.gives(torque("5", "3")) == hers.corrected
   expect hers.gives(each(torque("3", "5"), torque("5", "4"), torque("4", "3"))) == "(plural)"
   expect Correction { ..hers, corrected: "3: osa 5:een" }.gives(torque("5", "4")) == "4: osa 5:een"
+}
+
+test "a new copy gets just what a blank target does, and shows no spelling or plural" {
+  loads = ["1", "500", "2.5", "1,500", "AB-7"]
+  (her_load, original) = (each(loads), limit(each(loads)).replace(" is ", each(" is ", "  is\n")))
+  hers = Correction {
+    original: limit(her_load),
+    earlier: each("", "Alt {her_load} kg."),
+    corrected: "Bis {her_load.replace(",", "_").replace(".", ",").replace("_", ".")} kg.",
+  }
+
+  expect hers.gives(original, original, each("new", "needs-translation")) == hers.gives(original)
+}
+
+test "a target is a wording unless it's both new and an exact copy" {
+  hers = Correction { original: screws, earlier: "Alt.", corrected: "Neu." }
+  state = each("translated", "needs-review-translation", "needs-adaptation", "x-new")
+  expect hers.gives(screws, screws, state) == "(wording)"
+  expect hers.gives(screws, each(screws.replace(" ", "\u{a0}"), "Anders."), "new") == "(wording)"
+  expect hers.gives(screws, " {screws}", "new") == " Neu."
 }
