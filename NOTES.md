@@ -91,7 +91,12 @@ Each says what the program does today, and then what it could do.
 - Approving a translation that an earlier run wrote replaces no wording either.
 - A wording leaves out the sentence's own numbers, codes and tags. So even an approval brings their
   spelling and order into line in a repeat that's otherwise worded the same.
-- An untranslated repeat, whose target is missing or blank, is filled in.
+- An untranslated repeat is filled in. Its target is missing or blank, or is a copy of its original
+  with a state of `new` or `needs-translation`. A copy has the original's inner spacing too. With any
+  other state, or none, a copy is a wording.
+- Signing off such a new copy unchanged is only an approval, even by a mark on the job's own unit. A
+  new copy that reads just as the correction would is already right, and keeps its state.
+- When a new copy is replaced, its `<alt-trans>` keeps it with `state="new"`.
 
 **Values**
 - A sentence's own numbers, codes and tags are those of its original. So a correction that adds,

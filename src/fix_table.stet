@@ -99,8 +99,8 @@ pub fn FixTable.offers(self, scope: Scope, repeat: Sentence) -> List<Offer> {
       content.keeps_values(translation, repeat.original)
         and nesting.nests(translation)
         and nesting.keeps_unpaired(translation, repeat.original)
-        and (repeat.translation.is_empty()
-          or @may_replace(scope, wordings.of(repeat.translation, repeat.original)))
+        and (repeat.present().is_empty()
+          or @may_replace(scope, wordings.of(repeat.present(), repeat.original)))
     }
   }
 

@@ -37,13 +37,13 @@ pub spec fn Fix.covers(self, other: Fix) -> Bool {
 // ending or separator is in doubt.
 pub spec fn Fix.is_sure_of(self, repeat: Sentence) -> Bool {
   @pattern.adapt(repeat) is :sure(adapted)
-    and (repeat.translation.is_empty()
-      or @replaceable.has(wordings.of(repeat.translation, repeat.original)))
-    and not plurals.may_disagree(@forms, adapted, repeat.translation, repeat.languages.target)
-    and (every ending in endings.added(adapted, repeat.translation, repeat.languages.target) {
+    and (repeat.present().is_empty()
+      or @replaceable.has(wordings.of(repeat.present(), repeat.original)))
+    and not plurals.may_disagree(@forms, adapted, repeat.present(), repeat.languages.target)
+    and (every ending in endings.added(adapted, repeat.present(), repeat.languages.target) {
       @known_endings.has(ending)
     })
-    and not spellings.reverts_number(adapted, repeat.translation, repeat.original)
+    and not spellings.reverts_number(adapted, repeat.present(), repeat.original)
 }
 
 pub fn Fix.new(sentence: Sentence, corrected: [Piece]) -> Fix {
@@ -51,9 +51,9 @@ pub fn Fix.new(sentence: Sentence, corrected: [Piece]) -> Fix {
   replaceable.add(wordings.of(corrected, sentence.original))
 
   // If the job has her translation already, and hasn't marked it as reviewed, she only approved it.
-  // She replaced no wording then, even if an earlier run did.
+  // So she did if it's still a new copy. She replaced no wording then, even if an earlier run did.
   has_it = content.identity(sentence.translation) == content.identity(corrected)
-  is_approval = has_it and not sentence.is_reviewed
+  is_approval = has_it and (not sentence.is_reviewed or sentence.is_new_copy)
   earlier = wordings.before(sentence, corrected)
   if not is_approval and earlier is some(wording) { replaceable.add(wording) }
 
@@ -105,7 +105,7 @@ fn Fix.infer_earlier_wording(edit self, evidence: Evidence) {
 
   earlier = evidence.open.filter_map(repeat => match @pattern.adapt(repeat) {
     :sure(adapted) | :unsure(_, adapted) => wordings.before(repeat, adapted)
-    :impossible(:two_spellings) => wordings.of(repeat.translation, repeat.original)
+    :impossible(:two_spellings) => wordings.of(repeat.present(), repeat.original)
     :impossible(_) => none
   })
 
@@ -127,20 +127,18 @@ pub fn infer_earlier_wordings(edit fixes: List<Fix>, evidence: Evidence) {
 }
 
 fn Fix.doubt(self, repeat: Sentence, adapted: [Piece]) -> Doubt? {
-  is_replaceable = repeat.translation.is_empty()
-    or @replaceable.has(wordings.of(repeat.translation, repeat.original))
+  is_replaceable =
+    repeat.present().is_empty() or @replaceable.has(wordings.of(repeat.present(), repeat.original))
   if not is_replaceable { return :wording }
 
   language = repeat.languages.target
-  if plurals.may_disagree(@forms, adapted, repeat.translation, language)
-      or endings.added(adapted, repeat.translation, language)
+  if plurals.may_disagree(@forms, adapted, repeat.present(), language)
+      or endings.added(adapted, repeat.present(), language)
         .any(ending => not @known_endings.has(ending)) {
     return :plural
   }
 
-  if spellings.reverts_number(adapted, repeat.translation, repeat.original) {
-    return :reverts_number
-  }
+  if spellings.reverts_number(adapted, repeat.present(), repeat.original) { return :reverts_number }
 
   none
 }
@@ -148,8 +146,8 @@ fn Fix.doubt(self, repeat: Sentence, adapted: [Piece]) -> Doubt? {
 pub fn Fix.offer(self, repeat: Sentence) -> Offer {
   claim result.proposal.translation() == @pattern.adapt(repeat).translation()
   claim (result.proposal is :sure(_)) == @is_sure_of(repeat)
-  claim if result.proposal is :sure(_) and not repeat.translation.is_empty() {
-    @may_replace(wordings.of(repeat.translation, repeat.original))
+  claim if result.proposal is :sure(_) and not repeat.present().is_empty() {
+    @may_replace(wordings.of(repeat.present(), repeat.original))
   }
 
   proposal = @pattern.adapt(repeat)

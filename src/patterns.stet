@@ -17,7 +17,7 @@ pub fn Pattern.of(original: [Piece], corrected: [Piece]) -> Pattern {
 
 pub fn Pattern.adapt(self, repeat: Sentence) -> Proposal {
   match self {
-    :adaptable(template) => :sure(template.fill(repeat.original, repeat.translation) catch doubt {
+    :adaptable(template) => :sure(template.fill(repeat.original, repeat.present()) catch doubt {
       return :impossible(doubt)
     })
 

@@ -51,9 +51,9 @@ pub spec fn stays_in_scope(
   }
 }
 
-// She signed the sentence off in her copy alone, without changing it.
+// She signed the sentence off without changing it: in her copy alone, or where it's a new copy.
 spec fn is_approval(job: [Sentence], correction: Correction) -> Bool {
-  not job[correction.place].is_reviewed
+  (not job[correction.place].is_reviewed or job[correction.place].is_new_copy)
     and content.identity(job[correction.place].translation)
       == content.identity(correction.translation)
 }
@@ -76,8 +76,8 @@ pub spec fn allows_replacing(
 // Approvals alone never replace a repeat's translation that's worded differently from them.
 pub spec fn may_reword(job: [Sentence], corrections: [Correction], place: Size) -> Bool {
   repeat = job[place]
-  if not is_corrected(corrections, place) and not repeat.translation.is_empty() {
-    wording = wordings.of(repeat.translation, repeat.original)
+  if not is_corrected(corrections, place) and not repeat.present().is_empty() {
+    wording = wordings.of(repeat.present(), repeat.original)
     allows_replacing(job, corrections, scope_of(job, place), wording)
   }
 }

@@ -16,11 +16,7 @@ fn indent_before(text: Str, offset: Size) -> Str { text[text[..offset].trim_end(
 
 fn new_state(state: Str?, was_empty: Bool, signs_off: Bool) -> Str? {
   if signs_off { return "signed-off" }
-  is_untranslated = if state is some(name) {
-    name is "new" | "needs-translation"
-  } else {
-    was_empty
-  }
+  is_untranslated = if state is some(name) { xliff.is_new(name) } else { was_empty }
 
   if is_untranslated { "translated" } else { state }
 }
@@ -43,13 +39,15 @@ fn note_element(layout: Layout, comment: Str) -> Text {
 }
 
 // XLIFF's own way to keep what a translation replaced. Even an empty one is kept, so that a later
-// run doesn't take the new translation for the translator's.
+// run doesn't take the new translation for the translator's. A new copy is marked as one, so that
+// a later run doesn't take it for a wording.
 fn previous_version(text: Str, layout: Layout, translation: [Piece]) -> Text {
   prefix = layout.prefix
   previous = text[layout.target.inside.from..layout.target.inside.to]
+  state = if layout.is_new_copy { ` state="new"` } else { "" }
   "<{prefix}alt-trans alttranstype=\"previous-version\" origin=\"{author}\""
     + " extradata=\"{xliff.fingerprint(translation)}\">"
-    + "<{prefix}target>{previous}</{prefix}target></{prefix}alt-trans>"
+    + "<{prefix}target{state}>{previous}</{prefix}target></{prefix}alt-trans>"
 }
 
 // A translation takes the place of the unit's own target, and a comment goes just after that.

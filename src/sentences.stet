@@ -11,6 +11,7 @@ pub data Sentence {
   original: List<Piece>,
   translation: List<Piece>,
   replaced: List<Piece>? = none,  // What an earlier run replaced, if nobody has edited this since.
+  is_new_copy: Bool = false,  // The target only copies the original, and is still to be translated.
   starts_document: Bool = false,
   is_locked: Bool = false,
   is_reviewed: Bool = false,
@@ -18,3 +19,8 @@ pub data Sentence {
 
 // What comments and messages call the sentence. It doesn't depend on where its file is.
 pub fn Sentence.name(self) -> Text { "{@document}#{@id}" }
+
+// The translation that someone has made, which is empty if the sentence is untranslated.
+pub fn Sentence.present(self) -> [Piece] {
+  if @is_new_copy { [] } else { @translation }
+}

@@ -29,7 +29,7 @@ pub fn before(sentence: Sentence, corrected: [Piece]) -> Text? {
   earlier = if has_it and sentence.replaced is some(replaced) {
     replaced
   } else {
-    sentence.translation
+    sentence.present()
   }
 
   if earlier.is_empty() { none } else { of(earlier, sentence.original) }
@@ -42,7 +42,7 @@ pub data Evidence { open: List<read Sentence> = [], replaced: List<Text> = [] }
 
 // `is_changed` is true if she gives the sentence a new translation in this run.
 pub fn Evidence.add_reviewed(edit self, sentence: Sentence, is_changed: Bool) {
-  earlier = if is_changed { sentence.translation } else { sentence.replaced else return }
+  earlier = if is_changed { sentence.present() } else { sentence.replaced else return }
   if not earlier.is_empty() { @replaced.push(of(earlier, sentence.original)) }
 }
 

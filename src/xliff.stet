@@ -27,6 +27,7 @@ pub data Layout {
   source_start: Size,
   target: Target,
   is_untranslated: Bool = true,
+  is_new_copy: Bool = false,
   margins: Margins,
   own_notes: List<Span> = [],
 }
@@ -77,6 +78,15 @@ fn Document.marks_as_reviewed(self, element: Element) -> Bool {
     or (element.attribute("state") else "") is "signed-off" | "final" | "x-reviewed" | "x-approved"
       | "x-proofread"
     or (element.attribute("phase-name") is some(phase) and @review_phases.has(phase))
+}
+
+pub fn is_new(state: Str) -> Bool { state is "new" | "needs-translation" }
+
+// Some editors start each target as a copy of its original.
+fn is_new_copy(target: Element, translation: [Piece], original: [Piece]) -> Bool {
+  is_new(target.attribute("state") else "")
+    and not translation.is_empty()
+    and content.identity(translation) == content.identity(original)
 }
 
 fn target_of(element: Element, end: Span) -> Target {
@@ -141,7 +151,7 @@ fn is_version_before(alternative: Element, translation: [Piece], margins: Margin
       or saved == fingerprint(margins.without_ascii().around(translation)))
 }
 
-// Reads the rest of an <alt-trans>, and returns its translation.
+// Reads the rest of an <alt-trans>, and returns its translation, which is empty if it had none.
 fn Contents.read_alternative(
   self,
   edit reader: Reader,
@@ -153,6 +163,7 @@ fn Contents.read_alternative(
     parts = inline.read(edit reader, text).parts
     if local_name(child.name) == "target" {
       translation = content.assemble_translation(parts, original)
+      if is_new_copy(child, translation, original) { translation.clear() }
     }
   }
 
@@ -201,6 +212,7 @@ fn Contents.read_unit(
 
         translation = inline.read(edit reader, text)
         sentence.translation = content.assemble_translation(translation.parts, sentence.original)
+        sentence.is_new_copy = is_new_copy(child, sentence.translation, sentence.original)
         if is_locked(child) or translation.is_locked { sentence.is_locked = true }
         if document.marks_as_reviewed(child) { sentence.is_reviewed = true }
         if sentence.languages.target.is_empty() {
@@ -208,6 +220,7 @@ fn Contents.read_unit(
         }
 
         layout.target = target_of(child, translation.end)
+        layout.is_new_copy = sentence.is_new_copy
         if not sentence.translation.is_empty() {
           layout.is_untranslated = false
           layout.margins = Margins.of(translation.parts)
