@@ -78,6 +78,13 @@ fn spread(options: Options) {
     }
   }
 
+  // Nothing is saved unless every FILE was found to be a regular file.
+  claim before save(_, _, _) {
+    every file in options.files {
+      any io.stat(path) returned found { path == file.path() and found?.kind == :file }
+    }
+  }
+
   // A run that's complete has saved each file.
   claim if succeeds and not options.dry_run {
     every file in options.files {

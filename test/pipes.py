@@ -33,3 +33,18 @@ Path("job.xlf").write_text(JOB)
 Path("fixes.xlf").write_text(FIXES)
 
 expect_refusal("/dev/stdin", piped=document("piped", "Alt."))
+
+# It's refused whether or not it would change, and without waiting for anyone to write to it.
+expect_refusal("/dev/stdin", piped=document("piped", "Neu."))
+os.mkfifo("pipe")
+os.symlink("pipe", "link")
+for name in ["pipe", "link", "/dev/null"]:
+    expect_refusal(name)
+
+# What's only read may be a pipe.
+code, report, _ = spread("--dry-run", "fixes.xlf", "/dev/stdin", piped=JOB)
+assert (code, report) == (0, "/dev/stdin: 1: corrected: Neu.\n1 corrected\n")
+assert spread("/dev/stdin", "job.xlf", piped=FIXES) == (
+    0, "job.xlf: 1: corrected: Neu.\n1 corrected\n", ""
+)
+assert ">Neu.</target>" in Path("job.xlf").read_text()
