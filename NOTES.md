@@ -147,6 +147,8 @@ Each says what the program does today, and then what it could do.
 **Files**
 - XLIFF's elements are those that have the same namespace prefix as the root. A file is refused if a
   document, phase, unit or target has another prefix for XLIFF. Any others are an editor's own.
+- A FILE that's a pipe or a device is refused, even if it wouldn't change. A dry run may read one, and
+  CORRECTIONS may be one.
 - A file is saved by replacing it. That follows a symbolic link and keeps the file's permissions, but
   another hard link to it keeps the old text.
 

@@ -26,6 +26,7 @@ const refused: u8 = 2
 const unfinished: u8 = 3
 
 data NamedTwice { file: Text }
+data NotRegular { file: Text }
 data Unfinished { error: io.Error }
 
 // Its sentences would be counted twice, and it would be saved twice.
@@ -35,6 +36,21 @@ fn refuse_duplicates(files: [cli.File]) {
     stat = io.stat(file.path()) else fail io.error(file.path(), :missing)
     if seen.has((stat.device, stat.inode)) { fail NamedTwice { file: file.text() } }
     seen.add((stat.device, stat.inode))
+  }
+}
+
+// A pipe or a device can be read, but not replaced.
+fn refuse_unsavable(files: [cli.File]) {
+  claim if succeeds {
+    every file in files {
+      any io.stat(path) returned found { path == file.path() and found?.kind == :file }
+    }
+  }
+
+  for file in files {
+    stat = io.stat(file.path()) else fail io.error(file.path(), :missing)
+    if stat.kind == :folder { fail io.error(file.path(), :is_folder) }
+    if stat.kind != :file { fail NotRegular { file: file.text() } }
   }
 }
 
@@ -93,10 +109,13 @@ fn spread(options: Options) {
   }
 
   refuse_duplicates(options.files)
+  if not options.dry_run { refuse_unsavable(options.files) }
   corrections_text = io.read_text(options.corrections.path())
   texts = options.files.map(file => io.read_text(file.path()))
   var files = List<job.File>()
   for index, file in options.files {
+    invariant files.size == index and every done in 0..index { files[done].text == texts[done] }
+
     files.push(job.File { name: file.text(), text: texts[index] })
   }
 
@@ -123,6 +142,8 @@ fn main() -> u8 {
     return match e {
       io.Error(error) => report(refused, error.unquoted())
       NamedTwice(twice) => report(refused, "{twice.file} is named twice")
+      NotRegular(other) =>
+        report(refused, "{other.file} isn't a regular file, so it can't be updated in place")
       job.Unreadable(bad) =>
         report(refused, "{bad.file}:{bad.error.line}:{bad.error.column}: {bad.error.message}")
       job.NoCorrections(_) => report(
