@@ -1,38 +1,5 @@
 # Notes
 
-## Open questions about the spec
-Each says what the program does today, and then what it could do.
-
-**A wrong translation can be written without a comment**
-1. Should an editor's own review marks protect a sentence? One with only `mq:status="Proofread"` or
-   `state="x-approved"` is overwritten if it's worded like the corrected one. A phase called "preview"
-   counts as a review. The marks of the editors in use could be listed.
-2. Should a reviewed sentence in the job, with no record of what she replaced, still replace the
-   commonest wording? A lone repeat that was translated differently on purpose is then overwritten.
-   It could get a comment.
-3. Should separators be checked against the language? Her "1,500 kg" in German, for the English
-   "1,500 kg", is spread. And "section 2.5" becomes "Abschnitt 2,5" where the same sentence has 2.5 Nm
-   and she showed a decimal comma there. Both could be doubtful.
-4. Are 200X, 750-352, iX-500 and Gen-2 codes? Her slip "200Y" is spread, as 300Y for 300X. A list of
-   the client's code patterns would settle it.
-5. Which languages' grammar matters? Turkish "5'te" becomes "6'te", and Arabic's dual and English "a"
-   or "an" before a value aren't known. Any new word that touches a changed value could be doubtful.
-
-**A repeat can be missed without a comment**
-
-6. Are these repeats? None is today: one with an extra placeholder and a space at an end; one with a
-   no-break space at an end; "2 100 mm strips", read as 2100, for "2 50 mm strips"; one with a tag
-   inside a code or before a range's dash; and 为-5 for 为5 in an original. Each could get a comment.
-
-**A good correction can end up as a comment**
-
-7. Is a target that copies its original, with `state="needs-translation"`, untranslated? It counts as
-   a wording, so it's usually doubtful. It could be filled in.
-8. May a translation change what's in a tag, such as a picture's text in `<sub>`, or turn an
-   original's 为-5 into "at -5"? Both count as changing a value.
-9. Should this program's comment go once its sentence is right? It stays until the program next writes
-   or comments there.
-
 ## Rules that must always hold
 1. Every changed sentence keeps exactly its own numbers, codes and tags, including codes such as
    HX-200b and 4711-AB.
@@ -88,6 +55,8 @@ Each says what the program does today, and then what it could do.
 - If the job's own sentence is reviewed or untranslated, and nothing shows what she replaced, it's
   taken to be the commonest wording among the repeats. A tie makes them doubtful. A repeat that a
   correction replaces, or replaced earlier, counts as it was before. Other reviewed ones don't count.
+  Nor do those that the correction can't be adapted to, unless that's only because a number is spelled
+  in two ways there, and is whole or has her spelling in one of its places.
 - Approving a translation that an earlier run wrote replaces no wording either.
 - A wording leaves out the sentence's own numbers, codes and tags. So even an approval brings their
   spelling and order into line in a repeat that's otherwise worded the same.

@@ -1,17 +1,18 @@
 # spread
 
 Carries a reviewer's correction to the other occurrences of a sentence in XLIFF 1.2 files. It finds
-the repeats, including those that differ only in numbers, product codes or formatting tags, and
-writes in the correction with each one's own values.
+the repeats, including those that differ only in numbers, product codes, formatting tags or
+spacing, and writes in the correction with each one's own values.
 
 Build it with `stet build`, which writes tmp/main. The command line is:
 
     spread [--dry-run] CORRECTIONS FILE...
 
 CORRECTIONS is an XLIFF file in which the reviewer has fixed some sentences and marked them as
-reviewed, as by `state="signed-off"`. It can be an excerpt, a copy of one of the job's files, or that
-file itself. **Every reviewed sentence in it counts as a correction.** The FILEs are the job, and are
-updated in place. Name all of them in one run, including those that the corrections were made on.
+reviewed, as by `state="signed-off"` or `mq:status="Proofread"`. NOTES.md lists the marks. It can be an
+excerpt, a copy of one of the job's files, or that file itself. **Every reviewed sentence in it counts
+as a correction.** The FILEs are the job, and are updated in place, so only a dry run accepts a pipe
+as one. Name all of them in one run, including those that the corrections were made on.
 
     $ tmp/main --dry-run example/corrections.xlf example/manual.xlf
     example/manual.xlf: 1: corrected: Die <g id="1">X200</g>-Schrauben mit 2,5 Nm anziehen.
@@ -36,18 +37,26 @@ updated in place. Name all of them in one run, including those that the correcti
 A repeat is doubtful if:
 - it has three words or fewer, and the sentences before and after it aren't repeats of those around
   the corrected one;
-- it was translated differently from the sentence that she corrected, perhaps for its context;
-- its number may need another plural form than hers, or another ending, as 2 does for her 1st;
+- it was translated differently from the sentence that she corrected, perhaps for its context, or its
+  translation is spaced differently;
+- its number may need another plural form than hers, or its number or code another ending, as 2 does
+  for her 1st, and 6 for her Turkish 5'te;
+- its "2.750 kg" would get the original's separator back, as "2,750 kg";
+- nothing shows how to write its number, as when it has both "2,5 Nm" and "Abschnitt 2.5";
 - its values can't be placed for certain, as with a tag among its words that hers doesn't have;
 - or the correction doesn't have the same numbers, codes and tags as its own original.
+
+An untranslated repeat is filled in. Its target is missing or blank, or is a copy of its original with
+a state of `new` or `needs-translation`.
 
 A sentence that she signs off in her copy alone, without changing it, is an approval. It fills
 untranslated repeats and competes with other corrections, but a repeat that's translated differently
 keeps its translation, and is doubtful.
 
 **Where the job's own sentence is marked as reviewed, an approval can't be told from a correction.**
-That's always so when CORRECTIONS is one of the job's files. She's then taken to have replaced the
-commonest wording among the repeats, and those that have it are rewritten.
+That's so when CORRECTIONS is one of the job's files, unless the target is still such a copy. She's
+then taken to have replaced the commonest wording among the repeats, and those that have it are
+rewritten.
 
 The exit code is 0 when the run is complete, whether or not it left comments. It's 2 if the input was
 refused, and then no file has changed. It's 3 if a file couldn't be saved or the report couldn't be
@@ -67,15 +76,40 @@ Files have to be UTF-8, with one sentence in each `<trans-unit>`. XLIFF 2 and un
 `<seg-source>` are refused. The job is held in memory: 100,000 sentences take about 3 seconds and
 300 MB. NOTES.md has the finer rules.
 
+## Limits
+**A wrong translation can be written without a comment**
+- Review marks other than those in NOTES.md don't protect a sentence.
+- Where the commonest wording is guessed, a lone repeat that was translated differently on purpose is
+  overwritten. It's also guessed when her own sentence was untranslated.
+- Separators aren't checked against the language. An English "1,500 kg" that she leaves in German goes
+  into her own sentence, and its comma into untranslated repeats. Her decimal comma goes into "section
+  2.5" if the sentence also has 2.5 Nm, unless its translation spells the two differently.
+- The letters of 200X and its like aren't checked, so her slip "200Y" is spread, as 300Y for 300X.
+- Of the grammar around a value, only plurals, English and French ordinals, and Turkish, Hungarian
+  and Finnish endings are known. Arabic's dual isn't, nor is "a" or "an" before a value, nor an ending
+  on a unit, as in 5 kg'dan.
+
+**These aren't repeats, and get no comment**
+- "7Nm" for "7 Nm", or a sentence with white space on both sides of a tag where hers has one run.
+- One with an extra placeholder and a space at an end.
+- "2 100 mm strips", which is read as 2100, for "2 50 mm strips".
+- One with a tag inside a code, or before a range's dash.
+- 为-5 for 为5 in an original.
+
+**A comment can be needless**
+- A translation that changes what's in a tag, such as a picture's text in `<sub>`, or that turns an
+  original's 为-5 into "at -5", counts as changing a value.
+- A comment stays once its sentence is right, until the program next writes or comments there.
+
 ## What's proved
 The proofs start from the sentences as they were read, and take as given what counts as a number, a
-code, a tag, a repeat, a wording and a very short sentence. They also take as given what one
-correction, on its own, gives a repeat. Those are only tested. The proofs cover runs that don't
+code, a tag, a repeat, a wording, an untranslated sentence and a very short one. They also take as
+given what one correction, on its own, gives a repeat. Those are only tested. The proofs cover runs that don't
 panic. src/promises.stet defines the rules on decisions.
 
 **Which sentences are reached**
 - Unless the run is refused, each reviewed sentence of CORRECTIONS is tied to the one sentence of the
-  job that has its document, id, languages and original.
+  job that has its document, id, languages and original, apart from spacing.
 - Each corrected sentence, and each repeat of one in the same languages, gets exactly one decision.
   No other sentence gets any.
 - A corrected sentence is written only with its own correction, and no other is marked to be signed
@@ -109,15 +143,17 @@ panic. src/promises.stet defines the rules on decisions.
 - Nothing is saved until every file's text has been worked out. A file is replaced only with the text
   that was made for it, and only if it still holds the old text when that's checked. A run that
   succeeds has done so for every file that changes.
+- Nothing is saved unless each FILE was a regular file when that was checked.
 - A dry run saves nothing.
 
 ## What's only tested
 - Reading XLIFF, and so recognizing languages, locks and review marks, and finding each unit's parts.
-- What counts as a number, a code, a tag, a repeat, a wording and a very short sentence, and how a
-  translation's compounds are cut at hyphens.
+- What counts as a number, a code, a tag, a repeat, a wording, an untranslated sentence and a very
+  short one, and how a translation's compounds are cut at hyphens. src/spacing.tests checks that a
+  job's outcome doesn't depend on how its originals are spaced.
 - That each value and tag lands where she put hers, with the right separators, and when a wording,
-  a plural or an ordinal is in doubt. src/adapting.tests compares most of that with a plain model, on
-  sentences with two values, tags among the words and plurals in three languages.
+  a plural, an ending or a separator is in doubt. src/adapting.tests compares most of that with a plain
+  model, on sentences with two values, tags among the words and plurals in three languages.
 - That each sentence keeps the tags and the white space around it.
 - The guess at the commonest wording. src/model.tests compares whole jobs with a plain model.
 - The markup that's written, and that it reads back. src/saving.tests compares generated files in
