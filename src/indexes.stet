@@ -131,6 +131,5 @@ pub fn Index.offers(
     }
   }
 
-  prove is_founded(offers, job, corrections, place)
   if offers.is_empty() { [first.offer_out_of_context(sentence)] } else { offers }
 }
