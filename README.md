@@ -104,8 +104,8 @@ Files have to be UTF-8, with one sentence in each `<trans-unit>`. XLIFF 2 and un
 ## What's proved
 The proofs start from the sentences as they were read, and take as given what counts as a number, a
 code, a tag, a repeat, a wording, an untranslated sentence and a very short one. They also take as
-given what one correction, on its own, gives a repeat. Those are only tested. The proofs cover runs that don't
-panic. src/promises.stet defines the rules on decisions.
+given what one correction, on its own, gives a repeat. Those are only tested. The proofs cover runs
+that don't panic. src/promises.stet defines the rules on decisions.
 
 **Which sentences are reached**
 - Unless the run is refused, each reviewed sentence of CORRECTIONS is tied to the one sentence of the
