@@ -1,9 +1,13 @@
 # Notes
 
+## Open questions
+- Should a review mark on a group, or on anything else around a unit, count for an unsplit unit too?
+  It does for segments, as you asked. For an unsplit unit it never has, and still doesn't.
+
 ## Rules that must always hold
 1. Every changed sentence keeps exactly its own numbers, codes and tags, including codes such as
    HX-200b and 4711-AB.
-2. A locked sentence, or one that has any of the review marks below, is never overwritten.
+2. A locked sentence or segment, or one that has any of the review marks below, is never overwritten.
 3. When two corrections compete for a sentence, neither is applied.
 4. A very short sentence is changed only where its neighbors match too.
 5. No repeat is passed over in silence, however its original is spaced: it's corrected, right
@@ -12,13 +16,17 @@
 7. Running the command again finishes an interrupted run, and changes nothing after a complete one.
 8. Signing off a sentence in my copy alone, without changing it, never replaces a differently worded
    translation.
+9. Writing or commenting on a segment never changes another segment's translation, comment, lock or
+   review status, or what lies between segments.
+10. Properly split segments get the same outcomes as they would as units of their own, on later runs
+    too.
 
 ## Other rules
 **Corrections**
 - A corrected sentence gets its own correction, even where two compete for its repeats.
-- A correction belongs to the job's sentence with the same `<file original>`, languages, id and
-  original. The whole run is refused if there's no such sentence or several, or if the correction is
-  empty, since a correction that was skipped might have competed with another.
+- A correction belongs to the job's sentence with the same `<file original>`, languages, id, `mid`
+  and original. The whole run is refused if there's no such sentence or several, or if the correction
+  is empty, since a correction that was skipped might have competed with another.
 - The run is also refused if that sentence is reviewed in the job and reads differently there. To
   revise an earlier correction, edit that sentence in the job as well.
 - A corrected sentence is set to `signed-off` when it's written. Its repeats keep their state, except
@@ -51,7 +59,8 @@
 - Languages are compared as whole tags, so de isn't de-CH. Where a `<file>` has no target language,
   its targets' `xml:lang` gives it. Files that give none at all match each other.
 - Numbers, codes and tags don't count as words. In scripts without spaces, two letters are one word.
-- Neighbors are those in the same `<file>`, and its start or end matches only another's.
+- Neighbors are those in the same `<file>`, across units, and its start or end matches only another's.
+  A unit or segment whose original has only tags or white space is nobody's neighbor.
 - If the job's own sentence is reviewed or untranslated, and nothing shows what she replaced, it's
   taken to be the commonest wording among the repeats. A tie makes them doubtful. A repeat that a
   correction replaces, or replaced earlier, counts as it was before. Other reviewed ones don't count.
@@ -113,6 +122,36 @@
   than hers there is doubtful, as for a plural, unless its translation already has that value with that
   ending. If she made the same correction on several values, each of them counts as hers.
 
+**Segments**
+- Each `<mrk mtype="seg">` in a `<seg-source>` is a sentence, and its translation is the target's mark
+  with that `mid`, in any order. What lies outside the marks belongs to no sentence. A `<seg-source>`
+  without marks splits nothing. The report follows the originals' order.
+- A file is refused if a `<seg-source>` has marks that lack a `mid`, share one, or are nested in each
+  other or in a tag's code, as in `<sub>`. So it is if a unit has a second `<seg-source>`, or if a
+  locked or reviewed entry in a split unit names no segment.
+- An entry is an element named `seg` in a split unit, outside its texts and any `<alt-trans>`, whose
+  `id` is the `mid`. There `_x0020_` and a space are the same, so two `mid`s can't differ in just that.
+- A lock on or in an entry, or in an `<alt-trans>` with a segment's `mid`, goes for that segment alone.
+  So does an entry's `conf` of `ApprovedTranslation` or `ApprovedSignOff`, which means reviewed.
+- A lock or review mark on the unit, its target or anything around it goes for all its segments, as
+  does a lock on any other element of an editor's own.
+- A lock on a mark, or on a tag around marks, goes for what it encloses, in the original or the
+  translation. A locked pair such as `<bx>` and `<ex>` locks each segment that starts inside it, and
+  all the later ones if it starts between segments and ends inside one.
+- A copy of its original is also untranslated if its entry has no `conf`. But a copy that this program
+  wrote into a segment is a wording, as it would be in a unit of its own.
+- A missing or blank target is made from all that the `<seg-source>` has outside its marks, with the
+  other segments empty. A target that has a tag isn't blank.
+- Any other target must have each mark once, and no others. If it doesn't, each unprotected repeat in
+  the unit is doubtful, with no suggestion, even where corrections compete. A correction that was made
+  in or on such a unit refuses the run.
+- A segment's old translation is kept in an `<alt-trans>` with its `mid`. When a segment that she
+  corrected is written, its entry gets `conf="ApprovedTranslation"`. That of a filled-in repeat gets
+  `Translated`, and other repeats keep theirs.
+- A target's state changes only if it has one segment and no entry. Where neither can show that she
+  corrected a segment, the `extradata` of its `<alt-trans>` ends in " signed-off". The segment is then
+  reviewed for as long as that's there, even if it's edited.
+
 **Files**
 - XLIFF's elements are those that have the same namespace prefix as the root. A file is refused if a
   document, phase, unit or target has another prefix for XLIFF. Any others are an editor's own.
@@ -124,3 +163,4 @@
 **Comments**
 - A sentence has one comment from this program at most. A new one replaces it, and writing a
   correction removes it.
+- Each segment has its own comment, which begins as in "Segment 2: ".
