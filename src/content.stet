@@ -95,6 +95,11 @@ pub fn keeps_values(translation: [Piece], original: [Piece]) -> Bool {
   values(translation).sorted() == values(original).sorted()
 }
 
+// False if it has only tags or white space.
+pub fn has_text(content: [Piece]) -> Bool {
+  content.any(piece => not piece.kind.is_tag and not piece.text.is_blank())
+}
+
 const max_short_words = 3
 
 // Numbers, codes and tags don't count as words, so a sentence is as short as its repeats.

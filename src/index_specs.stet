@@ -56,6 +56,7 @@ spec fn limits_wordings(table: FixTable, job: [Sentence], corrections: [Correcti
 // The index holds just these corrections, made on this job.
 pub spec fn Index.is_for(self, job: [Sentence], corrections: [Correction]) -> Bool {
   (every correction in corrections { correction.place < job.size })
+    and @neighbors.is_for(job)
     and @has_places(corrections)
     and @has_families(job, corrections)
     and has_firsts(@first_by_family, job, corrections)

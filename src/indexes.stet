@@ -5,6 +5,7 @@ import ./content
 import ./corrections { Correction }
 import ./fix_table { FixTable }
 import ./fixes { Fix }
+import ./neighbors { Neighbors }
 import ./patterns { Pattern }
 import ./promises {
   allows_replacing, alone, applies, gives, is_corrected, is_free_of_doubt, is_repeat_of_any,
@@ -16,6 +17,7 @@ import ./wordings { Evidence }
 
 pub type Index {
   pub readonly by_place: Map<Size, List<Correction>>,
+  neighbors: Neighbors,
   table: FixTable,
   first_by_family: Map<Family, Fix>,
 }
@@ -25,6 +27,7 @@ pub fn Index.new(job: [Sentence], corrections: [Correction]) -> Index {
 
   claim result.is_for(job, corrections)
 
+  neighbors = Neighbors.of(job)
   var table = FixTable(), first_by_family = Map<Family, Fix>()
   for at, correction in corrections {
     invariant every done in corrections[..at] {
@@ -46,28 +49,30 @@ pub fn Index.new(job: [Sentence], corrections: [Correction]) -> Index {
     invariant limits_wordings(table, job, corrections)
     invariant has_firsts(first_by_family, job, corrections)
 
-    scope = scope_of(job, correction.place)
+    scope = scopes.find(job, neighbors, correction.place)
     fix = Fix(job[correction.place], correction.translation)
     if not first_by_family.has(scope.family) { first_by_family[scope.family] = fix }
     table.add(scope, fix)
   }
 
   by_place = corrections.group_by(correction => correction.place)
-  table.infer_earlier_wordings(gather_evidence(job, by_place, first_by_family))
-  Index { by_place, table, first_by_family }
+  table.infer_earlier_wordings(gather_evidence(job, neighbors, by_place, first_by_family))
+  Index { by_place, neighbors, table, first_by_family }
 }
 
 fn gather_evidence(
   job: [Sentence],
+  neighbors: Neighbors,
   by_place: Map<Size, List<Correction>>,
   first_by_family: Map<Family, Fix>,
 ) -> Map<Scope, Evidence> {
   from job
+  proved require neighbors.is_for(job)
 
   var by_scope = Map<Scope, Evidence>()
   for place, sentence in job {
     if not first_by_family.has(family_of(sentence)) { continue }
-    edit evidence = by_scope.get_or_insert(scope_of(job, place), Evidence {})
+    edit evidence = by_scope.get_or_insert(scopes.find(job, neighbors, place), Evidence {})
     if by_place.get(place) is some(direct) {
       present = content.identity(sentence.translation)
       is_changed = direct.any(correction => content.identity(correction.translation) != present)
@@ -120,7 +125,7 @@ pub fn Index.offers(
   prove not is_corrected(corrections, place)
 
   first = @first_by_family.get(family_of(sentence)) else return []
-  offers = @table.offers(scope_of(job, place), sentence)
+  offers = @table.offers(scopes.find(job, @neighbors, place), sentence)
   prove is_complete(offers, job, corrections, place)
   prove every offer in offers {
     any correction in corrections {

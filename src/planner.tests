@@ -90,6 +90,26 @@ test "neighbors don't reach into another document" {
   expect outcomes(job, [(0, "Öffnen")]) == ["Öffnen", "-", "Öffnen", "-", "(neighbors)", "-"]
 }
 
+test "a sentence that has only tags or white space is nobody's neighbor" {
+  gap = each("<br/>", "", " \u{a0}", "<br/> <b> </b>|<br/>")
+  rows = ["Door", "Open", "End", "Shop", "Open", "End"].join("|{gap}|") + "|Door|Open|End"
+  expect outcomes(lines(rows), [(lines("Door|{gap}").size, "Öffnen")]).filter(found => found != "-")
+    == ["Öffnen", "(neighbors)", "Öffnen"]
+}
+
+test "a number on its own is a neighbor" {
+  expect outcomes(lines("Door|Open|Door|5|Open|Door"), [(1, "Öffnen")])[4] == "(neighbors)"
+}
+
+test "looking past tags stops at the end of a document" {
+  var job = lines("Open|End|<br/>|<br/>|Open|End|Open|<br/>|End")
+  job[3].starts_document = true
+  job[6].starts_document = true
+  job[8].starts_document = true
+  expect outcomes(job, [(0, "Öffnen")]).filter(found => found != "-")
+    == ["Öffnen", "Öffnen", "(neighbors)"]
+}
+
 fn remove_it(translations: Str) -> List<Sentence> {
   translations.split('|').map(translation => sentence("Take it out again.", translation))
 }

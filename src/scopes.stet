@@ -1,5 +1,6 @@
 // Says which sentences are repeats of each other, and which of those a correction reaches.
 import ./content
+import ./neighbors { Neighbors, place_after, place_before }
 import ./sentences { Languages, Sentence }
 
 // The sentences of one family are repeats of each other.
@@ -17,42 +18,30 @@ pub fn family_of(sentence: Sentence) -> Family {
   Family { languages: sentence.languages, shape: content.shape(sentence.original) }
 }
 
+fn shape_at(job: [Sentence], place: Int?) -> Text? { content.shape(job[try place].original) }
+
 spec fn shape_before(job: [Sentence], place: Int) -> Text? {
-  if 0 < place < job.size and not job[place].starts_document {
-    content.shape(job[place - 1].original)
-  } else {
-    none
-  }
+  shape_at(job, place_before(job, place))
 }
 
-spec fn shape_after(job: [Sentence], place: Int) -> Text? {
-  if 0 <= place < job.size - 1 and not job[place + 1].starts_document {
-    content.shape(job[place + 1].original)
-  } else {
-    none
-  }
+spec fn shape_after(job: [Sentence], place: Int) -> Text? { shape_at(job, place_after(job, place)) }
+
+pub spec fn scope_of(job: [Sentence], place: Size) -> Scope {
+  family = family_of(job[place])
+  if not content.is_very_short(job[place].original) { return Scope { family } }
+  Scope { family, before: shape_before(job, place), after: shape_after(job, place) }
 }
 
-pub fn scope_of(job: [Sentence], place: Size) -> Scope {
-  claim result.family.languages == job[place].languages
-  claim result.family.shape == content.shape(job[place].original)
-  claim if content.is_very_short(job[place].original) {
-    result.before == shape_before(job, place) and result.after == shape_after(job, place)
-  } else {
-    result.before is none and result.after is none
-  }
+pub fn find(job: [Sentence], neighbors: Neighbors, place: Size) -> Scope {
+  proved require neighbors.is_for(job)
+
+  claim result == scope_of(job, place)
 
   var scope = Scope { family: family_of(job[place]) }
   if not content.is_very_short(job[place].original) { return scope }
 
-  if place > 0 and not job[place].starts_document {
-    scope.before = content.shape(job[place - 1].original)
-  }
-
-  if job.get(place + 1) is some(next) and not next.starts_document {
-    scope.after = content.shape(next.original)
-  }
-
+  scope.before = shape_at(job, neighbors.before[place])
+  scope.after = shape_at(job, neighbors.after[place])
   scope
 }
 
@@ -72,7 +61,5 @@ spec fn reaches(job: [Sentence], from: Int, to: Int) -> Bool {
 pub proof fn scopes_follow_the_rule(job: [Sentence], one: Size, other: Size) {
   require one < job.size and other < job.size
 
-  claim if scope_of(job, one) returns first and scope_of(job, other) returns second {
-    (first == second) == reaches(job, one, other)
-  }
+  claim (scope_of(job, one) == scope_of(job, other)) == reaches(job, one, other)
 }
