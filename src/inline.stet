@@ -9,14 +9,27 @@ fn identity_of(element: Element) -> Text {
   "<{element.name}{attributes.sorted().join("")}>"
 }
 
+// What a tag is waiting for: its own end tag, or the <ept> or <ex> that has this id.
+type Closer = end_tag(name: Text) | partner(id: Text)
+data OpenTag { position: Size, closer: Closer, is_lock: Bool }
+
+type Builder {
+  parts: List<Piece> = [],
+  open: List<OpenTag> = [],
+  has_locked_text: Bool = false,
+  has_free_text: Bool = false,
+  has_lock: Bool = false,
+}
+
 // Reads the rest of an element such as <ph>, whose content is native code and not words.
-fn read_whole_tag(edit reader: Reader, text: Str, element: Element) -> Piece {
+fn Builder.read_whole_tag(edit self, edit reader: Reader, text: Str, element: Element) -> Piece {
   var identity = identity_of(element), depth = 1, end = element.span.to
   while depth > 0 {
     match reader.next() {
       :start(inner) => {
         depth += 1
         identity.add(identity_of(inner))
+        if locks.has_lock(inner) { @has_lock = true }
       }
       :end(span) => {
         depth -= 1
@@ -30,17 +43,6 @@ fn read_whole_tag(edit reader: Reader, text: Str, element: Element) -> Piece {
   is_half = local_name(element.name) is "bpt" | "ept" | "bx" | "ex" | "it"
   kind: Kind = if is_half { :unpaired } else { :placeholder }
   Piece { kind, text: text[element.span.from..end], identity }
-}
-
-// What a tag is waiting for: its own end tag, or the <ept> or <ex> that has this id.
-type Closer = end_tag(name: Text) | partner(id: Text)
-data OpenTag { position: Size, closer: Closer, is_lock: Bool }
-
-type Builder {
-  parts: List<Piece> = [],
-  open: List<OpenTag> = [],
-  has_locked_text: Bool = false,
-  has_free_text: Bool = false,
 }
 
 fn Builder.add_text(edit self, text: Str) {
@@ -63,6 +65,7 @@ fn Builder.add_closing(edit self, opening: OpenTag, tag: Piece) {
 }
 
 fn Builder.add_element(edit self, edit reader: Reader, text: Str, element: Element) {
+  if locks.has_lock(element) { @has_lock = true }
   name = local_name(element.name)
   if name is "g" | "mrk" {
     written = text[element.span.from..element.span.to]
@@ -72,7 +75,7 @@ fn Builder.add_element(edit self, edit reader: Reader, text: Str, element: Eleme
     return
   }
 
-  tag = read_whole_tag(edit reader, text, element)
+  tag = @read_whole_tag(edit reader, text, element)
   partner = Closer.partner(element.attribute("rid") else element.attribute("id") else "")
   if name is "bpt" | "bx" {
     @add_opening(element, tag, partner)
@@ -96,8 +99,9 @@ fn Builder.add_end_tag(edit self) -> Bool {
 }
 
 // `parts` are an element's text and tags, which still have to be assembled, and `end` is its end
-// tag. It's locked if all of its text is inside tags that lock it.
-pub data Inline { parts: List<Piece>, end: Span, is_locked: Bool }
+// tag. It's locked if all of its text is inside tags that lock it, and it has a lock if any tag
+// has an editor's attribute for one.
+pub data Inline { parts: List<Piece>, end: Span, is_locked: Bool, has_lock: Bool }
 
 // Reads the rest of the element that `reader` has just started, in the file `text`.
 pub fn read(edit reader: Reader, text: Str) -> Inline {
@@ -108,7 +112,7 @@ pub fn read(edit reader: Reader, text: Str) -> Inline {
       :start(element) => builder.add_element(edit reader, text, element)
       :end(end) => if not builder.add_end_tag() {
         is_locked = builder.has_locked_text and not builder.has_free_text
-        return Inline { parts: builder.parts, end, is_locked }
+        return Inline { parts: builder.parts, end, is_locked, has_lock: builder.has_lock }
       }
     }
   }

@@ -1,8 +1,10 @@
 // Reads the sentences of an XLIFF 1.2 file, and notes where each one is for the rewriter.
+part units
+
 import fnv
 import unicode
 import ./content
-import ./inline
+import ./inline { Inline }
 import ./locks { has_lock, is_locked }
 import ./margins { Margins }
 import ./pieces { Piece }
@@ -66,12 +68,7 @@ fn fill_in_languages(edit sentences: [Sentence]) {
 }
 
 // What a <file> element says about all of its units.
-type Document {
-  name: Text,
-  languages: Languages,
-  review_phases: Set<Text> = Set(),
-  has_units: Bool = false,
-}
+type Document { name: Text, languages: Languages, review_phases: Set<Text> = Set() }
 
 fn Document.marks_as_reviewed(self, element: Element) -> Bool {
   element.attribute("approved") == "yes"
@@ -82,21 +79,11 @@ fn Document.marks_as_reviewed(self, element: Element) -> Bool {
 
 pub fn is_new(state: Str) -> Bool { state is "new" | "needs-translation" }
 
-// Some editors start each target as a copy of its original.
-fn is_new_copy(target: Element, translation: [Piece], original: [Piece]) -> Bool {
-  is_new(target.attribute("state") else "")
-    and not translation.is_empty()
-    and content.identity(translation) == content.identity(original)
-}
+fn Side.is_new(self) -> Bool { is_new(@element.attribute("state") else "") }
 
-fn target_of(element: Element, end: Span) -> Target {
-  others = element.attributes.filter(attribute => attribute.name != "state")
-  Target {
-    span: Span { from: element.span.from, to: end.to },
-    inside: Span { from: element.span.to, to: end.from },
-    state: element.attribute("state"),
-    other_attributes: others.map(attribute => " {attribute.markup}").join(""),
-  }
+// Some editors start each target as a copy of its original.
+fn is_copy(translation: [Piece], original: [Piece]) -> Bool {
+  not translation.is_empty() and content.identity(translation) == content.identity(original)
 }
 
 // Skips the rest of an element, and returns whether it or anything in it has a lock.
@@ -144,105 +131,80 @@ fn Contents.next_child(self, edit reader: Reader) -> Element? {
 }
 
 // In files that earlier versions saved, a fingerprint includes no-break spaces at either end.
-fn is_version_before(alternative: Element, translation: [Piece], margins: Margins) -> Bool {
-  saved = alternative.attribute("extradata")
-  alternative.attribute("origin") == author
+fn Alternative.is_version_before(self, translation: [Piece], margins: Margins) -> Bool {
+  saved = @element.attribute("extradata")
+  @element.attribute("origin") == author
     and (saved == fingerprint(translation)
       or saved == fingerprint(margins.without_ascii().around(translation)))
 }
 
-// Reads the rest of an <alt-trans>, and returns its translation, which is empty if it had none.
-fn Contents.read_alternative(
-  self,
-  edit reader: Reader,
-  text: Str,
-  original: [Piece],
-) -> List<Piece> {
-  var translation = List<Piece>()
-  while @next_child(edit reader) is some(child) {
-    parts = inline.read(edit reader, text).parts
-    if local_name(child.name) == "target" {
-      translation = content.assemble_translation(parts, original)
-      if is_new_copy(child, translation, original) { translation.clear() }
-    }
-  }
-
-  translation
+// It's empty if the sentence was untranslated.
+fn Alternative.translation(self, original: [Piece]) -> List<Piece> {
+  target = @target else return []
+  translation = content.assemble_translation(target.inline.parts, original)
+  if target.is_new() and is_copy(translation, original) { [] } else { translation }
 }
 
-fn Contents.read_unit(
-  edit self,
-  edit reader: Reader,
-  text: Str,
-  unit: Element,
-  document: Document,
-) {
+// One sentence's share of its unit. The texts are still to be assembled, and the marks are those
+// that the unit itself doesn't have.
+data Share {
+  original: [Piece],
+  translation: [Piece],
+  own_notes: List<Span>,
+  alternatives: [Alternative],
+  is_locked: Bool,
+}
+
+fn Contents.add_sentence(edit self, unit: Unit, document: Document, share: Share) {
   claim @layouts.size - @sentences.size == old @layouts.size - old @sentences.size
 
-  id = unit.attribute("id") else fail reader.error(unit.span.from, "this unit has no id")
-  source = @next_child(edit reader) else fail reader.error(unit.span.from, "this unit is empty")
-  if source.name != "{@prefix}source" { fail reader.error(source.span.from, "expected <source>") }
-
-  original = inline.read(edit reader, text)
-  var sentence = Sentence {
-    document: document.name,
-    id,
-    languages: document.languages,
-    original: content.assemble_original(original.parts),
-    translation: [],
-    starts_document: not document.has_units,
-    is_locked: is_locked(unit) or has_lock(source) or original.is_locked,
-    is_reviewed: document.marks_as_reviewed(unit) or has_reviewed_status(unit),
-  }
-
-  nowhere = Span { from: original.end.to, to: original.end.to }
-  var layout = Layout {
-    prefix: @prefix,
-    source_start: source.span.from,
-    target: Target { span: nowhere, inside: nowhere },
-    margins: Margins.of(original.parts),
-  }
-
-  while @next_child(edit reader) is some(child) {
-    match child.name.strip_prefix(@prefix) else "" {
-      "target" => {
-        if layout.target.span != nowhere {
-          fail reader.error(child.span.from, "this unit has a second <target>")
-        }
-
-        translation = inline.read(edit reader, text)
-        sentence.translation = content.assemble_translation(translation.parts, sentence.original)
-        sentence.is_new_copy = is_new_copy(child, sentence.translation, sentence.original)
-        if is_locked(child) or translation.is_locked { sentence.is_locked = true }
-        if document.marks_as_reviewed(child) { sentence.is_reviewed = true }
-        if sentence.languages.target.is_empty() {
-          sentence.languages.target = language(child, "xml:lang")
-        }
-
-        layout.target = target_of(child, translation.end)
-        layout.is_new_copy = sentence.is_new_copy
-        if not sentence.translation.is_empty() {
-          layout.is_untranslated = false
-          layout.margins = Margins.of(translation.parts)
-        }
-      }
-      "note" if child.attribute("from") == author => {
-        end = inline.read(edit reader, text).end
-        layout.own_notes.push(Span { from: child.span.from, to: end.to })
-      }
-      // The newest comes first.
-      "alt-trans"
-        if sentence.replaced is none
-          and is_version_before(child, sentence.translation, layout.margins) =>
-            sentence.replaced = @read_alternative(edit reader, text, sentence.original)
-      // Each editor has its own way to mark one segment as reviewed, so those could be overwritten.
-      "seg-source" => fail reader.error(child.span.from, "units with <seg-source> aren't supported")
-      else => if skip_looking_for_lock(edit reader, child) { sentence.is_locked = true }
+  original = content.assemble_original(share.original)
+  translation = content.assemble_translation(share.translation, original)
+  margins = Margins.of(if translation.is_empty() { share.original } else { share.translation })
+  var replaced: List<Piece>? = none, is_locked = share.is_locked or unit.is_locked()
+  for alternative in share.alternatives {
+    // The newest comes first.
+    if replaced is none and alternative.is_version_before(translation, margins) {
+      replaced = alternative.translation(original)
+    } else if alternative.has_lock {
+      is_locked = true
     }
   }
 
-  @sentences.push(sentence)
-  @layouts.push(layout)
+  is_new_copy = unit.target is some(target) and target.is_new() and is_copy(translation, original)
+  @layouts.push(Layout {
+    prefix: @prefix,
+    source_start: unit.source.element.span.from,
+    target: unit.target_layout(),
+    is_untranslated: translation.is_empty(),
+    is_new_copy,
+    margins,
+    own_notes: share.own_notes,
+  })
+
+  @sentences.push(Sentence {
+    document: document.name,
+    id: unit.id,
+    languages: unit.languages(document),
+    original,
+    translation,
+    replaced,
+    is_new_copy,
+    is_locked,
+    is_reviewed: unit.is_reviewed(document),
+  })
+}
+
+fn Contents.add_unit(edit self, unit: Unit, document: Document, is_in_lock: Bool) {
+  claim @layouts.size - @sentences.size == old @layouts.size - old @sentences.size
+
+  @add_sentence(unit, document, Share {
+    original: unit.source.inline.parts,
+    translation: if unit.target is some(target) { target.inline.parts } else { [] },
+    own_notes: unit.own_notes,
+    alternatives: unit.alternatives,
+    is_locked: is_in_lock or unit.target?.inline.is_locked == true,
+  })
 }
 
 fn Contents.read_document(edit self, edit reader: Reader, text: Str, root: Element, file: Element) {
@@ -267,9 +229,7 @@ fn Contents.read_document(edit self, edit reader: Reader, text: Str, root: Eleme
     }
 
     if element.name == "{@prefix}trans-unit" {
-      @read_unit(edit reader, text, element, document)
-      if is_in_lock { @sentences[@sentences.size - 1].is_locked = true }
-      document.has_units = true
+      @add_unit(@read_unit(edit reader, text, element), document, is_in_lock)
       continue
     }
 
@@ -280,6 +240,7 @@ fn Contents.read_document(edit self, edit reader: Reader, text: Str, root: Eleme
     locks.push(is_in_lock or is_locked(element))
   }
 
+  if start < @sentences.size { @sentences[start].starts_document = true }
   fill_in_languages(edit @sentences[start..])
 }
 

@@ -1,0 +1,112 @@
+// Gathers what a <trans-unit> holds, in whatever order, before any of it is made into a sentence.
+part of xliff
+
+// A <source> or a <target>, with what's inside it.
+data Side { element: Element, inline: Inline }
+
+// An <alt-trans>. Its target is read only if this program wrote it.
+data Alternative { element: Element, target: Side? = none, has_lock: Bool }
+
+// `own_notes` are the comments that earlier runs left. `has_lock` is for all the other elements.
+data Unit {
+  element: Element,
+  id: Text,
+  source: Side,
+  target: Side? = none,
+  own_notes: List<Span> = [],
+  alternatives: List<Alternative> = [],
+  has_lock: Bool = false,
+}
+
+fn Contents.read_alternative(
+  self,
+  edit reader: Reader,
+  text: Str,
+  take element: Element,
+) -> Alternative {
+  from reader, element
+
+  if element.attribute("origin") != author {
+    return Alternative { element, has_lock: skip_looking_for_lock(edit reader, element) }
+  }
+
+  var alternative = Alternative { element, has_lock: has_lock(element) }
+  while @next_child(edit reader) is some(child) {
+    side = Side { element: child, inline: inline.read(edit reader, text) }
+    if has_lock(child) or side.inline.has_lock { alternative.has_lock = true }
+    if local_name(child.name) == "target" { alternative.target = side }
+  }
+
+  alternative
+}
+
+// Reads the rest of the unit that `reader` has just started.
+fn Contents.read_unit(self, edit reader: Reader, text: Str, take element: Element) -> Unit {
+  from reader, element
+
+  start = element.span.from
+  id = element.attribute("id") else fail reader.error(start, "this unit has no id")
+  first = @next_child(edit reader) else fail reader.error(start, "this unit is empty")
+  if first.name != "{@prefix}source" { fail reader.error(first.span.from, "expected <source>") }
+
+  source = Side { element: first, inline: inline.read(edit reader, text) }
+  var unit = Unit { element, id, source }
+  while @next_child(edit reader) is some(child) {
+    match child.name.strip_prefix(@prefix) else "" {
+      "target" => {
+        if unit.target is not none {
+          fail reader.error(child.span.from, "this unit has a second <target>")
+        }
+
+        unit.target = Side { element: child, inline: inline.read(edit reader, text) }
+      }
+      "note" if child.attribute("from") == author => {
+        end = inline.read(edit reader, text).end
+        unit.own_notes.push(Span { from: child.span.from, to: end.to })
+      }
+      "alt-trans" => unit.alternatives.push(@read_alternative(edit reader, text, child))
+      // Each editor has its own way to mark one segment as reviewed, so those could be overwritten.
+      "seg-source" => fail reader.error(child.span.from, "units with <seg-source> aren't supported")
+      else => if skip_looking_for_lock(edit reader, child) { unit.has_lock = true }
+    }
+  }
+
+  unit
+}
+
+fn Unit.is_locked(self) -> Bool {
+  @has_lock
+    or is_locked(@element)
+    or has_lock(@source.element)
+    or @source.inline.is_locked
+    or (@target is some(target) and is_locked(target.element))
+}
+
+fn Unit.is_reviewed(self, document: Document) -> Bool {
+  document.marks_as_reviewed(@element)
+    or has_reviewed_status(@element)
+    or (@target is some(target) and document.marks_as_reviewed(target.element))
+}
+
+fn Unit.languages(self, document: Document) -> Languages {
+  if document.languages.target.is_empty() and @target is some(target) {
+    return Languages { ..document.languages, target: language(target.element, "xml:lang") }
+  }
+
+  document.languages
+}
+
+fn Unit.target_layout(self) -> Target {
+  Side { element, inline: found } = @target else {
+    nowhere = Span { from: @source.inline.end.to, to: @source.inline.end.to }
+    return Target { span: nowhere, inside: nowhere }
+  }
+
+  others = element.attributes.filter(attribute => attribute.name != "state")
+  Target {
+    span: Span { from: element.span.from, to: found.end.to },
+    inside: Span { from: element.span.to, to: found.end.from },
+    state: element.attribute("state"),
+    other_attributes: others.map(attribute => " {attribute.markup}").join(""),
+  }
+}
