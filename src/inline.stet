@@ -13,13 +13,45 @@ fn identity_of(element: Element) -> Text {
 type Closer = end_tag(name: Text) | partner(id: Text)
 data OpenTag { position: Size, closer: Closer, is_lock: Bool }
 
+// A <mrk mtype="seg">, whose tags are the parts at `opening` and `closing`. It's locked if it has a
+// lock or starts inside one, or if all of its text is inside tags that lock it.
+pub data Mark {
+  mid: Text?,
+  opening: Size,
+  closing: Size,
+  span: Span,
+  inside: Span,
+  is_locked: Bool,
+}
+
+fn is_mark(element: Element) -> Bool {
+  local_name(element.name) == "mrk" and element.attribute("mtype") == "seg"
+}
+
+// How many runs of text have been read inside tags that lock them, and how many outside.
+data Runs { locked: Int = 0, free: Int = 0 }
+
+fn Runs.are_locked_since(self, earlier: Runs) -> Bool {
+  @locked > earlier.locked and @free == earlier.free
+}
+
+data OpenMark { mid: Text?, position: Size, start_tag: Span, is_locked: Bool, runs: Runs }
+
+// `lock_starts` and `locked_pairs` are positions of tags such as <bx> and <ex> that have a lock.
+// Unlike those in `open`, they can pair up from one mark to another.
 type Builder {
   parts: List<Piece> = [],
   open: List<OpenTag> = [],
-  has_locked_text: Bool = false,
-  has_free_text: Bool = false,
+  runs: Runs = Runs {},
   has_lock: Bool = false,
+  marks: List<Mark> = [],
+  open_marks: List<OpenMark> = [],
+  nested_mark: Span? = none,
+  lock_starts: Map<Text, Size> = Map(),
+  locked_pairs: List<(Size, Size)> = [],
 }
+
+fn Builder.is_in_lock(self) -> Bool { @open.any(tag => tag.is_lock) }
 
 // Reads the rest of an element such as <ph>, whose content is native code and not words.
 fn Builder.read_whole_tag(edit self, edit reader: Reader, text: Str, element: Element) -> Piece {
@@ -30,6 +62,7 @@ fn Builder.read_whole_tag(edit self, edit reader: Reader, text: Str, element: El
         depth += 1
         identity.add(identity_of(inner))
         if locks.has_lock(inner) { @has_lock = true }
+        if is_mark(inner) { @nested_mark = inner.span }
       }
       :end(span) => {
         depth -= 1
@@ -48,7 +81,7 @@ fn Builder.read_whole_tag(edit self, edit reader: Reader, text: Str, element: El
 fn Builder.add_text(edit self, text: Str) {
   @parts.push(pieces.words(text))
   if text.is_blank() { return }
-  if @open.any(tag => tag.is_lock) { @has_locked_text = true } else { @has_free_text = true }
+  if @is_in_lock() { @runs.locked += 1 } else { @runs.free += 1 }
 }
 
 fn Builder.add_opening(edit self, element: Element, take tag: Piece, take closer: Closer) {
@@ -64,6 +97,31 @@ fn Builder.add_closing(edit self, opening: OpenTag, tag: Piece) {
   @parts.push(Piece { kind: :closing, text: tag.text, identity })
 }
 
+// Call this once the mark's opening tag has been added.
+fn Builder.open_mark(edit self, element: Element) {
+  if not @open_marks.is_empty() { @nested_mark = element.span }
+  @open_marks.push(OpenMark {
+    mid: element.attribute("mid"),
+    position: @parts.size - 1,
+    start_tag: element.span,
+    is_locked: @is_in_lock(),
+    runs: @runs,
+  })
+}
+
+// Call this once the mark's closing tag has been added.
+fn Builder.close_mark(edit self, end_tag: Span) {
+  opened = @open_marks.pop() else panic("a mark is open")
+  @marks.push(Mark {
+    mid: opened.mid,
+    opening: opened.position,
+    closing: @parts.size - 1,
+    span: Span { from: opened.start_tag.from, to: end_tag.to },
+    inside: Span { from: opened.start_tag.to, to: end_tag.from },
+    is_locked: opened.is_locked or @runs.are_locked_since(opened.runs),
+  })
+}
+
 fn Builder.add_element(edit self, edit reader: Reader, text: Str, element: Element) {
   if locks.has_lock(element) { @has_lock = true }
   name = local_name(element.name)
@@ -72,11 +130,18 @@ fn Builder.add_element(edit self, edit reader: Reader, text: Str, element: Eleme
     markup: Text = if written.strip_suffix("/>") is some(start) { "{start}>" } else { written }
     opening = Piece { kind: :unpaired, text: markup, identity: identity_of(element) }
     @add_opening(element, opening, :end_tag(element.name))
+    if is_mark(element) { @open_mark(element) }
     return
   }
 
   tag = @read_whole_tag(edit reader, text, element)
-  partner = Closer.partner(element.attribute("rid") else element.attribute("id") else "")
+  id = element.attribute("rid") else element.attribute("id") else ""
+  if name is "bpt" | "bx" and locks.is_locked(element) { @lock_starts[id] = @parts.size }
+  if name is "ept" | "ex" and @lock_starts.swap_remove(id) is some(start) {
+    @locked_pairs.push((start, @parts.size))
+  }
+
+  partner = Closer.partner(id)
   if name is "bpt" | "bx" {
     @add_opening(element, tag, partner)
   } else if name is "ept" | "ex" and @open.last()?.closer == partner and @open.pop() is some(top) {
@@ -87,10 +152,11 @@ fn Builder.add_element(edit self, edit reader: Reader, text: Str, element: Eleme
 }
 
 // Returns false if the end tag isn't that of an inline element.
-fn Builder.add_end_tag(edit self) -> Bool {
+fn Builder.add_end_tag(edit self, end: Span) -> Bool {
   while @open.pop() is some(top) {
     if top.closer is :end_tag(name) {
       @add_closing(top, Piece { kind: :closing, text: "</{name}>", identity: "</>" })
+      if @open_marks.last()?.position == top.position { @close_mark(end) }
       return true
     }
   }
@@ -100,8 +166,36 @@ fn Builder.add_end_tag(edit self) -> Bool {
 
 // `parts` are an element's text and tags, which still have to be assembled, and `end` is its end
 // tag. It's locked if all of its text is inside tags that lock it, and it has a lock if any tag
-// has an editor's attribute for one.
-pub data Inline { parts: List<Piece>, end: Span, is_locked: Bool, has_lock: Bool }
+// has an editor's attribute for one. `nested_mark` is a mark inside another, or in a tag's code.
+pub data Inline {
+  parts: List<Piece>,
+  end: Span,
+  is_locked: Bool,
+  has_lock: Bool,
+  marks: List<Mark>,
+  nested_mark: Span?,
+}
+
+pub fn Inline.parts_in(self, mark: Mark) -> [Piece] {
+  from self
+
+  @parts[mark.opening + 1..mark.closing]
+}
+
+fn Builder.finish(take self, end: Span) -> Inline {
+  for edit mark in @marks {
+    if @locked_pairs.any(((start, stop)) => start < mark.opening < stop) { mark.is_locked = true }
+  }
+
+  Inline {
+    parts: @parts,
+    end,
+    is_locked: @runs.are_locked_since(Runs {}),
+    has_lock: @has_lock,
+    marks: @marks,
+    nested_mark: @nested_mark,
+  }
+}
 
 // Reads the rest of the element that `reader` has just started, in the file `text`.
 pub fn read(edit reader: Reader, text: Str) -> Inline {
@@ -110,10 +204,7 @@ pub fn read(edit reader: Reader, text: Str) -> Inline {
     match reader.next() {
       :text(words) => builder.add_text(words)
       :start(element) => builder.add_element(edit reader, text, element)
-      :end(end) => if not builder.add_end_tag() {
-        is_locked = builder.has_locked_text and not builder.has_free_text
-        return Inline { parts: builder.parts, end, is_locked, has_lock: builder.has_lock }
-      }
+      :end(end) => if not builder.add_end_tag(end) { return builder.finish(end) }
     }
   }
 }
