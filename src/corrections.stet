@@ -18,13 +18,14 @@ pub data Rejection { correction: Text, problem: Problem }
 // One bad correction stops them all, since it might have competed with the others.
 pub data Rejected { rejections: List<Rejection> }
 
-fn address(sentence: Sentence) -> (Text, Text, Languages) {
-  (sentence.document, sentence.id, sentence.languages)
+fn address(sentence: Sentence) -> (Text, Text, Text?, Languages) {
+  (sentence.document, sentence.id, sentence.mid, sentence.languages)
 }
 
 pub spec fn was_made_on(corrected: Sentence, sentence: Sentence) -> Bool {
   corrected.document == sentence.document
     and corrected.id == sentence.id
+    and corrected.mid == sentence.mid
     and corrected.languages == sentence.languages
     and content.original_identity(corrected.original)
       == content.original_identity(sentence.original)
@@ -42,8 +43,11 @@ pub spec fn Correction.is_from(self, corrected: Sentence, job: [Sentence]) -> Bo
     }
 }
 
-spec fn has_address(sentence: Sentence, key: (Text, Text, Languages)) -> Bool {
-  sentence.document == key.0 and sentence.id == key.1 and sentence.languages == key.2
+spec fn has_address(sentence: Sentence, key: (Text, Text, Text?, Languages)) -> Bool {
+  sentence.document == key.0
+    and sentence.id == key.1
+    and sentence.mid == key.2
+    and sentence.languages == key.3
 }
 
 fn place_of(corrected: Sentence, candidates: [Size], job: [Sentence]) -> Size {

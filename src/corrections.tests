@@ -23,6 +23,14 @@ test "a correction belongs to the sentence with its document, id, languages and 
   expect problems([fix()], [stop, stop]) == [:found_twice]
 }
 
+test "a segment's correction is tied by both its unit's id and its mid" {
+  stop = sentence("Stop", "Halt")
+  others = [stop, Sentence { ..stop, id: "1/2" }, Sentence { ..stop, mid: "3" }]
+  corrected = [Sentence { ..fix(), mid: "2" }]
+  expect locate(corrected, others + [Sentence { ..stop, mid: "2" }])[0].place == 3
+  expect problems(corrected, others) == [:not_found]
+}
+
 test "a correction can't contradict the reviewed sentence that it was made on" {
   expect problems([fix()], [Sentence { ..sentence("Stop", "Ende"), is_reviewed: true }])
     == [:overruled]

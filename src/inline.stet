@@ -176,6 +176,8 @@ pub data Inline {
   nested_mark: Span?,
 }
 
+pub fn Inline.is_split(self) -> Bool { not @marks.is_empty() or @nested_mark is not none }
+
 pub fn Inline.parts_in(self, mark: Mark) -> [Piece] {
   from self
 

@@ -181,7 +181,7 @@ pub fn run(corrections_file: File, files: [File]) -> Results {
 
     (start, end) = (job.starts[index], job.starts[index + 1])
     for step in steps_between(steps, start, end) {
-      report.add(file.name, job.sentences[step.place].id, step.decision)
+      report.add(file.name, job.sentences[step.place].label(), step.decision)
     }
 
     text = rewriter.rewrite(file.text, job.layouts[index], edits_between(steps, start, end))

@@ -1,68 +1,100 @@
 // Makes changes to the units of an XLIFF file, and copies every other byte.
 import ./inline
 import ./pieces { Piece }
-import ./xliff { Layout, author }
+import ./xliff { Layout, Segment, author }
 import ./xml_reader { Span }
 
 pub type Change = translate(List<Piece>, signs_off: Bool) | comment(Text)
 
-// `position` is the unit's among those of its file.
+// `position` is the sentence's among those of its file.
 pub data Edit { position: Size, change: Change }
 
-data Splice { span: Span, text: Text }
+// The order of what's added in one place. Comments come before previous versions, so that a second
+// run, which makes only the comments again, puts them where they were.
+type Layer = translation | comment | version
+
+data Splice { span: Span, text: Text, layer: Layer = :translation }
 
 // The white space that leads up to `offset`.
 fn indent_before(text: Str, offset: Size) -> Str { text[text[..offset].trim_end().size..offset] }
 
-fn new_state(state: Str?, was_empty: Bool, signs_off: Bool) -> Str? {
+// A state goes for the whole target, so it can't speak for one segment among others.
+fn has_own_state(layout: Layout) -> Bool { (layout.segment else return true).is_alone }
+
+fn new_state(layout: Layout, signs_off: Bool) -> Str? {
+  state = layout.target.state
+  if not has_own_state(layout) { return state }
   if signs_off { return "signed-off" }
-  is_untranslated = if state is some(name) { xliff.is_new(name) } else { was_empty }
+  is_untranslated = if state is some(name) { xliff.is_new(name) } else { layout.is_untranslated }
 
   if is_untranslated { "translated" } else { state }
 }
 
-fn target_element(layout: Layout, state: Str?, translation: [Piece]) -> Text {
-  state_attribute: Text = if state is some(name) {
-    " state=\"{xml_reader.escape(name).replace("\"", "&quot;")}\""
-  } else {
-    ""
-  }
+fn attribute(name: Str, value: Str?) -> Text {
+  " {name}=\"{xml_reader.escape(value else return "").replace("\"", "&quot;")}\""
+}
 
-  prefix = layout.prefix
+fn target_start(layout: Layout, signs_off: Bool) -> Text {
+  state = attribute("state", new_state(layout, signs_off))
+  "<{layout.prefix}target{layout.target.other_attributes}{state}>"
+}
+
+fn target_element(layout: Layout, translation: [Piece], signs_off: Bool) -> Text {
   inside = inline.write(layout.margins.around(translation))
-  "<{prefix}target{layout.target.other_attributes}{state_attribute}>{inside}</{prefix}target>"
+  "{target_start(layout, signs_off)}{inside}</{layout.prefix}target>"
+}
+
+fn mark_element(layout: Layout, segment: Segment, translation: [Piece]) -> Text {
+  "{segment.start_tag}{inline.write(layout.margins.around(translation))}{segment.end_tag}"
 }
 
 fn note_element(layout: Layout, comment: Str) -> Text {
   prefix = layout.prefix
-  "<{prefix}note from=\"{author}\">{xml_reader.escape(comment)}</{prefix}note>"
+  heading: Text = if layout.segment is some(segment) { segment.heading() } else { "" }
+  "<{prefix}note from=\"{author}\">{xml_reader.escape(heading + comment)}</{prefix}note>"
 }
 
 // XLIFF's own way to keep what a translation replaced. Even an empty one is kept, so that a later
 // run doesn't take the new translation for the translator's. A new copy is marked as one, so that
 // a later run doesn't take it for a wording.
-fn previous_version(text: Str, layout: Layout, translation: [Piece]) -> Text {
+fn previous_version(text: Str, layout: Layout, translation: [Piece], signs_off: Bool) -> Text {
   prefix = layout.prefix
-  previous = text[layout.target.inside.from..layout.target.inside.to]
+  inside = layout.segment?.inside else layout.target.inside
   state = if layout.is_new_copy { ` state="new"` } else { "" }
-  "<{prefix}alt-trans alttranstype=\"previous-version\" origin=\"{author}\""
-    + " extradata=\"{xliff.fingerprint(translation)}\">"
-    + "<{prefix}target{state}>{previous}</{prefix}target></{prefix}alt-trans>"
+  sign_off = if signs_off and not has_own_state(layout) { xliff.sign_off } else { "" }
+  "<{prefix}alt-trans{attribute("mid", layout.segment?.mid)} alttranstype=\"previous-version\""
+    + " origin=\"{author}\" extradata=\"{xliff.fingerprint(translation)}{sign_off}\">"
+    + "<{prefix}target{state}>{text[inside.from..inside.to]}</{prefix}target></{prefix}alt-trans>"
 }
 
-// A translation takes the place of the unit's own target, and a comment goes just after that.
+// A translation takes the place of the sentence's own target or mark.
+spec fn Splice.places(self, layout: Layout, translation: [Piece], signs_off: Bool) -> Bool {
+  segment = layout.segment else return @span == layout.target.span
+    and @text.contains(target_element(layout, translation, signs_off))
+
+  @span == segment.span and @text == mark_element(layout, segment, translation)
+}
+
+spec fn Splice.follows_target(self, layout: Layout) -> Bool {
+  @span.from == layout.target.span.to == @span.to
+}
+
 spec fn Splice.makes(self, layout: Layout, change: Change) -> Bool {
   match change {
-    :translate(translation, signs_off) => {
-      state = new_state(layout.target.state, layout.is_untranslated, signs_off)
-      @span == layout.target.span and @text.contains(target_element(layout, state, translation))
-    }
-    :comment(comment) => @span.from == layout.target.span.to == @span.to
-      and @text.contains(note_element(layout, comment))
+    :translate(translation, signs_off) => @places(layout, translation, signs_off)
+    :comment(comment) => @follows_target(layout) and @text.contains(note_element(layout, comment))
   }
 }
 
-// It removes one of this program's comments on the unit, with the white space before it.
+// It replaces the start tag of a target that has only this segment.
+spec fn Splice.sets_status(self, layout: Layout) -> Bool {
+  layout.segment is some(segment)
+    and segment.is_alone
+    and @span.from == layout.target.span.from
+    and @span.to == layout.target.inside.from
+}
+
+// It removes one of this program's comments on the sentence, with the white space before it.
 spec fn Splice.removes_note(self, text: Str, layout: Layout) -> Bool {
   @text.is_empty() and any note in layout.own_notes {
     @span.from <= note.from <= text.size
@@ -71,26 +103,51 @@ spec fn Splice.removes_note(self, text: Str, layout: Layout) -> Bool {
   }
 }
 
-fn splices_for(text: Str, layout: Layout, change: Change) -> List<Splice> {
-  claim result.size > 0 and result[0].makes(layout, change)
-  claim every splice in result[1..] { splice.removes_note(text, layout) }
+// What else a change may do. Only a translation adds a previous version, or changes a status.
+spec fn Splice.goes_with(self, text: Str, layout: Layout, change: Change) -> Bool {
+  @removes_note(text, layout)
+    or (change is :translate(_, _) and (@follows_target(layout) or @sets_status(layout)))
+}
+
+fn placed(text: Str, layout: Layout, translation: [Piece], signs_off: Bool) -> Splice {
+  claim result.places(layout, translation, signs_off)
+
+  if layout.segment is some(segment) {
+    return Splice { span: segment.span, text: mark_element(layout, segment, translation) }
+  }
 
   span = layout.target.span
+  indent = if span.from == span.to { indent_before(text, layout.source_start) } else { "" }
+  Splice { span, text: indent + target_element(layout, translation, signs_off) }
+}
+
+// An unsplit unit needs none of these, since its whole target is replaced.
+fn status_splices(layout: Layout, signs_off: Bool) -> List<Splice> {
+  claim every splice in result { splice.sets_status(layout) }
+
+  if layout.segment is none or not has_own_state(layout) { return [] }
+  start_tag = Span { from: layout.target.span.from, to: layout.target.inside.from }
+  [Splice { span: start_tag, text: target_start(layout, signs_off) }]
+}
+
+fn splices_for(text: Str, layout: Layout, change: Change) -> List<Splice> {
+  claim result.size > 0 and result[0].makes(layout, change)
+  claim every splice in result[1..] { splice.goes_with(text, layout, change) }
+
+  after_target = Span { from: layout.target.span.to, to: layout.target.span.to }
   indent = indent_before(text, layout.source_start)
 
   var splices = List<Splice>()
   match change {
     :translate(translation, signs_off) => {
-      state = new_state(layout.target.state, layout.is_untranslated, signs_off)
-      var markup = target_element(layout, state, translation)
-      if span.from == span.to { markup.insert(0, indent) }
-      markup.add(indent + previous_version(text, layout, translation))
-
-      splices.push(Splice { span, text: markup })
+      version = previous_version(text, layout, translation, signs_off)
+      splices.push(placed(text, layout, translation, signs_off))
+      splices.push(Splice { span: after_target, text: indent + version, layer: :version })
+      splices.append(status_splices(layout, signs_off))
     }
     :comment(comment) => {
       note = note_element(layout, comment)
-      splices.push(Splice { span: Span { from: span.to, to: span.to }, text: indent + note })
+      splices.push(Splice { span: after_target, text: indent + note, layer: :comment })
     }
   }
 
@@ -112,13 +169,13 @@ fn splices_of(text: Str, layouts: [Layout], edits: [Edit]) -> List<Splice> {
   claim every splice in result {
     any unit_edit in edits {
       layout = layouts[unit_edit.position]
-      splice.makes(layout, unit_edit.change) or splice.removes_note(text, layout)
+      splice.makes(layout, unit_edit.change) or splice.goes_with(text, layout, unit_edit.change)
     }
   }
 
   edits
     .flat_map(unit_edit => splices_for(text, layouts[unit_edit.position], unit_edit.change))
-    .sorted_by(splice => (splice.span.from, splice.span.to))
+    .sorted_by(splice => (splice.span.from, splice.span.to, Int(splice.layer)))
 }
 
 // The bytes of `text` up to `end`, with each splice's text in place of its span.
@@ -130,7 +187,7 @@ spec fn spliced(text: [u8], splices: [Splice], end: Int) -> [u8]? {
   before + last.text.bytes + text[last.span.to..end]
 }
 
-// `layouts` has to be what was read from `text`, and each unit may have one edit at most.
+// `layouts` has to be what was read from `text`, and each sentence may have one edit at most.
 pub fn rewrite(text: Str, layouts: [Layout], edits: [Edit]) -> Text {
   claim spliced(text, splices_of(text, layouts, edits), text.size) == result.bytes
 

@@ -55,3 +55,27 @@ pub fn unit(id: Int, original: Str, translation: Str, state: Str = "translated")
   target = "<target state=\"{state}\">{translation}</target>"
   "<trans-unit id=\"{id}\"><source>{original}</source>{target}</trans-unit>"
 }
+
+// Makes a mark of each part in brackets, such as [2:Stop.], whose mid comes before the colon.
+pub fn marked(text: Str) -> Text {
+  var markup = ""
+  for index, part in text.split('[').list() {
+    (mid, rest) = part.cut(':')
+    markup.add(
+      if index > 0 and rest is some(words) {
+        "<mrk mtype=\"seg\" mid=\"{mid}\">{words.replace("]", "</mrk>")}"
+      } else {
+        Text(part)
+      }
+    )
+  }
+
+  markup
+}
+
+// `originals` and `rest` have their segments in brackets, and `rest` is the target and what
+// follows.
+pub fn split_unit(id: Int, originals: Str, rest: Str) -> Text {
+  source = "<source>The whole paragraph.</source><seg-source>{marked(originals)}</seg-source>"
+  "<trans-unit id=\"{id}\">{source}{marked(rest)}</trans-unit>"
+}

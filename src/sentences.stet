@@ -7,6 +7,7 @@ pub data Languages { source: Text, target: Text }
 pub data Sentence {
   document: Text,
   id: Text,
+  mid: Text? = none,  // Which segment of its unit it is, if the unit is split.
   languages: Languages,
   original: List<Piece>,
   translation: List<Piece>,
@@ -17,8 +18,13 @@ pub data Sentence {
   is_reviewed: Bool = false,
 }
 
+// What the report calls the sentence.
+pub fn Sentence.label(self) -> Text {
+  if @mid is some(mid) { "{@id}/{mid}" } else { @id }
+}
+
 // What comments and messages call the sentence. It doesn't depend on where its file is.
-pub fn Sentence.name(self) -> Text { "{@document}#{@id}" }
+pub fn Sentence.name(self) -> Text { "{@document}#{@label()}" }
 
 // The translation that someone has made, which is empty if the sentence is untranslated.
 pub fn Sentence.present(self) -> [Piece] {

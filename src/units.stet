@@ -1,21 +1,25 @@
 // Gathers what a <trans-unit> holds, in whatever order, before any of it is made into a sentence.
 part of xliff
 
-// A <source> or a <target>, with what's inside it.
+// A <source>, a <seg-source> or a <target>, with what's inside it.
 data Side { element: Element, inline: Inline }
 
 // An <alt-trans>. Its target is read only if this program wrote it.
 data Alternative { element: Element, target: Side? = none, has_lock: Bool }
+
+data Note { span: Span, text: Text }
 
 // `own_notes` are the comments that earlier runs left. `has_lock` is for all the other elements.
 data Unit {
   element: Element,
   id: Text,
   source: Side,
+  seg_source: Side? = none,
   target: Side? = none,
-  own_notes: List<Span> = [],
+  own_notes: List<Note> = [],
   alternatives: List<Alternative> = [],
   has_lock: Bool = false,
+  has_entries: Bool = false,
 }
 
 fn Contents.read_alternative(
@@ -53,6 +57,13 @@ fn Contents.read_unit(self, edit reader: Reader, text: Str, take element: Elemen
   var unit = Unit { element, id, source }
   while @next_child(edit reader) is some(child) {
     match child.name.strip_prefix(@prefix) else "" {
+      "seg-source" => {
+        if unit.seg_source is not none {
+          fail reader.error(child.span.from, "this unit has a second <seg-source>")
+        }
+
+        unit.seg_source = Side { element: child, inline: inline.read(edit reader, text) }
+      }
       "target" => {
         if unit.target is not none {
           fail reader.error(child.span.from, "this unit has a second <target>")
@@ -61,13 +72,15 @@ fn Contents.read_unit(self, edit reader: Reader, text: Str, take element: Elemen
         unit.target = Side { element: child, inline: inline.read(edit reader, text) }
       }
       "note" if child.attribute("from") == author => {
-        end = inline.read(edit reader, text).end
-        unit.own_notes.push(Span { from: child.span.from, to: end.to })
+        note = inline.read(edit reader, text)
+        span = Span { from: child.span.from, to: note.end.to }
+        unit.own_notes.push(Note { span, text: content.display(note.parts) })
       }
       "alt-trans" => unit.alternatives.push(@read_alternative(edit reader, text, child))
-      // Each editor has its own way to mark one segment as reviewed, so those could be overwritten.
-      "seg-source" => fail reader.error(child.span.from, "units with <seg-source> aren't supported")
-      else => if skip_looking_for_lock(edit reader, child) { unit.has_lock = true }
+      else => {
+        if local_name(child.name).starts_with("seg") { unit.has_entries = true }
+        if skip_looking_for_lock(edit reader, child) { unit.has_lock = true }
+      }
     }
   }
 
@@ -79,6 +92,7 @@ fn Unit.is_locked(self) -> Bool {
     or is_locked(@element)
     or has_lock(@source.element)
     or @source.inline.is_locked
+    or (@seg_source is some(split) and is_locked(split.element))
     or (@target is some(target) and is_locked(target.element))
 }
 
@@ -98,7 +112,8 @@ fn Unit.languages(self, document: Document) -> Languages {
 
 fn Unit.target_layout(self) -> Target {
   Side { element, inline: found } = @target else {
-    nowhere = Span { from: @source.inline.end.to, to: @source.inline.end.to }
+    end = (@seg_source else @source).inline.end
+    nowhere = Span { from: end.to, to: end.to }
     return Target { span: nowhere, inside: nowhere }
   }
 

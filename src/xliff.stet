@@ -1,10 +1,10 @@
 // Reads the sentences of an XLIFF 1.2 file, and notes where each one is for the rewriter.
-part units
+part segments, units
 
 import fnv
 import unicode
 import ./content
-import ./inline { Inline }
+import ./inline { Inline, Mark }
 import ./locks { has_lock, is_locked }
 import ./margins { Margins }
 import ./pieces { Piece }
@@ -19,7 +19,7 @@ pub fn fingerprint(translation: [Piece]) -> Text {
   fnv.hash_64(content.identity(translation)).hex(16)
 }
 
-// A unit's <target>. If it has none, both spans are empty and follow the <source>.
+// A unit's <target>. If it has none, both spans are empty and follow the original.
 pub data Target { span: Span, inside: Span, state: Text? = none, other_attributes: Text = "" }
 
 // `margins` are the translation's, or the original's if there's no translation.
@@ -32,6 +32,7 @@ pub data Layout {
   is_new_copy: Bool = false,
   margins: Margins,
   own_notes: List<Span> = [],
+  segment: Segment? = none,
 }
 
 // Each sentence has the layout at the same position. `prefix` is what XLIFF's element names start
@@ -75,6 +76,16 @@ fn Document.marks_as_reviewed(self, element: Element) -> Bool {
     or (element.attribute("state") else "") is "signed-off" | "final" | "x-reviewed" | "x-approved"
       | "x-proofread"
     or (element.attribute("phase-name") is some(phase) and @review_phases.has(phase))
+}
+
+// Whether an element, or one around it, has a lock or a review mark.
+data Protection { is_locked: Bool = false, is_reviewed: Bool = false }
+
+fn Protection.inside(self, element: Element, document: Document) -> Protection {
+  Protection {
+    is_locked: @is_locked or is_locked(element),
+    is_reviewed: @is_reviewed or document.marks_as_reviewed(element),
+  }
 }
 
 pub fn is_new(state: Str) -> Bool { state is "new" | "needs-translation" }
@@ -132,7 +143,7 @@ fn Contents.next_child(self, edit reader: Reader) -> Element? {
 
 // In files that earlier versions saved, a fingerprint includes no-break spaces at either end.
 fn Alternative.is_version_before(self, translation: [Piece], margins: Margins) -> Bool {
-  saved = @element.attribute("extradata")
+  saved = (@element.attribute("extradata") else "").trim_suffix(sign_off)
   @element.attribute("origin") == author
     and (saved == fingerprint(translation)
       or saved == fingerprint(margins.without_ascii().around(translation)))
@@ -145,14 +156,16 @@ fn Alternative.translation(self, original: [Piece]) -> List<Piece> {
   if target.is_new() and is_copy(translation, original) { [] } else { translation }
 }
 
-// One sentence's share of its unit. The texts are still to be assembled, and the marks are those
-// that the unit itself doesn't have.
+// One sentence's share of its unit. The texts are still to be assembled, `alternatives` are
+// positions in the unit's, and it may be locked or reviewed where the whole unit isn't.
 data Share {
   original: [Piece],
   translation: [Piece],
-  own_notes: List<Span>,
-  alternatives: [Alternative],
+  own_notes: List<Span> = [],
+  alternatives: List<Size> = [],
   is_locked: Bool,
+  is_reviewed: Bool = false,
+  segment: Segment? = none,
 }
 
 fn Contents.add_sentence(edit self, unit: Unit, document: Document, share: Share) {
@@ -162,8 +175,9 @@ fn Contents.add_sentence(edit self, unit: Unit, document: Document, share: Share
   translation = content.assemble_translation(share.translation, original)
   margins = Margins.of(if translation.is_empty() { share.original } else { share.translation })
   var replaced: List<Piece>? = none, is_locked = share.is_locked or unit.is_locked()
-  for alternative in share.alternatives {
+  for at in share.alternatives {
     // The newest comes first.
+    alternative = unit.alternatives[at]
     if replaced is none and alternative.is_version_before(translation, margins) {
       replaced = alternative.translation(original)
     } else if alternative.has_lock {
@@ -180,31 +194,41 @@ fn Contents.add_sentence(edit self, unit: Unit, document: Document, share: Share
     is_new_copy,
     margins,
     own_notes: share.own_notes,
+    segment: share.segment,
   })
 
   @sentences.push(Sentence {
     document: document.name,
     id: unit.id,
+    mid: share.segment?.mid,
     languages: unit.languages(document),
     original,
     translation,
     replaced,
     is_new_copy,
     is_locked,
-    is_reviewed: unit.is_reviewed(document),
+    is_reviewed: share.is_reviewed or unit.is_reviewed(document),
   })
 }
 
-fn Contents.add_unit(edit self, unit: Unit, document: Document, is_in_lock: Bool) {
-  claim @layouts.size - @sentences.size == old @layouts.size - old @sentences.size
+fn Unit.shares(self, reader: Reader, around: Protection) -> List<Share> {
+  from self
 
-  @add_sentence(unit, document, Share {
-    original: unit.source.inline.parts,
-    translation: if unit.target is some(target) { target.inline.parts } else { [] },
-    own_notes: unit.own_notes,
-    alternatives: unit.alternatives,
-    is_locked: is_in_lock or unit.target?.inline.is_locked == true,
-  })
+  if @seg_source is some(split) and split.inline.is_split() {
+    return @segments(reader, split.inline, around)
+  }
+
+  whole = Share {
+    original: @source.inline.parts,
+    translation: if @target is some(target) { target.inline.parts } else { [] },
+    own_notes: @own_notes.map(note => note.span),
+    alternatives: List.filled_by(@alternatives.size, at => at),
+    is_locked: around.is_locked
+      or @seg_source?.inline.is_locked == true
+      or @target?.inline.is_locked == true,
+  }
+
+  [whole]
 }
 
 fn Contents.read_document(edit self, edit reader: Reader, text: Str, root: Element, file: Element) {
@@ -220,16 +244,17 @@ fn Contents.read_document(edit self, edit reader: Reader, text: Str, root: Eleme
 
   start = @sentences.size
 
-  // For each open element, such as a <group>, whether it or one around it is locked.
-  var locks: List<Bool> = [is_locked(root) or is_locked(file)]
-  while locks.last() is some(is_in_lock) {
+  // This has an item for each open element, such as a <group>.
+  var open: List<Protection> = [Protection {}.inside(root, document).inside(file, document)]
+  while open.last() is some(around) {
     element = @next_child(edit reader) else {
-      _ = locks.pop()
+      _ = open.pop()
       continue
     }
 
     if element.name == "{@prefix}trans-unit" {
-      @add_unit(@read_unit(edit reader, text, element), document, is_in_lock)
+      unit = @read_unit(edit reader, text, element)
+      for share in unit.shares(reader, around) { @add_sentence(unit, document, share) }
       continue
     }
 
@@ -237,7 +262,7 @@ fn Contents.read_document(edit self, edit reader: Reader, text: Str, root: Eleme
       document.review_phases.add(element.attribute("phase-name") else "")
     }
 
-    locks.push(is_in_lock or is_locked(element))
+    open.push(around.inside(element, document))
   }
 
   if start < @sentences.size { @sentences[start].starts_document = true }

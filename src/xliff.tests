@@ -111,7 +111,8 @@ test "refuses what it doesn't understand" {
   expect problem(file("<trans-unit id='1'/>")) == "this unit is empty"
   expect problem(file("<trans-unit id='1'><target/></trans-unit>")) == "expected <source>"
   expect problem(file(stop(after: "<target/>"))) == "this unit has a second <target>"
-  expect problem(file(stop(after: "<seg-source/>"))) == "units with <seg-source> aren't supported"
+  expect problem(file(stop(after: "<seg-source/><seg-source/>")))
+    == "this unit has a second <seg-source>"
 }
 
 test "a file that's cut short is refused, and other damage causes no panic" {

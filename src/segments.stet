@@ -1,0 +1,123 @@
+// Makes a sentence of each segment of a unit that's split by <seg-source>.
+part of xliff
+
+// `span`, `inside` and the tags are those of the segment's mark in the target. It's alone if its
+// unit has no other segment.
+pub data Segment {
+  mid: Text,
+  span: Span,
+  inside: Span,
+  start_tag: Text,
+  end_tag: Text,
+  is_alone: Bool,
+}
+
+// What a segment's comment begins with.
+pub fn Segment.heading(self) -> Text { "Segment {@mid}: " }
+
+// A previous version's fingerprint ends with this where nothing else shows that she corrected the
+// segment.
+pub const sign_off = " signed-off"
+
+// Returns each segment's position in its unit, by its mid.
+fn positions_of(reader: Reader, originals: Inline) -> Map<Text, Size> {
+  if originals.nested_mark is some(span) {
+    fail reader.error(span.from, "this segment is nested in another, or in a tag's code")
+  }
+
+  var positions = Map<Text, Size>()
+  for position, mark in originals.marks {
+    mid = mark.mid else ""
+    if mid.is_empty() { fail reader.error(mark.span.from, "this segment has no mid") }
+    if positions.has(mid) {
+      fail reader.error(mark.span.from, "another segment has this mid")
+    }
+
+    positions[mid] = position
+  }
+
+  positions
+}
+
+// Returns the target's marks in the originals' order, if it has each once and no others.
+fn marks_in_order(target: Inline, positions: Map<Text, Size>) -> List<Mark>? {
+  if target.nested_mark is not none or target.marks.size != positions.size { return none }
+  var marks = List<Mark?>.filled(positions.size, none)
+  for mark in target.marks { marks[try positions.get(try mark.mid)] = mark }
+  found = marks.filter_map(mark => mark)
+  if found.size == positions.size { found } else { none }
+}
+
+// Returns the segment that a comment is on. A mid may have a colon too, so the longest one counts.
+fn Note.position(self, positions: Map<Text, Size>) -> Size? {
+  words = try @text.strip_prefix("Segment ")
+  for end in reverse 0..words.size {
+    if words.bytes[end..].starts_with(": ") and positions.get(words[..end]) is some(position) {
+      return position
+    }
+  }
+
+  none
+}
+
+fn Alternative.signs_off(self) -> Bool {
+  @element.attribute("origin") == author
+    and (@element.attribute("extradata") else "").ends_with(sign_off)
+}
+
+// Gives each segment its own comments and previous versions.
+fn Unit.share_out(self, edit shares: [Share], positions: Map<Text, Size>) {
+  for note in @own_notes {
+    if note.position(positions) is some(position) { shares[position].own_notes.push(note.span) }
+  }
+
+  var has_stray_lock = false
+  for at, alternative in @alternatives {
+    if alternative.element.attribute("mid") is some(mid) and positions.get(mid) is some(position) {
+      shares[position].alternatives.push(at)
+      if alternative.signs_off() { shares[position].is_reviewed = true }
+    } else if alternative.has_lock {
+      has_stray_lock = true
+    }
+  }
+
+  if has_stray_lock {
+    for edit share in shares { share.is_locked = true }
+  }
+}
+
+fn segment_at(side: Inline, mark: Mark, is_alone: Bool) -> Segment {
+  Segment {
+    mid: mark.mid else panic("each segment has a mid"),
+    span: mark.span,
+    inside: mark.inside,
+    start_tag: side.parts[mark.opening].text,
+    end_tag: side.parts[mark.closing].text,
+    is_alone,
+  }
+}
+
+fn Unit.segments(self, reader: Reader, originals: Inline, around: Protection) -> List<Share> {
+  from self, originals
+
+  positions = positions_of(reader, originals)
+  unsupported = reader.error(@element.span.from, "this kind of split unit isn't supported yet")
+  if @has_entries { fail unsupported }
+  target = @target?.inline else fail unsupported
+  marks = marks_in_order(target, positions) else fail unsupported
+
+  var shares = List<Share>()
+  for position, original in originals.marks {
+    mark = marks[position]
+    shares.push(Share {
+      original: originals.parts_in(original),
+      translation: target.parts_in(mark),
+      is_locked: around.is_locked or original.is_locked or mark.is_locked,
+      is_reviewed: around.is_reviewed,
+      segment: segment_at(target, mark, is_alone: marks.size == 1),
+    })
+  }
+
+  @share_out(edit shares, positions)
+  shares
+}

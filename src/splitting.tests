@@ -1,0 +1,207 @@
+// Jobs with units that are split into segments: the report, and what the file then holds.
+import ./doubts { Doubt }
+import ./job { File }
+import ./samples { file, marked, parse, split_unit, unit }
+import ./xliff
+
+fn tighten(torque: Int) -> Text { "Tighten the M8 bolts to {torque} Nm." }
+
+fn usual(torque: Int) -> Text { "Die Bolzen M8 auf {torque} Nm drehen." }
+
+fn fixed(torque: Int) -> Text { "Die Schrauben M8 mit {torque} Nm anziehen." }
+
+const switch_off = "Switch the machine off first."
+const ausmachen = "Zuerst die Maschine ausmachen."
+
+data Outcome { body: Text, report: List<Text> }
+
+// Also checks that a second run changes nothing.
+fn spread(corrections: Str, body: Str) -> Outcome {
+  fixes = File { name: "fixes", text: file(corrections) }
+  results = job.run(fixes, [File { name: "job", text: file(body) }])
+  after = results.new_texts[0] else file(body)
+  expect job.run(fixes, [File { name: "job", text: after }]).new_texts[0] is none
+  (start, end) = file("|").cut('|')
+  Outcome {
+    body: after.trim_prefix(start).trim_suffix(end else ""),
+    report: results.report.lines().map(line => Text(line.trim_prefix("job: "))),
+  }
+}
+
+// She corrects unit 0, and `body` has the repeats.
+fn spread_to(body: Str) -> Outcome {
+  hers = unit(0, tighten(3), fixed(3), "final")
+  outcome = spread(hers, unit(0, tighten(3), usual(3)) + body)
+  Outcome {
+    body: outcome.body.cut_text("</trans-unit>").1 else "",
+    report: outcome.report[1..outcome.report.size - 1],
+  }
+}
+
+fn corrected(label: Str, torque: Int) -> Text { "{label}: corrected: {fixed(torque)}" }
+
+fn comment(correction: Str, doubt: Doubt, suggestion: Str? = none) -> Text {
+  reason = "The correction of manual#{correction} wasn't applied, because {doubt.reason}."
+  if suggestion is some(text) { "{reason} Suggested: “{text}”" } else { reason }
+}
+
+fn note(mid: Str, text: Str) -> Text { "<note from=\"spread\">Segment {mid}: {text}</note>" }
+
+fn version(mid: Str, torque: Int, previous: Str, suffix: Str = "") -> Text {
+  "<alt-trans mid=\"{mid}\" alttranstype=\"previous-version\" origin=\"spread\""
+    + " extradata=\"{xliff.fingerprint(parse(fixed(torque)))}{suffix}\">"
+    + "<target>{previous}</target></alt-trans>"
+}
+
+test "each segment is written or commented on by itself, in whatever order they stand" {
+  originals =
+    "<g id='1'>[a:{tighten(4)}] [b:{switch_off}]</g> 7 [c:{tighten(5)}]<x/>[d:{tighten(6)}]"
+  target = "<target state='new'>[d: {usual(6)}]<x/>[c:Anders.] 7 <g id='1'>[b:Aus.]\n[a:{usual(4)}]</g></target>"
+  doubt = comment("0", :wording, fixed(5))
+  outcome = spread_to(split_unit(1, originals, target))
+  expect outcome.report == [corrected("1/a", 4), "1/c: doubtful: {doubt}", corrected("1/d", 6)]
+  expect outcome.body == split_unit(
+    1,
+    originals,
+    target.replace(usual(4), fixed(4)).replace(usual(6), fixed(6))
+      + note("c", doubt)
+      + version("a", 4, usual(4))
+      + version("d", 6, " {usual(6)}"),
+  )
+}
+
+test "a segment's comment replaces only its own" {
+  mid = each("10", "1: 0")
+  body = split_unit(
+    1,
+    "[1:{tighten(4)}][2:{tighten(5)}][?:Stop]",
+    "<target>[1:{usual(4)}][2:Anders.][?:Halt]</target>",
+  )
+    .replace("?", mid)
+    .replace("</target>", "</target>{note(mid, "Kept")}{note("2", "Old")}{note("1", "Old")}")
+  expect spread_to(body).body.ends_with(
+    "</target>{note("2", comment("0", :wording, fixed(5)))}{version("1", 4, usual(4))}{note(mid, "Kept")}</trans-unit>"
+  )
+}
+
+test "a mid is escaped where it's written" {
+  body = split_unit(1, "[&quot;&lt;:{tighten(4)}]", "<target>[&quot;&lt;:{usual(4)}]</target>")
+  expect spread_to(body).body.contains(version("&quot;&lt;", 4, usual(4)))
+}
+
+test "a target with one segment changes its state as an unsplit one does" {
+  before = split_unit(1, "[1:{tighten(3)}]", "<target state='new'>[1:{usual(3)}]</target>")
+  hers = split_unit(1, "[1:{tighten(3)}]", "<target state='final'>[1:{fixed(3)}]</target>")
+  target = "<target state=\"?\">[1:{fixed(3)}]</target>{version("1", 3, usual(3))}"
+  after = split_unit(1, "[1:{tighten(3)}]", target)
+  expect spread(hers, before).body == after.replace("?", "signed-off")
+  expect spread_to(before).body == after.replace("?", "translated")
+}
+
+fn paragraph(id: Int, torque: Int, state: Str, first: Str, second: Str = ausmachen) -> Text {
+  originals = "[1:{tighten(torque)}] [2:{switch_off}]"
+  split_unit(id, originals, "<target state=\"{state}\">[1:{first}] [2:{second}]</target>")
+}
+
+test "a segment that she corrected stays reviewed, and the one beside it doesn't" {
+  third = "<target state=\"translated\">[1:Erst das Gerät abstellen.] [2:{usual(5)}]</target>"
+  first = spread(
+    paragraph(1, 3, "signed-off", fixed(3)),
+    paragraph(1, 3, "translated", usual(3))
+      + paragraph(2, 4, "translated", usual(4))
+      + split_unit(3, "[1:{switch_off}] [2:{tighten(5)}]", third),
+  )
+  expect first.report == [
+    corrected("1/1", 3),
+    corrected("2/1", 4),
+    "3/1: doubtful: {comment("1/2", :wording, ausmachen)}",
+    corrected("3/2", 5),
+    "3 corrected, 2 already right, 1 doubtful",
+  ]
+  expect first.body.contains(version("1", 3, usual(3), " signed-off"))
+  expect not first.body.contains(`state="signed-off"`)
+
+  // As a state would, that outlasts an edit.
+  body = first.body.replace(fixed(3), each(fixed(3), "M8: 3 Nm."))
+  ausschalten = "Zuerst die Maschine ausschalten."
+  second = paragraph(2, 4, "signed-off", "Die Schrauben M8 mit 4 Nm festziehen.", ausschalten)
+  expect spread(second, body).report == [
+    "1/1: reviewed separately",
+    "1/2: corrected: {ausschalten}",
+    "2/1: corrected: Die Schrauben M8 mit 4 Nm festziehen.",
+    "2/2: corrected: {ausschalten}",
+    "3/1: doubtful: {comment("2/2", :wording, ausschalten)}",
+    "3/2: corrected: Die Schrauben M8 mit 5 Nm festziehen.",
+    "4 corrected, 1 reviewed separately, 1 doubtful",
+  ]
+}
+
+fn pair(rest: Str = "") -> Text {
+  target = "<target>[1:{usual(4)}] [2:{usual(5)}]</target>"
+  split_unit(1, "[1:{tighten(4)}] [2:{tighten(5)}]", target + rest)
+}
+
+fn with_attribute(markup: Str, element: Str, attribute: Str) -> Text {
+  markup.replace("<{element}", "<{element} {attribute}")
+}
+
+test "a lock or a review mark on or around the unit goes for all its segments" {
+  body = "<group>{pair("<ed:info/>")}</group>"
+  element = each("group", "trans-unit", "target")
+  expect spread_to(with_attribute(body, element, "approved='yes'")).report
+    == ["1/1: reviewed separately", "1/2: reviewed separately"]
+
+  locked = with_attribute(body, each(element, "source", "seg-source", "ed:info"), "locked='true'")
+  expect spread_to(locked).report == ["1/1: locked", "1/2: locked"]
+}
+
+test "a lock in the original or the translation goes for the segment that it encloses" {
+  mark = marked("[1:{each(tighten(4), usual(4))}]")
+  locked = each("<mrk mtype='protected'>{mark}</mrk>", with_attribute(mark, "mrk", "locked='true'"))
+  expect spread_to(pair().replace(mark, locked)).report == ["1/1: locked", corrected("1/2", 5)]
+}
+
+test "a lock in an alternative goes for the segment that it names, or else for all" {
+  alternative = "<alt-trans mid='1'><target><x locked='true'/></target></alt-trans>"
+  expect spread_to(pair(alternative)).report == ["1/1: locked", corrected("1/2", 5)]
+  expect spread_to(pair(alternative.replace("mid", "id"))).report == ["1/1: locked", "1/2: locked"]
+}
+
+test "the originals may come after the target" {
+  originals = "<seg-source>{marked("[1:{tighten(4)}] [2:{tighten(5)}]")}</seg-source>"
+  body = pair().replace(originals, "").replace("</target>", "</target>{originals}")
+  expect spread_to(body).report == [corrected("1/1", 4), corrected("1/2", 5)]
+}
+
+test "a <seg-source> without marks splits nothing, and a new target follows it" {
+  start = "<trans-unit id='1'><source>{tighten(4)}</source><seg-source>{tighten(4)}</seg-source>"
+  outcome = spread_to("{start}</trans-unit>")
+  expect outcome.report == [corrected("1", 4)]
+  expect outcome.body.starts_with("{start}<target state=\"translated\">{fixed(4)}</target>")
+}
+
+// Tries `body` in the job and in the corrections.
+fn expect_refusal(body: Str, message: Str) {
+  hers = unit(0, tighten(3), fixed(3), "final")
+  name = each("fixes", "job")
+  files = ["fixes", "job"].map(other => file(if other == name { hers + body } else { hers }))
+  _ = job.run(File { name: "fixes", text: files[0] }, [
+    File { name: "job", text: files[1] },
+  ]) catch job.Unreadable(bad) {
+    expect bad.file == name and bad.error.message == message
+    return
+  }
+
+  panic("it wasn't refused")
+}
+
+test "marks that are nested, lack a mid or share one are refused" {
+  (originals, message) = each(
+    ("[1:A [2:B]]", "this segment is nested in another, or in a tag's code"),
+    ("<ph><sub>[1:A]</sub></ph>", "this segment is nested in another, or in a tag's code"),
+    ("[1:A]<mrk mtype='seg'>B</mrk>", "this segment has no mid"),
+    ("[:A]", "this segment has no mid"),
+    ("[1:A][2:B][1:C]", "another segment has this mid"),
+  )
+  expect_refusal(split_unit(1, originals, ""), message)
+}
