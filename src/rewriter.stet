@@ -18,16 +18,19 @@ data Splice { span: Span, text: Text, layer: Layer = :translation }
 // The white space that leads up to `offset`.
 fn indent_before(text: Str, offset: Size) -> Str { text[text[..offset].trim_end().size..offset] }
 
-// A state goes for the whole target, so it can't speak for one segment among others.
-fn has_own_state(layout: Layout) -> Bool { (layout.segment else return true).is_alone }
-
 fn new_state(layout: Layout, signs_off: Bool) -> Str? {
   state = layout.target.state
-  if not has_own_state(layout) { return state }
+  if layout.segment is some(segment) and not segment.has_own_state() { return state }
   if signs_off { return "signed-off" }
   is_untranslated = if state is some(name) { xliff.is_new(name) } else { layout.is_untranslated }
 
   if is_untranslated { "translated" } else { state }
+}
+
+// Returns none if a segment's entry stays as it is.
+fn new_conf(layout: Layout, signs_off: Bool) -> Str? {
+  if signs_off { return "ApprovedTranslation" }
+  if layout.is_untranslated or layout.is_new_copy { "Translated" } else { none }
 }
 
 fn attribute(name: Str, value: Str?) -> Text {
@@ -61,7 +64,9 @@ fn previous_version(text: Str, layout: Layout, translation: [Piece], signs_off: 
   prefix = layout.prefix
   inside = layout.segment?.inside else layout.target.inside
   state = if layout.is_new_copy { ` state="new"` } else { "" }
-  sign_off = if signs_off and not has_own_state(layout) { xliff.sign_off } else { "" }
+  lacks_status =
+    layout.segment is some(segment) and not segment.is_alone and segment.confs.is_empty()
+  sign_off = if signs_off and lacks_status { xliff.sign_off } else { "" }
   "<{prefix}alt-trans{attribute("mid", layout.segment?.mid)} alttranstype=\"previous-version\""
     + " origin=\"{author}\" extradata=\"{xliff.fingerprint(translation)}{sign_off}\">"
     + "<{prefix}target{state}>{text[inside.from..inside.to]}</{prefix}target></{prefix}alt-trans>"
@@ -86,10 +91,12 @@ spec fn Splice.makes(self, layout: Layout, change: Change) -> Bool {
   }
 }
 
-// It replaces the start tag of a target that has only this segment.
+// It replaces the conf of the segment's own entry. If there's none, it replaces the start tag of a
+// target that has only this segment.
 spec fn Splice.sets_status(self, layout: Layout) -> Bool {
-  layout.segment is some(segment)
-    and segment.is_alone
+  segment = layout.segment else return false
+  if not segment.confs.is_empty() { return segment.confs.has(@span) }
+  segment.is_alone
     and @span.from == layout.target.span.from
     and @span.to == layout.target.inside.from
 }
@@ -125,9 +132,16 @@ fn placed(text: Str, layout: Layout, translation: [Piece], signs_off: Bool) -> S
 fn status_splices(layout: Layout, signs_off: Bool) -> List<Splice> {
   claim every splice in result { splice.sets_status(layout) }
 
-  if layout.segment is none or not has_own_state(layout) { return [] }
-  start_tag = Span { from: layout.target.span.from, to: layout.target.inside.from }
-  [Splice { span: start_tag, text: target_start(layout, signs_off) }]
+  segment = layout.segment else return []
+  if segment.has_own_state() {
+    start_tag = Span { from: layout.target.span.from, to: layout.target.inside.from }
+    return [Splice { span: start_tag, text: target_start(layout, signs_off) }]
+  }
+
+  conf = attribute("conf", new_conf(layout, signs_off) else return [])
+  segment.confs.map(span => {
+    Splice { span, text: if span.from == span.to { conf[..] } else { conf.trim_start() } }
+  })
 }
 
 fn splices_for(text: Str, layout: Layout, change: Change) -> List<Splice> {

@@ -2,7 +2,8 @@
 part of xliff
 
 // `span`, `inside` and the tags are those of the segment's mark in the target. It's alone if its
-// unit has no other segment.
+// unit has no other segment. `confs` has the conf attribute of each of its entries, or an empty
+// span where one would go.
 pub data Segment {
   mid: Text,
   span: Span,
@@ -10,7 +11,13 @@ pub data Segment {
   start_tag: Text,
   end_tag: Text,
   is_alone: Bool,
+  confs: List<Span> = [],
 }
+
+// A state goes for the whole target, so it can't speak for one segment among others.
+pub fn Segment.has_own_state(self) -> Bool { @is_alone and @confs.is_empty() }
+
+fn Segment.lacks_conf(self) -> Bool { @confs.any(conf => conf.from == conf.to) }
 
 // What a segment's comment begins with.
 pub fn Segment.heading(self) -> Text { "Segment {@mid}: " }
@@ -19,20 +26,24 @@ pub fn Segment.heading(self) -> Text { "Segment {@mid}: " }
 // segment.
 pub const sign_off = " signed-off"
 
+// What an entry calls the segment that has this mid.
+fn entry_id(mid: Str) -> Text { mid.replace("_x0020_", " ") }
+
 // Returns each segment's position in its unit, by its mid.
 fn positions_of(reader: Reader, originals: Inline) -> Map<Text, Size> {
   if originals.nested_mark is some(span) {
     fail reader.error(span.from, "this segment is nested in another, or in a tag's code")
   }
 
-  var positions = Map<Text, Size>()
+  var positions = Map<Text, Size>(), ids = Set<Text>()
   for position, mark in originals.marks {
     mid = mark.mid else ""
     if mid.is_empty() { fail reader.error(mark.span.from, "this segment has no mid") }
-    if positions.has(mid) {
+    if ids.has(entry_id(mid)) {
       fail reader.error(mark.span.from, "another segment has this mid")
     }
 
+    ids.add(entry_id(mid))
     positions[mid] = position
   }
 
@@ -86,6 +97,35 @@ fn Unit.share_out(self, edit shares: [Share], positions: Map<Text, Size>) {
   }
 }
 
+// The entry has to have an id.
+fn Entry.conf_span(self) -> Span {
+  attributes = @element.attributes
+  if attributes.first_where(attribute => attribute.name == "conf") is some(conf) {
+    return conf.span
+  }
+
+  end = attributes[attributes.size - 1].span.to
+  Span { from: end, to: end }
+}
+
+fn Unit.share_entries(self, edit shares: [Share], positions: Map<Text, Size>, reader: Reader) {
+  by_id = Map.of_pairs(positions.map((mid, position) => (entry_id(mid), position)))
+  for entry in @entries {
+    has_lock = entry.has_lock or is_locked(entry.element)
+    is_reviewed =
+      (entry.element.attribute("conf") else "") is "ApprovedTranslation" | "ApprovedSignOff"
+    position = by_id.get(entry_id(entry.element.attribute("id") else "")) else {
+      if not has_lock and not is_reviewed { continue }
+      fail reader.error(entry.element.span.from, "this locked or reviewed entry names no segment")
+    }
+
+    edit share = shares[position]
+    if has_lock { share.is_locked = true }
+    if is_reviewed { share.is_reviewed = true }
+    if edit share.segment is some(segment) { segment.confs.push(entry.conf_span()) }
+  }
+}
+
 fn segment_at(side: Inline, mark: Mark, is_alone: Bool) -> Segment {
   Segment {
     mid: mark.mid else panic("each segment has a mid"),
@@ -102,7 +142,6 @@ fn Unit.segments(self, reader: Reader, originals: Inline, around: Protection) ->
 
   positions = positions_of(reader, originals)
   unsupported = reader.error(@element.span.from, "this kind of split unit isn't supported yet")
-  if @has_entries { fail unsupported }
   target = @target?.inline else fail unsupported
   marks = marks_in_order(target, positions) else fail unsupported
 
@@ -119,5 +158,6 @@ fn Unit.segments(self, reader: Reader, originals: Inline, around: Protection) ->
   }
 
   @share_out(edit shares, positions)
+  @share_entries(edit shares, positions, reader)
   shares
 }

@@ -202,6 +202,83 @@ test "marks that are nested, lack a mid or share one are refused" {
     ("[1:A]<mrk mtype='seg'>B</mrk>", "this segment has no mid"),
     ("[:A]", "this segment has no mid"),
     ("[1:A][2:B][1:C]", "another segment has this mid"),
+    ("[1 a:A][1_x0020_a:B]", "another segment has this mid"),
   )
   expect_refusal(split_unit(1, originals, ""), message)
+}
+
+// Each item is an entry's attributes.
+fn entries(attributes: [Str]) -> Text {
+  "<sdl:seg-defs>{attributes.map(own => "<sdl:seg {own}/>").join("")}</sdl:seg-defs>"
+}
+
+test "an entry speaks for its segment alone" {
+  (entry, outcome) = each(
+    (entries(["id='1' conf='Translated' locked='true'"]), "1/1: locked"),
+    ("<seg id='1'><value locked='true'/></seg>", "1/1: locked"),
+    (entries(["id='1'", "id='1' translate='no'"]), "1/1: locked"),
+    (entries(["id='1' conf='ApprovedTranslation'"]), "1/1: reviewed separately"),
+    (entries(["id='1' conf='ApprovedSignOff'"]), "1/1: reviewed separately"),
+    (entries(["id='1' conf='RejectedSignOff' locked='false'"]), corrected("1/1", 4)),
+  )
+  found = spread_to(pair(entry))
+  expect found.report == [outcome, corrected("1/2", 5)]
+  expect found.body.ends_with("{entry}</trans-unit>")
+}
+
+test "in a mid, _x0020_ stands for a space" {
+  body = pair(entries(["id='{each("5 b", "5_x0020_b")}' locked='true'"]))
+  expect spread_to(body.replace(`mid="2"`, `mid="5_x0020_b"`)).report
+    == [corrected("1/1", 4), "1/5_x0020_b: locked"]
+}
+
+test "an entry that names no segment is refused only if it's locked or reviewed" {
+  id = each("id='9'", "")
+  expect spread_to(pair(entries(["{id} conf='Draft'"]))).report
+    == [corrected("1/1", 4), corrected("1/2", 5)]
+  stray = entries(["id='1'", "{id} {each("locked='true'", "conf='ApprovedSignOff'")}"])
+  expect_refusal(pair(stray), "this locked or reviewed entry names no segment")
+}
+
+test "the segment that she corrected is approved in its entry, and the state stays" {
+  (originals, target) = ("[1:{tighten(3)}]", "<target state='new'>[1:{usual(3)}]</target>")
+  new_target = target.replace(usual(3), fixed(3))
+  hers = split_unit(1, originals, new_target + entries(["id='1' conf='ApprovedSignOff'"]))
+  before = split_unit(1, originals, target + entries([each("id='1' ", "id='1' conf = 'Draft' ")]))
+  approved = entries([`id='1' conf="ApprovedTranslation" `])
+  expect spread(hers, before).body
+    == split_unit(1, originals, new_target + version("1", 3, usual(3)) + approved)
+}
+
+test "a blank segment, or a copy whose entry has no conf, is filled in and marked as translated" {
+  originals = "[1:{tighten(4)}] [2:{tighten(5)}] [3:{tighten(6)}] [4:{tighten(7)}] [5:{tighten(8)}]"
+  target = `<target><mrk mtype="seg" mid="1"/> `
+    + "[2:{tighten(5)}] [3:{tighten(6)}] [4:{usual(7)}] [5:{tighten(8)}]</target>"
+  before = entries(["id='1' conf='Draft'", "id='2'", "id='3' conf='Draft'", "id='4'"])
+  expect spread_to(split_unit(1, originals, target + before)).body == split_unit(
+    1,
+    originals,
+    "<target>[1:{fixed(4)}] [2:{fixed(5)}] [3:{tighten(6)}] [4:{fixed(7)}] [5:{tighten(8)}]</target>"
+      + note("3", comment("0", :wording, fixed(6)))
+      + note("5", comment("0", :wording, fixed(8)))
+      + version("1", 4, "")
+      + version("2", 5, tighten(5)).replace("<target>", `<target state="new">`)
+      + version("4", 7, usual(7))
+      + entries([
+        `id='1' conf="Translated"`,
+        `id='2' conf="Translated"`,
+        "id='3' conf='Draft'",
+        "id='4'",
+      ]),
+  )
+}
+
+test "a copy that a run wrote is a wording, though its target is still new" {
+  target = "<target state='new'>[1:] [2:]</target>"
+  body = unit(0, tighten(3), usual(3))
+    + unit(1, tighten(4), "Anders.")
+    + split_unit(2, "[1:{tighten(5)}] [2:{switch_off}]", target)
+  first = spread(unit(0, tighten(3), tighten(3), "final"), body)
+  expect spread(unit(1, tighten(4), fixed(4), "final"), first.body).report
+    .has("2/1: doubtful: {comment("1", :wording, fixed(5))}")
 }

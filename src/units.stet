@@ -9,6 +9,9 @@ data Alternative { element: Element, target: Side? = none, has_lock: Bool }
 
 data Note { span: Span, text: Text }
 
+// An editor's record of one segment, such as <sdl:seg id="2" conf="Translated"/>.
+data Entry { element: Element, has_lock: Bool }
+
 // `own_notes` are the comments that earlier runs left. `has_lock` is for all the other elements.
 data Unit {
   element: Element,
@@ -18,8 +21,8 @@ data Unit {
   target: Side? = none,
   own_notes: List<Note> = [],
   alternatives: List<Alternative> = [],
+  entries: List<Entry> = [],
   has_lock: Bool = false,
-  has_entries: Bool = false,
 }
 
 fn Contents.read_alternative(
@@ -42,6 +45,28 @@ fn Contents.read_alternative(
   }
 
   alternative
+}
+
+// Reads the rest of an element. Returns the entries in it, and whether anything else has a lock.
+fn read_entries(edit reader: Reader, take outer: Element) -> (List<Entry>, Bool) {
+  from reader, outer
+
+  var entries = List<Entry>(), has_other_lock = false, depth = 0, event = Event.start(outer)
+  loop {
+    match take event {
+      :start(element) => if local_name(element.name) == "seg" {
+        entries.push(Entry { has_lock: skip_looking_for_lock(edit reader, element), element })
+      } else {
+        depth += 1
+        if has_lock(element) { has_other_lock = true }
+      }
+      :end(_) => depth -= 1
+      :text(_) => {}
+    }
+
+    if depth == 0 { return (entries, has_other_lock) }
+    event = reader.next()
+  }
 }
 
 // Reads the rest of the unit that `reader` has just started.
@@ -78,8 +103,9 @@ fn Contents.read_unit(self, edit reader: Reader, text: Str, take element: Elemen
       }
       "alt-trans" => unit.alternatives.push(@read_alternative(edit reader, text, child))
       else => {
-        if local_name(child.name).starts_with("seg") { unit.has_entries = true }
-        if skip_looking_for_lock(edit reader, child) { unit.has_lock = true }
+        (entries, has_other_lock) = read_entries(edit reader, child)
+        unit.entries.append(entries)
+        if has_other_lock { unit.has_lock = true }
       }
     }
   }

@@ -9,7 +9,7 @@ import ./locks { has_lock, is_locked }
 import ./margins { Margins }
 import ./pieces { Piece }
 import ./sentences { Languages, Sentence }
-import ./xml_reader { Element, Reader, Span, local_name }
+import ./xml_reader { Element, Event, Reader, Span, local_name }
 
 // What this program signs its comments and previous versions with.
 pub const author = "spread"
@@ -185,7 +185,13 @@ fn Contents.add_sentence(edit self, unit: Unit, document: Document, share: Share
     }
   }
 
-  is_new_copy = unit.target is some(target) and target.is_new() and is_copy(translation, original)
+  var is_new = unit.target?.is_new() == true
+  if share.segment is some(segment) and not segment.has_own_state() {
+    // Its target may still be new after a run has written it.
+    is_new = (is_new or segment.lacks_conf()) and replaced is none
+  }
+
+  is_new_copy = is_new and is_copy(translation, original)
   @layouts.push(Layout {
     prefix: @prefix,
     source_start: unit.source.element.span.from,
@@ -224,6 +230,7 @@ fn Unit.shares(self, reader: Reader, around: Protection) -> List<Share> {
     own_notes: @own_notes.map(note => note.span),
     alternatives: List.filled_by(@alternatives.size, at => at),
     is_locked: around.is_locked
+      or @entries.any(entry => entry.has_lock)
       or @seg_source?.inline.is_locked == true
       or @target?.inline.is_locked == true,
   }

@@ -3,8 +3,8 @@ import scan { Scanner }
 
 pub data Span { from: Size, to: Size }
 
-// `markup` is the whole attribute as it's written.
-pub data Attribute { name: Str, value: Text, markup: Str }
+// `markup` is the whole attribute as it's written, and `span` is where that is.
+pub data Attribute { name: Str, value: Text, markup: Str, span: Span }
 
 // `span` covers the start tag.
 pub data Element { name: Str, attributes: List<Attribute>, span: Span }
@@ -152,7 +152,8 @@ fn Reader.read_attributes(edit self) -> List<Attribute> {
     }
 
     value = decode(@read_past(quote)) else fail @error(start, bad_reference)
-    attributes.push(Attribute { name, value, markup: @scanner.text_since(start) })
+    span = Span { from: start, to: @scanner.offset() }
+    attributes.push(Attribute { name, value, markup: @scanner.text_since(start), span })
   }
 
   attributes
