@@ -13,7 +13,8 @@ pub data Edit { position: Size, change: Change }
 // run, which makes only the comments again, puts them where they were.
 type Layer = translation | comment | version
 
-data Splice { span: Span, text: Text, layer: Layer = :translation }
+// `turn` puts the segments of a new target in order.
+data Splice { span: Span, text: Text, layer: Layer = :translation, turn: Size = 0 }
 
 // The white space that leads up to `offset`.
 fn indent_before(text: Str, offset: Size) -> Str { text[text[..offset].trim_end().size..offset] }
@@ -72,12 +73,17 @@ fn previous_version(text: Str, layout: Layout, translation: [Piece], signs_off: 
     + "<{prefix}target{state}>{text[inside.from..inside.to]}</{prefix}target></{prefix}alt-trans>"
 }
 
-// A translation takes the place of the sentence's own target or mark.
+// A translation takes the place of the sentence's own target or mark. A segment whose target is
+// missing or blank goes where that was.
 spec fn Splice.places(self, layout: Layout, translation: [Piece], signs_off: Bool) -> Bool {
   segment = layout.segment else return @span == layout.target.span
     and @text.contains(target_element(layout, translation, signs_off))
 
-  @span == segment.span and @text == mark_element(layout, segment, translation)
+  mark = mark_element(layout, segment, translation)
+  if segment.frame is none { return @span == segment.span and @text == mark }
+  @span.from == layout.target.span.from
+    and (@span.to == @span.from or @span == layout.target.span)
+    and @text.contains(mark)
 }
 
 spec fn Splice.follows_target(self, layout: Layout) -> Bool {
@@ -119,21 +125,35 @@ spec fn Splice.goes_with(self, text: Str, layout: Layout, change: Change) -> Boo
 fn placed(text: Str, layout: Layout, translation: [Piece], signs_off: Bool) -> Splice {
   claim result.places(layout, translation, signs_off)
 
-  if layout.segment is some(segment) {
-    return Splice { span: segment.span, text: mark_element(layout, segment, translation) }
-  }
-
   span = layout.target.span
   indent = if span.from == span.to { indent_before(text, layout.source_start) } else { "" }
-  Splice { span, text: indent + target_element(layout, translation, signs_off) }
+  segment = layout.segment
+    else return Splice { span, text: indent + target_element(layout, translation, signs_off) }
+
+  mark = mark_element(layout, segment, translation)
+  frame = segment.frame else return Splice { span: segment.span, text: mark }
+
+  // The first segment starts the new target, and the last ends it and removes a blank one.
+  start: Text = if frame.is_first { indent + target_start(layout, signs_off) } else { "" }
+  end: Text = if frame.after is some(after) {
+    "{text[after.from..after.to]}</{layout.prefix}target>"
+  } else {
+    ""
+  }
+
+  Splice {
+    span: if frame.after is none { Span { ..span, to: span.from } } else { span },
+    text: start + text[frame.before.from..frame.before.to] + mark + end,
+    turn: segment.span.from,
+  }
 }
 
-// An unsplit unit needs none of these, since its whole target is replaced.
+// A target that's written whole gets its state then.
 fn status_splices(layout: Layout, signs_off: Bool) -> List<Splice> {
   claim every splice in result { splice.sets_status(layout) }
 
   segment = layout.segment else return []
-  if segment.has_own_state() {
+  if segment.has_own_state() and segment.frame is none {
     start_tag = Span { from: layout.target.span.from, to: layout.target.inside.from }
     return [Splice { span: start_tag, text: target_start(layout, signs_off) }]
   }
@@ -174,6 +194,44 @@ fn splices_for(text: Str, layout: Layout, change: Change) -> List<Splice> {
   splices
 }
 
+fn is_filling(layouts: [Layout], unit_edit: Edit) -> Bool {
+  unit_edit.change is :translate(_, _) and layouts[unit_edit.position].segment?.frame is not none
+}
+
+// It's an empty segment in a target that's being made, and no edit fills that segment.
+spec fn Splice.completes_target(self, layouts: [Layout], edits: [Edit]) -> Bool {
+  any position, layout in layouts {
+    layout.segment?.frame is not none
+      and @places(layout, [], signs_off: false)
+      and (every unit_edit in edits {
+        if unit_edit.position == position { unit_edit.change is :comment(_) }
+      })
+      and any unit_edit in edits {
+        unit_edit.change is :translate(_, _)
+          and layouts[unit_edit.position].source_start == layout.source_start
+      }
+  }
+}
+
+// A target that's made for one segment has to have the others too.
+fn empty_segments(text: Str, layouts: [Layout], edits: [Edit]) -> List<Splice> {
+  claim every splice in result { splice.completes_target(layouts, edits) }
+
+  var filled = Set<Size>(), units = Set<Size>(), splices = List<Splice>()
+  for unit_edit in edits {
+    if not is_filling(layouts, unit_edit) { continue }
+    filled.add(unit_edit.position)
+    units.add(layouts[unit_edit.position].source_start)
+  }
+
+  for position, layout in layouts {
+    if layout.segment?.frame is none or filled.has(position) { continue }
+    if units.has(layout.source_start) { splices.push(placed(text, layout, [], signs_off: false)) }
+  }
+
+  splices
+}
+
 // Returns the splices in the order of the file. Every edit is made, and nothing else is touched.
 fn splices_of(text: Str, layouts: [Layout], edits: [Edit]) -> List<Splice> {
   claim every unit_edit in edits {
@@ -181,15 +239,17 @@ fn splices_of(text: Str, layouts: [Layout], edits: [Edit]) -> List<Splice> {
   }
 
   claim every splice in result {
-    any unit_edit in edits {
+    splice.completes_target(layouts, edits) or any unit_edit in edits {
       layout = layouts[unit_edit.position]
       splice.makes(layout, unit_edit.change) or splice.goes_with(text, layout, unit_edit.change)
     }
   }
 
-  edits
-    .flat_map(unit_edit => splices_for(text, layouts[unit_edit.position], unit_edit.change))
-    .sorted_by(splice => (splice.span.from, splice.span.to, Int(splice.layer)))
+  asked =
+    edits.flat_map(unit_edit => splices_for(text, layouts[unit_edit.position], unit_edit.change))
+  (asked + empty_segments(text, layouts, edits)).sorted_by(
+    splice => (splice.span.from, splice.span.to, Int(splice.layer), splice.turn)
+  )
 }
 
 // The bytes of `text` up to `end`, with each splice's text in place of its span.

@@ -1,6 +1,10 @@
 // Makes a sentence of each segment of a unit that's split by <seg-source>.
 part of xliff
 
+// What a missing or blank target gets from the <seg-source> along with one segment: all that's
+// between the previous mark and this one, and for the last segment, all that's left.
+pub data Frame { is_first: Bool, before: Span, after: Span? }
+
 // `span`, `inside` and the tags are those of the segment's mark in the target. It's alone if its
 // unit has no other segment. `confs` has the conf attribute of each of its entries, or an empty
 // span where one would go.
@@ -12,6 +16,7 @@ pub data Segment {
   end_tag: Text,
   is_alone: Bool,
   confs: List<Span> = [],
+  frame: Frame? = none,  // If it has one, its mark is the original's, with nothing inside.
 }
 
 // A state goes for the whole target, so it can't speak for one segment among others.
@@ -126,35 +131,57 @@ fn Unit.share_entries(self, edit shares: [Share], positions: Map<Text, Size>, re
   }
 }
 
-fn segment_at(side: Inline, mark: Mark, is_alone: Bool) -> Segment {
+fn segment_at(side: Inline, mark: Mark) -> Segment {
   Segment {
     mid: mark.mid else panic("each segment has a mid"),
     span: mark.span,
     inside: mark.inside,
     start_tag: side.parts[mark.opening].text,
     end_tag: side.parts[mark.closing].text,
-    is_alone,
+    is_alone: side.marks.size == 1,
   }
 }
 
-fn Unit.segments(self, reader: Reader, originals: Inline, around: Protection) -> List<Share> {
-  from self, originals
+// For a unit whose target is missing or blank.
+fn segment_to_make(split: Side, position: Size) -> Segment {
+  marks = split.inline.marks
+  (mark, is_first, is_last) = (marks[position], position == 0, position == marks.size - 1)
+  from = if is_first { split.element.span.to } else { marks[position - 1].span.to }
+  frame = Frame {
+    is_first,
+    before: Span { from, to: mark.span.from },
+    after: if is_last { Span { from: mark.span.to, to: split.inline.end.from } } else { none },
+  }
 
-  positions = positions_of(reader, originals)
-  unsupported = reader.error(@element.span.from, "this kind of split unit isn't supported yet")
-  target = @target?.inline else fail unsupported
-  marks = marks_in_order(target, positions) else fail unsupported
+  nothing = Span { from: mark.inside.from, to: mark.inside.from }
+  Segment { ..segment_at(split.inline, mark), inside: nothing, frame }
+}
 
-  var shares = List<Share>()
-  for position, original in originals.marks {
-    mark = marks[position]
-    shares.push(Share {
-      original: originals.parts_in(original),
-      translation: target.parts_in(mark),
-      is_locked: around.is_locked or original.is_locked or mark.is_locked,
-      is_reviewed: around.is_reviewed,
-      segment: segment_at(target, mark, is_alone: marks.size == 1),
-    })
+fn Side.is_blank(self) -> Bool {
+  @inline.parts.all(part => not part.kind.is_tag and part.text.is_blank())
+}
+
+fn Unit.segments(self, reader: Reader, split: Side, around: Protection) -> List<Share> {
+  from self, split
+
+  positions = positions_of(reader, split.inline)
+  var shares = split.inline.marks.map(mark => Share {
+    original: split.inline.parts_in(mark),
+    translation: [],
+    is_locked: around.is_locked or mark.is_locked,
+    is_reviewed: around.is_reviewed,
+  })
+
+  if @target is some(target) and not target.is_blank() {
+    marks = marks_in_order(target.inline, positions)
+      else fail reader.error(@element.span.from, "this kind of split unit isn't supported yet")
+    for position, edit share in shares {
+      share.translation = target.inline.parts_in(marks[position])
+      share.segment = segment_at(target.inline, marks[position])
+      if marks[position].is_locked { share.is_locked = true }
+    }
+  } else {
+    for position, edit share in shares { share.segment = segment_to_make(split, position) }
   }
 
   @share_out(edit shares, positions)

@@ -282,3 +282,33 @@ test "a copy that a run wrote is a wording, though its target is still new" {
   expect spread(unit(1, tighten(4), fixed(4), "final"), first.body).report
     .has("2/1: doubtful: {comment("1", :wording, fixed(5))}")
 }
+
+test "a missing or blank target is made from all that's outside the marks" {
+  originals = "<g id='1'>[1:{switch_off}] [2:{tighten(4)} ]</g> &amp; [3:{tighten(5)}][4:Stop]<x/>"
+  made = "<g id='1'>[1:] [2:{fixed(4)} ]</g> &amp; [3:{fixed(5)}][4:]<x/></target>"
+  versions = version("2", 4, "") + version("3", 5, "")
+  expect spread_to(split_unit(1, originals, each("", "<target/>", "<target>\n </target>"))).body
+    == split_unit(1, originals, "<target>{made}{versions}")
+  expect spread_to(split_unit(1, originals, `<target xml:lang='de' state="new"/>`)).body
+    == split_unit(1, originals, "<target xml:lang='de' state=\"new\">{made}{versions}")
+}
+
+test "a target that's made for a lone segment gets a state, unless there's an entry" {
+  (originals, blank) = ("<g>[1:{tighten(4)}]</g>", each("", "<target/>"))
+  made = "<g>[1:{fixed(4)}]</g></target>{version("1", 4, "")}"
+  expect spread_to(split_unit(1, originals, blank)).body
+    == split_unit(1, originals, "<target state=\"translated\">{made}")
+  expect spread_to(split_unit(1, originals, blank + entries(["id='1'"]))).body
+    == split_unit(1, originals, "<target>{made}{entries([`id='1' conf="Translated"`])}")
+}
+
+test "a comment alone makes no target, and follows one that's made" {
+  doubtful = "[1:Tighten the <g>M8</g> bolts to 4 Nm.]"
+  doubt = note("1", comment("0", :tags))
+  expect spread_to(split_unit(1, doubtful + "[2:Stop]", "")).body
+    == split_unit(1, doubtful + "[2:Stop]", doubt)
+
+  originals = "{doubtful}[2:{tighten(5)}]"
+  expect spread_to(split_unit(1, originals, "")).body
+    == split_unit(1, originals, "<target>[1:][2:{fixed(5)}]</target>{doubt}{version("2", 5, "")}")
+}

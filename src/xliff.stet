@@ -221,7 +221,7 @@ fn Unit.shares(self, reader: Reader, around: Protection) -> List<Share> {
   from self
 
   if @seg_source is some(split) and split.inline.is_split() {
-    return @segments(reader, split.inline, around)
+    return @segments(reader, split, around)
   }
 
   whole = Share {
