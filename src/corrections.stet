@@ -8,6 +8,8 @@ pub data Correction { place: Size, translation: List<Piece> }
 
 pub table Problem | reason: Str {
   empty           | "it has no translation"
+  missplit        | "its unit's translation isn't split like its original"
+  missplit_in_job | "its unit's translation in the job isn't split like its original"
   not_found       | "no file has a sentence with this document, id, original and pair of languages"
   found_twice     | "the files have this sentence more than once, under the same document and id"
   overruled       | "a reviewer has given this sentence a different translation in the job"
@@ -31,12 +33,14 @@ pub spec fn was_made_on(corrected: Sentence, sentence: Sentence) -> Bool {
       == content.original_identity(sentence.original)
 }
 
-// It isn't empty, it's tied to the one sentence that it was made on, and it doesn't contradict a
-// reviewer's translation there.
+// It isn't empty, it's tied to the one sentence that it was made on, neither is missplit, and it
+// doesn't contradict a reviewer's translation there.
 pub spec fn Correction.is_from(self, corrected: Sentence, job: [Sentence]) -> Bool {
   @translation == corrected.translation
     and not @translation.is_empty()
     and @place < job.size
+    and not corrected.is_missplit
+    and not job[@place].is_missplit
     and (every place, sentence in job { was_made_on(corrected, sentence) == (place == @place) })
     and if job[@place].is_reviewed {
       content.identity(job[@place].translation) == content.identity(@translation)
@@ -60,12 +64,14 @@ fn place_of(corrected: Sentence, candidates: [Size], job: [Sentence]) -> Size {
     Correction { place: result, translation: corrected.translation }.is_from(corrected, job)
   }
 
+  if corrected.is_missplit { fail Problem.missplit }
   if corrected.translation.is_empty() { fail Problem.empty }
 
   original = content.original_identity(corrected.original)
   places = candidates.filter(place => content.original_identity(job[place].original) == original)
   place = places.first() else fail Problem.not_found
   if places.size > 1 { fail Problem.found_twice }
+  if job[place].is_missplit { fail Problem.missplit_in_job }
 
   // Spreading this would undo the other reviewer's choice, or her own later one, in every repeat.
   is_different = content.identity(job[place].translation) != content.identity(corrected.translation)

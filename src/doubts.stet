@@ -1,6 +1,7 @@
 // Why a correction isn't written into a repeat. `reason` goes in the comment and the report.
 // `two_spellings` reads like `separators`, but its repeat counts towards the commonest wording.
 pub table Doubt  | reason: Str {
+  missplit       | "this unit's translation isn't split like its original"
   changes_values | "the correction doesn't have the same numbers, codes and tags as its original"
   ambiguous      | "two values that are equal in the corrected sentence differ here"
   separators     | "nothing shows how to write this sentence's number in the translation"

@@ -142,12 +142,13 @@ spec fn is_harmless(unit_edit: Edit, contents: Contents) -> Bool {
     and not sentence.is_locked
     and not sentence.is_reviewed
     and if unit_edit.change is :translate(written, signs_off) {
-      promises.keeps_values(sentence, signs_off, written)
+      not sentence.is_missplit and promises.keeps_values(sentence, signs_off, written)
     }
 }
 
 pub fn run(corrections_file: File, files: [File]) -> Results {
-  // No edit lands on a protected unit, or gives a unit values other than its own.
+  // No edit lands on a protected sentence, translates a missplit one or changes a sentence's
+  // values.
   claim before rewriter.rewrite(text, layouts, edits) {
     xliff.read(text) returns contents
       and layouts == contents.layouts

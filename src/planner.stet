@@ -15,6 +15,7 @@ pub spec fn Step.keeps_promises(self, job: [Sentence], corrections: [Correction]
     and @is_direct == is_corrected(corrections, @place)
     and is_repeat_of_any(job, corrections, @place)
     and promises.respects_protection(job[@place], @decision)
+    and promises.respects_splitting(job[@place], @decision)
     and (if @decision is :write(written) {
       promises.keeps_values(job[@place], @is_direct, written)
         and promises.may_reword(job, corrections, @place)

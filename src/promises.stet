@@ -29,6 +29,14 @@ pub spec fn respects_protection(sentence: Sentence, decision: Decision) -> Bool 
   }
 }
 
+// Where a unit's translation isn't split like its original, each unprotected repeat is doubtful for
+// that reason, with no suggestion.
+pub spec fn respects_splitting(sentence: Sentence, decision: Decision) -> Bool {
+  if sentence.is_missplit {
+    decision is :locked | :reviewed | :doubtful(_, :missplit, none)
+  }
+}
+
 // What's written has just the original's numbers, codes and tags, and the tags nest. Only the
 // reviewer herself may move an unpaired tag.
 pub spec fn keeps_values(sentence: Sentence, is_direct: Bool, written: [Piece]) -> Bool {
@@ -153,8 +161,8 @@ pub spec fn is_free_of_doubt(job: [Sentence], correction: Correction, place: Siz
   alone(job, correction).is_sure_of(job[place])
 }
 
-// A sentence gets a comment in place of a correction only if two that apply really differ, or if
-// each of them is in doubt.
+// A sentence gets a comment in place of a correction only if two that apply really differ, if
+// each of them is in doubt, or if it's missplit.
 pub spec fn holds_nothing_back(
   job: [Sentence],
   corrections: [Correction],
@@ -169,7 +177,7 @@ pub spec fn holds_nothing_back(
           and gives(job, one, place) != gives(job, other, place)
       }
     }
-    :doubtful(_, _, _) => every correction in corrections {
+    :doubtful(_, _, _) => job[place].is_missplit or every correction in corrections {
       if applies(job, corrections, correction, place) {
         not is_free_of_doubt(job, correction, place)
       }

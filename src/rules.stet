@@ -32,6 +32,11 @@ pub fn decide(sentence: Sentence, offers: [Offer]) -> Decision {
     result is :already_right | :locked | :reviewed
   }
 
+  // Nothing shows what a missplit sentence's translation is, or where a new one would go.
+  claim if sentence.is_missplit {
+    result is :locked | :reviewed | :doubtful(_, :missplit, none)
+  }
+
   // What's written is what every correction that reaches the sentence gives, and one was sure of
   // it.
   claim if result is :write(written) {
@@ -56,13 +61,14 @@ pub fn decide(sentence: Sentence, offers: [Offer]) -> Decision {
       and one.proposal.translation() != other.proposal.translation()
   }
 
-  claim if result is :doubtful(_, _, _) {
+  claim if result is :doubtful(_, _, _) and not sentence.is_missplit {
     every offer in offers { offer.proposal is not :sure(_) }
   }
 
   first = offers[0]
   rival = offers.first_where(offer => offer.proposal.translation() != first.proposal.translation())
   if rival is none
+      and not sentence.is_missplit
       and first.proposal.translation() is some(translation)
       and content.identity(translation) == content.identity(sentence.translation) {
     return :already_right
@@ -70,6 +76,7 @@ pub fn decide(sentence: Sentence, offers: [Offer]) -> Decision {
 
   if sentence.is_locked { return :locked }
   if sentence.is_reviewed { return :reviewed }
+  if sentence.is_missplit { return :doubtful(first.correction, :missplit, none) }
   if rival is some(other) { return :competing(first, other) }
 
   best = offers.first_where(offer => offer.proposal is :sure(_)) else first

@@ -29,6 +29,12 @@ test "a protected sentence gets neither a correction nor a comment" {
   expect decide(Sentence { ..stop(), is_reviewed: true }, [offer, sure("Ende")]) == :reviewed
 }
 
+test "being missplit is the first reason for a comment" {
+  missplit = Sentence { ..sentence("Stop", ""), is_missplit: true }
+  other = each(sure("Stopp"), sure("Ende"), impossible())
+  expect decide(missplit, [sure("Stopp"), other]) == :doubtful("Stopp", :missplit, none)
+}
+
 test "a sentence that's right already needs nothing" {
   expect decide(stop(), [each(sure("Halt"), unsure("Halt"))]) == :already_right
 }

@@ -5,7 +5,8 @@ part of xliff
 // between the previous mark and this one, and for the last segment, all that's left.
 pub data Frame { is_first: Bool, before: Span, after: Span? }
 
-// `span`, `inside` and the tags are those of the segment's mark in the target. It's alone if its
+// `span`, `inside` and the tags are those of the segment's mark in the target, or in the original
+// if the target is missplit. It's alone if its
 // unit has no other segment. `confs` has the conf attribute of each of its entries, or an empty
 // span where one would go.
 pub data Segment {
@@ -157,6 +158,33 @@ fn segment_to_make(split: Side, position: Size) -> Segment {
   Segment { ..segment_at(split.inline, mark), inside: nothing, frame }
 }
 
+fn share_target(
+  edit shares: [Share],
+  positions: Map<Text, Size>,
+  originals: Inline,
+  target: Inline,
+) {
+  from target
+
+  for mark in target.marks {
+    if mark.is_locked and mark.mid is some(mid) and positions.get(mid) is some(position) {
+      shares[position].is_locked = true
+    }
+  }
+
+  in_order = marks_in_order(target, positions)
+  for position, edit share in shares {
+    if in_order is some(marks) {
+      share.translation = target.parts_in(marks[position])
+      share.segment = segment_at(target, marks[position])
+    } else {
+      share.is_missplit = true
+      share.segment = segment_at(originals, originals.marks[position])
+      if target.is_locked { share.is_locked = true }
+    }
+  }
+}
+
 fn Side.is_blank(self) -> Bool {
   @inline.parts.all(part => not part.kind.is_tag and part.text.is_blank())
 }
@@ -173,13 +201,7 @@ fn Unit.segments(self, reader: Reader, split: Side, around: Protection) -> List<
   })
 
   if @target is some(target) and not target.is_blank() {
-    marks = marks_in_order(target.inline, positions)
-      else fail reader.error(@element.span.from, "this kind of split unit isn't supported yet")
-    for position, edit share in shares {
-      share.translation = target.inline.parts_in(marks[position])
-      share.segment = segment_at(target.inline, marks[position])
-      if marks[position].is_locked { share.is_locked = true }
-    }
+    share_target(edit shares, positions, split.inline, target.inline)
   } else {
     for position, edit share in shares { share.segment = segment_to_make(split, position) }
   }

@@ -1,4 +1,5 @@
 // Jobs with units that are split into segments: the report, and what the file then holds.
+import ./corrections { Problem, Rejected, Rejection }
 import ./doubts { Doubt }
 import ./job { File }
 import ./samples { file, marked, parse, split_unit, unit }
@@ -311,4 +312,59 @@ test "a comment alone makes no target, and follows one that's made" {
   originals = "{doubtful}[2:{tighten(5)}]"
   expect spread_to(split_unit(1, originals, "")).body
     == split_unit(1, originals, "<target>[1:][2:{fixed(5)}]</target>{doubt}{version("2", 5, "")}")
+}
+
+fn missplit_target() -> Text {
+  (first, second) = ("[1:{fixed(4)}]", "[2:{usual(5)}]")
+  inside = each(
+    "{usual(4)} {usual(5)}",
+    "<g id='1'> </g>",
+    "[1:]",
+    first,
+    first + first,
+    first + second + second,
+    first + second + "[3:]",
+    first + second + "<mrk mtype='seg'/>",
+    first + "[3:{usual(5)}]",
+    "[1:{fixed(4)} {second}]",
+  )
+  "<target>{inside}</target>"
+}
+
+fn two_torques(rest: Str) -> Text { split_unit(1, "[1:{tighten(4)}] [2:{tighten(5)}]", rest) }
+
+test "each unprotected repeat is doubtful where a target doesn't have each mark once" {
+  (target, doubt) = (missplit_target(), comment("0", :missplit))
+  outcome = spread_to(two_torques(target))
+  expect outcome.report == ["1/1: doubtful: {doubt}", "1/2: doubtful: {doubt}"]
+  expect outcome.body == two_torques(target + note("1", doubt) + note("2", doubt))
+
+  protected = two_torques(target + entries(["id='1' locked='1'", "id='2' conf='ApprovedSignOff'"]))
+  expect spread_to(protected)
+    == Outcome { body: protected, report: ["1/1: locked", "1/2: reviewed separately"] }
+}
+
+test "a lock counts in a missplit target too" {
+  whole = two_torques("<target><mrk mtype='protected'>{usual(4)} {usual(5)}</mrk></target>")
+  expect spread_to(whole).report == ["1/1: locked", "1/2: locked"]
+  expect spread_to(
+    two_torques("<target><g locked='1'>[1:{usual(4)}]</g>{usual(5)}</target>")
+  ).report == ["1/1: locked", "1/2: doubtful: {comment("0", :missplit)}"]
+}
+
+test "a correction that's made in or on a missplit unit refuses the run" {
+  approved = entries(["id='2' conf='ApprovedTranslation'"])
+  target = missplit_target()
+  (hers, body, problem) = each(
+    (two_torques(target + approved), pair(), Problem.missplit),
+    (pair(approved), two_torques(target), Problem.missplit_in_job),
+  )
+  expect spread(hers, body) fails Rejected {
+    rejections: [Rejection { correction: "manual#1/2", problem }],
+  }
+}
+
+test "a missplit unit in CORRECTIONS does no harm if it isn't reviewed" {
+  hers = unit(0, tighten(3), fixed(3), "final") + two_torques(missplit_target())
+  expect spread(hers, unit(0, tighten(3), usual(3))).report == [corrected("0", 3), "1 corrected"]
 }

@@ -165,6 +165,7 @@ data Share {
   alternatives: List<Size> = [],
   is_locked: Bool,
   is_reviewed: Bool = false,
+  is_missplit: Bool = false,
   segment: Segment? = none,
 }
 
@@ -212,6 +213,7 @@ fn Contents.add_sentence(edit self, unit: Unit, document: Document, share: Share
     translation,
     replaced,
     is_new_copy,
+    is_missplit: share.is_missplit,
     is_locked,
     is_reviewed: share.is_reviewed or unit.is_reviewed(document),
   })
