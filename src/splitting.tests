@@ -368,3 +368,73 @@ test "a missplit unit in CORRECTIONS does no harm if it isn't reviewed" {
   hers = unit(0, tighten(3), fixed(3), "final") + two_torques(missplit_target())
   expect spread(hers, unit(0, tighten(3), usual(3))).report == [corrected("0", 3), "1 corrected"]
 }
+
+test "segments and unsplit units are repeats of each other" {
+  (x200, ab7) = (`<g id="6">X200</g>`, `<g id="7">AB-7</g>`)
+  originals = "<g id='5'>[1:{switch_off}] [2:Tighten the {x200} bolts to 2.5 Nm.]</g>"
+  hers = split_unit(
+    1,
+    originals,
+    "<target><g id='5'>[1:Zuerst die Maschine ausschalten.] [2:Die Schrauben {x200} mit 2,5 Nm anziehen.]</g></target>"
+      + entries(["id='1' conf='Translated'", "id='2' conf='ApprovedTranslation'"]),
+  )
+  body = split_unit(
+    1,
+    originals,
+    "<target><g id='5'>[1:{ausmachen}] [2:Die Bolzen {x200} auf 2,5 Nm drehen.]</g></target>"
+      + entries(["id='1' conf='Translated'", "id='2' conf='Translated'"]),
+  )
+    + split_unit(
+      2,
+      "[3:Tighten the {ab7} bolts to 12.75 Nm.] <x id='8'/>[4:{switch_off}] [5:{tighten(4)}]",
+      "<target>[5:{usual(4)}] <x id='8'/>[4:{ausmachen}] [3:Die Bolzen {ab7} auf 12,75 Nm drehen.]</target>",
+    )
+    + unit(3, tighten(9), usual(9))
+    + unit(4, tighten(30), usual(30))
+      .replace("<target", "<seg-source>{tighten(30)}</seg-source><target")
+  first = spread(hers, body)
+  expect first.report == [
+    "1/2: corrected: Die Schrauben {x200} mit 2,5 Nm anziehen.",
+    "2/3: corrected: Die Schrauben {ab7} mit 12,75 Nm anziehen.",
+    corrected("2/5", 4),
+    corrected("3", 9),
+    corrected("4", 30),
+    "5 corrected",
+  ]
+  expect spread(hers, first.body).report == ["5 already right"]
+}
+
+test "neighbors run on across units, and past those between paragraphs" {
+  (choose, appears) = ("Choose a file from the list.", "The file appears in a window.")
+  gap = "<trans-unit id='gap' translate='no'><source><x id='2'/></source></trans-unit>"
+  units = [
+    split_unit(1, "[1:{choose}]", ""),
+    split_unit(3, "[2:Open]", "<target>[2:Offen]</target>"),
+    split_unit(5, "[3:{appears}] [4:The valve has two positions.]", ""),
+    split_unit(7, "[5:Open]", "<target>[5:Offen]</target>"),
+    split_unit(
+      9,
+      "[6:{choose}] [7:Open] [x:<x/>] [8:{appears}] [9:Open] [10:{choose}]",
+      "<target>[6:] [7:Offen] [x:] [8:] [9:Offen] [10:]</target>",
+    ),
+    gap + unit(12, "Open", "Offen") + split_unit(13, "[11:{appears}]", ""),
+  ]
+  approved = "<target>[2:Öffnen]</target>{entries(["id='2' conf='ApprovedSignOff'"])}"
+  doubt = comment("3/2", :neighbors, "Öffnen")
+  expect spread(split_unit(3, "[2:Open]", approved), units.join(gap)).report == [
+    "3/2: corrected: Öffnen",
+    "7/5: doubtful: {doubt}",
+    "9/7: corrected: Öffnen",
+    "9/9: doubtful: {doubt}",
+    "12: corrected: Öffnen",
+    "3 corrected, 2 doubtful",
+  ]
+}
+
+test "copies in a new target are filled in, and the others stay untranslated for a later run" {
+  originals = "[1:{tighten(7)}] [2:{switch_off}] [3:{tighten(8)}]"
+  first = spread_to(split_unit(1, originals, "<target state='new'>{originals}</target>"))
+  expect first.report == [corrected("1/1", 7), corrected("1/3", 8)]
+  second = spread(unit(2, switch_off, ausmachen, "final"), first.body + unit(2, switch_off, "Aus."))
+  expect second.report[0] == "1/2: corrected: {ausmachen}"
+}
