@@ -194,42 +194,57 @@ fn splices_for(text: Str, layout: Layout, change: Change) -> List<Splice> {
   splices
 }
 
-fn is_filling(layouts: [Layout], unit_edit: Edit) -> Bool {
-  unit_edit.change is :translate(_, _) and layouts[unit_edit.position].segment?.frame is not none
+// An edit translates another segment of the same unit, and none translates this one.
+spec fn is_left_empty(layouts: [Layout], edits: [Edit], position: Int) -> Bool {
+  layouts[position].segment?.frame is not none
+    and (every unit_edit in edits {
+      if unit_edit.change is :translate(_, _) { unit_edit.position != position }
+    })
+    and any unit_edit in edits {
+      unit_edit.change is :translate(_, _)
+        and layouts.get(unit_edit.position)?.source_start == layouts[position].source_start
+    }
 }
 
-// It's an empty segment in a target that's being made, and no edit fills that segment.
 spec fn Splice.completes_target(self, layouts: [Layout], edits: [Edit]) -> Bool {
   any position, layout in layouts {
-    layout.segment?.frame is not none
-      and @places(layout, [], signs_off: false)
-      and (every unit_edit in edits {
-        if unit_edit.position == position { unit_edit.change is :comment(_) }
-      })
-      and any unit_edit in edits {
-        unit_edit.change is :translate(_, _)
-          and layouts[unit_edit.position].source_start == layout.source_start
-      }
+    is_left_empty(layouts, edits, position) and @places(layout, [], signs_off: false)
   }
 }
 
-// A target that's made for one segment has to have the others too.
-fn empty_segments(text: Str, layouts: [Layout], edits: [Edit]) -> List<Splice> {
-  claim every splice in result { splice.completes_target(layouts, edits) }
+// A target that's made for one segment has to have the others too. Returns their positions.
+fn left_empty(layouts: [Layout], edits: [Edit]) -> List<Size> {
+  claim every position in result {
+    position < layouts.size and is_left_empty(layouts, edits, position)
+  }
 
-  var filled = Set<Size>(), units = Set<Size>(), splices = List<Splice>()
-  for unit_edit in edits {
-    if not is_filling(layouts, unit_edit) { continue }
+  var filled = Set<Size>(), units = Set<Size>(), positions = List<Size>()
+  for at, unit_edit in edits {
+    invariant every done in edits[..at] {
+      if done.change is :translate(_, _)
+          and layouts.get(done.position)?.segment?.frame is not none {
+        filled.has(done.position)
+      }
+    }
+
+    invariant every start in units {
+      any done in edits {
+        done.change is :translate(_, _) and layouts.get(done.position)?.source_start == start
+      }
+    }
+
+    layout = layouts[unit_edit.position]
+    if unit_edit.change is :comment(_) or layout.segment?.frame is none { continue }
     filled.add(unit_edit.position)
-    units.add(layouts[unit_edit.position].source_start)
+    units.add(layout.source_start)
   }
 
   for position, layout in layouts {
     if layout.segment?.frame is none or filled.has(position) { continue }
-    if units.has(layout.source_start) { splices.push(placed(text, layout, [], signs_off: false)) }
+    if units.has(layout.source_start) { positions.push(position) }
   }
 
-  splices
+  positions
 }
 
 // Returns the splices in the order of the file. Every edit is made, and nothing else is touched.
@@ -247,7 +262,8 @@ fn splices_of(text: Str, layouts: [Layout], edits: [Edit]) -> List<Splice> {
 
   asked =
     edits.flat_map(unit_edit => splices_for(text, layouts[unit_edit.position], unit_edit.change))
-  (asked + empty_segments(text, layouts, edits)).sorted_by(
+  empty = left_empty(layouts, edits).map(at => placed(text, layouts[at], [], signs_off: false))
+  (asked + empty).sorted_by(
     splice => (splice.span.from, splice.span.to, Int(splice.layer), splice.turn)
   )
 }

@@ -18,6 +18,7 @@ pub fn family_of(sentence: Sentence) -> Family {
   Family { languages: sentence.languages, shape: content.shape(sentence.original) }
 }
 
+// Only claims use this. It isn't a spec function, since a Scope holds texts of a bounded size.
 fn shape_at(job: [Sentence], place: Int?) -> Text? { content.shape(job[try place].original) }
 
 spec fn shape_before(job: [Sentence], place: Int) -> Text? {
@@ -40,8 +41,8 @@ pub fn find(job: [Sentence], neighbors: Neighbors, place: Size) -> Scope {
   var scope = Scope { family: family_of(job[place]) }
   if not content.is_very_short(job[place].original) { return scope }
 
-  scope.before = shape_at(job, neighbors.before[place])
-  scope.after = shape_at(job, neighbors.after[place])
+  if neighbors.before[place] is some(at) { scope.before = content.shape(job[at].original) }
+  if neighbors.after[place] is some(at) { scope.after = content.shape(job[at].original) }
   scope
 }
 
@@ -58,8 +59,10 @@ spec fn reaches(job: [Sentence], from: Int, to: Int) -> Bool {
 }
 
 // The claims on a plan speak of scopes, and this says just when two sentences share one.
-pub proof fn scopes_follow_the_rule(job: [Sentence], one: Size, other: Size) {
-  require one < job.size and other < job.size
+pub proof fn scopes_follow_the_rule(job: [Sentence], neighbors: Neighbors, one: Size, other: Size) {
+  require neighbors.is_for(job) and one < job.size and other < job.size
 
-  claim (scope_of(job, one) == scope_of(job, other)) == reaches(job, one, other)
+  claim if find(job, neighbors, one) returns first and find(job, neighbors, other) returns second {
+    (first == second) == reaches(job, one, other)
+  }
 }
