@@ -35,8 +35,9 @@ as one. Name all of them in one run, including those that the corrections were m
 | doubtful | It keeps its translation, and gets a `<note>` with the reason and, where possible, a suggestion. |
 
 A repeat is doubtful if:
+- its unit's translation isn't split into the same segments as its original;
 - it has three words or fewer, and the sentences before and after it aren't repeats of those around
-  the corrected one;
+  the corrected one, looking past any that have only tags or white space;
 - it was translated differently from the sentence that she corrected, perhaps for its context, or its
   translation is spaced differently;
 - its number may need another plural form than hers, or its number or code another ending, as 2 does
@@ -72,13 +73,32 @@ A translation may join its original's numbers, codes and whole words with hyphen
 ISO-9001-Zertifikat holds the number of "ISO 9001", and X200-LED the code of "X200 LED". But X200-B
 is another code if the original has no B, and "HX 200" isn't HX-200.
 
-Files have to be UTF-8, with one sentence in each `<trans-unit>`. XLIFF 2 and units that are split by
-`<seg-source>` are refused. The job is held in memory: 100,000 sentences take about 3 seconds and
-300 MB. NOTES.md has the finer rules.
+Files have to be UTF-8, and XLIFF 2 is refused. The job is held in memory: 100,000 sentences take
+about 3 seconds and 300 to 400 MB. NOTES.md has the finer rules.
+
+## Segments
+A `<trans-unit>` is one sentence, unless its `<seg-source>` splits it. Then each `<mrk mtype="seg">` is
+a sentence under the same rules, and its translation is the target's mark with the same `mid`. Segment
+2 of unit 7 is `7/2` in the report, and has its own `<alt-trans>` and its own comment.
+
+An entry such as `<sdl:seg id="2" conf="Translated" locked="true"/>` speaks for its segment alone. A
+`conf` of `ApprovedTranslation` or `ApprovedSignOff` means reviewed, so that's how to mark one segment
+as a correction. A copy of the original whose entry has no `conf` is untranslated.
+
+When her own segment is written, its entry gets `conf="ApprovedTranslation"`. If it has no entry and
+shares its target with other segments, its `<alt-trans>` records that it's reviewed, by an `extradata`
+that ends in " signed-off". A missing or blank target is made from the `<seg-source>`, with the other
+segments empty.
+
+The run is refused if a correction was made in or on a unit whose translation isn't split like its
+original, if segments are nested, lack a `mid` or share one, or if a locked or reviewed entry names no
+segment.
 
 ## Limits
 **A wrong translation can be written without a comment**
 - Review marks other than those in NOTES.md don't protect a sentence.
+- A segment that's marked as reviewed only in its `<alt-trans>` loses that if an editor drops the
+  `<alt-trans>`.
 - Where the commonest wording is guessed, a lone repeat that was translated differently on purpose is
   overwritten. It's also guessed when her own sentence was untranslated.
 - Separators aren't checked against the language. An English "1,500 kg" that she leaves in German goes
@@ -109,23 +129,27 @@ that don't panic. src/promises.stet defines the rules on decisions.
 
 **Which sentences are reached**
 - Unless the run is refused, each reviewed sentence of CORRECTIONS is tied to the one sentence of the
-  job that has its document, id, languages and original, apart from spacing.
+  job that has its document, id, `mid`, languages and original, apart from spacing. Neither of them is
+  in a unit that was found not to be split like its original.
 - Each corrected sentence, and each repeat of one in the same languages, gets exactly one decision.
   No other sentence gets any.
 - A corrected sentence is written only with its own correction, and no other is marked to be signed
-  off. A very short repeat is written only if its neighbors match.
+  off. A very short repeat is written only if its neighbors match. They're the nearest sentences in
+  its document that have text, and telling which have text is only tested.
 
 **What's decided**
 - A locked or reviewed sentence is neither written nor commented on, and no other is passed off as
   one.
+- Where a translation was found not to be split like its original, each other repeat is doubtful for
+  that reason, with no suggestion.
 - What's written is what every correction that reaches the sentence gives it. So when two compete,
   neither is applied, however many alike ones were merged.
 - A sentence is called already right only if it has what a correction gives it, and what all those
   that reach it give.
 - Any other sentence is written or gets a comment. It's called competing only if two corrections
-  would give it different translations, or one can be adapted to it and another can't. It's doubtful
-  only if none that reaches it would be free of doubt on its own. That a repeat is also written when
-  it has the guessed, commonest wording is only tested.
+  would give it different translations, or one can be adapted to it and another can't. Apart from
+  its unit's split, it's doubtful only if none that reaches it would be free of doubt on its own. That
+  a repeat is also written when it has the guessed, commonest wording is only tested.
 - Where the only corrections that reach a repeat are approvals, a translation that's worded
   differently from all of them isn't replaced.
 - What's written has each number, code and tag of the sentence's original just as often, and no
@@ -135,11 +159,14 @@ that don't panic. src/promises.stet defines the rules on decisions.
   separators, or the order of placeholders, so those are only tested.
 
 **What's saved**
-- Each decision to write or comment becomes one edit, of that sentence's unit in that sentence's
-  file, and there are no other edits.
-- A file's new text is its old text, except that edited units have their target replaced or a comment
-  put after it, and may lose this program's earlier comments. Where a unit's target and comments are
-  is taken from the reader, and the new markup is only tested.
+- Each decision to write or comment becomes one edit, of that sentence in its own file, and there are
+  no other edits.
+- A file's new text is its old text, except that an edited sentence has its target or its segment's
+  mark replaced, has markup put after the target, and may lose this program's earlier comments on it.
+  A written segment may also get a new `conf` in its own entry, or if it has no entry and is alone, a
+  new start tag for its target. A missing or blank target may be made, with empty marks for its other
+  segments. Where all those parts are, and whose they are, is taken from the reader. The new markup is
+  only tested, and so is that a target that's made is complete and in order.
 - Nothing is saved until every file's text has been worked out. A file is replaced only with the text
   that was made for it, and only if it still holds the old text when that's checked. A run that
   succeeds has done so for every file that changes.
@@ -147,7 +174,10 @@ that don't panic. src/promises.stet defines the rules on decisions.
 - A dry run saves nothing.
 
 ## What's only tested
-- Reading XLIFF, and so recognizing languages, locks and review marks, and finding each unit's parts.
+- Reading XLIFF, and so recognizing languages, locks and review marks, and finding each unit's parts,
+  including its segments and their entries.
+- That segments get the same outcomes as units of their own, and that writing one leaves the others
+  and what's between them alone. src/paragraphs.tests runs generated jobs both ways, three runs in a row.
 - What counts as a number, a code, a tag, a repeat, a wording, an untranslated sentence and a very
   short one, and how a translation's compounds are cut at hyphens. src/spacing.tests checks that a
   job's outcome doesn't depend on how its originals are spaced.
