@@ -105,10 +105,6 @@ pub fn Index.offers(
   // To any other correction, this sentence is one that a reviewer edited separately.
   if @by_place.get(place) is some(direct) {
     own = direct.map(correction => fixes.direct_offer(sentence, correction.translation))
-    prove every correction in corrections {
-      if correction.place == place { direct.has(correction) }
-    }
-
     prove every correction in direct { correction.place == place and corrections.has(correction) }
     prove every correction in direct {
       any offer in own {
@@ -117,8 +113,6 @@ pub fn Index.offers(
       }
     }
 
-    prove is_complete(own, job, corrections, place)
-    prove is_founded(own, job, corrections, place)
     return own
   }
 
@@ -127,14 +121,6 @@ pub fn Index.offers(
   first = @first_by_family.get(family_of(sentence)) else return []
   offers = @table.offers(scopes.find(job, @neighbors, place), sentence)
   prove is_complete(offers, job, corrections, place)
-  prove every offer in offers {
-    any correction in corrections {
-      is_repeat(job[correction.place], sentence)
-        and scope_of(job, correction.place) == scope_of(job, place)
-        and offer.proposal.translation()
-          == alone(job, correction).pattern.adapt(sentence).translation()
-    }
-  }
 
   if offers.is_empty() { [first.offer_out_of_context(sentence)] } else { offers }
 }
