@@ -6,9 +6,8 @@ part of xliff
 pub data Frame { is_first: Bool, before: Span, after: Span? }
 
 // `span`, `inside` and the tags are those of the segment's mark in the target, or in the original
-// if the target is missplit. It's alone if its
-// unit has no other segment. `confs` has the conf attribute of each of its entries, or an empty
-// span where one would go.
+// if the target is missplit. It's alone if its unit has no other segment. `confs` has the conf
+// attribute of each of its entries, or an empty span where one would go.
 pub data Segment {
   mid: Text,
   span: Span,

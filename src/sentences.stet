@@ -13,7 +13,7 @@ pub data Sentence {
   translation: List<Piece>,
   replaced: List<Piece>? = none,  // What an earlier run replaced, if nobody has edited this since.
   is_new_copy: Bool = false,  // The target only copies the original, and is still to be translated.
-  is_missplit: Bool = false,  // Its unit's target isn't split like the original, so it has no part.
+  is_missplit: Bool = false,  // Its unit's translation isn't split like its original.
   starts_document: Bool = false,
   is_locked: Bool = false,
   is_reviewed: Bool = false,
