@@ -1,8 +1,9 @@
 # Notes
 
 ## Open questions
-- Should a review mark on a group, or on anything else around a unit, count for an unsplit unit too?
-  It does for segments, as you asked. For an unsplit unit it never has, and still doesn't.
+- Should `--any-wording` also spread a sentence that you signed off without changing it? Rule 8 says
+  that this never replaces a differently worded translation, and the ticket doesn't lift that. So such
+  repeats stay doubtful. To spread that wording, mark the sentence as reviewed in the job too.
 
 ## Rules that must always hold
 1. Every changed sentence keeps exactly its own numbers, codes and tags, including codes such as
@@ -20,6 +21,9 @@
    review status, or what lies between segments.
 10. Properly split segments get the same outcomes as they would as units of their own, on later runs
     too.
+11. A sentence that's rewritten because of `--any-wording` keeps its old translation beside it.
+12. Apart from review marks around a unit, a run without `--any-wording` gives the same report and the
+    same files as before there was such an option.
 
 ## Other rules
 **Corrections**
@@ -30,7 +34,7 @@
 - The run is also refused if that sentence is reviewed in the job and reads differently there. To
   revise an earlier correction, edit that sentence in the job as well.
 - A corrected sentence is set to `signed-off` when it's written. Its repeats keep their state, except
-  that untranslated ones become `translated`.
+  that untranslated ones become `translated`, as does any target that was `new` or `needs-translation`.
 - Corrections compete within one run. A later run's can replace what an earlier run spread.
 - A correction that can't be adapted to a sentence still competes with one that can. One that changes
   a value competes too, with the words that she wrote, wherever the original is hers but for spacing.
@@ -42,10 +46,12 @@
 - Reviewed, in the job and in CORRECTIONS, means `approved="yes"`; a state of `signed-off`, `final`,
   `x-reviewed`, `x-approved` or `x-proofread`; a unit's `status`, with any prefix, of `Proofread` or
   `Reviewer1Confirmed`; or a phase whose process has "review" or "proofread" in its name.
+- A review mark on a group, or on anything else around a unit, counts for the unit, split or not, in
+  the job and in CORRECTIONS. A `status` counts only on the unit itself.
 - The word "preview" doesn't make a phase a review. A capital starts a word, so PrintPreview isn't a
   review, and GroupReview is.
 - An edit with none of these marks isn't known to be a reviewer's, but it normally makes the sentence
-  doubtful, as translated differently.
+  doubtful, as translated differently. `--any-wording` replaces it.
 
 **Repeats**
 - Case and punctuation have to match. White space is all that Unicode calls so, including the no-break
@@ -75,6 +81,13 @@
 - Signing off such a new copy unchanged is only an approval, even by a mark on the job's own unit. A
   new copy that reads just as the correction would is already right, and keeps its state.
 - When a new copy is replaced, its `<alt-trans>` keeps it with `state="new"`.
+
+**With `--any-wording`**
+- A correction replaces any wording and any spacing of a repeat, even where nothing shows which wording
+  she replaced. The repeat is written like any other, and counts as corrected.
+- Every other reason for doubt stands, and is the one that's given.
+- The option does nothing for an approval, including that of a new copy. Where an approval and a
+  correction agree, the correction still replaces any wording, or else gives its own reason not to.
 
 **Values**
 - A sentence's own numbers, codes and tags are those of its original. So a correction that adds,
