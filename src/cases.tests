@@ -525,3 +525,20 @@ test "a new copy that's approved in the job itself replaces no wording" {
   expect spread([hers], document([hers, bolts(2, 3)])).report
     == [doubtful(2, 1, :wording, tighten(3)), "1 already right, 1 doubtful"]
 }
+
+test "a group's review mark makes a correction in her copy, and protects a repeat in the job" {
+  hers = unit(1, tighten(4), "Mit 4 Nm anziehen.")
+  outcome = spread(["<group approved=\"yes\">{hers}</group>"], document([
+    bolts(1, 4),
+    "<group approved=\"yes\">{bolts(2, 9)}</group>",
+    bolts(3, 3),
+  ]))
+  expect outcome.report == [
+    "1: corrected: Mit 4 Nm anziehen.",
+    "2: reviewed separately",
+    "3: corrected: Mit 3 Nm anziehen.",
+    "2 corrected, 1 reviewed separately",
+  ]
+  expect outcome.translations
+    == ["Mit 4 Nm anziehen.", "Bolzen auf 9 Nm drehen.", "Mit 3 Nm anziehen."]
+}

@@ -12,6 +12,7 @@ table Mark     | on_group: Str     | on_unit: Str             | on_target: Str {
   locked_unit  | ""                | ` mq:locked="locked"`    | ""
   locked_text  | ""                | ""                       | ` translate='no'`
   approved     | ""                | ` approved="yes"`        | ""
+  done_group   | ` approved="yes"` | ""                       | ""
   proofread    | ""                | ""                       | ` phase-name="second"`
   in_editor    | ""                | ` mq:status="Proofread"` | ""
   own_state    | ""                | ""                       | ` state="x-approved"`

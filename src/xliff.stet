@@ -164,7 +164,7 @@ data Share {
   own_notes: List<Span> = [],
   alternatives: List<Size> = [],
   is_locked: Bool,
-  is_reviewed: Bool = false,
+  is_reviewed: Bool,
   is_missplit: Bool = false,
   segment: Segment? = none,
 }
@@ -235,6 +235,7 @@ fn Unit.shares(self, reader: Reader, around: Protection) -> List<Share> {
       or @entries.any(entry => entry.has_lock)
       or @seg_source?.inline.is_locked == true
       or @target?.inline.is_locked == true,
+    is_reviewed: around.is_reviewed,
   }
 
   [whole]

@@ -1,4 +1,4 @@
-import ./samples { file, sentence, unit }
+import ./samples { file, sentence, split_unit, unit }
 
 fn only_sentence(body: Str) -> Sentence {
   [only] = read(file(body)).sentences else panic("expected one sentence")
@@ -64,6 +64,20 @@ test "sees each mark of a review" {
 
   unreviewed = stop("approved='no' phase-name='p1'", "state='needs-review-translation'")
   expect not only_sentence(phases + unreviewed).is_reviewed
+}
+
+test "a review mark around a unit counts for it, split or not" {
+  inside = each(stop(), split_unit(1, "[1:Stop]", "<target>[1:Halt]</target>"))
+  text = file("<group><bin-unit>{inside}</bin-unit></group>")
+  element = each("xliff", "file", "body", "group", "bin-unit")
+  mark = each("approved='yes'", "state='final'", "approved='no'", "mq:status='Proofread'")
+  expect read(text.replace("<{element}", "<{element} {mark}")).sentences[0].is_reviewed
+    == (mark is "approved='yes'" | "state='final'")
+}
+
+test "a review mark covers only what it's on" {
+  body = "{stop()}<group approved='yes'><group/>{stop("approved='no'")}</group>{stop()}"
+  expect read(file(body)).sentences.map(found => found.is_reviewed) == [false, true, false]
 }
 
 test "a state or a unit's status, with any prefix, marks a review just when it names one" {
