@@ -270,6 +270,11 @@ fn Contents.read_document(edit self, edit reader: Reader, text: Str, root: Eleme
 
     if element.name == "{@prefix}phase" and is_review(element.attribute("process-name") else "") {
       document.review_phases.add(element.attribute("phase-name") else "")
+
+      // These two start before the header that says what their phase is.
+      if document.marks_as_reviewed(root) or document.marks_as_reviewed(file) {
+        open[0].is_reviewed = true
+      }
     }
 
     open.push(around.inside(element, document))

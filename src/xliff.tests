@@ -68,11 +68,13 @@ test "sees each mark of a review" {
 
 test "a review mark around a unit counts for it, split or not" {
   inside = each(stop(), split_unit(1, "[1:Stop]", "<target>[1:Halt]</target>"))
-  text = file("<group><bin-unit>{inside}</bin-unit></group>")
+  header = "<header><phase phase-name='p' process-name='review'/></header>"
+  text = file("<group><bin-unit>{inside}</bin-unit></group>").replace("<body>", "{header}<body>")
   element = each("xliff", "file", "body", "group", "bin-unit")
-  mark = each("approved='yes'", "state='final'", "approved='no'", "mq:status='Proofread'")
+  marks = ["approved='yes'", "state='final'", "phase-name='p'"]
+  mark = each(marks[..] + ["approved='no'", "phase-name='q'", "mq:status='Proofread'"])
   expect read(text.replace("<{element}", "<{element} {mark}")).sentences[0].is_reviewed
-    == (mark is "approved='yes'" | "state='final'")
+    == marks.has(mark)
 }
 
 test "a review mark covers only what it's on" {
