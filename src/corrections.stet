@@ -3,8 +3,9 @@ import ./content
 import ./pieces { Piece }
 import ./sentences { Languages, Sentence }
 
-// `place` is the corrected sentence's position in the job.
-pub data Correction { place: Size, translation: List<Piece> }
+// `place` is the corrected sentence's position in the job. `any_wording` is true if she wants it in
+// the repeats however they're worded.
+pub data Correction { place: Size, translation: List<Piece>, any_wording: Bool = false }
 
 pub table Problem | reason: Str {
   empty           | "it has no translation"
@@ -79,11 +80,16 @@ fn place_of(corrected: Sentence, candidates: [Size], job: [Sentence]) -> Size {
   place
 }
 
-pub fn locate(corrected: [Sentence], job: [Sentence]) -> List<Correction> {
+pub fn locate(
+  corrected: [Sentence],
+  job: [Sentence],
+  any_wording: Bool = false,
+) -> List<Correction> {
   // Unless the run is refused, no correction is dropped.
   claim if succeeds {
-    result.size == corrected.size
-      and every at, correction in result { correction.is_from(corrected[at], job) }
+    result.size == corrected.size and every at, correction in result {
+      correction.is_from(corrected[at], job) and correction.any_wording == any_wording
+    }
   }
 
   var candidates = Map.of(corrected, sentence => (address(sentence), List<Size>()))
@@ -99,8 +105,9 @@ pub fn locate(corrected: [Sentence], job: [Sentence]) -> List<Correction> {
   var corrections = List<Correction>(), rejections = List<Rejection>()
   for at, sentence in corrected {
     invariant if rejections.is_empty() {
-      corrections.size == at
-        and every done, correction in corrections { correction.is_from(corrected[done], job) }
+      corrections.size == at and every done, correction in corrections {
+        correction.is_from(corrected[done], job) and correction.any_wording == any_wording
+      }
     }
 
     place = place_of(sentence, candidates[address(sentence)], job) catch problem {
@@ -108,7 +115,7 @@ pub fn locate(corrected: [Sentence], job: [Sentence]) -> List<Correction> {
       continue
     }
 
-    corrections.push(Correction { place, translation: sentence.translation })
+    corrections.push(Correction { place, translation: sentence.translation, any_wording })
   }
 
   if not rejections.is_empty() { fail Rejected { rejections } }

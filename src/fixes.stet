@@ -18,17 +18,19 @@ pub type Fix {
   known_endings: Set<Ending>,  // Those that she wrote.
   replaceable: Set<Text>,      // The wording that she corrected, and her own.
   pub readonly lacks_earlier_wording: Bool,
+  pub readonly replaces_any_wording: Bool,
 }
 
 // A fix that lacks its earlier wording may be given any, once the repeats have been counted.
 pub spec fn Fix.may_replace(self, wording: Text) -> Bool {
-  @lacks_earlier_wording or @replaceable.has(wording)
+  @replaces_any_wording or @lacks_earlier_wording or @replaceable.has(wording)
 }
 
 // A merged fix covers each of those that it was made from.
 pub spec fn Fix.covers(self, other: Fix) -> Bool {
   @pattern == other.pattern
     and @forms == other.forms
+    and (@replaces_any_wording or not other.replaces_any_wording)
     and (every ending in other.known_endings { @known_endings.has(ending) })
     and every wording in other.replaceable { @replaceable.has(wording) }
 }
@@ -37,7 +39,8 @@ pub spec fn Fix.covers(self, other: Fix) -> Bool {
 // ending or separator is in doubt.
 pub spec fn Fix.is_sure_of(self, repeat: Sentence) -> Bool {
   @pattern.adapt(repeat) is :sure(adapted)
-    and (repeat.present().is_empty()
+    and (@replaces_any_wording
+      or repeat.present().is_empty()
       or @replaceable.has(wordings.of(repeat.present(), repeat.original)))
     and not plurals.may_disagree(@forms, adapted, repeat.present(), repeat.languages.target)
     and (every ending in endings.added(adapted, repeat.present(), repeat.languages.target) {
@@ -46,7 +49,7 @@ pub spec fn Fix.is_sure_of(self, repeat: Sentence) -> Bool {
     and not spellings.reverts_number(adapted, repeat.present(), repeat.original)
 }
 
-pub fn Fix.new(sentence: Sentence, corrected: [Piece]) -> Fix {
+pub fn Fix.new(sentence: Sentence, corrected: [Piece], any_wording: Bool) -> Fix {
   var replaceable = Set<Text>()
   replaceable.add(wordings.of(corrected, sentence.original))
 
@@ -65,6 +68,7 @@ pub fn Fix.new(sentence: Sentence, corrected: [Piece]) -> Fix {
     known_endings: Set.of(endings.of(corrected, sentence.languages.target)),
     replaceable,
     lacks_earlier_wording: not is_approval and (earlier is none or was_corrected_by_hand),
+    replaces_any_wording: any_wording and not is_approval,
   }
 }
 
@@ -93,6 +97,7 @@ pub fn add(edit fixes: List<Fix>, take fix: Fix) {
     same.known_endings.add_all(fix.known_endings)
     same.replaceable.add_all(fix.replaceable)
     if fix.lacks_earlier_wording { same.lacks_earlier_wording = true }
+    if fix.replaces_any_wording { same.replaces_any_wording = true }
   } else {
     fixes.push(fix)
   }
@@ -101,6 +106,7 @@ pub fn add(edit fixes: List<Fix>, take fix: Fix) {
 // Where nothing shows what she corrected, it's taken to be the commonest wording of the repeats.
 fn Fix.infer_earlier_wording(edit self, evidence: Evidence) {
   claim @lacks_earlier_wording == old @lacks_earlier_wording
+  claim @replaces_any_wording == old @replaces_any_wording
   claim @covers(old self)
 
   earlier = evidence.open.filter_map(repeat => match @pattern.adapt(repeat) {
@@ -127,8 +133,9 @@ pub fn infer_earlier_wordings(edit fixes: List<Fix>, evidence: Evidence) {
 }
 
 fn Fix.doubt(self, repeat: Sentence, adapted: [Piece]) -> Doubt? {
-  is_replaceable =
-    repeat.present().is_empty() or @replaceable.has(wordings.of(repeat.present(), repeat.original))
+  is_replaceable = @replaces_any_wording
+    or repeat.present().is_empty()
+    or @replaceable.has(wordings.of(repeat.present(), repeat.original))
   if not is_replaceable { return :wording }
 
   language = repeat.languages.target

@@ -50,7 +50,7 @@ pub fn Index.new(job: [Sentence], corrections: [Correction]) -> Index {
     invariant has_firsts(first_by_family, job, corrections)
 
     scope = scopes.find(job, neighbors, correction.place)
-    fix = Fix(job[correction.place], correction.translation)
+    fix = Fix(job[correction.place], correction.translation, correction.any_wording)
     if not first_by_family.has(scope.family) { first_by_family[scope.family] = fix }
     table.add(scope, fix)
   }

@@ -146,7 +146,7 @@ spec fn is_harmless(unit_edit: Edit, contents: Contents) -> Bool {
     }
 }
 
-pub fn run(corrections_file: File, files: [File]) -> Results {
+pub fn run(corrections_file: File, files: [File], any_wording: Bool = false) -> Results {
   // No edit lands on a protected sentence, translates a missplit one or changes a sentence's
   // values.
   claim before rewriter.rewrite(text, layouts, edits) {
@@ -160,7 +160,7 @@ pub fn run(corrections_file: File, files: [File]) -> Results {
     result.new_texts.size == files.size
       and read_corrections(corrections_file) returns corrected
       and Job.read(files) returns job
-      and corrections.locate(corrected, job.sentences) returns located
+      and corrections.locate(corrected, job.sentences, any_wording) returns located
       and every index, file in files {
         steps = planner.plan(job.sentences, located)
         edits = edits_between(steps, job.starts[index], job.starts[index + 1])
@@ -171,7 +171,7 @@ pub fn run(corrections_file: File, files: [File]) -> Results {
 
   corrected = read_corrections(corrections_file)
   job = Job.read(files)
-  steps = planner.plan(job.sentences, corrections.locate(corrected, job.sentences))
+  steps = planner.plan(job.sentences, corrections.locate(corrected, job.sentences, any_wording))
   var new_texts = List<Text?>(), report = Report()
   for index, file in files {
     invariant new_texts.size == index and every done in 0..index {

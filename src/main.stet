@@ -1,4 +1,4 @@
-// spread [--dry-run] CORRECTIONS FILE...
+// spread [--dry-run] [--any-wording] CORRECTIONS FILE...
 //
 // This is the only module that touches files. Everything is read and decided before the first save.
 import cli
@@ -11,7 +11,8 @@ import ./job
 // CORRECTIONS and each FILE are XLIFF 1.2. The corrections are the sentences in CORRECTIONS that
 // are marked as reviewed, as by state="signed-off".
 data Options {
-  dry_run: Bool,  // print the report, but change no file
+  dry_run: Bool,      // print the report, but change no file
+  any_wording: Bool,  // also correct the repeats that were translated or spaced differently
   corrections: cli.File,
   files: Files,
 }
@@ -75,16 +76,18 @@ fn spread(options: Options) {
   claim if options.dry_run { save never called }
   claim never uses files except [files.read, save]
 
-  // The corrections come from CORRECTIONS, and no FILE is left out.
-  claim before job.run(corrections_file, files) {
-    files.size == options.files.size and any io.read_text(path, _) returned text {
-      path == options.corrections.path() and text == corrections_file.text
-    }
+  // The corrections come from CORRECTIONS, no FILE is left out, and the option is passed on.
+  claim before job.run(corrections_file, files, any_wording) {
+    any_wording == options.any_wording
+      and files.size == options.files.size
+      and any io.read_text(path, _) returned text {
+        path == options.corrections.path() and text == corrections_file.text
+      }
   }
 
   // Nothing is saved until all is decided, and then each file gets the text that was made from it.
   claim before save(file, old_text, new_text) {
-    any job.run(_, files) returned results {
+    any job.run(_, files, _) returned results {
       any index in 0..options.files.size {
         file == options.files[index]
           and files.get(index)?.text == old_text
@@ -119,7 +122,8 @@ fn spread(options: Options) {
     files.push(job.File { name: file.text(), text: texts[index] })
   }
 
-  results = job.run(job.File { name: options.corrections.text(), text: corrections_text }, files)
+  fixes = job.File { name: options.corrections.text(), text: corrections_text }
+  results = job.run(fixes, files, options.any_wording)
   if not options.dry_run {
     for index, file in options.files {
       save(file, texts[index], results.new_texts[index]) catch error { fail Unfinished { error } }

@@ -66,6 +66,21 @@ test "a dry run changes nothing" with scenarios {
   })
 }
 
+test "--any-wording is in the help, and works in a dry run and a real one" with scenarios {
+  with_job(() => {
+    expect run_command("--help").stdout.contains("--any-wording")
+
+    reworded = guide().replace("drehen", "festziehen")
+    write_file("b", reworded)
+    expect run_command("--dry-run fixes a b").stdout.ends_with("1 doubtful\n")
+    expect run_command("--dry-run --any-wording fixes a b").stdout == full_report
+    expect read_file("a") == manual() and read_file("b") == reworded
+
+    expect run_command("--any-wording fixes a b") == CommandResult { stdout: full_report }
+    expect translations("b") == ["Alle 6 Schrauben anziehen."]
+  })
+}
+
 test "the corrections can be in a file of the job" with scenarios {
   with_job(() => {
     write_file("a", file(fix(1, 4) + screws(2, 5)))

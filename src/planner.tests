@@ -14,8 +14,9 @@ fn describe(decision: Decision) -> Text {
 }
 
 // Returns what happens to each sentence, with a dash for one that no correction reaches.
-fn outcomes(job: [Sentence], corrected: [(Size, Str)]) -> List<Text> {
-  corrections = corrected.map(((place, text)) => Correction { place, translation: parse(text) })
+fn outcomes(job: [Sentence], corrected: [(Size, Str)], any_wording: Bool = false) -> List<Text> {
+  corrections =
+    corrected.map(((place, text)) => Correction { place, translation: parse(text), any_wording })
   var described: List<Text> = job.map(_ => "-")
   for step in plan(job, corrections) { described[step.place] = describe(step.decision) }
   described
@@ -179,4 +180,49 @@ test "corrections that are alike but for their values each vouch for their own e
   })
 
   expect outcomes(job, [(0, "5'te"), (1, "3'te")])[2..] == ["5'te", "3'te", "(plural)"]
+}
+
+test "with the option, a correction replaces any wording or spacing" {
+  expect outcomes(remove_it("ihn da|sie|ihn  da|neu\u{a0}da|"), [(0, "neu da")], any_wording: true)
+    .all(outcome => outcome == "neu da")
+}
+
+test "with the option, nothing has to show which wording she replaced" {
+  expect outcomes(with_first_reviewed(remove_it("neu|ihn|sie")), [(0, "neu")], any_wording: true)
+    == ["(right)", "neu", "neu"]
+  expect outcomes(remove_it("|ihn|sie"), [(0, "neu")], any_wording: true) == ["neu", "neu", "neu"]
+}
+
+test "with the option, an approval still replaces no wording" {
+  var job = remove_it("neu|ihn|sie|")
+  if each(false, true) {
+    job[0] = Sentence { ..job[0], is_new_copy: true, is_reviewed: true }
+  }
+
+  expect outcomes(job, [(0, "neu")], any_wording: true)
+    == ["(right)", "(wording)", "(wording)", "neu"]
+}
+
+test "with the option, an approval neither stops a correction that agrees nor yields to a rival" {
+  job = remove_it("neu|ihn|sie")
+  expect outcomes(job, [(0, "neu"), (1, "neu")], any_wording: true) == ["(right)", "neu", "neu"]
+  expect outcomes(job, [(1, "neu"), (0, "neu")], any_wording: true) == ["(right)", "neu", "neu"]
+  expect outcomes(job, [(0, "neu"), (1, "es")], any_wording: true)
+    == ["(right)", "es", "(competing)"]
+}
+
+test "with the option, every other doubt stands" {
+  job = [
+    screws("2,500"),
+    sentence("Tighten all 1 screws firmly.", "1 anders"),
+    sentence("Tighten all 2,750 screws firmly.", "2.750 anders"),
+    sentence("Tighten all 2.5 screws firmly.", "anders"),
+    sentence("Tighten all <b>6</b> screws firmly.", "<b>6</b> anders"),
+    Sentence { ..screws("7"), translation: [], is_missplit: true },
+  ]
+  expect outcomes(job, [(0, "2,500 Stück")], any_wording: true)[1..]
+    == ["(plural)", "(reverts_number)", "(separators)", "(tags)", "(missplit)"]
+  expect outcomes(lines("Open|End|Open"), [(0, "Öffnen")], any_wording: true)[2] == "(neighbors)"
+  expect outcomes([screws("4"), screws("4")], [(0, "vier")], any_wording: true)[1]
+    == "(changes_values)"
 }

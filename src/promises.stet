@@ -107,7 +107,7 @@ pub spec fn applies(
 
 // A correction as it would be if it were the only one, and so wasn't merged with any other.
 pub spec fn alone(job: [Sentence], correction: Correction) -> Fix {
-  Fix(job[correction.place], correction.translation)
+  Fix(job[correction.place], correction.translation, correction.any_wording)
 }
 
 // The translation that a correction gives the sentence, or none if it can't be adapted.
