@@ -1,0 +1,158 @@
+// Whole jobs that are run with --any-wording: the report, and what the file then holds.
+import ./content
+import ./doubts { Doubt }
+import ./job { File }
+import ./samples { file, split_unit, unit }
+import ./xliff
+
+data Outcome { text: Text, report: List<Text>, translations: List<Text> }
+
+fn translations_in(text: Str) -> List<Text> {
+  xliff.read(text).sentences.map(found => content.display(found.translation))
+}
+
+// Also checks that a second run changes nothing.
+fn spread(corrections: Str, text: Str, any_wording: Bool = true) -> Outcome {
+  fixes = File { name: "fixes", text: corrections }
+  results = job.run(fixes, [File { name: "job", text }], any_wording)
+  after: Text = results.new_texts[0] else text
+  expect job.run(fixes, [File { name: "job", text: after }], any_wording).new_texts[0] is none
+  Outcome {
+    text: after,
+    report: results.report.lines().map(line => Text(line.trim_prefix("job: "))),
+    translations: translations_in(after),
+  }
+}
+
+fn doubtful(id: Int, doubt: Doubt, suggestion: Str? = none) -> Text {
+  line = "{id}: doubtful: The correction of manual#1 wasn't applied, because {doubt.reason}."
+  if suggestion is some(text) { "{line} Suggested: “{text}”" } else { line }
+}
+
+fn tighten(code: Str, torque: Str) -> Text { "Tighten the {code} bolts to {torque} Nm." }
+
+fn fixed(code: Str, torque: Str) -> Text { "Die Schrauben {code} mit {torque} Nm anziehen." }
+
+test "she runs the job as usual, then with the option, and then as usual again" {
+  (x200, ab7) = (`<g id="1">X200</g>`, `<g id="2">AB-7</g>`)
+  fixes = file(unit(1, tighten(x200, "2.5"), fixed(x200, "2,5"), "signed-off"))
+  locked = unit(5, tighten("M5", "3"), "Teile M5 mit 3 Nm sichern.")
+    .replace("<trans-unit", `<trans-unit translate="no"`)
+  text = file(
+    unit(1, tighten(x200, "2.5"), "Die {x200} Bolzen auf 2,5 Nm drehen.")
+      + unit(2, tighten("M8", "4"), "Die M8 Bolzen auf 4 Nm drehen.")
+      + unit(3, tighten(ab7, "12.75"), "Mit 12,75 Nm die Teile {ab7} festziehen.")
+      + unit(4, tighten("M6", "9"), "Die M6 Bolzen auf 9\u{a0}Nm drehen.")
+      + locked
+      + unit(6, tighten("M4", "2"), "Teile M4 mit 2 Nm sichern.", "final")
+  )
+  right = [fixed(x200, "2,5"), fixed("M8", "4"), fixed(ab7, "12,75"), fixed("M6", "9")]
+  before = translations_in(text)
+
+  first = spread(fixes, text, any_wording: false)
+  expect first.report == [
+    "1: corrected: {right[0]}",
+    "2: corrected: {right[1]}",
+    doubtful(3, :wording, right[2]),
+    doubtful(4, :wording, right[3]),
+    "5: locked",
+    "6: reviewed separately",
+    "2 corrected, 1 locked, 1 reviewed separately, 2 doubtful",
+  ]
+  expect first.translations == right[..2] + before[2..]
+
+  second = spread(fixes, first.text)
+  expect second.report == [
+    "3: corrected: {right[2]}",
+    "4: corrected: {right[3]}",
+    "5: locked",
+    "6: reviewed separately",
+    "2 corrected, 2 already right, 1 locked, 1 reviewed separately",
+  ]
+  expect second.translations == right[..] + before[4..]
+  expect second.text == spread(fixes, text).text and not second.text.contains("<note")
+
+  third = spread(fixes, second.text, any_wording: false)
+  expect third.report
+    == ["5: locked", "6: reviewed separately", "4 already right, 1 locked, 1 reviewed separately"]
+  expect third.text == second.text
+}
+
+fn in_polish(body: Str) -> Text { file(body).replace(`"de"`, `"pl"`) }
+
+test "another reason for doubt is the one that's given" {
+  fixes = in_polish(unit(1, "Copy 5 files to the disk.", "Skopiuj 5 plików na dysk.", "signed-off"))
+  text = in_polish(
+    unit(1, "Copy 5 files to the disk.", "Kopiuj 5 zbiorów na dysk.")
+      + unit(2, "Copy 7 files to the disk.", "Przegraj 7 dokumentów na dysk.")
+      + unit(3, "Copy 2 files to the disk.", "Przegraj 2 dokumenty na dysk.")
+      + unit(
+        4,
+        `Copy 8 <g id="1">files</g> to the disk.`,
+        `Przegraj 8 <g id="1">dokumentów</g> na dysk.`,
+      )
+  )
+  outcome = spread(fixes, text)
+  expect outcome.report == [
+    "1: corrected: Skopiuj 5 plików na dysk.",
+    "2: corrected: Skopiuj 7 plików na dysk.",
+    doubtful(3, :plural, "Skopiuj 2 plików na dysk."),
+    doubtful(4, :tags),
+    "2 corrected, 2 doubtful",
+  ]
+  expect outcome.translations[2..] == translations_in(text)[2..]
+}
+
+fn wait(minutes: Int) -> Text { "Wait {minutes} minutes before you restart." }
+
+fn warten(minutes: Int) -> Text { "Vor dem Neustart {minutes} Minuten warten." }
+
+fn entry(mid: Int, conf: Str) -> Text { "<sdl:seg id='{mid}' conf='{conf}'/>" }
+
+test "a segment that she corrected in the job replaces wordings that tie" {
+  hers = split_unit(
+    1,
+    "[1:{wait(5)}] [2:Then open the main valve.]",
+    "<target>[1:{warten(5)}] [2:Dann das Hauptventil öffnen.]</target>"
+      + entry(1, "ApprovedTranslation")
+      + entry(2, "Translated"),
+  )
+  entries = entry(3, "Translated") + entry(4, each("Translated", "Draft"))
+  repeat = split_unit(
+    2,
+    "[3:The pump is still hot.] [4:{wait(10)}]",
+    "<target>[3:Die Pumpe ist noch heiß.] [4:Warte 10 Minuten bis zum Start.]</target>{entries}",
+  )
+  text = file(hers + repeat + unit(3, wait(20), "Erst nach 20 Minuten neu starten."))
+
+  outcome = spread(text, text)
+  expect outcome.report == [
+    "2/4: corrected: {warten(10)}",
+    "3: corrected: {warten(20)}",
+    "2 corrected, 1 already right",
+  ]
+  expect outcome.translations == translations_in(text)[..3] + [warten(10), warten(20)]
+  expect outcome.text.contains(
+    "<target>Warte 10 Minuten bis zum Start.</target></alt-trans>{entries}"
+  )
+  expect outcome.text.contains("<target>Erst nach 20 Minuten neu starten.</target></alt-trans>")
+}
+
+test "a group's review mark protects a repeat with the option too" {
+  group = `<group approved="yes">`
+  text = file(
+    unit(1, wait(5), "Warte 5 Minuten.")
+      + "{group}{unit(2, wait(6), "Erst nach 6 Minuten.")}</group>"
+  )
+  expect spread(file("{group}{unit(1, wait(5), warten(5))}</group>"), text).report
+    == ["1: corrected: {warten(5)}", "2: reviewed separately", "1 corrected, 1 reviewed separately"]
+}
+
+test "an approval does just the same with the option as without it" {
+  fixes = file(unit(1, wait(5), warten(5), "signed-off"))
+  text =
+    file(unit(1, wait(5), warten(5)) + unit(2, wait(6), "Warte 6 Minuten.") + unit(3, wait(7), ""))
+  outcome = spread(fixes, text)
+  expect outcome.translations == [warten(5), "Warte 6 Minuten.", warten(7)]
+  expect outcome == spread(fixes, text, any_wording: false)
+}
