@@ -157,12 +157,12 @@ pub fn Fix.offer(self, repeat: Sentence) -> Offer {
     @may_replace(wordings.of(repeat.present(), repeat.original))
   }
 
-  proposal = @pattern.adapt(repeat)
+  var proposal = @pattern.adapt(repeat)
   if proposal is :sure(translation) and @doubt(repeat, translation) is some(doubt) {
-    return Offer { correction: @name, proposal: :unsure(doubt, translation) }
+    proposal = :unsure(doubt, translation)
   }
 
-  Offer { correction: @name, proposal }
+  Offer { correction: @name, proposal, replaces_any_wording: @replaces_any_wording }
 }
 
 // For a very short repeat that has other neighbors.

@@ -226,3 +226,12 @@ test "with the option, every other doubt stands" {
   expect outcomes([screws("4"), screws("4")], [(0, "vier")], any_wording: true)[1]
     == "(changes_values)"
 }
+
+test "with the option, a correction's reason comes before an approval's doubt of the wording" {
+  job = [("1", "Stück"), ("5", "alt"), ("1", "anders")].map(
+    ((count, word)) => sentence("Add {count} more right now.", "{count} {word}")
+  )
+  corrected: List<(Size, Str)> = [(0, "1 Stück"), (1, "5 Stück")]
+  expect outcomes(job, corrected)[2] == "(wording)"
+  expect outcomes(job, corrected, any_wording: true)[2] == "(plural)"
+}

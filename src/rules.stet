@@ -14,7 +14,7 @@ pub fn Proposal.translation(self) -> [Piece]? {
 }
 
 // `correction` is the name of the sentence that the reviewer corrected.
-pub data Offer { correction: Text, proposal: Proposal }
+pub data Offer { correction: Text, proposal: Proposal, replaces_any_wording: Bool = false }
 
 pub type Decision =
   | write(List<Piece>)
@@ -79,7 +79,11 @@ pub fn decide(sentence: Sentence, offers: [Offer]) -> Decision {
   if sentence.is_missplit { return :doubtful(first.correction, :missplit, none) }
   if rival is some(other) { return :competing(first, other) }
 
-  best = offers.first_where(offer => offer.proposal is :sure(_)) else first
+  // An approval's doubt about the wording isn't why a correction that replaces any is held back.
+  doubts_wording = first.proposal is :unsure(:wording, _)
+  best = offers.first_where(offer => offer.proposal is :sure(_))
+    else offers.first_where(offer => doubts_wording and offer.replaces_any_wording)
+    else first
   match best.proposal {
     :sure(translation) => :write(translation)
     :unsure(doubt, suggestion) => :doubtful(best.correction, doubt, suggestion)
