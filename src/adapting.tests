@@ -104,7 +104,7 @@ fn tags_line_up(hers: Original, own: Original) -> Bool {
 // What a correction gives a repeat, if it can be adapted, and every reason to doubt it.
 data Adapted { markup: Text?, doubts: List<Doubt> }
 
-fn adapt(hers: Corrected, repeat: Repeat, language: Language) -> Adapted {
+fn adapt(hers: Corrected, repeat: Repeat, language: Language, any_wording: Bool) -> Adapted {
   own = repeat.original
   spellings = (spelling(own.values.0, hers, repeat), spelling(own.values.1, hers, repeat))
   var doubts = List<Doubt>()
@@ -118,7 +118,8 @@ fn adapt(hers: Corrected, repeat: Repeat, language: Language) -> Adapted {
   if not doubts.is_empty() { return Adapted { markup: none, doubts } }
 
   wording = hers.correction.wording
-  if repeat.translation is some(present)
+  if not any_wording
+      and repeat.translation is some(present)
       and present.wording != :usual
       and present.wording != wording {
     doubts.push(:wording)
@@ -141,7 +142,7 @@ fn document(units: [Text], language: Language) -> Text {
 }
 
 // The repeat comes first in the job, so the report starts with it unless it's right already.
-fn check(corrected: [Corrected], repeat: Repeat, language: Language) {
+fn check_run(corrected: [Corrected], repeat: Repeat, language: Language, any_wording: Bool) {
   present = repeat.original.target(repeat.translation)
   var units: List<Text> = [samples.unit(0, repeat.original.source(), present)]
   var signed_off = List<Text>()
@@ -154,14 +155,15 @@ fn check(corrected: [Corrected], repeat: Repeat, language: Language) {
 
   corrections_text = document(signed_off, language)
   corrections = File { name: "fixes", text: corrections_text }
-  results = job.run(corrections, [File { name: "job", text: document(units, language) }])
+  results =
+    job.run(corrections, [File { name: "job", text: document(units, language) }], any_wording)
   after = results.new_texts[0] else panic("her own sentences are corrected")
-  expect job.run(corrections, [File { name: "job", text: after }]).new_texts[0] is none
+  expect job.run(corrections, [File { name: "job", text: after }], any_wording).new_texts[0] is none
 
   written = xliff.read(after).sentences.map(sentence => inline.write(sentence.translation))
   expect written[1..] == corrected.map(hers => hers.original.target(hers.correction))
 
-  offers = corrected.map(hers => adapt(hers, repeat, language))
+  offers = corrected.map(hers => adapt(hers, repeat, language, any_wording))
   line = results.report.lines()[0]
   if offers.any(offer => offer.markup != offers[0].markup) {
     expect written[0] == present and line.starts_with("job: 0: competing")
@@ -173,6 +175,10 @@ fn check(corrected: [Corrected], repeat: Repeat, language: Language) {
     expect written[0] == present and line.starts_with("job: 0: doubtful")
     expect offers[0].doubts.any(doubt => line.contains(doubt.reason))
   }
+}
+
+fn check(corrected: [Corrected], repeat: Repeat, language: Language) {
+  for any_wording in [false, true] { check_run(corrected, repeat, language, any_wording) }
 }
 
 test "a repeat gets what the model says" (hers: Corrected, repeat: Repeat, language: Language) {
@@ -204,6 +210,7 @@ const present_translations: List<Translation?> = [
   none,
   Translation { wording: :usual, is_localized: false },
   Translation { wording: :usual, is_localized: true },
+  Translation { wording: :nested, is_localized: true },
 ]
 
 // Drawn sentences seldom line up in everything, so these three try each part in full.

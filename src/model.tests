@@ -88,9 +88,9 @@ fn corrections_file(rows: [Row]) -> Text {
   documents.replace(`</xliff><xliff version="1.2">`, "")
 }
 
-fn run_on(rows: [Row], texts: [Text]) -> List<Text> {
+fn run_on(rows: [Row], texts: [Text], any_wording: Bool) -> List<Text> {
   files = texts.map(text => File { name: "job", text })
-  results = job.run(File { name: "corrections", text: corrections_file(rows) }, files)
+  results = job.run(File { name: "corrections", text: corrections_file(rows) }, files, any_wording)
   [results.new_texts[0] else texts[0], results.new_texts[1] else texts[1]]
 }
 
@@ -106,12 +106,14 @@ fn reaches(rows: [Row], from: Int, to: Int) -> Bool {
 
 fn places(rows: [Row]) -> List<Int> { List.filled_by(rows.size, at => at) }
 
+fn Row.is_approval(self) -> Bool { @status != :reviewed and @text() == @correction }
+
 // The wording that the correction at `from` is meant to replace.
 fn earlier_wording(rows: [Row], from: Int) -> Wording? {
   if rows[from].wording is some(wording) and wording != rows[from].correction { return wording }
 
   // She only approved it, and so replaced nothing.
-  if rows[from].status != :reviewed and rows[from].text() == rows[from].correction { return none }
+  if rows[from].is_approval() { return none }
 
   voters = places(rows).filter(at => {
     row = rows[at]
@@ -131,7 +133,7 @@ fn earlier_wording(rows: [Row], from: Int) -> Wording? {
 }
 
 // Returns the wording that a sentence ends up with, and whether it gets a comment.
-fn expected(rows: [Row], at: Int) -> (Wording?, Bool) {
+fn expected(rows: [Row], at: Int, any_wording: Bool) -> (Wording?, Bool) {
   row = rows[at]
   if row.status != :open { return (row.text(), false) }
   if row.correction is some(own) { return (own, false) }
@@ -146,6 +148,7 @@ fn expected(rows: [Row], at: Int) -> (Wording?, Bool) {
   wanted = rows[reaching[0]].correction
   if reaching.any(from => rows[from].correction != wanted) { return (row.text(), true) }
   if row.wording is none or row.wording == wanted { return (wanted, false) }
+  if any_wording and reaching.any(from => not rows[from].is_approval()) { return (wanted, false) }
   if reaching.any(from => earlier_wording(rows, from) == row.wording) { return (wanted, false) }
   (row.wording, true)
 }
@@ -160,6 +163,34 @@ fn signed_off_where_written(text: Str) -> Text {
     .join("<trans-unit")
 }
 
+// Returns the files' new texts.
+fn check_run(rows: [Row], before: [Text], any_wording: Bool) -> List<Text> {
+  after = run_on(rows, before, any_wording)
+  contents = after.map(text => xliff.read(text))
+  sentences = contents[0].sentences + contents[1].sentences
+  layouts = contents[0].layouts + contents[1].layouts
+  expect sentences.size == rows.size
+  for at, row in rows {
+    (wording, has_comment) = expected(rows, at, any_wording)
+    expect inline.write(sentences[at].original) == row.original()
+    expect inline.write(sentences[at].translation) == row.translation(wording)
+    expect layouts[at].own_notes.size == if has_comment { 1 } else { 0 }
+    if wording != row.text() {
+      expect sentences[at].replaced.map(kept => inline.write(kept)) == row.translation(row.wording)
+    }
+  }
+
+  // Whichever files an earlier run saved, the next one ends in the same place.
+  expect run_on(rows, after, any_wording) == after
+  expect run_on(rows, [after[0], before[1]], any_wording) == after
+  expect run_on(rows, [before[0], after[1]], any_wording) == after
+
+  // Signing off what the run wrote tells the next one nothing new, so it writes nothing.
+  signed = after.map(text => signed_off_where_written(text))
+  expect run_on(rows, signed, any_wording) == signed
+  after
+}
+
 fn check(drawn: [Row]) {
   rows = drawn.sorted_by(row => row.is_in_second_file)
   before = [job_file(rows, false), job_file(rows, true)]
@@ -167,30 +198,19 @@ fn check(drawn: [Row]) {
   if rows.any(
     row => row.status == :reviewed and row.correction is some(own) and own != row.wording
   ) {
-    expect run_on(rows, before) fails corrections.Rejected { .. }
+    for any_wording in [false, true] {
+      expect run_on(rows, before, any_wording) fails corrections.Rejected { .. }
+    }
+
     return
   }
 
-  after = run_on(rows, before)
-  contents = after.map(text => xliff.read(text))
-  sentences = contents[0].sentences + contents[1].sentences
-  layouts = contents[0].layouts + contents[1].layouts
-  expect sentences.size == rows.size
-  for at, row in rows {
-    (wording, has_comment) = expected(rows, at)
-    expect inline.write(sentences[at].original) == row.original()
-    expect inline.write(sentences[at].translation) == row.translation(wording)
-    expect layouts[at].own_notes.size == if has_comment { 1 } else { 0 }
-  }
+  usual = check_run(rows, before, any_wording: false)
+  uniform = check_run(rows, before, any_wording: true)
 
-  // Whichever files an earlier run saved, the next one ends in the same place.
-  expect run_on(rows, after) == after
-  expect run_on(rows, [after[0], before[1]]) == after
-  expect run_on(rows, [before[0], after[1]]) == after
-
-  // Signing off what the run wrote tells the next one nothing new, so it writes nothing.
-  signed = after.map(text => signed_off_where_written(text))
-  expect run_on(rows, signed) == signed
+  // A usual run makes no difference, before one with the option or after it.
+  expect run_on(rows, usual, any_wording: true) == uniform
+  expect run_on(rows, uniform, any_wording: false) == uniform
 }
 
 test "a job ends up as the model says" (rows: Rows) { check(rows) }

@@ -122,8 +122,9 @@ fn corrections_for(paragraphs: [Paragraph], run: Size) -> (Text, Text) {
 }
 
 // Returns the file's new text, and the report or why the run was refused.
-fn spread(fixes: Str, text: Str) -> (Text, Text) {
-  results = job.run(File { name: "fixes", text: fixes }, [File { name: "job", text }]) catch e {
+fn spread(fixes: Str, text: Str, any_wording: Bool) -> (Text, Text) {
+  files = [File { name: "job", text }]
+  results = job.run(File { name: "fixes", text: fixes }, files, any_wording) catch e {
     return (
       Text(text),
       match e {
@@ -164,35 +165,43 @@ fn frames(text: Str) -> List<Text> {
   })
 }
 
-fn check(paragraphs: [Paragraph]) {
+// `options` says which of the runs have --any-wording.
+fn check_runs(paragraphs: [Paragraph], options: [Bool; 4]) {
   var split = file(List.filled_by(paragraphs.size, id => paragraphs[id].split(id)).join(""))
   var unsplit = file(List.filled_by(paragraphs.size, id => paragraphs[id].unsplit(id)).join(""))
   for run in 0..3 {
     (split_fixes, unsplit_fixes) = corrections_for(paragraphs, run)
-    (new_split, split_report) = spread(split_fixes, split)
-    (new_unsplit, unsplit_report) = spread(unsplit_fixes, unsplit)
+    (new_split, split_report) = spread(split_fixes, split, options[run])
+    (new_unsplit, unsplit_report) = spread(unsplit_fixes, unsplit, options[run])
     expect split_report == unsplit_report
     expect found_in(new_split) == found_in(new_unsplit)
     expect frames(new_split) == frames(split)
-    expect spread(split_fixes, new_split).0 == new_split
+    expect spread(split_fixes, new_split, options[run]).0 == new_split
     split = new_split
     unsplit = new_unsplit
   }
 
   // She may hand in the job itself.
-  expect spread(split, split).1 == spread(unsplit, unsplit).1
+  expect spread(split, split, options[3]).1 == spread(unsplit, unsplit, options[3]).1
+}
+
+fn check(paragraphs: [Paragraph], options: [Bool; 4]) {
+  check_runs(paragraphs, [false; 4])
+  check_runs(paragraphs, options)
 }
 
 test "segments get the same outcomes as units of their own, run after run" (
   paragraphs: Paragraphs,
+  options: [Bool; 4],
 ) {
-  check(paragraphs)
+  check(paragraphs, options)
 }
 
 // Most of the jobs above are refused, since she corrects a sentence that's reviewed already.
 test "that holds where each run has one correction" (
   paragraphs: Paragraphs,
   wordings: [Wording; 3],
+  options: [Bool; 4],
 ) {
   var all = copy paragraphs, count = 0
   for edit paragraph in all {
@@ -205,5 +214,5 @@ test "that holds where each run has one correction" (
     }
   }
 
-  check(all)
+  check(all, options)
 }

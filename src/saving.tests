@@ -56,13 +56,13 @@ type Sheets = List<Sheet> where it.size <= 3
 
 type Effect = nothing | written | commented
 
-fn Unit.effect(self, sheet: Sheet) -> Effect {
+fn Unit.effect(self, sheet: Sheet, any_wording: Bool) -> Effect {
   // A mark on the target isn't there if the target isn't.
   is_marked = @mark is some(mark) and (@content != :no_target or mark.on_target.is_empty())
   if is_marked or sheet.lock is not none { return :nothing }
   match @content {
     :usual | :no_target | :empty_target => :written
-    :different => :commented
+    :different => if any_wording { :written } else { :commented }
     :right | :unrelated => :nothing
   }
 }
@@ -129,14 +129,14 @@ fn Sheet.lock_on(self, element: OuterLock) -> Str {
 }
 
 // Ids start again in each file, and no two sentences of the job have the same count.
-fn Sheet.text(self, number: Int, is_after_run: Bool) -> Text {
+fn Sheet.text(self, number: Int, is_after_run: Bool, any_wording: Bool = false) -> Text {
   var text: Text = if @has_prolog { "\u{feff}<?xml version='1.0' encoding='UTF-8'?>^" } else { "" }
   text.add("<@xliff version='1.2'{@lock_on(:root)}>^<@file original='{number}'")
   text.add(" source-language='en' target-language='de'{@lock_on(:document)}>^<@header>")
   text.add("<@phase phase-name='second' process-name='Proofreading'/></@header>")
   text.add("^<@body{@lock_on(:body)}>")
   for id, unit in @units {
-    effect = if is_after_run { unit.effect(self) } else { :nothing }
+    effect = if is_after_run { unit.effect(self, any_wording) } else { :nothing }
     text.add(unit.markup(id, 10 * (number + 1) + id, effect))
   }
 
@@ -145,22 +145,27 @@ fn Sheet.text(self, number: Int, is_after_run: Bool) -> Text {
 }
 
 // Her own sentence is in a file of its own, which comes last.
-fn check(sheets: [Sheet]) {
+fn check_run(sheets: [Sheet], any_wording: Bool) {
   hers = samples.file(samples.unit(0, original(2), "Größe &amp; Zahl: 2"), "first")
   fixes = samples.file(samples.unit(0, original(2), escaped(corrected(2)), "final"), "first")
   before = List.filled_by(sheets.size, at => sheets[at].text(at, is_after_run: false))
-  after = List.filled_by(sheets.size, at => sheets[at].text(at, is_after_run: true))
+  after = List.filled_by(sheets.size, at => sheets[at].text(at, is_after_run: true, any_wording))
   corrections = File { name: "fixes", text: fixes }
 
   texts = before + [hers]
-  first = job.run(corrections, texts.map(text => File { name: "job", text })).new_texts
+  first = job.run(corrections, texts.map(text => File { name: "job", text }), any_wording).new_texts
   for at in 0..sheets.size {
     expect first[at] == if after[at] == before[at] { none } else { after[at] }
   }
 
   saved = after + [first[sheets.size] else panic("her own sentence is corrected")]
-  second = job.run(corrections, saved.map(text => File { name: "job", text })).new_texts
+  second =
+    job.run(corrections, saved.map(text => File { name: "job", text }), any_wording).new_texts
   expect second.all(text => text is none)
+}
+
+fn check(sheets: [Sheet]) {
+  for any_wording in [false, true] { check_run(sheets, any_wording) }
 }
 
 test "each decision lands in its own unit and file, and no other byte changes" (sheets: Sheets) {
