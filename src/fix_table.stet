@@ -87,6 +87,16 @@ pub fn FixTable.offers(self, scope: Scope, repeat: Sentence) -> List<Offer> {
     }
   }
 
+  claim every added: Fix {
+    if @covers(scope, added) and added.replaces_any_wording {
+      any offer in result { offer.replaces_any_wording }
+    }
+  }
+
+  claim every offer in result {
+    if offer.replaces_any_wording { not offer.proposal.doubts_wording() }
+  }
+
   claim every offer in result {
     any pattern: Pattern {
       @has_pattern(scope, pattern)

@@ -157,6 +157,9 @@ pub fn Fix.offer(self, repeat: Sentence) -> Offer {
     @may_replace(wordings.of(repeat.present(), repeat.original))
   }
 
+  claim result.replaces_any_wording == @replaces_any_wording
+  claim if @replaces_any_wording { not result.proposal.doubts_wording() }
+
   var proposal = @pattern.adapt(repeat)
   if proposal is :sure(translation) and @doubt(repeat, translation) is some(doubt) {
     proposal = :unsure(doubt, translation)
@@ -168,7 +171,7 @@ pub fn Fix.offer(self, repeat: Sentence) -> Offer {
 // For a very short repeat that has other neighbors.
 pub fn Fix.offer_out_of_context(self, repeat: Sentence) -> Offer {
   claim result.proposal.translation() == @pattern.adapt(repeat).translation()
-  claim result.proposal is not :sure(_)
+  claim result.proposal is not :sure(_) and not result.proposal.doubts_wording()
 
   proposal: Proposal = match @pattern.adapt(repeat) {
     :sure(translation) | :unsure(_, translation) => :unsure(:neighbors, translation)
@@ -182,7 +185,7 @@ pub fn Fix.offer_out_of_context(self, repeat: Sentence) -> Offer {
 pub fn direct_offer(sentence: Sentence, corrected: [Piece]) -> Offer {
   require nesting.is_sound(corrected)
 
-  claim result.proposal.translation() == corrected
+  claim result.proposal.translation() == corrected and not result.proposal.doubts_wording()
   claim (result.proposal is :sure(_)) == content.keeps_values(corrected, sentence.original)
 
   proposal: Proposal = if content.keeps_values(corrected, sentence.original) {

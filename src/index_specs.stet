@@ -111,3 +111,19 @@ pub spec fn is_safe(
     }
   }
 }
+
+// Where any wording is to go, an offer that doubts it leaves the last word to one that doesn't.
+pub spec fn overlooks_wording(
+  offers: [Offer],
+  job: [Sentence],
+  corrections: [Correction],
+  place: Size,
+) -> Bool {
+  if promises.takes_any_wording(job, corrections, place) {
+    every offer in offers {
+      if offer.proposal.doubts_wording() {
+        not offer.replaces_any_wording and any other in offers { other.replaces_any_wording }
+      }
+    }
+  }
+}

@@ -98,6 +98,7 @@ pub fn Index.offers(
   claim is_complete(result, job, corrections, place)
   claim is_founded(result, job, corrections, place)
   claim is_safe(result, job, corrections, place)
+  claim overlooks_wording(result, job, corrections, place)
   claim if result.is_empty() { not is_repeat_of_any(job, corrections, place) }
 
   sentence = job[place]
@@ -121,6 +122,11 @@ pub fn Index.offers(
   first = @first_by_family.get(family_of(sentence)) else return []
   offers = @table.offers(scopes.find(job, @neighbors, place), sentence)
   prove is_complete(offers, job, corrections, place)
+  prove if promises.takes_any_wording(job, corrections, place) {
+    any offer in offers { offer.replaces_any_wording }
+  }
+
+  prove overlooks_wording(offers, job, corrections, place)
 
   if offers.is_empty() { [first.offer_out_of_context(sentence)] } else { offers }
 }

@@ -110,6 +110,23 @@ pub spec fn alone(job: [Sentence], correction: Correction) -> Fix {
   Fix(job[correction.place], correction.translation, correction.any_wording)
 }
 
+// A correction that replaces any wording applies to the sentence.
+pub spec fn takes_any_wording(job: [Sentence], corrections: [Correction], place: Size) -> Bool {
+  any correction in corrections {
+    applies(job, corrections, correction, place) and alone(job, correction).replaces_any_wording
+  }
+}
+
+// This says just when a correction does.
+pub proof fn any_wording_needs_the_option(job: [Sentence], correction: Correction) {
+  require correction.place < job.size
+
+  claim if Fix(job[correction.place], correction.translation, correction.any_wording) returns _ {
+    alone(job, correction).replaces_any_wording
+      == (correction.any_wording and not is_approval(job, correction))
+  }
+}
+
 // The translation that a correction gives the sentence, or none if it can't be adapted.
 pub spec fn gives(job: [Sentence], correction: Correction, place: Size) -> [Piece]? {
   if correction.place == place { return correction.translation }

@@ -97,6 +97,14 @@ spec fn Splice.makes(self, layout: Layout, change: Change) -> Bool {
   }
 }
 
+// It puts what the target or the segment's mark held into an <alt-trans> after the target.
+spec fn Splice.keeps_old(self, text: Str, layout: Layout) -> Bool {
+  inside = if layout.segment is some(segment) { segment.inside } else { layout.target.inside }
+  @follows_target(layout)
+    and text.slice(inside.from, inside.to) is some(held)
+    and @text.ends_with(">{held}</{layout.prefix}target></{layout.prefix}alt-trans>")
+}
+
 // It replaces the conf of the segment's own entry. If there's none, it replaces the start tag of a
 // target that has only this segment.
 spec fn Splice.sets_status(self, layout: Layout) -> Bool {
@@ -167,6 +175,7 @@ fn status_splices(layout: Layout, signs_off: Bool) -> List<Splice> {
 fn splices_for(text: Str, layout: Layout, change: Change) -> List<Splice> {
   claim result.size > 0 and result[0].makes(layout, change)
   claim every splice in result[1..] { splice.goes_with(text, layout, change) }
+  claim if change is :translate(_, _) { result.size > 1 and result[1].keeps_old(text, layout) }
 
   after_target = Span { from: layout.target.span.to, to: layout.target.span.to }
   indent = indent_before(text, layout.source_start)
@@ -251,6 +260,13 @@ fn left_empty(layouts: [Layout], edits: [Edit]) -> List<Size> {
 fn splices_of(text: Str, layouts: [Layout], edits: [Edit]) -> List<Splice> {
   claim every unit_edit in edits {
     any splice in result { splice.makes(layouts[unit_edit.position], unit_edit.change) }
+  }
+
+  // No translation is replaced without being kept.
+  claim every unit_edit in edits {
+    if unit_edit.change is :translate(_, _) {
+      any splice in result { splice.keeps_old(text, layouts[unit_edit.position]) }
+    }
   }
 
   claim every splice in result {

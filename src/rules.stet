@@ -13,6 +13,10 @@ pub fn Proposal.translation(self) -> [Piece]? {
   }
 }
 
+pub fn Proposal.doubts_wording(self) -> Bool {
+  self is :unsure(:wording, _) | :impossible(:wording)
+}
+
 // `correction` is the name of the sentence that the reviewer corrected.
 pub data Offer { correction: Text, proposal: Proposal, replaces_any_wording: Bool = false }
 
@@ -65,6 +69,14 @@ pub fn decide(sentence: Sentence, offers: [Offer]) -> Decision {
     every offer in offers { offer.proposal is not :sure(_) }
   }
 
+  // The wording is the reason only for an offer that replaces any, or where none does.
+  claim if result is :doubtful(_, :wording, _) {
+    any offer in offers {
+      offer.proposal.doubts_wording()
+        and (offer.replaces_any_wording or not offers.any(other => other.replaces_any_wording))
+    }
+  }
+
   first = offers[0]
   rival = offers.first_where(offer => offer.proposal.translation() != first.proposal.translation())
   if rival is none
@@ -80,9 +92,8 @@ pub fn decide(sentence: Sentence, offers: [Offer]) -> Decision {
   if rival is some(other) { return :competing(first, other) }
 
   // An approval's doubt about the wording isn't why a correction that replaces any is held back.
-  doubts_wording = first.proposal is :unsure(:wording, _)
   best = offers.first_where(offer => offer.proposal is :sure(_))
-    else offers.first_where(offer => doubts_wording and offer.replaces_any_wording)
+    else offers.first_where(offer => first.proposal.doubts_wording() and offer.replaces_any_wording)
     else first
   match best.proposal {
     :sure(translation) => :write(translation)
