@@ -21,6 +21,12 @@ def usual(number):
     return f"Bolzen auf {torque(number)} Nm drehen."
 
 
+# No two of these are worded alike.
+def varied(number):
+    word = "".join(chr(ord("a") + int(digit)) for digit in str(number))
+    return f"Bolzen {word} auf {torque(number)} Nm drehen."
+
+
 def fixed(number):
     return f"Mit {torque(number)} Nm anziehen."
 
@@ -51,35 +57,39 @@ def write(name, units):
         file.write("".join(units) + "</body></file></xliff>\n")
 
 
-def spread():
-    command = [os.environ["PROGRAM"], "corrections.xlf", "job.xlf"]
+def spread(*options):
+    command = [os.environ["PROGRAM"], *options, "corrections.xlf", "job.xlf"]
     report = subprocess.run(command, check=True, stdout=subprocess.PIPE, text=True, timeout=60)
     return report.stdout.splitlines()[-1]
 
 
-def check(unit_size, translation):
+def check(unit_size, translation, options=()):
     starts = range(0, TOTAL, unit_size)
     write("job.xlf", [unit(range(start, start + unit_size), translation) for start in starts])
     write("corrections.xlf", [unit([0], fixed, "ApprovedTranslation")])
     locked = sum(map(is_locked, range(TOTAL)))
-    assert spread() == f"{TOTAL - locked} corrected, {locked} locked"
+    assert spread(*options) == f"{TOTAL - locked} corrected, {locked} locked"
 
     root = ElementTree.parse("job.xlf").getroot()
     found = [(mark.get("mid"), mark.text) for mark in root.findall(".//trans-unit/target/mrk")]
     kept = translation or (lambda _: None)
     assert found == [(str(n), kept(n) if is_locked(n) else fixed(n)) for n in range(TOTAL)]
 
+    old = [(version.get("mid"), version[0].text) for version in root.iter("alt-trans")]
+    assert old == [(str(n), kept(n)) for n in range(TOTAL) if not is_locked(n)]
+
     confs = [entry.get("conf") for entry in root.iter("{urn:editor}seg")]
     repeats = ["Draft" if translation or is_locked(n) else "Translated" for n in range(1, TOTAL)]
     assert confs == ["ApprovedTranslation", *repeats]
 
     inode = os.stat("job.xlf").st_ino
-    assert spread() == f"{TOTAL - locked} already right, {locked} locked"
+    assert spread(*options) == f"{TOTAL - locked} already right, {locked} locked"
     assert inode == os.stat("job.xlf").st_ino, "the second run saved the file"
 
 
 check(unit_size=5, translation=usual)
 check(unit_size=TOTAL, translation=None)
+check(unit_size=5, translation=varied, options=["--any-wording"])
 
 
 def icon(number, state):
