@@ -6,13 +6,14 @@ spacing, and writes in the correction with each one's own values.
 
 Build it with `stet build`, which writes tmp/main. The command line is:
 
-    spread [--dry-run] CORRECTIONS FILE...
+    spread [--dry-run] [--any-wording] CORRECTIONS FILE...
 
 CORRECTIONS is an XLIFF file in which the reviewer has fixed some sentences and marked them as
-reviewed, as by `state="signed-off"` or `mq:status="Proofread"`. NOTES.md lists the marks. It can be an
-excerpt, a copy of one of the job's files, or that file itself. **Every reviewed sentence in it counts
-as a correction.** The FILEs are the job, and are updated in place, so only a dry run accepts a pipe
-as one. Name all of them in one run, including those that the corrections were made on.
+reviewed, as by `state="signed-off"` or `mq:status="Proofread"`. NOTES.md lists the marks, and one on
+a group goes for all its sentences, here and in the job. CORRECTIONS can be an excerpt, a copy of one
+of the job's files, or that file itself. **Every reviewed sentence in it counts as a correction.** The
+FILEs are the job, and are updated in place, so only a dry run accepts a pipe as one. Name all of them
+in one run, including those that the corrections were made on.
 
     $ tmp/main --dry-run example/corrections.xlf example/manual.xlf
     example/manual.xlf: 1: corrected: Die <g id="1">X200</g>-Schrauben mit 2,5 Nm anziehen.
@@ -39,7 +40,7 @@ A repeat is doubtful if:
 - it has three words or fewer, and the sentences before and after it aren't repeats of those around
   the corrected one, looking past any that have only tags or white space;
 - it was translated differently from the sentence that she corrected, perhaps for its context, or its
-  translation is spaced differently;
+  translation is spaced differently, unless she gives `--any-wording`;
 - its number may need another plural form than hers, or its number or code another ending, as 2 does
   for her 1st, and 6 for her Turkish 5'te;
 - its "2.750 kg" would get the original's separator back, as "2,750 kg";
@@ -76,6 +77,18 @@ is another code if the original has no B, and "HX 200" isn't HX-200.
 Files have to be UTF-8, and XLIFF 2 is refused. The job is held in memory: 100,000 sentences take
 about 3 seconds and 300 to 400 MB. NOTES.md has the finer rules.
 
+## One wording throughout
+With `--any-wording`, a repeat isn't doubtful just because it was translated or spaced differently,
+even where nothing shows which wording she replaced. It's corrected like any other repeat: it gets its
+own values, its old translation is kept beside it, and this program's earlier comment on it goes. So
+she can run the job as usual, read the comments, and then run it again with the option. It works for
+segments, and in a dry run.
+
+Every other reason for doubt still stands, and is then the one that's given. Locked and reviewed
+sentences stay as they are, and corrections still compete. **An approval replaces no other wording,
+even with the option.** But if CORRECTIONS is one of the job's files, each reviewed sentence in it is
+taken for a correction, as above, and replaces every wording of its repeats. Try a dry run first.
+
 ## Segments
 A `<trans-unit>` is one sentence, unless its `<seg-source>` splits it. Then each `<mrk mtype="seg">` is
 a sentence under the same rules, and its translation is the target's mark with the same `mid`. Segment
@@ -101,6 +114,8 @@ segment.
   `<alt-trans>`.
 - Where the commonest wording is guessed, a lone repeat that was translated differently on purpose is
   overwritten. It's also guessed when her own sentence was untranslated.
+- `--any-wording` overwrites a repeat that was translated differently on purpose, or that a reviewer
+  edited without marking it.
 - Separators aren't checked against the language. An English "1,500 kg" that she leaves in German goes
   into her own sentence, and its comma into untranslated repeats. Her decimal comma goes into "section
   2.5" if the sentence also has 2.5 Nm, unless its translation spells the two differently.
@@ -151,7 +166,9 @@ that don't panic. src/promises.stet defines the rules on decisions.
   its unit's split, it's doubtful only if none that reaches it would be free of doubt on its own. That
   a repeat is also written when it has the guessed, commonest wording is only tested.
 - Where the only corrections that reach a repeat are approvals, a translation that's worded
-  differently from all of them isn't replaced.
+  differently from all of them isn't replaced, even with `--any-wording`.
+- With `--any-wording`, a sentence is never doubtful for its wording if a correction that's more than
+  an approval reaches it.
 - What's written has each number, code and tag of the sentence's original just as often, and no
   others. Each pair of tags opens before it closes, and none crosses another. In a repeat, unpaired
   tags keep their order and stay inside the same pairs. These are checked for every sentence as the
@@ -167,6 +184,8 @@ that don't panic. src/promises.stet defines the rules on decisions.
   new start tag for its target. A missing or blank target may be made, with empty marks for its other
   segments. Where all those parts are, and whose they are, is taken from the reader. The new markup is
   only tested, and so is that a target that's made is complete and in order.
+- Whenever a sentence is written, what its target or its mark held is copied, byte for byte, into the
+  markup that's put after the target. That this is a well-formed `<alt-trans>` is only tested.
 - Nothing is saved until every file's text has been worked out. A file is replaced only with the text
   that was made for it, and only if it still holds the old text when that's checked. A run that
   succeeds has done so for every file that changes.
@@ -185,6 +204,8 @@ that don't panic. src/promises.stet defines the rules on decisions.
   a plural, an ending or a separator is in doubt. src/adapting.tests compares most of that with a plain
   model, on sentences with two values, tags among the words and plurals in three languages.
 - That each sentence keeps the tags and the white space around it.
+- That a run without `--any-wording` doubts the wordings that it should, and that a usual run before
+  one with the option makes no difference. The models' jobs are run both ways.
 - The guess at the commonest wording. src/model.tests compares whole jobs with a plain model.
 - The markup that's written, and that it reads back. src/saving.tests compares generated files in
   many layouts, byte for byte, with what they should hold.
