@@ -137,55 +137,70 @@ segment.
 - A comment stays once its sentence is right, until the program next writes or comments there.
 
 ## What's proved
-The proofs start from the sentences as they were read, and take as given what counts as a number, a
+The proofs start from the sentences as they were read. They take as given what counts as a number, a
 code, a tag, a repeat, a wording, an untranslated sentence and a very short one. They also take as
 given what one correction, on its own, gives a repeat. Those are only tested. The proofs cover runs
 that don't panic. src/promises.stet defines the rules on decisions.
 
-**Which sentences are reached**
+A correction *reaches* its own sentence and its repeats, apart from very short repeats with other
+neighbors, and repeats that have a correction of their own.
+
+**Which sentences get a decision**
 - Unless the run is refused, each reviewed sentence of CORRECTIONS is tied to the one sentence of the
   job that has its document, id, `mid`, languages and original, apart from spacing. Neither of them is
   in a unit that was found not to be split like its original.
 - Each corrected sentence, and each repeat of one in the same languages, gets exactly one decision.
   No other sentence gets any.
 - A corrected sentence is written only with its own correction, and no other is marked to be signed
-  off. A very short repeat is written only if its neighbors match. They're the nearest sentences in
-  its document that have text, and telling which have text is only tested.
+  off.
+- A very short repeat is written only if its neighbors match. They're the nearest sentences in its
+  document that have text, and telling which have text is only tested.
 
 **What's decided**
-- A locked or reviewed sentence is neither written nor commented on, and no other is passed off as
-  one.
-- Where a translation was found not to be split like its original, each other repeat is doubtful for
-  that reason, with no suggestion.
+- A locked or reviewed sentence is neither written nor commented on, and no other is called locked or
+  reviewed.
+- Where a translation was found not to be split like its original, each repeat that isn't locked or
+  reviewed is doubtful for that reason, with no suggestion.
 - What's written is what every correction that reaches the sentence gives it. So when two compete,
-  neither is applied, however many alike ones were merged.
+  neither is applied.
 - A sentence is called already right only if it has what a correction gives it, and what all those
   that reach it give.
-- Any other sentence is written or gets a comment. It's called competing only if two corrections
-  would give it different translations, or one can be adapted to it and another can't. Apart from
-  its unit's split, it's doubtful only if none that reaches it would be free of doubt on its own. That
-  a repeat is also written when it has the guessed, commonest wording is only tested.
-- Where the only corrections that reach a repeat are approvals, a translation that's worded
-  differently from all of them isn't replaced, even with `--any-wording`.
+- A repeat that isn't locked, reviewed or already right is written or gets a comment.
+- A sentence is called competing only if two corrections would give it different translations, or one
+  can be adapted to it and another can't.
+- Apart from its unit's split, a sentence is doubtful only if each correction that reaches it is in
+  doubt. That a doubt about a wording, a plural, an ending or a separator is noticed, and stops the
+  writing, is only tested. So is that a repeat with the guessed, commonest wording is written.
+- Where only approvals reach a repeat, a translation that's worded differently from all of them isn't
+  replaced, even with `--any-wording`. A translation that's marked as reviewed in the job too counts
+  as a correction, and not as an approval, even if she didn't change it.
 - With `--any-wording`, a sentence is never doubtful for its wording if a correction that's more than
   an approval reaches it.
-- What's written has each number, code and tag of the sentence's original just as often, and no
-  others. Each pair of tags opens before it closes, and none crosses another. In a repeat, unpaired
-  tags keep their order and stay inside the same pairs. These are checked for every sentence as the
-  program runs, and what's proved is that nothing gets past the checks. They don't see a number's
-  separators, or the order of placeholders, so those are only tested.
+
+**What's checked each time a sentence is written**
+
+The program checks these as it runs, and it's proved that no translation gets past the checks.
+- The translation has each number, code and tag of its original just as often, and no others.
+- Each pair of tags opens before it closes, and none crosses another.
+- In a repeat, a tag whose partner is in another sentence keeps its order among such tags, and stays
+  inside the same pairs.
+
+The checks can't tell 1,500 from 1.500 or 1500. Nor do they see the order of numbers, codes and
+placeholders, or which of them and of the words a pair of tags encloses. Those are only tested.
 
 **What's saved**
+
+Finding each sentence's parts in its file is only tested. So is the new markup: that it's well-formed,
+that it reads as the translation or comment that was decided, and that a new target is complete and in
+order.
 - Each decision to write or comment becomes one edit, of that sentence in its own file, and there are
   no other edits.
-- A file's new text is its old text, except that an edited sentence has its target or its segment's
-  mark replaced, has markup put after the target, and may lose this program's earlier comments on it.
-  A written segment may also get a new `conf` in its own entry, or if it has no entry and is alone, a
-  new start tag for its target. A missing or blank target may be made, with empty marks for its other
-  segments. Where all those parts are, and whose they are, is taken from the reader. The new markup is
-  only tested, and so is that a target that's made is complete and in order.
-- Whenever a sentence is written, what its target or its mark held is copied, byte for byte, into the
-  markup that's put after the target. That this is a well-formed `<alt-trans>` is only tested.
+- An edit can replace the sentence's target or its segment's mark, add markup after the target, and
+  remove this program's earlier comments on it. Writing a segment can also set the `conf` of its entry,
+  or the target's start tag if it's the only segment and has no entry. A missing or blank target may be
+  made, with its other segments empty. The rest of the file stays as it was.
+- Whenever a sentence is written, its old translation is copied, byte for byte, into the markup that's
+  added after the target.
 - Nothing is saved until every file's text has been worked out. A file is replaced only with the text
   that was made for it, and only if it still holds the old text when that's checked. A run that
   succeeds has done so for every file that changes.
