@@ -1,32 +1,9 @@
 // Whole jobs that are run with --any-wording: the report, and what the file then holds.
-import ./content
-import ./doubts { Doubt }
-import ./job { File }
+import ./runs { Outcome, doubtful, translations_in }
 import ./samples { file, split_unit, unit }
-import ./xliff
 
-data Outcome { text: Text, report: List<Text>, translations: List<Text> }
-
-fn translations_in(text: Str) -> List<Text> {
-  xliff.read(text).sentences.map(found => content.display(found.translation))
-}
-
-// Also checks that a second run changes nothing.
 fn spread(corrections: Str, text: Str, any_wording: Bool = true) -> Outcome {
-  fixes = File { name: "fixes", text: corrections }
-  results = job.run(fixes, [File { name: "job", text }], any_wording)
-  after: Text = results.new_texts[0] else text
-  expect job.run(fixes, [File { name: "job", text: after }], any_wording).new_texts[0] is none
-  Outcome {
-    text: after,
-    report: results.report.lines().map(line => Text(line.trim_prefix("job: "))),
-    translations: translations_in(after),
-  }
-}
-
-fn doubtful(id: Int, doubt: Doubt, suggestion: Str? = none) -> Text {
-  line = "{id}: doubtful: The correction of manual#1 wasn't applied, because {doubt.reason}."
-  if suggestion is some(text) { "{line} Suggested: “{text}”" } else { line }
+  runs.spread(corrections, text, any_wording)
 }
 
 fn tighten(code: Str, torque: Str) -> Text { "Tighten the {code} bolts to {torque} Nm." }
