@@ -1,0 +1,63 @@
+// A reviewer signs off a sentence, unchanged, in a copy that she took before other runs.
+import ./runs { Form, doubtful, spread }
+import ./samples { file }
+
+const close = "Close the cover before you start."
+const deckel = "Vor dem Start den Deckel schließen."
+const haube = "Vor dem Start die Haube schließen."
+
+fn signed_off(form: Form, id: Int, original: Str, translation: Str) -> Text {
+  file(form.sentence(id, original, translation, "signed-off"))
+}
+
+// The ids start at 1.
+fn covers(form: Form, translations: [Str]) -> Text {
+  file(
+    List.filled_by(translations.size, at => form.sentence(at + 1, close, translations[at])).join("")
+  )
+}
+
+fn with_sentence(text: Str, sentence: Str) -> Text { text.replace("</body>", "{sentence}</body>") }
+
+test "a sign-off in an older copy fills in, but doesn't undo another reviewer's correction" {
+  form = each(Form.all)
+  first =
+    spread(signed_off(form, 1, close, haube), covers(form, [deckel, deckel, deckel, "Klappe zu."]))
+  text = with_sentence(first.text, form.sentence(5, close, ""))
+  second = spread(signed_off(form, 2, close, deckel), text, any_wording: each(false, true))
+  expect second.translations == [haube, haube, haube, "Klappe zu.", deckel]
+  expect second.report == [
+    "1: reviewed separately",
+    doubtful(2, :wording, deckel, hers: 2),
+    doubtful(3, :wording, deckel, hers: 2),
+    doubtful(4, :wording, deckel, hers: 2),
+    "5: corrected: {deckel}",
+    "1 corrected, 1 reviewed separately, 3 doubtful",
+  ]
+}
+
+fn torque(form: Form, id: Int, separator: Str, state: Str = "translated") -> Text {
+  form.sentence(id, "Tighten the bolts to {id}.5 Nm.", "Mit {id}{separator}5 Nm anziehen.", state)
+}
+
+// Sentence 4 wasn't in the first run, so it still reads as her copy does.
+test "a sign-off doesn't undo a number's spelling" {
+  (form, hers) = (each(Form.all), each(2, 4))
+  before = file([1, 2, 3].map(id => torque(form, id, ".")).join(""))
+  first = spread(file(torque(form, 1, ",", "final")), before)
+  text = with_sentence(first.text, torque(form, 4, "."))
+  second = spread(file(torque(form, hers, ".", "final")), text, any_wording: each(false, true))
+  expect second.translations == runs.translations_in(text)
+  expect second.report[1..3]
+    == [2, 3].map(id => doubtful(id, :wording, "Mit {id}.5 Nm anziehen.", hers))
+}
+
+test "she goes back on purpose by editing and signing off her sentence in the job too" {
+  form = each(Form.all)
+  first = spread(signed_off(form, 1, close, haube), covers(form, [deckel; 4]))
+  var units = first.text.split_text("</trans-unit>").map(unit => Text(unit))
+  units[1] = units[1].replace(haube, deckel).replace("translated", "signed-off")
+  second = spread(signed_off(form, 2, close, deckel), units.join("</trans-unit>"))
+  expect second.translations == [haube, deckel, deckel, deckel]
+  expect second.report.last() == "2 corrected, 1 already right, 1 reviewed separately"
+}
