@@ -1,6 +1,8 @@
 // A reviewer signs off a sentence, unchanged, in a copy that she took before other runs.
+import ./content
 import ./runs { Form, doubtful, spread }
 import ./samples { file }
+import ./xliff
 
 const close = "Close the cover before you start."
 const deckel = "Vor dem Start den Deckel schließen."
@@ -60,4 +62,58 @@ test "she goes back on purpose by editing and signing off her sentence in the jo
   second = spread(signed_off(form, 2, close, deckel), units.join("</trans-unit>"))
   expect second.translations == [haube, deckel, deckel, deckel]
   expect second.report.last() == "2 corrected, 1 already right, 1 reviewed separately"
+}
+
+// `english` is a copy of the original, which the job starts with as a new one.
+table Wording | text: Str {
+  point       | "Mit #.5 Nm anziehen."
+  comma       | "Mit #,5 Nm anziehen."
+  other       | "Auf #,5 Nm drehen."
+  english     | "Tighten the bolts to #.5 Nm."
+}
+
+fn Wording.sentence(self, form: Form, id: Int, state: Str) -> Text {
+  original = Wording.english.text.replace("#", "{id}")
+  form.sentence(id, original, @text.replace("#", "{id}"), state)
+}
+
+data Run { correction: Wording, any_wording: Bool }
+type Runs = List<Run> where 1 <= it.size <= 3
+
+// She signs off the sentence at `id` just as it stands in `her_copy`.
+fn check_sign_off(form: Form, her_copy: Str, id: Size, text: Str, any_wording: Bool) {
+  (hers, job) = (xliff.read(her_copy).sentences[id], xliff.read(text).sentences)
+  fixes = signed_off(form, id, content.display(hers.original), content.display(hers.translation))
+  after = spread(fixes, text, any_wording).translations
+  is_outdated = hers.translation != job[id].translation
+  for at, sentence in job {
+    if sentence.is_new_copy { continue }
+    if is_outdated or sentence.replaced is not none {
+      expect after[at] == content.display(sentence.translation)
+    }
+  }
+}
+
+// Each run corrects another of the first three sentences, so the last two are never reviewed.
+test "whenever her copy was taken, signing it off changes nothing that a run wrote" (
+  form: Form,
+  wordings: [Wording; 5],
+  history: Runs,
+  any_wording: Bool,
+) {
+  sentences = List.filled_by(5, id => {
+    wordings[id].sentence(form, id, if wordings[id] == :english { "new" } else { "translated" })
+  })
+
+  var copies: List<Text> = [file(sentences.join(""))]
+  for id, run in history {
+    fixes = file(run.correction.sentence(form, id, "final"))
+    copies.push(spread(fixes, copies[id], run.any_wording).text)
+  }
+
+  for her_copy in copies {
+    for id in 3..5 {
+      check_sign_off(form, her_copy, id, copies[history.size], any_wording)
+    }
+  }
 }
