@@ -1,9 +1,7 @@
 # Notes
 
 ## Open questions
-- Should `--any-wording` also spread a sentence that you signed off without changing it? Rule 8 says
-  that this never replaces a differently worded translation, and the ticket doesn't lift that. So such
-  repeats stay doubtful. To spread that wording, mark the sentence as reviewed in the job too.
+None.
 
 ## Rules that must always hold
 1. Every changed sentence keeps exactly its own numbers, codes and tags, including codes such as
@@ -16,14 +14,14 @@
 6. Nothing else in my files changes, and no file is ever left half written.
 7. Running the command again finishes an interrupted run, and changes nothing after a complete one.
 8. Signing off a sentence in my copy alone, without changing it, never replaces a differently worded
-   translation.
+   translation, and never undoes what an earlier run wrote.
 9. Writing or commenting on a segment never changes another segment's translation, comment, lock or
    review status, or what lies between segments.
 10. Properly split segments get the same outcomes as they would as units of their own, on later runs
     too.
 11. A sentence that's rewritten because of `--any-wording` keeps its old translation beside it.
-12. Apart from review marks around a unit, a run without `--any-wording` gives the same report and the
-    same files as before there was such an option.
+12. Apart from review marks around a unit, and rules that were added since, a run without
+    `--any-wording` gives the same report and the same files as before there was such an option.
 
 ## Other rules
 **Corrections**
@@ -74,7 +72,13 @@
   in two ways there, and is whole or has her spelling in one of its places.
 - Approving a translation that an earlier run wrote replaces no wording either.
 - A wording leaves out the sentence's own numbers, codes and tags. So even an approval brings their
-  spelling and order into line in a repeat that's otherwise worded the same.
+  spelling and order into line in a repeat that's otherwise worded the same. But if a run wrote that
+  repeat, it's doubtful, as translated differently.
+- An approval is outdated if it matches an old translation, or a new copy, that was kept for the job's
+  sentence. In a repeat with her wording or her sentence's present one, or in any with `--any-wording`,
+  a doubt of a plural or a separator is then given ahead of "translated differently".
+- An outdated approval fills in her own sentence if that's untranslated again. It stays outdated
+  although that signs the sentence off, so that a second run changes nothing.
 - An untranslated repeat is filled in. Its target is missing or blank, or is a copy of its original
   with a state of `new` or `needs-translation`. A copy has the original's inner spacing too. With any
   other state, or none, a copy is a wording.

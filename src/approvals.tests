@@ -1,5 +1,4 @@
 // A reviewer signs off a sentence, unchanged, in a copy that she took before other runs.
-import ./content
 import ./runs { Form, doubtful, spread }
 import ./samples { file }
 import ./xliff
@@ -62,6 +61,55 @@ test "she goes back on purpose by editing and signing off her sentence in the jo
   second = spread(signed_off(form, 2, close, deckel), units.join("</trans-unit>"))
   expect second.translations == [haube, deckel, deckel, deckel]
   expect second.report.last() == "2 corrected, 1 already right, 1 reviewed separately"
+}
+
+test "she can go back on purpose to what a run had filled in" {
+  first = spread(signed_off(:unit, 1, close, deckel), covers(:unit, [""; 4]))
+  second = spread(signed_off(:unit, 2, close, haube), first.text)
+  var units = second.text.split_text("</trans-unit>").map(unit => Text(unit))
+  units[2] = units[2].replace(haube, deckel).replace("translated", "signed-off")
+  third =
+    spread(signed_off(:unit, 3, close, deckel), units.join("</trans-unit>"), any_wording: true)
+  expect third.translations == [deckel, haube, deckel, deckel]
+}
+
+test "an outdated approval fills in her own sentence, and still undoes nothing on a second run" {
+  form = each(Form.all)
+  first = spread(signed_off(form, 1, close, haube), covers(form, [deckel; 4]))
+  var units = first.text.split_text("</trans-unit>").map(unit => Text(unit))
+  units[1] = units[1].replace(haube, each("", close)).replace("translated", "new")
+  second =
+    spread(signed_off(form, 2, close, deckel), units.join("</trans-unit>"), each(false, true))
+  expect second.translations == [haube, deckel, haube, haube]
+}
+
+test "an outdated approval competes, and lends no wording to a correction that agrees" {
+  text =
+    spread(signed_off(:unit, 1, close, haube), covers(:unit, [deckel, deckel, deckel, "Zu."])).text
+  approval = samples.unit(2, close, deckel, "final")
+  rival = file(approval + samples.unit(4, close, "Klappe zu.", "final"))
+  expect spread(rival, text).report[2].starts_with("3: competing")
+
+  agreeing = file(approval + samples.unit(4, close, deckel, "final"))
+  expect spread(agreeing, text).translations == [haube, haube, haube, deckel]
+  expect spread(agreeing, text, any_wording: true).translations == [haube, haube, deckel, deckel]
+}
+
+fn files(id: Int, count: Int, words: Str, state: Str = "translated") -> Text {
+  samples.unit(id, "Delete {count} file(s) right now.", "{count} {words}", state)
+}
+
+test "a doubt of the plural comes first, unless another outdated approval has that plural" {
+  before = file(files(1, 5, "alt") + files(2, 6, "alt") + files(3, 1, "alt") + files(4, 1, "alt"))
+  first = spread(file(files(1, 5, "neu", "final") + files(3, 1, "neu", "final")), before)
+  text = with_sentence(first.text, files(5, 1, "neu") + files(6, 1, "anders"))
+  many = files(2, 6, "alt", "final")
+  expect spread(file(many), text).report[4..6]
+    == [doubtful(5, :plural, "1 alt", hers: 2), doubtful(6, :wording, "1 alt", hers: 2)]
+  expect spread(file(many), text, any_wording: true).report[5]
+    == doubtful(6, :plural, "1 alt", hers: 2)
+  expect spread(file(many + files(4, 1, "alt", "final")), text).report[4]
+    == doubtful(5, :wording, "1 alt", hers: 4)
 }
 
 // `english` is a copy of the original, which the job starts with as a new one.

@@ -1,5 +1,6 @@
 // Why a correction isn't written into a repeat. `reason` goes in the comment and the report.
 // `two_spellings` reads like `separators`, but its repeat counts towards the commonest wording.
+// `only_approved` reads like `wording`, but comes after the reasons above it.
 pub table Doubt  | reason: Str {
   missplit       | "this unit's translation isn't split like its original"
   changes_values | "the correction doesn't have the same numbers, codes and tags as its original"
@@ -12,4 +13,5 @@ pub table Doubt  | reason: Str {
   wording        | "this sentence was translated differently, perhaps for its context"
   plural         | "this sentence's number may need another form of the word after it"
   reverts_number | "the correction would give this sentence's number its original's separator"
+  only_approved  | "this sentence was translated differently, perhaps for its context"
 }

@@ -6,7 +6,7 @@ import ./patterns { Pattern }
 import ./rules { Offer }
 import ./scopes { Scope }
 import ./sentences { Sentence }
-import ./wordings { Evidence }
+import ./wordings { Evidence, Standing }
 
 pub type FixTable { by_scope: Map<Scope, List<Fix>> = Map() }
 
@@ -18,8 +18,8 @@ pub spec fn FixTable.has_pattern(self, scope: Scope, pattern: Pattern) -> Bool {
   @by_scope.get(scope) is some(reaching) and any fix in reaching { fix.pattern == pattern }
 }
 
-pub spec fn FixTable.may_replace(self, scope: Scope, wording: Text) -> Bool {
-  @by_scope.get(scope) is some(reaching) and any fix in reaching { fix.may_replace(wording) }
+pub spec fn FixTable.may_replace(self, scope: Scope, standing: Standing) -> Bool {
+  @by_scope.get(scope) is some(reaching) and any fix in reaching { fix.may_replace(standing) }
 }
 
 pub fn FixTable.new() -> FixTable { FixTable {} }
@@ -41,9 +41,9 @@ pub fn FixTable.add(edit self, scope: Scope, fix: Fix) {
   }
 
   claim every other: Scope {
-    every wording: Text {
-      if @may_replace(other, wording) {
-        (old self).may_replace(other, wording) or (other == scope and fix.may_replace(wording))
+    every standing: Standing {
+      if @may_replace(other, standing) {
+        (old self).may_replace(other, standing) or (other == scope and fix.may_replace(standing))
       }
     }
   }
@@ -65,8 +65,8 @@ pub fn FixTable.infer_earlier_wordings(edit self, evidence: Map<Scope, Evidence>
   }
 
   claim every scope: Scope {
-    every wording: Text {
-      if @may_replace(scope, wording) { (old self).may_replace(scope, wording) }
+    every standing: Standing {
+      if @may_replace(scope, standing) { (old self).may_replace(scope, standing) }
     }
   }
 
@@ -109,8 +109,7 @@ pub fn FixTable.offers(self, scope: Scope, repeat: Sentence) -> List<Offer> {
       content.keeps_values(translation, repeat.original)
         and nesting.nests(translation)
         and nesting.keeps_unpaired(translation, repeat.original)
-        and (repeat.present().is_empty()
-          or @may_replace(scope, wordings.of(repeat.present(), repeat.original)))
+        and (repeat.present().is_empty() or @may_replace(scope, Standing.of(repeat)))
     }
   }
 

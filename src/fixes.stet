@@ -1,4 +1,5 @@
 // A correction that's ready to be carried to the repeats of its sentence.
+import ./approvals { SignOff }
 import ./content
 import ./doubts { Doubt }
 import ./endings { Ending }
@@ -9,21 +10,26 @@ import ./plurals { Form }
 import ./rules { Offer, Proposal }
 import ./sentences { Sentence }
 import ./spellings
-import ./wordings { Evidence }
+import ./wordings { Evidence, Standing }
 
 pub type Fix {
   name: Text,
   pub readonly pattern: Pattern,
   forms: List<Form>,
   known_endings: Set<Ending>,  // Those that she wrote.
-  replaceable: Set<Text>,      // The wording that she corrected, and her own.
+  replaceable: Set<Standing>,  // The wording that she corrected, and her own.
   pub readonly lacks_earlier_wording: Bool,
   pub readonly replaces_any_wording: Bool,
+
+  // These wordings are kept only because she changed nothing, so other reasons for doubt come
+  // first.
+  spared: Set<Text>,
+  spares_any_wording: Bool,
 }
 
 // A fix that lacks its earlier wording may be given any, once the repeats have been counted.
-pub spec fn Fix.may_replace(self, wording: Text) -> Bool {
-  @replaces_any_wording or @lacks_earlier_wording or @replaceable.has(wording)
+pub spec fn Fix.may_replace(self, standing: Standing) -> Bool {
+  @replaces_any_wording or @lacks_earlier_wording or @replaceable.has(standing)
 }
 
 // A merged fix covers each of those that it was made from.
@@ -32,7 +38,7 @@ pub spec fn Fix.covers(self, other: Fix) -> Bool {
     and @forms == other.forms
     and (@replaces_any_wording or not other.replaces_any_wording)
     and (every ending in other.known_endings { @known_endings.has(ending) })
-    and every wording in other.replaceable { @replaceable.has(wording) }
+    and every standing in other.replaceable { @replaceable.has(standing) }
 }
 
 // It can be adapted, the repeat is untranslated or in a wording that it replaces, and no plural,
@@ -41,7 +47,7 @@ pub spec fn Fix.is_sure_of(self, repeat: Sentence) -> Bool {
   @pattern.adapt(repeat) is :sure(adapted)
     and (@replaces_any_wording
       or repeat.present().is_empty()
-      or @replaceable.has(wordings.of(repeat.present(), repeat.original)))
+      or @replaceable.has(Standing.of(repeat)))
     and not plurals.may_disagree(@forms, adapted, repeat.present(), repeat.languages.target)
     and (every ending in endings.added(adapted, repeat.present(), repeat.languages.target) {
       @known_endings.has(ending)
@@ -49,17 +55,33 @@ pub spec fn Fix.is_sure_of(self, repeat: Sentence) -> Bool {
     and not spellings.reverts_number(adapted, repeat.present(), repeat.original)
 }
 
+fn whoever_wrote(wording: Str) -> List<Standing> {
+  [Standing { wording, is_from_run: false }, Standing { wording, is_from_run: true }]
+}
+
 pub fn Fix.new(sentence: Sentence, corrected: [Piece], any_wording: Bool) -> Fix {
-  var replaceable = Set<Text>()
-  replaceable.add(wordings.of(corrected, sentence.original))
-
-  // If the job has her translation already, and hasn't marked it as reviewed, she only approved it.
-  // So she did if it's still a new copy. She replaced no wording then, even if an earlier run did.
-  has_it = content.identity(sentence.translation) == content.identity(corrected)
-  is_approval = has_it and (not sentence.is_reviewed or sentence.is_new_copy)
+  sign_off = SignOff.of(sentence, corrected)
+  hers = wordings.of(corrected, sentence.original)
   earlier = wordings.before(sentence, corrected)
-  if not is_approval and earlier is some(wording) { replaceable.add(wording) }
+  var replaceable = Set<Standing>(), spared = Set<Text>()
+  match sign_off {
+    :correction => {
+      replaceable.extend(whoever_wrote(hers))
+      if earlier is some(wording) { replaceable.extend(whoever_wrote(wording)) }
+    }
 
+    // She replaced no wording, even if an earlier run did. Nor does she respell what a run wrote.
+    :approval => {
+      replaceable.add(Standing { wording: hers, is_from_run: false })
+      spared.add(hers)
+    }
+    :outdated_approval => {
+      spared.add(hers)
+      if earlier is some(wording) { spared.add(wording) }
+    }
+  }
+
+  has_it = content.identity(sentence.translation) == content.identity(corrected)
   was_corrected_by_hand = has_it and sentence.replaced is none
   Fix {
     name: sentence.name(),
@@ -67,8 +89,10 @@ pub fn Fix.new(sentence: Sentence, corrected: [Piece], any_wording: Bool) -> Fix
     forms: plurals.forms(corrected, sentence.languages.target),
     known_endings: Set.of(endings.of(corrected, sentence.languages.target)),
     replaceable,
-    lacks_earlier_wording: not is_approval and (earlier is none or was_corrected_by_hand),
-    replaces_any_wording: any_wording and not is_approval,
+    lacks_earlier_wording: sign_off == :correction and (earlier is none or was_corrected_by_hand),
+    replaces_any_wording: any_wording and sign_off == :correction,
+    spared,
+    spares_any_wording: any_wording and sign_off == :outdated_approval,
   }
 }
 
@@ -86,9 +110,9 @@ pub fn add(edit fixes: List<Fix>, take fix: Fix) {
       or any earlier in old fixes { merged.pattern == earlier.pattern }
   }
 
-  claim every wording: Text {
-    if any merged in fixes { merged.may_replace(wording) } {
-      (old fix).may_replace(wording) or any other in old fixes { other.may_replace(wording) }
+  claim every standing: Standing {
+    if any merged in fixes { merged.may_replace(standing) } {
+      (old fix).may_replace(standing) or any other in old fixes { other.may_replace(standing) }
     }
   }
 
@@ -98,6 +122,8 @@ pub fn add(edit fixes: List<Fix>, take fix: Fix) {
     same.replaceable.add_all(fix.replaceable)
     if fix.lacks_earlier_wording { same.lacks_earlier_wording = true }
     if fix.replaces_any_wording { same.replaces_any_wording = true }
+    same.spared.add_all(fix.spared)
+    if fix.spares_any_wording { same.spares_any_wording = true }
   } else {
     fixes.push(fix)
   }
@@ -115,15 +141,17 @@ fn Fix.infer_earlier_wording(edit self, evidence: Evidence) {
     :impossible(_) => none
   })
 
-  if wordings.commonest(earlier + evidence.replaced) is some(wording) { @replaceable.add(wording) }
+  if wordings.commonest(earlier + evidence.replaced) is some(wording) {
+    @replaceable.extend(whoever_wrote(wording))
+  }
 }
 
 pub fn infer_earlier_wordings(edit fixes: List<Fix>, evidence: Evidence) {
   claim fixes.size == old fixes.size
   claim every at, fix in fixes { fix.covers((old fixes)[at]) }
   claim every at, fix in fixes {
-    every wording: Text {
-      if fix.may_replace(wording) { (old fixes)[at].may_replace(wording) }
+    every standing: Standing {
+      if fix.may_replace(standing) { (old fixes)[at].may_replace(standing) }
     }
   }
 
@@ -133,10 +161,11 @@ pub fn infer_earlier_wordings(edit fixes: List<Fix>, evidence: Evidence) {
 }
 
 fn Fix.doubt(self, repeat: Sentence, adapted: [Piece]) -> Doubt? {
-  is_replaceable = @replaces_any_wording
-    or repeat.present().is_empty()
-    or @replaceable.has(wordings.of(repeat.present(), repeat.original))
-  if not is_replaceable { return :wording }
+  standing = Standing.of(repeat)
+  is_replaceable =
+    @replaces_any_wording or repeat.present().is_empty() or @replaceable.has(standing)
+  is_spared = @spares_any_wording or @spared.has(standing.wording)
+  if not is_replaceable and not is_spared { return :wording }
 
   language = repeat.languages.target
   if plurals.may_disagree(@forms, adapted, repeat.present(), language)
@@ -146,6 +175,7 @@ fn Fix.doubt(self, repeat: Sentence, adapted: [Piece]) -> Doubt? {
   }
 
   if spellings.reverts_number(adapted, repeat.present(), repeat.original) { return :reverts_number }
+  if not is_replaceable { return :only_approved }
 
   none
 }
@@ -154,7 +184,7 @@ pub fn Fix.offer(self, repeat: Sentence) -> Offer {
   claim result.proposal.translation() == @pattern.adapt(repeat).translation()
   claim (result.proposal is :sure(_)) == @is_sure_of(repeat)
   claim if result.proposal is :sure(_) and not repeat.present().is_empty() {
-    @may_replace(wordings.of(repeat.present(), repeat.original))
+    @may_replace(Standing.of(repeat))
   }
 
   claim result.replaces_any_wording == @replaces_any_wording
@@ -181,17 +211,25 @@ pub fn Fix.offer_out_of_context(self, repeat: Sentence) -> Offer {
   Offer { correction: @name, proposal }
 }
 
+fn would_undo(sentence: Sentence, corrected: [Piece]) -> Bool {
+  SignOff.of(sentence, corrected) == :outdated_approval and not sentence.present().is_empty()
+}
+
 // For the sentence that the correction was made on, which gets it just as she wrote it.
 pub fn direct_offer(sentence: Sentence, corrected: [Piece]) -> Offer {
   require nesting.is_sound(corrected)
 
-  claim result.proposal.translation() == corrected and not result.proposal.doubts_wording()
-  claim (result.proposal is :sure(_)) == content.keeps_values(corrected, sentence.original)
+  claim result.proposal.translation() == corrected
+  claim if result.proposal.doubts_wording() { would_undo(sentence, corrected) }
+  claim (result.proposal is :sure(_))
+    == (content.keeps_values(corrected, sentence.original) and not would_undo(sentence, corrected))
 
-  proposal: Proposal = if content.keeps_values(corrected, sentence.original) {
-    :sure(corrected)
-  } else {
+  proposal: Proposal = if not content.keeps_values(corrected, sentence.original) {
     :unsure(:changes_values, corrected)
+  } else if would_undo(sentence, corrected) {
+    :unsure(:only_approved, corrected)
+  } else {
+    :sure(corrected)
   }
 
   Offer { correction: sentence.name(), proposal }

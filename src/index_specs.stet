@@ -47,8 +47,8 @@ spec fn has_scopes(table: FixTable, job: [Sentence], corrections: [Correction]) 
 
 spec fn limits_wordings(table: FixTable, job: [Sentence], corrections: [Correction]) -> Bool {
   every scope: Scope {
-    every wording: Text {
-      if table.may_replace(scope, wording) { allows_replacing(job, corrections, scope, wording) }
+    every standing: Standing {
+      if table.may_replace(scope, standing) { allows_replacing(job, corrections, scope, standing) }
     }
   }
 }

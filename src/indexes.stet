@@ -13,7 +13,7 @@ import ./promises {
 import ./rules { Offer }
 import ./scopes { Family, Scope, family_of, is_repeat, scope_of }
 import ./sentences { Sentence }
-import ./wordings { Evidence }
+import ./wordings { Evidence, Standing }
 
 pub type Index {
   pub readonly by_place: Map<Size, List<Correction>>,

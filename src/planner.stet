@@ -25,7 +25,7 @@ pub spec fn Step.keeps_promises(self, job: [Sentence], corrections: [Correction]
     and promises.is_really_right(job, corrections, @place, @decision)
     and promises.holds_nothing_back(job, corrections, @place, @decision)
     and if promises.takes_any_wording(job, corrections, @place) {
-      @decision is not :doubtful(_, :wording, _)
+      @decision is not :doubtful(_, :wording | :only_approved, _)
     }
 }
 
@@ -61,7 +61,7 @@ fn step_for(
   prove promises.is_really_right(job, corrections, place, decision)
   prove promises.holds_nothing_back(job, corrections, place, decision)
   prove if promises.takes_any_wording(job, corrections, place) {
-    decision is not :doubtful(_, :wording, _)
+    decision is not :doubtful(_, :wording | :only_approved, _)
   }
 
   Step { place, is_direct: index.by_place.has(place), decision }

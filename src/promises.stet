@@ -8,7 +8,7 @@ import ./pieces { Piece }
 import ./rules { Decision }
 import ./scopes { Scope, is_repeat, scope_of }
 import ./sentences { Sentence }
-import ./wordings
+import ./wordings { Standing }
 
 pub spec fn is_corrected(corrections: [Correction], place: Int) -> Bool {
   any correction in corrections { correction.place == place }
@@ -66,27 +66,43 @@ spec fn is_approval(job: [Sentence], correction: Correction) -> Bool {
       == content.identity(correction.translation)
 }
 
-// True if a correction in the scope is more than an approval, or has this very wording.
+// She signed off a translation that a run has replaced. The job's sentence reads otherwise, unless
+// it was then emptied and a run filled it in again.
+spec fn is_outdated(job: [Sentence], correction: Correction) -> Bool {
+  sentence = job[correction.place]
+  hers = content.identity(correction.translation)
+  (any version in sentence.kept { version.identity == hers })
+    and (content.identity(sentence.translation) != hers or sentence.was_filled_in())
+}
+
+// True if a correction in the scope is more than an approval. An approval that's up to date will
+// do for a translation in its very wording, unless a run wrote that.
 pub spec fn allows_replacing(
   job: [Sentence],
   corrections: [Correction],
   scope: Scope,
-  wording: Text,
+  standing: Standing,
 ) -> Bool {
   any correction in corrections {
     scope_of(job, correction.place) == scope
+      and not is_outdated(job, correction)
       and if is_approval(job, correction) {
-        wordings.of(correction.translation, job[correction.place].original) == wording
+        wordings.of(correction.translation, job[correction.place].original) == standing.wording
+          and not standing.is_from_run
       }
   }
 }
 
-// Approvals alone never replace a repeat's translation that's worded differently from them.
+// Approvals alone never replace a repeat's translation that's worded differently from them, or that
+// a run wrote. Outdated ones replace none at all, even in her own sentence.
 pub spec fn may_reword(job: [Sentence], corrections: [Correction], place: Size) -> Bool {
-  repeat = job[place]
-  if not is_corrected(corrections, place) and not repeat.present().is_empty() {
-    wording = wordings.of(repeat.present(), repeat.original)
-    allows_replacing(job, corrections, scope_of(job, place), wording)
+  if job[place].present().is_empty() { return true }
+  if is_corrected(corrections, place) {
+    any correction in corrections {
+      correction.place == place and not is_outdated(job, correction)
+    }
+  } else {
+    allows_replacing(job, corrections, scope_of(job, place), Standing.of(job[place]))
   }
 }
 
@@ -123,7 +139,9 @@ pub proof fn any_wording_needs_the_option(job: [Sentence], correction: Correctio
 
   claim if Fix(job[correction.place], correction.translation, correction.any_wording) returns _ {
     alone(job, correction).replaces_any_wording
-      == (correction.any_wording and not is_approval(job, correction))
+      == (correction.any_wording
+        and not is_approval(job, correction)
+        and not is_outdated(job, correction))
   }
 }
 
@@ -173,6 +191,7 @@ pub spec fn is_really_right(
 pub spec fn is_free_of_doubt(job: [Sentence], correction: Correction, place: Size) -> Bool {
   if correction.place == place {
     return content.keeps_values(correction.translation, job[place].original)
+      and (job[place].present().is_empty() or not is_outdated(job, correction))
   }
 
   alone(job, correction).is_sure_of(job[place])

@@ -14,7 +14,7 @@ pub fn Proposal.translation(self) -> [Piece]? {
 }
 
 pub fn Proposal.doubts_wording(self) -> Bool {
-  self is :unsure(:wording, _) | :impossible(:wording)
+  self is :unsure(:wording | :only_approved, _) | :impossible(:wording | :only_approved)
 }
 
 // `correction` is the name of the sentence that the reviewer corrected.
@@ -70,7 +70,7 @@ pub fn decide(sentence: Sentence, offers: [Offer]) -> Decision {
   }
 
   // The wording is the reason only for an offer that replaces any, or where none does.
-  claim if result is :doubtful(_, :wording, _) {
+  claim if result is :doubtful(_, :wording | :only_approved, _) {
     any offer in offers {
       offer.proposal.doubts_wording()
         and (offer.replaces_any_wording or not offers.any(other => other.replaces_any_wording))
@@ -91,10 +91,15 @@ pub fn decide(sentence: Sentence, offers: [Offer]) -> Decision {
   if sentence.is_missplit { return :doubtful(first.correction, :missplit, none) }
   if rival is some(other) { return :competing(first, other) }
 
-  // An approval's doubt about the wording isn't why a correction that replaces any is held back.
-  best = offers.first_where(offer => offer.proposal is :sure(_))
-    else offers.first_where(offer => first.proposal.doubts_wording() and offer.replaces_any_wording)
+  // The reason is that of the offer which came nearest to being written.
+  nearest = offers.first_where(offer => offer.proposal is :sure(_))
+    else offers.first_where(offer => offer.proposal is :unsure(:only_approved, _))
     else first
+
+  // An approval's doubt about the wording isn't why a correction that replaces any is held back.
+  best = offers.first_where(
+    offer => nearest.proposal.doubts_wording() and offer.replaces_any_wording
+  ) else nearest
   match best.proposal {
     :sure(translation) => :write(translation)
     :unsure(doubt, suggestion) => :doubtful(best.correction, doubt, suggestion)

@@ -77,8 +77,7 @@ fn Note.position(self, positions: Map<Text, Size>) -> Size? {
 }
 
 fn Alternative.signs_off(self) -> Bool {
-  @element.attribute("origin") == author
-    and (@element.attribute("extradata") else "").ends_with(sign_off)
+  @is_own() and (@element.attribute("extradata") else "").ends_with(sign_off)
 }
 
 // Gives each segment its own comments and previous versions.

@@ -146,7 +146,7 @@ fn Template.outer_tags(self, anchored: [Anchored], shape_size: Int) -> (List<Pie
 // Returns the corrected translation of `original`, which has to be a repeat of the template's.
 // `translation` is its present one.
 pub fn Template.fill(self, original: [Piece], translation: [Piece]) -> List<Piece> {
-  claim never fails :wording
+  claim never fails :wording | :only_approved
   claim if succeeds { content.keeps_values(result, original) }
   claim if succeeds {
     nesting.nests(result) and nesting.keeps_unpaired(result, original)

@@ -22,6 +22,16 @@ pub fn of(translation: [Piece], original: [Piece]) -> Text {
   wording.trim()
 }
 
+// All that decides who may replace a repeat's translation.
+pub data Standing { wording: Text, is_from_run: Bool }
+
+pub fn Standing.of(repeat: Sentence) -> Standing {
+  Standing {
+    wording: of(repeat.present(), repeat.original),
+    is_from_run: repeat.replaced is not none,
+  }
+}
+
 // The sentence's wording before any run gave it `corrected`, or none if it was untranslated. This
 // stays the same when the correction is written, so that a second run decides as the first did.
 pub fn before(sentence: Sentence, corrected: [Piece]) -> Text? {

@@ -8,7 +8,7 @@ import ./inline { Inline, Mark }
 import ./locks { has_lock, is_locked }
 import ./margins { Margins }
 import ./pieces { Piece }
-import ./sentences { Languages, Sentence }
+import ./sentences { Languages, Sentence, Version }
 import ./xml_reader { Element, Event, Reader, Span, local_name }
 
 // What this program signs its comments and previous versions with.
@@ -144,16 +144,19 @@ fn Contents.next_child(self, edit reader: Reader) -> Element? {
 // In files that earlier versions saved, a fingerprint includes no-break spaces at either end.
 fn Alternative.is_version_before(self, translation: [Piece], margins: Margins) -> Bool {
   saved = (@element.attribute("extradata") else "").trim_suffix(sign_off)
-  @element.attribute("origin") == author
-    and (saved == fingerprint(translation)
-      or saved == fingerprint(margins.without_ascii().around(translation)))
+  saved == fingerprint(translation)
+    or saved == fingerprint(margins.without_ascii().around(translation))
 }
 
-// It's empty if the sentence was untranslated.
-fn Alternative.translation(self, original: [Piece]) -> List<Piece> {
-  target = @target else return []
-  translation = content.assemble_translation(target.inline.parts, original)
-  if target.is_new() and is_copy(translation, original) { [] } else { translation }
+fn Alternative.is_own(self) -> Bool { @element.attribute("origin") == author }
+
+// Also returns its translation, which is empty if the sentence was untranslated.
+fn Alternative.version(self, original: [Piece]) -> (Version, List<Piece>) {
+  target = @target else return (Version { identity: "", is_untranslated: true }, [])
+  var translation = content.assemble_translation(target.inline.parts, original)
+  identity = content.identity(translation)
+  if target.is_new() and is_copy(translation, original) { translation.clear() }
+  (Version { identity, is_untranslated: translation.is_empty() }, translation)
 }
 
 // One sentence's share of its unit. The texts are still to be assembled, `alternatives` are
@@ -176,14 +179,20 @@ fn Contents.add_sentence(edit self, unit: Unit, document: Document, share: Share
   translation = content.assemble_translation(share.translation, original)
   margins = Margins.of(if translation.is_empty() { share.original } else { share.translation })
   var replaced: List<Piece>? = none, is_locked = share.is_locked or unit.is_locked()
+  var kept = List<Version>()
   for at in share.alternatives {
     // The newest comes first.
     alternative = unit.alternatives[at]
-    if replaced is none and alternative.is_version_before(translation, margins) {
-      replaced = alternative.translation(original)
-    } else if alternative.has_lock {
-      is_locked = true
+    if alternative.is_own() {
+      (version, earlier) = alternative.version(original)
+      kept.push(version)
+      if replaced is none and alternative.is_version_before(translation, margins) {
+        replaced = earlier
+        continue
+      }
     }
+
+    if alternative.has_lock { is_locked = true }
   }
 
   var is_new = unit.target?.is_new() == true
@@ -212,6 +221,7 @@ fn Contents.add_sentence(edit self, unit: Unit, document: Document, share: Share
     original,
     translation,
     replaced,
+    kept,
     is_new_copy,
     is_missplit: share.is_missplit,
     is_locked,
