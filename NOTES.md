@@ -22,6 +22,7 @@ None.
 11. A sentence that's rewritten because of `--any-wording` keeps its old translation beside it.
 12. Apart from review marks around a unit, and rules that were added since, a run without
     `--any-wording` gives the same report and the same files as before there was such an option.
+13. A file that an XML parser with namespaces could open still opens after a run.
 
 ## Other rules
 **Corrections**
@@ -172,6 +173,10 @@ None.
 **Files**
 - XLIFF's elements are those that have the same namespace prefix as the root. A file is refused if a
   document, phase, unit or target has another prefix for XLIFF. Any others are an editor's own.
+- A tag in a new translation has the namespaces that it has in the job's original, even in her own
+  sentence. A prefix that's missing is declared on the target, the segment's mark or the kept target.
+  One with several meanings in the unit is declared on the new tags themselves. Such a declaration
+  doesn't make a tag differ from its original's, and isn't in the report.
 - A FILE that's a pipe or a device is refused, even if it wouldn't change. A dry run may read one, and
   CORRECTIONS may be one.
 - A file is saved by replacing it. That follows a symbolic link and keeps the file's permissions, but

@@ -1,12 +1,24 @@
 // Reads and writes what's inside an XLIFF <source> or <target>: text and inline tags.
 import ./locks
 import ./pieces { Kind, Piece }
-import ./xml_reader { Element, Reader, Span, local_name }
+import ./xml_reader { Declaration, Element, Namespaces, Reader, Span, local_name }
+
+pub fn attribute_identity(name: Str, value: Str) -> Text { " {name}={value}\u{1}" }
 
 // The order of the attributes, and how they're quoted, make no difference to a tag.
 fn identity_of(element: Element) -> Text {
-  attributes = element.attributes.map(attribute => " {attribute.name}={attribute.value}\u{1}")
+  attributes =
+    element.attributes.map(attribute => attribute_identity(attribute.name, attribute.value))
   "<{element.name}{attributes.sorted().join("")}>"
+}
+
+// Where the part at `position` is in its file, for any tag but an end tag such as </g>.
+pub data Tag {
+  position: Size,
+  span: Span,
+  name_end: Size,
+  namespaces: Namespaces,
+  declarations: List<Declaration>,
 }
 
 // What a tag is waiting for: its own end tag, or the <ept> or <ex> that has this id.
@@ -41,6 +53,7 @@ data OpenMark { mid: Text?, position: Size, start_tag: Span, is_locked: Bool, ru
 // Unlike those in `open`, they can pair up from one mark to another.
 type Builder {
   parts: List<Piece> = [],
+  tags: List<Tag> = [],
   open: List<OpenTag> = [],
   runs: Runs = Runs {},
   has_lock: Bool = false,
@@ -122,6 +135,17 @@ fn Builder.close_mark(edit self, end_tag: Span) {
   })
 }
 
+// Call this just before the tag's part is added.
+fn Builder.note_tag(edit self, element: Element, end: Size) {
+  @tags.push(Tag {
+    position: @parts.size,
+    span: Span { from: element.span.from, to: end },
+    name_end: element.span.from + "<".size + element.name.size,
+    namespaces: element.namespaces,
+    declarations: element.declarations(),
+  })
+}
+
 fn Builder.add_element(edit self, edit reader: Reader, text: Str, element: Element) {
   if locks.has_lock(element) { @has_lock = true }
   name = local_name(element.name)
@@ -129,12 +153,14 @@ fn Builder.add_element(edit self, edit reader: Reader, text: Str, element: Eleme
     written = text[element.span.from..element.span.to]
     markup: Text = if written.strip_suffix("/>") is some(start) { "{start}>" } else { written }
     opening = Piece { kind: :unpaired, text: markup, identity: identity_of(element) }
+    @note_tag(element, element.span.to)
     @add_opening(element, opening, :end_tag(element.name))
     if is_mark(element) { @open_mark(element) }
     return
   }
 
   tag = @read_whole_tag(edit reader, text, element)
+  @note_tag(element, element.span.from + tag.text.size)
   id = element.attribute("rid") else element.attribute("id") else ""
   if name is "bpt" | "bx" and locks.is_locked(element) { @lock_starts[id] = @parts.size }
   if name is "ept" | "ex" and @lock_starts.swap_remove(id) is some(start) {
@@ -169,6 +195,7 @@ fn Builder.add_end_tag(edit self, end: Span) -> Bool {
 // has an editor's attribute for one. `nested_mark` is a mark inside another, or in a tag's code.
 pub data Inline {
   parts: List<Piece>,
+  tags: List<Tag>,
   end: Span,
   is_locked: Bool,
   has_lock: Bool,
@@ -184,6 +211,19 @@ pub fn Inline.parts_in(self, mark: Mark) -> [Piece] {
   @parts[mark.opening + 1..mark.closing]
 }
 
+pub fn Inline.tags_in(self, span: Span) -> [Tag] {
+  from self
+
+  earlier = @tags[..@tags.partition_point(tag => tag.span.from < span.to)]
+  earlier[earlier.partition_point(tag => tag.span.from < span.from)..]
+}
+
+pub fn Inline.tag_of(self, mark: Mark) -> read Tag {
+  from self
+
+  @tags_in(mark.span)[0]
+}
+
 fn Builder.finish(take self, end: Span) -> Inline {
   for edit mark in @marks {
     if @locked_pairs.any(((start, stop)) => start < mark.opening < stop) { mark.is_locked = true }
@@ -191,6 +231,7 @@ fn Builder.finish(take self, end: Span) -> Inline {
 
   Inline {
     parts: @parts,
+    tags: @tags,
     end,
     is_locked: @runs.are_locked_since(Runs {}),
     has_lock: @has_lock,

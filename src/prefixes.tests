@@ -11,7 +11,7 @@ fn resolve(name: Str, open: [Element]) -> Text {
     if element.attribute(declaration) is some(namespace) { return namespace }
   }
 
-  if local is none { "none" } else { "unbound" }
+  if local is none { "" } else { "unbound" }
 }
 
 type Part = source | target | kept
@@ -125,9 +125,7 @@ fn Job.corrections(self, original: Str, words: Str) -> Text {
   file(hers).replace("<xliff", "<xliff{Declaration.first.markup}")
 }
 
-test "every name in a new or kept translation means what it did, and so does every other" (
-  job: Job,
-) {
+fn check(job: Job) {
   original = job.sentence("close the cover", job.starts_inside)
   units =
     [0, 1].map(id => job.places[id].unit(id, original, job.sentence("Deckel", job.starts_inside)))
@@ -152,4 +150,22 @@ test "every name in a new or kept translation means what it did, and so does eve
   }
 
   expect meanings(outcome.text) == expected
+}
+
+test "every name in a new or kept translation means what it did, as does any other" (job: Job) {
+  check(job)
+}
+
+test "a mark that declares another namespace than its original's mark keeps its own" {
+  source = Around { side: :first, wrapper: :absent, mark: :second_and_used, has_default: false }
+  target = Around { ..source, mark: :first_and_used }
+  place = Place { source, target, holds: :translated, is_split: true }
+  check(Job {
+    root: :absent,
+    pair: :absent,
+    tag: :attribute,
+    starts_inside: false,
+    ends_inside: false,
+    places: [place; 2],
+  })
 }

@@ -2,7 +2,7 @@
 import ./inline
 import ./pieces { Piece }
 import ./xliff { Layout, Segment, author }
-import ./xml_reader { Span }
+import ./xml_reader { Span, attribute }
 
 pub type Change = translate(List<Piece>, signs_off: Bool) | comment(Text)
 
@@ -34,22 +34,23 @@ fn new_conf(layout: Layout, signs_off: Bool) -> Str? {
   if layout.is_untranslated or layout.is_new_copy { "Translated" } else { none }
 }
 
-fn attribute(name: Str, value: Str?) -> Text {
-  " {name}=\"{xml_reader.escape(value else return "").replace("\"", "&quot;")}\""
+fn target_start(layout: Layout, signs_off: Bool, declarations: Str = "") -> Text {
+  state = attribute("state", new_state(layout, signs_off))
+  "<{layout.prefix}target{layout.target.other_attributes}{declarations}{state}>"
 }
 
-fn target_start(layout: Layout, signs_off: Bool) -> Text {
-  state = attribute("state", new_state(layout, signs_off))
-  "<{layout.prefix}target{layout.target.other_attributes}{state}>"
+fn markup_of(layout: Layout, translation: [Piece]) -> Text {
+  inline.write(layout.needs.declared_in(layout.margins.around(translation)))
 }
 
 fn target_element(layout: Layout, translation: [Piece], signs_off: Bool) -> Text {
-  inside = inline.write(layout.margins.around(translation))
-  "{target_start(layout, signs_off)}{inside}</{layout.prefix}target>"
+  start = target_start(layout, signs_off, layout.needs.on_holder)
+  "{start}{markup_of(layout, translation)}</{layout.prefix}target>"
 }
 
 fn mark_element(layout: Layout, segment: Segment, translation: [Piece]) -> Text {
-  "{segment.start_tag}{inline.write(layout.margins.around(translation))}{segment.end_tag}"
+  start = "{segment.start_tag.trim_suffix(">")}{layout.needs.on_holder}>"
+  "{start}{markup_of(layout, translation)}{segment.end_tag}"
 }
 
 fn note_element(layout: Layout, comment: Str) -> Text {
@@ -70,7 +71,8 @@ fn previous_version(text: Str, layout: Layout, translation: [Piece], signs_off: 
   sign_off = if signs_off and lacks_status { xliff.sign_off } else { "" }
   "<{prefix}alt-trans{attribute("mid", layout.segment?.mid)} alttranstype=\"previous-version\""
     + " origin=\"{author}\" extradata=\"{xliff.fingerprint(translation)}{sign_off}\">"
-    + "<{prefix}target{state}>{text[inside.from..inside.to]}</{prefix}target></{prefix}alt-trans>"
+    + "<{prefix}target{layout.needs.on_kept_target}{state}"
+    + ">{text[inside.from..inside.to]}</{prefix}target></{prefix}alt-trans>"
 }
 
 // A translation takes the place of the sentence's own target or mark. A segment whose target is
@@ -142,16 +144,17 @@ fn placed(text: Str, layout: Layout, translation: [Piece], signs_off: Bool) -> S
   frame = segment.frame else return Splice { span: segment.span, text: mark }
 
   // The first segment starts the new target, and the last ends it and removes a blank one.
-  start: Text = if frame.is_first { indent + target_start(layout, signs_off) } else { "" }
-  end: Text = if frame.after is some(after) {
-    "{text[after.from..after.to]}</{layout.prefix}target>"
+  start: Text = if frame.is_first {
+    indent + target_start(layout, signs_off, frame.on_target)
   } else {
     ""
   }
 
+  end: Text = if frame.after is some(after) { "{after}</{layout.prefix}target>" } else { "" }
+
   Splice {
     span: if frame.after is none { Span { ..span, to: span.from } } else { span },
-    text: start + text[frame.before.from..frame.before.to] + mark + end,
+    text: start + frame.before + mark + end,
     turn: segment.span.from,
   }
 }

@@ -2,8 +2,9 @@
 part of xliff
 
 // What a missing or blank target gets from the <seg-source> along with one segment: all that's
-// between the previous mark and this one, and for the last segment, all that's left.
-pub data Frame { is_first: Bool, before: Span, after: Span? }
+// between the previous mark and this one, and for the last segment, all that's left. The first one
+// has the namespace declarations that the target needs.
+pub data Frame { is_first: Bool, on_target: Text, before: Text, after: Text? }
 
 // `span`, `inside` and the tags are those of the segment's mark in the target, or in the original
 // if the target is missplit. It's alone if its unit has no other segment. `confs` has the conf
@@ -142,18 +143,24 @@ fn segment_at(side: Inline, mark: Mark) -> Segment {
 }
 
 // For a unit whose target is missing or blank.
-fn segment_to_make(split: Side, position: Size) -> Segment {
+fn Unit.segment_to_make(self, split: Side, position: Size, carrier: Carrier) -> Segment {
   marks = split.inline.marks
   (mark, is_first, is_last) = (marks[position], position == 0, position == marks.size - 1)
   from = if is_first { split.element.span.to } else { marks[position - 1].span.to }
   frame = Frame {
     is_first,
-    before: Span { from, to: mark.span.from },
-    after: if is_last { Span { from: mark.span.to, to: split.inline.end.from } } else { none },
+    on_target: if is_first { carrier.for_holder(split.inside(), @target_namespaces()) } else { "" },
+    before: carrier.markup(Span { from, to: mark.span.from }),
+    after: if is_last {
+      carrier.markup(Span { ..split.inside(), from: mark.span.to })
+    } else {
+      none
+    },
   }
 
   nothing = Span { from: mark.inside.from, to: mark.inside.from }
-  Segment { ..segment_at(split.inline, mark), inside: nothing, frame }
+  start_tag = carrier.respell(split.inline.tag_of(mark)).markup
+  Segment { ..segment_at(split.inline, mark), start_tag, inside: nothing, frame }
 }
 
 fn share_target(
@@ -161,6 +168,7 @@ fn share_target(
   positions: Map<Text, Size>,
   originals: Inline,
   target: Inline,
+  carrier: Carrier,
 ) {
   from target
 
@@ -175,6 +183,8 @@ fn share_target(
     if in_order is some(marks) {
       share.translation = target.parts_in(marks[position])
       share.segment = segment_at(target, marks[position])
+      in_mark = target.tag_of(marks[position]).namespaces
+      share.needs = carrier.needs(originals.marks[position].inside, marks[position].inside, in_mark)
     } else {
       share.is_missplit = true
       share.segment = segment_at(originals, originals.marks[position])
@@ -187,7 +197,13 @@ fn Side.is_blank(self) -> Bool {
   @inline.parts.all(part => not part.kind.is_tag and part.text.is_blank())
 }
 
-fn Unit.segments(self, reader: Reader, split: Side, around: Protection) -> List<Share> {
+fn Unit.segments(
+  self,
+  reader: Reader,
+  split: Side,
+  around: Protection,
+  carrier: Carrier,
+) -> List<Share> {
   from self, split
 
   positions = positions_of(reader, split.inline)
@@ -199,9 +215,12 @@ fn Unit.segments(self, reader: Reader, split: Side, around: Protection) -> List<
   })
 
   if @target is some(target) and not target.is_blank() {
-    share_target(edit shares, positions, split.inline, target.inline)
+    share_target(edit shares, positions, split.inline, target.inline, carrier)
   } else {
-    for position, edit share in shares { share.segment = segment_to_make(split, position) }
+    for position, edit share in shares {
+      share.segment = @segment_to_make(split, position, carrier)
+      share.needs.on_tags = carrier.for_tags(split.inline.marks[position].inside)
+    }
   }
 
   @share_out(edit shares, positions)

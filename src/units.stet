@@ -4,6 +4,20 @@ part of xliff
 // A <source>, a <seg-source> or a <target>, with what's inside it.
 data Side { element: Element, inline: Inline }
 
+fn Side.inside(self) -> Span { Span { from: @element.span.to, to: @inline.end.from } }
+
+// Its own declarations, and those of its tags that can go around others.
+fn Side.enclosing_declarations(self) -> List<Declaration> {
+  var declarations = @element.declarations()
+  for tag in @inline.tags {
+    if @inline.parts[tag.position].kind == :opening { declarations.extend(tag.declarations) }
+  }
+
+  declarations
+}
+
+fn Side.declares_on_tags(self) -> Bool { @inline.tags.any(tag => not tag.declarations.is_empty()) }
+
 // An <alt-trans>. Its target is read only if this program wrote it.
 data Alternative { element: Element, target: Side? = none, has_lock: Bool }
 
@@ -110,7 +124,42 @@ fn Contents.read_unit(self, edit reader: Reader, text: Str, take element: Elemen
     }
   }
 
+  unit.restore_tags(text)
   unit
+}
+
+// Its <seg-source>, if that has segments.
+fn Unit.split(self) -> read Side? {
+  if @seg_source is some(split) and split.inline.is_split() { split } else { none }
+}
+
+fn Unit.originals(self) -> read Side { @split() else @source }
+
+// A tag that a run had to declare a prefix on is still its original's tag.
+fn Unit.restore_tags(edit self, text: Str) {
+  if @target?.declares_on_tags() != true
+      and not @alternatives.any(alternative => alternative.target?.declares_on_tags() == true) {
+    return
+  }
+
+  matcher = Matcher(text, @originals().inline)
+  if edit @target is some(target) { matcher.restore(edit target.inline) }
+  for edit alternative in @alternatives {
+    if edit alternative.target is some(kept) { matcher.restore(edit kept.inline) }
+  }
+}
+
+fn Unit.carrier(self, text: Str) -> Carrier {
+  from self, text
+
+  var inside = @originals().enclosing_declarations()
+  if @target is some(target) { inside.append(target.enclosing_declarations()) }
+  Carrier(text, @originals().inline, @element.namespaces, inside)
+}
+
+// Those that are in force in its target, or would be in a new one.
+fn Unit.target_namespaces(self) -> Namespaces {
+  @target?.element.namespaces else @element.namespaces
 }
 
 fn Unit.is_locked(self) -> Bool {

@@ -7,9 +7,10 @@ import ./content
 import ./inline { Inline, Mark }
 import ./locks { has_lock, is_locked }
 import ./margins { Margins }
+import ./namespaces { Carrier, Matcher, Needs }
 import ./pieces { Piece }
 import ./sentences { Languages, Sentence, Version }
-import ./xml_reader { Element, Event, Reader, Span, local_name }
+import ./xml_reader { Declaration, Element, Event, Namespaces, Reader, Span, local_name }
 
 // What this program signs its comments and previous versions with.
 pub const author = "spread"
@@ -31,6 +32,7 @@ pub data Layout {
   is_untranslated: Bool = true,
   is_new_copy: Bool = false,
   margins: Margins,
+  needs: Needs,
   own_notes: List<Span> = [],
   segment: Segment? = none,
 }
@@ -119,7 +121,7 @@ fn Contents.refuse_other_prefix(self, reader: Reader, element: Element) {
   name = local_name(element.name)
   if name is "file" | "phase" | "trans-unit" | "seg-source" | "target"
       and element.name.strip_suffix(name) != @prefix
-      and reader.namespace_of(element) == "urn:oasis:names:tc:xliff:document:1.2" {
+      and element.is_in("urn:oasis:names:tc:xliff:document:1.2") {
     message = "this element has another namespace prefix than the root, which isn't supported"
     fail reader.error(element.span.from, message)
   }
@@ -169,6 +171,7 @@ data Share {
   is_locked: Bool,
   is_reviewed: Bool,
   is_missplit: Bool = false,
+  needs: Needs = Needs {},
   segment: Segment? = none,
 }
 
@@ -209,6 +212,7 @@ fn Contents.add_sentence(edit self, unit: Unit, document: Document, share: Share
     is_untranslated: translation.is_empty(),
     is_new_copy,
     margins,
+    needs: share.needs,
     own_notes: share.own_notes,
     segment: share.segment,
   })
@@ -229,13 +233,13 @@ fn Contents.add_sentence(edit self, unit: Unit, document: Document, share: Share
   })
 }
 
-fn Unit.shares(self, reader: Reader, around: Protection) -> List<Share> {
+fn Unit.shares(self, reader: Reader, text: Str, around: Protection) -> List<Share> {
   from self
 
-  if @seg_source is some(split) and split.inline.is_split() {
-    return @segments(reader, split, around)
-  }
+  carrier = @carrier(text)
+  if @split() is some(split) { return @segments(reader, split, around, carrier) }
 
+  held = @target?.inside() else Span { from: 0, to: 0 }
   whole = Share {
     original: @source.inline.parts,
     translation: if @target is some(target) { target.inline.parts } else { [] },
@@ -246,6 +250,7 @@ fn Unit.shares(self, reader: Reader, around: Protection) -> List<Share> {
       or @seg_source?.inline.is_locked == true
       or @target?.inline.is_locked == true,
     is_reviewed: around.is_reviewed,
+    needs: carrier.needs(@source.inside(), held, @target_namespaces()),
   }
 
   [whole]
@@ -274,7 +279,7 @@ fn Contents.read_document(edit self, edit reader: Reader, text: Str, root: Eleme
 
     if element.name == "{@prefix}trans-unit" {
       unit = @read_unit(edit reader, text, element)
-      for share in unit.shares(reader, around) { @add_sentence(unit, document, share) }
+      for share in unit.shares(reader, text, around) { @add_sentence(unit, document, share) }
       continue
     }
 

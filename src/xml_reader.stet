@@ -6,8 +6,32 @@ pub data Span { from: Size, to: Size }
 // `markup` is the whole attribute as it's written, and `span` is where that is.
 pub data Attribute { name: Str, value: Text, markup: Str, span: Span }
 
-// `span` covers the start tag.
-pub data Element { name: Str, attributes: List<Attribute>, span: Span }
+// An attribute whose name is xmlns, or xmlns and a prefix.
+pub data Declaration { name: Text, namespace: Text }
+
+// The declarations that are in force somewhere. Most elements share their parent's.
+pub type Namespaces { by_name: Frozen<Map<Text, Text>> }
+
+fn Namespaces.outside_root() -> Namespaces {
+  Namespaces { by_name: Frozen.of(Map.of_pairs([("xmlns", "")])) }
+}
+
+pub fn Namespaces.get(self, name: Str) -> Str? {
+  from self
+
+  try @by_name.value.get(name)
+}
+
+pub fn Namespaces.has(self, declaration: Declaration) -> Bool {
+  @get(declaration.name) == declaration.namespace
+}
+
+pub fn Namespaces.all(self) -> List<Declaration> {
+  @by_name.value.map((name, namespace) => Declaration { name, namespace })
+}
+
+// `span` covers the start tag. `namespaces` include those that it declares.
+pub data Element { name: Str, attributes: List<Attribute>, span: Span, namespaces: Namespaces }
 
 // An element such as <a/> also gets an end, whose span is empty.
 pub type Event = start(Element) | end(Span) | text(Text)
@@ -23,22 +47,22 @@ pub fn Element.attribute(self, name: Str) -> Str? {
   (try @attributes.first_where(attribute => attribute.name == name)).value
 }
 
-// An xmlns attribute, of the open element that has `depth` others around it.
-data Declaration { depth: Size, name: Str, namespace: Text }
-
-pub type Reader {
-  scanner: Scanner,
-  open: List<Str> = [],
-  declarations: List<Declaration> = [],
-  owes_end: Bool = false,
+pub fn Element.declarations(self) -> List<Declaration> {
+  @attributes.filter_map(attribute => {
+    if attribute.name.cut(':').0 != "xmlns" { return none }
+    Declaration { name: attribute.name, namespace: attribute.value }
+  })
 }
 
-// Returns the namespace of the element that has just started.
-pub fn Reader.namespace_of(self, element: Element) -> Text? {
-  (prefix, local) = element.name.cut(':')
+pub fn Element.is_in(self, namespace: Str) -> Bool {
+  (prefix, local) = @name.cut(':')
   name: Text = if local is none { "xmlns" } else { "xmlns:{prefix}" }
-  (try @declarations.last_where(declaration => declaration.name == name)).namespace
+  @namespaces.has(Declaration { name, namespace })
 }
+
+data OpenElement { name: Str, namespaces: Namespaces }
+
+pub type Reader { scanner: Scanner, open: List<OpenElement> = [], owes_end: Bool = false }
 
 const spaces = ascii_set(" \t\r\n")
 const name_ends = ascii_set(" \t\r\n<>/=\"'&")
@@ -103,6 +127,7 @@ fn Reader.read_declaration(edit self) {
     name: "xml",
     attributes: @read_attributes(),
     span: Span { from: 0, to: 0 },
+    namespaces: Namespaces.outside_root(),
   }
 
   if declaration.attribute("encoding") is some(name) and name.lower_ascii() != "utf-8" {
@@ -168,19 +193,17 @@ fn Reader.read_start_tag(edit self) -> Element {
   attributes = @read_attributes()
   @owes_end = @scanner.eat("/")
   @scanner.expect_token(">")
-  for attribute in attributes {
-    if not attribute.name.starts_with("xmlns") { continue }
-    declaration = Declaration {
-      depth: @open.size,
-      name: attribute.name,
-      namespace: attribute.value,
-    }
-
-    @declarations.push(declaration)
+  span = Span { from: start, to: @scanner.offset() }
+  namespaces = @open.last()?.namespaces else Namespaces.outside_root()
+  var element = Element { name, attributes, span, namespaces }
+  for declaration in element.declarations() {
+    element.namespaces.by_name.edit_value(by_name => {
+      by_name[declaration.name] = declaration.namespace
+    })
   }
 
-  @open.push(name)
-  Element { name, attributes, span: Span { from: start, to: @scanner.offset() } }
+  @open.push(OpenElement { name, namespaces: element.namespaces })
+  element
 }
 
 // Returns the next event inside the root element, or the root's end.
@@ -190,7 +213,7 @@ pub fn Reader.next(edit self) -> Event {
 
   while not @owes_end and @skip_aside() {}
   start = @scanner.offset()
-  name = @open[@open.size - 1]
+  name = @open[@open.size - 1].name
   if @owes_end or @scanner.eat("</") {
     if not @owes_end and not (@read_name() == name and @scanner.eat_token(">")) {
       fail @error(start, "expected </{name}>")
@@ -198,7 +221,6 @@ pub fn Reader.next(edit self) -> Event {
 
     @owes_end = false
     _ = @open.pop()
-    while @declarations.last()?.depth == @open.size { _ = @declarations.pop() }
     return :end(Span { from: start, to: @scanner.offset() })
   }
 
@@ -247,4 +269,9 @@ fn decode(written: Str) -> Text? {
 // Writes text as an element's content.
 pub fn escape(text: Str) -> Text {
   text.replace("&", "&amp;").replace("<", "&lt;").replace(">", "&gt;").replace("\r", "&#13;")
+}
+
+// Writes an attribute with a space before it, or nothing if it has no value.
+pub fn attribute(name: Str, value: Str?) -> Text {
+  " {name}=\"{escape(value else return "").replace("\"", "&quot;")}\""
 }

@@ -36,6 +36,6 @@ assert report.splitlines() == [
     "2 corrected",
 ]
 
-marks = ElementTree.parse("job.xlf").iter("mrk")
+marks = ElementTree.parse("job.xlf").findall(".//target/mrk")
 found = [(mark.text, mark.get("{urn:example:its}term")) for mark in marks]
 assert found == [("Deckel", "yes"), (FIXED, "yes")]
