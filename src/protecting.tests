@@ -1,6 +1,7 @@
 // Whole jobs whose sentences have protected words or locked tags.
 import ./runs { Form, spread }
 import ./samples { file }
+import ./xliff
 
 fn bold(text: Str) -> Text { "<g id=\"1\">{text}</g>" }
 
@@ -68,4 +69,56 @@ test "a locked tag in a kept translation locks nothing" {
     expect outcome.report[id..4].all(line => line.ends_with(": corrected: Mit {key} {verb}."))
     text = outcome.text
   }
+}
+
+table Wrapper | before: Str                          | after: Str             | protects: Bool {
+  plain       | `<g id="#">`                         | "</g>"                 | false
+  unlocked    | `<g id="#" locked="false">`          | "</g>"                 | false
+  mark        | `<mrk mtype="protected">`            | "</mrk>"               | true
+  locked      | `<g id="#" sdl:locked="true">`       | "</g>"                 | true
+  native      | `<bpt id="#" translate="no">b</bpt>` | `<ept id="#">/b</ept>` | true
+}
+
+type Word = save | speichern
+
+// What a tag holds in the originals, in her correction, and in a repeat's translation that has it.
+data Button { wrapper: Wrapper, original: Word, corrected: Word, present: Word? }
+
+fn Wrapper.around(self, id: Int, word: Word) -> Text {
+  "{@before}{word.name}{"s".repeat(id)}{@after}".replace("#", "{id}")
+}
+
+fn both(words: fn(Int) -> Text) -> Text { "Now {words(0)} and {words(1)} too." }
+
+test "a repeat is written just if each of its protected words stays as it is" (
+  buttons: [Button; 2],
+  is_translated: Bool,
+  form: Form,
+) {
+  her_original = both(id => Wrapper.plain.around(id, buttons[id].original))
+  corrected = both(id => Wrapper.plain.around(id, buttons[id].corrected)).replace("Now", "Neu")
+  original = both(id => buttons[id].wrapper.around(id, buttons[id].original))
+  adapted = both(id => buttons[id].wrapper.around(id, buttons[id].corrected)).replace("Now", "Neu")
+  translated = both(id => buttons[id].wrapper.around(id, buttons[id].present else return "ohne"))
+  present: Text = if is_translated { translated } else { "" }
+
+  fixes = file(form.sentence(1, her_original, corrected, "final"))
+  text = file(form.sentence(1, her_original, "Alt.") + form.sentence(2, original, present))
+  outcome = spread(fixes, text, any_wording: true)
+  is_changed = buttons.any(button => {
+    held = if is_translated { button.present else button.original } else { button.original }
+    button.wrapper.protects and button.corrected != held
+  })
+
+  expect outcome.translations[1] == if is_changed { present } else { adapted }
+  if is_changed { expect outcome.report[1] == would_change(2, adapted) }
+}
+
+test "whatever tags a sentence had, keeping its old translations never locks it" {
+  tag = each(Wrapper.all).around(1, :save)
+  held = each(tag, "<ph id='2'><sub>{tag}</sub></ph>", "<x id='2' locked='1'/>")
+  version =
+    "<alt-trans mid='{each("only", "gone")}' origin='spread'><target>{held}</target></alt-trans>"
+  sentence = each(Form.all).sentence(1, "Stop", "Halt").replace("</target>", "</target>{version}")
+  expect not xliff.read(file(sentence)).sentences[0].is_locked
 }
