@@ -42,6 +42,7 @@ None.
 - Locked means `translate="no"`, or an editor's `locked` attribute, on the unit, its target or
   anything around it, such as a group. Such an attribute on an editor's own element in the unit counts
   too. So do tags with such a mark, or `<mrk mtype="protected">`, around all of a sentence's text.
+  A tag in an old translation that this program kept locks nothing.
 - Reviewed, in the job and in CORRECTIONS, means `approved="yes"`; a state of `signed-off`, `final`,
   `x-reviewed`, `x-approved` or `x-proofread`; a unit's `status`, with any prefix, of `Proofread` or
   `Reviewer1Confirmed`; or a phase whose process has "review" or "proofread" in its name.

@@ -56,7 +56,6 @@ type Builder {
   tags: List<Tag> = [],
   open: List<OpenTag> = [],
   runs: Runs = Runs {},
-  has_lock: Bool = false,
   marks: List<Mark> = [],
   open_marks: List<OpenMark> = [],
   nested_mark: Span? = none,
@@ -74,7 +73,6 @@ fn Builder.read_whole_tag(edit self, edit reader: Reader, text: Str, element: El
       :start(inner) => {
         depth += 1
         identity.add(identity_of(inner))
-        if locks.has_lock(inner) { @has_lock = true }
         if is_mark(inner) { @nested_mark = inner.span }
       }
       :end(span) => {
@@ -147,7 +145,6 @@ fn Builder.note_tag(edit self, element: Element, end: Size) {
 }
 
 fn Builder.add_element(edit self, edit reader: Reader, text: Str, element: Element) {
-  if locks.has_lock(element) { @has_lock = true }
   name = local_name(element.name)
   if name is "g" | "mrk" {
     written = text[element.span.from..element.span.to]
@@ -191,14 +188,13 @@ fn Builder.add_end_tag(edit self, end: Span) -> Bool {
 }
 
 // `parts` are an element's text and tags, which still have to be assembled, and `end` is its end
-// tag. It's locked if all of its text is inside tags that lock it, and it has a lock if any tag
-// has an editor's attribute for one. `nested_mark` is a mark inside another, or in a tag's code.
+// tag. It's locked if all of its text is inside tags that lock it. `nested_mark` is a mark inside
+// another, or in a tag's code.
 pub data Inline {
   parts: List<Piece>,
   tags: List<Tag>,
   end: Span,
   is_locked: Bool,
-  has_lock: Bool,
   marks: List<Mark>,
   nested_mark: Span?,
 }
@@ -234,7 +230,6 @@ fn Builder.finish(take self, end: Span) -> Inline {
     tags: @tags,
     end,
     is_locked: @runs.are_locked_since(Runs {}),
-    has_lock: @has_lock,
     marks: @marks,
     nested_mark: @nested_mark,
   }

@@ -53,9 +53,13 @@ fn Contents.read_alternative(
 
   var alternative = Alternative { element, has_lock: has_lock(element) }
   while @next_child(edit reader) is some(child) {
-    side = Side { element: child, inline: inline.read(edit reader, text) }
-    if has_lock(child) or side.inline.has_lock { alternative.has_lock = true }
-    if local_name(child.name) == "target" { alternative.target = side }
+    if local_name(child.name) == "target" {
+      // The tags of an old translation lock nothing.
+      alternative.target = Side { element: child, inline: inline.read(edit reader, text) }
+      if has_lock(child) { alternative.has_lock = true }
+    } else if skip_looking_for_lock(edit reader, child) {
+      alternative.has_lock = true
+    }
   }
 
   alternative
