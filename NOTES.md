@@ -23,6 +23,7 @@ None.
 12. Apart from review marks around a unit, and rules that were added since, a run without
     `--any-wording` gives the same report and the same files as before there was such an option.
 13. A file that an XML parser with namespaces could open still opens after a run.
+14. A repeat never loses protected words.
 
 ## Other rules
 **Corrections**
@@ -43,6 +44,9 @@ None.
   anything around it, such as a group. Such an attribute on an editor's own element in the unit counts
   too. So do tags with such a mark, or `<mrk mtype="protected">`, around all of a sentence's text.
   A tag in an old translation that this program kept locks nothing.
+- Protected words include their numbers' spelling and their inner spacing, and have to stay in the same
+  tag. So do those in a tag's code, as in a locked `<ph>` or a `<sub>`. A locked tag whose partner is
+  in another sentence protects the text on that side of it.
 - Reviewed, in the job and in CORRECTIONS, means `approved="yes"`; a state of `signed-off`, `final`,
   `x-reviewed`, `x-approved` or `x-proofread`; a unit's `status`, with any prefix, of `Proofread` or
   `Reviewer1Confirmed`; or a phase whose process has "review" or "proofread" in its name.

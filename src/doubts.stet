@@ -14,4 +14,5 @@ pub table Doubt  | reason: Str {
   plural         | "this sentence's number may need another form of the word after it"
   reverts_number | "the correction would give this sentence's number its original's separator"
   only_approved  | "this sentence was translated differently, perhaps for its context"
+  protected      | "the correction would change protected words"
 }

@@ -1,6 +1,7 @@
 // The fixes of each scope. Alike ones are merged, and the claims say that this loses none of them.
 import ./content
 import ./fixes { Fix }
+import ./losses
 import ./nesting
 import ./patterns { Pattern }
 import ./rules { Offer }
@@ -109,6 +110,7 @@ pub fn FixTable.offers(self, scope: Scope, repeat: Sentence) -> List<Offer> {
       content.keeps_values(translation, repeat.original)
         and nesting.nests(translation)
         and nesting.keeps_unpaired(translation, repeat.original)
+        and not losses.changes_protected_words(translation, repeat.present(), repeat.original)
         and (repeat.present().is_empty() or @may_replace(scope, Standing.of(repeat)))
     }
   }

@@ -3,6 +3,7 @@ import ./approvals { SignOff }
 import ./content
 import ./doubts { Doubt }
 import ./endings { Ending }
+import ./losses
 import ./nesting
 import ./patterns { Pattern }
 import ./pieces { Piece }
@@ -41,8 +42,8 @@ pub spec fn Fix.covers(self, other: Fix) -> Bool {
     and every standing in other.replaceable { @replaceable.has(standing) }
 }
 
-// It can be adapted, the repeat is untranslated or in a wording that it replaces, and no plural,
-// ending or separator is in doubt.
+// It can be adapted, the repeat is untranslated or in a wording that it replaces, no plural,
+// ending or separator is in doubt, and the repeat would lose nothing.
 pub spec fn Fix.is_sure_of(self, repeat: Sentence) -> Bool {
   @pattern.adapt(repeat) is :sure(adapted)
     and (@replaces_any_wording
@@ -53,6 +54,7 @@ pub spec fn Fix.is_sure_of(self, repeat: Sentence) -> Bool {
       @known_endings.has(ending)
     })
     and not spellings.reverts_number(adapted, repeat.present(), repeat.original)
+    and not losses.changes_protected_words(adapted, repeat.present(), repeat.original)
 }
 
 fn whoever_wrote(wording: Str) -> List<Standing> {
@@ -176,6 +178,9 @@ fn Fix.doubt(self, repeat: Sentence, adapted: [Piece]) -> Doubt? {
 
   if spellings.reverts_number(adapted, repeat.present(), repeat.original) { return :reverts_number }
   if not is_replaceable { return :only_approved }
+  if losses.changes_protected_words(adapted, repeat.present(), repeat.original) {
+    return :protected
+  }
 
   none
 }

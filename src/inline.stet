@@ -1,6 +1,6 @@
 // Reads and writes what's inside an XLIFF <source> or <target>: text and inline tags.
 import ./locks
-import ./pieces { Kind, Piece }
+import ./pieces { Kind, Lock, Piece }
 import ./xml_reader { Declaration, Element, Namespaces, Reader, Span, local_name }
 
 pub fn attribute_identity(name: Str, value: Str) -> Text { " {name}={value}\u{1}" }
@@ -65,28 +65,49 @@ type Builder {
 
 fn Builder.is_in_lock(self) -> Bool { @open.any(tag => tag.is_lock) }
 
+// Returns the lock that half of a pair puts on the text beside it.
+fn lock_beside(element: Element) -> Frozen<Lock>? {
+  if not locks.is_locked(element) { return none }
+  lock: Lock = match local_name(element.name) {
+    "g" | "mrk" | "bpt" | "bx" => :starts
+    "ept" | "ex" => :ends
+    "it" => if element.attribute("pos") == "close" { :ends } else { :starts }
+    else => return none
+  }
+
+  Frozen.of(lock)
+}
+
 // Reads the rest of an element such as <ph>, whose content is native code and not words.
 fn Builder.read_whole_tag(edit self, edit reader: Reader, text: Str, element: Element) -> Piece {
-  var identity = identity_of(element), depth = 1, end = element.span.to
-  while depth > 0 {
+  var identity = identity_of(element), locked_text = "", end = element.span.to
+
+  // This says of each open element whether its text is locked.
+  var open: List<Bool> = [locks.is_locked(element)]
+  while open.last() is some(is_locked) {
     match reader.next() {
       :start(inner) => {
-        depth += 1
+        is_locked_footnote = local_name(inner.name) == "sub" and @is_in_lock()
+        open.push(is_locked or is_locked_footnote or locks.is_locked(inner))
         identity.add(identity_of(inner))
         if is_mark(inner) { @nested_mark = inner.span }
       }
       :end(span) => {
-        depth -= 1
+        _ = open.pop()
         end = span.to
         identity.add("</>")
       }
-      :text(code) => identity.add(xml_reader.escape(code))
+      :text(code) => {
+        identity.add(xml_reader.escape(code))
+        if is_locked { locked_text.add(code) }
+      }
     }
   }
 
   is_half = local_name(element.name) is "bpt" | "ept" | "bx" | "ex" | "it"
   kind: Kind = if is_half { :unpaired } else { :placeholder }
-  Piece { kind, text: text[element.span.from..end], identity }
+  held = if locked_text.is_blank() { none } else { some(Frozen.of(Lock.holds(locked_text))) }
+  Piece { kind, text: text[element.span.from..end], identity, lock: lock_beside(element) else held }
 }
 
 fn Builder.add_text(edit self, text: Str) {
@@ -149,19 +170,21 @@ fn Builder.add_element(edit self, edit reader: Reader, text: Str, element: Eleme
   if name is "g" | "mrk" {
     written = text[element.span.from..element.span.to]
     markup: Text = if written.strip_suffix("/>") is some(start) { "{start}>" } else { written }
-    opening = Piece { kind: :unpaired, text: markup, identity: identity_of(element) }
+    lock = lock_beside(element)
+    opening = Piece { kind: :unpaired, text: markup, identity: identity_of(element), lock }
     @note_tag(element, element.span.to)
     @add_opening(element, opening, :end_tag(element.name))
     if is_mark(element) { @open_mark(element) }
     return
   }
 
-  tag = @read_whole_tag(edit reader, text, element)
+  var tag = @read_whole_tag(edit reader, text, element)
   @note_tag(element, element.span.from + tag.text.size)
   id = element.attribute("rid") else element.attribute("id") else ""
   if name is "bpt" | "bx" and locks.is_locked(element) { @lock_starts[id] = @parts.size }
   if name is "ept" | "ex" and @lock_starts.swap_remove(id) is some(start) {
     @locked_pairs.push((start, @parts.size))
+    tag.lock = Frozen.of(Lock.ends)
   }
 
   partner = Closer.partner(id)

@@ -3,6 +3,7 @@
 import ./content
 import ./corrections { Correction }
 import ./fixes { Fix }
+import ./losses
 import ./nesting
 import ./pieces { Piece }
 import ./rules { Decision }
@@ -38,11 +39,13 @@ pub spec fn respects_splitting(sentence: Sentence, decision: Decision) -> Bool {
 }
 
 // What's written has just the original's numbers, codes and tags, and the tags nest. Only the
-// reviewer herself may move an unpaired tag.
+// reviewer herself may move an unpaired tag, or change protected words.
 pub spec fn keeps_values(sentence: Sentence, is_direct: Bool, written: [Piece]) -> Bool {
   is_permutation(content.values(written), content.values(sentence.original))
     and nesting.nests(written)
     and (is_direct or nesting.keeps_unpaired(written, sentence.original))
+    and (is_direct
+      or not losses.changes_protected_words(written, sentence.present(), sentence.original))
 }
 
 // Only a corrected sentence, or a repeat in the scope of one, is written.

@@ -1,6 +1,6 @@
 // Whole jobs whose sentences have protected words or locked tags.
 import ./runs { Form, spread }
-import ./samples { file }
+import ./samples { file, unit }
 import ./xliff
 
 fn bold(text: Str) -> Text { "<g id=\"1\">{text}</g>" }
@@ -59,6 +59,58 @@ test "her own sentence gets what she wrote, even in protected words" {
   fixes = file(form.sentence(1, click(save), klicken(speichern), "final"))
   expect spread(fixes, file(form.sentence(1, click(save), klicken(save)))).translations
     == [klicken(speichern)]
+}
+
+// Whether the repeat is doubtful for its protected words, where she made the same correction.
+fn is_spared(original: Str, present: Str, corrected: Str) -> Bool {
+  text = file(unit(1, original, "Alt.") + unit(2, original, present))
+  outcome = spread(file(unit(1, original, corrected, "final")), text, any_wording: true)
+  outcome.report[1] == would_change(2, corrected)
+}
+
+test "protected words that only the translation has aren't dropped" {
+  expect is_spared(click("Save"), klicken(protected("Save")), klicken("Save"))
+  expect not is_spared(click("Save"), klicken(protected("")), klicken("Save"))
+}
+
+test "a protected number keeps its spelling" {
+  expect is_spared(click(protected("2.5")), klicken(protected("2.5")), klicken(protected("2,5")))
+}
+
+test "protected words may change places" {
+  (save, open) = (protected("Save"), protected("Open"))
+  expect not is_spared(
+    click("{save}, {open}"),
+    klicken("{save}, {open}"),
+    klicken("{open}, {save}"),
+  )
+}
+
+test "a lock without its partner protects the words on that side" {
+  start = each(`<bx id="1" locked="true"/>`, `<it id="1" pos="open" translate="no"/>`)
+  expect is_spared("Now go and click {start}Save", "Alt {start}Save", "Alt {start}Speichern")
+  expect not is_spared("Now go and click {start}Save", "Alt {start}Save", "Neu {start}Save")
+
+  end = each(`<ex id="1" locked="true"/>`, `<it id="1" pos="close" translate="no"/>`)
+  expect is_spared("Save{end} is the button", "Save{end} alt", "Speichern{end} alt")
+  expect not is_spared("Save{end} is the button", "Save{end} alt", "Save{end} neu")
+}
+
+test "a locked pair that overlaps another protects just what it encloses" {
+  original = `Now <bx id="1" locked="true"/>Save<bx id="2"/> it<ex id="1"/> here<ex id="2"/> too`
+  expect is_spared(original, "", original.replace("Save", "Speichern"))
+  expect not is_spared(original, "", original.replace("here", "hier"))
+}
+
+test "protected words in a footnote stay" {
+  note = each(
+    "<ph id='1'><sub>{protected("#")}</sub></ph>",
+    "<ph id='1' translate='no'><sub>#</sub></ph>",
+    protected("<ph id='1'><sub>#</sub></ph>"),
+  )
+  (english, german) = (note.replace("#", "Risk"), note.replace("#", "Gefahr"))
+  expect is_spared(click(english), "Mit {german}.", klicken(english))
+  expect not is_spared(click(english), "Mit {english}.", klicken(english))
 }
 
 test "a locked tag in a kept translation locks nothing" {
