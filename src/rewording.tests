@@ -1,5 +1,5 @@
 // Whole jobs that are run with --any-wording: the report, and what the file then holds.
-import ./runs { Outcome, doubtful, translations_in }
+import ./runs { Form, Outcome, doubtful, translations_in }
 import ./samples { file, split_unit, unit }
 
 fn spread(corrections: Str, text: Str, any_wording: Bool = true) -> Outcome {
@@ -132,4 +132,40 @@ test "an approval does just the same with the option as without it" {
   outcome = spread(fixes, text)
   expect outcome.translations == [warten(5), "Warte 6 Minuten.", warten(7)]
   expect outcome == spread(fixes, text, any_wording: false)
+}
+
+const close = "Close the cover before you start."
+
+fn footnote(text: Str) -> Text { "<ph id=\"1\"><sub>{text}</sub></ph>" }
+
+fn link(language: Str, text: Str) -> Text {
+  "<bpt id=\"1\">url=/{language}/help</bpt>{text}<ept id=\"1\">/url</ept>"
+}
+
+fn would_lose(id: Int, suggestion: Str) -> Text {
+  "{id}: doubtful: The correction of manual#1 wasn't applied, because this sentence's translation"
+    + " has a tag that would be lost. Suggested: “{suggestion}”"
+}
+
+test "the option doesn't turn a footnote or a link back into English" {
+  (form, risk) = (each(Form.all), footnote("Risk of injury."))
+  text = file(
+    form.sentence(1, close, `Deckel <x id="9"/>zu.`)
+      + form.sentence(2, close + risk, "Deckel zu.{footnote("Verletzungsgefahr.")}")
+      + form.sentence(3, link("en", close), link("de", "Deckel zu."))
+      + form.sentence(4, link("en", close), link("en", "Klappe zu."))
+      + form.sentence(5, close, `Deckel <x id="9"/>zu.`)
+      + form.sentence(6, close, `<mrk mtype="protected">Cover</mrk> zu.`)
+  )
+  outcome = spread(file(form.sentence(1, close, "Haube zu.", "signed-off")), text)
+  expect outcome.report == [
+    "1: corrected: Haube zu.",
+    would_lose(2, "Haube zu.{risk}"),
+    would_lose(3, link("en", "Haube zu.")),
+    "4: corrected: {link("en", "Haube zu.")}",
+    "5: corrected: Haube zu.",
+    doubtful(6, :protected, "Haube zu."),
+    "3 corrected, 3 doubtful",
+  ]
+  expect [1, 2, 5].all(at => outcome.translations[at] == translations_in(text)[at])
 }
