@@ -169,3 +169,37 @@ test "the option doesn't turn a footnote or a link back into English" {
   ]
   expect [1, 2, 5].all(at => outcome.translations[at] == translations_in(text)[at])
 }
+
+// A tag as an original has it, and as a translator may have changed it.
+table Extra | english: Str                      | german: Str {
+  note      | `<ph id="1"><sub>Risk</sub></ph>` | `<ph id="1"><sub>Gefahr</sub></ph>`
+  picture   | `<x id="2" equiv-text="Stop"/>`   | `<x id="2" equiv-text="Halt"/>`
+  pair      | `<g id="3" ctype="bold"></g>`     | `<g id="3" ctype="italic"></g>`
+  start     | `<bpt id="4">/en</bpt>`           | `<bpt id="4">/de</bpt>`
+  end       | `<ept id="4">en</ept>`            | `<ept id="4">de</ept>`
+}
+
+type Extras = List<(Extra, Bool)> where it.size <= 3
+
+test "the option replaces a wording just if each of its tags is one of the original's" (
+  in_original: [Bool; 5],
+  in_translation: Extras,
+  form: Form,
+) {
+  tags = Extra.all.filter(extra => in_original[Int(extra)]).map(extra => extra.english)
+  own = in_translation.map(((extra, is_changed)) => if is_changed {
+    extra.german
+  } else {
+    extra.english
+  })
+
+  (present, adapted) = ("Klappe zu.{own.join("")}", "Haube zu.{tags.join("")}")
+  text =
+    file(form.sentence(1, close, "Deckel zu.") + form.sentence(2, close + tags.join(""), present))
+  outcome = spread(file(form.sentence(1, close, "Haube zu.", "final")), text)
+  if own.all(tag => tags.has(tag)) {
+    expect outcome.translations[1] == adapted
+  } else {
+    expect outcome.translations[1] == present and outcome.report[1] == would_lose(2, adapted)
+  }
+}
