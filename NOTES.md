@@ -35,6 +35,8 @@ None.
   revise an earlier correction, edit that sentence in the job as well.
 - A corrected sentence is set to `signed-off` when it's written. Its repeats keep their state, except
   that untranslated ones become `translated`, as does any target that was `new` or `needs-translation`.
+- Where corrections agree but each is in doubt, the reason is that of the one that came nearest to
+  being written: protected words or a lost tag, then an approval's, and else the first correction's.
 - Corrections compete within one run. A later run's can replace what an earlier run spread.
 - A correction that can't be adapted to a sentence still competes with one that can. One that changes
   a value competes too, with the words that she wrote, wherever the original is hers but for spacing.
@@ -96,6 +98,8 @@ None.
 - A correction replaces any wording and any spacing of a repeat, even where nothing shows which wording
   she replaced. The repeat is written like any other, and counts as corrected.
 - Every other reason for doubt stands, and is the one that's given.
+- A repeat that would be replaced without the option too is replaced even if its translation has a tag
+  of its own, as when her sentence had the same one.
 - The option does nothing for an approval, including that of a new copy. Where an approval and a
   correction agree, the correction still replaces any wording, or else gives its own reason not to.
 

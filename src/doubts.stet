@@ -15,4 +15,5 @@ pub table Doubt  | reason: Str {
   reverts_number | "the correction would give this sentence's number its original's separator"
   only_approved  | "this sentence was translated differently, perhaps for its context"
   protected      | "the correction would change protected words"
+  lost_tag       | "this sentence's translation has a tag that would be lost"
 }

@@ -46,7 +46,8 @@ pub spec fn Fix.covers(self, other: Fix) -> Bool {
 // ending or separator is in doubt, and the repeat would lose nothing.
 pub spec fn Fix.is_sure_of(self, repeat: Sentence) -> Bool {
   @pattern.adapt(repeat) is :sure(adapted)
-    and (@replaces_any_wording
+    and ((@replaces_any_wording
+        and not losses.has_tag_of_its_own(repeat.present(), repeat.original))
       or repeat.present().is_empty()
       or @replaceable.has(Standing.of(repeat)))
     and not plurals.may_disagree(@forms, adapted, repeat.present(), repeat.languages.target)
@@ -164,8 +165,8 @@ pub fn infer_earlier_wordings(edit fixes: List<Fix>, evidence: Evidence) {
 
 fn Fix.doubt(self, repeat: Sentence, adapted: [Piece]) -> Doubt? {
   standing = Standing.of(repeat)
-  is_replaceable =
-    @replaces_any_wording or repeat.present().is_empty() or @replaceable.has(standing)
+  is_expected = repeat.present().is_empty() or @replaceable.has(standing)
+  is_replaceable = is_expected or @replaces_any_wording
   is_spared = @spares_any_wording or @spared.has(standing.wording)
   if not is_replaceable and not is_spared { return :wording }
 
@@ -180,6 +181,10 @@ fn Fix.doubt(self, repeat: Sentence, adapted: [Piece]) -> Doubt? {
   if not is_replaceable { return :only_approved }
   if losses.changes_protected_words(adapted, repeat.present(), repeat.original) {
     return :protected
+  }
+
+  if not is_expected and losses.has_tag_of_its_own(repeat.present(), repeat.original) {
+    return :lost_tag
   }
 
   none

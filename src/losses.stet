@@ -47,3 +47,23 @@ pub fn changes_protected_words(adapted: [Piece], present: [Piece], original: [Pi
       (found, count) => count > max(before.get(found) else 0, in_original.get(found) else 0)
     )
 }
+
+// The identity of each tag on its own, since one text may pair a tag that another leaves unpaired.
+fn tags_in(content: [Piece]) -> Set<Text> {
+  var tags = Set<Text>(), open = List<Str>()
+  for piece in content {
+    if piece.kind == :opening { open.push(piece.identity) }
+    if piece.kind == :closing {
+      tags.add(piece.identity.trim_prefix(open.pop() else panic("tags nest")))
+    } else if piece.kind.is_tag {
+      tags.add(piece.identity)
+    }
+  }
+
+  tags
+}
+
+// A correction gives a repeat only its original's tags, so any other would be lost.
+pub fn has_tag_of_its_own(present: [Piece], original: [Piece]) -> Bool {
+  not tags_in(original).has_all(tags_in(present))
+}

@@ -93,7 +93,7 @@ pub fn decide(sentence: Sentence, offers: [Offer]) -> Decision {
 
   // The reason is that of the offer which came nearest to being written.
   nearest = offers.first_where(offer => offer.proposal is :sure(_))
-    else offers.first_where(offer => offer.proposal is :unsure(:protected, _))
+    else offers.first_where(offer => offer.proposal is :unsure(:protected | :lost_tag, _))
     else offers.first_where(offer => offer.proposal is :unsure(:only_approved, _))
     else first
 
