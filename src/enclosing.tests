@@ -39,3 +39,63 @@ test "a pair in mid-sentence isn't given its neighbor's placeholder" {
   fixes = file(unit(1, "Pay {hers} by the end of the month.", "Bald {hers} zahlen.", "final"))
   expect spread(fixes, text).report[1] == doubtful(2, :tags)
 }
+
+type Gap = Int where 0 <= it <= 5
+
+// Where two placeholders, and then perhaps a pair, are put among a sentence's two halves.
+data Layout { first: Gap, second: Gap, pair: (Gap, Gap)? }
+
+fn Layout.parts(self, start: Str, end: Str) -> List<Text> {
+  var parts: List<Text> = [start, end]
+  parts.insert(@first % 3, icon(1))
+  parts.insert(@second % 4, icon(2))
+  if @pair is some((one, other)) {
+    parts.insert(max(one % 5, other % 5), "</g>")
+    parts.insert(min(one % 5, other % 5), "<g>")
+  }
+
+  parts
+}
+
+// Its placeholders are numbered in their order, so that each has its counterpart's id.
+fn Layout.original(self) -> Text {
+  var parts = @parts("Now this file-", "was deleted today."), count = 0
+  for edit part in parts {
+    if not part.starts_with("<x") { continue }
+    count += 1
+    part = icon(count)
+  }
+
+  parts.join("")
+}
+
+fn is_in_pair(text: Str, id: Int) -> Bool {
+  (text.cut_text("<g>").1 else return false).cut_text("</g>").0.contains(icon(id))
+}
+
+fn check(hers: Layout, corrected: Layout, own: Layout) {
+  if (hers.pair is none) != (corrected.pair is none) { return }
+  translation = corrected.parts("Neu-", "gelöscht.").join("")
+  text = file(unit(1, hers.original(), "Alt.") + unit(2, own.original(), ""))
+  written = spread(file(unit(1, hers.original(), translation, "final")), text).translations[1]
+  if own.original() == hers.original() { expect written == translation }
+  if written.is_empty() { return }
+
+  for id in [1, 2] {
+    move = (is_in_pair(own.original(), id), is_in_pair(written, id))
+    expect move.0 == move.1
+      or move == (is_in_pair(hers.original(), id), is_in_pair(translation, id))
+  }
+}
+
+test "a placeholder enters or leaves a pair only as hers did, and then it does" (
+  hers: Layout,
+  corrected: Layout,
+  own: Layout,
+) {
+  check(hers, corrected, own)
+  check(hers, corrected, hers)
+
+  // Drawn repeats seldom have their placeholders where she has hers.
+  check(hers, corrected, Layout { ..hers, pair: own.pair })
+}
