@@ -23,7 +23,8 @@ None.
 12. Apart from review marks around a unit, and rules that were added since, a run without
     `--any-wording` gives the same report and the same files as before there was such an option.
 13. A file that an XML parser with namespaces could open still opens after a run.
-14. A repeat never loses protected words.
+14. A repeat never loses protected words, and its pairs of tags keep their placeholders unless I moved
+    mine.
 
 ## Other rules
 **Corrections**
@@ -77,7 +78,8 @@ None.
   taken to be the commonest wording among the repeats. A tie makes them doubtful. A repeat that a
   correction replaces, or replaced earlier, counts as it was before. Other reviewed ones don't count.
   Nor do those that the correction can't be adapted to, unless that's only because a number is spelled
-  in two ways there, and is whole or has her spelling in one of its places.
+  in two ways there, and is whole or has her spelling in one of its places, or because a placeholder
+  would enter or leave a pair of tags.
 - Approving a translation that an earlier run wrote replaces no wording either.
 - A wording leaves out the sentence's own numbers, codes and tags. So even an approval brings their
   spelling and order into line in a repeat that's otherwise worded the same. But if a run wrote that

@@ -68,3 +68,33 @@ pub fn Anchor.is_outer_tag(self, shape_size: Int) -> Bool {
 pub fn Anchor.offset(self) -> Int {
   if @role == :closing { @to } else { @from }
 }
+
+// For each placeholder and each pair's opening tag, how many more times the one is inside the other
+// than it was. That's negative if it was moved out, and there's no entry if nothing changed.
+pub type Moves { counts: Map<(Anchor, Anchor), Int> = Map() }
+
+fn Moves.tally(edit self, anchors: [Anchor], step: Int) {
+  var open = List<Anchor>()
+  for anchor in anchors {
+    match anchor.role {
+      :opening => open.push(anchor)
+      :closing => { _ = open.pop() }
+      :placeholder => for pair in open { @counts.get_or_insert((anchor, pair), 0) += step }
+      :value => {}
+    }
+  }
+}
+
+pub fn Moves.between(before: [Anchor], after: [Anchor]) -> Moves {
+  var moves = Moves {}
+  moves.tally(before, -1)
+  moves.tally(after, 1)
+  moves.counts.retain((_, count) => count != 0)
+  moves
+}
+
+pub fn Moves.has_all(self, other: Moves) -> Bool {
+  other.counts.all((key, count) => {
+    @counts.get(key) is some(own) and own.sign() == count.sign() and own.abs() >= count.abs()
+  })
+}

@@ -1,5 +1,6 @@
 // Why a correction isn't written into a repeat. `reason` goes in the comment and the report.
-// `two_spellings` reads like `separators`, but its repeat counts towards the commonest wording.
+// `two_spellings` reads like `separators`, and `moved_tag` like `tags`, but their repeats count
+// towards the commonest wording.
 // `only_approved` reads like `wording`, but comes after the reasons above it.
 pub table Doubt  | reason: Str {
   missplit       | "this unit's translation isn't split like its original"
@@ -8,6 +9,7 @@ pub table Doubt  | reason: Str {
   separators     | "nothing shows how to write this sentence's number in the translation"
   two_spellings  | "nothing shows how to write this sentence's number in the translation"
   tags           | "this sentence's tags don't line up with the correction's"
+  moved_tag      | "this sentence's tags don't line up with the correction's"
   run_together   | "this sentence's numbers or codes would run into what's beside them"
   neighbors      | "this sentence is very short, and its neighbors aren't the same"
   wording        | "this sentence was translated differently, perhaps for its context"

@@ -40,6 +40,27 @@ test "a pair in mid-sentence isn't given its neighbor's placeholder" {
   expect spread(fixes, text).report[1] == doubtful(2, :tags)
 }
 
+test "a repeat that's doubtful for its placeholder still counts towards the commonest wording" {
+  text = file(
+    unit(1, deleted(icon(1)), von(icon(1), "gelöscht"), "final")
+      + unit(2, deleted(bold(icon(2))), von(bold(icon(2)), "entfernt"))
+      + unit(3, deleted(icon(3)), von(icon(3), "verworfen"))
+  )
+  expect spread(text, text).translations == runs.translations_in(text)
+}
+
+test "equal placeholders may change places, but not enter a pair" {
+  (x, both) = (icon(1), bold("the cover{icon(1)}"))
+  hers = "Now{x} close {both} again."
+  text = file(
+    unit(1, hers, "Alt.")
+      + unit(2, hers, "")
+      + unit(3, "Now{x} close {bold("the cover")}{x} again.", "")
+  )
+  expect spread(file(unit(1, hers, "Erst {both} zu{x}.", "final")), text).report[1..3]
+    == ["2: corrected: Erst {both} zu{x}.", doubtful(3, :tags)]
+}
+
 type Gap = Int where 0 <= it <= 5
 
 // Where two placeholders, and then perhaps a pair, are put among a sentence's two halves.

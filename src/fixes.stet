@@ -140,7 +140,7 @@ fn Fix.infer_earlier_wording(edit self, evidence: Evidence) {
 
   earlier = evidence.open.filter_map(repeat => match @pattern.adapt(repeat) {
     :sure(adapted) | :unsure(_, adapted) => wordings.before(repeat, adapted)
-    :impossible(:two_spellings) => wordings.of(repeat.present(), repeat.original)
+    :impossible(:two_spellings | :moved_tag) => wordings.of(repeat.present(), repeat.original)
     :impossible(_) => none
   })
 

@@ -1,5 +1,5 @@
 // Turns a correction into a template, and fills that with the values of each repeat.
-import ./anchors { Anchor, Anchored }
+import ./anchors { Anchor, Anchored, Moves }
 import ./content
 import ./doubts { Doubt }
 import ./nesting
@@ -10,8 +10,9 @@ import ./pieces { Piece }
 data Slot { anchors: List<Anchor>, style: Style }
 type Part = words(Text) | slot(Slot)
 
-// `translates` is false if she left the original's words as they were.
-pub type Template { parts: List<Part>, translates: Bool }
+// `translates` is false if she left the original's words as they were. `moves` are those that she
+// made of placeholders, into pairs of tags or out of them.
+pub type Template { parts: List<Part>, translates: Bool, moves: Moves }
 
 fn shape_size_of(original: [Piece]) -> Int { original.sum(piece => content.shape_of(piece).size) }
 
@@ -39,6 +40,23 @@ fn is_unmoved(item: Anchored, piece: Piece, offset: Int, shape_size: Int) -> Boo
     and item.piece.identity == piece.identity
 }
 
+// The moves that `parts` make in a sentence, between its outer tags `before` and `after`. Tags that
+// are equal in her sentence can't be told apart, so each stands for the first of them.
+fn moves_of(parts: [Part], anchored: [Anchored], before: [Anchored], after: [Anchored]) -> Moves {
+  if not anchored.any(item => item.anchor.role == :placeholder) { return Moves.between([], []) }
+  var firsts = Map.of(anchored, item => (item.anchor, item.anchor))
+  var placed = before.map(item => item.anchor)
+  for part in parts {
+    :slot(slot) = part else continue
+    if not firsts.has(slot.anchors[0]) { continue }
+    placed.push(slot.anchors[0])
+    for anchor in slot.anchors { firsts[anchor] = slot.anchors[0] }
+  }
+
+  placed.append(after.map(item => item.anchor))
+  Moves.between(anchored.map(item => firsts[item.anchor]), placed)
+}
+
 // Returns none if the correction doesn't keep its original's values.
 pub fn Template.of(original: [Piece], corrected: [Piece]) -> Template? {
   if not content.keeps_values(corrected, original) { return none }
@@ -64,7 +82,8 @@ pub fn Template.of(original: [Piece], corrected: [Piece]) -> Template? {
     parts.push(:slot(Slot { anchors: sources.map(source => source.anchor), style }))
   }
 
-  Template { parts, translates: content.shape(corrected) != content.shape(original) }
+  moves = moves_of(parts, anchored, anchored[..leading], anchored[anchored.size - trailing..])
+  Template { parts, translates: content.shape(corrected) != content.shape(original), moves }
 }
 
 // How the translation spells a number, if it has the number and spells it in just one way.
@@ -128,8 +147,14 @@ fn Slot.counterpart(self, found: Map<Anchor, read Piece>) -> Piece? {
 
 // Returns the repeat's tags that have no slot, as those that go before the text and those that go
 // after it. One among the words has no known place in the translation.
-fn Template.outer_tags(self, anchored: [Anchored], shape_size: Int) -> (List<Piece>, List<Piece>) {
-  var slotted = Set<Anchor>(), before = List<Piece>(), after = List<Piece>()
+fn Template.outer_tags(
+  self,
+  anchored: [Anchored],
+  shape_size: Int,
+) -> (List<Anchored>, List<Anchored>) {
+  from anchored
+
+  var slotted = Set<Anchor>(), before = List<Anchored>(), after = List<Anchored>()
   for part in @parts {
     if part is :slot(slot) { slotted.extend(slot.anchors) }
   }
@@ -137,7 +162,7 @@ fn Template.outer_tags(self, anchored: [Anchored], shape_size: Int) -> (List<Pie
   for item in anchored {
     if slotted.has(item.anchor) { continue }
     if not item.anchor.is_outer_tag(shape_size) { fail Doubt.tags }
-    if item.anchor.offset() == 0 { before.push(item.piece) } else { after.push(item.piece) }
+    if item.anchor.offset() == 0 { before.push(item) } else { after.push(item) }
   }
 
   (before, after)
@@ -160,7 +185,7 @@ pub fn Template.fill(self, original: [Piece], translation: [Piece]) -> List<Piec
   is_copy = @translates and content.identity(translation) == content.identity(original)
   spelled: [Piece] = if is_copy { [] } else { translation }
 
-  var parts = before
+  var parts: List<Piece> = before.map(item => item.piece)
   for part in @parts {
     match part {
       :words(text) => parts.push(pieces.words(text))
@@ -175,10 +200,11 @@ pub fn Template.fill(self, original: [Piece], translation: [Piece]) -> List<Piec
     }
   }
 
-  parts.append(after)
+  for item in after { parts.push(item.piece) }
   filled = content.assemble_translation(parts, original)
   if not content.keeps_values(filled, original) { fail Doubt.run_together }
   if not nesting.is_kept(filled, original) { fail Doubt.tags }
+  if not @moves.has_all(moves_of(@parts, anchored, before, after)) { fail Doubt.moved_tag }
 
   // Her spellings in other slots may have given it the two, and then the next run mustn't doubt it.
   if @has_to_choose(found, spelled) and content.identity(filled) != content.identity(translation) {
