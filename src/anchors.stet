@@ -69,32 +69,33 @@ pub fn Anchor.offset(self) -> Int {
   if @role == :closing { @to } else { @from }
 }
 
-// For each placeholder and each pair's opening tag, how many more times the one is inside the other
-// than it was. That's negative if it was moved out, and there's no entry if nothing changed.
-pub type Moves { counts: Map<(Anchor, Anchor), Int> = Map() }
+// `pair` is an opening tag. `count` is how many such placeholders enter it, or is negative if they
+// leave it.
+pub data Move { placeholder: Anchor, pair: Anchor, count: Int }
 
-fn Moves.tally(edit self, anchors: [Anchor], step: Int) {
+pub fn Move.includes(self, other: Move) -> Bool {
+  @placeholder == other.placeholder
+    and @pair == other.pair
+    and @count.sign() == other.count.sign()
+    and @count.abs() >= other.count.abs()
+}
+
+fn tally_enclosed(edit counts: Map<(Anchor, Anchor), Int>, anchors: [Anchor], step: Int) {
   var open = List<Anchor>()
   for anchor in anchors {
     match anchor.role {
       :opening => open.push(anchor)
       :closing => { _ = open.pop() }
-      :placeholder => for pair in open { @counts.get_or_insert((anchor, pair), 0) += step }
+      :placeholder => for pair in open { counts.get_or_insert((anchor, pair), 0) += step }
       :value => {}
     }
   }
 }
 
-pub fn Moves.between(before: [Anchor], after: [Anchor]) -> Moves {
-  var moves = Moves {}
-  moves.tally(before, -1)
-  moves.tally(after, 1)
-  moves.counts.retain((_, count) => count != 0)
-  moves
-}
-
-pub fn Moves.has_all(self, other: Moves) -> Bool {
-  other.counts.all((key, count) => {
-    @counts.get(key) is some(own) and own.sign() == count.sign() and own.abs() >= count.abs()
-  })
+pub fn moves_between(before: [Anchor], after: [Anchor]) -> List<Move> {
+  var counts = Map<(Anchor, Anchor), Int>()
+  tally_enclosed(edit counts, before, -1)
+  tally_enclosed(edit counts, after, 1)
+  counts.retain((_, count) => count != 0)
+  counts.map(((placeholder, pair), count) => Move { placeholder, pair, count })
 }

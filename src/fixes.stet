@@ -226,7 +226,7 @@ fn would_undo(sentence: Sentence, corrected: [Piece]) -> Bool {
 }
 
 // For the sentence that the correction was made on, which gets it just as she wrote it.
-pub fn direct_offer(sentence: Sentence, corrected: [Piece]) -> Offer {
+pub fn direct_offer(sentence: Sentence, corrected: [Piece], any_wording: Bool) -> Offer {
   require nesting.is_sound(corrected)
 
   claim result.proposal.translation() == corrected
@@ -242,5 +242,6 @@ pub fn direct_offer(sentence: Sentence, corrected: [Piece]) -> Offer {
     :sure(corrected)
   }
 
-  Offer { correction: sentence.name(), proposal }
+  replaces_any_wording = any_wording and SignOff.of(sentence, corrected) == :correction
+  Offer { correction: sentence.name(), proposal, replaces_any_wording }
 }

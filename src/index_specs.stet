@@ -53,9 +53,15 @@ spec fn limits_wordings(table: FixTable, job: [Sentence], corrections: [Correcti
   }
 }
 
+// Its fix was made without a panic.
+spec fn is_prepared(job: [Sentence], correction: Correction) -> Bool {
+  Fix(job[correction.place], correction.translation, correction.any_wording) returns _
+}
+
 // The index holds just these corrections, made on this job.
 pub spec fn Index.is_for(self, job: [Sentence], corrections: [Correction]) -> Bool {
   (every correction in corrections { correction.place < job.size })
+    and (every correction in corrections { is_prepared(job, correction) })
     and @neighbors.is_for(job)
     and @has_places(corrections)
     and @has_families(job, corrections)

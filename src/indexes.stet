@@ -46,6 +46,7 @@ pub fn Index.new(job: [Sentence], corrections: [Correction]) -> Index {
       }
     }
 
+    invariant every done in corrections[..at] { is_prepared(job, done) }
     invariant limits_wordings(table, job, corrections)
     invariant has_firsts(first_by_family, job, corrections)
 
@@ -105,7 +106,9 @@ pub fn Index.offers(
 
   // To any other correction, this sentence is one that a reviewer edited separately.
   if @by_place.get(place) is some(direct) {
-    own = direct.map(correction => fixes.direct_offer(sentence, correction.translation))
+    own = direct.map(
+      correction => fixes.direct_offer(sentence, correction.translation, correction.any_wording)
+    )
     prove every correction in direct { correction.place == place and corrections.has(correction) }
     prove every correction in direct {
       any offer in own {
@@ -114,6 +117,23 @@ pub fn Index.offers(
       }
     }
 
+    prove is_complete(own, job, corrections, place)
+    prove is_founded(own, job, corrections, place)
+    prove is_safe(own, job, corrections, place)
+    prove every correction in direct { is_prepared(job, correction) }
+    prove every at, correction in direct {
+      own[at].replaces_any_wording == alone(job, correction).replaces_any_wording
+    }
+
+    prove if promises.takes_any_wording(job, corrections, place) {
+      any correction in direct { alone(job, correction).replaces_any_wording }
+    }
+
+    prove if promises.takes_any_wording(job, corrections, place) {
+      any offer in own { offer.replaces_any_wording }
+    }
+
+    prove overlooks_wording(own, job, corrections, place)
     return own
   }
 
@@ -122,6 +142,8 @@ pub fn Index.offers(
   first = @first_by_family.get(family_of(sentence)) else return []
   offers = @table.offers(scopes.find(job, @neighbors, place), sentence)
   prove is_complete(offers, job, corrections, place)
+  prove is_founded(offers, job, corrections, place)
+  prove is_safe(offers, job, corrections, place)
   prove if promises.takes_any_wording(job, corrections, place) {
     any offer in offers { offer.replaces_any_wording }
   }

@@ -1,5 +1,5 @@
 // Turns a correction into a template, and fills that with the values of each repeat.
-import ./anchors { Anchor, Anchored, Moves }
+import ./anchors { Anchor, Anchored, Move }
 import ./content
 import ./doubts { Doubt }
 import ./nesting
@@ -12,7 +12,7 @@ type Part = words(Text) | slot(Slot)
 
 // `translates` is false if she left the original's words as they were. `moves` are those that she
 // made of placeholders, into pairs of tags or out of them.
-pub type Template { parts: List<Part>, translates: Bool, moves: Moves }
+pub type Template { parts: List<Part>, translates: Bool, moves: List<Move> }
 
 fn shape_size_of(original: [Piece]) -> Int { original.sum(piece => content.shape_of(piece).size) }
 
@@ -42,8 +42,13 @@ fn is_unmoved(item: Anchored, piece: Piece, offset: Int, shape_size: Int) -> Boo
 
 // The moves that `parts` make in a sentence, between its outer tags `before` and `after`. Tags that
 // are equal in her sentence can't be told apart, so each stands for the first of them.
-fn moves_of(parts: [Part], anchored: [Anchored], before: [Anchored], after: [Anchored]) -> Moves {
-  if not anchored.any(item => item.anchor.role == :placeholder) { return Moves.between([], []) }
+fn moves_of(
+  parts: [Part],
+  anchored: [Anchored],
+  before: [Anchored],
+  after: [Anchored],
+) -> List<Move> {
+  if not anchored.any(item => item.anchor.role == :placeholder) { return [] }
   var firsts = Map.of(anchored, item => (item.anchor, item.anchor))
   var placed = before.map(item => item.anchor)
   for part in parts {
@@ -54,7 +59,7 @@ fn moves_of(parts: [Part], anchored: [Anchored], before: [Anchored], after: [Anc
   }
 
   placed.append(after.map(item => item.anchor))
-  Moves.between(anchored.map(item => firsts[item.anchor]), placed)
+  anchors.moves_between(anchored.map(item => firsts[item.anchor]), placed)
 }
 
 // Returns none if the correction doesn't keep its original's values.
@@ -204,7 +209,9 @@ pub fn Template.fill(self, original: [Piece], translation: [Piece]) -> List<Piec
   filled = content.assemble_translation(parts, original)
   if not content.keeps_values(filled, original) { fail Doubt.run_together }
   if not nesting.is_kept(filled, original) { fail Doubt.tags }
-  if not @moves.has_all(moves_of(@parts, anchored, before, after)) { fail Doubt.moved_tag }
+  for move in moves_of(@parts, anchored, before, after) {
+    if not @moves.any(hers => hers.includes(move)) { fail Doubt.moved_tag }
+  }
 
   // Her spellings in other slots may have given it the two, and then the next run mustn't doubt it.
   if @has_to_choose(found, spelled) and content.identity(filled) != content.identity(translation) {
