@@ -46,14 +46,24 @@ A repeat is doubtful if:
 - its "2.750 kg" would get the original's separator back, as "2,750 kg";
 - nothing shows how to write its number, as when it has both "2,5 Nm" and "Abschnitt 2.5";
 - its values can't be placed for certain, as with a tag among its words that hers doesn't have;
-- or the correction doesn't have the same numbers, codes and tags as its own original.
+- a placeholder would move into or out of a pair of tags, compared with its original, and she didn't
+  make that same move;
+- the correction doesn't have the same numbers, codes and tags as its own original;
+- or the correction would change or drop text in a tag that's protected, locked or `translate="no"`.
+  That has to stay as the repeat's translation has it, or as its original does if the translation
+  lacks the tag. Her own sentence still gets what she wrote.
 
 An untranslated repeat is filled in. Its target is missing or blank, or is a copy of its original with
 a state of `new` or `needs-translation`.
 
 A sentence that she signs off in her copy alone, without changing it, is an approval. It fills
 untranslated repeats and competes with other corrections, but a repeat that's translated differently
-keeps its translation, and is doubtful.
+keeps its translation, and is doubtful. So does one that an earlier run wrote.
+
+It's an approval too if her copy is out of date: the job's sentence now reads otherwise, but hers
+matches an old translation that the program kept for it. That replaces no translation at all, not even
+a number's spelling, and her own sentence is doubtful like its repeats. **To go back to an old
+translation on purpose, she edits and signs off that sentence in the job too.**
 
 **Where the job's own sentence is marked as reviewed, an approval can't be told from a correction.**
 That's so when CORRECTIONS is one of the job's files, unless the target is still such a copy. She's
@@ -75,7 +85,7 @@ ISO-9001-Zertifikat holds the number of "ISO 9001", and X200-LED the code of "X2
 is another code if the original has no B, and "HX 200" isn't HX-200.
 
 Files have to be UTF-8, and XLIFF 2 is refused. The job is held in memory: 100,000 sentences take
-about 3 seconds and 300 to 400 MB. NOTES.md has the finer rules.
+about 3 seconds and 300 to 450 MB. NOTES.md has the finer rules.
 
 ## One wording throughout
 With `--any-wording`, a repeat isn't doubtful just because it was translated or spaced differently,
@@ -83,6 +93,9 @@ even where nothing shows which wording she replaced. It's corrected like any oth
 own values, its old translation is kept beside it, and this program's earlier comment on it goes. So
 she can run the job as usual, read the comments, and then run it again with the option. It works for
 segments, and in a dry run.
+
+A repeat that only the option would replace is doubtful if its translation has a tag that isn't exactly
+one of its original's, such as a translated footnote or a localized link, since that would be lost.
 
 Every other reason for doubt still stands, and is then the one that's given. Locked and reviewed
 sentences stay as they are, and corrections still compete. **An approval replaces no other wording,
@@ -112,6 +125,8 @@ segment.
 - Review marks other than those in NOTES.md don't protect a sentence.
 - A segment that's marked as reviewed only in its `<alt-trans>` loses that if an editor drops the
   `<alt-trans>`.
+- An outdated copy is known only by the old translations that the program kept. If an editor dropped
+  them, or hers was replaced by hand, her unchanged sign-off counts as a correction.
 - Where the commonest wording is guessed, a lone repeat that was translated differently on purpose is
   overwritten. It's also guessed when her own sentence was untranslated.
 - `--any-wording` overwrites a repeat that was translated differently on purpose, or that a reviewer
@@ -128,6 +143,8 @@ segment.
 - "7Nm" for "7 Nm", or a sentence with white space on both sides of a tag where hers has one run.
 - One with an extra placeholder and a space at an end.
 - "2 100 mm strips", which is read as 2100, for "2 50 mm strips".
+- "1500-VA", which is read as a code, for "500-VA", which is a number and a unit. Nothing can settle
+  which it is.
 - One with a tag inside a code, or before a range's dash.
 - 为-5 for 为5 in an original.
 
@@ -138,9 +155,9 @@ segment.
 
 ## What's proved
 The proofs start from the sentences as they were read. They take as given what counts as a number, a
-code, a tag, a repeat, a wording, an untranslated sentence and a very short one. They also take as
-given what one correction, on its own, gives a repeat. Those are only tested. The proofs cover runs
-that don't panic. src/promises.stet defines the rules on decisions.
+code, a tag, a repeat, a wording, an untranslated sentence, a very short one and a change to protected
+words. They also take as given what one correction, on its own, gives a repeat. Those are only tested.
+The proofs cover runs that don't panic. src/promises.stet defines the rules on decisions.
 
 A correction *reaches* its own sentence and its repeats, apart from very short repeats with other
 neighbors, and repeats that have a correction of their own.
@@ -169,11 +186,14 @@ neighbors, and repeats that have a correction of their own.
 - A sentence is called competing only if two corrections would give it different translations, or one
   can be adapted to it and another can't.
 - Apart from its unit's split, a sentence is doubtful only if each correction that reaches it is in
-  doubt. That a doubt about a wording, a plural, an ending or a separator is noticed, and stops the
-  writing, is only tested. So is that a repeat with the guessed, commonest wording is written.
+  doubt. That a doubt about a wording, a plural, an ending, a separator or a lost tag is noticed, and
+  stops the writing, is only tested. So is that a repeat with the guessed, commonest wording is written.
 - Where only approvals reach a repeat, a translation that's worded differently from all of them isn't
-  replaced, even with `--any-wording`. A translation that's marked as reviewed in the job too counts
-  as a correction, and not as an approval, even if she didn't change it.
+  replaced, even with `--any-wording`. Nor is one that was found to be an earlier run's. A translation
+  that's marked as reviewed in the job too counts as a correction, and not as an approval, even if she
+  didn't change it, apart from the cases in NOTES.md.
+- Where only outdated approvals reach a sentence, even her own, its translation isn't replaced.
+  Finding the old translations that were kept for a sentence is only tested.
 - With `--any-wording`, a sentence is never doubtful for its wording if a correction that's more than
   an approval reaches it.
 
@@ -184,6 +204,7 @@ The program checks these as it runs, and it's proved that no translation gets pa
 - Each pair of tags opens before it closes, and none crosses another.
 - In a repeat, a tag whose partner is in another sentence keeps its order among such tags, and stays
   inside the same pairs.
+- A repeat's protected words don't change. Finding and comparing them is only tested.
 
 The checks can't tell 1,500 from 1.500 or 1500. Nor do they see the order of numbers, codes and
 placeholders, or which of them and of the words a pair of tags encloses. Those are only tested.
@@ -218,7 +239,10 @@ order.
 - That each value and tag lands where she put hers, with the right separators, and when a wording,
   a plural, an ending or a separator is in doubt. src/adapting.tests compares most of that with a plain
   model, on sentences with two values, tags among the words and plurals in three languages.
-- That each sentence keeps the tags and the white space around it.
+- That each sentence keeps the tags and the white space around it, and that a repeat's pairs of tags
+  keep their placeholders unless she moved hers.
+- That each namespace prefix in a new or kept translation is still declared, and means what it did.
+  src/prefixes.tests declares one anywhere in a job, and test/prefixes.py uses another XML parser.
 - That a run without `--any-wording` doubts the wordings that it should, and that a usual run before
   one with the option makes no difference. The models' jobs are run both ways.
 - The guess at the commonest wording. src/model.tests compares whole jobs with a plain model.

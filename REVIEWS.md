@@ -1,4 +1,5 @@
 # Reviews
+Fixed since: bugs 1 and 4 of the first review, and 1, 2, 3 and 5 of the second.
 
 ## 2027-01-07, at ee11808
 Tried by hand: tags at the ends of a sentence, separators, dates, ranges, plurals, review marks on
