@@ -63,7 +63,8 @@ keeps its translation, and is doubtful. So does one that an earlier run wrote.
 It's an approval too if her copy is out of date: the job's sentence now reads otherwise, but hers
 matches an old translation that the program kept for it. That replaces no translation at all, not even
 a number's spelling, and her own sentence is doubtful like its repeats. **To go back to an old
-translation on purpose, she edits and signs off that sentence in the job too.**
+translation on purpose, she edits and signs off that sentence in the job too.** Repeats that
+still doubt the wording then need `--any-wording`.
 
 **Where the job's own sentence is marked as reviewed, an approval can't be told from a correction.**
 That's so when CORRECTIONS is one of the job's files, unless the target is still such a copy. She's
