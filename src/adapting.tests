@@ -1,10 +1,8 @@
 // A plain model of how a correction is adapted: two values in either order, their separators, tags
 // among the words and plurals. model.tests has locks, neighbors and several files.
 import ./doubts { Doubt }
-import ./inline
-import ./job { File }
-import ./samples
-import ./xliff
+import ./runs { spread }
+import ./samples { file, unit }
 
 type Separator = point | comma
 
@@ -137,42 +135,34 @@ fn adapt(hers: Corrected, repeat: Repeat, language: Language, any_wording: Bool)
   Adapted { markup: own.markup(wording.layout, (first, second)), doubts }
 }
 
-fn document(units: [Text], language: Language) -> Text {
-  samples.file(units.join("")).replace(`"de"`, "\"{language.name}\"")
-}
-
 // The repeat comes first in the job, so the report starts with it unless it's right already.
 fn check_run(corrected: [Corrected], repeat: Repeat, language: Language, any_wording: Bool) {
   present = repeat.original.target(repeat.translation)
-  var units: List<Text> = [samples.unit(0, repeat.original.source(), present)]
+  var units: List<Text> = [unit(0, repeat.original.source(), present)]
   var signed_off = List<Text>()
   for index, hers in corrected {
     usual = Translation { ..hers.correction, wording: :usual }
     source = hers.original.source()
-    units.push(samples.unit(index + 1, source, hers.original.target(usual)))
-    signed_off.push(samples.unit(index + 1, source, hers.original.target(hers.correction), "final"))
+    units.push(unit(index + 1, source, hers.original.target(usual)))
+    signed_off.push(unit(index + 1, source, hers.original.target(hers.correction), "final"))
   }
 
-  corrections_text = document(signed_off, language)
-  corrections = File { name: "fixes", text: corrections_text }
-  results =
-    job.run(corrections, [File { name: "job", text: document(units, language) }], any_wording)
-  after = results.new_texts[0] else panic("her own sentences are corrected")
-  expect job.run(corrections, [File { name: "job", text: after }], any_wording).new_texts[0] is none
-
-  written = xliff.read(after).sentences.map(sentence => inline.write(sentence.translation))
+  text = file(units.join(""), language: language.name)
+  outcome = spread(file(signed_off.join(""), language: language.name), text, any_wording)
+  written = outcome.translations
+  expect outcome.text != text
   expect written[1..] == corrected.map(hers => hers.original.target(hers.correction))
 
   offers = corrected.map(hers => adapt(hers, repeat, language, any_wording))
-  line = results.report.lines()[0]
+  line = outcome.report[0]
   if offers.any(offer => offer.markup != offers[0].markup) {
-    expect written[0] == present and line.starts_with("job: 0: competing")
+    expect written[0] == present and line.starts_with("0: competing")
   } else if offers[0].markup == present {
-    expect written[0] == present and line.starts_with("job: 1: ")
+    expect written[0] == present and line.starts_with("1: ")
   } else if offers.any(offer => offer.doubts.is_empty()) {
-    expect written[0] == offers[0].markup and line.starts_with("job: 0: corrected")
+    expect written[0] == offers[0].markup and line.starts_with("0: corrected")
   } else {
-    expect written[0] == present and line.starts_with("job: 0: doubtful")
+    expect written[0] == present and line.starts_with("0: doubtful")
     expect offers[0].doubts.any(doubt => line.contains(doubt.reason))
   }
 }

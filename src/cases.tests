@@ -1,37 +1,11 @@
 // Whole jobs with approvals, codes, compounds and tags: the report, and what the file then holds.
-import ./content
-import ./doubts { Doubt }
-import ./job { File }
 import ./pieces { Piece }
-import ./samples { unit }
+import ./runs { doubtful, spread }
+import ./samples { file, unit }
 import ./xliff
-
-fn document(units: [Text]) -> Text { samples.file(units.join(""), "d") }
 
 fn signed_off(id: Int, original: Str, translation: Str) -> Text {
   unit(id, original, translation, "signed-off")
-}
-
-data Outcome { text: Text, report: List<Text>, translations: List<Text> }
-
-// Also checks that a second run changes nothing.
-fn spread_file(corrections_text: Str, text: Str) -> Outcome {
-  corrections_file = File { name: "fixes.xlf", text: corrections_text }
-  results = job.run(corrections_file, [File { name: "job.xlf", text }])
-  after: Text = results.new_texts[0] else text
-  expect job.run(corrections_file, [File { name: "job.xlf", text: after }]).new_texts[0] is none
-  Outcome {
-    text: after,
-    report: results.report.lines().map(line => Text(line.trim_prefix("job.xlf: "))),
-    translations: xliff.read(after).sentences.map(found => content.display(found.translation)),
-  }
-}
-
-fn spread(corrections: [Text], text: Str) -> Outcome { spread_file(document(corrections), text) }
-
-fn doubtful(id: Int, correction: Int, doubt: Doubt, suggestion: Str? = none) -> Text {
-  line = "{id}: doubtful: The correction of d#{correction} wasn't applied, because {doubt.reason}."
-  if suggestion is some(text) { "{line} Suggested: “{text}”" } else { line }
 }
 
 fn tighten(torque: Int) -> Text { "Tighten the bolts to {torque} Nm." }
@@ -41,18 +15,21 @@ fn bolts(id: Int, torque: Int) -> Text {
 }
 
 test "an approval fills an untranslated repeat, and leaves other wordings alone" {
-  approval = [signed_off(4, tighten(9), "Mit 9 Nm festziehen.")]
-  first = spread(approval, document([
-    bolts(1, 2),
-    bolts(2, 3),
-    bolts(3, 4),
-    unit(4, tighten(9), "Mit 9 Nm festziehen."),
-    "<trans-unit id=\"5\"><source>{tighten(6)}</source></trans-unit>",
-  ]))
+  approval = file(signed_off(4, tighten(9), "Mit 9 Nm festziehen."))
+  first = spread(
+    approval,
+    file(
+      bolts(1, 2)
+        + bolts(2, 3)
+        + bolts(3, 4)
+        + unit(4, tighten(9), "Mit 9 Nm festziehen.")
+        + "<trans-unit id=\"5\"><source>{tighten(6)}</source></trans-unit>"
+    ),
+  )
   doubts: List<Text> = [
-    doubtful(1, 4, :wording, "Mit 2 Nm festziehen."),
-    doubtful(2, 4, :wording, "Mit 3 Nm festziehen."),
-    doubtful(3, 4, :wording, "Mit 4 Nm festziehen."),
+    doubtful(1, :wording, "Mit 2 Nm festziehen.", hers: 4),
+    doubtful(2, :wording, "Mit 3 Nm festziehen.", hers: 4),
+    doubtful(3, :wording, "Mit 4 Nm festziehen.", hers: 4),
   ]
   expect first.report
     == doubts + ["5: corrected: Mit 6 Nm festziehen.", "1 corrected, 1 already right, 3 doubtful"]
@@ -67,18 +44,17 @@ test "an approval fills an untranslated repeat, and leaves other wordings alone"
 }
 
 test "approving what an earlier run wrote doesn't replace the wording that it replaced" {
-  earlier = spread([signed_off(1, tighten(2), "Mit 2 Nm festziehen.")], document([
-    bolts(1, 2),
-    bolts(2, 3),
-  ]))
+  earlier =
+    spread(file(signed_off(1, tighten(2), "Mit 2 Nm festziehen.")), file(bolts(1, 2) + bolts(2, 3)))
   grown = earlier.text.replace("</body>", "{bolts(3, 4)}</body>")
-  expect spread([signed_off(2, tighten(3), "Mit 3 Nm festziehen.")], grown).report
-    == [doubtful(3, 2, :wording, "Mit 4 Nm festziehen."), "2 already right, 1 doubtful"]
+  expect spread(file(signed_off(2, tighten(3), "Mit 3 Nm festziehen.")), grown).report
+    == [doubtful(3, :wording, "Mit 4 Nm festziehen.", hers: 2), "2 already right, 1 doubtful"]
 }
 
 test "a sentence that's signed off in the job itself replaces the commonest wording" {
   units = [bolts(1, 2), bolts(2, 3), bolts(3, 4), signed_off(4, tighten(9), "Mit 9 Nm festziehen.")]
-  outcome = spread(units, document(units))
+  text = file(units.join(""))
+  outcome = spread(text, text)
   expect outcome.report == [
     "1: corrected: Mit 2 Nm festziehen.",
     "2: corrected: Mit 3 Nm festziehen.",
@@ -105,8 +81,8 @@ fn all_corrected(translations: [Text]) -> List<Text> {
 test "a correction reaches repeats with every form of code" {
   codes = ["HX-200", "HX-200b", "i7-9700k", "4711-AB", "1756-ENBT"]
   outcome = spread(
-    [signed_off(1, replace_filter("HX-200"), corrected_filter("HX-200"))],
-    document(List.filled_by(codes.size, at => filter(at + 1, codes[at]))),
+    file(signed_off(1, replace_filter("HX-200"), corrected_filter("HX-200"))),
+    file(List.filled_by(codes.size, at => filter(at + 1, codes[at])).join("")),
   )
   expect outcome.translations == codes.map(code => corrected_filter(code))
   expect outcome.report == all_corrected(outcome.translations)
@@ -116,14 +92,14 @@ test "a mistyped code is written nowhere" {
   codes = ["4711-AB", "4711-AB", "4712-AB"]
   mistyped = corrected_filter("4711-BA")
   outcome = spread(
-    [signed_off(1, replace_filter("4711-AB"), mistyped)],
-    document(List.filled_by(codes.size, at => filter(at + 1, codes[at]))),
+    file(signed_off(1, replace_filter("4711-AB"), mistyped)),
+    file(List.filled_by(codes.size, at => filter(at + 1, codes[at])).join("")),
   )
   expect outcome.translations == codes.map(code => "{code}-Filter halbjährlich tauschen.")
   expect outcome.report == [
-    doubtful(1, 1, :changes_values, mistyped),
-    doubtful(2, 1, :changes_values, mistyped),
-    doubtful(3, 1, :changes_values),
+    doubtful(1, :changes_values, mistyped),
+    doubtful(2, :changes_values, mistyped),
+    doubtful(3, :changes_values),
     "3 doubtful",
   ]
 }
@@ -134,16 +110,16 @@ fn check_led(code: Str) -> Text { "Check the LED of the {code} before you start.
 
 test "a translation may join a number or a code to a word with a hyphen" {
   outcome = spread(
-    [
-      signed_off(1, send(9001), "Senden Sie uns heute das ISO-9001-Zertifikat."),
-      signed_off(3, check_led("X200"), "Vor dem Start die X200-LED prüfen."),
-    ],
-    document([
-      unit(1, send(9001), "Schick uns heute die ISO-9001-Urkunde."),
-      unit(2, send(14001), "Schick uns heute die ISO-14001-Urkunde."),
-      unit(3, check_led("X200"), "Vorab die X200-LED testen."),
-      unit(4, check_led("AB-7"), "Vorab die AB-7-LED testen."),
-    ]),
+    file(
+      signed_off(1, send(9001), "Senden Sie uns heute das ISO-9001-Zertifikat.")
+        + signed_off(3, check_led("X200"), "Vor dem Start die X200-LED prüfen.")
+    ),
+    file(
+      unit(1, send(9001), "Schick uns heute die ISO-9001-Urkunde.")
+        + unit(2, send(14001), "Schick uns heute die ISO-14001-Urkunde.")
+        + unit(3, check_led("X200"), "Vorab die X200-LED testen.")
+        + unit(4, check_led("AB-7"), "Vorab die AB-7-LED testen.")
+    ),
   )
   expect outcome.translations == [
     "Senden Sie uns heute das ISO-9001-Zertifikat.",
@@ -158,14 +134,14 @@ test "a translation may not add to a code, or take one apart" {
   longer = "Vor dem Start die LED von X200-B prüfen."
   apart = "Den Filter HX 200 alle sechs Monate ersetzen."
   outcome = spread(
-    [signed_off(1, check_led("X200"), longer), signed_off(2, replace_filter("HX-200"), apart)],
-    document([unit(1, check_led("X200"), "Vorab die LED von X200 testen."), filter(2, "HX-200")]),
+    file(signed_off(1, check_led("X200"), longer) + signed_off(2, replace_filter("HX-200"), apart)),
+    file(unit(1, check_led("X200"), "Vorab die LED von X200 testen.") + filter(2, "HX-200")),
   )
   expect outcome.translations
     == ["Vorab die LED von X200 testen.", "HX-200-Filter halbjährlich tauschen."]
   expect outcome.report == [
-    doubtful(1, 1, :changes_values, longer),
-    doubtful(2, 2, :changes_values, apart),
+    doubtful(1, :changes_values, longer),
+    doubtful(2, :changes_values, apart, hers: 2),
     "2 doubtful",
   ]
 }
@@ -176,16 +152,16 @@ fn leave_gap(range: Str) -> Text { "Leave a gap of {range}mm around the unit." }
 
 test "a translation may join a number to its unit, or part them" {
   outcome = spread(
-    [
-      signed_off(1, connect(1500), "Das 1500-VA-Netzteil an die Buchse anschließen."),
-      signed_off(3, leave_gap("5-10"), "Rund um das Gerät 5-10 mm Abstand lassen."),
-    ],
-    document([
-      unit(1, connect(1500), "Die 1500-VA-Versorgung einstecken."),
-      unit(2, connect(650), "Die 650-VA-Versorgung einstecken."),
-      unit(3, leave_gap("5-10"), "Lass 5-10 mm Luft."),
-      unit(4, leave_gap("20-30"), "Lass 20-30 mm Luft."),
-    ]),
+    file(
+      signed_off(1, connect(1500), "Das 1500-VA-Netzteil an die Buchse anschließen.")
+        + signed_off(3, leave_gap("5-10"), "Rund um das Gerät 5-10 mm Abstand lassen.")
+    ),
+    file(
+      unit(1, connect(1500), "Die 1500-VA-Versorgung einstecken.")
+        + unit(2, connect(650), "Die 650-VA-Versorgung einstecken.")
+        + unit(3, leave_gap("5-10"), "Lass 5-10 mm Luft.")
+        + unit(4, leave_gap("20-30"), "Lass 20-30 mm Luft.")
+    ),
   )
   expect outcome.translations == [
     "Das 1500-VA-Netzteil an die Buchse anschließen.",
@@ -235,10 +211,13 @@ fn spread_compound(
   other: (Value, Value),
   suffix: Str,
 ) -> List<Text> {
-  spread([signed_off(1, english(hers), "{compound.german(hers)}{suffix}-Teil holen.")], document([
-    unit(1, english(hers), "{compound.german(hers)}-Teil nehmen."),
-    unit(2, english(other), "{compound.german(other)}-Teil nehmen."),
-  ])).translations
+  spread(
+    file(signed_off(1, english(hers), "{compound.german(hers)}{suffix}-Teil holen.")),
+    file(
+      unit(1, english(hers), "{compound.german(hers)}-Teil nehmen.")
+        + unit(2, english(other), "{compound.german(other)}-Teil nehmen.")
+    ),
+  ).translations
 }
 
 test "any of an original's values and words may be joined by hyphens, in any order" (
@@ -266,12 +245,12 @@ fn press(tag: Str) -> Text { "Please <bx id=\"1\"/>press<ex id=\"1\"/> the {tag}
 test "half of a pair is never moved into another pair" {
   (placeholder, half) = (`<x id="2"/>`, each(`<bx id="9"/>`, `<ex id="9"/>`, `<it id="9">a</it>`))
   corrected = "<bx id=\"1\"/>Die {placeholder}Taste<ex id=\"1\"/> drücken."
-  outcome = spread([signed_off(1, press(placeholder), corrected)], document([
-    unit(1, press(placeholder), ""),
-    unit(2, press(half), ""),
-  ]))
+  outcome = spread(
+    file(signed_off(1, press(placeholder), corrected)),
+    file(unit(1, press(placeholder), "") + unit(2, press(half), "")),
+  )
   expect outcome.report
-    == ["1: corrected: {corrected}", doubtful(2, 1, :tags), "1 corrected, 1 doubtful"]
+    == ["1: corrected: {corrected}", doubtful(2, :tags), "1 corrected, 1 doubtful"]
 }
 
 // Written in a row, these may make pairs, overlap, or lack their partners.
@@ -290,12 +269,12 @@ test "wherever she moves three placeholders, a repeat's tags pair up as they did
   order = each([0, 1, 2], [0, 2, 1], [1, 0, 2], [1, 2, 0], [2, 0, 1], [2, 1, 0])
   own = [each(Tag.all), each(Tag.all), each(Tag.all)].map(tag => tag.markup)
   outcome = spread(
-    [signed_off(1, between_words(hers, "a"), between_words(order.map(at => hers[at]), "b"))],
-    document([unit(1, between_words(hers, "a"), ""), unit(2, between_words(own, "a"), "")]),
+    file(signed_off(1, between_words(hers, "a"), between_words(order.map(at => hers[at]), "b"))),
+    file(unit(1, between_words(hers, "a"), "") + unit(2, between_words(own, "a"), "")),
   )
   repeat = xliff.read(outcome.text).sentences[1]
   if repeat.translation.is_empty() {
-    expect outcome.report[1] == doubtful(2, 1, :tags)
+    expect outcome.report[1] == doubtful(2, :tags)
     expect order != [0, 1, 2] or repeat.original.any(piece => piece.kind == :opening)
   } else {
     expect outcome.translations[1] == between_words(order.map(at => own[at]), "b")
@@ -314,13 +293,13 @@ fn take_out(id: Int, translation: Str, state: Str = "translated") -> Text {
 test "signing off the repeats that a run corrected doesn't expose the one that it doubted" {
   hers = take_out(1, "neu", "final")
   first =
-    spread([hers], document([hers, take_out(2, "ihn"), take_out(3, "ihn"), take_out(4, "sie")]))
+    spread(file(hers), file(hers + take_out(2, "ihn") + take_out(3, "ihn") + take_out(4, "sie")))
   expect first.translations == ["neu", "neu", "neu", "sie"]
 
   signed = first.text.replace(`"translated">neu`, `"final">neu`)
   all_three = [hers, take_out(2, "neu", "final"), take_out(3, "neu", "final")]
-  expect spread(all_three[..each(1, 3)], signed).translations == first.translations
-  expect spread(all_three, first.text).translations == first.translations
+  expect spread(file(all_three[..each(1, 3)].join("")), signed).translations == first.translations
+  expect spread(file(all_three.join("")), first.text).translations == first.translations
 }
 
 fn with_attribute(markup: Str, attribute: Str) -> Text {
@@ -328,14 +307,17 @@ fn with_attribute(markup: Str, attribute: Str) -> Text {
 }
 
 test "a sentence that has an editor's own review mark is left alone" {
-  outcome = spread([signed_off(1, tighten(2), "Mit 2 Nm festziehen.")], document([
-    bolts(1, 2),
-    with_attribute(bolts(2, 3), `mq:status="Proofread"`),
-    with_attribute(bolts(3, 4), `mq:status="Reviewer1Confirmed"`),
-    bolts(4, 5).replace("translated", "x-approved"),
-    bolts(5, 6).replace("translated", "x-proofread"),
-    with_attribute(bolts(6, 7), `mq:status="ManuallyConfirmed"`),
-  ]))
+  outcome = spread(
+    file(signed_off(1, tighten(2), "Mit 2 Nm festziehen.")),
+    file(
+      bolts(1, 2)
+        + with_attribute(bolts(2, 3), `mq:status="Proofread"`)
+        + with_attribute(bolts(3, 4), `mq:status="Reviewer1Confirmed"`)
+        + bolts(4, 5).replace("translated", "x-approved")
+        + bolts(5, 6).replace("translated", "x-proofread")
+        + with_attribute(bolts(6, 7), `mq:status="ManuallyConfirmed"`)
+    ),
+  )
   expect outcome.report
     == ["1: corrected: Mit 2 Nm festziehen."]
       + [2, 3, 4, 5].map(id => "{id}: reviewed separately")
@@ -349,7 +331,8 @@ test "a proofread sentence is a correction, and a previewed one is only a repeat
   hers = with_attribute(unit(1, tighten(2), "Mit 2 Nm festziehen."), `mq:status="Proofread"`)
   previewed = with_attribute(bolts(2, 3), `phase-name="p"`)
   reviewed = with_attribute(bolts(3, 4), `phase-name="r"`)
-  outcome = spread([phases, hers, previewed], document([phases, bolts(1, 2), previewed, reviewed]))
+  outcome =
+    spread(file(phases + hers + previewed), file(phases + bolts(1, 2) + previewed + reviewed))
   expect outcome.report == [
     "1: corrected: Mit 2 Nm festziehen.",
     "2: corrected: Mit 3 Nm festziehen.",
@@ -367,21 +350,24 @@ fn at_most(id: Int, weight: Str, translated: Str) -> Text {
 fn corrected_load(weight: Str) -> Text { "Die Last darf {weight} kg nicht überschreiten." }
 
 test "an English separator that she left in isn't put into a repeat that was right" {
-  outcome = spread([signed_off(1, load("1,500"), corrected_load("1,500"))], document([
-    at_most(1, "1,500", "1.500"),
-    at_most(2, "2,750", "2.750"),
-    at_most(3, "12,000", "12000"),
-    at_most(4, "800", "800"),
-    at_most(5, "3,250", "3,250"),
-    unit(6, load("4,500"), "Maximal 4.500 kg laden."),
-  ]))
+  outcome = spread(
+    file(signed_off(1, load("1,500"), corrected_load("1,500"))),
+    file(
+      at_most(1, "1,500", "1.500")
+        + at_most(2, "2,750", "2.750")
+        + at_most(3, "12,000", "12000")
+        + at_most(4, "800", "800")
+        + at_most(5, "3,250", "3,250")
+        + unit(6, load("4,500"), "Maximal 4.500 kg laden.")
+    ),
+  )
   expect outcome.report == [
     "1: corrected: {corrected_load("1,500")}",
-    doubtful(2, 1, :reverts_number, corrected_load("2,750")),
-    doubtful(3, 1, :reverts_number, corrected_load("12,000")),
+    doubtful(2, :reverts_number, corrected_load("2,750")),
+    doubtful(3, :reverts_number, corrected_load("12,000")),
     "4: corrected: {corrected_load("800")}",
     "5: corrected: {corrected_load("3,250")}",
-    doubtful(6, 1, :wording, corrected_load("4,500")),
+    doubtful(6, :wording, corrected_load("4,500")),
     "3 corrected, 3 doubtful",
   ]
   expect outcome.translations[1..3] == ["Last höchstens 2.750 kg.", "Last höchstens 12000 kg."]
@@ -391,31 +377,27 @@ fn see(torque: Str, section: Str) -> Text { "Tighten to {torque} Nm, see section
 
 test "her decimal comma isn't put into a section that has the same number" {
   outcome = spread(
-    [
-      signed_off(1, load("1,500"), corrected_load("1.500")),
-      signed_off(3, see("2.5", "3"), "Mit 2,5 Nm festziehen, siehe Abschnitt 3."),
-    ],
-    document([
-      at_most(1, "1,500", "1,500"),
-      at_most(2, "2,750", "2,750"),
-      unit(3, see("2.5", "3"), "Auf 2,5 Nm drehen, siehe Abschnitt 3."),
-      unit(4, see("2.5", "2.5"), "Auf 2,5 Nm drehen, siehe Abschnitt 2.5."),
-      unit(5, see("4.5", "2.5"), "Auf 4,5 Nm drehen, siehe Abschnitt 2.5."),
-    ]),
+    file(
+      signed_off(1, load("1,500"), corrected_load("1.500"))
+        + signed_off(3, see("2.5", "3"), "Mit 2,5 Nm festziehen, siehe Abschnitt 3.")
+    ),
+    file(
+      at_most(1, "1,500", "1,500")
+        + at_most(2, "2,750", "2,750")
+        + unit(3, see("2.5", "3"), "Auf 2,5 Nm drehen, siehe Abschnitt 3.")
+        + unit(4, see("2.5", "2.5"), "Auf 2,5 Nm drehen, siehe Abschnitt 2.5.")
+        + unit(5, see("4.5", "2.5"), "Auf 4,5 Nm drehen, siehe Abschnitt 2.5.")
+    ),
   )
   expect outcome.report == [
     "1: corrected: {corrected_load("1.500")}",
     "2: corrected: {corrected_load("2.750")}",
     "3: corrected: Mit 2,5 Nm festziehen, siehe Abschnitt 3.",
-    doubtful(4, 3, :separators),
+    doubtful(4, :separators, hers: 3),
     "5: corrected: Mit 4,5 Nm festziehen, siehe Abschnitt 2.5.",
     "4 corrected, 1 doubtful",
   ]
   expect outcome.translations[3] == "Auf 2,5 Nm drehen, siehe Abschnitt 2.5."
-}
-
-fn in_language(language: Str, units: [Text]) -> Text {
-  samples.file(units.join(""), "d").replace(`"de"`, "\"{language}\"")
 }
 
 fn opens(hour: Int) -> Text { "The shop opens daily at {hour}." }
@@ -423,25 +405,27 @@ fn opens(hour: Int) -> Text { "The shop opens daily at {hour}." }
 fn last_bus(hour: Int) -> Text { "The last bus leaves at {hour}." }
 
 test "her Turkish ending isn't put on another number" {
-  outcome = spread_file(
-    in_language("tr", [
-      signed_off(1, opens(5), "Mağaza her gün saat 5'te açılır."),
-      signed_off(5, last_bus(5), "Son otobüs 5’te kalkar."),
-    ]),
-    in_language("tr", [
-      unit(1, opens(5), "Dükkan açılış saati: 5"),
-      unit(2, opens(6), "Dükkan açılış saati: 6"),
-      unit(3, opens(5), ""),
-      unit(4, opens(9), ""),
-      unit(5, last_bus(5), "Son araba 5’te kalkar."),
-      unit(6, last_bus(3), "Son araba 3’te kalkar."),
-    ]),
+  outcome = spread(
+    file(
+      signed_off(1, opens(5), "Mağaza her gün saat 5'te açılır.")
+        + signed_off(5, last_bus(5), "Son otobüs 5’te kalkar."),
+      language: "tr",
+    ),
+    file(
+      unit(1, opens(5), "Dükkan açılış saati: 5")
+        + unit(2, opens(6), "Dükkan açılış saati: 6")
+        + unit(3, opens(5), "")
+        + unit(4, opens(9), "")
+        + unit(5, last_bus(5), "Son araba 5’te kalkar.")
+        + unit(6, last_bus(3), "Son araba 3’te kalkar."),
+      language: "tr",
+    ),
   )
   expect outcome.report == [
     "1: corrected: Mağaza her gün saat 5'te açılır.",
-    doubtful(2, 1, :plural, "Mağaza her gün saat 6'te açılır."),
+    doubtful(2, :plural, "Mağaza her gün saat 6'te açılır."),
     "3: corrected: Mağaza her gün saat 5'te açılır.",
-    doubtful(4, 1, :plural, "Mağaza her gün saat 9'te açılır."),
+    doubtful(4, :plural, "Mağaza her gün saat 9'te açılır."),
     "5: corrected: Son otobüs 5’te kalkar.",
     "6: corrected: Son otobüs 3’te kalkar.",
     "4 corrected, 2 doubtful",
@@ -453,33 +437,36 @@ test "her Hungarian or Finnish ending isn't put on another number" {
     ("hu", "Now raise the value by 5.", "Érték növelése: 5", "Növelje az értéket 5-tel."),
     ("fi", "Now divide the value by 5.", "Jakaja: 5", "Jaa arvo nyt 5:llä."),
   )
-  outcome = spread_file(
-    in_language(language, [signed_off(1, original, corrected)]),
-    in_language(language, [
-      unit(1, original, earlier),
-      unit(2, original.replace("5", "6"), earlier.replace("5", "6")),
-    ]),
+  outcome = spread(
+    file(signed_off(1, original, corrected), language: language),
+    file(
+      unit(1, original, earlier) + unit(2, original.replace("5", "6"), earlier.replace("5", "6")),
+      language: language,
+    ),
   )
   expect outcome.report == [
     "1: corrected: {corrected}",
-    doubtful(2, 1, :plural, corrected.replace("5", "6")),
+    doubtful(2, :plural, corrected.replace("5", "6")),
     "1 corrected, 1 doubtful",
   ]
 }
 
 test "repeats are found however their originals are spaced" {
-  hers = [signed_off(1, tighten(2), "Mit 2 Nm festziehen.")]
-  first = spread(hers, document([
-    bolts(1, 2),
-    unit(2, "Tighten the bolts to  5 Nm.", "Bolzen auf 5 Nm drehen."),
-    unit(3, "Tighten the bolts\n  to 8 Nm.", "Bolzen auf 8 Nm drehen."),
-    unit(4, "Tighten the bolts to 3\u{a0}Nm.", "Bolzen auf 3 Nm drehen."),
-    unit(5, "Tighten the bolts to 6\u{202f}Nm.", "Bolzen auf 6\u{202f}Nm drehen."),
-    unit(6, "Tighten the bolts to 4 Nm.\u{a0}", "Bolzen auf 4 Nm drehen.\u{a0}"),
-    unit(7, "Tighten the bolts to 7Nm.", "Bolzen auf 7 Nm drehen."),
-    unit(8, `Tighten the <x id="1"/> bolts to 9 Nm.`, `Bolzen <x id="1"/> auf 9 Nm drehen.`),
-  ]))
-  doubt = doubtful(5, 1, :wording, "Mit 6 Nm festziehen.")
+  hers = file(signed_off(1, tighten(2), "Mit 2 Nm festziehen."))
+  first = spread(
+    hers,
+    file(
+      bolts(1, 2)
+        + unit(2, "Tighten the bolts to  5 Nm.", "Bolzen auf 5 Nm drehen.")
+        + unit(3, "Tighten the bolts\n  to 8 Nm.", "Bolzen auf 8 Nm drehen.")
+        + unit(4, "Tighten the bolts to 3\u{a0}Nm.", "Bolzen auf 3 Nm drehen.")
+        + unit(5, "Tighten the bolts to 6\u{202f}Nm.", "Bolzen auf 6\u{202f}Nm drehen.")
+        + unit(6, "Tighten the bolts to 4 Nm.\u{a0}", "Bolzen auf 4 Nm drehen.\u{a0}")
+        + unit(7, "Tighten the bolts to 7Nm.", "Bolzen auf 7 Nm drehen.")
+        + unit(8, `Tighten the <x id="1"/> bolts to 9 Nm.`, `Bolzen <x id="1"/> auf 9 Nm drehen.`)
+    ),
+  )
+  doubt = doubtful(5, :wording, "Mit 6 Nm festziehen.")
   expect first.report == [
     "1: corrected: Mit 2 Nm festziehen.",
     "2: corrected: Mit 5 Nm festziehen.",
@@ -496,43 +483,42 @@ test "repeats are found however their originals are spaced" {
 test "a new target that copies its original is filled in, and signing one off is an approval" {
   welcome = "Welcome to the Service Center."
   outcome = spread(
-    [signed_off(1, tighten(2), "Mit 2 Nm festziehen."), signed_off(6, welcome, welcome)],
-    document([
-      bolts(1, 2),
-      unit(2, tighten(3), tighten(3), "needs-translation"),
-      unit(3, tighten(4), tighten(4), "new"),
-      unit(4, tighten(5), tighten(5)).replace(` state="translated"`, ""),
-      unit(5, tighten(6), "Auf 6 Nm bringen.", "needs-translation"),
-      unit(6, welcome, welcome, "new"),
-      unit(7, welcome, "Willkommen im Kundendienst."),
-      unit(8, welcome, "Willkommen im Kundendienst."),
-    ]),
+    file(signed_off(1, tighten(2), "Mit 2 Nm festziehen.") + signed_off(6, welcome, welcome)),
+    file(
+      bolts(1, 2)
+        + unit(2, tighten(3), tighten(3), "needs-translation")
+        + unit(3, tighten(4), tighten(4), "new")
+        + unit(4, tighten(5), tighten(5)).replace(` state="translated"`, "")
+        + unit(5, tighten(6), "Auf 6 Nm bringen.", "needs-translation")
+        + unit(6, welcome, welcome, "new")
+        + unit(7, welcome, "Willkommen im Kundendienst.")
+        + unit(8, welcome, "Willkommen im Kundendienst.")
+    ),
   )
   expect outcome.report == [
     "1: corrected: Mit 2 Nm festziehen.",
     "2: corrected: Mit 3 Nm festziehen.",
     "3: corrected: Mit 4 Nm festziehen.",
-    doubtful(4, 1, :wording, "Mit 5 Nm festziehen."),
-    doubtful(5, 1, :wording, "Mit 6 Nm festziehen."),
-    doubtful(7, 6, :wording, welcome),
-    doubtful(8, 6, :wording, welcome),
+    doubtful(4, :wording, "Mit 5 Nm festziehen."),
+    doubtful(5, :wording, "Mit 6 Nm festziehen."),
+    doubtful(7, :wording, welcome, hers: 6),
+    doubtful(8, :wording, welcome, hers: 6),
     "3 corrected, 1 already right, 4 doubtful",
   ]
 }
 
 test "a new copy that's approved in the job itself replaces no wording" {
   hers = with_attribute(unit(1, tighten(2), tighten(2), "new"), `approved="yes"`)
-  expect spread([hers], document([hers, bolts(2, 3)])).report
-    == [doubtful(2, 1, :wording, tighten(3)), "1 already right, 1 doubtful"]
+  expect spread(file(hers), file(hers + bolts(2, 3))).report
+    == [doubtful(2, :wording, tighten(3)), "1 already right, 1 doubtful"]
 }
 
 test "a group's review mark makes a correction in her copy, and protects a repeat in the job" {
   hers = unit(1, tighten(4), "Mit 4 Nm anziehen.")
-  outcome = spread(["<group approved=\"yes\">{hers}</group>"], document([
-    bolts(1, 4),
-    "<group approved=\"yes\">{bolts(2, 9)}</group>",
-    bolts(3, 3),
-  ]))
+  outcome = spread(
+    file("<group approved=\"yes\">{hers}</group>"),
+    file(bolts(1, 4) + "<group approved=\"yes\">{bolts(2, 9)}</group>" + bolts(3, 3)),
+  )
   expect outcome.report == [
     "1: corrected: Mit 4 Nm anziehen.",
     "2: reviewed separately",

@@ -42,7 +42,7 @@ test "a file without a reviewed sentence has no corrections" {
 
 // A file that names its language only on its targets.
 fn in_language(language: Str, body: Str) -> Text {
-  file(body, language)
+  file(body, document: language)
     .replace(` target-language="de"`, "")
     .replace("<target ", "<target xml:lang='{language}' ")
 }

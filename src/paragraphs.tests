@@ -122,7 +122,7 @@ fn corrections_for(paragraphs: [Paragraph], run: Size) -> (Text, Text) {
 }
 
 // Returns the file's new text, and the report or why the run was refused.
-fn spread(fixes: Str, text: Str, any_wording: Bool) -> (Text, Text) {
+fn try_run(fixes: Str, text: Str, any_wording: Bool) -> (Text, Text) {
   files = [File { name: "job", text }]
   results = job.run(File { name: "fixes", text: fixes }, files, any_wording) catch e {
     return (
@@ -171,18 +171,18 @@ fn check_runs(paragraphs: [Paragraph], options: [Bool; 4]) {
   var unsplit = file(List.filled_by(paragraphs.size, id => paragraphs[id].unsplit(id)).join(""))
   for run in 0..3 {
     (split_fixes, unsplit_fixes) = corrections_for(paragraphs, run)
-    (new_split, split_report) = spread(split_fixes, split, options[run])
-    (new_unsplit, unsplit_report) = spread(unsplit_fixes, unsplit, options[run])
+    (new_split, split_report) = try_run(split_fixes, split, options[run])
+    (new_unsplit, unsplit_report) = try_run(unsplit_fixes, unsplit, options[run])
     expect split_report == unsplit_report
     expect found_in(new_split) == found_in(new_unsplit)
     expect frames(new_split) == frames(split)
-    expect spread(split_fixes, new_split, options[run]).0 == new_split
+    expect try_run(split_fixes, new_split, options[run]).0 == new_split
     split = new_split
     unsplit = new_unsplit
   }
 
   // She may hand in the job itself.
-  expect spread(split, split, options[3]).1 == spread(unsplit, unsplit, options[3]).1
+  expect try_run(split, split, options[3]).1 == try_run(unsplit, unsplit, options[3]).1
 }
 
 fn check(paragraphs: [Paragraph], options: [Bool; 4]) {

@@ -1,5 +1,5 @@
 // Whole jobs whose sentences have protected words or locked tags.
-import ./runs { Form, spread }
+import ./runs { Form, comment, spread }
 import ./samples { file, unit }
 import ./xliff
 
@@ -14,8 +14,7 @@ fn click(button: Str) -> Text { "Click {button} to keep your work." }
 fn klicken(button: Str) -> Text { "Zum Sichern auf {button} klicken." }
 
 fn would_change(id: Int, suggestion: Str) -> Text {
-  "{id}: doubtful: The correction of manual#1 wasn't applied, because the correction would change"
-    + " protected words. Suggested: “{suggestion}”"
+  "{id}: doubtful: {comment("1", "the correction would change protected words", suggestion)}"
 }
 
 test "a repeat whose protected words would change is doubtful" {

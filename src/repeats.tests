@@ -1,35 +1,26 @@
 // One correction and one repeat, from XLIFF to XLIFF.
 import ./doubts { Doubt }
-import ./job { File }
-import ./samples { unit }
+import ./runs { spread }
+import ./samples { file, unit }
 import ./xliff
 
 // She has replaced the `earlier` translation of `original`.
 data Correction { original: Text, earlier: Text, corrected: Text, language: Text = "de" }
 
-fn Correction.document(self, units: Str) -> Text {
-  samples.file(units).replace(`"de"`, "\"{@language}\"")
-}
-
-// Returns what's written into the repeat, or else in brackets why nothing is. Also checks that a
-// second run changes nothing.
+// Returns what's written into the repeat, or else in brackets why nothing is.
 fn Correction.gives(self, original: Str, present: Str = "", state: Str = "translated") -> Text {
-  signed_off = @document(unit(1, @original, @corrected, "final"))
-  corrections = File { name: "fixes", text: signed_off }
-  before = @document(unit(1, @original, @earlier) + unit(2, original, present, state))
-  results = job.run(corrections, [File { name: "job", text: before }])
-  after: Text = results.new_texts[0] else before
-  expect job.run(corrections, [File { name: "job", text: after }]).new_texts[0] is none
-
-  line = results.report.lines().first_where(line => line.starts_with("job: 2: "))
-    else return "(unlisted)"
+  outcome = spread(
+    file(unit(1, @original, @corrected, "final"), language: @language),
+    file(unit(1, @original, @earlier) + unit(2, original, present, state), language: @language),
+  )
+  line = outcome.report.first_where(line => line.starts_with("2: ")) else return "(unlisted)"
   if Doubt.all.first_where(doubt => line.contains(doubt.reason)) is some(doubt) {
     return "({doubt.name})"
   }
 
-  if not line.starts_with("job: 2: corrected") { return "({line.trim_prefix("job: 2: ")})" }
-  inside = xliff.read(after).layouts[1].target.inside
-  after[inside.from..inside.to]
+  if not line.starts_with("2: corrected") { return "({line.trim_prefix("2: ")})" }
+  inside = xliff.read(outcome.text).layouts[1].target.inside
+  outcome.text[inside.from..inside.to]
 }
 
 const screws = "Tighten all the screws."

@@ -1,10 +1,6 @@
 // Whole jobs that are run with --any-wording: the report, and what the file then holds.
-import ./runs { Form, Outcome, doubtful, translations_in }
+import ./runs { Form, comment, doubtful, spread, translations_in }
 import ./samples { file, split_unit, unit }
-
-fn spread(corrections: Str, text: Str, any_wording: Bool = true) -> Outcome {
-  runs.spread(corrections, text, any_wording)
-}
 
 fn tighten(code: Str, torque: Str) -> Text { "Tighten the {code} bolts to {torque} Nm." }
 
@@ -26,7 +22,7 @@ test "she runs the job as usual, then with the option, and then as usual again" 
   right = [fixed(x200, "2,5"), fixed("M8", "4"), fixed(ab7, "12,75"), fixed("M6", "9")]
   before = translations_in(text)
 
-  first = spread(fixes, text, any_wording: false)
+  first = spread(fixes, text)
   expect first.report == [
     "1: corrected: {right[0]}",
     "2: corrected: {right[1]}",
@@ -38,7 +34,7 @@ test "she runs the job as usual, then with the option, and then as usual again" 
   ]
   expect first.translations == right[..2] + before[2..]
 
-  second = spread(fixes, first.text)
+  second = spread(fixes, first.text, any_wording: true)
   expect second.report == [
     "3: corrected: {right[2]}",
     "4: corrected: {right[3]}",
@@ -47,19 +43,21 @@ test "she runs the job as usual, then with the option, and then as usual again" 
     "2 corrected, 2 already right, 1 locked, 1 reviewed separately",
   ]
   expect second.translations == right[..] + before[4..]
-  expect second.text == spread(fixes, text).text and not second.text.contains("<note")
+  expect second.text == spread(fixes, text, any_wording: true).text
+    and not second.text.contains("<note")
 
-  third = spread(fixes, second.text, any_wording: false)
+  third = spread(fixes, second.text)
   expect third.report
     == ["5: locked", "6: reviewed separately", "4 already right, 1 locked, 1 reviewed separately"]
   expect third.text == second.text
 }
 
-fn in_polish(body: Str) -> Text { file(body).replace(`"de"`, `"pl"`) }
-
 test "another reason for doubt is the one that's given" {
-  fixes = in_polish(unit(1, "Copy 5 files to the disk.", "Skopiuj 5 plików na dysk.", "signed-off"))
-  text = in_polish(
+  fixes = file(
+    unit(1, "Copy 5 files to the disk.", "Skopiuj 5 plików na dysk.", "signed-off"),
+    language: "pl",
+  )
+  text = file(
     unit(1, "Copy 5 files to the disk.", "Kopiuj 5 zbiorów na dysk.")
       + unit(2, "Copy 7 files to the disk.", "Przegraj 7 dokumentów na dysk.")
       + unit(3, "Copy 2 files to the disk.", "Przegraj 2 dokumenty na dysk.")
@@ -67,9 +65,10 @@ test "another reason for doubt is the one that's given" {
         4,
         `Copy 8 <g id="1">files</g> to the disk.`,
         `Przegraj 8 <g id="1">dokumentów</g> na dysk.`,
-      )
+      ),
+    language: "pl",
   )
-  outcome = spread(fixes, text)
+  outcome = spread(fixes, text, any_wording: true)
   expect outcome.report == [
     "1: corrected: Skopiuj 5 plików na dysk.",
     "2: corrected: Skopiuj 7 plików na dysk.",
@@ -102,7 +101,7 @@ test "a segment that she corrected in the job replaces wordings that tie" {
   )
   text = file(hers + repeat + unit(3, wait(20), "Erst nach 20 Minuten neu starten."))
 
-  outcome = spread(text, text)
+  outcome = spread(text, text, any_wording: true)
   expect outcome.report == [
     "2/4: corrected: {warten(10)}",
     "3: corrected: {warten(20)}",
@@ -121,7 +120,11 @@ test "a group's review mark protects a repeat with the option too" {
     unit(1, wait(5), "Warte 5 Minuten.")
       + "{group}{unit(2, wait(6), "Erst nach 6 Minuten.")}</group>"
   )
-  expect spread(file("{group}{unit(1, wait(5), warten(5))}</group>"), text).report
+  expect spread(
+    file("{group}{unit(1, wait(5), warten(5))}</group>"),
+    text,
+    any_wording: true,
+  ).report
     == ["1: corrected: {warten(5)}", "2: reviewed separately", "1 corrected, 1 reviewed separately"]
 }
 
@@ -129,9 +132,9 @@ test "an approval does just the same with the option as without it" {
   fixes = file(unit(1, wait(5), warten(5), "signed-off"))
   text =
     file(unit(1, wait(5), warten(5)) + unit(2, wait(6), "Warte 6 Minuten.") + unit(3, wait(7), ""))
-  outcome = spread(fixes, text)
+  outcome = spread(fixes, text, any_wording: true)
   expect outcome.translations == [warten(5), "Warte 6 Minuten.", warten(7)]
-  expect outcome == spread(fixes, text, any_wording: false)
+  expect outcome == spread(fixes, text)
 }
 
 const close = "Close the cover before you start."
@@ -143,8 +146,8 @@ fn link(language: Str, text: Str) -> Text {
 }
 
 fn would_lose(id: Int, suggestion: Str) -> Text {
-  "{id}: doubtful: The correction of manual#1 wasn't applied, because this sentence's translation"
-    + " has a tag that would be lost. Suggested: “{suggestion}”"
+  reason = "this sentence's translation has a tag that would be lost"
+  "{id}: doubtful: {comment("1", reason, suggestion)}"
 }
 
 test "the option doesn't turn a footnote or a link back into English" {
@@ -157,7 +160,8 @@ test "the option doesn't turn a footnote or a link back into English" {
       + form.sentence(5, close, `Deckel <x id="9"/>zu.`)
       + form.sentence(6, close, `<mrk mtype="protected">Cover</mrk> zu.`)
   )
-  outcome = spread(file(form.sentence(1, close, "Haube zu.", "signed-off")), text)
+  outcome =
+    spread(file(form.sentence(1, close, "Haube zu.", "signed-off")), text, any_wording: true)
   expect outcome.report == [
     "1: corrected: Haube zu.",
     would_lose(2, "Haube zu.{risk}"),
@@ -196,7 +200,7 @@ test "the option replaces a wording just if each of its tags is one of the origi
   (present, adapted) = ("Klappe zu.{own.join("")}", "Haube zu.{tags.join("")}")
   text =
     file(form.sentence(1, close, "Deckel zu.") + form.sentence(2, close + tags.join(""), present))
-  outcome = spread(file(form.sentence(1, close, "Haube zu.", "final")), text)
+  outcome = spread(file(form.sentence(1, close, "Haube zu.", "final")), text, any_wording: true)
   if own.all(tag => tags.has(tag)) {
     expect outcome.translations[1] == adapted
   } else {

@@ -1,7 +1,7 @@
-// Helpers that run a job of one file, whose sentences may be units or segments.
+// Helpers that run a whole job, whose sentences may be units or segments.
 import ./content
 import ./doubts { Doubt }
-import ./job { File }
+import ./job { File, Results }
 import ./samples
 import ./xliff
 
@@ -20,28 +20,43 @@ pub fn Form.sentence(
   samples.split_unit(id, "[only:{original}]", target)
 }
 
+// Returns the first run's results, and checks that a second run changes nothing.
+pub fn run_twice(corrections: Str, texts: [Text], any_wording: Bool) -> Results {
+  fixes = File { name: "fixes", text: corrections }
+  first = job.run(fixes, texts.map(text => File { name: "job", text }), any_wording)
+  saved = List.filled_by(texts.size, at => first.new_texts[at] else texts[at])
+  second = job.run(fixes, saved.map(text => File { name: "job", text }), any_wording)
+  expect second.new_texts.all(text => text is none)
+  first
+}
+
+// What a job of one file holds after a run, and the report's lines without the file's name.
 pub data Outcome { text: Text, report: List<Text>, translations: List<Text> }
 
 pub fn translations_in(text: Str) -> List<Text> {
   xliff.read(text).sentences.map(found => content.display(found.translation))
 }
 
-// Also checks that a second run changes nothing.
 pub fn spread(corrections: Str, text: Str, any_wording: Bool = false) -> Outcome {
-  fixes = File { name: "fixes", text: corrections }
-  results = job.run(fixes, [File { name: "job", text }], any_wording)
+  results = run_twice(corrections, [text], any_wording)
   after: Text = results.new_texts[0] else text
-  expect job.run(fixes, [File { name: "job", text: after }], any_wording).new_texts[0] is none
+  lines = results.report.lines()
+  expect results.report.ends_with("\n")
+  expect lines[..lines.size - 1].all(line => line.starts_with("job: "))
   Outcome {
     text: after,
-    report: results.report.lines().map(line => line.trim_prefix("job: ").replace("/only", "")),
+    report: lines.map(line => line.trim_prefix("job: ").replace("/only", "")),
     translations: translations_in(after),
   }
 }
 
-// The report's line for a sentence that doubts the correction of sentence `hers`.
+// The comment on a sentence that doubts the correction of the sentence with the label `hers`.
+pub fn comment(hers: Str, reason: Str, suggestion: Str? = none) -> Text {
+  because = "The correction of manual#{hers} wasn't applied, because {reason}."
+  if suggestion is some(text) { "{because} Suggested: “{text}”" } else { because }
+}
+
+// The report's line for such a sentence.
 pub fn doubtful(id: Int, doubt: Doubt, suggestion: Str? = none, hers: Int = 1) -> Text {
-  comment = "The correction of manual#{hers} wasn't applied, because {doubt.reason}."
-  line = "{id}: doubtful: {comment}"
-  if suggestion is some(text) { "{line} Suggested: “{text}”" } else { line }
+  "{id}: doubtful: {comment("{hers}", doubt.reason, suggestion)}"
 }

@@ -45,9 +45,9 @@ pub fn sentence(original: Str, translation: Str) -> Sentence {
   }
 }
 
-// An XLIFF file with one document, translated from English into German.
-pub fn file(body: Str, document: Str = "manual") -> Text {
-  languages = `source-language="en" target-language="de"`
+// An XLIFF file with one document, which is translated from English.
+pub fn file(body: Str, document: Str = "manual", language: Str = "de") -> Text {
+  languages = "source-language=\"en\" target-language=\"{language}\""
   "<xliff version=\"1.2\"><file original=\"{document}\" {languages}><body>{body}</body></file></xliff>"
 }
 

@@ -1,6 +1,6 @@
 // Generated files in every layout, compared byte for byte with what they should hold after a run.
 import ./doubts { Doubt }
-import ./job { File }
+import ./runs { comment, run_twice }
 import ./samples { parse }
 import ./xliff
 
@@ -104,8 +104,8 @@ fn Unit.target(self, count: Int, effect: Effect) -> Text {
   if @content == :no_target { return "" }
   if @content == :empty_target { return "{start}/>" }
   if effect == :nothing { return "{start}>{present}</@target>" }
-  "{start}>{present}</@target>^<@note from=\"spread\">The correction of first#0 wasn't applied,"
-    + " because {Doubt.wording.reason}. Suggested: “{escaped(corrected(count))}”</@note>"
+  doubt = comment("0", Doubt.wording.reason, escaped(corrected(count)))
+  "{start}>{present}</@target>^<@note from=\"spread\">{doubt}</@note>"
 }
 
 fn Unit.markup(self, id: Int, count: Int, effect: Effect) -> Text {
@@ -146,22 +146,16 @@ fn Sheet.text(self, number: Int, is_after_run: Bool, any_wording: Bool = false) 
 
 // Her own sentence is in a file of its own, which comes last.
 fn check_run(sheets: [Sheet], any_wording: Bool) {
-  hers = samples.file(samples.unit(0, original(2), "Größe &amp; Zahl: 2"), "first")
-  fixes = samples.file(samples.unit(0, original(2), escaped(corrected(2)), "final"), "first")
+  hers = samples.file(samples.unit(0, original(2), "Größe &amp; Zahl: 2"))
+  fixes = samples.file(samples.unit(0, original(2), escaped(corrected(2)), "final"))
   before = List.filled_by(sheets.size, at => sheets[at].text(at, is_after_run: false))
   after = List.filled_by(sheets.size, at => sheets[at].text(at, is_after_run: true, any_wording))
-  corrections = File { name: "fixes", text: fixes }
-
-  texts = before + [hers]
-  first = job.run(corrections, texts.map(text => File { name: "job", text }), any_wording).new_texts
+  first = run_twice(fixes, before + [hers], any_wording).new_texts
   for at in 0..sheets.size {
     expect first[at] == if after[at] == before[at] { none } else { after[at] }
   }
 
-  saved = after + [first[sheets.size] else panic("her own sentence is corrected")]
-  second =
-    job.run(corrections, saved.map(text => File { name: "job", text }), any_wording).new_texts
-  expect second.all(text => text is none)
+  expect first[sheets.size] is not none
 }
 
 fn check(sheets: [Sheet]) {

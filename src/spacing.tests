@@ -1,7 +1,7 @@
 // However an original is spaced, its repeats get what they would with single spaces.
 import fnv
 import ./content
-import ./job { File }
+import ./runs { spread }
 import ./samples { file, parse, unit }
 import ./xliff
 
@@ -49,7 +49,7 @@ const rows: List<(Text, Text, Text)> = [
 ]
 
 // Her copy is spaced differently from the job, and so are the job's sentences from each other.
-fn report_for(spacings: [Spacing]) -> Text {
+fn report_for(spacings: [Spacing]) -> List<Text> {
   var units = "", corrected = ""
   for id, (original, translation, correction) in rows {
     units.add(unit(id, spacings[id % spacings.size].apply(original), translation))
@@ -57,12 +57,9 @@ fn report_for(spacings: [Spacing]) -> Text {
     corrected.add(unit(id, spacings[(id + 1) % spacings.size].apply(original), correction, "final"))
   }
 
-  (corrections_text, before) = (file(corrected), file(units))
-  corrections = File { name: "fixes", text: corrections_text }
-  results = job.run(corrections, [File { name: "job", text: before }])
-  after = results.new_texts[0] else panic("her own sentences are corrected")
-  expect job.run(corrections, [File { name: "job", text: after }]).new_texts[0] is none
-  results.report
+  outcome = spread(file(corrected), file(units))
+  expect outcome.text != file(units)
+  outcome.report
 }
 
 test "a job's outcome doesn't depend on how its originals are spaced" (
@@ -72,7 +69,7 @@ test "a job's outcome doesn't depend on how its originals are spaced" (
 ) {
   single = Spacing { start: none, first: Run { first: :plain, rest: [] }, rest: [], end: none }
   expected = report_for([single])
-  expect expected.ends_with("4 corrected, 3 doubtful\n")
+  expect expected.last() == "4 corrected, 3 doubtful"
   expect report_for([first, second] + rest) == expected
 }
 

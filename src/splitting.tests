@@ -2,6 +2,7 @@
 import ./corrections { Problem, Rejected, Rejection }
 import ./doubts { Doubt }
 import ./job { File }
+import ./runs { Outcome, comment, spread }
 import ./samples { file, marked, parse, split_unit, unit }
 import ./xliff
 
@@ -14,37 +15,23 @@ fn fixed(torque: Int) -> Text { "Die Schrauben M8 mit {torque} Nm anziehen." }
 const switch_off = "Switch the machine off first."
 const ausmachen = "Zuerst die Maschine ausmachen."
 
-data Outcome { body: Text, report: List<Text> }
-
-// Also checks that a second run changes nothing.
-fn spread(corrections: Str, body: Str) -> Outcome {
-  fixes = File { name: "fixes", text: file(corrections) }
-  results = job.run(fixes, [File { name: "job", text: file(body) }])
-  after = results.new_texts[0] else file(body)
-  expect job.run(fixes, [File { name: "job", text: after }]).new_texts[0] is none
+fn Outcome.body(self) -> Text {
   (start, end) = file("|").cut('|')
-  Outcome {
-    body: after.trim_prefix(start).trim_suffix(end else ""),
-    report: results.report.lines().map(line => Text(line.trim_prefix("job: "))),
-  }
+  @text.trim_prefix(start).trim_suffix(end else "")
 }
 
-// She corrects unit 0, and `body` has the repeats.
+// She corrects unit 0, and `body` has the repeats. The outcome leaves out her unit and the totals.
 fn spread_to(body: Str) -> Outcome {
   hers = unit(0, tighten(3), fixed(3), "final")
-  outcome = spread(hers, unit(0, tighten(3), usual(3)) + body)
+  outcome = spread(file(hers), file(unit(0, tighten(3), usual(3)) + body))
   Outcome {
-    body: outcome.body.cut_text("</trans-unit>").1 else "",
+    text: file(outcome.body().cut_text("</trans-unit>").1 else ""),
     report: outcome.report[1..outcome.report.size - 1],
+    translations: outcome.translations[1..],
   }
 }
 
 fn corrected(label: Str, torque: Int) -> Text { "{label}: corrected: {fixed(torque)}" }
-
-fn comment(correction: Str, doubt: Doubt, suggestion: Str? = none) -> Text {
-  reason = "The correction of manual#{correction} wasn't applied, because {doubt.reason}."
-  if suggestion is some(text) { "{reason} Suggested: “{text}”" } else { reason }
-}
 
 fn note(mid: Str, text: Str) -> Text { "<note from=\"spread\">Segment {mid}: {text}</note>" }
 
@@ -58,10 +45,10 @@ test "each segment is written or commented on by itself, in whatever order they 
   originals =
     "<g id='1'>[a:{tighten(4)}] [b:{switch_off}]</g> 7 [c:{tighten(5)}]<x/>[d:{tighten(6)}]"
   target = "<target state='new'>[d: {usual(6)}]<x/>[c:Anders.] 7 <g id='1'>[b:Aus.]\n[a:{usual(4)}]</g></target>"
-  doubt = comment("0", :wording, fixed(5))
+  doubt = comment("0", Doubt.wording.reason, fixed(5))
   outcome = spread_to(split_unit(1, originals, target))
   expect outcome.report == [corrected("1/a", 4), "1/c: doubtful: {doubt}", corrected("1/d", 6)]
-  expect outcome.body == split_unit(
+  expect outcome.body() == split_unit(
     1,
     originals,
     target.replace(usual(4), fixed(4)).replace(usual(6), fixed(6))
@@ -80,14 +67,16 @@ test "a segment's comment replaces only its own" {
   )
     .replace("?", mid)
     .replace("</target>", "</target>{note(mid, "Kept")}{note("2", "Old")}{note("1", "Old")}")
-  expect spread_to(body).body.ends_with(
-    "</target>{note("2", comment("0", :wording, fixed(5)))}{version("1", 4, usual(4))}{note(mid, "Kept")}</trans-unit>"
-  )
+  expect spread_to(body)
+    .body()
+    .ends_with(
+      "</target>{note("2", comment("0", Doubt.wording.reason, fixed(5)))}{version("1", 4, usual(4))}{note(mid, "Kept")}</trans-unit>"
+    )
 }
 
 test "a mid is escaped where it's written" {
   body = split_unit(1, "[&quot;&lt;:{tighten(4)}]", "<target>[&quot;&lt;:{usual(4)}]</target>")
-  expect spread_to(body).body.contains(version("&quot;&lt;", 4, usual(4)))
+  expect spread_to(body).body().contains(version("&quot;&lt;", 4, usual(4)))
 }
 
 test "a target with one segment changes its state as an unsplit one does" {
@@ -95,8 +84,8 @@ test "a target with one segment changes its state as an unsplit one does" {
   hers = split_unit(1, "[1:{tighten(3)}]", "<target state='final'>[1:{fixed(3)}]</target>")
   target = "<target state=\"?\">[1:{fixed(3)}]</target>{version("1", 3, usual(3))}"
   after = split_unit(1, "[1:{tighten(3)}]", target)
-  expect spread(hers, before).body == after.replace("?", "signed-off")
-  expect spread_to(before).body == after.replace("?", "translated")
+  expect spread(file(hers), file(before)).body() == after.replace("?", "signed-off")
+  expect spread_to(before).body() == after.replace("?", "translated")
 }
 
 fn paragraph(id: Int, torque: Int, state: Str, first: Str, second: Str = ausmachen) -> Text {
@@ -107,31 +96,33 @@ fn paragraph(id: Int, torque: Int, state: Str, first: Str, second: Str = ausmach
 test "a segment that she corrected stays reviewed, and the one beside it doesn't" {
   third = "<target state=\"translated\">[1:Erst das Gerät abstellen.] [2:{usual(5)}]</target>"
   first = spread(
-    paragraph(1, 3, "signed-off", fixed(3)),
-    paragraph(1, 3, "translated", usual(3))
-      + paragraph(2, 4, "translated", usual(4))
-      + split_unit(3, "[1:{switch_off}] [2:{tighten(5)}]", third),
+    file(paragraph(1, 3, "signed-off", fixed(3))),
+    file(
+      paragraph(1, 3, "translated", usual(3))
+        + paragraph(2, 4, "translated", usual(4))
+        + split_unit(3, "[1:{switch_off}] [2:{tighten(5)}]", third)
+    ),
   )
   expect first.report == [
     corrected("1/1", 3),
     corrected("2/1", 4),
-    "3/1: doubtful: {comment("1/2", :wording, ausmachen)}",
+    "3/1: doubtful: {comment("1/2", Doubt.wording.reason, ausmachen)}",
     corrected("3/2", 5),
     "3 corrected, 2 already right, 1 doubtful",
   ]
-  expect first.body.contains(version("1", 3, usual(3), " signed-off"))
-  expect not first.body.contains(`state="signed-off"`)
+  expect first.body().contains(version("1", 3, usual(3), " signed-off"))
+  expect not first.body().contains(`state="signed-off"`)
 
   // As a state would, that outlasts an edit.
-  body = first.body.replace(fixed(3), each(fixed(3), "M8: 3 Nm."))
+  body = first.body().replace(fixed(3), each(fixed(3), "M8: 3 Nm."))
   ausschalten = "Zuerst die Maschine ausschalten."
   second = paragraph(2, 4, "signed-off", "Die Schrauben M8 mit 4 Nm festziehen.", ausschalten)
-  expect spread(second, body).report == [
+  expect spread(file(second), file(body)).report == [
     "1/1: reviewed separately",
     "1/2: corrected: {ausschalten}",
     "2/1: corrected: Die Schrauben M8 mit 4 Nm festziehen.",
     "2/2: corrected: {ausschalten}",
-    "3/1: doubtful: {comment("2/2", :wording, ausschalten)}",
+    "3/1: doubtful: {comment("2/2", Doubt.wording.reason, ausschalten)}",
     "3/2: corrected: Die Schrauben M8 mit 5 Nm festziehen.",
     "4 corrected, 1 reviewed separately, 1 doubtful",
   ]
@@ -178,7 +169,7 @@ test "a <seg-source> without marks splits nothing, and a new target follows it" 
   start = "<trans-unit id='1'><source>{tighten(4)}</source><seg-source>{tighten(4)}</seg-source>"
   outcome = spread_to("{start}</trans-unit>")
   expect outcome.report == [corrected("1", 4)]
-  expect outcome.body.starts_with("{start}<target state=\"translated\">{fixed(4)}</target>")
+  expect outcome.body().starts_with("{start}<target state=\"translated\">{fixed(4)}</target>")
 }
 
 // Tries `body` in the job and in the corrections.
@@ -224,7 +215,7 @@ test "an entry speaks for its segment alone" {
   )
   found = spread_to(pair(entry))
   expect found.report == [outcome, corrected("1/2", 5)]
-  expect found.body.ends_with("{entry}</trans-unit>")
+  expect found.body().ends_with("{entry}</trans-unit>")
 }
 
 test "in a mid, _x0020_ stands for a space" {
@@ -247,7 +238,7 @@ test "the segment that she corrected is approved in its entry, and the state sta
   hers = split_unit(1, originals, new_target + entries(["id='1' conf='ApprovedSignOff'"]))
   before = split_unit(1, originals, target + entries([each("id='1' ", "id='1' conf = 'Draft' ")]))
   approved = entries([`id='1' conf="ApprovedTranslation" `])
-  expect spread(hers, before).body
+  expect spread(file(hers), file(before)).body()
     == split_unit(1, originals, new_target + version("1", 3, usual(3)) + approved)
 }
 
@@ -256,12 +247,12 @@ test "a blank segment, or a copy whose entry has no conf, is filled in and marke
   target = `<target><mrk mtype="seg" mid="1"/> `
     + "[2:{tighten(5)}] [3:{tighten(6)}] [4:{usual(7)}] [5:{tighten(8)}]</target>"
   before = entries(["id='1' conf='Draft'", "id='2'", "id='3' conf='Draft'", "id='4'"])
-  expect spread_to(split_unit(1, originals, target + before)).body == split_unit(
+  expect spread_to(split_unit(1, originals, target + before)).body() == split_unit(
     1,
     originals,
     "<target>[1:{fixed(4)}] [2:{fixed(5)}] [3:{tighten(6)}] [4:{fixed(7)}] [5:{tighten(8)}]</target>"
-      + note("3", comment("0", :wording, fixed(6)))
-      + note("5", comment("0", :wording, fixed(8)))
+      + note("3", comment("0", Doubt.wording.reason, fixed(6)))
+      + note("5", comment("0", Doubt.wording.reason, fixed(8)))
       + version("1", 4, "")
       + version("2", 5, tighten(5)).replace("<target>", `<target state="new">`)
       + version("4", 7, usual(7))
@@ -279,38 +270,38 @@ test "a copy that a run wrote is a wording, though its target is still new" {
   body = unit(0, tighten(3), usual(3))
     + unit(1, tighten(4), "Anders.")
     + split_unit(2, "[1:{tighten(5)}] [2:{switch_off}]", target)
-  first = spread(unit(0, tighten(3), tighten(3), "final"), body)
-  expect spread(unit(1, tighten(4), fixed(4), "final"), first.body).report
-    .has("2/1: doubtful: {comment("1", :wording, fixed(5))}")
+  first = spread(file(unit(0, tighten(3), tighten(3), "final")), file(body))
+  expect spread(file(unit(1, tighten(4), fixed(4), "final")), first.text).report
+    .has("2/1: doubtful: {comment("1", Doubt.wording.reason, fixed(5))}")
 }
 
 test "a missing or blank target is made from all that's outside the marks" {
   originals = "<g id='1'>[1:{switch_off}] [2:{tighten(4)} ]</g> &amp; [3:{tighten(5)}][4:Stop]<x/>"
   made = "<g id='1'>[1:] [2:{fixed(4)} ]</g> &amp; [3:{fixed(5)}][4:]<x/></target>"
   versions = version("2", 4, "") + version("3", 5, "")
-  expect spread_to(split_unit(1, originals, each("", "<target/>", "<target>\n </target>"))).body
+  expect spread_to(split_unit(1, originals, each("", "<target/>", "<target>\n </target>"))).body()
     == split_unit(1, originals, "<target>{made}{versions}")
-  expect spread_to(split_unit(1, originals, `<target xml:lang='de' state="new"/>`)).body
+  expect spread_to(split_unit(1, originals, `<target xml:lang='de' state="new"/>`)).body()
     == split_unit(1, originals, "<target xml:lang='de' state=\"new\">{made}{versions}")
 }
 
 test "a target that's made for a lone segment gets a state, unless there's an entry" {
   (originals, blank) = ("<g>[1:{tighten(4)}]</g>", each("", "<target/>"))
   made = "<g>[1:{fixed(4)}]</g></target>{version("1", 4, "")}"
-  expect spread_to(split_unit(1, originals, blank)).body
+  expect spread_to(split_unit(1, originals, blank)).body()
     == split_unit(1, originals, "<target state=\"translated\">{made}")
-  expect spread_to(split_unit(1, originals, blank + entries(["id='1'"]))).body
+  expect spread_to(split_unit(1, originals, blank + entries(["id='1'"]))).body()
     == split_unit(1, originals, "<target>{made}{entries([`id='1' conf="Translated"`])}")
 }
 
 test "a comment alone makes no target, and follows one that's made" {
   doubtful = "[1:Tighten the <g>M8</g> bolts to 4 Nm.]"
-  doubt = note("1", comment("0", :tags))
-  expect spread_to(split_unit(1, doubtful + "[2:Stop]", "")).body
+  doubt = note("1", comment("0", Doubt.tags.reason))
+  expect spread_to(split_unit(1, doubtful + "[2:Stop]", "")).body()
     == split_unit(1, doubtful + "[2:Stop]", doubt)
 
   originals = "{doubtful}[2:{tighten(5)}]"
-  expect spread_to(split_unit(1, originals, "")).body
+  expect spread_to(split_unit(1, originals, "")).body()
     == split_unit(1, originals, "<target>[1:][2:{fixed(5)}]</target>{doubt}{version("2", 5, "")}")
 }
 
@@ -334,14 +325,14 @@ fn missplit_target() -> Text {
 fn two_torques(rest: Str) -> Text { split_unit(1, "[1:{tighten(4)}] [2:{tighten(5)}]", rest) }
 
 test "each unprotected repeat is doubtful where a target doesn't have each mark once" {
-  (target, doubt) = (missplit_target(), comment("0", :missplit))
+  (target, doubt) = (missplit_target(), comment("0", Doubt.missplit.reason))
   outcome = spread_to(two_torques(target))
   expect outcome.report == ["1/1: doubtful: {doubt}", "1/2: doubtful: {doubt}"]
-  expect outcome.body == two_torques(target + note("1", doubt) + note("2", doubt))
+  expect outcome.body() == two_torques(target + note("1", doubt) + note("2", doubt))
 
   protected = two_torques(target + entries(["id='1' locked='1'", "id='2' conf='ApprovedSignOff'"]))
-  expect spread_to(protected)
-    == Outcome { body: protected, report: ["1/1: locked", "1/2: reviewed separately"] }
+  left = spread_to(protected)
+  expect left.body() == protected and left.report == ["1/1: locked", "1/2: reviewed separately"]
 }
 
 test "a lock counts in a missplit target too" {
@@ -349,7 +340,7 @@ test "a lock counts in a missplit target too" {
   expect spread_to(whole).report == ["1/1: locked", "1/2: locked"]
   expect spread_to(
     two_torques("<target><g locked='1'>[1:{usual(4)}]</g>{usual(5)}</target>")
-  ).report == ["1/1: locked", "1/2: doubtful: {comment("0", :missplit)}"]
+  ).report == ["1/1: locked", "1/2: doubtful: {comment("0", Doubt.missplit.reason)}"]
 }
 
 test "a correction that's made in or on a missplit unit refuses the run" {
@@ -359,14 +350,15 @@ test "a correction that's made in or on a missplit unit refuses the run" {
     (two_torques(target + approved), pair(), Problem.missplit),
     (pair(approved), two_torques(target), Problem.missplit_in_job),
   )
-  expect spread(hers, body) fails Rejected {
+  expect spread(file(hers), file(body)) fails Rejected {
     rejections: [Rejection { correction: "manual#1/2", problem }],
   }
 }
 
 test "a missplit unit in CORRECTIONS does no harm if it isn't reviewed" {
   hers = unit(0, tighten(3), fixed(3), "final") + two_torques(missplit_target())
-  expect spread(hers, unit(0, tighten(3), usual(3))).report == [corrected("0", 3), "1 corrected"]
+  expect spread(file(hers), file(unit(0, tighten(3), usual(3)))).report
+    == [corrected("0", 3), "1 corrected"]
 }
 
 test "segments and unsplit units are repeats of each other" {
@@ -392,7 +384,7 @@ test "segments and unsplit units are repeats of each other" {
     + unit(3, tighten(9), usual(9))
     + unit(4, tighten(30), usual(30))
       .replace("<target", "<seg-source>{tighten(30)}</seg-source><target")
-  first = spread(hers, body)
+  first = spread(file(hers), file(body))
   expect first.report == [
     "1/2: corrected: Die Schrauben {x200} mit 2,5 Nm anziehen.",
     "2/3: corrected: Die Schrauben {ab7} mit 12,75 Nm anziehen.",
@@ -401,7 +393,7 @@ test "segments and unsplit units are repeats of each other" {
     corrected("4", 30),
     "5 corrected",
   ]
-  expect spread(hers, first.body).report == ["5 already right"]
+  expect spread(file(hers), first.text).report == ["5 already right"]
 }
 
 test "neighbors run on across units, and past those between paragraphs" {
@@ -420,8 +412,8 @@ test "neighbors run on across units, and past those between paragraphs" {
     gap + unit(12, "Open", "Offen") + split_unit(13, "[11:{appears}]", ""),
   ]
   approved = "<target>[2:Öffnen]</target>{entries(["id='2' conf='ApprovedSignOff'"])}"
-  doubt = comment("3/2", :neighbors, "Öffnen")
-  expect spread(split_unit(3, "[2:Open]", approved), units.join(gap)).report == [
+  doubt = comment("3/2", Doubt.neighbors.reason, "Öffnen")
+  expect spread(file(split_unit(3, "[2:Open]", approved)), file(units.join(gap))).report == [
     "3/2: corrected: Öffnen",
     "7/5: doubtful: {doubt}",
     "9/7: corrected: Öffnen",
@@ -435,6 +427,9 @@ test "copies in a new target are filled in, and the others stay untranslated for
   originals = "[1:{tighten(7)}] [2:{switch_off}] [3:{tighten(8)}]"
   first = spread_to(split_unit(1, originals, "<target state='new'>{originals}</target>"))
   expect first.report == [corrected("1/1", 7), corrected("1/3", 8)]
-  second = spread(unit(2, switch_off, ausmachen, "final"), first.body + unit(2, switch_off, "Aus."))
+  second = spread(
+    file(unit(2, switch_off, ausmachen, "final")),
+    file(first.body() + unit(2, switch_off, "Aus.")),
+  )
   expect second.report[0] == "1/2: corrected: {ausmachen}"
 }
