@@ -1,13 +1,57 @@
-// A reviewer signs off a sentence, unchanged, in a copy that she took before other runs.
+// A reviewer signs off a sentence without changing it, perhaps in a copy that she took before other
+// runs.
 import ./runs { Form, doubtful, spread }
-import ./samples { file }
+import ./samples { bolts, file, signed_off, tighten, unit, with_attribute }
 import ./xliff
+
+test "an approval fills an untranslated repeat, and leaves other wordings alone" {
+  approval = file(signed_off(4, tighten(9), "Mit 9 Nm festziehen."))
+  first = spread(
+    approval,
+    file(
+      bolts(1, 2)
+        + bolts(2, 3)
+        + bolts(3, 4)
+        + unit(4, tighten(9), "Mit 9 Nm festziehen.")
+        + "<trans-unit id=\"5\"><source>{tighten(6)}</source></trans-unit>"
+    ),
+  )
+  doubts: List<Text> = [
+    doubtful(1, :wording, "Mit 2 Nm festziehen.", hers: 4),
+    doubtful(2, :wording, "Mit 3 Nm festziehen.", hers: 4),
+    doubtful(3, :wording, "Mit 4 Nm festziehen.", hers: 4),
+  ]
+  expect first.report
+    == doubts + ["5: corrected: Mit 6 Nm festziehen.", "1 corrected, 1 already right, 3 doubtful"]
+  expect first.translations == [
+    "Bolzen auf 2 Nm drehen.",
+    "Bolzen auf 3 Nm drehen.",
+    "Bolzen auf 4 Nm drehen.",
+    "Mit 9 Nm festziehen.",
+    "Mit 6 Nm festziehen.",
+  ]
+  expect spread(approval, first.text).report == doubts + ["2 already right, 3 doubtful"]
+}
+
+test "approving what an earlier run wrote doesn't replace the wording that it replaced" {
+  earlier =
+    spread(file(signed_off(1, tighten(2), "Mit 2 Nm festziehen.")), file(bolts(1, 2) + bolts(2, 3)))
+  grown = earlier.text.replace("</body>", "{bolts(3, 4)}</body>")
+  expect spread(file(signed_off(2, tighten(3), "Mit 3 Nm festziehen.")), grown).report
+    == [doubtful(3, :wording, "Mit 4 Nm festziehen.", hers: 2), "2 already right, 1 doubtful"]
+}
+
+test "a new copy that's approved in the job itself replaces no wording" {
+  hers = with_attribute(unit(1, tighten(2), tighten(2), "new"), "trans-unit", `approved="yes"`)
+  expect spread(file(hers), file(hers + bolts(2, 3))).report
+    == [doubtful(2, :wording, tighten(3)), "1 already right, 1 doubtful"]
+}
 
 const close = "Close the cover before you start."
 const deckel = "Vor dem Start den Deckel schließen."
 const haube = "Vor dem Start die Haube schließen."
 
-fn signed_off(form: Form, id: Int, original: Str, translation: Str) -> Text {
+fn signing_off(form: Form, id: Int, original: Str, translation: Str) -> Text {
   file(form.sentence(id, original, translation, "signed-off"))
 }
 
@@ -23,9 +67,9 @@ fn with_sentence(text: Str, sentence: Str) -> Text { text.replace("</body>", "{s
 test "a sign-off in an older copy fills in, but doesn't undo another reviewer's correction" {
   form = each(Form.all)
   first =
-    spread(signed_off(form, 1, close, haube), covers(form, [deckel, deckel, deckel, "Klappe zu."]))
+    spread(signing_off(form, 1, close, haube), covers(form, [deckel, deckel, deckel, "Klappe zu."]))
   text = with_sentence(first.text, form.sentence(5, close, ""))
-  second = spread(signed_off(form, 2, close, deckel), text, any_wording: each(false, true))
+  second = spread(signing_off(form, 2, close, deckel), text, any_wording: each(false, true))
   expect second.translations == [haube, haube, haube, "Klappe zu.", deckel]
   expect second.report == [
     "1: reviewed separately",
@@ -55,48 +99,48 @@ test "a sign-off doesn't undo a number's spelling" {
 
 test "she goes back on purpose by editing and signing off her sentence in the job too" {
   form = each(Form.all)
-  first = spread(signed_off(form, 1, close, haube), covers(form, [deckel; 4]))
-  var units = first.text.split_text("</trans-unit>").map(unit => Text(unit))
+  first = spread(signing_off(form, 1, close, haube), covers(form, [deckel; 4]))
+  var units = first.text.split_text("</trans-unit>").map(part => Text(part))
   units[1] = units[1].replace(haube, deckel).replace("translated", "signed-off")
-  second = spread(signed_off(form, 2, close, deckel), units.join("</trans-unit>"))
+  second = spread(signing_off(form, 2, close, deckel), units.join("</trans-unit>"))
   expect second.translations == [haube, deckel, deckel, deckel]
   expect second.report.last() == "2 corrected, 1 already right, 1 reviewed separately"
 }
 
 test "she can go back on purpose to what a run had filled in" {
-  first = spread(signed_off(:unit, 1, close, deckel), covers(:unit, [""; 4]))
-  second = spread(signed_off(:unit, 2, close, haube), first.text)
-  var units = second.text.split_text("</trans-unit>").map(unit => Text(unit))
+  first = spread(signing_off(:unit, 1, close, deckel), covers(:unit, [""; 4]))
+  second = spread(signing_off(:unit, 2, close, haube), first.text)
+  var units = second.text.split_text("</trans-unit>").map(part => Text(part))
   units[2] = units[2].replace(haube, deckel).replace("translated", "signed-off")
   third =
-    spread(signed_off(:unit, 3, close, deckel), units.join("</trans-unit>"), any_wording: true)
+    spread(signing_off(:unit, 3, close, deckel), units.join("</trans-unit>"), any_wording: true)
   expect third.translations == [deckel, haube, deckel, deckel]
 }
 
 test "an outdated approval fills in her own sentence, and still undoes nothing on a second run" {
   form = each(Form.all)
-  first = spread(signed_off(form, 1, close, haube), covers(form, [deckel; 4]))
-  var units = first.text.split_text("</trans-unit>").map(unit => Text(unit))
+  first = spread(signing_off(form, 1, close, haube), covers(form, [deckel; 4]))
+  var units = first.text.split_text("</trans-unit>").map(part => Text(part))
   units[1] = units[1].replace(haube, each("", close)).replace("translated", "new")
   second =
-    spread(signed_off(form, 2, close, deckel), units.join("</trans-unit>"), each(false, true))
+    spread(signing_off(form, 2, close, deckel), units.join("</trans-unit>"), each(false, true))
   expect second.translations == [haube, deckel, haube, haube]
 }
 
 test "an outdated approval competes, and lends no wording to a correction that agrees" {
   text =
-    spread(signed_off(:unit, 1, close, haube), covers(:unit, [deckel, deckel, deckel, "Zu."])).text
-  approval = samples.unit(2, close, deckel, "final")
-  rival = file(approval + samples.unit(4, close, "Klappe zu.", "final"))
+    spread(signing_off(:unit, 1, close, haube), covers(:unit, [deckel, deckel, deckel, "Zu."])).text
+  approval = unit(2, close, deckel, "final")
+  rival = file(approval + unit(4, close, "Klappe zu.", "final"))
   expect spread(rival, text).report[2].starts_with("3: competing")
 
-  agreeing = file(approval + samples.unit(4, close, deckel, "final"))
+  agreeing = file(approval + unit(4, close, deckel, "final"))
   expect spread(agreeing, text).translations == [haube, haube, haube, deckel]
   expect spread(agreeing, text, any_wording: true).translations == [haube, haube, deckel, deckel]
 }
 
 fn files(id: Int, count: Int, words: Str, state: Str = "translated") -> Text {
-  samples.unit(id, "Delete {count} file(s) right now.", "{count} {words}", state)
+  unit(id, "Delete {count} file(s) right now.", "{count} {words}", state)
 }
 
 test "a doubt of the plural comes first, unless another outdated approval has that plural" {
@@ -131,7 +175,7 @@ type Runs = List<Run> where 1 <= it.size <= 3
 // She signs off the sentence at `id` just as it stands in `her_copy`.
 fn check_sign_off(form: Form, her_copy: Str, id: Size, text: Str, any_wording: Bool) {
   (hers, job) = (xliff.read(her_copy).sentences[id], xliff.read(text).sentences)
-  fixes = signed_off(form, id, content.display(hers.original), content.display(hers.translation))
+  fixes = signing_off(form, id, content.display(hers.original), content.display(hers.translation))
   after = spread(fixes, text, any_wording).translations
   is_outdated = hers.translation != job[id].translation
   for at, sentence in job {

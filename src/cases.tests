@@ -1,68 +1,8 @@
 // Whole jobs with approvals, codes, compounds and tags: the report, and what the file then holds.
 import ./pieces { Piece }
 import ./runs { doubtful, spread }
-import ./samples { file, unit }
+import ./samples { bolts, file, signed_off, tighten, unit, with_attribute }
 import ./xliff
-
-fn signed_off(id: Int, original: Str, translation: Str) -> Text {
-  unit(id, original, translation, "signed-off")
-}
-
-fn tighten(torque: Int) -> Text { "Tighten the bolts to {torque} Nm." }
-
-fn bolts(id: Int, torque: Int) -> Text {
-  unit(id, tighten(torque), "Bolzen auf {torque} Nm drehen.")
-}
-
-test "an approval fills an untranslated repeat, and leaves other wordings alone" {
-  approval = file(signed_off(4, tighten(9), "Mit 9 Nm festziehen."))
-  first = spread(
-    approval,
-    file(
-      bolts(1, 2)
-        + bolts(2, 3)
-        + bolts(3, 4)
-        + unit(4, tighten(9), "Mit 9 Nm festziehen.")
-        + "<trans-unit id=\"5\"><source>{tighten(6)}</source></trans-unit>"
-    ),
-  )
-  doubts: List<Text> = [
-    doubtful(1, :wording, "Mit 2 Nm festziehen.", hers: 4),
-    doubtful(2, :wording, "Mit 3 Nm festziehen.", hers: 4),
-    doubtful(3, :wording, "Mit 4 Nm festziehen.", hers: 4),
-  ]
-  expect first.report
-    == doubts + ["5: corrected: Mit 6 Nm festziehen.", "1 corrected, 1 already right, 3 doubtful"]
-  expect first.translations == [
-    "Bolzen auf 2 Nm drehen.",
-    "Bolzen auf 3 Nm drehen.",
-    "Bolzen auf 4 Nm drehen.",
-    "Mit 9 Nm festziehen.",
-    "Mit 6 Nm festziehen.",
-  ]
-  expect spread(approval, first.text).report == doubts + ["2 already right, 3 doubtful"]
-}
-
-test "approving what an earlier run wrote doesn't replace the wording that it replaced" {
-  earlier =
-    spread(file(signed_off(1, tighten(2), "Mit 2 Nm festziehen.")), file(bolts(1, 2) + bolts(2, 3)))
-  grown = earlier.text.replace("</body>", "{bolts(3, 4)}</body>")
-  expect spread(file(signed_off(2, tighten(3), "Mit 3 Nm festziehen.")), grown).report
-    == [doubtful(3, :wording, "Mit 4 Nm festziehen.", hers: 2), "2 already right, 1 doubtful"]
-}
-
-test "a sentence that's signed off in the job itself replaces the commonest wording" {
-  units = [bolts(1, 2), bolts(2, 3), bolts(3, 4), signed_off(4, tighten(9), "Mit 9 Nm festziehen.")]
-  text = file(units.join(""))
-  outcome = spread(text, text)
-  expect outcome.report == [
-    "1: corrected: Mit 2 Nm festziehen.",
-    "2: corrected: Mit 3 Nm festziehen.",
-    "3: corrected: Mit 4 Nm festziehen.",
-    "3 corrected, 1 already right",
-  ]
-  expect outcome.translations == [2, 3, 4, 9].map(torque => "Mit {torque} Nm festziehen.")
-}
 
 fn replace_filter(code: Str) -> Text { "Replace the {code} filter every six months." }
 
@@ -286,61 +226,6 @@ fn halves(pieces: [Piece]) -> List<Piece> {
   pieces.filter(piece => piece.kind is not :words | :placeholder)
 }
 
-fn take_out(id: Int, translation: Str, state: Str = "translated") -> Text {
-  unit(id, "Take it out again.", translation, state)
-}
-
-test "signing off the repeats that a run corrected doesn't expose the one that it doubted" {
-  hers = take_out(1, "neu", "final")
-  first =
-    spread(file(hers), file(hers + take_out(2, "ihn") + take_out(3, "ihn") + take_out(4, "sie")))
-  expect first.translations == ["neu", "neu", "neu", "sie"]
-
-  signed = first.text.replace(`"translated">neu`, `"final">neu`)
-  all_three = [hers, take_out(2, "neu", "final"), take_out(3, "neu", "final")]
-  expect spread(file(all_three[..each(1, 3)].join("")), signed).translations == first.translations
-  expect spread(file(all_three.join("")), first.text).translations == first.translations
-}
-
-fn with_attribute(markup: Str, attribute: Str) -> Text {
-  markup.replace("<trans-unit ", "<trans-unit {attribute} ")
-}
-
-test "a sentence that has an editor's own review mark is left alone" {
-  outcome = spread(
-    file(signed_off(1, tighten(2), "Mit 2 Nm festziehen.")),
-    file(
-      bolts(1, 2)
-        + with_attribute(bolts(2, 3), `mq:status="Proofread"`)
-        + with_attribute(bolts(3, 4), `mq:status="Reviewer1Confirmed"`)
-        + bolts(4, 5).replace("translated", "x-approved")
-        + bolts(5, 6).replace("translated", "x-proofread")
-        + with_attribute(bolts(6, 7), `mq:status="ManuallyConfirmed"`)
-    ),
-  )
-  expect outcome.report
-    == ["1: corrected: Mit 2 Nm festziehen."]
-      + [2, 3, 4, 5].map(id => "{id}: reviewed separately")
-      + ["6: corrected: Mit 7 Nm festziehen.", "2 corrected, 4 reviewed separately"]
-  expect outcome.translations[1..5] == [3, 4, 5, 6].map(torque => "Bolzen auf {torque} Nm drehen.")
-}
-
-test "a proofread sentence is a correction, and a previewed one is only a repeat" {
-  phases: Text = `<phase phase-name="p" process-name="Preview"/>`
-    + `<phase phase-name="r" process-name="preview and review"/>`
-  hers = with_attribute(unit(1, tighten(2), "Mit 2 Nm festziehen."), `mq:status="Proofread"`)
-  previewed = with_attribute(bolts(2, 3), `phase-name="p"`)
-  reviewed = with_attribute(bolts(3, 4), `phase-name="r"`)
-  outcome =
-    spread(file(phases + hers + previewed), file(phases + bolts(1, 2) + previewed + reviewed))
-  expect outcome.report == [
-    "1: corrected: Mit 2 Nm festziehen.",
-    "2: corrected: Mit 3 Nm festziehen.",
-    "3: reviewed separately",
-    "2 corrected, 1 reviewed separately",
-  ]
-}
-
 fn load(weight: Str) -> Text { "The load must not exceed {weight} kg." }
 
 fn at_most(id: Int, weight: Str, translated: Str) -> Text {
@@ -505,26 +390,4 @@ test "a new target that copies its original is filled in, and signing one off is
     doubtful(8, :wording, welcome, hers: 6),
     "3 corrected, 1 already right, 4 doubtful",
   ]
-}
-
-test "a new copy that's approved in the job itself replaces no wording" {
-  hers = with_attribute(unit(1, tighten(2), tighten(2), "new"), `approved="yes"`)
-  expect spread(file(hers), file(hers + bolts(2, 3))).report
-    == [doubtful(2, :wording, tighten(3)), "1 already right, 1 doubtful"]
-}
-
-test "a group's review mark makes a correction in her copy, and protects a repeat in the job" {
-  hers = unit(1, tighten(4), "Mit 4 Nm anziehen.")
-  outcome = spread(
-    file("<group approved=\"yes\">{hers}</group>"),
-    file(bolts(1, 4) + "<group approved=\"yes\">{bolts(2, 9)}</group>" + bolts(3, 3)),
-  )
-  expect outcome.report == [
-    "1: corrected: Mit 4 Nm anziehen.",
-    "2: reviewed separately",
-    "3: corrected: Mit 3 Nm anziehen.",
-    "2 corrected, 1 reviewed separately",
-  ]
-  expect outcome.translations
-    == ["Mit 4 Nm anziehen.", "Bolzen auf 9 Nm drehen.", "Mit 3 Nm anziehen."]
 }

@@ -79,3 +79,18 @@ pub fn split_unit(id: Int, originals: Str, rest: Str) -> Text {
   source = "<source>The whole paragraph.</source><seg-source>{marked(originals)}</seg-source>"
   "<trans-unit id=\"{id}\">{source}{marked(rest)}</trans-unit>"
 }
+
+pub fn signed_off(id: Int, original: Str, translation: Str) -> Text {
+  unit(id, original, translation, "signed-off")
+}
+
+pub fn with_attribute(markup: Str, element: Str, attribute: Str) -> Text {
+  markup.replace("<{element}", "<{element} {attribute}")
+}
+
+// Sentences that the tests of several subjects use.
+pub fn tighten(torque: Int) -> Text { "Tighten the bolts to {torque} Nm." }
+
+pub fn bolts(id: Int, torque: Int) -> Text {
+  unit(id, tighten(torque), "Bolzen auf {torque} Nm drehen.")
+}

@@ -3,7 +3,7 @@ import ./corrections { Problem, Rejected, Rejection }
 import ./doubts { Doubt }
 import ./job { File }
 import ./runs { Outcome, comment, spread }
-import ./samples { file, marked, parse, split_unit, unit }
+import ./samples { file, marked, parse, split_unit, unit, with_attribute }
 import ./xliff
 
 fn tighten(torque: Int) -> Text { "Tighten the M8 bolts to {torque} Nm." }
@@ -131,10 +131,6 @@ test "a segment that she corrected stays reviewed, and the one beside it doesn't
 fn pair(rest: Str = "") -> Text {
   target = "<target>[1:{usual(4)}] [2:{usual(5)}]</target>"
   split_unit(1, "[1:{tighten(4)}] [2:{tighten(5)}]", target + rest)
-}
-
-fn with_attribute(markup: Str, element: Str, attribute: Str) -> Text {
-  markup.replace("<{element}", "<{element} {attribute}")
 }
 
 test "a lock or a review mark on or around the unit goes for all its segments" {
