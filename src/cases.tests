@@ -1,7 +1,7 @@
 // Whole jobs with approvals, codes, compounds and tags: the report, and what the file then holds.
 import ./pieces { Piece }
 import ./runs { doubtful, spread }
-import ./samples { bolts, file, signed_off, tighten, unit, with_attribute }
+import ./samples { bolts, file, signed_off, tighten, unit }
 import ./xliff
 
 fn replace_filter(code: Str) -> Text { "Replace the {code} filter every six months." }
@@ -224,116 +224,6 @@ test "wherever she moves three placeholders, a repeat's tags pair up as they did
 
 fn halves(pieces: [Piece]) -> List<Piece> {
   pieces.filter(piece => piece.kind is not :words | :placeholder)
-}
-
-fn load(weight: Str) -> Text { "The load must not exceed {weight} kg." }
-
-fn at_most(id: Int, weight: Str, translated: Str) -> Text {
-  unit(id, load(weight), "Last höchstens {translated} kg.")
-}
-
-fn corrected_load(weight: Str) -> Text { "Die Last darf {weight} kg nicht überschreiten." }
-
-test "an English separator that she left in isn't put into a repeat that was right" {
-  outcome = spread(
-    file(signed_off(1, load("1,500"), corrected_load("1,500"))),
-    file(
-      at_most(1, "1,500", "1.500")
-        + at_most(2, "2,750", "2.750")
-        + at_most(3, "12,000", "12000")
-        + at_most(4, "800", "800")
-        + at_most(5, "3,250", "3,250")
-        + unit(6, load("4,500"), "Maximal 4.500 kg laden.")
-    ),
-  )
-  expect outcome.report == [
-    "1: corrected: {corrected_load("1,500")}",
-    doubtful(2, :reverts_number, corrected_load("2,750")),
-    doubtful(3, :reverts_number, corrected_load("12,000")),
-    "4: corrected: {corrected_load("800")}",
-    "5: corrected: {corrected_load("3,250")}",
-    doubtful(6, :wording, corrected_load("4,500")),
-    "3 corrected, 3 doubtful",
-  ]
-  expect outcome.translations[1..3] == ["Last höchstens 2.750 kg.", "Last höchstens 12000 kg."]
-}
-
-fn see(torque: Str, section: Str) -> Text { "Tighten to {torque} Nm, see section {section}." }
-
-test "her decimal comma isn't put into a section that has the same number" {
-  outcome = spread(
-    file(
-      signed_off(1, load("1,500"), corrected_load("1.500"))
-        + signed_off(3, see("2.5", "3"), "Mit 2,5 Nm festziehen, siehe Abschnitt 3.")
-    ),
-    file(
-      at_most(1, "1,500", "1,500")
-        + at_most(2, "2,750", "2,750")
-        + unit(3, see("2.5", "3"), "Auf 2,5 Nm drehen, siehe Abschnitt 3.")
-        + unit(4, see("2.5", "2.5"), "Auf 2,5 Nm drehen, siehe Abschnitt 2.5.")
-        + unit(5, see("4.5", "2.5"), "Auf 4,5 Nm drehen, siehe Abschnitt 2.5.")
-    ),
-  )
-  expect outcome.report == [
-    "1: corrected: {corrected_load("1.500")}",
-    "2: corrected: {corrected_load("2.750")}",
-    "3: corrected: Mit 2,5 Nm festziehen, siehe Abschnitt 3.",
-    doubtful(4, :separators, hers: 3),
-    "5: corrected: Mit 4,5 Nm festziehen, siehe Abschnitt 2.5.",
-    "4 corrected, 1 doubtful",
-  ]
-  expect outcome.translations[3] == "Auf 2,5 Nm drehen, siehe Abschnitt 2.5."
-}
-
-fn opens(hour: Int) -> Text { "The shop opens daily at {hour}." }
-
-fn last_bus(hour: Int) -> Text { "The last bus leaves at {hour}." }
-
-test "her Turkish ending isn't put on another number" {
-  outcome = spread(
-    file(
-      signed_off(1, opens(5), "Mağaza her gün saat 5'te açılır.")
-        + signed_off(5, last_bus(5), "Son otobüs 5’te kalkar."),
-      language: "tr",
-    ),
-    file(
-      unit(1, opens(5), "Dükkan açılış saati: 5")
-        + unit(2, opens(6), "Dükkan açılış saati: 6")
-        + unit(3, opens(5), "")
-        + unit(4, opens(9), "")
-        + unit(5, last_bus(5), "Son araba 5’te kalkar.")
-        + unit(6, last_bus(3), "Son araba 3’te kalkar."),
-      language: "tr",
-    ),
-  )
-  expect outcome.report == [
-    "1: corrected: Mağaza her gün saat 5'te açılır.",
-    doubtful(2, :plural, "Mağaza her gün saat 6'te açılır."),
-    "3: corrected: Mağaza her gün saat 5'te açılır.",
-    doubtful(4, :plural, "Mağaza her gün saat 9'te açılır."),
-    "5: corrected: Son otobüs 5’te kalkar.",
-    "6: corrected: Son otobüs 3’te kalkar.",
-    "4 corrected, 2 doubtful",
-  ]
-}
-
-test "her Hungarian or Finnish ending isn't put on another number" {
-  (language, original, earlier, corrected) = each(
-    ("hu", "Now raise the value by 5.", "Érték növelése: 5", "Növelje az értéket 5-tel."),
-    ("fi", "Now divide the value by 5.", "Jakaja: 5", "Jaa arvo nyt 5:llä."),
-  )
-  outcome = spread(
-    file(signed_off(1, original, corrected), language: language),
-    file(
-      unit(1, original, earlier) + unit(2, original.replace("5", "6"), earlier.replace("5", "6")),
-      language: language,
-    ),
-  )
-  expect outcome.report == [
-    "1: corrected: {corrected}",
-    doubtful(2, :plural, corrected.replace("5", "6")),
-    "1 corrected, 1 doubtful",
-  ]
 }
 
 test "repeats are found however their originals are spaced" {

@@ -2,7 +2,7 @@
 import ./content
 import ./doubts { Doubt }
 import ./job { File, Results }
-import ./samples
+import ./samples { file, unit }
 import ./xliff
 
 pub type Form = unit | segment
@@ -15,7 +15,7 @@ pub fn Form.sentence(
   translation: Str,
   state: Str = "translated",
 ) -> Text {
-  if self == :unit { return samples.unit(id, original, translation, state) }
+  if self == :unit { return unit(id, original, translation, state) }
   target = "<target state=\"{state}\">[only:{translation}]</target>"
   samples.split_unit(id, "[only:{original}]", target)
 }
@@ -59,4 +59,23 @@ pub fn comment(hers: Str, reason: Str, suggestion: Str? = none) -> Text {
 // The report's line for such a sentence.
 pub fn doubtful(id: Int, doubt: Doubt, suggestion: Str? = none, hers: Int = 1) -> Text {
   "{id}: doubtful: {comment("{hers}", doubt.reason, suggestion)}"
+}
+
+// She has replaced the `earlier` translation of `original`.
+pub data Correction { original: Text, earlier: Text, corrected: Text, language: Text = "de" }
+
+// Returns what's written into the repeat, or else in brackets why nothing is.
+pub fn Correction.gives(self, original: Str, present: Str = "", state: Str = "translated") -> Text {
+  outcome = spread(
+    file(unit(1, @original, @corrected, "final"), language: @language),
+    file(unit(1, @original, @earlier) + unit(2, original, present, state), language: @language),
+  )
+  line = outcome.report.first_where(line => line.starts_with("2: ")) else return "(unlisted)"
+  if Doubt.all.first_where(doubt => line.contains(doubt.reason)) is some(doubt) {
+    return "({doubt.name})"
+  }
+
+  if not line.starts_with("2: corrected") { return "({line.trim_prefix("2: ")})" }
+  inside = xliff.read(outcome.text).layouts[1].target.inside
+  outcome.text[inside.from..inside.to]
 }

@@ -94,3 +94,13 @@ pub fn tighten(torque: Int) -> Text { "Tighten the bolts to {torque} Nm." }
 pub fn bolts(id: Int, torque: Int) -> Text {
   unit(id, tighten(torque), "Bolzen auf {torque} Nm drehen.")
 }
+
+pub const screws = "Tighten all the screws."
+
+pub fn limit(load: Str) -> Text { "The load limit is {load} kg." }
+
+pub fn set_to(value: Str) -> Text { "Set the value to {value} now." }
+
+pub fn see_section(value: Str, section: Str) -> Text {
+  "Tighten to {value} Nm, see section {section}."
+}
