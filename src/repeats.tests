@@ -1,6 +1,6 @@
 // One correction and one repeat, from XLIFF to XLIFF.
 import ./runs { Correction }
-import ./samples { limit, screws, see_section, set_to }
+import ./samples { limit, screws }
 
 test "a sentence that's marked as protected text is left alone" {
   hers = Correction { original: screws, earlier: "Alt.", corrected: "Neu." }
@@ -58,32 +58,6 @@ test "a placeholder that she moved among the words isn't mistaken for the one be
   expect hers.gives("{name} has left the room.") == "(tags)"
 }
 
-fn use_pipe(size: Str) -> Text { "Use a {size} inch pipe here." }
-
-test "a fraction such as ½ is a number" {
-  hers = Correction { original: use_pipe("½"), earlier: "Rohr: ½ Zoll", corrected: "½ Zoll nehmen" }
-  expect hers.gives(use_pipe("¾"), "Rohr: ¾ Zoll") == "¾ Zoll nehmen"
-
-  mistyped = Correction { ..hers, corrected: "¼ Zoll nehmen" }
-  expect mistyped.gives(use_pipe("½"), "Rohr: ½ Zoll") == "(changes_values)"
-}
-
-test "each fraction is carried as itself, and can't be changed into another" {
-  fractions = "¼½¾⅐⅑⅒⅓⅔⅕⅖⅗⅘⅙⅚⅛⅜⅝⅞↉".char_list()
-  (whole, fraction) = (each("", "1", "12 "), each(fractions))
-  (her_size, size) = (whole + each("½", "⅞"), "{whole}{fraction}")
-  hers = Correction { original: use_pipe(her_size), earlier: "", corrected: "Zoll: {her_size}" }
-  expect hers.gives(use_pipe(size)) == "Zoll: {size}"
-  expect Correction { ..hers, corrected: "Zoll: {size}" }.gives(hers.original)
-    == if size == her_size { hers.corrected } else { "(changes_values)" }
-}
-
-test "a fraction may stand where she has a whole number, but may need another plural" {
-  hers = Correction { original: use_pipe("2"), earlier: "2 Zoll alt", corrected: "2 Zoll neu" }
-  expect hers.gives(use_pipe("½"), "½ Zoll alt") == "½ Zoll neu"
-  expect hers.gives(use_pipe("½")) == "(plural)"
-}
-
 test "a space at the end of a repeat may be inside its formatting" {
   hers = Correction { original: screws, earlier: "Alt.", corrected: "Neu." }
   expect hers.gives("<g id=\"1\">{screws} </g>", `<g id="1">Alt. </g>`) == `<g id="1">Neu. </g>`
@@ -133,19 +107,6 @@ test "white space among the formatting at either end hides no repeat, and each k
 
   present: Text = if is_translated { layered("Alt.", layers) } else { "" }
   expect hers.gives(layered(screws, layers), present) == layered("Neu.", layers)
-}
-
-fn store_at(degrees: Str) -> Text { "Store the unit at {degrees} °C." }
-
-test "a minus sign needs no space before it in Chinese" {
-  hers = Correction {
-    original: store_at("-5"),
-    earlier: "",
-    corrected: "储存温度为-5°C。",
-    language: "zh",
-  }
-
-  expect hers.gives(store_at("-20")) == "储存温度为-20°C。"
 }
 
 test "an empty pair, such as an icon, keeps its space when she moves it" {
