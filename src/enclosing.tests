@@ -1,6 +1,8 @@
-// Whole jobs in which a correction could move a placeholder into or out of a pair of tags.
-import ./runs { Form, doubtful, spread }
-import ./samples { file, unit }
+// Whole jobs in which a correction could put a tag out of order, or into or out of a pair.
+import ./pieces { Piece }
+import ./runs { Correction, Form, doubtful, spread }
+import ./samples { file, screws, signed_off, unit }
+import ./xliff
 
 fn deleted(name: Str) -> Text { "{name} has deleted this file." }
 
@@ -119,4 +121,76 @@ test "a placeholder enters or leaves a pair only as hers did, and then it does" 
 
   // Drawn repeats seldom have their placeholders where she has hers.
   check(hers, corrected, Layout { ..hers, pair: own.pair })
+}
+
+fn press(tag: Str) -> Text { "Please <bx id=\"1\"/>press<ex id=\"1\"/> the {tag}big key." }
+
+test "half of a pair is never moved into another pair" {
+  (placeholder, half) = (`<x id="2"/>`, each(`<bx id="9"/>`, `<ex id="9"/>`, `<it id="9">a</it>`))
+  corrected = "<bx id=\"1\"/>Die {placeholder}Taste<ex id=\"1\"/> drücken."
+  outcome = spread(
+    file(signed_off(1, press(placeholder), corrected)),
+    file(unit(1, press(placeholder), "") + unit(2, press(half), "")),
+  )
+  expect outcome.report
+    == ["1: corrected: {corrected}", doubtful(2, :tags), "1 corrected, 1 doubtful"]
+}
+
+// Written in a row, these may make pairs, overlap, or lack their partners.
+table Tag     | markup: Str {
+  placeholder | `<x id="1"/>`
+  begin       | `<bx id="2"/>`
+  end         | `<ex id="2"/>`
+  open        | `<bpt id="3">[</bpt>`
+  close       | `<ept id="3">]</ept>`
+}
+
+fn between_words(tags: [Str], word: Str) -> Text { "{word} {tags.join(" {word} ")} {word}" }
+
+test "wherever she moves three placeholders, a repeat's tags pair up as they did" {
+  hers = [`<x id="7"/>`, `<x id="8"/>`, `<x id="9"/>`]
+  order = each([0, 1, 2], [0, 2, 1], [1, 0, 2], [1, 2, 0], [2, 0, 1], [2, 1, 0])
+  own = [each(Tag.all), each(Tag.all), each(Tag.all)].map(tag => tag.markup)
+  outcome = spread(
+    file(signed_off(1, between_words(hers, "a"), between_words(order.map(at => hers[at]), "b"))),
+    file(unit(1, between_words(hers, "a"), "") + unit(2, between_words(own, "a"), "")),
+  )
+  repeat = xliff.read(outcome.text).sentences[1]
+  if repeat.translation.is_empty() {
+    expect outcome.report[1] == doubtful(2, :tags)
+    expect order != [0, 1, 2] or repeat.original.any(piece => piece.kind == :opening)
+  } else {
+    expect outcome.translations[1] == between_words(order.map(at => own[at]), "b")
+    expect halves(repeat.translation) == halves(repeat.original)
+  }
+}
+
+fn halves(pieces: [Piece]) -> List<Piece> {
+  pieces.filter(piece => piece.kind is not :words | :placeholder)
+}
+
+fn code(id: Int, native: Str) -> Text { "<ph id=\"{id}\">&lt;{native}></ph>" }
+
+test "the tags around a repeat stay in their order" {
+  (bold, end_bold, italic, end_italic) = (code(1, "b"), code(4, "/b"), code(2, "i"), code(3, "/i"))
+  hers = Correction {
+    original: bold + screws + end_bold,
+    earlier: "",
+    corrected: "{bold}Neu.{end_bold}",
+  }
+
+  expect hers.gives(bold + italic + screws + end_italic + end_bold)
+    == "{bold}{italic}Neu.{end_italic}{end_bold}"
+}
+
+test "a placeholder that she moved among the words isn't mistaken for the one beside it" {
+  (line_break, name) = (code(1, "br"), code(2, "name"))
+  hers = Correction {
+    original: "{line_break}{name} has left the room.",
+    earlier: "",
+    corrected: "{line_break}Soeben ging {name}.",
+  }
+
+  expect hers.gives(hers.original) == hers.corrected
+  expect hers.gives("{name} has left the room.") == "(tags)"
 }

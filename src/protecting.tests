@@ -1,7 +1,13 @@
 // Whole jobs whose sentences have protected words or locked tags.
-import ./runs { Form, comment, spread }
-import ./samples { file, unit }
+import ./runs { Correction, Form, comment, spread }
+import ./samples { file, screws, unit }
 import ./xliff
+
+test "a sentence that's marked as protected text is left alone" {
+  hers = Correction { original: screws, earlier: "Alt.", corrected: "Neu." }
+  start = each(`<mrk mtype="protected">`, `<mrk mtype="seg" mq:locked="true">`)
+  expect hers.gives("{start}{screws}</mrk>", "{start}Alt.</mrk>") == "(locked)"
+}
 
 fn bold(text: Str) -> Text { "<g id=\"1\">{text}</g>" }
 

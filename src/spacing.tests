@@ -1,9 +1,38 @@
 // However an original is spaced, its repeats get what they would with single spaces.
 import fnv
 import ./content
-import ./runs { spread }
-import ./samples { file, parse, unit }
+import ./runs { doubtful, spread }
+import ./samples { bolts, file, parse, signed_off, tighten, unit }
 import ./xliff
+
+test "repeats are found however their originals are spaced" {
+  hers = file(signed_off(1, tighten(2), "Mit 2 Nm festziehen."))
+  first = spread(
+    hers,
+    file(
+      bolts(1, 2)
+        + unit(2, "Tighten the bolts to  5 Nm.", "Bolzen auf 5 Nm drehen.")
+        + unit(3, "Tighten the bolts\n  to 8 Nm.", "Bolzen auf 8 Nm drehen.")
+        + unit(4, "Tighten the bolts to 3\u{a0}Nm.", "Bolzen auf 3 Nm drehen.")
+        + unit(5, "Tighten the bolts to 6\u{202f}Nm.", "Bolzen auf 6\u{202f}Nm drehen.")
+        + unit(6, "Tighten the bolts to 4 Nm.\u{a0}", "Bolzen auf 4 Nm drehen.\u{a0}")
+        + unit(7, "Tighten the bolts to 7Nm.", "Bolzen auf 7 Nm drehen.")
+        + unit(8, `Tighten the <x id="1"/> bolts to 9 Nm.`, `Bolzen <x id="1"/> auf 9 Nm drehen.`)
+    ),
+  )
+  doubt = doubtful(5, :wording, "Mit 6 Nm festziehen.")
+  expect first.report == [
+    "1: corrected: Mit 2 Nm festziehen.",
+    "2: corrected: Mit 5 Nm festziehen.",
+    "3: corrected: Mit 8 Nm festziehen.",
+    "4: corrected: Mit 3 Nm festziehen.",
+    doubt,
+    "6: corrected: Mit 4 Nm festziehen.",
+    "5 corrected, 1 doubtful",
+  ]
+  expect first.text.contains(">Mit 4 Nm festziehen.\u{a0}</target>")
+  expect spread(hers, first.text).report == [doubt, "5 already right, 1 doubtful"]
+}
 
 table Space       | markup: Str {
   plain           | " "
