@@ -139,8 +139,49 @@ test "an outdated approval competes, and lends no wording to a correction that a
   expect spread(agreeing, text, any_wording: true).translations == [haube, haube, deckel, deckel]
 }
 
+fn delete(count: Int) -> Text { "Delete {count} file(s) right now." }
+
 fn files(id: Int, count: Int, words: Str, state: Str = "translated") -> Text {
-  unit(id, "Delete {count} file(s) right now.", "{count} {words}", state)
+  unit(id, delete(count), "{count} {words}", state)
+}
+
+fn entfernen(count: Int) -> Text { "Jetzt {count} Files entfernen." }
+
+fn loeschen(count: Int) -> Text { "Jetzt {count} Dateien löschen." }
+
+test "an outdated approval doubts the plural in its sentence's wording, or with the option in any" {
+  verwerfen = "Sofort 1 Datei verwerfen."
+  text = file(
+    unit(1, delete(5), entfernen(5))
+      + unit(2, delete(6), entfernen(6))
+      + unit(3, delete(7), entfernen(7))
+      + unit(4, delete(1), loeschen(1))
+      + unit(5, delete(1), verwerfen)
+  )
+  first = spread(file(signed_off(1, delete(5), loeschen(5))), text)
+  expect first.report == [
+    "1: corrected: {loeschen(5)}",
+    "2: corrected: {loeschen(6)}",
+    "3: corrected: {loeschen(7)}",
+    doubtful(5, :wording, loeschen(1)),
+    "3 corrected, 1 already right, 1 doubtful",
+  ]
+  expect first.translations == [loeschen(5), loeschen(6), loeschen(7), loeschen(1), verwerfen]
+
+  var latest = copy first.text
+  for any_wording in [false, true] {
+    later = spread(file(signed_off(2, delete(6), entfernen(6))), latest, any_wording)
+    expect later.report == [
+      "1: reviewed separately",
+      doubtful(2, :wording, entfernen(6), hers: 2),
+      doubtful(3, :wording, entfernen(7), hers: 2),
+      doubtful(4, :plural, entfernen(1), hers: 2),
+      doubtful(5, if any_wording { :plural } else { :wording }, entfernen(1), hers: 2),
+      "1 reviewed separately, 4 doubtful",
+    ]
+    expect later.translations == first.translations
+    latest = later.text
+  }
 }
 
 test "a doubt of the plural comes first, unless another outdated approval has that plural" {

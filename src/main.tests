@@ -4,9 +4,8 @@ import server/scenarios {
   CommandResult, check_all_or_nothing, check_concurrent, main_host, power_loss, read_file,
   run_command, write_file,
 }
-import ./content
-import ./samples { file, unit }
-import ./xliff
+import ./runs { translations_in }
+import ./samples { bolts, file, signed_off, tighten, unit, with_attribute }
 
 fn screws(id: Int, count: Int, state: Str = "translated") -> Text {
   unit(id, "Tighten all {count} screws firmly.", "Alle {count} Schrauben drehen.", state)
@@ -33,8 +32,7 @@ fn with_job(scene: fn()) {
 }
 
 fn translations(name: Str) -> List<Text> {
-  xliff.read(read_file(name) else panic("a file is gone")).sentences
-    .map(found => content.display(found.translation))
+  translations_in(read_file(name) else panic("a file is gone"))
 }
 
 const full_report = """
@@ -89,6 +87,46 @@ test "the corrections can be in a file of the job" with scenarios {
   })
 }
 
+// One file that has the documents of both.
+fn joined(first: Str, second: Str) -> Text {
+  first.trim_suffix("</xliff>") + second.trim_prefix(`<xliff version="1.2">`)
+}
+
+fn competing(torque: Int) -> Text {
+  "competing: Two corrections compete, so neither was applied: manual#1 gives"
+    + " “Mit {torque} Nm anziehen.”, but guide#1 gives “Mit {torque} Nm festziehen.”."
+}
+
+test "corrections in two documents compete across files, in their own language" with scenarios {
+  with_job(() => {
+    in_manual = file(signed_off(1, tighten(2), "Mit 2 Nm anziehen."))
+    in_guide = file(signed_off(1, tighten(5), "Mit 5 Nm festziehen."), "guide")
+    locked = with_attribute(bolts(3, 4), "trans-unit", `translate="no"`)
+    guide_units = bolts(1, 5)
+      + "<trans-unit id=\"2\"><source>{tighten(6)}</source></trans-unit>"
+      + unit(3, tighten(7), "Mit 7 Nm anziehen.")
+    write_file("fixes", joined(in_manual, in_guide))
+    write_file("a", file(bolts(1, 2) + bolts(2, 3) + locked))
+    write_file("b", joined(file(guide_units, "guide"), file(bolts(1, 8), "swiss", "de-CH")))
+
+    report = """
+      a: 1: corrected: Mit 2 Nm anziehen.
+      a: 2: {competing(3)}
+      a: 3: locked
+      b: 1: corrected: Mit 5 Nm festziehen.
+      b: 2: {competing(6)}
+      b: 3: {competing(7)}
+      2 corrected, 1 locked, 3 competing
+
+      """
+    expect run_command("fixes a b") == CommandResult { stdout: report }
+    expect translations("a")
+      == ["Mit 2 Nm anziehen.", "Bolzen auf 3 Nm drehen.", "Bolzen auf 4 Nm drehen."]
+    expect translations("b")
+      == ["Mit 5 Nm festziehen.", "", "Mit 7 Nm anziehen.", "Bolzen auf 8 Nm drehen."]
+  })
+}
+
 fn expect_refusal(arguments: Str, message: Str) {
   expect run_command(arguments) == CommandResult { exit_code: 2, stderr: "spread: {message}\n" }
   expect read_file("a") == manual() and read_file("b") == guide()
@@ -113,6 +151,26 @@ test "bad input changes no file" with scenarios {
       "correction manual#7: {corrections.Problem.not_found.reason}\nspread: no file was changed",
     )
     expect run_command("fixes").exit_code == 2
+  })
+}
+
+test "one stray correction stops the others, until she takes it out" with scenarios {
+  with_job(() => {
+    hers = signed_off(1, tighten(2), "Mit 2 Nm anziehen.")
+    text = file(bolts(1, 2) + bolts(2, 3))
+    write_file("stray", file(hers + signed_off(9, tighten(3), "Mit 3 Nm anziehen.")))
+    write_file("fixes", file(hers))
+    write_file("a", text)
+
+    stopped = run_command("stray a")
+    expect stopped.exit_code == 2 and stopped.stdout == "" and stopped.stderr.contains("manual#9")
+    expect read_file("a") == text
+
+    expect run_command("fixes a") == CommandResult {
+      stdout: "a: 1: corrected: Mit 2 Nm anziehen.\na: 2: corrected: Mit 3 Nm anziehen.\n2 corrected\n",
+    }
+
+    expect translations("a") == ["Mit 2 Nm anziehen.", "Mit 3 Nm anziehen."]
   })
 }
 

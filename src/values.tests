@@ -1,5 +1,5 @@
 // Whole jobs with codes, compounds, fractions and signs: each repeat gets just its own values.
-import ./runs { Correction, doubtful, spread }
+import ./runs { Correction, doubtful, spread, translations_in }
 import ./samples { file, signed_off, unit }
 
 fn replace_filter(code: Str) -> Text { "Replace the {code} filter every six months." }
@@ -215,4 +215,37 @@ test "a minus sign needs no space before it in Chinese" {
   }
 
   expect hers.gives(store_at("-20")) == "储存温度为-20°C。"
+}
+
+fn cut(size: Str) -> Text { "Cut the plate to {size} mm." }
+
+fn motor(id: Int, power: Int) -> Text {
+  unit(id, "Always use the {power} hp motor here.", "Motor mit {power} PS nutzen.")
+}
+
+test "a repeat is doubtful if her equal values differ there, or its value would run into a word" {
+  fixes = file(
+    signed_off(1, cut("40 by 40"), "Platte auf 40 mal 40 mm sägen.")
+      + signed_off(4, "Always use the 5 hp motor here.", "Hier immer den 5-PS-Motor nehmen.")
+  )
+  text = file(
+    unit(1, cut("40 by 40"), "Blech auf 40 mal 40 mm sägen.")
+      + unit(2, cut("50 by 50"), "Blech auf 50 mal 50 mm sägen.")
+      + unit(3, cut("50 by 60"), "Blech auf 50 mal 60 mm sägen.")
+      + motor(4, 5)
+      + motor(5, 75)
+      + motor(6, 1500)
+  )
+  outcome = spread(fixes, text)
+  expect outcome.report == [
+    "1: corrected: Platte auf 40 mal 40 mm sägen.",
+    "2: corrected: Platte auf 50 mal 50 mm sägen.",
+    doubtful(3, :ambiguous),
+    "4: corrected: Hier immer den 5-PS-Motor nehmen.",
+    "5: corrected: Hier immer den 75-PS-Motor nehmen.",
+    doubtful(6, :run_together, hers: 4),
+    "4 corrected, 2 doubtful",
+  ]
+  expect [2, 5].all(at => outcome.translations[at] == translations_in(text)[at])
+  expect [0, 1, 3, 4].all(at => outcome.report[at].ends_with(": {outcome.translations[at]}"))
 }
