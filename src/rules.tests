@@ -38,3 +38,32 @@ test "being missplit is the first reason for a comment" {
 test "a sentence that's right already needs nothing" {
   expect decide(stop(), [each(sure("Halt"), unsure("Halt"))]) == :already_right
 }
+
+fn doubting(name: Str, doubt: Doubt, replaces_any_wording: Bool = false) -> Offer {
+  Offer { correction: name, proposal: :unsure(doubt, parse("Stopp")), replaces_any_wording }
+}
+
+fn named_in_comment(offers: [Offer]) -> Text {
+  :doubtful(name, _, _) = decide(stop(), offers) else panic("each is in doubt")
+  name
+}
+
+test "of corrections that agree, the first that came nearest to being written gives the reason" {
+  (early, loss) = (each(Doubt.wording, :plural, :reverts_number), each(Doubt.protected, :lost_tag))
+  offers = [
+    doubting("a", early),
+    doubting("b", :plural),
+    doubting("c", :only_approved),
+    doubting("d", :only_approved),
+    doubting("e", loss),
+    doubting("f", :protected),
+  ]
+  expect [2, 4, 6].map(count => named_in_comment(offers[..count])) == ["a", "c", "e"]
+}
+
+test "a correction that replaces any wording speaks just in place of a doubt of the wording" {
+  (plural, any_wording) = (doubting("a", :plural), doubting("b", :plural, true))
+  expect named_in_comment([plural, any_wording]) == "a"
+  expect named_in_comment([plural, doubting("c", :only_approved), any_wording]) == "b"
+  expect named_in_comment([doubting("c", :wording), plural, any_wording]) == "b"
+}

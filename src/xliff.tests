@@ -44,6 +44,16 @@ test "sees each kind of lock" {
   expect only_sentence(body).is_locked
 }
 
+test "on an element that doesn't hold the translation, only an editor's lock counts" {
+  attribute = each("locked='true'", "translate='no'", "mtype='protected'")
+  body = each(
+    stop().replace("<source>", "<source {attribute}>"),
+    stop(after: "<note {attribute}/>"),
+    stop(after: "<alt-trans><target {attribute}/></alt-trans>"),
+  )
+  expect only_sentence(body).is_locked == (attribute == "locked='true'")
+}
+
 test "a lock on the root covers the whole file" {
   expect read(file(stop()).replace("<xliff ", "<xliff mq:locked='true' ")).sentences[0].is_locked
 }
