@@ -3,6 +3,7 @@
 import ./runs { Form, doubtful, spread }
 import ./samples { bolts, file, signed_off, tighten, unit, with_attribute }
 import ./xliff
+import ./content
 
 test "an approval fills an untranslated repeat, and leaves other wordings alone" {
   approval = file(signed_off(4, tighten(9), "Mit 9 Nm festziehen."))

@@ -89,7 +89,7 @@ pub fn FixTable.offers(self, scope: Scope, repeat: Sentence) -> List<Offer> {
   }
 
   claim every added: Fix {
-    if @covers(scope, added) and added.replaces_any_wording {
+    if @covers(scope, added) and added.replaces_any_wording() {
       any offer in result { offer.replaces_any_wording }
     }
   }

@@ -1,11 +1,11 @@
 // A correction that's ready to be carried to the repeats of its sentence.
-import ./approvals { SignOff }
 import ./content
 import ./doubts { Doubt }
 import ./endings { Ending }
 import ./losses
 import ./nesting
 import ./patterns { Pattern }
+import ./permissions { Permissions, SignOff }
 import ./pieces { Piece }
 import ./plurals { Form }
 import ./rules { Offer, Proposal }
@@ -18,38 +18,32 @@ pub type Fix {
   pub readonly pattern: Pattern,
   forms: List<Form>,
   known_endings: Set<Ending>,  // Those that she wrote.
-  replaceable: Set<Standing>,  // The wording that she corrected, and her own.
-  pub readonly lacks_earlier_wording: Bool,
-  pub readonly replaces_any_wording: Bool,
-
-  // These wordings are kept only because she changed nothing, so other reasons for doubt come
-  // first.
-  spared: Set<Text>,
-  spares_any_wording: Bool,
+  pub readonly permissions: Permissions,
 }
 
-// A fix that lacks its earlier wording may be given any, once the repeats have been counted.
-pub spec fn Fix.may_replace(self, standing: Standing) -> Bool {
-  @replaces_any_wording or @lacks_earlier_wording or @replaceable.has(standing)
-}
+pub spec fn Fix.may_replace(self, standing: Standing) -> Bool { @permissions.may_replace(standing) }
+
+pub fn Fix.replaces_any_wording(self) -> Bool { @permissions.replaces_any_wording() }
 
 // A merged fix covers each of those that it was made from.
 pub spec fn Fix.covers(self, other: Fix) -> Bool {
   @pattern == other.pattern
     and @forms == other.forms
-    and (@replaces_any_wording or not other.replaces_any_wording)
+    and (@replaces_any_wording() or not other.replaces_any_wording())
     and (every ending in other.known_endings { @known_endings.has(ending) })
-    and every standing in other.replaceable { @replaceable.has(standing) }
+    and every standing: Standing {
+      if other.permissions.grants(standing) { @permissions.grants(standing) }
+    }
 }
 
 // It can be adapted, the repeat is untranslated or in a wording that it replaces, no plural,
 // ending or separator is in doubt, and the repeat would lose nothing.
 pub spec fn Fix.is_sure_of(self, repeat: Sentence) -> Bool {
   @pattern.adapt(repeat) is :sure(adapted)
-    and ((@replaces_any_wording
+    and ((@replaces_any_wording()
         and not losses.has_tag_of_its_own(repeat.present(), repeat.original))
       or repeat.present().is_empty()
-      or @replaceable.has(Standing.of(repeat)))
+      or @permissions.grants(Standing.of(repeat)))
     and not plurals.may_disagree(@forms, adapted, repeat.present(), repeat.languages.target)
     and (every ending in endings.added(adapted, repeat.present(), repeat.languages.target) {
       @known_endings.has(ending)
@@ -58,44 +52,13 @@ pub spec fn Fix.is_sure_of(self, repeat: Sentence) -> Bool {
     and not losses.changes_protected_words(adapted, repeat.present(), repeat.original)
 }
 
-fn whoever_wrote(wording: Str) -> List<Standing> {
-  [Standing { wording, is_from_run: false }, Standing { wording, is_from_run: true }]
-}
-
 pub fn Fix.new(sentence: Sentence, corrected: [Piece], any_wording: Bool) -> Fix {
-  sign_off = SignOff.of(sentence, corrected)
-  hers = wordings.of(corrected, sentence.original)
-  earlier = wordings.before(sentence, corrected)
-  var replaceable = Set<Standing>(), spared = Set<Text>()
-  match sign_off {
-    :correction => {
-      replaceable.extend(whoever_wrote(hers))
-      if earlier is some(wording) { replaceable.extend(whoever_wrote(wording)) }
-    }
-
-    // She replaced no wording, even if an earlier run did. Nor does she respell what a run wrote.
-    :approval => {
-      replaceable.add(Standing { wording: hers, is_from_run: false })
-      spared.add(hers)
-    }
-    :outdated_approval => {
-      spared.add(hers)
-      if earlier is some(wording) { spared.add(wording) }
-    }
-  }
-
-  has_it = content.identity(sentence.translation) == content.identity(corrected)
-  was_corrected_by_hand = has_it and sentence.replaced is none
   Fix {
     name: sentence.name(),
     pattern: Pattern.of(sentence.original, corrected),
     forms: plurals.forms(corrected, sentence.languages.target),
     known_endings: Set.of(endings.of(corrected, sentence.languages.target)),
-    replaceable,
-    lacks_earlier_wording: sign_off == :correction and (earlier is none or was_corrected_by_hand),
-    replaces_any_wording: any_wording and sign_off == :correction,
-    spared,
-    spares_any_wording: any_wording and sign_off == :outdated_approval,
+    permissions: Permissions(sentence, corrected, any_wording),
   }
 }
 
@@ -122,11 +85,7 @@ pub fn add(edit fixes: List<Fix>, take fix: Fix) {
   if edit fixes.first_where(other => other.pattern == fix.pattern and other.forms == fix.forms)
       is some(same) {
     same.known_endings.add_all(fix.known_endings)
-    same.replaceable.add_all(fix.replaceable)
-    if fix.lacks_earlier_wording { same.lacks_earlier_wording = true }
-    if fix.replaces_any_wording { same.replaces_any_wording = true }
-    same.spared.add_all(fix.spared)
-    if fix.spares_any_wording { same.spares_any_wording = true }
+    same.permissions.add_all(fix.permissions)
   } else {
     fixes.push(fix)
   }
@@ -134,8 +93,8 @@ pub fn add(edit fixes: List<Fix>, take fix: Fix) {
 
 // Where nothing shows what she corrected, it's taken to be the commonest wording of the repeats.
 fn Fix.infer_earlier_wording(edit self, evidence: Evidence) {
-  claim @lacks_earlier_wording == old @lacks_earlier_wording
-  claim @replaces_any_wording == old @replaces_any_wording
+  claim @permissions.lacks_earlier_wording == old @permissions.lacks_earlier_wording
+  claim @replaces_any_wording() == old @replaces_any_wording()
   claim @covers(old self)
 
   earlier = evidence.open.filter_map(repeat => match @pattern.adapt(repeat) {
@@ -145,7 +104,7 @@ fn Fix.infer_earlier_wording(edit self, evidence: Evidence) {
   })
 
   if wordings.commonest(earlier + evidence.replaced) is some(wording) {
-    @replaceable.extend(whoever_wrote(wording))
+    @permissions.raise_wording(wording, SignOff.correction.over(:earlier_wording))
   }
 }
 
@@ -159,17 +118,12 @@ pub fn infer_earlier_wordings(edit fixes: List<Fix>, evidence: Evidence) {
   }
 
   for edit fix in fixes {
-    if fix.lacks_earlier_wording { fix.infer_earlier_wording(evidence) }
+    if fix.permissions.lacks_earlier_wording { fix.infer_earlier_wording(evidence) }
   }
 }
 
-fn Fix.doubt(self, repeat: Sentence, adapted: [Piece]) -> Doubt? {
-  standing = Standing.of(repeat)
-  is_expected = repeat.present().is_empty() or @replaceable.has(standing)
-  is_replaceable = is_expected or @replaces_any_wording
-  is_spared = @spares_any_wording or @spared.has(standing.wording)
-  if not is_replaceable and not is_spared { return :wording }
-
+// What may be wrong with the values in `adapted`, whoever may write it.
+fn Fix.doubt_of_values(self, repeat: Sentence, adapted: [Piece]) -> Doubt? {
   language = repeat.languages.target
   if plurals.may_disagree(@forms, adapted, repeat.present(), language)
       or endings.added(adapted, repeat.present(), language)
@@ -178,16 +132,28 @@ fn Fix.doubt(self, repeat: Sentence, adapted: [Piece]) -> Doubt? {
   }
 
   if spellings.reverts_number(adapted, repeat.present(), repeat.original) { return :reverts_number }
-  if not is_replaceable { return :only_approved }
-  if losses.changes_protected_words(adapted, repeat.present(), repeat.original) {
-    return :protected
-  }
-
-  if not is_expected and losses.has_tag_of_its_own(repeat.present(), repeat.original) {
-    return :lost_tag
-  }
-
   none
+}
+
+fn doubt_of_protection(repeat: Sentence, adapted: [Piece]) -> Doubt? {
+  is_changed = losses.changes_protected_words(adapted, repeat.present(), repeat.original)
+  if is_changed { :protected } else { none }
+}
+
+fn doubt_of_own_tags(repeat: Sentence) -> Doubt? {
+  if losses.has_tag_of_its_own(repeat.present(), repeat.original) { :lost_tag } else { none }
+}
+
+// Each arm has its reasons in the order that they're given.
+fn Fix.doubt(self, repeat: Sentence, adapted: [Piece]) -> Doubt? {
+  match @permissions.over(repeat) {
+    :denied => :wording
+    :withheld => @doubt_of_values(repeat, adapted) else :only_approved
+    :by_option => @doubt_of_values(repeat, adapted)
+      else doubt_of_protection(repeat, adapted)
+      else doubt_of_own_tags(repeat)
+    :granted => @doubt_of_values(repeat, adapted) else doubt_of_protection(repeat, adapted)
+  }
 }
 
 pub fn Fix.offer(self, repeat: Sentence) -> Offer {
@@ -197,15 +163,15 @@ pub fn Fix.offer(self, repeat: Sentence) -> Offer {
     @may_replace(Standing.of(repeat))
   }
 
-  claim result.replaces_any_wording == @replaces_any_wording
-  claim if @replaces_any_wording { not result.proposal.doubts_wording() }
+  claim result.replaces_any_wording == @replaces_any_wording()
+  claim if @replaces_any_wording() { not result.proposal.doubts_wording() }
 
   var proposal = @pattern.adapt(repeat)
   if proposal is :sure(translation) and @doubt(repeat, translation) is some(doubt) {
     proposal = :unsure(doubt, translation)
   }
 
-  Offer { correction: @name, proposal, replaces_any_wording: @replaces_any_wording }
+  Offer { correction: @name, proposal, replaces_any_wording: @replaces_any_wording() }
 }
 
 // For a very short repeat that has other neighbors.
@@ -222,7 +188,8 @@ pub fn Fix.offer_out_of_context(self, repeat: Sentence) -> Offer {
 }
 
 fn would_undo(sentence: Sentence, corrected: [Piece]) -> Bool {
-  SignOff.of(sentence, corrected) == :outdated_approval and not sentence.present().is_empty()
+  SignOff.of(sentence, corrected).over(:her_sentence) != :granted
+    and not sentence.present().is_empty()
 }
 
 // For the sentence that the correction was made on, which gets it just as she wrote it.
@@ -242,6 +209,7 @@ pub fn direct_offer(sentence: Sentence, corrected: [Piece], any_wording: Bool) -
     :sure(corrected)
   }
 
-  replaces_any_wording = any_wording and SignOff.of(sentence, corrected) == :correction
+  replaces_any_wording =
+    any_wording and SignOff.of(sentence, corrected).over(:with_option) == :by_option
   Offer { correction: sentence.name(), proposal, replaces_any_wording }
 }

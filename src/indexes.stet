@@ -122,11 +122,11 @@ pub fn Index.offers(
     prove is_safe(own, job, corrections, place)
     prove every correction in direct { is_prepared(job, correction) }
     prove every at, correction in direct {
-      own[at].replaces_any_wording == alone(job, correction).replaces_any_wording
+      own[at].replaces_any_wording == alone(job, correction).replaces_any_wording()
     }
 
     prove if promises.takes_any_wording(job, corrections, place) {
-      any correction in direct { alone(job, correction).replaces_any_wording }
+      any correction in direct { alone(job, correction).replaces_any_wording() }
     }
 
     prove if promises.takes_any_wording(job, corrections, place) {

@@ -132,7 +132,7 @@ pub spec fn alone(job: [Sentence], correction: Correction) -> Fix {
 // A correction that replaces any wording applies to the sentence.
 pub spec fn takes_any_wording(job: [Sentence], corrections: [Correction], place: Size) -> Bool {
   any correction in corrections {
-    applies(job, corrections, correction, place) and alone(job, correction).replaces_any_wording
+    applies(job, corrections, correction, place) and alone(job, correction).replaces_any_wording()
   }
 }
 
@@ -141,7 +141,7 @@ pub proof fn any_wording_needs_the_option(job: [Sentence], correction: Correctio
   require correction.place < job.size
 
   claim if Fix(job[correction.place], correction.translation, correction.any_wording) returns _ {
-    alone(job, correction).replaces_any_wording
+    alone(job, correction).replaces_any_wording()
       == (correction.any_wording
         and not is_approval(job, correction)
         and not is_outdated(job, correction))
