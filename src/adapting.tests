@@ -163,7 +163,7 @@ fn check_run(corrected: [Corrected], repeat: Repeat, language: Language, any_wor
     expect written[0] == offers[0].markup and line.starts_with("0: corrected")
   } else {
     expect written[0] == present and line.starts_with("0: doubtful")
-    expect offers[0].doubts.any(doubt => line.contains(doubt.reason))
+    expect offers[0].doubts.any(doubt => line.contains(doubt.reason()))
   }
 }
 

@@ -99,7 +99,7 @@ fn Fix.infer_earlier_wording(edit self, evidence: Evidence) {
 
   earlier = evidence.open.filter_map(repeat => match @pattern.adapt(repeat) {
     :sure(adapted) | :unsure(_, adapted) => wordings.before(repeat, adapted)
-    :impossible(:two_spellings | :moved_tag) => wordings.of(repeat.present(), repeat.original)
+    :impossible(doubt) if doubt.is_near_miss => wordings.of(repeat.present(), repeat.original)
     :impossible(_) => none
   })
 

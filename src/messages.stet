@@ -15,7 +15,7 @@ pub fn comment(decision: Decision) -> Text? {
   match decision {
     :competing(first, second) => "Two corrections compete, so neither was applied: {offer_text(first)}, but {offer_text(second)}."
     :doubtful(correction, doubt, suggestion) => {
-      reason = "The correction of {correction} wasn't applied, because {doubt.reason}."
+      reason = "The correction of {correction} wasn't applied, because {doubt.reason()}."
       if suggestion is some(translation) {
         "{reason} Suggested: “{content.display(translation)}”"
       } else {

@@ -24,9 +24,7 @@ pub spec fn Step.keeps_promises(self, job: [Sentence], corrections: [Correction]
     and promises.has_no_rival(job, corrections, @place, @decision)
     and promises.is_really_right(job, corrections, @place, @decision)
     and promises.holds_nothing_back(job, corrections, @place, @decision)
-    and if promises.takes_any_wording(job, corrections, @place) {
-      @decision is not :doubtful(_, :wording | :only_approved, _)
-    }
+    and if promises.takes_any_wording(job, corrections, @place) { not @decision.doubts_wording() }
 }
 
 fn step_for(
@@ -60,9 +58,7 @@ fn step_for(
   prove promises.has_no_rival(job, corrections, place, decision)
   prove promises.is_really_right(job, corrections, place, decision)
   prove promises.holds_nothing_back(job, corrections, place, decision)
-  prove if promises.takes_any_wording(job, corrections, place) {
-    decision is not :doubtful(_, :wording | :only_approved, _)
-  }
+  prove if promises.takes_any_wording(job, corrections, place) { not decision.doubts_wording() }
 
   Step { place, is_direct: index.by_place.has(place), decision }
 }

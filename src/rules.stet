@@ -14,7 +14,14 @@ pub fn Proposal.translation(self) -> [Piece]? {
 }
 
 pub fn Proposal.doubts_wording(self) -> Bool {
-  self is :unsure(:wording | :only_approved, _) | :impossible(:wording | :only_approved)
+  self is :unsure(doubt, _) | :impossible(doubt) and doubt.is_of_wording
+}
+
+fn Proposal.rank(self) -> Int {
+  match self {
+    :sure(_) => 0
+    :unsure(doubt, _) | :impossible(doubt) => doubt.rank
+  }
 }
 
 // `correction` is the name of the sentence that the reviewer corrected.
@@ -27,6 +34,18 @@ pub type Decision =
   | reviewed
   | competing(Offer, Offer)
   | doubtful(correction: Text, Doubt, suggestion: List<Piece>?)
+
+pub fn Decision.doubts_wording(self) -> Bool {
+  self is :doubtful(_, doubt, _) and doubt.is_of_wording
+}
+
+// Of offers that agree, returns the one that's written, or whose reason is given. That's the first
+// of the lowest rank, but the wording is no reason while there's one that replaces any.
+fn foremost(offers: [Offer]) -> read Offer {
+  nearest = offers.min_by(offer => offer.proposal.rank()) else panic("there's an offer")
+  if not nearest.proposal.doubts_wording() { return nearest }
+  offers.first_where(offer => offer.replaces_any_wording) else nearest
+}
 
 pub fn decide(sentence: Sentence, offers: [Offer]) -> Decision {
   require not offers.is_empty()
@@ -70,7 +89,7 @@ pub fn decide(sentence: Sentence, offers: [Offer]) -> Decision {
   }
 
   // The wording is the reason only for an offer that replaces any, or where none does.
-  claim if result is :doubtful(_, :wording | :only_approved, _) {
+  claim if result.doubts_wording() {
     any offer in offers {
       offer.proposal.doubts_wording()
         and (offer.replaces_any_wording or not offers.any(other => other.replaces_any_wording))
@@ -91,19 +110,10 @@ pub fn decide(sentence: Sentence, offers: [Offer]) -> Decision {
   if sentence.is_missplit { return :doubtful(first.correction, :missplit, none) }
   if rival is some(other) { return :competing(first, other) }
 
-  // The reason is that of the offer which came nearest to being written.
-  nearest = offers.first_where(offer => offer.proposal is :sure(_))
-    else offers.first_where(offer => offer.proposal is :unsure(:protected | :lost_tag, _))
-    else offers.first_where(offer => offer.proposal is :unsure(:only_approved, _))
-    else first
-
-  // An approval's doubt about the wording isn't why a correction that replaces any is held back.
-  best = offers.first_where(
-    offer => nearest.proposal.doubts_wording() and offer.replaces_any_wording
-  ) else nearest
-  match best.proposal {
+  offer = foremost(offers)
+  match offer.proposal {
     :sure(translation) => :write(translation)
-    :unsure(doubt, suggestion) => :doubtful(best.correction, doubt, suggestion)
-    :impossible(doubt) => :doubtful(best.correction, doubt, none)
+    :unsure(doubt, suggestion) => :doubtful(offer.correction, doubt, suggestion)
+    :impossible(doubt) => :doubtful(offer.correction, doubt, none)
   }
 }

@@ -58,7 +58,7 @@ pub fn comment(hers: Str, reason: Str, suggestion: Str? = none) -> Text {
 
 // The report's line for such a sentence.
 pub fn doubtful(id: Int, doubt: Doubt, suggestion: Str? = none, hers: Int = 1) -> Text {
-  "{id}: doubtful: {comment("{hers}", doubt.reason, suggestion)}"
+  "{id}: doubtful: {comment("{hers}", doubt.reason(), suggestion)}"
 }
 
 // She has replaced the `earlier` translation of `original`.
@@ -71,7 +71,7 @@ pub fn Correction.gives(self, original: Str, present: Str = "", state: Str = "tr
     file(unit(1, @original, @earlier) + unit(2, original, present, state), language: @language),
   )
   line = outcome.report.first_where(line => line.starts_with("2: ")) else return "(unlisted)"
-  if Doubt.all.first_where(doubt => line.contains(doubt.reason)) is some(doubt) {
+  if Doubt.all.first_where(doubt => line.contains(doubt.reason())) is some(doubt) {
     return "({doubt.name})"
   }
 

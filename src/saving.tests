@@ -104,7 +104,7 @@ fn Unit.target(self, count: Int, effect: Effect) -> Text {
   if @content == :no_target { return "" }
   if @content == :empty_target { return "{start}/>" }
   if effect == :nothing { return "{start}>{present}</@target>" }
-  doubt = comment("0", Doubt.wording.reason, escaped(corrected(count)))
+  doubt = comment("0", Doubt.wording.reason(), escaped(corrected(count)))
   "{start}>{present}</@target>^<@note from=\"spread\">{doubt}</@note>"
 }
 

@@ -45,7 +45,7 @@ test "each segment is written or commented on by itself, in whatever order they 
   originals =
     "<g id='1'>[a:{tighten(4)}] [b:{switch_off}]</g> 7 [c:{tighten(5)}]<x/>[d:{tighten(6)}]"
   target = "<target state='new'>[d: {usual(6)}]<x/>[c:Anders.] 7 <g id='1'>[b:Aus.]\n[a:{usual(4)}]</g></target>"
-  doubt = comment("0", Doubt.wording.reason, fixed(5))
+  doubt = comment("0", Doubt.wording.reason(), fixed(5))
   outcome = spread_to(split_unit(1, originals, target))
   expect outcome.report == [corrected("1/a", 4), "1/c: doubtful: {doubt}", corrected("1/d", 6)]
   expect outcome.body() == split_unit(
@@ -70,7 +70,7 @@ test "a segment's comment replaces only its own" {
   expect spread_to(body)
     .body()
     .ends_with(
-      "</target>{note("2", comment("0", Doubt.wording.reason, fixed(5)))}{version("1", 4, usual(4))}{note(mid, "Kept")}</trans-unit>"
+      "</target>{note("2", comment("0", Doubt.wording.reason(), fixed(5)))}{version("1", 4, usual(4))}{note(mid, "Kept")}</trans-unit>"
     )
 }
 
@@ -106,7 +106,7 @@ test "a segment that she corrected stays reviewed, and the one beside it doesn't
   expect first.report == [
     corrected("1/1", 3),
     corrected("2/1", 4),
-    "3/1: doubtful: {comment("1/2", Doubt.wording.reason, ausmachen)}",
+    "3/1: doubtful: {comment("1/2", Doubt.wording.reason(), ausmachen)}",
     corrected("3/2", 5),
     "3 corrected, 2 already right, 1 doubtful",
   ]
@@ -122,7 +122,7 @@ test "a segment that she corrected stays reviewed, and the one beside it doesn't
     "1/2: corrected: {ausschalten}",
     "2/1: corrected: Die Schrauben M8 mit 4 Nm festziehen.",
     "2/2: corrected: {ausschalten}",
-    "3/1: doubtful: {comment("2/2", Doubt.wording.reason, ausschalten)}",
+    "3/1: doubtful: {comment("2/2", Doubt.wording.reason(), ausschalten)}",
     "3/2: corrected: Die Schrauben M8 mit 5 Nm festziehen.",
     "4 corrected, 1 reviewed separately, 1 doubtful",
   ]
@@ -247,8 +247,8 @@ test "a blank segment, or a copy whose entry has no conf, is filled in and marke
     1,
     originals,
     "<target>[1:{fixed(4)}] [2:{fixed(5)}] [3:{tighten(6)}] [4:{fixed(7)}] [5:{tighten(8)}]</target>"
-      + note("3", comment("0", Doubt.wording.reason, fixed(6)))
-      + note("5", comment("0", Doubt.wording.reason, fixed(8)))
+      + note("3", comment("0", Doubt.wording.reason(), fixed(6)))
+      + note("5", comment("0", Doubt.wording.reason(), fixed(8)))
       + version("1", 4, "")
       + version("2", 5, tighten(5)).replace("<target>", `<target state="new">`)
       + version("4", 7, usual(7))
@@ -268,7 +268,7 @@ test "a copy that a run wrote is a wording, though its target is still new" {
     + split_unit(2, "[1:{tighten(5)}] [2:{switch_off}]", target)
   first = spread(file(unit(0, tighten(3), tighten(3), "final")), file(body))
   expect spread(file(unit(1, tighten(4), fixed(4), "final")), first.text).report
-    .has("2/1: doubtful: {comment("1", Doubt.wording.reason, fixed(5))}")
+    .has("2/1: doubtful: {comment("1", Doubt.wording.reason(), fixed(5))}")
 }
 
 test "a missing or blank target is made from all that's outside the marks" {
@@ -292,7 +292,7 @@ test "a target that's made for a lone segment gets a state, unless there's an en
 
 test "a comment alone makes no target, and follows one that's made" {
   doubtful = "[1:Tighten the <g>M8</g> bolts to 4 Nm.]"
-  doubt = note("1", comment("0", Doubt.tags.reason))
+  doubt = note("1", comment("0", Doubt.tags.reason()))
   expect spread_to(split_unit(1, doubtful + "[2:Stop]", "")).body()
     == split_unit(1, doubtful + "[2:Stop]", doubt)
 
@@ -321,7 +321,7 @@ fn missplit_target() -> Text {
 fn two_torques(rest: Str) -> Text { split_unit(1, "[1:{tighten(4)}] [2:{tighten(5)}]", rest) }
 
 test "each unprotected repeat is doubtful where a target doesn't have each mark once" {
-  (target, doubt) = (missplit_target(), comment("0", Doubt.missplit.reason))
+  (target, doubt) = (missplit_target(), comment("0", Doubt.missplit.reason()))
   outcome = spread_to(two_torques(target))
   expect outcome.report == ["1/1: doubtful: {doubt}", "1/2: doubtful: {doubt}"]
   expect outcome.body() == two_torques(target + note("1", doubt) + note("2", doubt))
@@ -336,7 +336,7 @@ test "a lock counts in a missplit target too" {
   expect spread_to(whole).report == ["1/1: locked", "1/2: locked"]
   expect spread_to(
     two_torques("<target><g locked='1'>[1:{usual(4)}]</g>{usual(5)}</target>")
-  ).report == ["1/1: locked", "1/2: doubtful: {comment("0", Doubt.missplit.reason)}"]
+  ).report == ["1/1: locked", "1/2: doubtful: {comment("0", Doubt.missplit.reason())}"]
 }
 
 test "a correction that's made in or on a missplit unit refuses the run" {
@@ -408,7 +408,7 @@ test "neighbors run on across units, and past those between paragraphs" {
     gap + unit(12, "Open", "Offen") + split_unit(13, "[11:{appears}]", ""),
   ]
   approved = "<target>[2:Öffnen]</target>{entries(["id='2' conf='ApprovedSignOff'"])}"
-  doubt = comment("3/2", Doubt.neighbors.reason, "Öffnen")
+  doubt = comment("3/2", Doubt.neighbors.reason(), "Öffnen")
   expect spread(file(split_unit(3, "[2:Open]", approved)), file(units.join(gap))).report == [
     "3/2: corrected: Öffnen",
     "7/5: doubtful: {doubt}",

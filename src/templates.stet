@@ -176,7 +176,7 @@ fn Template.outer_tags(
 // Returns the corrected translation of `original`, which has to be a repeat of the template's.
 // `translation` is its present one.
 pub fn Template.fill(self, original: [Piece], translation: [Piece]) -> List<Piece> {
-  claim never fails :wording | :only_approved
+  claim if fails doubt { not doubt.is_of_wording }
   claim if succeeds { content.keeps_values(result, original) }
   claim if succeeds {
     nesting.nests(result) and nesting.keeps_unpaired(result, original)
