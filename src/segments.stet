@@ -28,10 +28,6 @@ fn Segment.lacks_conf(self) -> Bool { @confs.any(conf => conf.from == conf.to) }
 // What a segment's comment begins with.
 pub fn Segment.heading(self) -> Text { "Segment {@mid}: " }
 
-// A previous version's fingerprint ends with this where nothing else shows that she corrected the
-// segment.
-pub const sign_off = " signed-off"
-
 // What an entry calls the segment that has this mid.
 fn entry_id(mid: Str) -> Text { mid.replace("_x0020_", " ") }
 
@@ -75,10 +71,6 @@ fn Note.position(self, positions: Map<Text, Size>) -> Size? {
   }
 
   none
-}
-
-fn Alternative.signs_off(self) -> Bool {
-  @is_own() and (@element.attribute("extradata") else "").ends_with(sign_off)
 }
 
 // Gives each segment its own comments and previous versions.

@@ -18,9 +18,6 @@ fn Side.enclosing_declarations(self) -> List<Declaration> {
 
 fn Side.declares_on_tags(self) -> Bool { @inline.tags.any(tag => not tag.declarations.is_empty()) }
 
-// An <alt-trans>. Its target is read only if this program wrote it.
-data Alternative { element: Element, target: Side? = none, has_lock: Bool }
-
 data Note { span: Span, text: Text }
 
 // An editor's record of one segment, such as <sdl:seg id="2" conf="Translated"/>.
@@ -37,32 +34,6 @@ data Unit {
   alternatives: List<Alternative> = [],
   entries: List<Entry> = [],
   has_lock: Bool = false,
-}
-
-fn Contents.read_alternative(
-  self,
-  edit reader: Reader,
-  text: Str,
-  take element: Element,
-) -> Alternative {
-  from reader, element
-
-  if element.attribute("origin") != author {
-    return Alternative { element, has_lock: skip_looking_for_lock(edit reader, element) }
-  }
-
-  var alternative = Alternative { element, has_lock: has_lock(element) }
-  while @next_child(edit reader) is some(child) {
-    if local_name(child.name) == "target" {
-      // The tags of an old translation lock nothing.
-      alternative.target = Side { element: child, inline: inline.read(edit reader, text) }
-      if has_lock(child) { alternative.has_lock = true }
-    } else if skip_looking_for_lock(edit reader, child) {
-      alternative.has_lock = true
-    }
-  }
-
-  alternative
 }
 
 // Reads the rest of an element. Returns the entries in it, and whether anything else has a lock.

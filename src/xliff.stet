@@ -1,5 +1,5 @@
 // Reads the sentences of an XLIFF 1.2 file, and notes where each one is for the rewriter.
-part segments, units
+part alternatives, segments, units
 
 import fnv
 import unicode
@@ -14,11 +14,6 @@ import ./xml_reader { Declaration, Element, Event, Namespaces, Reader, Span, loc
 
 // What this program signs its comments and previous versions with.
 pub const author = "spread"
-
-// A previous version is kept with the fingerprint of the translation that replaced it.
-pub fn fingerprint(translation: [Piece]) -> Text {
-  fnv.hash_64(content.identity(translation)).hex(16)
-}
 
 // A unit's <target>. If it has none, both spans are empty and follow the original.
 pub data Target { span: Span, inside: Span, state: Text? = none, other_attributes: Text = "" }
@@ -141,24 +136,6 @@ fn Contents.next_child(self, edit reader: Reader) -> Element? {
       :text(_) => {}
     }
   }
-}
-
-// In files that earlier versions saved, a fingerprint includes no-break spaces at either end.
-fn Alternative.is_version_before(self, translation: [Piece], margins: Margins) -> Bool {
-  saved = (@element.attribute("extradata") else "").trim_suffix(sign_off)
-  saved == fingerprint(translation)
-    or saved == fingerprint(margins.without_ascii().around(translation))
-}
-
-fn Alternative.is_own(self) -> Bool { @element.attribute("origin") == author }
-
-// Also returns its translation, which is empty if the sentence was untranslated.
-fn Alternative.version(self, original: [Piece]) -> (Version, List<Piece>) {
-  target = @target else return (Version { identity: "", is_untranslated: true }, [])
-  var translation = content.assemble_translation(target.inline.parts, original)
-  identity = content.identity(translation)
-  if target.is_new() and is_copy(translation, original) { translation.clear() }
-  (Version { identity, is_untranslated: translation.is_empty() }, translation)
 }
 
 // One sentence's share of its unit. The texts are still to be assembled, `alternatives` are
