@@ -44,18 +44,44 @@ fn Alternative.signs_off(self) -> Bool {
   @is_own() and (@element.attribute("extradata") else "").ends_with(sign_off)
 }
 
-// In files that earlier versions saved, a fingerprint includes no-break spaces at either end.
-fn Alternative.is_version_before(self, translation: [Piece], margins: Margins) -> Bool {
+// True if a run replaced this with the sentence's present `translation`. In files that earlier
+// versions saved, a fingerprint includes no-break spaces at either end.
+fn Alternative.precedes(self, translation: [Piece], share: Share) -> Bool {
   saved = (@element.attribute("extradata") else "").trim_suffix(sign_off)
   saved == fingerprint(translation)
-    or saved == fingerprint(margins.without_ascii().around(translation))
+    or saved == fingerprint(share.margins(translation).without_ascii().around(translation))
 }
 
-// Also returns its translation, which is empty if the sentence was untranslated.
-fn Alternative.version(self, original: [Piece]) -> (Version, List<Piece>) {
-  target = @target else return (Version { identity: "", is_untranslated: true }, [])
-  var translation = content.assemble_translation(target.inline.parts, original)
-  identity = content.identity(translation)
-  if target.is_new() and is_copy(translation, original) { translation.clear() }
-  (Version { identity, is_untranslated: translation.is_empty() }, translation)
+fn Alternative.version(self, original: [Piece], is_predecessor: Bool) -> Version {
+  target = @target else return Version { translation: [], is_predecessor }
+  translation = content.assemble_translation(target.inline.parts, original)
+  is_new_copy = target.is_new() and is_copy(translation, original)
+  Version { translation, is_new_copy, is_predecessor }
+}
+
+// Which of the share's alternatives holds what its `translation` replaced. The newest comes first.
+fn Share.find_predecessor(self, translation: [Piece]) -> Size? {
+  @alternatives.find_where(
+    alternative => alternative.is_own() and alternative.precedes(translation, self)
+  )
+}
+
+fn Share.kept_versions(self, original: [Piece], predecessor: Size?) -> List<Version> {
+  var kept = List<Version>()
+  for at, alternative in @alternatives {
+    if alternative.is_own() { kept.push(alternative.version(original, at == predecessor)) }
+  }
+
+  kept
+}
+
+// An editor's lock on an alternative locks the sentence, unless that's the predecessor. Every
+// version of the program has read that one only as its own record, and saved files have to read as
+// they did.
+fn Share.has_locked_alternative(self, predecessor: Size?) -> Bool {
+  for at, alternative in @alternatives {
+    if alternative.has_lock and at != predecessor { return true }
+  }
+
+  false
 }

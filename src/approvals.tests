@@ -222,7 +222,7 @@ fn check_sign_off(form: Form, her_copy: Str, id: Size, text: Str, any_wording: B
   is_outdated = hers.translation != job[id].translation
   for at, sentence in job {
     if sentence.is_new_copy { continue }
-    if is_outdated or sentence.replaced is not none {
+    if is_outdated or sentence.is_from_run() {
       expect after[at] == content.display(sentence.translation)
     }
   }

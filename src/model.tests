@@ -176,7 +176,8 @@ fn check_run(rows: [Row], before: [Text], any_wording: Bool) -> List<Text> {
     expect inline.write(sentences[at].translation) == row.translation(wording)
     expect layouts[at].own_notes.size == if has_comment { 1 } else { 0 }
     if wording != row.text() {
-      expect sentences[at].replaced.map(kept => inline.write(kept)) == row.translation(row.wording)
+      expect sentences[at].predecessor().map(kept => inline.write(kept.made()))
+        == row.translation(row.wording)
     }
   }
 

@@ -43,7 +43,7 @@ pub fn SignOff.over(self, translation: Translation) -> Permission {
 // `sentence` is the job's, and `signed_off` is her translation of it.
 pub fn SignOff.of(sentence: Sentence, signed_off: [Piece]) -> SignOff {
   hers = content.identity(signed_off)
-  was_replaced = sentence.kept.any(version => version.identity == hers)
+  was_replaced = sentence.kept.any(version => content.identity(version.translation) == hers)
   if content.identity(sentence.translation) != hers {
     return if was_replaced { :outdated_approval } else { :correction }
   }
@@ -76,7 +76,7 @@ pub fn Permissions.new(sentence: Sentence, signed_off: [Piece], any_wording: Boo
   sign_off = SignOff.of(sentence, signed_off)
   earlier = wordings.before(sentence, signed_off)
   has_it = content.identity(sentence.translation) == content.identity(signed_off)
-  was_corrected_by_hand = has_it and sentence.replaced is none
+  was_corrected_by_hand = has_it and not sentence.is_from_run()
   var permissions = Permissions {
     by_standing: Map(),
     for_any: if any_wording { sign_off.over(:with_option) } else { :denied },

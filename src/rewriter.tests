@@ -60,10 +60,10 @@ test "a comment replaces this program's earlier one, and nobody else's" {
 test "the replaced translation reads back, until someone edits the new one" {
   once = edited(stop("<target>Halt</target>"), translate())
   twice = edited(once, :translate(parse("Ende"), false))
-  expect xliff.read(once).sentences[0].replaced == parse("Halt")
-  expect xliff.read(twice).sentences[0].replaced == parse("A & B")
+  expect xliff.read(once).sentences[0].predecessor()?.made() == parse("Halt")
+  expect xliff.read(twice).sentences[0].predecessor()?.made() == parse("A & B")
     and twice.contains(previous("Halt"))
-  expect xliff.read(twice.replace("Ende", "Schluss")).sentences[0].replaced is none
+  expect xliff.read(twice.replace("Ende", "Schluss")).sentences[0].predecessor() is none
 }
 
 test "only the edited units change" {

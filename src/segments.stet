@@ -75,14 +75,16 @@ fn Note.position(self, positions: Map<Text, Size>) -> Size? {
 
 // Gives each segment its own comments and previous versions.
 fn Unit.share_out(self, edit shares: [Share], positions: Map<Text, Size>) {
+  from self
+
   for note in @own_notes {
     if note.position(positions) is some(position) { shares[position].own_notes.push(note.span) }
   }
 
   var has_stray_lock = false
-  for at, alternative in @alternatives {
+  for alternative in @alternatives {
     if alternative.element.attribute("mid") is some(mid) and positions.get(mid) is some(position) {
-      shares[position].alternatives.push(at)
+      shares[position].alternatives.push(alternative)
       if alternative.signs_off() { shares[position].is_reviewed = true }
     } else if alternative.has_lock {
       has_stray_lock = true

@@ -3,8 +3,14 @@ import ./pieces { Piece }
 // Language tags in lower case, such as en and de-ch. One that a file doesn't give is empty.
 pub data Languages { source: Text, target: Text }
 
-// An old translation that a run kept. A blank one or a new copy is untranslated.
-pub data Version { identity: Text, is_untranslated: Bool }
+// An old translation that a run kept. It's the predecessor if it's the one that the sentence's
+// present translation replaced, and none is if someone has edited that since.
+pub data Version { translation: List<Piece>, is_new_copy: Bool = false, is_predecessor: Bool }
+
+// The translation that someone had made, which is empty if the sentence was untranslated.
+pub fn Version.made(self) -> [Piece] {
+  if @is_new_copy { [] } else { @translation }
+}
 
 // An original and its translation. A job is a list of these, in the order of its files.
 pub data Sentence {
@@ -14,8 +20,7 @@ pub data Sentence {
   languages: Languages,
   original: List<Piece>,
   translation: List<Piece>,
-  replaced: List<Piece>? = none,  // What an earlier run replaced, if nobody has edited this since.
-  kept: List<Version> = [],  // All that runs have replaced here, with the newest first.
+  kept: List<Version> = [],   // All that runs have replaced here, with the newest first.
   is_new_copy: Bool = false,  // The target only copies the original, and is still to be translated.
   is_missplit: Bool = false,  // Its unit's translation isn't split like its original.
   starts_document: Bool = false,
@@ -36,7 +41,15 @@ pub fn Sentence.present(self) -> [Piece] {
   if @is_new_copy { [] } else { @translation }
 }
 
-// True if the last run that wrote the sentence found it untranslated, and it wasn't edited since.
+// What a run replaced with the present translation, if a run wrote that.
+pub fn Sentence.predecessor(self) -> read Version? {
+  @kept.first_where(version => version.is_predecessor)
+}
+
+pub fn Sentence.is_from_run(self) -> Bool { @predecessor() is not none }
+
+// True if a run wrote its translation where there was none. The last run has to have found none
+// too, or else someone has put this translation back by hand.
 pub fn Sentence.was_filled_in(self) -> Bool {
-  @replaced?.is_empty() == true and @kept.first()?.is_untranslated == true
+  @predecessor() is some(version) and version.made().is_empty() and @kept[0].made().is_empty()
 }

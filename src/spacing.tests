@@ -122,5 +122,5 @@ test "what an earlier version wrote with a no-break space at an end is still kno
   previous =
     "<alt-trans origin='spread' extradata='{fingerprint}'><target>Alt.</target></alt-trans>"
   text = file(unit(1, "Stop.", " {written} ").replace("</target>", "</target>{previous}"))
-  expect xliff.read(text).sentences[0].replaced == parse("Alt.")
+  expect xliff.read(text).sentences[0].predecessor()?.made() == parse("Alt.")
 }

@@ -26,18 +26,15 @@ pub fn of(translation: [Piece], original: [Piece]) -> Text {
 pub data Standing { wording: Text, is_from_run: Bool }
 
 pub fn Standing.of(repeat: Sentence) -> Standing {
-  Standing {
-    wording: of(repeat.present(), repeat.original),
-    is_from_run: repeat.replaced is not none,
-  }
+  Standing { wording: of(repeat.present(), repeat.original), is_from_run: repeat.is_from_run() }
 }
 
 // The sentence's wording before any run gave it `corrected`, or none if it was untranslated. This
 // stays the same when the correction is written, so that a second run decides as the first did.
 pub fn before(sentence: Sentence, corrected: [Piece]) -> Text? {
   has_it = content.identity(sentence.translation) == content.identity(corrected)
-  earlier = if has_it and sentence.replaced is some(replaced) {
-    replaced
+  earlier = if has_it and sentence.predecessor() is some(version) {
+    version.made()
   } else {
     sentence.present()
   }
@@ -52,7 +49,7 @@ pub data Evidence { open: List<read Sentence> = [], replaced: List<Text> = [] }
 
 // `is_changed` is true if she gives the sentence a new translation in this run.
 pub fn Evidence.add_reviewed(edit self, sentence: Sentence, is_changed: Bool) {
-  earlier = if is_changed { sentence.present() } else { sentence.replaced else return }
+  earlier = if is_changed { sentence.present() } else { sentence.predecessor()?.made() else return }
   if not earlier.is_empty() { @replaced.push(of(earlier, sentence.original)) }
 }
 

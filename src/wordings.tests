@@ -1,4 +1,5 @@
 import ./samples { parse, sentence }
+import ./sentences { Version }
 
 fn wording(original: Str, translation: Str) -> Text { of(parse(translation), parse(original)) }
 
@@ -8,13 +9,16 @@ test "a sentence's own values aren't part of its wording, but others are" {
   expect wording("5 in", "<i>5</i> Zoll") != wording("5 in", "5 Zoll")
 }
 
+fn written_over(earlier: Str) -> Sentence {
+  kept = Version { translation: parse(earlier), is_predecessor: true }
+  Sentence { ..sentence("Stop", "Stopp"), kept: [kept] }
+}
+
 test "the wording before a correction is the same once it's written" {
   expect before(sentence("Stop", "Halt"), parse("Stopp")) == "Halt"
-  expect before(Sentence { ..sentence("Stop", "Stopp"), replaced: parse("Halt") }, parse("Stopp"))
-    == "Halt"
+  expect before(written_over("Halt"), parse("Stopp")) == "Halt"
   expect before(sentence("Stop", ""), parse("Stopp")) is none
-  expect before(Sentence { ..sentence("Stop", "Stopp"), replaced: parse("") }, parse("Stopp"))
-    is none
+  expect before(written_over(""), parse("Stopp")) is none
 }
 
 test "a tie has no commonest wording" {

@@ -138,13 +138,13 @@ fn Contents.next_child(self, edit reader: Reader) -> Element? {
   }
 }
 
-// One sentence's share of its unit. The texts are still to be assembled, `alternatives` are
-// positions in the unit's, and it may be locked or reviewed where the whole unit isn't.
+// One sentence's share of its unit. The texts are still to be assembled, and it may be locked or
+// reviewed where the whole unit isn't.
 data Share {
   original: [Piece],
   translation: [Piece],
   own_notes: List<Span> = [],
-  alternatives: List<Size> = [],
+  alternatives: List<read Alternative> = [],
   is_locked: Bool,
   is_reviewed: Bool,
   is_missplit: Bool = false,
@@ -152,62 +152,63 @@ data Share {
   segment: Segment? = none,
 }
 
-fn Contents.add_sentence(edit self, unit: Unit, document: Document, share: Share) {
-  claim @layouts.size - @sentences.size == old @layouts.size - old @sentences.size
+// `assembled` is its translation.
+fn Share.margins(self, assembled: [Piece]) -> Margins {
+  Margins.of(if assembled.is_empty() { @original } else { @translation })
+}
 
-  original = content.assemble_original(share.original)
-  translation = content.assemble_translation(share.translation, original)
-  margins = Margins.of(if translation.is_empty() { share.original } else { share.translation })
-  var replaced: List<Piece>? = none, is_locked = share.is_locked or unit.is_locked()
-  var kept = List<Version>()
-  for at in share.alternatives {
-    // The newest comes first.
-    alternative = unit.alternatives[at]
-    if alternative.is_own() {
-      (version, earlier) = alternative.version(original)
-      kept.push(version)
-      if replaced is none and alternative.is_version_before(translation, margins) {
-        replaced = earlier
-        continue
-      }
-    }
-
-    if alternative.has_lock { is_locked = true }
-  }
-
-  var is_new = unit.target?.is_new() == true
+// Whether the file says that the sentence is still to be translated.
+fn Unit.marks_as_new(self, share: Share, is_from_run: Bool) -> Bool {
+  is_new = @target?.is_new() == true
   if share.segment is some(segment) and not segment.has_own_state() {
     // Its target may still be new after a run has written it.
-    is_new = (is_new or segment.lacks_conf()) and replaced is none
+    return (is_new or segment.lacks_conf()) and not is_from_run
   }
 
-  is_new_copy = is_new and is_copy(translation, original)
-  @layouts.push(Layout {
-    prefix: @prefix,
-    source_start: unit.source.element.span.from,
-    target: unit.target_layout(),
-    is_untranslated: translation.is_empty(),
-    is_new_copy,
-    margins,
-    needs: share.needs,
-    own_notes: share.own_notes,
-    segment: share.segment,
-  })
+  is_new
+}
 
-  @sentences.push(Sentence {
+fn Unit.sentence(self, share: Share, document: Document) -> Sentence {
+  original = content.assemble_original(share.original)
+  translation = content.assemble_translation(share.translation, original)
+  predecessor = share.find_predecessor(translation)
+  kept = share.kept_versions(original, predecessor)
+  is_new_copy = @marks_as_new(share, predecessor is not none) and is_copy(translation, original)
+  Sentence {
     document: document.name,
-    id: unit.id,
+    id: @id,
     mid: share.segment?.mid,
-    languages: unit.languages(document),
+    languages: @languages(document),
     original,
     translation,
-    replaced,
     kept,
     is_new_copy,
     is_missplit: share.is_missplit,
-    is_locked,
-    is_reviewed: share.is_reviewed or unit.is_reviewed(document),
-  })
+    is_locked: share.is_locked or @is_locked() or share.has_locked_alternative(predecessor),
+    is_reviewed: share.is_reviewed or @is_reviewed(document),
+  }
+}
+
+fn Unit.layout(self, share: Share, sentence: Sentence, prefix: Str) -> Layout {
+  Layout {
+    prefix,
+    source_start: @source.element.span.from,
+    target: @target_layout(),
+    is_untranslated: sentence.translation.is_empty(),
+    is_new_copy: sentence.is_new_copy,
+    margins: share.margins(sentence.translation),
+    needs: share.needs,
+    own_notes: share.own_notes,
+    segment: share.segment,
+  }
+}
+
+fn Contents.add_sentence(edit self, unit: Unit, document: Document, share: Share) {
+  claim @layouts.size - @sentences.size == old @layouts.size - old @sentences.size
+
+  sentence = unit.sentence(share, document)
+  @layouts.push(unit.layout(share, sentence, @prefix))
+  @sentences.push(sentence)
 }
 
 fn Unit.shares(self, reader: Reader, text: Str, around: Protection) -> List<Share> {
@@ -221,7 +222,7 @@ fn Unit.shares(self, reader: Reader, text: Str, around: Protection) -> List<Shar
     original: @source.inline.parts,
     translation: if @target is some(target) { target.inline.parts } else { [] },
     own_notes: @own_notes.map(note => note.span),
-    alternatives: List.filled_by(@alternatives.size, at => at),
+    alternatives: @alternatives.map(alternative => alternative),
     is_locked: around.is_locked
       or @entries.any(entry => entry.has_lock)
       or @seg_source?.inline.is_locked == true
