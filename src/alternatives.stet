@@ -24,12 +24,12 @@ fn Contents.read_alternative(
     return Alternative { element, has_lock: skip_looking_for_lock(edit reader, element) }
   }
 
-  var alternative = Alternative { element, has_lock: has_lock(element) }
+  var alternative = Alternative { element, has_lock: has_editor_lock(element) }
   while @next_child(edit reader) is some(child) {
     if local_name(child.name) == "target" {
       // The tags of an old translation lock nothing.
       alternative.target = Side { element: child, inline: inline.read(edit reader, text) }
-      if has_lock(child) { alternative.has_lock = true }
+      if has_editor_lock(child) { alternative.has_lock = true }
     } else if skip_looking_for_lock(edit reader, child) {
       alternative.has_lock = true
     }

@@ -1,6 +1,6 @@
 // Reads and writes what's inside an XLIFF <source> or <target>: text and inline tags.
 import ./locks
-import ./pieces { Kind, Lock, Piece }
+import ./pieces { Kind, Piece, Protected }
 import ./xml_reader { Declaration, Element, Namespaces, Reader, Span, local_name }
 
 pub fn attribute_identity(name: Str, value: Str) -> Text { " {name}={value}\u{1}" }
@@ -65,17 +65,17 @@ type Builder {
 
 fn Builder.is_in_lock(self) -> Bool { @open.any(tag => tag.is_lock) }
 
-// Returns the lock that half of a pair puts on the text beside it.
-fn lock_beside(element: Element) -> Frozen<Lock>? {
-  if not locks.is_locked(element) { return none }
-  lock: Lock = match local_name(element.name) {
-    "g" | "mrk" | "bpt" | "bx" => :starts
-    "ept" | "ex" => :ends
-    "it" => if element.attribute("pos") == "close" { :ends } else { :starts }
+// Returns the words beside it that half of a pair protects.
+fn protected_beside(element: Element) -> Frozen<Protected>? {
+  if not locks.locks_its_text(element) { return none }
+  side: Protected = match local_name(element.name) {
+    "g" | "mrk" | "bpt" | "bx" => :after
+    "ept" | "ex" => :before
+    "it" => if element.attribute("pos") == "close" { :before } else { :after }
     else => return none
   }
 
-  Frozen.of(lock)
+  Frozen.of(side)
 }
 
 // Reads the rest of an element such as <ph>, whose content is native code and not words.
@@ -83,12 +83,12 @@ fn Builder.read_whole_tag(edit self, edit reader: Reader, text: Str, element: El
   var identity = identity_of(element), locked_text = "", end = element.span.to
 
   // This says of each open element whether its text is locked.
-  var open: List<Bool> = [locks.is_locked(element)]
+  var open: List<Bool> = [locks.locks_its_text(element)]
   while open.last() is some(is_locked) {
     match reader.next() {
       :start(inner) => {
         is_locked_footnote = local_name(inner.name) == "sub" and @is_in_lock()
-        open.push(is_locked or is_locked_footnote or locks.is_locked(inner))
+        open.push(is_locked or is_locked_footnote or locks.locks_its_text(inner))
         identity.add(identity_of(inner))
         if is_mark(inner) { @nested_mark = inner.span }
       }
@@ -106,8 +106,13 @@ fn Builder.read_whole_tag(edit self, edit reader: Reader, text: Str, element: El
 
   is_half = local_name(element.name) is "bpt" | "ept" | "bx" | "ex" | "it"
   kind: Kind = if is_half { :unpaired } else { :placeholder }
-  held = if locked_text.is_blank() { none } else { some(Frozen.of(Lock.holds(locked_text))) }
-  Piece { kind, text: text[element.span.from..end], identity, lock: lock_beside(element) else held }
+  held = if locked_text.is_blank() { none } else { some(Frozen.of(Protected.in_code(locked_text))) }
+  Piece {
+    kind,
+    text: text[element.span.from..end],
+    identity,
+    protects: protected_beside(element) else held,
+  }
 }
 
 fn Builder.add_text(edit self, text: Str) {
@@ -117,7 +122,7 @@ fn Builder.add_text(edit self, text: Str) {
 }
 
 fn Builder.add_opening(edit self, element: Element, take tag: Piece, take closer: Closer) {
-  @open.push(OpenTag { position: @parts.size, closer, is_lock: locks.is_locked(element) })
+  @open.push(OpenTag { position: @parts.size, closer, is_lock: locks.locks_its_text(element) })
   @parts.push(tag)
 }
 
@@ -170,8 +175,8 @@ fn Builder.add_element(edit self, edit reader: Reader, text: Str, element: Eleme
   if name is "g" | "mrk" {
     written = text[element.span.from..element.span.to]
     markup: Text = if written.strip_suffix("/>") is some(start) { "{start}>" } else { written }
-    lock = lock_beside(element)
-    opening = Piece { kind: :unpaired, text: markup, identity: identity_of(element), lock }
+    protects = protected_beside(element)
+    opening = Piece { kind: :unpaired, text: markup, identity: identity_of(element), protects }
     @note_tag(element, element.span.to)
     @add_opening(element, opening, :end_tag(element.name))
     if is_mark(element) { @open_mark(element) }
@@ -181,10 +186,10 @@ fn Builder.add_element(edit self, edit reader: Reader, text: Str, element: Eleme
   var tag = @read_whole_tag(edit reader, text, element)
   @note_tag(element, element.span.from + tag.text.size)
   id = element.attribute("rid") else element.attribute("id") else ""
-  if name is "bpt" | "bx" and locks.is_locked(element) { @lock_starts[id] = @parts.size }
+  if name is "bpt" | "bx" and locks.locks_its_text(element) { @lock_starts[id] = @parts.size }
   if name is "ept" | "ex" and @lock_starts.swap_remove(id) is some(start) {
     @locked_pairs.push((start, @parts.size))
-    tag.lock = Frozen.of(Lock.ends)
+    tag.protects = Frozen.of(Protected.before)
   }
 
   partner = Closer.partner(id)

@@ -18,18 +18,18 @@ fn protected_in(content: [Piece]) -> Map<Passage, Int> {
       open.push(at)
     } else if piece.kind == :closing {
       start = open.pop() else panic("tags nest")
-      if content[start].lock?.value == :starts {
+      if content[start].protects?.value == :after {
         counts.increment(passage(content[start], content[start..at]))
       }
     }
 
-    match piece.lock?.value else continue {
-      :starts => if piece.kind == :unpaired { unpaired.push(at) }
-      :ends => if piece.kind == :unpaired {
+    match piece.protects?.value else continue {
+      :after => if piece.kind == :unpaired { unpaired.push(at) }
+      :before => if piece.kind == :unpaired {
         start = unpaired.pop()
         counts.increment(passage(content[start else at], content[(start else 0)..at]))
       }
-      :holds(text) => counts.increment(Passage { tag: "", text })
+      :in_code(text) => counts.increment(Passage { tag: "", text })
     }
   }
 

@@ -14,15 +14,16 @@ pub table Kind | is_tag: Bool {
   unpaired     | true  // Half of a pair that overlaps another, or that leaves the sentence.
 }
 
-// A tag may protect the text after it, or before it, or text in its own code, as in a <sub>.
-pub type Lock = starts | ends | holds(Text)
+// The words that a tag protects: those after it, those before it, or some in its own code, as in a
+// <sub>. The rest of the sentence may still be corrected.
+pub type Protected = after | before | in_code(Text)
 
 // `text` is the piece as it's written, which for a tag is its markup. `identity` is the same for
 // every spelling of one number, code or tag, and is empty for words.
 //
 // In a list of pieces, opening and closing tags always nest, and a closing tag's identity includes
 // that of its opening tag.
-pub data Piece { kind: Kind, text: Text, identity: Text = "", lock: Frozen<Lock>? = none }
+pub data Piece { kind: Kind, text: Text, identity: Text = "", protects: Frozen<Protected>? = none }
 
 pub fn words(text: Str) -> Piece { Piece { kind: :words, text } }
 

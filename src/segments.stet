@@ -110,7 +110,7 @@ fn Entry.conf_span(self) -> Span {
 fn Unit.share_entries(self, edit shares: [Share], positions: Map<Text, Size>, reader: Reader) {
   by_id = Map.of_pairs(positions.map((mid, position) => (entry_id(mid), position)))
   for entry in @entries {
-    has_lock = entry.has_lock or is_locked(entry.element)
+    has_lock = entry.has_lock or locks_its_text(entry.element)
     is_reviewed =
       (entry.element.attribute("conf") else "") is "ApprovedTranslation" | "ApprovedSignOff"
     position = by_id.get(entry_id(entry.element.attribute("id") else "")) else {

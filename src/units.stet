@@ -47,7 +47,7 @@ fn read_entries(edit reader: Reader, take outer: Element) -> (List<Entry>, Bool)
         entries.push(Entry { has_lock: skip_looking_for_lock(edit reader, element), element })
       } else {
         depth += 1
-        if has_lock(element) { has_other_lock = true }
+        if has_editor_lock(element) { has_other_lock = true }
       }
       :end(_) => depth -= 1
       :text(_) => {}
@@ -139,11 +139,11 @@ fn Unit.target_namespaces(self) -> Namespaces {
 
 fn Unit.is_locked(self) -> Bool {
   @has_lock
-    or is_locked(@element)
-    or has_lock(@source.element)
+    or locks_its_text(@element)
+    or has_editor_lock(@source.element)
     or @source.inline.is_locked
-    or (@seg_source is some(split) and is_locked(split.element))
-    or (@target is some(target) and is_locked(target.element))
+    or (@seg_source is some(split) and locks_its_text(split.element))
+    or (@target is some(target) and locks_its_text(target.element))
 }
 
 fn Unit.is_reviewed(self, document: Document) -> Bool {

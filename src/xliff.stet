@@ -5,7 +5,7 @@ import fnv
 import unicode
 import ./content
 import ./inline { Inline, Mark }
-import ./locks { has_lock, is_locked }
+import ./locks { has_editor_lock, locks_its_text }
 import ./margins { Margins }
 import ./namespaces { Carrier, Matcher, Needs }
 import ./pieces { Piece }
@@ -80,7 +80,7 @@ data Protection { is_locked: Bool = false, is_reviewed: Bool = false }
 
 fn Protection.inside(self, element: Element, document: Document) -> Protection {
   Protection {
-    is_locked: @is_locked or is_locked(element),
+    is_locked: @is_locked or locks_its_text(element),
     is_reviewed: @is_reviewed or document.marks_as_reviewed(element),
   }
 }
@@ -96,12 +96,12 @@ fn is_copy(translation: [Piece], original: [Piece]) -> Bool {
 
 // Skips the rest of an element, and returns whether it or anything in it has a lock.
 fn skip_looking_for_lock(edit reader: Reader, element: Element) -> Bool {
-  var depth = 1, found = has_lock(element)
+  var depth = 1, found = has_editor_lock(element)
   while depth > 0 {
     match reader.next() {
       :start(inner) => {
         depth += 1
-        found = found or has_lock(inner)
+        found = found or has_editor_lock(inner)
       }
       :end(_) => depth -= 1
       :text(_) => {}
