@@ -1,25 +1,8 @@
 // Reads and writes what's inside an XLIFF <source> or <target>: text and inline tags.
 import ./locks
-import ./pieces { Kind, Piece, Protected }
-import ./xml_reader { Declaration, Element, Namespaces, Reader, Span, local_name }
-
-pub fn attribute_identity(name: Str, value: Str) -> Text { " {name}={value}\u{1}" }
-
-// The order of the attributes, and how they're quoted, make no difference to a tag.
-fn identity_of(element: Element) -> Text {
-  attributes =
-    element.attributes.map(attribute => attribute_identity(attribute.name, attribute.value))
-  "<{element.name}{attributes.sorted().join("")}>"
-}
-
-// Where the part at `position` is in its file, for any tag but an end tag such as </g>.
-pub data Tag {
-  position: Size,
-  span: Span,
-  name_end: Size,
-  namespaces: Namespaces,
-  declarations: List<Declaration>,
-}
+import ./pieces { Piece, Protected }
+import ./tags { Tag }
+import ./xml_reader { Element, Reader, Span, local_name }
 
 // What a tag is waiting for: its own end tag, or the <ept> or <ex> that has this id.
 type Closer = end_tag(name: Text) | partner(id: Text)
@@ -36,7 +19,7 @@ pub data Mark {
   is_locked: Bool,
 }
 
-fn is_mark(element: Element) -> Bool {
+pub fn is_mark(element: Element) -> Bool {
   local_name(element.name) == "mrk" and element.attribute("mtype") == "seg"
 }
 
@@ -64,56 +47,6 @@ type Builder {
 }
 
 fn Builder.is_in_lock(self) -> Bool { @open.any(tag => tag.is_lock) }
-
-// Returns the words beside it that half of a pair protects.
-fn protected_beside(element: Element) -> Frozen<Protected>? {
-  if not locks.locks_its_text(element) { return none }
-  side: Protected = match local_name(element.name) {
-    "g" | "mrk" | "bpt" | "bx" => :after
-    "ept" | "ex" => :before
-    "it" => if element.attribute("pos") == "close" { :before } else { :after }
-    else => return none
-  }
-
-  Frozen.of(side)
-}
-
-// Reads the rest of an element such as <ph>, whose content is native code and not words.
-fn Builder.read_whole_tag(edit self, edit reader: Reader, text: Str, element: Element) -> Piece {
-  var identity = identity_of(element), locked_text = "", end = element.span.to
-
-  // This says of each open element whether its text is locked.
-  var open: List<Bool> = [locks.locks_its_text(element)]
-  while open.last() is some(is_locked) {
-    match reader.next() {
-      :start(inner) => {
-        is_locked_footnote = local_name(inner.name) == "sub" and @is_in_lock()
-        open.push(is_locked or is_locked_footnote or locks.locks_its_text(inner))
-        identity.add(identity_of(inner))
-        if is_mark(inner) { @nested_mark = inner.span }
-      }
-      :end(span) => {
-        _ = open.pop()
-        end = span.to
-        identity.add("</>")
-      }
-      :text(code) => {
-        identity.add(xml_reader.escape(code))
-        if is_locked { locked_text.add(code) }
-      }
-    }
-  }
-
-  is_half = local_name(element.name) is "bpt" | "ept" | "bx" | "ex" | "it"
-  kind: Kind = if is_half { :unpaired } else { :placeholder }
-  held = if locked_text.is_blank() { none } else { some(Frozen.of(Protected.in_code(locked_text))) }
-  Piece {
-    kind,
-    text: text[element.span.from..end],
-    identity,
-    protects: protected_beside(element) else held,
-  }
-}
 
 fn Builder.add_text(edit self, text: Str) {
   @parts.push(pieces.words(text))
@@ -159,43 +92,31 @@ fn Builder.close_mark(edit self, end_tag: Span) {
   })
 }
 
-// Call this just before the tag's part is added.
-fn Builder.note_tag(edit self, element: Element, end: Size) {
-  @tags.push(Tag {
-    position: @parts.size,
-    span: Span { from: element.span.from, to: end },
-    name_end: element.span.from + "<".size + element.name.size,
-    namespaces: element.namespaces,
-    declarations: element.declarations(),
-  })
+fn Builder.add_wrapper(edit self, text: Str, element: Element) {
+  @tags.push(Tag.of(element, @parts.size, element.span.to))
+  @add_opening(element, tags.wrapper_start(text, element), :end_tag(element.name))
+  if is_mark(element) { @open_mark(element) }
 }
 
 fn Builder.add_element(edit self, edit reader: Reader, text: Str, element: Element) {
-  name = local_name(element.name)
-  if name is "g" | "mrk" {
-    written = text[element.span.from..element.span.to]
-    markup: Text = if written.strip_suffix("/>") is some(start) { "{start}>" } else { written }
-    protects = protected_beside(element)
-    opening = Piece { kind: :unpaired, text: markup, identity: identity_of(element), protects }
-    @note_tag(element, element.span.to)
-    @add_opening(element, opening, :end_tag(element.name))
-    if is_mark(element) { @open_mark(element) }
-    return
-  }
+  role = tags.role_of(local_name(element.name))
+  if role == :wrapper { return @add_wrapper(text, element) }
 
-  var tag = @read_whole_tag(edit reader, text, element)
-  @note_tag(element, element.span.from + tag.text.size)
+  (whole, mark_in_code) = tags.read_whole(edit reader, text, element, @is_in_lock())
+  var tag = whole
+  if mark_in_code is some(span) { @nested_mark = span }
+  @tags.push(Tag.of(element, @parts.size, element.span.from + tag.text.size))
   id = element.attribute("rid") else element.attribute("id") else ""
-  if name is "bpt" | "bx" and locks.locks_its_text(element) { @lock_starts[id] = @parts.size }
-  if name is "ept" | "ex" and @lock_starts.swap_remove(id) is some(start) {
+  if role == :pair_start and locks.locks_its_text(element) { @lock_starts[id] = @parts.size }
+  if role == :pair_end and @lock_starts.swap_remove(id) is some(start) {
     @locked_pairs.push((start, @parts.size))
     tag.protects = Frozen.of(Protected.before)
   }
 
   partner = Closer.partner(id)
-  if name is "bpt" | "bx" {
+  if role == :pair_start {
     @add_opening(element, tag, partner)
-  } else if name is "ept" | "ex" and @open.last()?.closer == partner and @open.pop() is some(top) {
+  } else if role == :pair_end and @open.last()?.closer == partner and @open.pop() is some(top) {
     @add_closing(top, tag)
   } else {
     @parts.push(tag)

@@ -1,7 +1,8 @@
 // A tag that's copied to another place in its unit leaves behind the namespace declarations around
 // it. This works out which of them have to be made again, so that each prefix keeps its meaning.
-import ./inline { Inline, Tag }
+import ./inline { Inline }
 import ./pieces { Piece }
+import ./tags { Tag }
 import ./xml_reader { Declaration, Namespaces, Span }
 
 // A false alarm, as from a colon among the words, only adds a needless declaration.
@@ -133,7 +134,7 @@ data Heir { piece: Piece, inherited: List<Declaration> }
 fn identity_without(tag: Piece, declarations: [Declaration]) -> Text {
   var identity = copy tag.identity
   for declaration in declarations {
-    attribute = inline.attribute_identity(declaration.name, declaration.namespace)
+    attribute = tags.attribute_identity(declaration.name, declaration.namespace)
     identity = identity.replace(attribute, "")
   }
 
@@ -159,9 +160,9 @@ pub fn Matcher.new(text: Str, originals: Inline) -> Matcher {
     }
   }
 
-  tags = Set.of(heirs.filter(heir => heir.piece.kind.is_tag)).keys()
-  all = Set.of(tags.flat_map(heir => heir.inherited)).keys()
-  Matcher { heirs: tags.group_by(heir => identity_without(heir.piece, all)), inherited: all }
+  of_tags = Set.of(heirs.filter(heir => heir.piece.kind.is_tag)).keys()
+  all = Set.of(of_tags.flat_map(heir => heir.inherited)).keys()
+  Matcher { heirs: of_tags.group_by(heir => identity_without(heir.piece, all)), inherited: all }
 }
 
 pub fn Matcher.restore(self, edit translation: Inline) {
