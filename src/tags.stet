@@ -1,7 +1,7 @@
 // One inline tag: what it's for, where it is, what makes it the same as another, and which words it
 // protects.
-import ./inline { is_mark }
 import ./locks { locks_its_text }
+import ./marks { is_mark }
 import ./pieces { Kind, Piece, Protected }
 import ./xml_reader { Declaration, Element, Namespaces, Reader, Span, local_name }
 

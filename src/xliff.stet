@@ -4,9 +4,10 @@ part alternatives, segments, units
 import fnv
 import unicode
 import ./content
-import ./inline { Inline, Mark }
+import ./inline { Inline }
 import ./locks { has_editor_lock, locks_its_text }
 import ./margins { Margins }
+import ./marks { Mark }
 import ./namespaces { Carrier, Matcher, Needs }
 import ./pieces { Piece }
 import ./sentences { Languages, Sentence, Version }
