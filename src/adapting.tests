@@ -125,7 +125,7 @@ fn adapt(hers: Corrected, repeat: Repeat, language: Language, any_wording: Bool)
 
   if repeat.translation?.wording.noun != wording.noun
       and not language.has_one_form_for(hers.original.values.0, own.values.0) {
-    doubts.push(:plural)
+    doubts.push(:word_form)
   }
 
   // Of these values, only 1,500 can be read two ways. Any other reason comes first.

@@ -176,8 +176,8 @@ test "an outdated approval doubts the plural in its sentence's wording, or with 
       "1: reviewed separately",
       doubtful(2, :wording, entfernen(6), hers: 2),
       doubtful(3, :wording, entfernen(7), hers: 2),
-      doubtful(4, :plural, entfernen(1), hers: 2),
-      doubtful(5, if any_wording { :plural } else { :wording }, entfernen(1), hers: 2),
+      doubtful(4, :word_form, entfernen(1), hers: 2),
+      doubtful(5, if any_wording { :word_form } else { :wording }, entfernen(1), hers: 2),
       "1 reviewed separately, 4 doubtful",
     ]
     expect later.translations == first.translations
@@ -191,9 +191,9 @@ test "a doubt of the plural comes first, unless another outdated approval has th
   text = with_sentence(first.text, files(5, 1, "neu") + files(6, 1, "anders"))
   many = files(2, 6, "alt", "final")
   expect spread(file(many), text).report[4..6]
-    == [doubtful(5, :plural, "1 alt", hers: 2), doubtful(6, :wording, "1 alt", hers: 2)]
+    == [doubtful(5, :word_form, "1 alt", hers: 2), doubtful(6, :wording, "1 alt", hers: 2)]
   expect spread(file(many), text, any_wording: true).report[5]
-    == doubtful(6, :plural, "1 alt", hers: 2)
+    == doubtful(6, :word_form, "1 alt", hers: 2)
   expect spread(file(many + files(4, 1, "alt", "final")), text).report[4]
     == doubtful(5, :wording, "1 alt", hers: 4)
 }

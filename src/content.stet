@@ -95,6 +95,20 @@ pub fn keeps_values(translation: [Piece], original: [Piece]) -> Bool {
   values(translation).sorted() == values(original).sorted()
 }
 
+// Each number and code, with the text from there to the next.
+pub fn following_texts(translation: [Piece]) -> List<(Text, Text)> {
+  var followed = List<(Text, Text)>()
+  for piece in translation {
+    if piece.is_number_or_code() {
+      followed.push((piece.identity, ""))
+    } else if piece.kind == :words and not followed.is_empty() {
+      followed[followed.size - 1].1.add(piece.text)
+    }
+  }
+
+  followed
+}
+
 // False if it has only tags or white space.
 pub fn has_text(content: [Piece]) -> Bool {
   content.any(piece => not piece.kind.is_tag and not piece.text.is_blank())

@@ -17,7 +17,7 @@ pub table Doubt  | rank: Int | is_of_wording: Bool | is_near_miss: Bool {
   tags           | 3         | false               | false  // A tag has no known place.
   moved_tag      | 3         | false               | true   // A placeholder would change pairs.
   wording        | 3         | true                | false  // Permission to replace it is denied.
-  plural         | 3         | false               | false
+  word_form      | 3         | false               | false  // A plural, an ending or an ordinal.
   reverts_number | 3         | false               | false
   only_approved  | 2         | true                | false  // Permission is withheld.
   protected      | 1         | false               | false
@@ -37,7 +37,7 @@ pub fn Doubt.reason(self) -> Str {
       "nothing shows how to write this sentence's number in the translation"
     :tags | :moved_tag => "this sentence's tags don't line up with the correction's"
     :wording | :only_approved => "this sentence was translated differently, perhaps for its context"
-    :plural => "this sentence's number may need another form of the word after it"
+    :word_form => "this sentence's number may need another form of the word after it"
     :reverts_number => "the correction would give this sentence's number its original's separator"
     :protected => "the correction would change protected words"
     :lost_tag => "this sentence's translation has a tag that would be lost"

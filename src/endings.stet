@@ -1,8 +1,8 @@
 // "5'te" doesn't make "6'te". In Turkish, Hungarian and Finnish, the ending of a number or a code
 // depends on how that's said, so it's only known to suit a value that someone has put it on.
 import unicode
+import ./content
 import ./pieces { Piece }
-import ./plurals
 
 table joins_ending(language: Str, c: Char) -> Bool {
   "tr" | '\'' or '\u{2019}' => true
@@ -18,7 +18,7 @@ pub data Ending { position: Int, value: Text, letters: Text }
 // The endings in a translation, whose language is a tag such as tr-cy.
 pub fn of(translation: [Piece], language: Str) -> List<Ending> {
   var endings = List<Ending>()
-  for position, (value, text) in plurals.following_texts(translation) {
+  for position, (value, text) in content.following_texts(translation) {
     (joiner, size) = text.decode_char(0) else continue
     if not joins_ending(language.cut('-').0, joiner) { continue }
     letters: Text = unicode.split_prefix_where(unicode.nfc(text[size..]), unicode.is_letter).0

@@ -25,9 +25,9 @@ test "her Turkish ending isn't put on another number" {
   )
   expect outcome.report == [
     "1: corrected: Mağaza her gün saat 5'te açılır.",
-    doubtful(2, :plural, "Mağaza her gün saat 6'te açılır."),
+    doubtful(2, :word_form, "Mağaza her gün saat 6'te açılır."),
     "3: corrected: Mağaza her gün saat 5'te açılır.",
-    doubtful(4, :plural, "Mağaza her gün saat 9'te açılır."),
+    doubtful(4, :word_form, "Mağaza her gün saat 9'te açılır."),
     "5: corrected: Son otobüs 5’te kalkar.",
     "6: corrected: Son otobüs 3’te kalkar.",
     "4 corrected, 2 doubtful",
@@ -48,7 +48,7 @@ test "her Hungarian or Finnish ending isn't put on another number" {
   )
   expect outcome.report == [
     "1: corrected: {corrected}",
-    doubtful(2, :plural, corrected.replace("5", "6")),
+    doubtful(2, :word_form, corrected.replace("5", "6")),
     "1 corrected, 1 doubtful",
   ]
 }
@@ -78,7 +78,7 @@ test "an ending is carried just to her own value, or to one that has it already"
 
   is_safe = not language.starts_with(joiner.language) or value == her_value or earlier == ending
   expect hers.gives(set_to(marked), "Alt {marked}{earlier}.")
-    == if is_safe { "Neu {marked}{ending}." } else { "(plural)" }
+    == if is_safe { "Neu {marked}{ending}." } else { "(word_form)" }
 }
 
 test "each ending belongs to the value in its own place, and a joiner alone is none" {
@@ -91,7 +91,7 @@ test "each ending belongs to the value in its own place, and a joiner alone is n
 
   expect hers.gives(see_section("5", "3")) == hers.corrected
   expect hers.gives(each(see_section("3", "5"), see_section("5", "4"), see_section("4", "3")))
-    == "(plural)"
+    == "(word_form)"
   expect Correction { ..hers, corrected: "3: osa 5:een" }.gives(see_section("5", "4"))
     == "4: osa 5:een"
 }
@@ -106,6 +106,6 @@ test "the ending of her 1st isn't put on a 2" {
     language: "en",
   }
 
-  expect hers.gives(on_day(2), each("On day 2.", "")) == "(plural)"
+  expect hers.gives(on_day(2), each("On day 2.", "")) == "(word_form)"
   expect hers.gives(on_day(21), "On day 21.") == "On the 21st day."
 }

@@ -128,7 +128,7 @@ fn Fix.doubt_of_values(self, repeat: Sentence, adapted: [Piece]) -> Doubt? {
   if plurals.may_disagree(@forms, adapted, repeat.present(), language)
       or endings.added(adapted, repeat.present(), language)
         .any(ending => not @known_endings.has(ending)) {
-    return :plural
+    return :word_form
   }
 
   if spellings.reverts_number(adapted, repeat.present(), repeat.original) { return :reverts_number }

@@ -112,7 +112,7 @@ pub spec fn is_safe(
 ) -> Bool {
   every offer in offers {
     if offer.proposal is :sure(translation) {
-      promises.keeps_values(job[place], is_corrected(corrections, place), translation)
+      promises.is_fit_to_write(job[place], is_corrected(corrections, place), translation)
         and promises.may_reword(job, corrections, place)
     }
   }

@@ -142,13 +142,13 @@ spec fn is_harmless(unit_edit: Edit, contents: Contents) -> Bool {
     and not sentence.is_locked
     and not sentence.is_reviewed
     and if unit_edit.change is :translate(written, signs_off) {
-      not sentence.is_missplit and promises.keeps_values(sentence, signs_off, written)
+      not sentence.is_missplit and promises.is_fit_to_write(sentence, signs_off, written)
     }
 }
 
 pub fn run(corrections_file: File, files: [File], any_wording: Bool = false) -> Results {
-  // No edit lands on a protected sentence, translates a missplit one or changes a sentence's
-  // values.
+  // No edit lands on a protected sentence, translates a missplit one or damages a sentence's
+  // values, tags or protected words.
   claim before rewriter.rewrite(text, layouts, edits) {
     xliff.read(text) returns contents
       and layouts == contents.layouts

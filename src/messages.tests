@@ -15,7 +15,7 @@ test "each doubt has its words" {
   (doubt, words) = each(
     (Doubt.ambiguous, "two values that are equal in the corrected sentence differ here"),
     (Doubt.run_together, "this sentence's numbers or codes would run into what's beside them"),
-    (Doubt.plural, "this sentence's number may need another form of the word after it"),
+    (Doubt.word_form, "this sentence's number may need another form of the word after it"),
     (each(Doubt.tags, :moved_tag), "this sentence's tags don't line up with the correction's"),
     (
       each(Doubt.separators, :two_spellings),

@@ -25,6 +25,8 @@ pub type Protected = after | before | in_code(Text)
 // that of its opening tag.
 pub data Piece { kind: Kind, text: Text, identity: Text = "", protects: Frozen<Protected>? = none }
 
+pub fn Piece.is_number_or_code(self) -> Bool { @kind is :number | :code }
+
 pub fn words(text: Str) -> Piece { Piece { kind: :words, text } }
 
 pub fn number(text: Str) -> Piece {
@@ -100,7 +102,7 @@ fn starts_negative_number(chars: [Char], at: Size) -> Bool {
   numbers.is_minus(chars[at])
     and at + 1 < chars.size
     and unicode.is_digit(chars[at + 1])
-    and (at == 0 or chars[at - 1].is_space() or chars[at - 1] is '(' | '[' | '\u{a0}')
+    and (at == 0 or chars[at - 1].is_space() or chars[at - 1] is '(' | '[')
 }
 
 // Where a translation needs no space before a number, as in 为-5, a dash is a minus sign if the

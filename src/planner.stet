@@ -17,7 +17,7 @@ pub spec fn Step.keeps_promises(self, job: [Sentence], corrections: [Correction]
     and promises.respects_protection(job[@place], @decision)
     and promises.respects_splitting(job[@place], @decision)
     and (if @decision is :write(written) {
-      promises.keeps_values(job[@place], @is_direct, written)
+      promises.is_fit_to_write(job[@place], @is_direct, written)
         and promises.may_reword(job, corrections, @place)
     })
     and promises.stays_in_scope(job, corrections, @place, @decision)
@@ -49,7 +49,7 @@ fn step_for(
   prove is_repeat_of_any(job, corrections, place)
   prove index.by_place.has(place) == is_corrected(corrections, place)
   prove if decision is :write(written) {
-    promises.keeps_values(job[place], is_corrected(corrections, place), written)
+    promises.is_fit_to_write(job[place], is_corrected(corrections, place), written)
       and promises.may_reword(job, corrections, place)
   }
 

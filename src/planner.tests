@@ -154,7 +154,7 @@ test "a singular isn't carried to a plural" {
   job = ["1", "5", "1"].map(
     count => sentence("Delete {count} file(s) right now.", "{count} Dateien")
   )
-  expect outcomes(job, [(0, "1 Datei")]) == ["1 Datei", "(plural)", "1 Datei"]
+  expect outcomes(job, [(0, "1 Datei")]) == ["1 Datei", "(word_form)", "1 Datei"]
 }
 
 test "corrections that are alike but for their counts each vouch for their own plural" {
@@ -179,7 +179,7 @@ test "corrections that are alike but for their values each vouch for their own e
     languages: Languages { source: "en", target: "tr" },
   })
 
-  expect outcomes(job, [(0, "5'te"), (1, "3'te")])[2..] == ["5'te", "3'te", "(plural)"]
+  expect outcomes(job, [(0, "5'te"), (1, "3'te")])[2..] == ["5'te", "3'te", "(word_form)"]
 }
 
 test "with the option, a correction replaces any wording or spacing" {
@@ -221,7 +221,7 @@ test "with the option, every other doubt stands" {
     Sentence { ..screws("7"), translation: [], is_missplit: true },
   ]
   expect outcomes(job, [(0, "2,500 Stück")], any_wording: true)[1..]
-    == ["(plural)", "(reverts_number)", "(separators)", "(tags)", "(missplit)"]
+    == ["(word_form)", "(reverts_number)", "(separators)", "(tags)", "(missplit)"]
   expect outcomes(lines("Open|End|Open"), [(0, "Öffnen")], any_wording: true)[2] == "(neighbors)"
   expect outcomes([screws("4"), screws("4")], [(0, "vier")], any_wording: true)[1]
     == "(changes_values)"
@@ -233,5 +233,5 @@ test "with the option, a correction's reason comes before an approval's doubt of
   )
   corrected: List<(Size, Str)> = [(0, "1 Stück"), (1, "5 Stück")]
   expect outcomes(job, corrected)[2] == "(wording)"
-  expect outcomes(job, corrected, any_wording: true)[2] == "(plural)"
+  expect outcomes(job, corrected, any_wording: true)[2] == "(word_form)"
 }

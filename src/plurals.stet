@@ -1,6 +1,7 @@
 // "1 Datei" doesn't make "5 Datei". This module spots where a word that the reviewer chose for one
 // number would follow a number that may need another form of it.
 import unicode
+import ./content
 import ./numbers
 import ./ordinals
 import ./pieces { Piece }
@@ -41,43 +42,27 @@ fn form_of(value: Piece, grammar: Grammar) -> Form {
   }
 }
 
-fn is_value(piece: Piece) -> Bool { piece.kind is :number | :code }
-
 // The form of each number and code in a translation, whose language is a tag such as pt-br.
 pub fn forms(translation: [Piece], language: Str) -> List<Form> {
   grammar = grammar_of(language.cut('-').0)
-  translation.filter(is_value).map(value => form_of(value, grammar))
-}
-
-// Each number and code, with the text from there to the next.
-pub fn following_texts(translation: [Piece]) -> List<(Text, Text)> {
-  var followed = List<(Text, Text)>()
-  for piece in translation {
-    if is_value(piece) {
-      followed.push((piece.identity, ""))
-    } else if piece.kind == :words and not followed.is_empty() {
-      followed[followed.size - 1].1.add(piece.text)
-    }
-  }
-
-  followed
+  translation.filter(piece => piece.is_number_or_code()).map(value => form_of(value, grammar))
 }
 
 // Each number and code, with the word that follows it after a space. That may be empty.
 fn counted_words(translation: [Piece]) -> List<(Text, Text)> {
-  following_texts(translation).map(((value, text)) => (value, leading_word(text)))
+  content.following_texts(translation).map(((value, text)) => (value, leading_word(text)))
 }
 
 // Each number that has the ending of another ordinal, with that ending.
 fn wrong_ordinals(translation: [Piece], language: Str) -> List<Text> {
-  following_texts(translation).filter_map(((value, text)) => {
+  content.following_texts(translation).filter_map(((value, text)) => {
     ending = unicode.split_prefix_where(text, unicode.is_letter).0
     if ordinals.is_wrong_ending(language.cut('-').0, value, ending) { value + ending } else { none }
   })
 }
 
 fn leading_word(text: Str) -> Text {
-  (space, rest) = unicode.split_prefix_where(text, c => c.is_space() or c is '\u{a0}' | '\u{202f}')
+  (space, rest) = unicode.split_prefix_where(text, c => c.is_space())
   if space.is_empty() { "" } else { unicode.split_prefix_where(rest, unicode.is_letter).0 }
 }
 

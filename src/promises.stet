@@ -40,7 +40,7 @@ pub spec fn respects_splitting(sentence: Sentence, decision: Decision) -> Bool {
 
 // What's written has just the original's numbers, codes and tags, and the tags nest. Only the
 // reviewer herself may move an unpaired tag, or change protected words.
-pub spec fn keeps_values(sentence: Sentence, is_direct: Bool, written: [Piece]) -> Bool {
+pub spec fn is_fit_to_write(sentence: Sentence, is_direct: Bool, written: [Piece]) -> Bool {
   is_permutation(content.values(written), content.values(sentence.original))
     and nesting.nests(written)
     and (is_direct or nesting.keeps_unpaired(written, sentence.original))

@@ -72,7 +72,7 @@ test "another reason for doubt is the one that's given" {
   expect outcome.report == [
     "1: corrected: Skopiuj 5 plików na dysk.",
     "2: corrected: Skopiuj 7 plików na dysk.",
-    doubtful(3, :plural, "Skopiuj 2 plików na dysk."),
+    doubtful(3, :word_form, "Skopiuj 2 plików na dysk."),
     doubtful(4, :tags),
     "2 corrected, 2 doubtful",
   ]

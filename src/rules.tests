@@ -49,10 +49,11 @@ fn named_in_comment(offers: [Offer]) -> Text {
 }
 
 test "of corrections that agree, the first that came nearest to being written gives the reason" {
-  (early, loss) = (each(Doubt.wording, :plural, :reverts_number), each(Doubt.protected, :lost_tag))
+  (early, loss) =
+    (each(Doubt.wording, :word_form, :reverts_number), each(Doubt.protected, :lost_tag))
   offers = [
     doubting("a", early),
-    doubting("b", :plural),
+    doubting("b", :word_form),
     doubting("c", :only_approved),
     doubting("d", :only_approved),
     doubting("e", loss),
@@ -62,7 +63,7 @@ test "of corrections that agree, the first that came nearest to being written gi
 }
 
 test "a correction that replaces any wording speaks just in place of a doubt of the wording" {
-  (plural, any_wording) = (doubting("a", :plural), doubting("b", :plural, true))
+  (plural, any_wording) = (doubting("a", :word_form), doubting("b", :word_form, true))
   expect named_in_comment([plural, any_wording]) == "a"
   expect named_in_comment([plural, doubting("c", :only_approved), any_wording]) == "b"
   expect named_in_comment([doubting("c", :wording), plural, any_wording]) == "b"

@@ -201,7 +201,7 @@ test "each fraction is carried as itself, and can't be changed into another" {
 test "a fraction may stand where she has a whole number, but may need another plural" {
   hers = Correction { original: use_pipe("2"), earlier: "2 Zoll alt", corrected: "2 Zoll neu" }
   expect hers.gives(use_pipe("½"), "½ Zoll alt") == "½ Zoll neu"
-  expect hers.gives(use_pipe("½")) == "(plural)"
+  expect hers.gives(use_pipe("½")) == "(word_form)"
 }
 
 fn store_at(degrees: Str) -> Text { "Store the unit at {degrees} °C." }
