@@ -53,10 +53,14 @@ fn Alternative.precedes(self, translation: [Piece], share: Share) -> Bool {
 }
 
 fn Alternative.version(self, original: [Piece], is_predecessor: Bool) -> Version {
-  target = @target else return Version { translation: [], is_predecessor }
+  target = @target else return Version { identity: "", wording: none, is_predecessor }
   translation = content.assemble_translation(target.inline.parts, original)
-  is_new_copy = target.is_new() and is_copy(translation, original)
-  Version { translation, is_new_copy, is_predecessor }
+  is_untranslated = translation.is_empty() or (target.is_new() and is_copy(translation, original))
+  Version {
+    identity: content.identity(translation),
+    wording: if is_untranslated { none } else { wordings.of(translation, original) },
+    is_predecessor,
+  }
 }
 
 // Which of the share's alternatives holds what its `translation` replaced. The newest comes first.

@@ -1,4 +1,5 @@
 // Runs generated jobs from XLIFF to XLIFF, and compares them with a plain reading of the rules.
+import ./content
 import ./corrections
 import ./inline
 import ./job { File }
@@ -169,6 +170,7 @@ fn check_run(rows: [Row], before: [Text], any_wording: Bool) -> List<Text> {
   contents = after.map(text => xliff.read(text))
   sentences = contents[0].sentences + contents[1].sentences
   layouts = contents[0].layouts + contents[1].layouts
+  earlier = before.flat_map(text => xliff.read(text).sentences)
   expect sentences.size == rows.size
   for at, row in rows {
     (wording, has_comment) = expected(rows, at, any_wording)
@@ -176,8 +178,12 @@ fn check_run(rows: [Row], before: [Text], any_wording: Bool) -> List<Text> {
     expect inline.write(sentences[at].translation) == row.translation(wording)
     expect layouts[at].own_notes.size == if has_comment { 1 } else { 0 }
     if wording != row.text() {
-      expect sentences[at].predecessor().map(kept => inline.write(kept.made()))
-        == row.translation(row.wording)
+      kept = sentences[at].predecessor() else panic("its old translation is kept")
+      expect kept.identity == content.identity(earlier[at].translation)
+      expect (kept.wording is none) == (row.wording is none)
+      expect after[if row.is_in_second_file { 1 } else { 0 }].contains(
+        ">{row.translation(row.text())}</target></alt-trans>"
+      )
     }
   }
 

@@ -43,7 +43,7 @@ pub fn SignOff.over(self, translation: Translation) -> Permission {
 // `sentence` is the job's, and `signed_off` is her translation of it.
 pub fn SignOff.of(sentence: Sentence, signed_off: [Piece]) -> SignOff {
   hers = content.identity(signed_off)
-  was_replaced = sentence.kept.any(version => content.identity(version.translation) == hers)
+  was_replaced = sentence.kept.any(version => version.identity == hers)
   if content.identity(sentence.translation) != hers {
     return if was_replaced { :outdated_approval } else { :correction }
   }

@@ -74,7 +74,7 @@ spec fn is_approval(job: [Sentence], correction: Correction) -> Bool {
 spec fn is_outdated(job: [Sentence], correction: Correction) -> Bool {
   sentence = job[correction.place]
   hers = content.identity(correction.translation)
-  (any version in sentence.kept { content.identity(version.translation) == hers })
+  (any version in sentence.kept { version.identity == hers })
     and (content.identity(sentence.translation) != hers or sentence.was_filled_in())
 }
 

@@ -1,4 +1,4 @@
-import ./samples { file, parse, unit }
+import ./samples { file, parse, predecessor, unit }
 
 fn edited(text: Str, change: Change) -> Text {
   rewrite(text, xliff.read(text).layouts, [Edit { position: 0, change }])
@@ -60,8 +60,8 @@ test "a comment replaces this program's earlier one, and nobody else's" {
 test "the replaced translation reads back, until someone edits the new one" {
   once = edited(stop("<target>Halt</target>"), translate())
   twice = edited(once, :translate(parse("Ende"), false))
-  expect xliff.read(once).sentences[0].predecessor()?.made() == parse("Halt")
-  expect xliff.read(twice).sentences[0].predecessor()?.made() == parse("A & B")
+  expect xliff.read(once).sentences[0].predecessor() == predecessor("Halt")
+  expect xliff.read(twice).sentences[0].predecessor() == predecessor("A & B")
     and twice.contains(previous("Halt"))
   expect xliff.read(twice.replace("Ende", "Schluss")).sentences[0].predecessor() is none
 }

@@ -1,7 +1,7 @@
 // Helpers that let a test write its sentences as text.
 import ./content
 import ./pieces { Kind, Piece }
-import ./sentences { Languages, Sentence }
+import ./sentences { Languages, Sentence, Version }
 
 // Reads a text whose tags are written as <b>, </b> and <br/>, or as <b?> for an unpaired one.
 pub fn parse(text: Str) -> List<Piece> {
@@ -43,6 +43,11 @@ pub fn sentence(original: Str, translation: Str) -> Sentence {
     original: parse(original),
     translation: parse_translation(translation, original),
   }
+}
+
+// An old translation that has only words, and that the present one replaced.
+pub fn predecessor(words: Str) -> Version {
+  Version { identity: words, wording: words, is_predecessor: true }
 }
 
 // An XLIFF file with one document, which is translated from English.

@@ -3,14 +3,12 @@ import ./pieces { Piece }
 // Language tags in lower case, such as en and de-ch. One that a file doesn't give is empty.
 pub data Languages { source: Text, target: Text }
 
-// An old translation that a run kept. It's the predecessor if it's the one that the sentence's
-// present translation replaced, and none is if someone has edited that since.
-pub data Version { translation: List<Piece>, is_new_copy: Bool = false, is_predecessor: Bool }
-
-// The translation that someone had made, which is empty if the sentence was untranslated.
-pub fn Version.made(self) -> [Piece] {
-  if @is_new_copy { [] } else { @translation }
-}
+// An old translation that a run kept. A job may have several for each sentence, so this holds only
+// what they're compared by. A blank one or a new copy has no wording, since it's untranslated.
+//
+// The predecessor is the one that the sentence's present translation replaced. There's none if
+// someone has edited that since.
+pub data Version { identity: Text, wording: Text?, is_predecessor: Bool }
 
 // An original and its translation. A job is a list of these, in the order of its files.
 pub data Sentence {
@@ -51,5 +49,5 @@ pub fn Sentence.is_from_run(self) -> Bool { @predecessor() is not none }
 // True if a run wrote its translation where there was none. The last run has to have found none
 // too, or else someone has put this translation back by hand.
 pub fn Sentence.was_filled_in(self) -> Bool {
-  @predecessor() is some(version) and version.made().is_empty() and @kept[0].made().is_empty()
+  @predecessor() is some(version) and version.wording is none and @kept[0].wording is none
 }

@@ -2,7 +2,7 @@
 import fnv
 import ./content
 import ./runs { doubtful, spread }
-import ./samples { bolts, file, parse, signed_off, tighten, unit }
+import ./samples { bolts, file, parse, predecessor, signed_off, tighten, unit }
 import ./xliff
 
 test "repeats are found however their originals are spaced" {
@@ -122,5 +122,5 @@ test "what an earlier version wrote with a no-break space at an end is still kno
   previous =
     "<alt-trans origin='spread' extradata='{fingerprint}'><target>Alt.</target></alt-trans>"
   text = file(unit(1, "Stop.", " {written} ").replace("</target>", "</target>{previous}"))
-  expect xliff.read(text).sentences[0].predecessor()?.made() == parse("Alt.")
+  expect xliff.read(text).sentences[0].predecessor() == predecessor("Alt.")
 }

@@ -7,8 +7,11 @@ import ./sentences { Sentence }
 // A value that the original lacks, such as a converted measure, counts as part of the wording.
 // So does the spacing, which a shape leaves out.
 pub fn of(translation: [Piece], original: [Piece]) -> Text {
-  own_values = Set.of(content.values(original))
-  var wording = ""
+  var own_values = Set<Str>(), wording = ""
+  for piece in original {
+    if piece.kind != :words { own_values.add(piece.identity) }
+  }
+
   for piece in translation {
     if piece.kind == :words {
       wording.add(piece.text)
@@ -29,17 +32,20 @@ pub fn Standing.of(repeat: Sentence) -> Standing {
   Standing { wording: of(repeat.present(), repeat.original), is_from_run: repeat.is_from_run() }
 }
 
+// Returns none if the sentence is untranslated.
+fn present(sentence: Sentence) -> Text? {
+  if sentence.present().is_empty() { none } else { of(sentence.present(), sentence.original) }
+}
+
 // The sentence's wording before any run gave it `corrected`, or none if it was untranslated. This
 // stays the same when the correction is written, so that a second run decides as the first did.
 pub fn before(sentence: Sentence, corrected: [Piece]) -> Text? {
   has_it = content.identity(sentence.translation) == content.identity(corrected)
-  earlier = if has_it and sentence.predecessor() is some(version) {
-    version.made()
+  if has_it and sentence.predecessor() is some(version) {
+    version.wording
   } else {
-    sentence.present()
+    present(sentence)
   }
-
-  if earlier.is_empty() { none } else { of(earlier, sentence.original) }
 }
 
 // What the sentences of one scope show about how it used to be worded. `open` are those that no
@@ -49,8 +55,8 @@ pub data Evidence { open: List<read Sentence> = [], replaced: List<Text> = [] }
 
 // `is_changed` is true if she gives the sentence a new translation in this run.
 pub fn Evidence.add_reviewed(edit self, sentence: Sentence, is_changed: Bool) {
-  earlier = if is_changed { sentence.present() } else { sentence.predecessor()?.made() else return }
-  if not earlier.is_empty() { @replaced.push(of(earlier, sentence.original)) }
+  earlier = if is_changed { present(sentence) } else { sentence.predecessor()?.wording }
+  if earlier is some(wording) { @replaced.push(wording) }
 }
 
 // Returns none for a tie.

@@ -1,4 +1,4 @@
-import ./samples { parse, sentence }
+import ./samples { parse, predecessor, sentence }
 import ./sentences { Version }
 
 fn wording(original: Str, translation: Str) -> Text { of(parse(translation), parse(original)) }
@@ -9,16 +9,15 @@ test "a sentence's own values aren't part of its wording, but others are" {
   expect wording("5 in", "<i>5</i> Zoll") != wording("5 in", "5 Zoll")
 }
 
-fn written_over(earlier: Str) -> Sentence {
-  kept = Version { translation: parse(earlier), is_predecessor: true }
-  Sentence { ..sentence("Stop", "Stopp"), kept: [kept] }
+fn written_over(earlier: Version) -> Sentence {
+  Sentence { ..sentence("Stop", "Stopp"), kept: [earlier] }
 }
 
 test "the wording before a correction is the same once it's written" {
   expect before(sentence("Stop", "Halt"), parse("Stopp")) == "Halt"
-  expect before(written_over("Halt"), parse("Stopp")) == "Halt"
+  expect before(written_over(predecessor("Halt")), parse("Stopp")) == "Halt"
   expect before(sentence("Stop", ""), parse("Stopp")) is none
-  expect before(written_over(""), parse("Stopp")) is none
+  expect before(written_over(Version { ..predecessor(""), wording: none }), parse("Stopp")) is none
 }
 
 test "a tie has no commonest wording" {

@@ -11,6 +11,7 @@ import ./marks { Mark }
 import ./namespaces { Carrier, Matcher, Needs }
 import ./pieces { Piece }
 import ./sentences { Languages, Sentence, Version }
+import ./wordings
 import ./xml_reader { Declaration, Element, Event, Namespaces, Reader, Span, local_name }
 
 // What this program signs its comments and previous versions with.
