@@ -56,15 +56,18 @@ pub fn SignOff.of(sentence: Sentence, signed_off: [Piece]) -> SignOff {
 
 // What one sign-off may do to each repeat, or what several alike ones may do between them.
 pub type Permissions {
-  pub readonly by_standing: Map<Standing, Permission>,
-  pub readonly for_any: Permission,
+  by_standing: Map<Standing, Permission>,
+  for_any: Permission,
 
   // Nothing shows what she corrected, so the repeats' commonest wording is to be granted too.
   pub readonly lacks_earlier_wording: Bool,
 }
+  // Only a particular wording is ever granted, and the option goes for all of them or none.
+  claim @for_any != :granted
+  claim every standing: Standing { @by_standing.get(standing) != :by_option }
 
 pub spec fn Permissions.grants(self, standing: Standing) -> Bool {
-  @by_standing.get(standing) == :granted or @for_any == :granted
+  @by_standing.get(standing) == :granted
 }
 
 // Those that lack their earlier wording may be given any, once the repeats have been counted.
@@ -94,17 +97,25 @@ pub fn Permissions.new(sentence: Sentence, signed_off: [Piece], any_wording: Boo
 }
 
 fn Permissions.raise(edit self, standing: Standing, permission: Permission) {
+  require permission != :by_option
+
   edit had = @by_standing.get_or_insert(standing, :denied)
   had = stronger(had, permission)
 }
 
 // This goes for a wording whoever wrote it.
 pub fn Permissions.raise_wording(edit self, wording: Str, permission: Permission) {
+  require permission != :by_option
+
   @raise(Standing { wording, is_from_run: false }, permission)
   @raise(Standing { wording, is_from_run: true }, permission)
 }
 
 pub fn Permissions.add_all(edit self, other: Permissions) {
+  claim every standing: Standing {
+    @grants(standing) == ((old self).grants(standing) or other.grants(standing))
+  }
+
   for standing, permission in other.by_standing { @raise(standing, permission) }
   @for_any = stronger(@for_any, other.for_any)
   if other.lacks_earlier_wording { @lacks_earlier_wording = true }
@@ -113,6 +124,9 @@ pub fn Permissions.add_all(edit self, other: Permissions) {
 pub fn Permissions.replaces_any_wording(self) -> Bool { @for_any == :by_option }
 
 pub fn Permissions.over(self, repeat: Sentence) -> Permission {
+  claim (result == :granted) == (repeat.present().is_empty() or @grants(Standing.of(repeat)))
+  claim (result == :by_option) == (result != :granted and @replaces_any_wording())
+
   if repeat.present().is_empty() { return :granted }
   stronger(@for_any, @by_standing.get(Standing.of(repeat)) else :denied)
 }
