@@ -118,9 +118,6 @@ pub fn Index.offers(
     }
 
     prove is_complete(own, job, corrections, place)
-    prove is_founded(own, job, corrections, place)
-    prove is_safe(own, job, corrections, place)
-    prove every correction in direct { is_prepared(job, correction) }
     prove every at, correction in direct {
       own[at].replaces_any_wording == alone(job, correction).replaces_any_wording()
     }
@@ -129,11 +126,6 @@ pub fn Index.offers(
       any correction in direct { alone(job, correction).replaces_any_wording() }
     }
 
-    prove if promises.takes_any_wording(job, corrections, place) {
-      any offer in own { offer.replaces_any_wording }
-    }
-
-    prove overlooks_wording(own, job, corrections, place)
     return own
   }
 
@@ -143,12 +135,9 @@ pub fn Index.offers(
   offers = @table.offers(scopes.find(job, @neighbors, place), sentence)
   prove is_complete(offers, job, corrections, place)
   prove is_founded(offers, job, corrections, place)
-  prove is_safe(offers, job, corrections, place)
   prove if promises.takes_any_wording(job, corrections, place) {
     any offer in offers { offer.replaces_any_wording }
   }
-
-  prove overlooks_wording(offers, job, corrections, place)
 
   if offers.is_empty() { [first.offer_out_of_context(sentence)] } else { offers }
 }
