@@ -41,8 +41,9 @@ A repeat is doubtful if:
   the corrected one, looking past any that have only tags or white space;
 - it was translated differently from the sentence that she corrected, perhaps for its context, or its
   translation is spaced differently, unless she gives `--any-wording`;
-- its number may need another plural form than hers, or its number or code another ending, as 2 does
-  for her 1st, and 6 for her Turkish 5'te;
+- the word right after its number would change, and may need another plural form than hers, as 1 does
+  for her "5 Dateien" (other wrong plurals are missed, as [Limits](#limits) says);
+- its number or code may need another ending, as 2 does for her 1st, and 6 for her Turkish 5'te;
 - its "2.750 kg" would get the original's separator back, as "2,750 kg";
 - nothing shows how to write its number, as when it has both "2,5 Nm" and "Abschnitt 2.5";
 - its values can't be placed for certain, as with a tag among its words that hers doesn't have;
@@ -85,8 +86,7 @@ A translation may join its original's numbers, codes and whole words with hyphen
 ISO-9001-Zertifikat holds the number of "ISO 9001", and X200-LED the code of "X200 LED". But X200-B
 is another code if the original has no B, and "HX 200" isn't HX-200.
 
-Files have to be UTF-8, and XLIFF 2 is refused. The job is held in memory: 100,000 sentences take
-about 3 seconds and 300 to 450 MB. NOTES.md has the finer rules.
+NOTES.md has the finer rules.
 
 ## One wording throughout
 With `--any-wording`, a repeat isn't doubtful just because it was translated or spaced differently,
@@ -122,7 +122,9 @@ original, if segments are nested, lack a `mid` or share one, or if a locked or r
 segment.
 
 ## Limits
-**A wrong translation can be written without a comment**
+These are known faults and gaps. The proofs don't rule them out, so read the report after a run.
+
+**A translation that should stay can be overwritten**
 - Review marks other than those in NOTES.md don't protect a sentence.
 - A segment that's marked as reviewed only in its `<alt-trans>` loses that if an editor drops the
   `<alt-trans>`.
@@ -130,29 +132,85 @@ segment.
   them, or hers was replaced by hand, her unchanged sign-off counts as a correction.
 - Where the commonest wording is guessed, a lone repeat that was translated differently on purpose is
   overwritten. It's also guessed when her own sentence was untranslated.
+- An old sign-off spreads. If her copy has a sentence that was already signed off in the job, it counts
+  as a correction though she never touched it, and with `--any-wording` it replaces every wording.
+- A group's review mark beats its unit's own. In an approved group of CORRECTIONS, a unit is a
+  correction even if it has `approved="no"` and `state="needs-translation"`.
+- A revised correction can go to just the wrong repeats, since the commonest wording is then guessed.
+  If her first one changed two repeats and left comments on three that share another wording, those
+  three are overwritten, and the two are doubtful.
+- An undo by hand doesn't last. If someone puts a repeat's old text back without a review mark, the
+  same command overwrites it again.
 - `--any-wording` overwrites a repeat that was translated differently on purpose, or that a reviewer
   edited without marking it.
+- The outer `<file>`'s languages go for all that's in it. So with `--any-wording`, German replaces a
+  target that has `xml:lang="fr"`, or one in a French XLIFF document that's embedded in the header.
+
+**A wrong number or code can be written without a comment**
 - Separators aren't checked against the language. An English "1,500 kg" that she leaves in German goes
-  into her own sentence, and its comma into untranslated repeats. Her decimal comma goes into "section
-  2.5" if the sentence also has 2.5 Nm, unless its translation spells the two differently.
+  into her own sentence, and its comma into untranslated repeats. With `--any-wording`, "2,750 kg" also
+  replaces a right "2,75 t".
+- Equal numbers in a sentence are spelled alike, unless its translation spells them differently. So her
+  decimal comma goes into "section 2.5" beside 2.5 Nm, and "1000 turns" becomes 1,000 beside 1.000 mm.
+- A target that's still in English counts as translated if it differs from its original at all, even by
+  a space or an outer tag. `--any-wording` then writes its 1,500 into German, where that means 1.5.
+- A leading point, or a minus sign after a quote, isn't read as part of an original's number. So her
+  slip "5 mm" for ".5 mm" gives "8 mm" for ".8 mm", and her `„5“` for `"-5"` turns a right `„-8“` into
+  `„8“`.
+- A time of day is just a number. Her "12 Uhr" for "12 pm" gives "6 Uhr" for an untranslated "6 pm",
+  and with `--any-wording` that replaces a right "18 Uhr".
 - The letters of 200X and its like aren't checked, so her slip "200Y" is spread, as 300Y for 300X.
-- Of the grammar around a value, only plurals, English and French ordinals, and Turkish, Hungarian
-  and Finnish endings are known. Arabic's dual isn't, nor is "a" or "an" before a value, nor an ending
-  on a unit, as in 5 kg'dan.
 
-**These aren't repeats, and get no comment**
-- "7Nm" for "7 Nm", or a sentence with white space on both sides of a tag where hers has one run.
-- One with an extra placeholder and a space at an end.
-- "2 100 mm strips", which is read as 2100, for "2 50 mm strips".
-- "1500-VA", which is read as a code, for "500-VA", which is a number and a unit. Nothing can settle
-  which it is.
-- One with a tag inside a code, or before a range's dash.
-- 为-5 for 为5 in an original.
+**Wrong words can be written without a comment**
+- Only the word right after a number is checked for its plural. So with `--any-wording`, her "5 neue
+  Dateien" turns a right "1 neue Datei" into "1 neue Dateien".
+- Not every language's plurals are known. Her French "3 mètres" gives "1,5 mètres", and her Romanian
+  "5 fișiere" gives "25 fișiere", without "de". Arabic's dual isn't known either.
+- Of the other grammar around a value, only English and French ordinals, and Turkish, Hungarian and
+  Finnish endings are known. So her "a 5 mm set" gives "a 8 mm set", and an ending on a unit, as in
+  5 kg'dan, isn't checked.
+- If a repeat starts or ends with a placeholder that her sentence lacks, a space that only its
+  translation has beside it is lost. So `<x id="1"/> files saved` becomes `<x id="1"/>files were saved`.
+- When an untranslated repeat is filled in, a footnote in its `<sub>` stays in the original's language,
+  though the sentence is set to `translated`.
+- A unit's `maxwidth` is ignored, so a correction may be too long for it.
+- `%s` counts as a word. So "Open %s in %s" isn't very short, and is corrected whatever its neighbors
+  are.
 
-**A comment can be needless**
+**Some repeats aren't found, and are neither reported nor commented on**
+- A missing space is a difference, so "7Nm" doesn't repeat "7 Nm". So is white space on both sides of
+  a tag where hers has one run.
+- A sentence with an extra placeholder and a space at one end isn't a repeat.
+- A version such as 6.1.7601 is read as a date, so it doesn't repeat 10.0.19045.
+- "2 100 mm strips" is read as 2100, so it doesn't repeat "2 50 mm strips".
+- "1500-VA" is read as a code, so it doesn't repeat "500-VA", which is a number and a unit. Nothing can
+  settle which it is.
+- A sentence with a tag inside a code, or before a range's dash, isn't a repeat.
+- In an original, 为-5 doesn't repeat 为5.
+
+**A right correction can be held back, or a comment can be needless**
+- A correction that adds a zero counts as changing a value, and is written nowhere. That goes for
+  "0,5 mm" for ".5 mm", and 04.03.2026 for 3/4/2026.
 - A translation that changes what's in a tag, such as a picture's text in `<sub>`, or that turns an
-  original's 为-5 into "at -5", counts as changing a value.
+  original's 为-5 into "at -5", also counts as changing a value.
+- Making one correction twice can stop it. If she makes it on "20 by 30 mm" and on "40 by 40 mm", the
+  two compete for "50 by 60 mm", which gets a comment even if it's right already.
 - A comment stays once its sentence is right, until the program next writes or comments there.
+
+**A whole run can be refused**
+- Files have to be UTF-8, and XLIFF 2 is refused.
+- One reviewed sentence of CORRECTIONS that has no translation refuses the run. That's so even if its
+  original is blank too, or it's a `translate="no"` unit in an approved group.
+
+**Some jobs are slow**
+
+The job is held in memory. With only a few different corrections for each sentence, 100,000 sentences
+take a few seconds and 300 to 500 MB. But thousands of different ones for one sentence can take
+minutes, as when a half-reviewed table is both CORRECTIONS and the job.
+- If the table's translations convert their measures, such as inches to millimeters, 8,000 rows take
+  some 3 seconds, and 40,000 take one to three minutes.
+- If each row has four numbers of mixed kinds, such as 152, 120.8, -14 and 9,315.14, then even with
+  nothing converted, 8,000 rows take 20 to 40 seconds, and 40,000 can take over three minutes.
 
 ## What's proved
 The proofs start from the sentences as they were read. They take as given what counts as a number, a
