@@ -1,10 +1,82 @@
 # spread
 
-Carries a reviewer's correction to the other occurrences of a sentence in XLIFF 1.2 files. It finds
-the repeats, including those that differ only in numbers, product codes, formatting tags or
-spacing, and writes in the correction with each one's own values.
+A reviewer fixes one translated sentence, knowing that it recurs forty times in the job. `spread`
+carries her correction to the others. It reads XLIFF 1.2 files, which pair each original sentence with
+its translation. It finds the *repeats* of her sentence, including those that differ only in numbers,
+product codes, formatting tags or spacing, and writes in the correction with each one's own values.
 
-Build it with `stet build`, which writes tmp/main. The command line is:
+It leaves locked and reviewed sentences alone. Where it's in doubt, or two corrections compete, it adds
+a comment and keeps the translation. The main rules on what it may overwrite are [proved](#whats-proved).
+Reading XLIFF and fitting a correction to each repeat are [only tested](#whats-only-tested), and have
+known [limits](#limits).
+
+## An example
+The job in example/manual.xlf has nine sentences, translated from English into German. This is the
+first:
+
+```xml
+<trans-unit id="1">
+  <source>Tighten the <g id="1">X200</g> bolts to 2.5 Nm.</source>
+  <target>Die <g id="1">X200</g>-Bolzen auf 2,5 Nm drehen.</target>
+</trans-unit>
+```
+
+The reviewer wants "Schrauben" and "anziehen". She corrects the sentence in her own copy,
+example/corrections.xlf, and signs it off:
+
+```xml
+<trans-unit id="1">
+  <source>Tighten the <g id="1">X200</g> bolts to 2.5 Nm.</source>
+  <target state="signed-off">Die <g id="1">X200</g>-Schrauben mit 2,5 Nm anziehen.</target>
+</trans-unit>
+```
+
+She also corrects sentence 2, "Open", from "Offen" to "Öffnen".
+
+To try it, run `stet build` in this folder, which writes the program to tmp/main. It updates a job in
+place, so give it a copy:
+
+```console
+$ cp example/manual.xlf tmp/manual.xlf
+$ tmp/main example/corrections.xlf tmp/manual.xlf
+tmp/manual.xlf: 1: corrected: Die <g id="1">X200</g>-Schrauben mit 2,5 Nm anziehen.
+tmp/manual.xlf: 2: corrected: Öffnen
+tmp/manual.xlf: 3: corrected: Die <g id="2">AB-7</g>-Schrauben mit 12,75 Nm anziehen.
+tmp/manual.xlf: 4: corrected: Öffnen
+tmp/manual.xlf: 5: corrected: Die M8-Schrauben mit 4 Nm anziehen.
+tmp/manual.xlf: 6: locked
+tmp/manual.xlf: 7: reviewed separately
+tmp/manual.xlf: 9: doubtful: The correction of manual#2 wasn't applied, because this sentence is very short, and its neighbors aren't the same. Suggested: “Öffnen”
+5 corrected, 1 locked, 1 reviewed separately, 1 doubtful
+```
+
+In tmp/manual.xlf, sentence 3 now has her words with its own tag, code and number. Its old translation
+is kept beside it:
+
+```xml
+<trans-unit id="3">
+  <source>Tighten the <g id="2">AB-7</g> bolts to 12.75 Nm.</source>
+  <target>Die <g id="2">AB-7</g>-Schrauben mit 12,75 Nm anziehen.</target>
+  <alt-trans alttranstype="previous-version" origin="spread" extradata="7efd35d206c3f6c3"><target>Die <g id="2">AB-7</g>-Bolzen auf 12,75 Nm drehen.</target></alt-trans>
+</trans-unit>
+```
+
+Sentences 4 and 9 both say "Open". Sentence 4 stands between two sentences about bolts, as hers does,
+so it was corrected. Sentence 9 follows "Status", where the word may mean something else, so it only
+got a comment:
+
+```xml
+<trans-unit id="9">
+  <source>Open</source>
+  <target>Offen</target>
+  <note from="spread">The correction of manual#2 wasn't applied, because this sentence is very short, and its neighbors aren't the same. Suggested: “Öffnen”</note>
+</trans-unit>
+```
+
+Running the program again on that file changes nothing.
+
+## Running it on your own job
+The program calls itself `spread`, and its command line is:
 
     spread [--dry-run] [--any-wording] CORRECTIONS FILE...
 
@@ -15,26 +87,27 @@ of the job's files, or that file itself. **Every reviewed sentence in it counts 
 FILEs are the job, and are updated in place, so only a dry run accepts a pipe as one. Name all of them
 in one run, including those that the corrections were made on.
 
-    $ tmp/main --dry-run example/corrections.xlf example/manual.xlf
-    example/manual.xlf: 1: corrected: Die <g id="1">X200</g>-Schrauben mit 2,5 Nm anziehen.
-    example/manual.xlf: 2: corrected: Öffnen
-    example/manual.xlf: 3: corrected: Die <g id="2">AB-7</g>-Schrauben mit 12,75 Nm anziehen.
-    example/manual.xlf: 4: corrected: Öffnen
-    example/manual.xlf: 5: corrected: Die M8-Schrauben mit 4 Nm anziehen.
-    example/manual.xlf: 6: locked
-    example/manual.xlf: 7: reviewed separately
-    example/manual.xlf: 9: doubtful: The correction of manual#2 wasn't applied, because this sentence is very short, and its neighbors aren't the same. Suggested: “Öffnen”
-    5 corrected, 1 locked, 1 reviewed separately, 1 doubtful
-    spread: this was a dry run, so no file was changed
+With `--dry-run`, it prints the report but changes no file. With `--any-wording`, it also corrects
+[repeats that were translated differently](#one-wording-throughout).
+
+Each corrected sentence and each repeat has one of these outcomes:
 
 | Outcome | What happens to the sentence |
 |-|-|
 | corrected | It gets the correction. Its old translation is kept beside it, in an `<alt-trans>`. |
-| already right | Nothing. It's counted, but not listed. |
-| locked, reviewed separately | Nothing. |
+| already right | It stays as it is. It's counted, but not listed. |
+| locked, reviewed separately | It stays as it is, and gets no comment. |
 | competing | Two corrections would give it different translations. It gets a `<note>`, and neither of them. |
 | doubtful | It keeps its translation, and gets a `<note>` with the reason and, where possible, a suggestion. |
 
+The exit code is 0 when the run is complete, whether or not it left comments. It's 2 if the input was
+refused, and then no file has changed. It's 3 if a file couldn't be saved or the report couldn't be
+printed, and then running the command again finishes the job.
+
+## The finer points
+NOTES.md has the rules that are finer still.
+
+### When a repeat is doubtful
 A repeat is doubtful if:
 - its unit's translation isn't split into the same segments as its original;
 - it has three words or fewer, and the sentences before and after it aren't repeats of those around
@@ -57,6 +130,7 @@ A repeat is doubtful if:
 An untranslated repeat is filled in. Its target is missing or blank, or is a copy of its original with
 a state of `new` or `needs-translation`.
 
+### Approvals and second thoughts
 A sentence that she signs off in her copy alone, without changing it, is an approval. It fills
 untranslated repeats and competes with other corrections, but a repeat that's translated differently
 keeps its translation, and is doubtful. So does one that an earlier run wrote.
@@ -72,10 +146,10 @@ That's so when CORRECTIONS is one of the job's files, unless the target is still
 then taken to have replaced the commonest wording among the repeats, and those that have it are
 rewritten.
 
-The exit code is 0 when the run is complete, whether or not it left comments. It's 2 if the input was
-refused, and then no file has changed. It's 3 if a file couldn't be saved or the report couldn't be
-printed, and then running the command again finishes the job.
+To revise an earlier correction, she edits that sentence in the job as well as in her copy, or else the
+run is refused. The commonest wording is guessed then too, so try a dry run first.
 
+### Product codes
 A product code has a digit somewhere after a letter, as in X200, AB-7/C, HX-200b or i7-9700k, or it
 starts with four or more digits, a hyphen and two or more capitals, as in 4711-AB. 12V, 24-V, 5mm and
 5-10mm are numbers with units. **Nothing can settle whether 200X, 750-352, iX-500 or Gen-2 is a
@@ -86,9 +160,7 @@ A translation may join its original's numbers, codes and whole words with hyphen
 ISO-9001-Zertifikat holds the number of "ISO 9001", and X200-LED the code of "X200 LED". But X200-B
 is another code if the original has no B, and "HX 200" isn't HX-200.
 
-NOTES.md has the finer rules.
-
-## One wording throughout
+### One wording throughout
 With `--any-wording`, a repeat isn't doubtful just because it was translated or spaced differently,
 even where nothing shows which wording she replaced. It's corrected like any other repeat: it gets its
 own values, its old translation is kept beside it, and this program's earlier comment on it goes. So
@@ -103,10 +175,10 @@ sentences stay as they are, and corrections still compete. **An approval replace
 even with the option.** But if CORRECTIONS is one of the job's files, each reviewed sentence in it is
 taken for a correction, as above, and replaces every wording of its repeats. Try a dry run first.
 
-## Segments
+### Segments
 A `<trans-unit>` is one sentence, unless its `<seg-source>` splits it. Then each `<mrk mtype="seg">` is
 a sentence under the same rules, and its translation is the target's mark with the same `mid`. Segment
-2 of unit 7 is `7/2` in the report, and has its own `<alt-trans>` and its own comment.
+2 of unit 7 is `7/2` in the report, and has its own comment, and an `<alt-trans>` with its `mid`.
 
 An entry such as `<sdl:seg id="2" conf="Translated" locked="true"/>` speaks for its segment alone. A
 `conf` of `ApprovedTranslation` or `ApprovedSignOff` means reviewed, so that's how to mark one segment
