@@ -105,7 +105,7 @@ refused, and then no file has changed. It's 3 if a file couldn't be saved or the
 printed, and then running the command again finishes the job.
 
 ## The finer points
-NOTES.md has the rules that are finer still.
+A *wording* is a translation without its own numbers, codes and tags. NOTES.md has further rules.
 
 ### When a repeat is doubtful
 A repeat is doubtful if:
@@ -142,9 +142,9 @@ translation on purpose, she edits and signs off that sentence in the job too.** 
 still doubt the wording then need `--any-wording`.
 
 **Where the job's own sentence is marked as reviewed, an approval can't be told from a correction.**
-That's so when CORRECTIONS is one of the job's files, unless the target is still such a copy. She's
-then taken to have replaced the commonest wording among the repeats, and those that have it are
-rewritten.
+That's so when CORRECTIONS is one of the job's files, unless the target is still an untranslated copy
+of its original. She's then taken to have replaced the commonest wording among the repeats, and those
+that have it are rewritten.
 
 To revise an earlier correction, she edits that sentence in the job as well as in her copy, or else the
 run is refused. The commonest wording is guessed then too, so try a dry run first.
@@ -285,102 +285,112 @@ minutes, as when a half-reviewed table is both CORRECTIONS and the job.
   nothing converted, 8,000 rows take 20 to 40 seconds, and 40,000 can take over three minutes.
 
 ## What's proved
-The proofs start from the sentences as they were read. They take as given what counts as a number, a
-code, a tag, a repeat, a wording, an untranslated sentence, a very short one and a change to protected
-words. They also take as given what one correction, on its own, gives a repeat. Those are only tested.
-The proofs cover runs that don't panic. src/promises.stet defines the rules on decisions.
+A proved rule holds for every job, where a test tries only some. Stet's compiler checks the proofs.
 
-A correction *reaches* its own sentence and its repeats, apart from very short repeats with other
-neighbors, and repeats that have a correction of their own.
+They have two bounds. First, they say nothing of a run that panics, that is, stops on an internal
+error. Second, they start from the sentences as the program read them. So "locked" below means found to
+be locked, and likewise for a repeat, a number and the other terms. Finding those is
+[only tested](#whats-only-tested), as is what one correction, on its own, would give a repeat. **So it
+isn't proved that a new translation is right.**
 
-**Which sentences get a decision**
+Below, a correction *reaches* its own sentence and its repeats, apart from very short repeats with
+other neighbors, and repeats that have a correction of their own.
+
+**Locked and reviewed sentences are left alone.** They're neither rewritten nor commented on, and no
+other sentence is passed over as locked or reviewed.
+
+**When two corrections compete, neither is applied.** A sentence is rewritten only if every correction
+that reaches it gives that same translation. A sentence that she corrected gets only her correction of
+it, and the program never decides to sign off any other.
+
+**A very short repeat is rewritten only if its neighbors match.** Those are the nearest sentences in
+its document that have text.
+
+**No correction and no repeat is forgotten.**
 - Unless the run is refused, each reviewed sentence of CORRECTIONS is tied to the one sentence of the
-  job that has its document, id, `mid`, languages and original, apart from spacing. Neither of them is
-  in a unit that was found not to be split like its original.
-- Each corrected sentence, and each repeat of one in the same languages, gets exactly one decision.
-  No other sentence gets any.
-- A corrected sentence is written only with its own correction, and no other is marked to be signed
-  off.
-- A very short repeat is written only if its neighbors match. They're the nearest sentences in its
-  document that have text, and telling which have text is only tested.
+  job that has its document, id, `mid`, languages and original.
+- Each corrected sentence, and each repeat of one in the same languages, gets exactly one outcome. No
+  other sentence gets any.
+- A repeat that isn't locked, reviewed or already right is rewritten or gets a comment.
+- A sentence counts as already right only if it has what a correction gives it, and all those that
+  reach it agree.
 
-**What's decided**
-- A locked or reviewed sentence is neither written nor commented on, and no other is called locked or
-  reviewed.
-- Where a translation was found not to be split like its original, each repeat that isn't locked or
-  reviewed is doubtful for that reason, with no suggestion.
-- What's written is what every correction that reaches the sentence gives it. So when two compete,
-  neither is applied.
-- A sentence is called already right only if it has what a correction gives it, and what all those
-  that reach it give.
-- A repeat that isn't locked, reviewed or already right is written or gets a comment.
-- A sentence is called competing only if two corrections would give it different translations, or one
-  can be adapted to it and another can't.
-- Apart from its unit's split, a sentence is doubtful only if each correction that reaches it is in
-  doubt. That a doubt about a wording, a plural, an ending, a separator or a lost tag is noticed, and
-  stops the writing, is only tested. So is that a repeat with the guessed, commonest wording is written.
-- Where only approvals reach a repeat, a translation that's worded differently from all of them isn't
-  replaced, even with `--any-wording`. Nor is one that was found to be an earlier run's. A translation
-  that's marked as reviewed in the job too counts as a correction, and not as an approval, even if she
-  didn't change it, apart from the cases in NOTES.md.
-- Where only outdated approvals reach a sentence, even her own, its translation isn't replaced.
-  Finding the old translations that were kept for a sentence is only tested.
-- With `--any-wording`, a sentence is never doubtful for its wording if a correction that's more than
-  an approval reaches it.
+**A correction isn't held back without a reason.**
+- Two corrections compete only if they would give a sentence different translations, or if one can be
+  fitted to it and the other can't.
+- If a unit's translation isn't split like its original, each repeat there that isn't locked or
+  reviewed is doubtful, with no suggestion. No correction is accepted from or for such a unit.
+- Any other sentence is doubtful only if each correction that reaches it is in doubt.
+- With `--any-wording`, a sentence is never doubtful for its wording if it's reached by a correction
+  that's more than an approval.
 
-**What's checked each time a sentence is written**
+**An approval doesn't replace other wordings,** even with `--any-wording`.
+- If only approvals reach a repeat, its translation stays if it's worded differently from all of them,
+  or if an earlier run wrote it.
+- If only approvals from outdated copies reach a translated sentence, even her own, it stays as it is.
+- A sign-off that's in the job too usually [counts as a correction](#approvals-and-second-thoughts),
+  even if she changed nothing, and then these two rules don't cover it.
 
-The program checks these as it runs, and it's proved that no translation gets past the checks.
+**A rewritten sentence keeps its own values.** The program checks these rules each time that it writes
+a translation, and it's proved that none gets past the checks.
 - The translation has each number, code and tag of its original just as often, and no others.
 - Each pair of tags opens before it closes, and none crosses another.
 - In a repeat, a tag whose partner is in another sentence keeps its order among such tags, and stays
   inside the same pairs.
-- A repeat's protected words don't change. Finding and comparing them is only tested.
+- A repeat isn't written if its protected words are found to change.
 
-The checks can't tell 1,500 from 1.500 or 1500. Nor do they see the order of numbers, codes and
-placeholders, or which of them and of the words a pair of tags encloses. Those are only tested.
+These checks can't tell 1,500 from 1.500 or 1500. Nor do they see the order of numbers, codes and
+placeholders, or which of them and of the words a pair of tags encloses.
 
-**What's saved**
-
-Finding each sentence's parts in its file is only tested. So is the new markup: that it's well-formed,
-that it reads as the translation or comment that was decided, and that a new target is complete and in
-order.
-- Each decision to write or comment becomes one edit, of that sentence in its own file, and there are
-  no other edits.
+**A file changes only at the sentences that are rewritten or commented on.**
+- Each of those gets one edit, in its own file, and there are no other edits.
 - An edit can replace the sentence's target or its segment's mark, add markup after the target, and
   remove this program's earlier comments on it. Writing a segment can also set the `conf` of its entry,
   or the target's start tag if it's the only segment and has no entry. A missing or blank target may be
   made, with its other segments empty. The rest of the file stays as it was.
-- Whenever a sentence is written, its old translation is copied, byte for byte, into the markup that's
-  added after the target.
-- Nothing is saved until every file's text has been worked out. A file is replaced only with the text
-  that was made for it, and only if it still holds the old text when that's checked. A run that
-  succeeds has done so for every file that changes.
+- Whenever a sentence is rewritten, its old translation is copied, byte for byte, into the markup
+  that's added after the target.
+
+**Nothing is saved until every file's new text has been worked out.**
+- A file is replaced only with the text that was made for it, and only if it still holds the old text
+  when that's checked. A run that succeeds has done so for every file that changes.
 - Nothing is saved unless each FILE was a regular file when that was checked.
 - A dry run saves nothing.
 
 ## What's only tested
-- Reading XLIFF, and so recognizing languages, locks and review marks, and finding each unit's parts,
-  including its segments and their entries.
-- That segments get the same outcomes as units of their own, and that writing one leaves the others
-  and what's between them alone. src/paragraphs.tests runs generated jobs both ways, three runs in a row.
-- What counts as a number, a code, a tag, a repeat, a wording, an untranslated sentence and a very
-  short one, and how a translation's compounds are cut at hyphens. src/spacing.tests checks that a
-  job's outcome doesn't depend on how its originals are spaced.
-- That each value and tag lands where she put hers, with the right separators, and when a wording,
-  a plural, an ending or a separator is in doubt. src/adapting.tests compares most of that with a plain
-  model, on sentences with two values, tags among the words and plurals in three languages.
-- That each sentence keeps the tags and the white space around it, and that a repeat's pairs of tags
-  keep their placeholders unless she moved hers.
-- That each namespace prefix in a new or kept translation is still declared, and means what it did.
-  src/prefixes.tests declares one anywhere in a job, and test/prefixes.py uses another XML parser.
-- That a run without `--any-wording` doubts the wordings that it should, and that a usual run before
-  one with the option makes no difference. The models' jobs are run both ways.
-- The guess at the commonest wording. src/model.tests compares whole jobs with a plain model.
-- The markup that's written, and that it reads back. src/saving.tests compares generated files in
-  many layouts, byte for byte, with what they should hold.
-- The words of the comments, the report and the exit codes, and that a valid job isn't refused.
-- That a crash or a failing disk leaves each file whole, that a second run finishes the first and
-  otherwise changes nothing, and that two runs at once lose no correction.
-- That a file which an editor saves during a run is kept. A save in the instant before the program
-  replaces that file can still be lost, so close the files first.
+**Reading a job**
+- Tests check that XLIFF is read rightly, with its languages, locks, review marks, segments and entries,
+  the old translations that runs kept, and where each of those is in its file.
+- They check what counts as a number, a code, a tag, a repeat, a wording and a change to protected
+  words, and how compounds are cut at hyphens. They also check which sentences are untranslated, very
+  short or without text.
+- src/spacing.tests checks that a job's outcome doesn't depend on how its originals are spaced.
+
+**Fitting a correction to a repeat**
+- Tests check that each value and tag lands where she put hers, with the right separators. They check
+  that a doubt about a wording, a plural, an ending, a separator or a lost tag is noticed, and stops the
+  writing. src/adapting.tests compares most of that with a *model*, which is a second, simpler version
+  of the rules. Its sentences have two values, tags among the words and plurals in three languages.
+- They check that each sentence keeps the tags and the white space around it, and that a repeat's pairs
+  of tags keep their placeholders unless she moved hers.
+- src/model.tests compares whole jobs with a model, including the guess at the commonest wording. The
+  models' jobs run with and without `--any-wording`, and a usual run before one with the option has to
+  make no difference.
+- src/paragraphs.tests checks, for three runs in a row, that segments get the same outcomes as units of
+  their own, and that writing one leaves the others and what's between them alone.
+
+**Saving and reporting**
+- Tests check that new markup is well-formed and reads back as what was decided, and that a new target
+  is complete and in order. src/saving.tests compares generated files in many layouts, byte for byte,
+  with what they should hold.
+- src/prefixes.tests checks that each namespace prefix in a new or kept translation is still declared,
+  and means what it did. test/prefixes.py tries that with another XML parser.
+- Tests check the comments' words, the report and the exit codes, and that a valid job isn't refused.
+- They check that a crash or a failing disk leaves each file whole, that a second run finishes the first
+  and otherwise changes nothing, and that two runs at once lose no correction.
+- They check that a file which an editor saves during a run is kept. A save in the instant before the
+  program replaces that file can still be lost, so close the files first.
+
+To check all of this, run `stet prove --thorough` and then `stet test --thorough --scripts`.
+src/promises.stet defines the proved rules on outcomes, and each subject's tests are in the file that's
+named for it, such as src/approvals.tests.
